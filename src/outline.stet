@@ -1,0 +1,127 @@
+// Outlines of lines and curves. The path to decorate, the artwork and the results are all outlines.
+import ./plane { Point, direction, point }
+
+// A curve is a cubic Bézier, given by its two control points and then its end.
+pub type Segment = line(Point) | curve(Point, Point, Point)
+
+// A closed outline returns to its start by a straight line, if it isn't there already.
+pub data Outline { start: Point, segments: List<Segment> = [], is_closed: Bool = false }
+
+// A curve that stands for this much of a circle is off by under 5 millionths of the radius.
+const degrees_per_curve = 45.0
+
+pub fn Outline.at(x: F64, y: F64) -> Outline { Outline { start: point(x, y) } }
+
+pub fn Outline.line_to(take self, x: F64, y: F64) -> Outline { @followed_by(:line(point(x, y))) }
+
+// Adds a cubic Bézier curve. The arguments are in the order of SVG's C command.
+pub fn Outline.curve_to(take self, x1: F64, y1: F64, x2: F64, y2: F64, x: F64, y: F64) -> Outline {
+  @followed_by(:curve(point(x1, y1), point(x2, y2), point(x, y)))
+}
+
+// Adds an arc about the center (x, y). A positive angle turns from the x axis toward the y axis.
+pub fn Outline.arc_about(take self, x: F64, y: F64, degrees: F64) -> Outline {
+  require degrees.abs() <= 360.0
+
+  center = point(x, y)
+  radius = @end() - center
+  count = (degrees.abs() / degrees_per_curve).ceil().to_int() else panic("the angle is finite")
+
+  var outline = self
+  for i in 0..count {
+    step = degrees / F64(count)
+    handle = (step.to_radians() / 4.0).tan() * 4.0 / 3.0
+    from = radius.rotate(direction(step * F64(i)))
+    to = radius.rotate(direction(step * F64(i + 1)))
+    leaving = center + from + from.perpendicular() * handle
+    arriving = center + to - to.perpendicular() * handle
+    outline.segments.push(:curve(leaving, arriving, center + to))
+  }
+
+  outline
+}
+
+pub fn Outline.closed(take self) -> Outline { Outline { ..self, is_closed: true } }
+
+fn Outline.followed_by(take self, segment: Segment) -> Outline {
+  var outline = self
+  outline.segments.push(segment)
+  outline
+}
+
+// Joins points with straight lines. For a polygon, call `closed` on the result.
+pub fn Outline.through(points: [Point]) -> Outline {
+  require not points.is_empty()
+
+  Outline { start: points[0], segments: points[1..].map(to => Segment.line(to)) }
+}
+
+// Every corner turns by +90 degrees, so a tile's +y side faces inward.
+pub fn Outline.rectangle(x: F64, y: F64, width: F64, height: F64) -> Outline {
+  (far_x, far_y) = (x + width, y + height)
+  Outline.at(x, y).line_to(far_x, y).line_to(far_x, far_y).line_to(x, far_y).closed()
+}
+
+// Starts where y is least, and runs the same way round as a rectangle.
+pub fn Outline.ellipse(x: F64, y: F64, x_radius: F64, y_radius: F64) -> Outline {
+  unit = Outline.at(0, -1).arc_about(0, 0, 360).closed()
+  unit.map(p => point(x + p.x * x_radius, y + p.y * y_radius))
+}
+
+pub fn Outline.circle(x: F64, y: F64, radius: F64) -> Outline {
+  Outline.ellipse(x, y, radius, radius)
+}
+
+// Returns where the last segment ends.
+pub fn Outline.end(self) -> Point {
+  last = @segments.last() else return @start
+  match last {
+    :line(to) | :curve(_, _, to) => to
+  }
+}
+
+// Lists every point in order, including the curves' control points.
+pub fn Outline.points(self) -> List<Point> {
+  var points: List<Point> = [@start]
+  for segment in @segments {
+    match segment {
+      :line(to) => points.push(to)
+      :curve(a, b, to) => points.extend([a, b, to])
+    }
+  }
+
+  points
+}
+
+// Moves every point, including the curves' control points.
+pub fn Outline.map(self, move: fn(Point) -> Point) -> Outline {
+  segments = @segments.map(segment => match segment {
+    :line(to) => Segment.line(move(to))
+    :curve(a, b, to) => Segment.curve(move(a), move(b), move(to))
+  })
+
+  Outline { start: move(@start), segments, is_closed: @is_closed }
+}
+
+// Writes the outline as the `d` attribute of an SVG path, rounded to some decimal places.
+pub fn Outline.svg_path(self, places: Int = 3) -> Text {
+  require 0 <= places <= 15
+
+  var text = "M{pair(@start, places)}"
+  for segment in @segments {
+    text.add(match segment {
+      :line(to) => " L{pair(to, places)}"
+      :curve(a, b, to) => " C{pair(a, places)} {pair(b, places)} {pair(to, places)}"
+    })
+  }
+
+  if @is_closed { text.add(" Z") }
+  text
+}
+
+// Adding zero turns -0 into 0.
+fn pair(p: Point, places: Int) -> Text {
+  require 0 <= places <= 15
+
+  "{p.x.round_to(places) + 0.0},{p.y.round_to(places) + 0.0}"
+}

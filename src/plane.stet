@@ -1,0 +1,18 @@
+// Points, directions, and the movements that keep a shape as it is.
+import vectors { Vec2 }
+
+pub type Point = Vec2<F64>
+
+pub fn point(x: F64, y: F64) -> Point { Point { x, y } }
+
+pub fn distance(a: Point, b: Point) -> F64 { (b - a).length() }
+
+// Returns the unit vector at an angle from the x axis. Positive angles turn toward the y axis.
+pub fn direction(degrees: F64) -> Point {
+  point(degrees.to_radians().cos(), degrees.to_radians().sin())
+}
+
+// Returns the angle from one direction to another, from -180 to 180 degrees.
+pub fn turn_between(before: Point, after: Point) -> F64 {
+  before.cross(after).atan2(before.dot(after)).to_degrees()
+}
