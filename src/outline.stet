@@ -7,6 +7,8 @@ pub type Segment = line(Point) | curve(Point, Point, Point)
 // A closed outline returns to its start by a straight line, if it isn't there already.
 pub data Outline { start: Point, segments: List<Segment> = [], is_closed: Bool = false }
 
+internal data Edge { from: Point, segment: Segment }
+
 // A curve that stands for this much of a circle is off by under 5 millionths of the radius.
 const degrees_per_curve = 45.0
 
@@ -75,7 +77,11 @@ pub fn Outline.circle(x: F64, y: F64, radius: F64) -> Outline {
 // Returns where the last segment ends.
 pub fn Outline.end(self) -> Point {
   last = @segments.last() else return @start
-  match last {
+  last.end()
+}
+
+pub fn Segment.end(self) -> Point {
+  match self {
     :line(to) | :curve(_, _, to) => to
   }
 }
@@ -101,6 +107,39 @@ pub fn Outline.map(self, move: fn(Point) -> Point) -> Outline {
   })
 
   Outline { start: move(@start), segments, is_closed: @is_closed }
+}
+
+// Lists the segments with their starts, and then the closing line, if one is needed.
+internal fn Outline.edges(self) -> List<Edge> {
+  var edges = List<Edge>(), from = @start
+  for segment in @segments {
+    edges.push(Edge { from, segment })
+    from = segment.end()
+  }
+
+  if @is_closed and from != @start { edges.push(Edge { from, segment: :line(@start) }) }
+  edges
+}
+
+// Returns points from one end of the edge to the other, such that the lines between them stay
+// within the tolerance of it. The steps are even, so a mirrored curve gets mirrored points.
+internal fn Edge.flatten(self, tolerance: F64) -> List<Point> {
+  :curve(a, b, to) = @segment else return [@from, @segment.end()]
+
+  // This is Wang's bound on the number of steps.
+  bend = max((@from - a * 2.0 + b).length(), (a - b * 2.0 + to).length())
+  count = steps_within(0.75 * bend, tolerance)
+  List.filled_by(count + 1, i => {
+    t = F64(i) / F64(count)
+    u = 1.0 - t
+    @from * (u * u * u) + a * (3.0 * u * u * t) + b * (3.0 * u * t * t) + to * (t * t * t)
+  })
+}
+
+// Says how many lines it takes to follow a curve that strays this far from a single line.
+pub fn steps_within(stray: F64, tolerance: F64) -> Int {
+  steps = (stray / tolerance).sqrt().ceil().to_int() else panic("coordinates have been checked")
+  max(steps, 1)
 }
 
 // Writes the outline as the `d` attribute of an SVG path, rounded to some decimal places.

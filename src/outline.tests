@@ -18,3 +18,16 @@ test "a circle's curves stay on the circle" {
     expect distance(middle, point(3, 4)).is_near(100, 1e-9)
   }
 }
+
+expect Outline.rectangle(0, 0, 3, 4).edges().size == 4
+expect Outline.at(0, 0).line_to(3, 0).line_to(0, 4).line_to(0, 0).closed().edges().size == 3
+
+test "a flattened curve stays within the tolerance" {
+  tolerance = each(1.0, 0.1, 0.01)
+  for edge in Outline.circle(0, 0, 100).edges() {
+    points = edge.flatten(tolerance)
+    for i in 1..points.size {
+      expect points[i - 1].mix(points[i], 0.5).length().is_near(100, tolerance)
+    }
+  }
+}
