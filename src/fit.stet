@@ -1,0 +1,105 @@
+// The arithmetic of filling a length. It's done in whole ticks, so that lengths add up exactly
+// however many pieces there are.
+
+// A length, in ticks. The limit is about where an F64 stops being able to tell two ticks apart.
+pub type Ticks = Int where 0 <= it <= 1 << 51
+
+// The lengths in ticks that a piece, or a run of pieces, may have.
+pub data Span { least: i128, natural: i128, most: i128 } where 0 <= least <= natural <= most
+
+pub const no_span = Span { least: 0, natural: 0, most: 0 }
+
+pub fn Span.allows(self, length: Ticks) -> Bool { @least <= length <= @most }
+
+pub fn total(spans: [Span]) -> Span {
+  claim result.least == spans.sum(span => span.least)
+  claim result.natural == spans.sum(span => span.natural)
+  claim result.most == spans.sum(span => span.most)
+
+  var sum = no_span
+  for span in spans {
+    sum = Span {
+      least: sum.least + span.least,
+      natural: sum.natural + span.natural,
+      most: sum.most + span.most,
+    }
+  }
+
+  sum
+}
+
+// Returns how many laps to add to a base so that they fill the room with the least stretching, or
+// none if no whole number of laps can fill it.
+pub fn count_laps(base: Span, lap: Span, room: Ticks) -> Int? {
+  require lap.least > 0
+
+  claim if result is some(laps) { can_fill(base, lap, laps, room) }
+  claim every other: Int {
+    if can_fill(base, lap, other, room) {
+      result is some(laps) and misfit(base, lap, laps, room) <= misfit(base, lap, other, room)
+    }
+  }
+
+  fewest = max(-(base.most - room).floor_div(lap.most), 0)
+  most = (room - base.least).floor_div(lap.least)
+  if fewest > most { return none }
+
+  nearest = (2 * (room - base.natural) + lap.natural).floor_div(2 * lap.natural)
+  Int(nearest.clamp(fewest, most))
+}
+
+pub spec fn can_fill(base: Span, lap: Span, laps: Int, room: Int) -> Bool {
+  laps >= 0 and base.least + laps * lap.least <= room <= base.most + laps * lap.most
+}
+
+pub spec fn misfit(base: Span, lap: Span, laps: Int, room: Int) -> Int {
+  excess = base.natural + laps * lap.natural - room
+  max(excess, -excess)
+}
+
+// Divides the room among pieces, so that each uses the same fraction of the stretching or squeezing
+// that it allows.
+pub fn share(spans: [Span], room: Ticks) -> List<Ticks> {
+  require total(spans).allows(room)
+
+  claim result.size == spans.size and result.sum() == room
+  claim every i, length in result { spans[i].least <= length <= spans[i].most }
+
+  whole = total(spans)
+  is_squeezed = room < whole.natural
+  var lengths = List<Ticks>()
+  var change_left = (room - whole.natural).abs(), give_left = whole.give(is_squeezed)
+  for at, span in spans {
+    invariant 0 <= change_left <= give_left
+    invariant give_left
+      == if is_squeezed {
+        spans[at..].sum(rest => rest.natural) - spans[at..].sum(rest => rest.least)
+      } else {
+        spans[at..].sum(rest => rest.most) - spans[at..].sum(rest => rest.natural)
+      }
+
+    invariant lengths.sum() + spans[at..].sum(rest => rest.natural)
+      == if is_squeezed { room + change_left } else { room - change_left }
+
+    give = span.give(is_squeezed)
+    change = portion(change_left, give, give_left)
+    lengths.push(Int(if is_squeezed { span.natural - change } else { span.natural + change }))
+    change_left -= change
+    give_left -= give
+  }
+
+  lengths
+}
+
+fn Span.give(self, is_squeezed: Bool) -> i128 {
+  if is_squeezed { @natural - @least } else { @most - @natural }
+}
+
+// Returns amount * part / whole, rounded down.
+fn portion(amount: i128, part: i128, whole: i128) -> i128 {
+  require 0 <= amount <= whole, 0 <= part <= whole
+
+  claim 0 <= result <= part and 0 <= amount - result <= whole - part
+
+  if whole == 0 { 0 } else { amount * part / whole }
+}
