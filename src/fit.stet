@@ -36,7 +36,7 @@ pub fn count_laps(base: Span, lap: Span, room: Ticks) -> Int? {
   claim if result is some(laps) { can_fill(base, lap, laps, room) }
   claim every other: Int {
     if can_fill(base, lap, other, room) {
-      result is some(laps) and misfit(base, lap, laps, room) <= misfit(base, lap, other, room)
+      result is some(laps) and off_by(base, lap, laps, room) <= off_by(base, lap, other, room)
     }
   }
 
@@ -52,7 +52,7 @@ pub spec fn can_fill(base: Span, lap: Span, laps: Int, room: Int) -> Bool {
   laps >= 0 and base.least + laps * lap.least <= room <= base.most + laps * lap.most
 }
 
-pub spec fn misfit(base: Span, lap: Span, laps: Int, room: Int) -> Int {
+pub spec fn off_by(base: Span, lap: Span, laps: Int, room: Int) -> Int {
   excess = base.natural + laps * lap.natural - room
   max(excess, -excess)
 }
