@@ -12,7 +12,17 @@ pub fn direction(degrees: F64) -> Point {
   point(degrees.to_radians().cos(), degrees.to_radians().sin())
 }
 
+pub fn angle_of(heading: Point) -> F64 { heading.y.atan2(heading.x).to_degrees() }
+
 // Returns the angle from one direction to another, from -180 to 180 degrees.
 pub fn turn_between(before: Point, after: Point) -> F64 {
   before.cross(after).atan2(before.dot(after)).to_degrees()
+}
+
+// Flips artwork about its x axis if `is_flipped`, then rotates it, and then moves its origin. There
+// is no way to express a scale or a shear.
+pub data Placement { origin: Point, degrees: F64, is_flipped: Bool = false }
+
+pub fn Placement.apply(self, p: Point) -> Point {
+  @origin + point(p.x, if @is_flipped { -p.y } else { p.y }).rotate(direction(@degrees))
 }

@@ -1,0 +1,95 @@
+// Puts one tile on a track, either by moving it as a whole or by bending it.
+import ./outline { Outline, steps_within }
+import ./pattern { Tile }
+import ./plane { Placement, Point, angle_of, distance, point }
+import ./track { Section, Track }
+
+// The part of a track that a tile gets. A mirrored tile runs from `to` back to `from`.
+pub data Slot { from: F64, to: F64, is_mirrored: Bool = false }
+
+// Centers a rigid tile on the chord of its slot, which keeps both its ends close to the track.
+pub fn place(track: Track, slot: Slot, width: F64) -> Placement {
+  (start, end) = (track.point(slot.from), track.point(slot.to))
+
+  // A slot that goes all the way round a loop has no chord.
+  forward = (end - start).normalize() else track.heading((slot.from + slot.to) / 2.0)
+  x_axis = if slot.is_mirrored { -forward } else { forward }
+  origin = start.mix(end, 0.5) - x_axis * (width / 2.0)
+  Placement { origin, degrees: angle_of(x_axis), is_flipped: slot.is_mirrored }
+}
+
+// Returns where a placement puts a line across its artwork.
+pub fn placed_section(placement: Placement, center: Point, across: Point) -> Section {
+  placed = placement.apply(center)
+  Section { center: placed, across: placement.apply(center + across) - placed }
+}
+
+// A slot for a tile that bends. Its ends are drawn to the sections `start` and `end`, which needn't
+// be the track's own: that's how it meets a rigid neighbor on a curve, or a miter.
+pub data Band { track: read Track, slot: Slot, start: Section, end: Section }
+
+// Returns the tile's outlines, stretched and bent to fill the band. They're made of straight lines.
+pub fn Band.bend(self, tile: Tile, tolerance: F64) -> List<Outline> {
+  // Half of the tolerance is for flattening the artwork, and half for bending the lines.
+  scale = max((@slot.to - @slot.from) / tile.width, 1.0)
+  tile.outlines.map(outline => {
+    var from = @unit_point(outline.start, tile.width)
+    var points: List<Point> = [@bent(from)]
+    for edge in outline.edges() {
+      for p in edge.flatten(tolerance / 2.0 / scale)[1..] {
+        to = @unit_point(p, tile.width)
+        @add_line(edit points, from, to, tolerance / 2.0)
+        from = to
+      }
+    }
+
+    Outline { ..Outline.through(points), is_closed: outline.is_closed }
+  })
+}
+
+// Converts a tile's point to one whose x runs from 0 at the band's start to 1 at its end.
+fn Band.unit_point(self, p: Point, width: F64) -> Point {
+  point(if @slot.is_mirrored { 1.0 - p.x / width } else { p.x / width }, p.y)
+}
+
+fn Band.along(self, unit: Point) -> F64 { @slot.from + (@slot.to - @slot.from) * unit.x }
+
+// Adds a bent line, apart from its first point. It gets a point at each of the track's kinks.
+fn Band.add_line(self, edit points: List<Point>, from: Point, to: Point, tolerance: F64) {
+  (start, end) = (@along(from), @along(to))
+  var kinks = @track.kinks_between(min(start, end), max(start, end))
+  if end < start { kinks.reverse() }
+
+  var last = from
+  for kink in kinks {
+    next = from.mix(to, (kink - start) / (end - start))
+    @add_smooth_line(edit points, last, next, tolerance)
+    last = next
+  }
+
+  @add_smooth_line(edit points, last, to, tolerance)
+}
+
+fn Band.add_smooth_line(self, edit points: List<Point>, from: Point, to: Point, tolerance: F64) {
+  (start, end) = (points[points.size - 1], @bent(to))
+  steps = steps_within(distance(@bent(from.mix(to, 0.5)), start.mix(end, 0.5)), tolerance)
+  for i in 1..steps { points.push(@bent(from.mix(to, F64(i) / F64(steps)))) }
+  points.push(end)
+}
+
+// Blends from the point's offset at the start to its offset at the end. The offsets turn with the
+// track, so this works however far the band curves.
+fn Band.bent(self, unit: Point) -> Point {
+  at_start = offset_from(@track.section(@slot.from), @start.at(unit.y))
+  at_end = offset_from(@track.section(@slot.to), @end.at(unit.y))
+  section = @track.section(@along(unit))
+
+  // Artwork that sticks out of its tile keeps the offset of the nearer end.
+  section.center + at_start.mix(at_end, unit.x.clamp(0, 1)).rotate(section.across)
+}
+
+// Returns a point's position across a section and along it, in units of `across`.
+fn offset_from(section: Section, p: Point) -> Point {
+  (across, offset) = (section.across, p - section.center)
+  point(across.dot(offset), across.cross(offset)) / across.length_squared()
+}
