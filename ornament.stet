@@ -3,10 +3,37 @@
 
 pub module
 
+import ./src/border
+import ./src/layout
+import ./src/options
 import ./src/outline
+import ./src/pattern
 import ./src/plane
 
 // Paths and artwork.
 pub type Point = plane.Point
 pub type Outline = outline.Outline
 pub type Segment = outline.Segment
+
+// What to draw.
+pub type Pattern = pattern.Pattern
+pub type Step = pattern.Step
+pub type Motif = pattern.Motif
+pub type Elastic = pattern.Elastic
+pub type Tile = pattern.Tile
+pub type Options = options.Options
+
+// What comes back.
+pub type Border = border.Border
+pub type Piece = border.Piece
+pub type Role = pattern.Role
+pub type Placement = plane.Placement
+pub type Stretch = border.Stretch
+pub type Report = border.Report
+pub type Problem = border.Problem
+
+// Lays a pattern along a path. A stretch that can't be fitted isn't a failure: it gets the
+// pattern's plain fallback, and is listed in the border's `reports`.
+pub fn decorate(path: Outline, pattern: Pattern, options: Options = Options {}) -> Border {
+  layout.lay_out(path, pattern, options)
+}

@@ -5,7 +5,66 @@ import ./outline { Outline }
 // beyond those ends. The name is only for the caller, who gets it back on each piece.
 pub data Tile { name: Text, width: F64, outlines: List<Outline> }
 
+// A tile that bends with the path. Its length along the path stays from `min_scale` to `max_scale`
+// times its width, and its height never changes.
+pub data Elastic { tile: Tile, min_scale: F64, max_scale: F64 }
+
+pub type Motif = rigid(Tile) | flexible(Elastic)
+
+// A motif, and the connector that leads from it to the next one.
+pub data Step { motif: Motif, connector: Elastic? = none }
+
+pub data Pattern {
+  // The sequence that repeats.
+  steps: List<Step>,
+  // The fallback, which is stretched as far as it has to be.
+  plain: Tile = Tile.line(1),
+}
+
+pub type Role = motif | connector | plain
+
+// A motif or a connector, in the one form that's used to lay out both.
+internal data Part { tile: Tile, role: Role, is_rigid: Bool, min_scale: F64, max_scale: F64 }
+
 // Returns a tile that just draws the path.
 pub fn Tile.line(width: F64) -> Tile {
   Tile { name: "line", width, outlines: [Outline.at(0, 0).line_to(width, 0)] }
+}
+
+// Lists the cycle that rows are cut from: each motif, after the connector that leads to it.
+internal fn Pattern.parts(self) -> List<Part?> {
+  var parts = List<Part?>()
+  for i, step in @steps {
+    previous = @steps[(i + @steps.size - 1) % @steps.size]
+    parts.push(previous.connector.map(connector => connector.part(:connector)))
+    parts.push(match step.motif {
+      :rigid(tile) => Part { tile, role: :motif, is_rigid: true, min_scale: 1, max_scale: 1 }
+      :flexible(elastic) => elastic.part(:motif)
+    })
+  }
+
+  parts
+}
+
+fn Elastic.part(self, role: Role) -> Part {
+  Part { tile: @tile, role, is_rigid: false, min_scale: @min_scale, max_scale: @max_scale }
+}
+
+// Returns how far the border reaches to either side of the path.
+internal fn Pattern.depth(self, tolerance: F64) -> F64 {
+  var depth = @plain.depth(tolerance)
+  for part in @parts() {
+    if part is some(present) { depth = max(depth, present.tile.depth(tolerance)) }
+  }
+
+  depth
+}
+
+fn Tile.depth(self, tolerance: F64) -> F64 {
+  var depth = 0.0
+  for edge in @outlines.flat_map(outline => outline.edges()) {
+    for p in edge.flatten(tolerance) { depth = max(depth, p.y.abs()) }
+  }
+
+  depth
 }

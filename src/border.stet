@@ -1,0 +1,38 @@
+// A finished border, as the caller gets it.
+import ./outline { Outline }
+import ./pattern { Role }
+import ./plane { Placement, Point }
+
+// All three lists are in order along the path.
+pub data Border { pieces: List<Piece>, stretches: List<Stretch>, reports: List<Report> }
+
+// One use of a tile.
+pub data Piece {
+  name: Text,
+  role: Role,
+  // The artwork, in the path's coordinates and in the order that it was given.
+  outlines: List<Outline>,
+  // For a rigid piece, the movement that took its artwork there.
+  placement: Placement?,
+  // The index of its stretch, and the distances along that stretch that it covers.
+  stretch: Size,
+  from: F64,
+  to: F64,
+}
+
+// A part of the path between two sharp turns or ends. It has no motifs only if it's plain.
+pub data Stretch { start: Point, end: Point, length: F64, motif_count: Size }
+
+// Says where the border isn't as the pattern asked, and why.
+pub data Report { stretch: Size, at: Point, problem: Problem }
+
+pub table Problem | description: Str {
+  wrong_length    | "left plain, as no whole number of motifs fits within the allowed stretching"
+  breaks_sequence | "left plain, as no number of motifs that fits would keep the sequence"
+}
+
+pub Report is Shown {
+  fn text(self) -> Text {
+    "stretch {@stretch}, at ({@at.x.round_to(3)}, {@at.y.round_to(3)}): {@problem.description}"
+  }
+}

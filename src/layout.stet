@@ -1,0 +1,109 @@
+// Takes a path and a pattern through every stage: splitting, counting, spacing and drawing.
+import ./border { Border, Problem, Report, Stretch }
+import ./chain { Link, chain }
+import ./draw { Slot }
+import ./fit { no_span }
+import ./options { Options }
+import ./outline { Outline }
+import ./pattern { Part, Pattern }
+import ./row { Fit, Row, Space }
+import ./sew { Spot, Strip }
+import ./split { split }
+import ./track { Track }
+
+// What's the same for every stretch.
+type Job { pattern: read Pattern, parts: List<Part?>, options: Options }
+
+// A stretch that's being laid out. Its motifs and connectors have to fill it from `from` to `to`.
+type Side { track: read Track, from: F64, to: F64 }
+
+pub fn lay_out(path: Outline, pattern: Pattern, options: Options) -> Border {
+  job = Job { pattern, parts: pattern.parts(), options }
+  depth = pattern.depth(options.tolerance)
+  tracks = split(path, options.corner_angle, options.tolerance, depth)
+
+  var sides = List<Side>()
+  for track in tracks { sides.push(Side { track, from: 0, to: track.length() }) }
+
+  var border = Border { pieces: [], stretches: [], reports: [] }
+  for i, row in job.choose_rows(sides, path.is_closed) {
+    job.add_stretch(edit border, sides[i], row)
+  }
+
+  border
+}
+
+// Returns each side's row, or none if it's to be plain.
+fn Job.choose_rows(self, sides: [Side], is_closed: Bool) -> List<Row?> {
+  links = sides.map(side => Link { room: @space(side).room, fits: @fits(side) })
+  if sides[0].track.is_ring { return links.map(link => link.fits.first()?.row) }
+  chain(links, @parts.size, is_closed)
+}
+
+// Lists the rows that would fill a side. If it doesn't depend on its neighbors, that's just the
+// best.
+fn Job.fits(self, side: Side) -> List<Fit> {
+  space = @space(side)
+  if not side.track.is_ring { return space.running_fits() }
+  if space.ring_fit() is some(fit) { [fit] } else { [] }
+}
+
+fn Job.space(self, side: Side) -> Space {
+  cycle = @parts.map(present => {
+    part = present else return no_span
+    width = part.tile.width
+    @options.span(width * part.min_scale, width, width * part.max_scale)
+  })
+
+  Space { cycle, room: @options.ticks(side.to - side.from) }
+}
+
+fn Job.why_plain(self, side: Side) -> Problem {
+  if @fits(side).is_empty() { :wrong_length } else { :breaks_sequence }
+}
+
+fn Job.add_stretch(self, edit border: Border, side: Side, choice: Row?) {
+  track = side.track
+  (stretch, length) = (border.stretches.size, track.length())
+
+  var spots = List<Spot>()
+  if choice is some(row) {
+    spots = @row_spots(side, row)
+  } else {
+    slot = Slot { from: 0, to: length }
+    spots.push(Spot { tile: @pattern.plain, role: :plain, is_rigid: false, slot })
+    border.reports.push(Report {
+      stretch,
+      at: track.point(length / 2.0),
+      problem: @why_plain(side),
+    })
+  }
+
+  motif_count = spots.count(spot => spot.role == :motif)
+  strip = Strip { track, spots, start: track.section(0), end: track.section(length) }
+  border.pieces.append(strip.sew(stretch, @options.tolerance))
+  border.stretches.push(Stretch {
+    start: track.point(0),
+    end: track.point(length),
+    length,
+    motif_count,
+  })
+}
+
+fn Job.row_spots(self, side: Side, row: Row) -> List<Spot> {
+  space = @space(side)
+  var spots = List<Spot>(), ticks = 0, from = side.from
+  for i, length in space.lengths(row) {
+    ticks += length
+    fraction = F64(ticks) / F64(space.room)
+    to = side.from * (1.0 - fraction) + side.to * fraction
+    if @parts[row.part(i)] is some(part) {
+      slot = Slot { from, to }
+      spots.push(Spot { tile: part.tile, role: part.role, is_rigid: part.is_rigid, slot })
+    }
+
+    from = to
+  }
+
+  spots
+}

@@ -1,0 +1,55 @@
+// Patterns and measurements that the other tests share.
+import ornament { Border, Elastic, Outline, Pattern, Point, Problem, Step, Tile }
+
+// A tile's first outline is a rail beside the path, which shows whether neighbors meet.
+pub fn rail(name: Str, width: F64) -> Tile {
+  Tile { name, width, outlines: [Outline.at(0, 2).line_to(width, 2)] }
+}
+
+// A flag looks different whichever way it's turned or flipped.
+pub fn flag(name: Str, width: F64) -> Tile {
+  var tile = rail(name, width)
+  tile.outlines.push(Outline.at(0, 0).line_to(width, 0).line_to(width, -2).closed())
+  tile
+}
+
+pub fn elastic(tile: Tile) -> Elastic { Elastic { tile, min_scale: 0.8, max_scale: 1.4 } }
+
+// A rigid flag of width 10 for each letter, with connectors that can be from 4 to 7 long.
+pub fn flags(letters: Str) -> Pattern {
+  steps = letters.char_list().map(letter => {
+    Step { motif: :rigid(flag("{letter}", 10)), connector: elastic(rail("-", 5)) }
+  })
+
+  Pattern { steps, plain: rail("_", 1) }
+}
+
+pub fn line(length: F64) -> Outline { Outline.at(0, 0).line_to(length, 0) }
+
+// Joins the pieces' names, with a space between stretches.
+pub fn spelled(border: Border) -> Text {
+  words = List.filled_by(border.stretches.size, i => {
+    border.pieces.filter(piece => piece.stretch == i).map(piece => piece.name).join("")
+  })
+
+  words.join(" ")
+}
+
+pub fn problems(border: Border) -> List<(Int, Problem)> {
+  border.reports.map(report => (Int(report.stretch), report.problem))
+}
+
+pub fn is_near(a: Point, b: Point, tolerance: F64 = 1e-4) -> Bool { (a - b).length() <= tolerance }
+
+pub fn is_at(p: Point, x: F64, y: F64) -> Bool { is_near(p, Point { x, y }) }
+
+// Says whether each piece's rail begins where the one before ends.
+pub fn rails_meet(border: Border, is_closed: Bool) -> Bool {
+  pieces = border.pieces
+  for i in 0..pieces.size - (if is_closed { 0 } else { 1 }) {
+    (before, after) = (pieces[i], pieces[(i + 1) % pieces.size])
+    if not is_near(before.outlines[0].end(), after.outlines[0].start) { return false }
+  }
+
+  true
+}
