@@ -9,6 +9,7 @@ import ./src/options
 import ./src/outline
 import ./src/pattern
 import ./src/plane
+import ./src/validate
 
 // Paths and artwork.
 pub type Point = plane.Point
@@ -31,9 +32,11 @@ pub type Placement = plane.Placement
 pub type Stretch = border.Stretch
 pub type Report = border.Report
 pub type Problem = border.Problem
+pub type InvalidInput = validate.InvalidInput
 
 // Lays a pattern along a path. A stretch that can't be fitted isn't a failure: it gets the
 // pattern's plain fallback, and is listed in the border's `reports`.
-pub fn decorate(path: Outline, pattern: Pattern, options: Options = Options {}) -> Border {
+pub fn decorate(path: Outline, pattern: Pattern, options: Options = Options {}) -> Border
+    fails InvalidInput {
   layout.lay_out(path, pattern, options)
 }

@@ -30,14 +30,17 @@ pub data Band { track: read Track, slot: Slot, start: Section, end: Section }
 
 // Returns the tile's outlines, stretched and bent to fill the band. They're made of straight lines.
 pub fn Band.bend(self, tile: Tile, tolerance: F64) -> List<Outline> {
-  // Half of the tolerance is for flattening the artwork, and half for bending the lines.
-  scale = max((@slot.to - @slot.from) / tile.width, 1.0)
+  // Curves are flattened at their stretched size. A connector's slot may have no length at all.
+  width = max(@slot.to - @slot.from, tolerance)
   tile.outlines.map(outline => {
-    var from = @unit_point(outline.start, tile.width)
+    stretched = outline.map(p => point(p.x / tile.width * width, p.y))
+    var from = @unit_point(stretched.start, width)
     var points: List<Point> = [@bent(from)]
-    for edge in outline.edges() {
-      for p in edge.flatten(tolerance / 2.0 / scale)[1..] {
-        to = @unit_point(p, tile.width)
+
+    // Half of the tolerance is for flattening the artwork, and half for bending the lines.
+    for edge in stretched.edges() {
+      for p in edge.flatten(tolerance / 2.0)[1..] {
+        to = @unit_point(p, width)
         @add_line(edit points, from, to, tolerance / 2.0)
         from = to
       }

@@ -10,6 +10,7 @@ import ./row { Fit, Row, Space }
 import ./sew { Spot, Strip }
 import ./split { split }
 import ./track { Track }
+import ./validate
 
 // What's the same for every stretch.
 type Job { pattern: read Pattern, parts: List<Part?>, options: Options }
@@ -18,9 +19,14 @@ type Job { pattern: read Pattern, parts: List<Part?>, options: Options }
 type Side { track: read Track, from: F64, to: F64 }
 
 pub fn lay_out(path: Outline, pattern: Pattern, options: Options) -> Border {
+  validate.check_options(options)
+  validate.check_path(path, options.tolerance)
+  validate.check_pattern(pattern, options.tolerance)
+
   job = Job { pattern, parts: pattern.parts(), options }
   depth = pattern.depth(options.tolerance)
   tracks = split(path, options.corner_angle, options.tolerance, depth)
+  validate.check_length(tracks, options.tolerance)
 
   var sides = List<Side>()
   for track in tracks { sides.push(Side { track, from: 0, to: track.length() }) }

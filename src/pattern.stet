@@ -1,5 +1,6 @@
 // What a border is made of.
 import ./outline { Outline }
+import ./plane { point }
 
 // A piece of artwork, drawn as if the path ran along the x axis from 0 to `width`. It may stick out
 // beyond those ends. The name is only for the caller, who gets it back on each piece.
@@ -62,7 +63,7 @@ internal fn Pattern.depth(self, tolerance: F64) -> F64 {
 
 fn Tile.depth(self, tolerance: F64) -> F64 {
   var depth = 0.0
-  for edge in @outlines.flat_map(outline => outline.edges()) {
+  for edge in @outlines.flat_map(outline => outline.map(p => point(0, p.y)).edges()) {
     for p in edge.flatten(tolerance) { depth = max(depth, p.y.abs()) }
   }
 

@@ -1,0 +1,95 @@
+// Checks the caller's numbers, so that the later stages needn't.
+import ./options { Options }
+import ./outline { Outline }
+import ./pattern { Part, Pattern, Tile }
+import ./track { Track }
+
+// Each Text is the name of the tile that's at fault.
+pub type InvalidInput =
+  | bad_corner_angle
+  | bad_tolerance
+  | empty_path
+  | path_out_of_range
+  | no_steps
+  | bad_size(Text)
+  | bad_artwork(Text)
+  | bad_scales(Text)
+  | motif_too_small(Text)
+
+const out_of_range = "isn't finite, or is over 1e12 times the tolerance"
+
+pub InvalidInput is Shown {
+  fn text(self) -> Text {
+    match self {
+      :bad_corner_angle => "the corner angle has to be from 0.001 to 180 degrees"
+      :bad_tolerance => "the tolerance has to be from 1e-100 to 1e100"
+      :empty_path => "the path is shorter than the tolerance"
+      :path_out_of_range => "the path has a coordinate or a length that {out_of_range}"
+      :no_steps => "the pattern has no motifs"
+      :bad_size(name) => "the size of {name} isn't positive, {out_of_range}"
+      :bad_artwork(name) => "{name} has a coordinate that {out_of_range} or its width"
+      :bad_scales(name) => "{name} needs 0 <= min_scale <= 1 <= max_scale"
+      :motif_too_small(name) => "{name} can be shorter than the tolerance"
+    }
+  }
+}
+
+// Beyond this many tolerances, an F64 is too coarse to count ticks.
+const precision = 1e12
+
+pub fn check_options(options: Options) {
+  // Rounding alone could turn a straight path by a smaller angle.
+  if not (0.001 <= options.corner_angle <= 180.0) { fail InvalidInput.bad_corner_angle }
+
+  // Within this range, the square of a length neither overflows nor vanishes.
+  if not (1e-100 <= options.tolerance <= 1e100) { fail InvalidInput.bad_tolerance }
+}
+
+pub fn check_path(path: Outline, tolerance: F64) {
+  if not is_outline_in_range(path, tolerance, tolerance) { fail InvalidInput.path_out_of_range }
+}
+
+pub fn check_length(tracks: [Track], tolerance: F64) {
+  if tracks.is_empty() { fail InvalidInput.empty_path }
+  length = tracks.sum(track => track.length())
+  if not is_in_range(length, tolerance) { fail InvalidInput.path_out_of_range }
+}
+
+pub fn check_pattern(pattern: Pattern, tolerance: F64) {
+  if pattern.steps.is_empty() { fail InvalidInput.no_steps }
+  for part in pattern.parts() {
+    if part is some(present) { check_part(present, tolerance) }
+  }
+
+  check_tile(pattern.plain, tolerance)
+}
+
+fn check_part(part: Part, tolerance: F64) {
+  Tile { name, width, .. } = part.tile
+  check_tile(part.tile, tolerance)
+  if not (0.0 <= part.min_scale <= 1.0 <= part.max_scale) { fail InvalidInput.bad_scales(name) }
+  check_size(name, width * part.max_scale, tolerance)
+
+  // If a motif could shrink to nothing, any number of them would fit.
+  if part.role == :motif and width * part.min_scale < tolerance {
+    fail InvalidInput.motif_too_small(name)
+  }
+}
+
+// The plain tile is always stretched, so its x only matters as a multiple of its width.
+fn check_tile(tile: Tile, tolerance: F64) {
+  if not (tile.width > 0.0 and tile.width.is_finite()) { fail InvalidInput.bad_size(tile.name) }
+  if not tile.outlines.all(outline => is_outline_in_range(outline, tile.width, tolerance)) {
+    fail InvalidInput.bad_artwork(tile.name)
+  }
+}
+
+fn check_size(name: Str, size: F64, tolerance: F64) {
+  if not (size > 0.0 and is_in_range(size, tolerance)) { fail InvalidInput.bad_size(name) }
+}
+
+fn is_outline_in_range(outline: Outline, x_unit: F64, y_unit: F64) -> Bool {
+  outline.points().all(p => is_in_range(p.x, x_unit) and is_in_range(p.y, y_unit))
+}
+
+fn is_in_range(value: F64, unit: F64) -> Bool { value.abs() / unit <= precision }
