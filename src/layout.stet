@@ -3,6 +3,7 @@ import ./border { Border, Problem, Report, Stretch }
 import ./chain { Link, chain }
 import ./draw { Slot }
 import ./fit { no_span }
+import ./joint { End, joints_of }
 import ./options { Options }
 import ./outline { Outline }
 import ./pattern { Part, Pattern }
@@ -16,7 +17,7 @@ import ./validate
 type Job { pattern: read Pattern, parts: List<Part?>, options: Options }
 
 // A stretch that's being laid out. Its motifs and connectors have to fill it from `from` to `to`.
-type Side { track: read Track, from: F64, to: F64 }
+type Side { track: read Track, start: End, end: End, from: F64, to: F64 }
 
 pub fn lay_out(path: Outline, pattern: Pattern, options: Options) -> Border {
   validate.check_options(options)
@@ -28,8 +29,11 @@ pub fn lay_out(path: Outline, pattern: Pattern, options: Options) -> Border {
   tracks = split(path, options.corner_angle, options.tolerance, depth)
   validate.check_length(tracks, options.tolerance)
 
+  joints = joints_of(tracks, path.is_closed, depth, options)
   var sides = List<Side>()
-  for track in tracks { sides.push(Side { track, from: 0, to: track.length() }) }
+  for i, track in tracks {
+    sides.push(Side(track, joints[i].after, joints[(i + 1) % joints.size].before))
+  }
 
   var border = Border { pieces: [], stretches: [], reports: [] }
   for i, row in job.choose_rows(sides, path.is_closed) {
@@ -37,6 +41,11 @@ pub fn lay_out(path: Outline, pattern: Pattern, options: Options) -> Border {
   }
 
   border
+}
+
+fn Side.new(track: Track, start: End, end: End) -> Side {
+  // On a short stretch, the two ends may leave no room at all.
+  Side { track, start, end, from: start.clear, to: max(track.length() - end.clear, start.clear) }
 }
 
 // Returns each side's row, or none if it's to be plain.
@@ -72,21 +81,14 @@ fn Job.add_stretch(self, edit border: Border, side: Side, choice: Row?) {
   track = side.track
   (stretch, length) = (border.stretches.size, track.length())
 
-  var spots = List<Spot>()
-  if choice is some(row) {
-    spots = @row_spots(side, row)
-  } else {
-    slot = Slot { from: 0, to: length }
-    spots.push(Spot { tile: @pattern.plain, role: :plain, is_rigid: false, slot })
-    border.reports.push(Report {
-      stretch,
-      at: track.point(length / 2.0),
-      problem: @why_plain(side),
-    })
+  if choice is none {
+    at = track.point(length / 2.0)
+    border.reports.push(Report { stretch, at, problem: @why_plain(side) })
   }
 
+  spots = @spots(side, choice)
   motif_count = spots.count(spot => spot.role == :motif)
-  strip = Strip { track, spots, start: track.section(0), end: track.section(length) }
+  strip = Strip { track, spots, start: side.start.edge, end: side.end.edge }
   border.pieces.append(strip.sew(stretch, @options.tolerance))
   border.stretches.push(Stretch {
     start: track.point(0),
@@ -94,6 +96,18 @@ fn Job.add_stretch(self, edit border: Border, side: Side, choice: Row?) {
     length,
     motif_count,
   })
+}
+
+fn Job.spots(self, side: Side, choice: Row?) -> List<Spot> {
+  (from, to) = (0.0, side.track.length())
+  row = choice else return @plain_spots(from, to)
+  @plain_spots(from, side.from) + @row_spots(side, row) + @plain_spots(side.to, to)
+}
+
+// A gap of less than a tick is only rounding, and gets nothing.
+fn Job.plain_spots(self, from: F64, to: F64) -> List<Spot> {
+  if to - from < @options.tick() { return [] }
+  [Spot { tile: @pattern.plain, role: :plain, is_rigid: false, slot: Slot { from, to } }]
 }
 
 fn Job.row_spots(self, side: Side, row: Row) -> List<Spot> {
