@@ -18,6 +18,10 @@ pub fn place(track: Track, slot: Slot, width: F64) -> Placement {
   Placement { origin, degrees: angle_of(x_axis), is_flipped: slot.is_mirrored }
 }
 
+pub fn placed_outlines(placement: Placement, outlines: [Outline]) -> List<Outline> {
+  outlines.map(outline => outline.map(p => placement.apply(p)))
+}
+
 // Returns where a placement puts a line across its artwork.
 pub fn placed_section(placement: Placement, center: Point, across: Point) -> Section {
   placed = placement.apply(center)

@@ -3,10 +3,11 @@ import ./border { Border, Problem, Report, Stretch }
 import ./chain { Link, chain }
 import ./draw { Slot }
 import ./fit { no_span }
-import ./joint { End, joints_of }
+import ./joint { End, Frame, Joint }
 import ./options { Options }
 import ./outline { Outline }
 import ./pattern { Part, Pattern }
+import ./plane { Point }
 import ./row { Fit, Row, Space }
 import ./sew { Spot, Strip }
 import ./split { split }
@@ -29,7 +30,7 @@ pub fn lay_out(path: Outline, pattern: Pattern, options: Options) -> Border {
   tracks = split(path, options.corner_angle, options.tolerance, depth)
   validate.check_length(tracks, options.tolerance)
 
-  joints = joints_of(tracks, path.is_closed, depth, options)
+  joints = Frame { tracks, is_closed: path.is_closed, pattern, depth, options }.joints()
   var sides = List<Side>()
   for i, track in tracks {
     sides.push(Side(track, joints[i].after, joints[(i + 1) % joints.size].before))
@@ -37,10 +38,21 @@ pub fn lay_out(path: Outline, pattern: Pattern, options: Options) -> Border {
 
   var border = Border { pieces: [], stretches: [], reports: [] }
   for i, row in job.choose_rows(sides, path.is_closed) {
+    add_joint(edit border, joints[i], i, tracks[i].point(0))
     job.add_stretch(edit border, sides[i], row)
   }
 
+  if not path.is_closed {
+    last = tracks.size - 1
+    add_joint(edit border, joints[last + 1], last, border.stretches[last].end)
+  }
+
   border
+}
+
+fn add_joint(edit border: Border, joint: Joint, stretch: Size, at: Point) {
+  if joint.piece is some(piece) { border.pieces.push(piece) }
+  if joint.problem is some(problem) { border.reports.push(Report { stretch, at, problem }) }
 }
 
 fn Side.new(track: Track, start: End, end: End) -> Side {
@@ -99,7 +111,7 @@ fn Job.add_stretch(self, edit border: Border, side: Side, choice: Row?) {
 }
 
 fn Job.spots(self, side: Side, choice: Row?) -> List<Spot> {
-  (from, to) = (0.0, side.track.length())
+  (from, to) = (side.start.covered, side.track.length() - side.end.covered)
   row = choice else return @plain_spots(from, to)
   @plain_spots(from, side.from) + @row_spots(side, row) + @plain_spots(side.to, to)
 }

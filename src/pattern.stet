@@ -18,11 +18,15 @@ pub data Step { motif: Motif, connector: Elastic? = none }
 pub data Pattern {
   // The sequence that repeats.
   steps: List<Step>,
+  // Rigid pieces for the tips of an open path. Draw both as for its end, with the tip at `width`.
+  // The one at the start is mirrored.
+  start_cap: Tile? = none,
+  end_cap: Tile? = none,
   // The fallback, which is stretched as far as it has to be.
   plain: Tile = Tile.line(1),
 }
 
-pub type Role = motif | connector | plain
+pub type Role = motif | connector | cap | plain
 
 // A motif or a connector, in the one form that's used to lay out both.
 internal data Part { tile: Tile, role: Role, is_rigid: Bool, min_scale: F64, max_scale: F64 }

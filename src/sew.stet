@@ -1,6 +1,6 @@
 // Draws the pieces of one stretch, so that each meets the next.
 import ./border { Piece }
-import ./draw { Band, Slot, place, placed_section }
+import ./draw { Band, Slot, place, placed_outlines, placed_section }
 import ./pattern { Role, Tile }
 import ./plane { Placement, point }
 import ./track { Section, Track }
@@ -16,7 +16,7 @@ pub fn Strip.sew(self, stretch: Size, tolerance: F64) -> List<Piece> {
     Spot { tile, role, slot, .. } = @spots[i]
     placement = @spots[i].placement(@track)
     outlines = if placement is some(rigid) {
-      tile.outlines.map(outline => outline.map(p => rigid.apply(p)))
+      placed_outlines(rigid, tile.outlines)
     } else {
       Band { track: @track, slot, start: @seam(i), end: @seam(i + 1) }.bend(tile, tolerance)
     }

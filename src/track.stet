@@ -85,6 +85,29 @@ fn Track.section_within(self, along: F64) -> Section {
   }
 }
 
+// Returns how far the track runs from one of its ends before it first gets `radius` away. If it
+// never does, that includes some of the straight line beyond its other end.
+pub fn Track.length_within(self, radius: F64, from_end: Bool) -> F64 {
+  last = @stations.size - 1
+  origin = @stations[if from_end { last } else { 0 }]
+  var inside = origin, heading = if from_end { -@heading(0) } else { @heading(@length()) }
+  for i in 1..=last {
+    next = @stations[if from_end { last - i } else { i }]
+    if distance(origin.section.center, next.section.center) >= radius {
+      heading = (next.section.center - inside.section.center).normalize_or_zero()
+      break
+    }
+
+    inside = next
+  }
+
+  // Find where the line from the last station inside the circle crosses it.
+  offset = inside.section.center - origin.section.center
+  ahead = offset.dot(heading)
+  spare = (radius - offset.length()) * (radius + offset.length())
+  (inside.along - origin.along).abs() + (ahead * ahead + spare).sqrt() - ahead
+}
+
 // Lists the distances at which the track may change direction, strictly between two others.
 pub fn Track.kinks_between(self, from: F64, to: F64) -> List<F64> {
   var kinks = List<F64>()

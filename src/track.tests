@@ -26,3 +26,10 @@ test "a ring wraps around" {
 test "a miter stays short where the path doubles back" {
   expect miter(point(0, 0), point(1, 0), point(-1, 0)).across.length().is_near(4, 1e-9)
 }
+
+test "a straight reach covers more of a track that turns" {
+  expect elbow().length_within(10, false).is_near(10, 1e-9)
+  expect elbow().length_within(34, false).is_near(46, 1e-9)
+  expect elbow().length_within(41, true).is_near(49, 1e-9)
+  expect elbow().length_within(58, true).is_near(40.0 + 42.0, 1e-9)
+}

@@ -61,6 +61,12 @@ pub fn check_pattern(pattern: Pattern, tolerance: F64) {
     if part is some(present) { check_part(present, tolerance) }
   }
 
+  for cap in [pattern.start_cap, pattern.end_cap] {
+    tile = cap else continue
+    check_tile(tile, tolerance)
+    check_size(tile.name, tile.width, tolerance)
+  }
+
   check_tile(pattern.plain, tolerance)
 }
 
