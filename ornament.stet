@@ -22,6 +22,7 @@ pub type Step = pattern.Step
 pub type Motif = pattern.Motif
 pub type Elastic = pattern.Elastic
 pub type Tile = pattern.Tile
+pub type Corner = pattern.Corner
 pub type Options = options.Options
 
 // What comes back.

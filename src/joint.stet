@@ -2,8 +2,9 @@
 import ./border { Piece, Problem }
 import ./draw { Slot, place, placed_outlines, placed_section }
 import ./options { Options }
-import ./pattern { Pattern, Tile }
-import ./plane { Point, direction, distance, point, turn_between }
+import ./pattern { Corner, Pattern, Tile }
+import ./plane { Placement, Point, angle_of, direction, distance, point, turn_between }
+import ./split { angle_slack }
 import ./track { Section, Track, miter }
 
 // How one end of a stretch is finished, by distance from the joint. A cap or a corner piece has
@@ -27,6 +28,9 @@ pub data Frame {
 // A stretch as it's seen from one of its ends. A piece there may cover as much as `room`.
 type Arm { track: read Track, stretch: Size, is_arriving: Bool, room: F64 }
 
+// A way to put a piece on a corner. `mismatch` is how many degrees their turns differ by.
+type CornerUse { corner: read Corner, placement: Placement, mismatch: F64 }
+
 // Returns the joint at the start of each track, and if the path is open, one more at its end.
 //
 // Each joint first chooses as if it had its stretches to itself, and then again with the room that
@@ -47,7 +51,21 @@ fn Frame.joint(self, at: Size, taken_before: F64, taken_after: F64) -> Joint {
   if after.track.is_ring { return square_joint(after) }
   if at == count { return tip_joint(before, @pattern.end_cap) }
   if at == 0 and not @is_closed { return tip_joint(after, @pattern.start_cap) }
-  mitered_joint(before, after, @depth, @options)
+  @corner_joint(before, after)
+}
+
+fn Frame.corner_joint(self, before: Arm, after: Arm) -> Joint {
+  mitered = mitered_joint(before, after, @depth, @options)
+  if @pattern.corners.is_empty() { return mitered }
+
+  suitable = @pattern.corners.flat_map(corner => suitable_uses(corner, before, after))
+  if suitable.is_empty() { return Joint { ..mitered, problem: :no_corner_for_turn } }
+
+  roomy =
+    suitable.filter(use => before.has_room(use.corner.reach) and after.has_room(use.corner.reach))
+  best = roomy.min_by(use => use.rank())
+    else return Joint { ..mitered, problem: :no_room_for_corner }
+  best.joint(before, after, mitered.after.clear)
 }
 
 // However much the other end wants, each is entitled to half. The extra tick is for rounding.
@@ -57,12 +75,10 @@ fn Frame.arm(self, stretch: Size, is_arriving: Bool, taken: F64) -> Arm {
   Arm { track: @tracks[stretch], stretch, is_arriving, room }
 }
 
-// Returns how much of the arm a rigid piece covers if it reaches this far in a straight line, or
-// none if there isn't room for it.
-fn Arm.cover(self, reach: F64) -> F64? {
-  covered = @track.length_within(reach, @is_arriving)
-  if covered <= @room { covered } else { none }
-}
+// Returns how much of the arm a rigid piece covers if it reaches this far in a straight line.
+fn Arm.cover(self, reach: F64) -> F64 { @track.length_within(reach, @is_arriving) }
+
+fn Arm.has_room(self, reach: F64) -> Bool { @cover(reach) <= @room }
 
 fn Arm.along(self, away: F64) -> F64 {
   if @is_arriving { @track.length() - away } else { away }
@@ -81,9 +97,11 @@ fn square_joint(arm: Arm) -> Joint {
 
 fn tip_joint(arm: Arm, wanted: Tile?) -> Joint {
   cap = wanted else return square_joint(arm)
-  covered = arm.cover(cap.width)
-    else return Joint { ..square_joint(arm), problem: :no_room_for_cap }
+  if not arm.has_room(cap.width) {
+    return Joint { ..square_joint(arm), problem: :no_room_for_cap }
+  }
 
+  covered = arm.cover(cap.width)
   (tip, neck) = (arm.along(0), arm.along(covered))
   slot = Slot { from: min(tip, neck), to: max(tip, neck), is_mirrored: not arm.is_arriving }
   placement = place(arm.track, slot, cap.width)
@@ -99,6 +117,65 @@ fn tip_joint(arm: Arm, wanted: Tile?) -> Joint {
 
   end = End { covered, clear: covered, edge: placed_section(placement, point(0, 0), point(0, 1)) }
   Joint { before: end, after: end, piece }
+}
+
+// The turn is measured between the points where the piece's arms would end, so that it allows for
+// curved sides. Any mismatch is split evenly between the two.
+fn suitable_uses(corner: Corner, before: Arm, after: Arm) -> List<CornerUse> {
+  origin = after.point(0)
+  arriving = origin - before.point(before.cover(corner.reach))
+  leaving = after.point(after.cover(corner.reach)) - origin
+
+  drawn = corner.turn else {
+    degrees = angle_of(arriving) + turn_between(arriving, leaving) / 2.0
+    return [CornerUse { corner, placement: Placement { origin, degrees }, mismatch: 0 }]
+  }
+
+  var uses = List<CornerUse>()
+  for is_flipped in [false, true] {
+    if is_flipped and not corner.may_flip { continue }
+    expected = arriving.rotate(direction(if is_flipped { -drawn } else { drawn }))
+    mismatch = turn_between(expected, leaving)
+    if mismatch.abs() > corner.leeway + angle_slack { continue }
+    placement = Placement { origin, degrees: angle_of(arriving) + mismatch / 2.0, is_flipped }
+    uses.push(CornerUse { corner, placement, mismatch })
+  }
+
+  uses
+}
+
+// A piece that was drawn for the turn comes first, then the nearest, and then one that isn't
+// flipped.
+fn CornerUse.rank(self) -> (Bool, F64, Bool) {
+  (@corner.turn is none, (@mismatch.abs() / angle_slack).round(), @placement.is_flipped)
+}
+
+fn CornerUse.joint(self, before: Arm, after: Arm, miter_clear: F64) -> Joint {
+  (arrival, departure) = (@end(before, miter_clear), @end(after, miter_clear))
+  piece = Piece {
+    name: @corner.name,
+    role: :corner,
+    outlines: placed_outlines(@placement, @corner.outlines),
+    placement: @placement,
+    stretch: after.stretch,
+    from: -arrival.covered,
+    to: departure.covered,
+  }
+
+  Joint { before: arrival, after: departure, piece }
+}
+
+fn CornerUse.end(self, arm: Arm, miter_clear: F64) -> End {
+  covered = arm.cover(@corner.reach)
+
+  // A piece for any turn has no edges to meet, and may be too small to keep the two sides apart.
+  drawn = @corner.turn
+    else return End { covered, clear: max(covered, miter_clear), edge: arm.section(covered) }
+
+  heading = direction(if arm.is_arriving { 0.0 } else { drawn })
+  center = heading * (if arm.is_arriving { -@corner.reach } else { @corner.reach })
+  across = heading.perpendicular() * (if @placement.is_flipped { -1.0 } else { 1.0 })
+  End { covered, clear: covered, edge: placed_section(@placement, center, across) }
 }
 
 fn mitered_joint(before: Arm, after: Arm, depth: F64, options: Options) -> Joint {

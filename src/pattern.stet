@@ -15,9 +15,26 @@ pub type Motif = rigid(Tile) | flexible(Elastic)
 // A motif, and the connector that leads from it to the next one.
 pub data Step { motif: Motif, connector: Elastic? = none }
 
+// A rigid piece for a sharp turn, drawn with the corner at the origin and the path arriving along
+// the x axis. It takes the place of the border for `reach` on either side of the corner.
+pub data Corner {
+  name: Text,
+  reach: F64,
+  outlines: List<Outline>,
+  // The degrees by which the path turns in the drawing, where +90 leaves along +y. None is for a
+  // piece such as a rosette, which suits any turn, and is drawn as if the path went straight on.
+  turn: F64? = 90.0,
+  // How many degrees a real turn may differ from that.
+  leeway: F64 = 10,
+  // Whether it can be flipped to turn the other way, which swaps the border's two sides.
+  may_flip: Bool = true,
+}
+
 pub data Pattern {
   // The sequence that repeats.
   steps: List<Step>,
+  // Each corner gets the piece whose turn is nearest, of those that suit it and have room.
+  corners: List<Corner> = [],
   // Rigid pieces for the tips of an open path. Draw both as for its end, with the tip at `width`.
   // The one at the start is mirrored.
   start_cap: Tile? = none,
@@ -26,7 +43,7 @@ pub data Pattern {
   plain: Tile = Tile.line(1),
 }
 
-pub type Role = motif | connector | cap | plain
+pub type Role = motif | connector | corner | cap | plain
 
 // A motif or a connector, in the one form that's used to lay out both.
 internal data Part { tile: Tile, role: Role, is_rigid: Bool, min_scale: F64, max_scale: F64 }

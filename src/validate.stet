@@ -1,7 +1,7 @@
 // Checks the caller's numbers, so that the later stages needn't.
 import ./options { Options }
 import ./outline { Outline }
-import ./pattern { Part, Pattern, Tile }
+import ./pattern { Corner, Part, Pattern, Tile }
 import ./track { Track }
 
 // Each Text is the name of the tile that's at fault.
@@ -14,7 +14,8 @@ pub type InvalidInput =
   | bad_size(Text)
   | bad_artwork(Text)
   | bad_scales(Text)
-  | motif_too_small(Text)
+  | bad_turn(Text)
+  | too_small(Text)
 
 const out_of_range = "isn't finite, or is over 1e12 times the tolerance"
 
@@ -29,7 +30,8 @@ pub InvalidInput is Shown {
       :bad_size(name) => "the size of {name} isn't positive, {out_of_range}"
       :bad_artwork(name) => "{name} has a coordinate that {out_of_range} or its width"
       :bad_scales(name) => "{name} needs 0 <= min_scale <= 1 <= max_scale"
-      :motif_too_small(name) => "{name} can be shorter than the tolerance"
+      :bad_turn(name) => "{name} needs a turn from -180 to 180, and a leeway from 0 to 180"
+      :too_small(name) => "{name} can be shorter than the tolerance"
     }
   }
 }
@@ -67,6 +69,7 @@ pub fn check_pattern(pattern: Pattern, tolerance: F64) {
     check_size(tile.name, tile.width, tolerance)
   }
 
+  for corner in pattern.corners { check_corner(corner, tolerance) }
   check_tile(pattern.plain, tolerance)
 }
 
@@ -78,8 +81,20 @@ fn check_part(part: Part, tolerance: F64) {
 
   // If a motif could shrink to nothing, any number of them would fit.
   if part.role == :motif and width * part.min_scale < tolerance {
-    fail InvalidInput.motif_too_small(name)
+    fail InvalidInput.too_small(name)
   }
+}
+
+fn check_corner(corner: Corner, tolerance: F64) {
+  Corner { name, reach, outlines, turn, leeway, .. } = corner
+  check_size(name, reach, tolerance)
+  if reach < tolerance { fail InvalidInput.too_small(name) }
+  if not outlines.all(outline => is_outline_in_range(outline, tolerance, tolerance)) {
+    fail InvalidInput.bad_artwork(name)
+  }
+
+  if turn is some(degrees) and not (degrees.abs() <= 180.0) { fail InvalidInput.bad_turn(name) }
+  if not (0.0 <= leeway <= 180.0) { fail InvalidInput.bad_turn(name) }
 }
 
 // The plain tile is always stretched, so its x only matters as a multiple of its width.

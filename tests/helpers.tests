@@ -1,5 +1,5 @@
 // Patterns and measurements that the other tests share.
-import ornament { Border, Elastic, Outline, Pattern, Point, Problem, Step, Tile }
+import ornament { Border, Corner, Elastic, Outline, Pattern, Point, Problem, Step, Tile }
 
 // A tile's first outline is a rail beside the path, which shows whether neighbors meet.
 pub fn rail(name: Str, width: F64) -> Tile {
@@ -22,6 +22,18 @@ pub fn flags(letters: Str) -> Pattern {
   })
 
   Pattern { steps, plain: rail("_", 1) }
+}
+
+// A corner piece whose first outline is the rail, mitered.
+pub fn elbow(name: Str, turn: F64, reach: F64) -> Corner {
+  (cos, sin) = (turn.to_radians().cos(), turn.to_radians().sin())
+  rail_in = Outline.at(-reach, 2).line_to(-2.0 * (turn / 2.0).to_radians().tan(), 2)
+  outline = rail_in.line_to(reach * cos - 2.0 * sin, reach * sin + 2.0 * cos)
+  Corner { name, reach, outlines: [outline], turn }
+}
+
+pub fn rosette(name: Str, reach: F64) -> Corner {
+  Corner { name, reach, outlines: [Outline.circle(0, 0, reach)], turn: none }
 }
 
 pub fn line(length: F64) -> Outline { Outline.at(0, 0).line_to(length, 0) }

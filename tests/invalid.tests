@@ -1,5 +1,5 @@
 // Input that's refused, and unusual input that isn't.
-import ornament { Elastic, Options, Outline, Pattern, Step, Tile, decorate }
+import ornament { Corner, Elastic, Options, Outline, Pattern, Step, Tile, decorate }
 import ./helpers { flag, flags, line, rail, spelled }
 
 fn linked_by(min_scale: F64, max_scale: F64) -> Pattern {
@@ -9,11 +9,13 @@ fn linked_by(min_scale: F64, max_scale: F64) -> Pattern {
 
 fn only(tile: Tile) -> Pattern { Pattern { steps: [Step { motif: :rigid(tile) }] } }
 
+fn turning(corner: Corner) -> Pattern { Pattern { ..flags("A"), corners: [corner] } }
+
 expect decorate(Outline.at(1, 1), flags("A")) fails :empty_path
 expect decorate(line(0).closed(), flags("A")) fails :empty_path
 expect decorate(line(9e9).closed(), flags("A")) fails :path_out_of_range
 expect decorate(line(50), flags("")) fails :no_steps
-expect decorate(line(50), only(flag("A", 0.001))) fails :motif_too_small("A")
+expect decorate(line(50), only(flag("A", 0.001))) fails :too_small("A")
 expect decorate(line(50), linked_by(1, F64.infinity())) fails :bad_size("-")
 
 test "a number that's out of range is refused, wherever it is" {
@@ -26,6 +28,18 @@ test "a number that's out of range is refused, wherever it is" {
 
   plain = Tile { name: "_", width: 1, outlines: [line(bad)] }
   expect decorate(line(50), Pattern { ..flags("A"), plain }) fails :bad_artwork("_")
+}
+
+test "a corner piece is checked too" {
+  bad = each(F64.nan(), F64.infinity(), -1e200)
+  good = Corner { name: "L", reach: 5, outlines: [] }
+  expect decorate(line(50), turning(Corner { ..good, reach: bad })) fails :bad_size("L")
+  expect decorate(line(50), turning(Corner { ..good, reach: 1e-9 })) fails :too_small("L")
+  expect decorate(line(50), turning(Corner { ..good, turn: bad })) fails :bad_turn("L")
+  expect decorate(line(50), turning(Corner { ..good, leeway: bad })) fails :bad_turn("L")
+
+  drawn = Corner { ..good, outlines: [line(bad)] }
+  expect decorate(line(50), turning(drawn)) fails :bad_artwork("L")
 }
 
 test "a tile's own width has to be within its limits" {

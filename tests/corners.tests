@@ -1,0 +1,70 @@
+// Choosing corner pieces, and joining them to the sides.
+import ornament { Corner, Outline, Pattern, decorate }
+import ./helpers { elbow, flags, line, problems, rails_meet, rosette, spelled }
+
+fn turning(corners: [Corner]) -> Pattern { Pattern { ..flags("A"), corners } }
+
+// Two lines of 100, with a turn between them.
+fn bend(degrees: F64) -> Outline {
+  line(100).line_to(100.0 + 100.0 * degrees.to_radians().cos(), 100.0 * degrees.to_radians().sin())
+}
+
+fn chosen(path: Outline, corners: [Corner]) -> Text {
+  pieces = decorate(path, turning(corners)).pieces
+  pieces.filter(piece => piece.role == :corner).map(piece => piece.name).join("")
+}
+
+test "a frame gets a piece at each corner" {
+  border = decorate(Outline.rectangle(0, 0, 45, 30), turning([elbow("L", 90, 5)]))
+  expect spelled(border) == "L-A-A- L-A- L-A-A- L-A-"
+  expect border.reports.is_empty() and rails_meet(border, true)
+  expect border.pieces[6].outlines[0].svg_path() == "M40,2 L43,2 L43,5"
+}
+
+test "the nearest turn is chosen, and a rosette takes the rest" {
+  corners = [rosette("O", 5), elbow("L", 90, 5), elbow("V", 100, 5), elbow("R", -90, 5)]
+  turns = [80.0, 94.0, 96.0, 110.0, 111.0, 45.0, -90.0, -100.0]
+  expect turns.map(turn => chosen(bend(turn), corners)).join("") == "LLVVOORV"
+}
+
+test "the sides meet a piece whose turn is a little off" {
+  expect rails_meet(decorate(bend(each(82.0, 97.0)), turning([elbow("L", 90, 10)])), false)
+}
+
+test "a piece is flipped for the opposite turn, if it may be" {
+  pieces = decorate(bend(-90), turning([elbow("L", 90, 5)])).pieces
+  at = pieces.find_where(piece => piece.role == :corner) else panic("there's a corner")
+  expect pieces[at].outlines[0].svg_path() == "M95,-2 L98,-2 L98,-5"
+  expect pieces[at + 1].outlines[0].svg_path() == "M102,-5 L102,-10"
+  expect chosen(bend(-90), [Corner { ..elbow("L", 90, 5), may_flip: false }]) == ""
+}
+
+test "a turn that no piece suits is mitered and reported" {
+  border = decorate(bend(60), turning([elbow("L", 90, 5)]))
+  expect problems(border) == [(1, :no_corner_for_turn)] and rails_meet(border, false)
+  expect border.stretches.all(stretch => stretch.motif_count == 6)
+}
+
+test "a smaller piece is chosen where the first would overlap its neighbor" {
+  corners = [elbow("L", 90, 20), elbow("s", 90, 5)]
+  expect chosen(Outline.rectangle(0, 0, 100, 40), corners) == "LLLL"
+  expect chosen(Outline.rectangle(0, 0, 100, 39), corners) == "ssss"
+
+  border = decorate(Outline.rectangle(0, 0, 100, 9), turning(corners))
+  expect border.reports.count(report => report.problem == :no_room_for_corner) == 4
+  expect rails_meet(border, true)
+}
+
+test "motifs stay clear of each other at a spike, even behind a small rosette" {
+  pieces = decorate(bend(160), turning([rosette("O", 3)])).pieces
+  plain =
+    pieces.first_where(piece => piece.stretch == 1 and piece.role == :plain) else panic("none")
+  expect plain.from.is_near(3, 1e-9) and plain.to.is_near(2.0 * 80.0.to_radians().tan(), 1e-9)
+}
+
+test "a teardrop's one corner serves both ends of its one stretch" {
+  teardrop = Outline.at(0, 0).curve_to(200, 0, 0, 200, 0, 0).closed()
+  border = decorate(teardrop, turning([elbow("L", 90, 5)]))
+  expect spelled(border).starts_with("L-A-") and border.stretches.size == 1
+  expect border.reports.is_empty() and rails_meet(border, true)
+}
