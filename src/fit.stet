@@ -11,6 +11,11 @@ pub const no_span = Span { least: 0, natural: 0, most: 0 }
 
 pub fn Span.allows(self, length: Ticks) -> Bool { @least <= length <= @most }
 
+// The limits are rounded outward.
+pub fn Span.half(self) -> Span {
+  Span { least: @least / 2, natural: @natural / 2, most: @most - @most / 2 }
+}
+
 pub fn total(spans: [Span]) -> Span {
   claim result.least == spans.sum(span => span.least)
   claim result.natural == spans.sum(span => span.natural)

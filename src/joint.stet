@@ -65,7 +65,10 @@ fn Frame.corner_joint(self, before: Arm, after: Arm) -> Joint {
     suitable.filter(use => before.has_room(use.corner.reach) and after.has_room(use.corner.reach))
   best = roomy.min_by(use => use.rank())
     else return Joint { ..mitered, problem: :no_room_for_corner }
-  best.joint(before, after, mitered.after.clear)
+
+  // With every other piece reversed, even lopsided ones mirror each other across a side.
+  is_reversed = @options.is_symmetric and after.stretch % 2 == 1
+  best.joint(before, after, mitered.after.clear, is_reversed)
 }
 
 // However much the other end wants, each is entitled to half. The extra tick is for rounding.
@@ -150,19 +153,28 @@ fn CornerUse.rank(self) -> (Bool, F64, Bool) {
   (@corner.turn is none, (@mismatch.abs() / angle_slack).round(), @placement.is_flipped)
 }
 
-fn CornerUse.joint(self, before: Arm, after: Arm, miter_clear: F64) -> Joint {
+fn CornerUse.joint(self, before: Arm, after: Arm, miter_clear: F64, is_reversed: Bool) -> Joint {
+  placement = if is_reversed { @reversed_placement() } else { @placement }
   (arrival, departure) = (@end(before, miter_clear), @end(after, miter_clear))
   piece = Piece {
     name: @corner.name,
     role: :corner,
-    outlines: placed_outlines(@placement, @corner.outlines),
-    placement: @placement,
+    outlines: placed_outlines(placement, @corner.outlines),
+    placement,
     stretch: after.stretch,
     from: -arrival.covered,
     to: departure.covered,
   }
 
   Joint { before: arrival, after: departure, piece }
+}
+
+// Reflects the piece in the line that bisects it, which swaps its two arms.
+fn CornerUse.reversed_placement(self) -> Placement {
+  Placement { origin, degrees, is_flipped } = @placement
+  drawn = @corner.turn else 0.0
+  turn = if is_flipped { -drawn } else { drawn }
+  Placement { origin, degrees: degrees + turn - 180.0, is_flipped: not is_flipped }
 }
 
 fn CornerUse.end(self, arm: Arm, miter_clear: F64) -> End {

@@ -11,11 +11,18 @@ import ./plane { Point }
 import ./row { Fit, Row, Space }
 import ./sew { Spot, Strip }
 import ./split { split }
+import ./symmetry
 import ./track { Track }
 import ./validate
 
-// What's the same for every stretch.
-type Job { pattern: read Pattern, parts: List<Part?>, options: Options }
+// What's the same for every stretch. For a symmetric border, `symmetric_parts` says which parts are
+// their own mirror images.
+type Job {
+  pattern: read Pattern,
+  options: Options,
+  parts: List<Part?>,
+  symmetric_parts: List<Bool>?,
+}
 
 // A stretch that's being laid out. Its motifs and connectors have to fill it from `from` to `to`.
 type Side { track: read Track, start: End, end: End, from: F64, to: F64 }
@@ -25,7 +32,7 @@ pub fn lay_out(path: Outline, pattern: Pattern, options: Options) -> Border {
   validate.check_path(path, options.tolerance)
   validate.check_pattern(pattern, options.tolerance)
 
-  job = Job { pattern, parts: pattern.parts(), options }
+  job = Job(pattern, options)
   depth = pattern.depth(options.tolerance)
   tracks = split(path, options.corner_angle, options.tolerance, depth)
   validate.check_length(tracks, options.tolerance)
@@ -33,7 +40,7 @@ pub fn lay_out(path: Outline, pattern: Pattern, options: Options) -> Border {
   joints = Frame { tracks, is_closed: path.is_closed, pattern, depth, options }.joints()
   var sides = List<Side>()
   for i, track in tracks {
-    sides.push(Side(track, joints[i].after, joints[(i + 1) % joints.size].before))
+    sides.push(job.side(track, joints[i].after, joints[(i + 1) % joints.size].before))
   }
 
   var border = Border { pieces: [], stretches: [], reports: [] }
@@ -55,15 +62,36 @@ fn add_joint(edit border: Border, joint: Joint, stretch: Size, at: Point) {
   if joint.problem is some(problem) { border.reports.push(Report { stretch, at, problem }) }
 }
 
-fn Side.new(track: Track, start: End, end: End) -> Side {
+fn Job.new(pattern: Pattern, options: Options) -> Job {
+  parts = pattern.parts()
+  if not options.is_symmetric {
+    return Job { pattern, options, parts, symmetric_parts: none }
+  }
+
+  symmetric_parts = parts.map(present => {
+    part = present else return true
+    symmetry.is_symmetric(part.tile, options.tolerance)
+  })
+
+  Job { pattern, options, parts, symmetric_parts }
+}
+
+fn Job.side(self, track: Track, start: End, end: End) -> Side {
+  // A symmetric row is centered on the stretch, even if its two ends take different amounts.
+  margin = if @options.is_symmetric { max(start.clear, end.clear) } else { 0.0 }
+  (from, to) = (max(start.clear, margin), track.length() - max(end.clear, margin))
+
   // On a short stretch, the two ends may leave no room at all.
-  Side { track, start, end, from: start.clear, to: max(track.length() - end.clear, start.clear) }
+  Side { track, start, end, from, to: max(from, to) }
 }
 
 // Returns each side's row, or none if it's to be plain.
 fn Job.choose_rows(self, sides: [Side], is_closed: Bool) -> List<Row?> {
   links = sides.map(side => Link { room: @space(side).room, fits: @fits(side) })
-  if sides[0].track.is_ring { return links.map(link => link.fits.first()?.row) }
+  if sides[0].track.is_ring or @options.is_symmetric {
+    return links.map(link => link.fits.first()?.row)
+  }
+
   chain(links, @parts.size, is_closed)
 }
 
@@ -71,8 +99,15 @@ fn Job.choose_rows(self, sides: [Side], is_closed: Bool) -> List<Row?> {
 // best.
 fn Job.fits(self, side: Side) -> List<Fit> {
   space = @space(side)
-  if not side.track.is_ring { return space.running_fits() }
-  if space.ring_fit() is some(fit) { [fit] } else { [] }
+  best = if @symmetric_parts is some(symmetric) {
+    space.mirrored_fit(symmetric, side.track.is_ring)
+  } else if side.track.is_ring {
+    space.ring_fit()
+  } else {
+    return space.running_fits()
+  }
+
+  if best is some(fit) { [fit] } else { [] }
 }
 
 fn Job.space(self, side: Side) -> Space {
@@ -82,7 +117,11 @@ fn Job.space(self, side: Side) -> Space {
     @options.span(width * part.min_scale, width, width * part.max_scale)
   })
 
-  Space { cycle, room: @options.ticks(side.to - side.from) }
+  Space { cycle, room: @options.ticks(@row_end(side) - side.from) }
+}
+
+fn Job.row_end(self, side: Side) -> F64 {
+  if @options.is_symmetric { (side.from + side.to) / 2.0 } else { side.to }
 }
 
 fn Job.why_plain(self, side: Side) -> Problem {
@@ -123,19 +162,33 @@ fn Job.plain_spots(self, from: F64, to: F64) -> List<Spot> {
 }
 
 fn Job.row_spots(self, side: Side, row: Row) -> List<Spot> {
-  space = @space(side)
-  var spots = List<Spot>(), ticks = 0, from = side.from
-  for i, length in space.lengths(row) {
-    ticks += length
-    fraction = F64(ticks) / F64(space.room)
-    to = side.from * (1.0 - fraction) + side.to * fraction
-    if @parts[row.part(i)] is some(part) {
-      slot = Slot { from, to }
-      spots.push(Spot { tile: part.tile, role: part.role, is_rigid: part.is_rigid, slot })
+  var spots = List<Spot>(), reflections = List<Spot>()
+  for i, slot in @slots(side, row) {
+    part = @parts[row.part(i)] else continue
+    spot = Spot { tile: part.tile, role: part.role, is_rigid: part.is_rigid, slot }
+    spots.push(spot)
+    if @options.is_symmetric and not row.is_halved(i) {
+      image = Slot { from: side.reflect(slot.to), to: side.reflect(slot.from), is_mirrored: true }
+      reflections.push(Spot { ..spot, slot: image })
     }
-
-    from = to
   }
 
-  spots
+  spots + reflections.reversed()
 }
+
+// Returns a slot for each part of a row. A halved part gets its other half back, beyond the mirror.
+fn Job.slots(self, side: Side, row: Row) -> List<Slot> {
+  space = @space(side)
+  var seams: List<F64> = [side.from], ticks = 0
+  for length in space.lengths(row) {
+    ticks += length
+    fraction = F64(ticks) / F64(space.room)
+    seams.push(side.from * (1.0 - fraction) + @row_end(side) * fraction)
+  }
+
+  if row.halves_first { seams[0] = -seams[1] }
+  if row.halves_last { seams[row.size] = side.reflect(seams[row.size - 1]) }
+  List.filled_by(row.size, i => Slot { from: seams[i], to: seams[i + 1] })
+}
+
+fn Side.reflect(self, along: F64) -> F64 { @from + @to - along }

@@ -2,6 +2,8 @@
 import ./fit { Span, Ticks }
 
 pub data Options {
+  // Whether each stretch is mirrored about its midpoint.
+  is_symmetric: Bool = false,
   // The path is split wherever it turns by at least this many degrees.
   corner_angle: F64 = 25,
   // Roughly how far a bent outline may be from the true curve, in the path's own units. Details of

@@ -4,8 +4,15 @@
 // Part 0 is the connector that leads to the first motif.
 import ./fit { Span, Ticks, count_laps, share, total }
 
-// A run of consecutive parts, which may go round the cycle many times.
-pub data Row { period: Size, first: Size, size: Size } where first < period and size >= 2
+// A run of consecutive parts, which may go round the cycle many times. For a symmetric stretch it's
+// the first half, and a part that the mirror passes through is halved.
+pub data Row {
+  period: Size,
+  first: Size,
+  size: Size,
+  halves_first: Bool = false,
+  halves_last: Bool = false,
+} where first < period and size >= 2
 
 // What a row has to fill, and how long each part of the cycle may be there.
 pub data Space { cycle: List<Span>, room: Ticks }
@@ -17,7 +24,19 @@ pub fn Row.part(self, at: Size) -> Size { (@first + at) % @period }
 
 pub fn Row.last(self) -> Size { @part(@size - 1) }
 
-fn Row.spans(self, cycle: [Span]) -> List<Span> { List.filled_by(@size, at => cycle[@part(at)]) }
+pub fn Row.is_halved(self, at: Size) -> Bool {
+  (at == 0 and @halves_first) or (at == @size - 1 and @halves_last)
+}
+
+fn Row.spans(self, cycle: [Span]) -> List<Span> {
+  List.filled_by(@size, at => if @is_halved(at) {
+    cycle[@part(at)].half()
+  } else {
+    cycle[@part(at)]
+  })
+}
+
+fn is_connector(part: Size) -> Bool { part % 2 == 0 }
 
 // Returns the length of each piece of a row that fits.
 pub fn Space.lengths(self, row: Row) -> List<Ticks> { share(row.spans(@cycle), @room) }
@@ -41,6 +60,30 @@ pub fn Space.ring_fit(self) -> Fit? {
   claim if result is some(fit) { fit.row.part(fit.row.size) == fit.row.part(0) }
 
   @grow(Row { period: @cycle.size, first: 1, size: @cycle.size })
+}
+
+// Returns the best row for half of a stretch, given which parts are their own mirror images.
+//
+// Such a part can lie on the mirror. Any other connector meets its reflection there, and any other
+// motif can't be next to it. A ring's mirror passes through its join as well.
+pub fn Space.mirrored_fit(self, is_symmetric: [Bool], is_ring: Bool) -> Fit? {
+  period = @cycle.size
+  var fits = List<Fit>()
+  for first in 0..(if is_ring and is_symmetric[1] { 2 } else { 1 }) {
+    for size in 2..period + 2 {
+      row = Row { period, first, size, halves_first: is_ring and is_symmetric[first] }
+      halves_last = is_symmetric[row.last()]
+      if not halves_last and not is_connector(row.last()) { continue }
+      if @grow(Row { ..row, halves_last }) is some(fit) { fits.push(fit) }
+    }
+  }
+
+  fits.min_by(fit => (fit.row.stutters(), fit.misfit))
+}
+
+// Counts the ends at which a mirror would show one motif twice running, against the sequence.
+fn Row.stutters(self) -> Int {
+  if @period == 2 { 0 } else { [@first, @last()].count(part => is_connector(part)) }
 }
 
 // Adds the number of whole laps that makes a row fit best, which leaves both its ends as they are.

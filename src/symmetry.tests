@@ -1,0 +1,13 @@
+import ./outline { Outline }
+
+fn is_symmetric_in_ten(outlines: [Outline]) -> Bool {
+  is_symmetric(Tile { name: "tile", width: 10, outlines }, 0.01)
+}
+
+expect is_symmetric_in_ten([])
+expect is_symmetric_in_ten([Outline.circle(5, 1, 4), Outline.at(0, 2).line_to(10, 2)])
+expect is_symmetric_in_ten([Outline.rectangle(1, 0, 2, 2), Outline.rectangle(7, 0, 2, 2)])
+expect is_symmetric_in_ten([Outline.at(0, 0).curve_to(3, 4, 7, 4, 10, 0)])
+expect not is_symmetric_in_ten([Outline.at(0, 0).curve_to(3, 4, 7, -4, 10, 0)])
+expect not is_symmetric_in_ten([Outline.circle(5.1, 0, 4)])
+expect not is_symmetric_in_ten([Outline.at(2, 0)])

@@ -1,0 +1,66 @@
+// Borders that are mirrored about each side's midpoint.
+import ornament { Border, Options, Outline, Pattern, Point, Step, decorate }
+import ./helpers { elastic, elbow, flag, flags, is_near, line, problems, rail, spelled }
+
+const symmetric = Options { is_symmetric: true }
+
+// Like `flags`, but each motif is its own mirror image.
+fn bars(letters: Str) -> Pattern {
+  var pattern = flags(letters)
+  for i, letter in letters.char_list() { pattern.steps[i].motif = :rigid(rail("{letter}", 10)) }
+  pattern
+}
+
+// Says whether reflecting every point of a border gives the same points.
+fn is_unchanged_by(border: Border, reflect: fn(Point) -> Point) -> Bool {
+  points = border.pieces.flat_map(piece => piece.outlines.flat_map(outline => outline.points()))
+  points.all(p => points.any(q => is_near(reflect(p), q)))
+}
+
+fn is_mirrored_about(border: Border, x: F64) -> Bool {
+  is_unchanged_by(border, p => Point { x: 2.0 * x - p.x, y: p.y })
+}
+
+test "the sequence runs from both ends to the middle" {
+  border = decorate(line(125), flags("ABC"), symmetric)
+  expect spelled(border) == "-A-B-C-A-A-C-B-A-" and is_mirrored_about(border, 62.5)
+  expect not is_mirrored_about(decorate(line(125), flags("ABC")), 62.5)
+}
+
+test "only a symmetric motif sits on the midpoint" {
+  expect spelled(decorate(line(50), bars("AB"), symmetric)) == "-A-B-A-"
+  expect problems(decorate(line(50), flags("AB"), symmetric)) == [(0, :wrong_length)]
+}
+
+test "a motif in the middle is preferred to the same one twice" {
+  expect spelled(decorate(line(125), bars("AB"), symmetric)) == "-A-B-A-B-A-B-A-"
+  expect decorate(line(125), bars("A"), symmetric).stretches[0].motif_count == 8
+}
+
+test "a lopsided connector meets its reflection" {
+  step = Step { motif: :rigid(flag("A", 10)), connector: elastic(flag("-", 5)) }
+  border = decorate(line(40), Pattern { steps: [step] }, symmetric)
+  expect spelled(border) == "-A--A-" and is_mirrored_about(border, 20)
+}
+
+test "the mirror is at the side's midpoint, even if only one end has a cap" {
+  border = decorate(line(55), Pattern { ..flags("A"), start_cap: flag("<", 10) }, symmetric)
+  expect spelled(border) == "<-A-A-_"
+  expect (border.pieces[3].from + border.pieces[3].to).is_near(55, 1e-9)
+}
+
+test "a whole frame is symmetric both ways, even with lopsided corner pieces" {
+  var corner = elbow("L", each(90.0, -90.0), 5)
+  corner.outlines.push(Outline.at(-4, 1).line_to(-1, -3))
+  pattern = Pattern { ..flags("AB"), corners: [corner] }
+  border = decorate(Outline.rectangle(-70, -40, 140, 80), pattern, symmetric)
+  expect border.reports.is_empty() and is_mirrored_about(border, 0)
+  expect is_unchanged_by(border, p => Point { x: p.x, y: -p.y })
+}
+
+test "a ring is mirrored through its join" {
+  ring = Outline.circle(0, 0, 14.5)
+  expect spelled(decorate(ring, bars("AB"), symmetric)) == "A-B-A-B-A-B-"
+  expect spelled(decorate(ring, flags("AB"), symmetric)) == "-A-B-A-A-B-A"
+  expect is_mirrored_about(decorate(ring, each(bars("AB"), flags("AB")), symmetric), 0)
+}
