@@ -29,6 +29,7 @@ pub data Report { stretch: Size, at: Point, problem: Problem }
 
 pub table Problem    | description: Str {
   wrong_length       | "left plain, as no whole number of motifs fits within the allowed stretching"
+  too_curved         | "left plain, as it bends too tightly for the rigid motifs"
   breaks_sequence    | "left plain, as no number of motifs that fits would keep the sequence"
   no_room_for_cap    | "has no cap, as the stretch is too short for it"
   no_room_for_corner | "is mitered, as a stretch beside the corner is too short for its piece"

@@ -2,7 +2,7 @@
 import ./border { Border, Problem, Report, Stretch }
 import ./chain { Link, chain }
 import ./draw { Slot }
-import ./fit { no_span }
+import ./fit { Ticks }
 import ./joint { End, Frame, Joint }
 import ./options { Options }
 import ./outline { Outline }
@@ -10,6 +10,7 @@ import ./pattern { Part, Pattern }
 import ./plane { Point }
 import ./row { Fit, Row, Space }
 import ./sew { Spot, Strip }
+import ./spacing
 import ./split { split }
 import ./symmetry
 import ./track { Track }
@@ -87,7 +88,7 @@ fn Job.side(self, track: Track, start: End, end: End) -> Side {
 
 // Returns each side's row, or none if it's to be plain.
 fn Job.choose_rows(self, sides: [Side], is_closed: Bool) -> List<Row?> {
-  links = sides.map(side => Link { room: @space(side).room, fits: @fits(side) })
+  links = sides.map(side => Link { room: @room(side), fits: @fits(side, @space(side)) })
   if sides[0].track.is_ring or @options.is_symmetric {
     return links.map(link => link.fits.first()?.row)
   }
@@ -97,8 +98,7 @@ fn Job.choose_rows(self, sides: [Side], is_closed: Bool) -> List<Row?> {
 
 // Lists the rows that would fill a side. If it doesn't depend on its neighbors, that's just the
 // best.
-fn Job.fits(self, side: Side) -> List<Fit> {
-  space = @space(side)
+fn Job.fits(self, side: Side, space: Space) -> List<Fit> {
   best = if @symmetric_parts is some(symmetric) {
     space.mirrored_fit(symmetric, side.track.is_ring)
   } else if side.track.is_ring {
@@ -111,21 +111,21 @@ fn Job.fits(self, side: Side) -> List<Fit> {
 }
 
 fn Job.space(self, side: Side) -> Space {
-  cycle = @parts.map(present => {
-    part = present else return no_span
-    width = part.tile.width
-    @options.span(width * part.min_scale, width, width * part.max_scale)
-  })
-
-  Space { cycle, room: @options.ticks(@row_end(side) - side.from) }
+  overhangs = spacing.overhangs(@parts, side.track, side.from, side.to, @options)
+  spacing.space(@parts, overhangs, @room(side), @options)
 }
+
+fn Job.room(self, side: Side) -> Ticks { @options.ticks(@row_end(side) - side.from) }
 
 fn Job.row_end(self, side: Side) -> F64 {
   if @options.is_symmetric { (side.from + side.to) / 2.0 } else { side.to }
 }
 
 fn Job.why_plain(self, side: Side) -> Problem {
-  if @fits(side).is_empty() { :wrong_length } else { :breaks_sequence }
+  if not @fits(side, @space(side)).is_empty() { return :breaks_sequence }
+
+  straightened = spacing.space(@parts, @parts.map(_ => 0.0), @room(side), @options)
+  if @fits(side, straightened).is_empty() { :wrong_length } else { :too_curved }
 }
 
 fn Job.add_stretch(self, edit border: Border, side: Side, choice: Row?) {

@@ -7,6 +7,12 @@ pub fn point(x: F64, y: F64) -> Point { Point { x, y } }
 
 pub fn distance(a: Point, b: Point) -> F64 { (b - a).length() }
 
+// Returns how near the line segment from a to b comes to (0, 0).
+pub fn distance_from_origin(a: Point, b: Point) -> F64 {
+  heading = (b - a).normalize_or_zero()
+  (a + heading * min(max(-a.dot(heading), 0.0), distance(a, b))).length()
+}
+
 // Returns the unit vector at an angle from the x axis. Positive angles turn toward the y axis.
 pub fn direction(degrees: F64) -> Point {
   point(degrees.to_radians().cos(), degrees.to_radians().sin())

@@ -1,5 +1,5 @@
 // A track is the shape of one stretch of the path, measured by distance from its start.
-import ./plane { Point, direction, distance, turn_between }
+import ./plane { Point, direction, distance, distance_from_origin, turn_between }
 
 // A line across the border, on which a tile's y axis lands. `across` is longer than 1 at a miter.
 pub data Section { center: Point, across: Point }
@@ -106,6 +106,28 @@ pub fn Track.length_within(self, radius: F64, from_end: Bool) -> F64 {
   ahead = offset.dot(heading)
   spare = (radius - offset.length()) * (radius + offset.length())
   (inside.along - origin.along).abs() + (ahead * ahead + spare).sqrt() - ahead
+}
+
+// Returns the shortest straight distance between two points that are `width` apart along the track,
+// of all such pairs from `from` to `to`.
+pub fn Track.shortest_chord(self, width: F64, from: F64, to: F64) -> F64 {
+  last = if @is_ring { to } else { to - width }
+  if last < from { return width }
+
+  // Until one of its ends passes a kink, the chord changes along a straight line.
+  ends = @kinks_between(from + width, last + width)
+  var starts = @kinks_between(from, last) + ends.map(end => end - width)
+  starts.push(last)
+  starts.sort()
+
+  var shortest = width, chord = @point(from + width) - @point(from)
+  for start in starts {
+    next = @point(start + width) - @point(start)
+    shortest = min(shortest, distance_from_origin(chord, next))
+    chord = next
+  }
+
+  shortest
 }
 
 // Lists the distances at which the track may change direction, strictly between two others.

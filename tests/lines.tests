@@ -1,6 +1,6 @@
 // Borders on paths that have no corners.
-import ornament { Outline, Pattern, Step, decorate }
-import ./helpers { elastic, flag, flags, is_at, line, problems, rails_meet, spelled }
+import ornament { Elastic, Outline, Pattern, Step, decorate }
+import ./helpers { elastic, flag, flags, is_at, line, problems, rail, rails_meet, spelled }
 
 test "connectors take up the slack, and motifs keep their width" {
   border = decorate(line(70), flags("ABC"))
@@ -54,4 +54,22 @@ test "a ring that can't hold the whole sequence is plain" {
   border = decorate(Outline.circle(0, 0, 10), flags("ABC"))
   expect spelled(border) == "_" and problems(border) == [(0, :wrong_length)]
   expect rails_meet(border, true)
+}
+
+test "on a curve, the connectors that are drawn stay within their limits" {
+  // Five would fit a line of this length, but here their connectors would be only 3.7 long.
+  border = decorate(Outline.circle(0, 0, 11.2), flags("A"))
+  expect problems(border) == [(0, :too_curved)]
+
+  connector = Elastic { tile: rail("-", 5), min_scale: 0.8, max_scale: 1.6 }
+  looser = Pattern { steps: [Step { motif: :rigid(flag("A", 10)), connector }] }
+  expect spelled(decorate(Outline.circle(0, 0, 11.2), looser)) == "A-A-A-A-"
+}
+
+test "rigid motifs don't cut across a hairpin, though flexible ones go round it" {
+  hairpin = line(200).arc_about(200, -1, -180).line_to(0, -2)
+  expect problems(decorate(hairpin, flags("A"))) == [(0, :too_curved)]
+
+  flexible = Pattern { steps: [Step { motif: :flexible(elastic(rail("W", 10))) }] }
+  expect decorate(hairpin, flexible).reports.is_empty()
 }
