@@ -7,7 +7,7 @@ import ./track { Section, Track }
 // The part of a track that a tile gets. A mirrored tile runs from `to` back to `from`.
 pub data Slot { from: F64, to: F64, is_mirrored: Bool = false }
 
-// Centers a rigid tile on the chord of its slot, which keeps both its ends close to the track.
+// Centers a rigid tile on the chord of a slot.
 pub fn place(track: Track, slot: Slot, width: F64) -> Placement {
   (start, end) = (track.point(slot.from), track.point(slot.to))
 

@@ -31,6 +31,9 @@ type Arm { track: read Track, stretch: Size, is_arriving: Bool, room: F64 }
 // A way to put a piece on a corner. `mismatch` is how many degrees their turns differ by.
 type CornerUse { corner: read Corner, placement: Placement, mismatch: F64 }
 
+// This gives a slope of under 20 degrees.
+const ramp_per_miss = 3.0
+
 // Returns the joint at the start of each track, and if the path is open, one more at its end.
 //
 // Each joint first chooses as if it had its stretches to itself, and then again with the room that
@@ -68,7 +71,45 @@ fn Frame.corner_joint(self, before: Arm, after: Arm) -> Joint {
 
   // With every other piece reversed, even lopsided ones mirror each other across a side.
   is_reversed = @options.is_symmetric and after.stretch % 2 == 1
-  best.joint(before, after, mitered.after.clear, is_reversed)
+  placement = if is_reversed { best.reversed_placement() } else { best.placement }
+
+  arrival = @end_at(best, before, mitered.before)
+  departure = @end_at(best, after, mitered.after)
+  piece = Piece {
+    name: best.corner.name,
+    role: :corner,
+    outlines: placed_outlines(placement, best.corner.outlines),
+    placement,
+    stretch: after.stretch,
+    from: -arrival.covered,
+    to: departure.covered,
+  }
+
+  Joint { before: arrival, after: departure, piece }
+}
+
+fn Frame.end_at(self, use: CornerUse, arm: Arm, mitered: End) -> End {
+  reach = use.corner.reach
+  covered = arm.cover(reach)
+  section = arm.section(covered)
+
+  // A piece for any turn has no edges to meet, and may be too small to keep the two sides apart.
+  drawn = use.corner.turn
+    else return End { covered, clear: max(covered, mitered.clear), edge: section }
+
+  heading = direction(if arm.is_arriving { 0.0 } else { drawn })
+  center = heading * (if arm.is_arriving { -reach } else { reach })
+  across = heading.perpendicular() * (if use.placement.is_flipped { -1.0 } else { 1.0 })
+  edge = placed_section(use.placement, center, across)
+
+  // If the piece ends off the path, then a connector that reached for it could be overstretched. So
+  // a plain ramp leads back.
+  miss = max(
+    distance(edge.at(@depth), section.at(@depth)),
+    distance(edge.at(-@depth), section.at(-@depth)),
+  )
+  ramp = if miss > @options.tolerance { ramp_per_miss * miss } else { 0.0 }
+  End { covered, clear: covered + ramp, edge }
 }
 
 // However much the other end wants, each is entitled to half. The extra tick is for rounding.
@@ -153,41 +194,12 @@ fn CornerUse.rank(self) -> (Bool, F64, Bool) {
   (@corner.turn is none, (@mismatch.abs() / angle_slack).round(), @placement.is_flipped)
 }
 
-fn CornerUse.joint(self, before: Arm, after: Arm, miter_clear: F64, is_reversed: Bool) -> Joint {
-  placement = if is_reversed { @reversed_placement() } else { @placement }
-  (arrival, departure) = (@end(before, miter_clear), @end(after, miter_clear))
-  piece = Piece {
-    name: @corner.name,
-    role: :corner,
-    outlines: placed_outlines(placement, @corner.outlines),
-    placement,
-    stretch: after.stretch,
-    from: -arrival.covered,
-    to: departure.covered,
-  }
-
-  Joint { before: arrival, after: departure, piece }
-}
-
 // Reflects the piece in the line that bisects it, which swaps its two arms.
 fn CornerUse.reversed_placement(self) -> Placement {
   Placement { origin, degrees, is_flipped } = @placement
   drawn = @corner.turn else 0.0
   turn = if is_flipped { -drawn } else { drawn }
   Placement { origin, degrees: degrees + turn - 180.0, is_flipped: not is_flipped }
-}
-
-fn CornerUse.end(self, arm: Arm, miter_clear: F64) -> End {
-  covered = arm.cover(@corner.reach)
-
-  // A piece for any turn has no edges to meet, and may be too small to keep the two sides apart.
-  drawn = @corner.turn
-    else return End { covered, clear: max(covered, miter_clear), edge: arm.section(covered) }
-
-  heading = direction(if arm.is_arriving { 0.0 } else { drawn })
-  center = heading * (if arm.is_arriving { -@corner.reach } else { @corner.reach })
-  across = heading.perpendicular() * (if @placement.is_flipped { -1.0 } else { 1.0 })
-  End { covered, clear: covered, edge: placed_section(@placement, center, across) }
 }
 
 fn mitered_joint(before: Arm, after: Arm, depth: F64, options: Options) -> Joint {

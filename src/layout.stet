@@ -165,15 +165,19 @@ fn Job.row_spots(self, side: Side, row: Row) -> List<Spot> {
   var spots = List<Spot>(), reflections = List<Spot>()
   for i, slot in @slots(side, row) {
     part = @parts[row.part(i)] else continue
-    spot = Spot { tile: part.tile, role: part.role, is_rigid: part.is_rigid, slot }
-    spots.push(spot)
+    spots.push(@spot(part, side.track, slot))
     if @options.is_symmetric and not row.is_halved(i) {
       image = Slot { from: side.reflect(slot.to), to: side.reflect(slot.from), is_mirrored: true }
-      reflections.push(Spot { ..spot, slot: image })
+      reflections.push(@spot(part, side.track, image))
     }
   }
 
   spots + reflections.reversed()
+}
+
+fn Job.spot(self, part: Part, track: Track, slot: Slot) -> Spot {
+  overhang = spacing.overhang_in(slot, part, track, @options)
+  Spot { tile: part.tile, role: part.role, is_rigid: part.is_rigid, slot, overhang }
 }
 
 // Returns a slot for each part of a row. A halved part gets its other half back, beyond the mirror.

@@ -5,10 +5,12 @@ import ./pattern { Role, Tile }
 import ./plane { Placement, point }
 import ./track { Section, Track }
 
-// A tile that has been given its place, but isn't drawn yet.
-pub data Spot { tile: read Tile, role: Role, is_rigid: Bool, slot: Slot }
+// A tile that has been given its place, but isn't drawn yet. A rigid one may hang over both ends of
+// its slot.
+pub data Spot { tile: read Tile, role: Role, is_rigid: Bool, slot: Slot, overhang: F64 = 0 }
 
-// The spots of one stretch in order, and the sections that the first and last have to meet.
+// The spots of one stretch in order, and the sections that the first and last have to meet, unless
+// they meet each other in a ring.
 pub data Strip { track: read Track, spots: List<Spot>, start: Section, end: Section }
 
 pub fn Strip.sew(self, stretch: Size, tolerance: F64) -> List<Piece> {
@@ -18,11 +20,24 @@ pub fn Strip.sew(self, stretch: Size, tolerance: F64) -> List<Piece> {
     outlines = if placement is some(rigid) {
       placed_outlines(rigid, tile.outlines)
     } else {
-      Band { track: @track, slot, start: @seam(i), end: @seam(i + 1) }.bend(tile, tolerance)
+      @band(i).bend(tile, tolerance)
     }
 
     Piece { name: tile.name, role, outlines, placement, stretch, from: slot.from, to: slot.to }
   })
+}
+
+fn Strip.band(self, at: Size) -> Band {
+  from = @spots[at].slot.from + (@spot(at - 1)?.overhang else 0.0)
+  to = @spots[at].slot.to - (@spot(at + 1)?.overhang else 0.0)
+
+  // A short plain piece may be hidden altogether.
+  slot = Slot { ..@spots[at].slot, from, to: max(from, to) }
+  Band { track: @track, slot, start: @seam(at), end: @seam(at + 1) }
+}
+
+fn Strip.spot(self, at: Int) -> read Spot? {
+  @spots.get(if @track.is_ring { at.floor_mod(@spots.size) } else { at })
 }
 
 // Returns the section on which a spot meets the one before. A rigid piece can't give way, so if
@@ -30,17 +45,25 @@ pub fn Strip.sew(self, stretch: Size, tolerance: F64) -> List<Piece> {
 fn Strip.seam(self, at: Size) -> Section {
   if @rigid_edge(at - 1, true) is some(edge) { return edge }
   if @rigid_edge(at, false) is some(edge) { return edge }
+
+  // A ring's first spot may lie across the join.
+  if @track.is_ring { return @track.section(@spots[at % @spots.size].slot.from) }
   if at == 0 { return @start }
   if at == @spots.size { return @end }
   @track.section(@spots[at].slot.from)
 }
 
 fn Strip.rigid_edge(self, at: Int, is_end: Bool) -> Section? {
-  spot = try @spots.get(if @track.is_ring { at.floor_mod(@spots.size) } else { at })
+  spot = try @spot(at)
   x = if is_end != spot.slot.is_mirrored { spot.tile.width } else { 0.0 }
   placed_section(try spot.placement(@track), point(x, 0), point(0, 1))
 }
 
 fn Spot.placement(self, track: Track) -> Placement? {
-  if @is_rigid { place(track, @slot, @tile.width) } else { none }
+  if not @is_rigid { return none }
+  place(
+    track,
+    Slot { ..@slot, from: @slot.from - @overhang, to: @slot.to + @overhang },
+    @tile.width,
+  )
 }

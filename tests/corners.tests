@@ -65,6 +65,8 @@ test "motifs stay clear of each other at a spike, even behind a small rosette" {
 test "a teardrop's one corner serves both ends of its one stretch" {
   teardrop = Outline.at(0, 0).curve_to(200, 0, 0, 200, 0, 0).closed()
   border = decorate(teardrop, turning([elbow("L", 90, 5)]))
-  expect spelled(border).starts_with("L-A-") and border.stretches.size == 1
+
+  // The sides curve away from the piece's straight arms, so each gets a plain ramp.
+  expect spelled(border) == "L_" + "-A".repeat(18) + "-_"
   expect border.reports.is_empty() and rails_meet(border, true)
 }
