@@ -1,0 +1,62 @@
+// Prints a sampler of borders as SVG, and logs whatever couldn't be fitted.
+import markup
+import ornament { Options, Outline, Pattern, Piece, Point, decorate }
+import ./patterns { front, hem, laurel }
+
+type Sample { title: Text, path: Outline, pattern: Pattern, is_symmetric: Bool = false }
+
+fn samples() -> List<Sample> {
+  frame = Outline.rectangle(40, 40, 480, 320)
+  arch = Outline.at(590, 360).line_to(590, 175).arc_about(725, 175, 180).line_to(860, 360).closed()
+  wave = Outline.at(40, 450).curve_to(200, 340, 340, 560, 520, 430)
+  weather = Outline.at(40, 660).curve_to(120, 480, 300, 700, 490, 560).line_to(525, 580)
+  [
+    Sample { title: "certificate", path: frame, pattern: laurel(), is_symmetric: true },
+    Sample { title: "wreath", path: Outline.ellipse(280, 200, 160, 95), pattern: hem() },
+    Sample { title: "arch", path: arch, pattern: laurel(), is_symmetric: true },
+    Sample { title: "seal", path: Outline.circle(725, 200, 66), pattern: laurel() },
+    Sample { title: "hem", path: wave, pattern: hem() },
+    Sample { title: "star", path: star(725, 555, 150, 75), pattern: hem() },
+    // The middle leg shows the fallback: no whole number of motifs fits it.
+    Sample { title: "front", path: weather.line_to(560, 550), pattern: front() },
+  ]
+}
+
+fn star(x: F64, y: F64, outer: F64, inner: F64) -> Outline {
+  points = List.filled_by(10, i => {
+    (angle, radius) = ((36.0 * F64(i)).to_radians(), if i % 2 == 0 { outer } else { inner })
+    Point { x: x + radius * angle.sin(), y: y - radius * angle.cos() }
+  })
+
+  Outline.through(points).closed()
+}
+
+// A tile's name chooses its colors, for filling and for stroking.
+table inks(name: Str) -> (Str, Str) {
+  "gold"   => ("#a8801f", "#a8801f")
+  "flower" => ("#b03a48", "#a8801f")
+  "vine"   => ("#3f7a48", "#3f7a48")
+  "berry"  => ("#35508f", "#35508f")
+  else     => ("#6a3d9a", "#6a3d9a")
+}
+
+fn draw(piece: Piece) -> List<Html> {
+  (solid, pen) = inks(piece.name)
+  piece.outlines.map(outline => {
+    (fill, stroke) = if outline.is_closed { (solid, "none") } else { ("none", pen) }
+    element: Html = "<path d='{outline.svg_path(2)}' fill='{fill}' stroke='{stroke}'/>\n"
+    element
+  })
+}
+
+fn main() {
+  var elements = List<Html>()
+  for sample in samples() {
+    border = decorate(sample.path, sample.pattern, Options { is_symmetric: sample.is_symmetric })
+    for report in border.reports { Log.line("{sample.title}: {report}") }
+    for piece in border.pieces { elements.append(draw(piece)) }
+  }
+
+  page: Html = "<svg xmlns='http://www.w3.org/2000/svg' viewBox='0 0 900 720'>\n{elements}</svg>"
+  Console.print(page.text())
+}
