@@ -28,9 +28,19 @@ pub fn placed_section(placement: Placement, center: Point, across: Point) -> Sec
   Section { center: placed, across: placement.apply(center + across) - placed }
 }
 
-// A slot for a tile that bends. Its ends are drawn to the sections `start` and `end`, which needn't
-// be the track's own: that's how it meets a rigid neighbor on a curve, or a miter.
-pub data Band { track: read Track, slot: Slot, start: Section, end: Section }
+// A slot for a tile that bends. `start` and `end` are relative to the track's own sections there.
+pub type Band { track: read Track, slot: Slot, start: Section, end: Section }
+
+// The tile's ends are drawn to `start` and `end`, which needn't be square to the track. That's how
+// it meets a rigid neighbor on a curve, or a miter.
+pub fn Band.new(track: Track, slot: Slot, start: Section, end: Section) -> Band {
+  Band {
+    track,
+    slot,
+    start: relative_to(track.section(slot.from), start),
+    end: relative_to(track.section(slot.to), end),
+  }
+}
 
 // Returns the tile's outlines, stretched and bent to fill the band. They're made of straight lines.
 pub fn Band.bend(self, tile: Tile, tolerance: F64) -> List<Outline> {
@@ -87,16 +97,19 @@ fn Band.add_smooth_line(self, edit points: List<Point>, from: Point, to: Point, 
 // Blends from the point's offset at the start to its offset at the end. The offsets turn with the
 // track, so this works however far the band curves.
 fn Band.bent(self, unit: Point) -> Point {
-  at_start = offset_from(@track.section(@slot.from), @start.at(unit.y))
-  at_end = offset_from(@track.section(@slot.to), @end.at(unit.y))
+  (at_start, at_end) = (@start.at(unit.y), @end.at(unit.y))
   section = @track.section(@along(unit))
 
   // Artwork that sticks out of its tile keeps the offset of the nearer end.
   section.center + at_start.mix(at_end, unit.x.clamp(0, 1)).rotate(section.across)
 }
 
-// Returns a point's position across a section and along it, in units of `across`.
-fn offset_from(section: Section, p: Point) -> Point {
-  (across, offset) = (section.across, p - section.center)
-  point(across.dot(offset), across.cross(offset)) / across.length_squared()
+// Converts a section to coordinates in which the base's center is (0, 0) and its `across` is (1,
+// 0).
+fn relative_to(base: Section, section: Section) -> Section {
+  inverse = point(base.across.x, -base.across.y) / base.across.length_squared()
+  Section {
+    center: (section.center - base.center).rotate(inverse),
+    across: section.across.rotate(inverse),
+  }
 }

@@ -10,7 +10,7 @@ fn ring() -> Track { track_of(Outline.circle(0, 0, 50)) }
 fn tile_of(outline: Outline) -> Tile { Tile { name: "tile", width: 10, outlines: [outline] } }
 
 fn bent(track: Track, slot: Slot, outline: Outline) -> Outline {
-  band = Band { track, slot, start: track.section(slot.from), end: track.section(slot.to) }
+  band = Band(track, slot, track.section(slot.from), track.section(slot.to))
   band.bend(tile_of(outline), 0.001)[0]
 }
 
@@ -43,7 +43,7 @@ test "a bent tile meets a rigid neighbor on a curve, however far from the path" 
   track = ring()
   neighbor = place(track, Slot { from: 0, to: 30 }, 30)
   start = placed_section(neighbor, point(30, 0), point(0, 1))
-  band = Band { track, slot: Slot { from: 30, to: 45 }, start, end: track.section(45) }
+  band = Band(track, Slot { from: 30, to: 45 }, start, track.section(45))
   rail = band.bend(tile_of(Outline.at(0, -8).line_to(10, -8)), 0.001)[0]
   expect distance(rail.start, neighbor.apply(point(30, -8))) < 1e-9
   expect rail.end().length().is_near(58, 0.002)

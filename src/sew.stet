@@ -33,7 +33,7 @@ fn Strip.band(self, at: Size) -> Band {
 
   // A short plain piece may be hidden altogether.
   slot = Slot { ..@spots[at].slot, from, to: max(from, to) }
-  Band { track: @track, slot, start: @seam(at), end: @seam(at + 1) }
+  Band(@track, slot, @seam(at), @seam(at + 1))
 }
 
 fn Strip.spot(self, at: Int) -> read Spot? {
