@@ -39,7 +39,18 @@ fn Row.spans(self, cycle: [Span]) -> List<Span> {
 fn is_connector(part: Size) -> Bool { part % 2 == 0 }
 
 // Returns the length of each piece of a row that fits.
-pub fn Space.lengths(self, row: Row) -> List<Ticks> { share(row.spans(@cycle), @room) }
+pub fn Space.lengths(self, row: Row) -> List<Ticks> {
+  claim result.size == row.size and result.sum() == @room
+  claim every at, length in result {
+    if not row.is_halved(at) {
+      @cycle[row.part(at)].least <= length <= @cycle[row.part(at)].most
+    } else {
+      @cycle[row.part(at)].least - 1 <= 2 * length <= @cycle[row.part(at)].most + 1
+    }
+  }
+
+  share(row.spans(@cycle), @room)
+}
 
 // Lists the best row from each connector to each connector, for the pairs that have one. So where
 // two stretches meet, the same connector is on both sides of the corner.
@@ -88,6 +99,10 @@ fn Row.stutters(self) -> Int {
 
 // Adds the number of whole laps that makes a row fit best, which leaves both its ends as they are.
 fn Space.grow(self, row: Row) -> Fit? {
+  claim if result is some(fit) {
+    fit.row.first == row.first and fit.row.last() == row.last() and fit.row.size >= row.size
+  }
+
   (base, lap) = (total(row.spans(@cycle)), total(@cycle))
   laps = try count_laps(base, lap, @room)
   Fit {
