@@ -177,3 +177,16 @@ test "a symmetric stretch is the same from either end" (seed: Int) {
     })
   }
 }
+
+test "odd options still give a border whose points are all near the path" (seed: Int) {
+  scene = random_scene(seed)
+  var rng = random.stream(seed, 1)
+  corner_angle = [0.001, 5.0, 100.0, 180.0][rng.below(4)]
+  tolerance = [0.005, 0.3, 1.0][rng.below(3)]
+  border = decorate(scene.path, scene.pattern, Options { ..scene.options, corner_angle, tolerance })
+
+  // The path stays within 180 of each axis, and no artwork reaches more than 41 from it.
+  for outline in border.pieces.flat_map(piece => piece.outlines) {
+    expect outline.points().all(p => p.x.abs() <= 221.0 and p.y.abs() <= 221.0)
+  }
+}
