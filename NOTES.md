@@ -11,9 +11,44 @@
 
 ## Rules that must always hold
 1. No motif is cut: every stretch holds a whole number of them.
-2. The border has no gaps or overlaps: each piece begins where the one before it ends.
+2. The border has no gaps or overlaps: along the path, each piece begins where the one before it ends.
 3. The motifs come in my order, around every corner and across the join of a closed border.
 4. A rigid motif, cap or corner piece keeps its exact size and shape.
 5. Nothing is stretched or squeezed further than I allowed.
 6. A stretch is left plain only if it can't be fitted, and then I'm told.
 7. If I ask for symmetry, each side's second half is the mirror image of its first.
+
+## Other rules that a user would notice
+Counting
+- A decorated stretch has at least one motif, with a connector at each end if the pattern has one there.
+- Counts are chosen to leave the least length plain, and then to stretch least. Without symmetry, two
+  equal sides may get different counts so that the sequence closes.
+- After a plain stretch the sequence resumes where it stopped, unless skipping ahead saves another
+  stretch or closes the border.
+- An open border starts with the first motif. A closed one starts at its first corner, with a later
+  motif only if that leaves less plain or skips less.
+
+Curves
+- Stretching is measured on the path itself. Artwork on the outside of a curve is longer.
+- A rigid motif rests both ends on the path, and its flexible neighbors give up the extra length. They
+  have to be able to do that at the stretch's tightest bend, wherever the motifs happen to land.
+- A rigid motif never bridges a bend that's much tighter than a right angle.
+- Two rigid pieces with no connector between them overlap a little on a curve.
+- A cusp inside a curve is a corner. Points that are closer than the tolerance count as one.
+
+Corners and caps
+- A corner gets the piece with the nearest turn, then one that needn't be flipped, then the first
+  listed. A piece for any turn comes last.
+- A corner without a piece is mitered, and is plain until its two sides stop overlapping. That's only
+  reported if the pattern has corner pieces. A miter sticks out by at most 4 times the border's depth.
+- If a corner piece's arm ends off the path, a short plain ramp leads back to it.
+- If the pieces at a stretch's two ends would overlap, any that takes more than half gives way.
+- A plain stretch keeps its caps and corner pieces.
+
+Symmetry
+- Only a tile that's its own mirror image, edge for edge, lies on a midpoint. Any other connector is
+  doubled there. With several motifs, one in the middle is preferred to the same one twice running.
+- If a side's two ends take different lengths, the shorter is padded with plain.
+- Caps and corner pieces are only mirror images if both ends of the side have the same one. Every other
+  corner piece is reversed for that, which leaves one side out if a frame has an odd number.
+- A closed path without corners is mirrored through its starting point.
