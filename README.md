@@ -84,16 +84,16 @@ Fitting is done in whole ticks, each a thousandth of the tolerance. In ticks, it
 
 - The lengths that are given to a stretch's motifs and connectors add up to exactly its room, and
   each is within the limits that were worked out for it (to a tick, for one on a mirror).
-- Given the pieces at a row's ends, if any number of whole repeats would fit, then one is found, and
-  no other number stretches less.
+- Given the limits of a row's first few pieces and of one whole repeat, if any number of repeats
+  would fit, then the count that's worked out does, and no other count that fits stretches less.
 - Without symmetry, wherever two decorated stretches meet, including at the join of a closed border,
   the row that's chosen for the second begins at the place in the sequence where the first one's
   ends. The row for a closed path without corners leads back to its own start.
 
 That the chosen row fits its room is checked on every call.
 
-The rest is only tested. That covers measuring the path, working out the limits, choosing corner
-pieces and drawing the outlines. Random paths and patterns check that pieces meet, that rigid ones
-keep their shape, that connectors are drawn within their limits, that motifs come in order, that
-symmetric sides match and that each plain stretch is reported. On rectangles, an exhaustive search
-confirms that no more is left plain than has to be.
+The rest is only tested. That covers measuring the path, working out the limits, choosing among rows
+that end differently, choosing corner pieces and drawing the outlines. Random paths and patterns
+check that pieces meet, that rigid ones keep their shape, that connectors are drawn within their
+limits, that motifs come in order, that symmetric sides match and that each plain stretch is
+reported. On rectangles, an exhaustive search confirms that no more is left plain than has to be.

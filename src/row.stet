@@ -69,6 +69,7 @@ pub fn Space.running_fits(self) -> List<Fit> {
 // Returns the best row that starts with the first motif, and leads back to it.
 pub fn Space.ring_fit(self) -> Fit? {
   claim if result is some(fit) { fit.row.part(fit.row.size) == fit.row.part(0) }
+  claim if result is some(fit) { fit.row.size % @cycle.size == 0 }
 
   @grow(Row { period: @cycle.size, first: 1, size: @cycle.size })
 }
