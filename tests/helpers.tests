@@ -65,3 +65,40 @@ pub fn rails_meet(border: Border, is_closed: Bool) -> Bool {
 
   true
 }
+
+// A rigid bead for each letter, on a connector. Both just draw the path, so they can be measured.
+pub fn beads(letters: Str, width: F64, connector: Elastic) -> Pattern {
+  steps = letters.char_list().map(letter => {
+    Step { motif: :rigid(Tile { ..Tile.line(width), name: "{letter}" }), connector }
+  })
+
+  Pattern { steps }
+}
+
+pub fn thread(width: F64, min_scale: F64, max_scale: F64) -> Elastic {
+  Elastic { tile: Tile { ..Tile.line(width), name: "-" }, min_scale, max_scale }
+}
+
+// Starts at the end of a corner, so its mirror pairs each bend with a straight part.
+pub fn rounded_frame(width: F64, height: F64, radius: F64) -> Outline {
+  (right, bottom) = (width - radius, height - radius)
+  top = Outline.at(radius, 0).line_to(right, 0).arc_about(right, radius, 90)
+  half = top.line_to(width, bottom).arc_about(right, bottom, 90)
+  most = half.line_to(radius, height).arc_about(radius, bottom, 90)
+  most.line_to(0, radius).arc_about(radius, radius, 90).closed()
+}
+
+// Two straight legs, with a quarter circle between them.
+pub fn hem(first: F64, radius: F64, second: F64) -> Outline {
+  line(first).arc_about(first, radius, 90).line_to(first + radius, radius + second)
+}
+
+pub fn length_of(points: [Point]) -> F64 {
+  List.filled_by(points.size - 1, i => (points[i + 1] - points[i]).length()).sum()
+}
+
+// Measures each connector's first outline.
+pub fn drawn_connectors(border: Border) -> List<F64> {
+  connectors = border.pieces.filter(piece => piece.role == :connector)
+  connectors.map(piece => length_of(piece.outlines[0].points()))
+}

@@ -1,0 +1,56 @@
+// Rigid beads on paths that bend, where each takes more of the path than its width.
+import ornament { Border, Options, Outline, Pattern, Point, decorate }
+import ./helpers {
+  beads, drawn_connectors, hem, is_near, problems, rails_meet, rounded_frame, spelled, thread,
+}
+
+fn necklace(letters: Str = "A") -> Pattern { beads(letters, 24, thread(4, 0.8, 1.25)) }
+
+fn are_all_near(border: Border, length: F64, margin: F64) -> Bool {
+  drawn_connectors(border).all(drawn => drawn.is_near(length, margin))
+}
+
+fn is_even(border: Border) -> Bool { are_all_near(border, drawn_connectors(border)[0], 1e-3) }
+
+test "a rounded frame is beaded all the way round, in order across the join" {
+  letters = each("A", "ABC")
+  border = decorate(rounded_frame(800, 560, 20), necklace(letters))
+  expect spelled(border).replace("-", "") == letters.repeat(96 / letters.size)
+  expect border.reports.is_empty() and rails_meet(border, true)
+  expect are_all_near(border, 3.9, 0.05) and is_even(border)
+}
+
+test "an oval is beaded, with or without symmetry" {
+  options = Options { is_symmetric: each(false, true) }
+  border = decorate(Outline.ellipse(0, 0, 160, 50), necklace(), options)
+  expect border.stretches[0].motif_count == 25 and border.reports.is_empty() and is_even(border)
+}
+
+test "a symmetric oval's halves are mirror images" {
+  border = decorate(Outline.ellipse(0, 0, 160, 50), necklace(), Options { is_symmetric: true })
+  motifs = border.pieces.filter(piece => piece.role == :motif)
+  ends = motifs.flat_map(piece => piece.outlines[0].points())
+  expect ends.size == 50 and ends.all(p => ends.any(q => is_near(Point { x: -p.x, y: p.y }, q)))
+}
+
+test "a circle holds beads that would be too few for a line of its length" {
+  border = decorate(Outline.circle(0, 0, 28), necklace())
+  expect spelled(border) == "A-".repeat(6) and are_all_near(border, 4.52, 0.02)
+}
+
+test "a circle that no number of beads fits is plain, and is reported" {
+  border = decorate(Outline.circle(0, 0, 25), necklace())
+  expect border.stretches[0].motif_count == 0 and problems(border) == [(0, :wrong_length)]
+}
+
+test "one bend doesn't leave a long hem plain" {
+  border = decorate(hem(500, 15, 500), necklace())
+  expect spelled(border) == "-A".repeat(36) + "-" and border.reports.is_empty()
+  expect drawn_connectors(border).all(drawn => 3.2 <= drawn <= 5.0) and is_even(border)
+}
+
+test "small bends don't spoil the count" {
+  border = decorate(rounded_frame(800, 560, 1), beads("A", 10, thread(6, 0.7, 1.4)))
+  expect border.stretches[0].motif_count is 169 | 170
+  expect are_all_near(border, 6, 0.1) and is_even(border)
+}
