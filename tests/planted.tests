@@ -1,0 +1,118 @@
+// Lays beads on random curves by hand, and then gives the connector only the stretching that this
+// took. So each scene is known to have a fit, and hardly any other.
+import ornament { Border, Options, Outline, Pattern, Point, Tile, decorate }
+import random { Rng }
+import ./helpers { beads, drawn_connectors, hem, length_of, rosette, rounded_frame, thread }
+
+// `room` is the part of the path that the caps or the corner piece leave.
+type Scene { path: Outline, is_ring: Bool, trim: Pattern, room: List<Point>, widths: List<F64> }
+
+fn between(edit rng: Rng, low: F64, high: F64) -> F64 { low + (high - low) * rng.float() }
+
+// No bend is too tight for a bead of 24.
+fn random_scene(edit rng: Rng) -> Scene {
+  (long, short) = (between(edit rng, 100, 300), between(edit rng, 100, 200))
+  radius = between(edit rng, 1, 30)
+  kind = rng.below(5)
+  path = match kind {
+    0 => rounded_frame(long, short, radius)
+    1 => Outline.ellipse(0, 0, long / 3.0, short / 2.5)
+    2 => hem(long, radius, short)
+    3 => Outline.at(0, 0).arc_about(radius + 15.0, 0, 180).arc_about(long + 20.0, 0, -180)
+    else => Outline.at(0, 0).curve_to(long + 100.0, 0, 0, short + 100.0, 0, 0).closed()
+  }
+
+  var trim = Pattern { ..beads("A", 1e6, thread(1, 1, 1)), corners: [rosette("O", 6)] }
+  if rng.chance(0.5) {
+    trim = Pattern { ..trim, start_cap: Tile.line(9), end_cap: Tile.line(9) }
+  }
+
+  // That bead is too wide to fit, so the fallback traces the room.
+  pieces = decorate(path, trim).pieces
+  plain = pieces.first_where(piece => piece.role == :plain) else panic("nothing fits")
+  widths = List.filled_by(1 + rng.below(3), _ => between(edit rng, 10, 24))
+  Scene { path, is_ring: kind < 2, trim, room: plain.outlines[0].points(), widths }
+}
+
+// A ring's distances wrap around, and any other room goes straight on beyond its end.
+fn Scene.point(self, along: F64) -> Point {
+  var left = if @is_ring { along.floor_mod(length_of(@room)) } else { along }, at = 0
+  loop {
+    step = (@room[at + 1] - @room[at]).length()
+    if left <= step or at == @room.size - 2 { return @room[at].mix(@room[at + 1], left / step) }
+    left -= step
+    at += 1
+  }
+}
+
+// Finds where a rising function reaches zero.
+fn root(low: F64, high: F64, rising: fn(F64) -> F64) -> F64 {
+  var (below, above) = (low, high)
+  for _ in 0..24 {
+    middle = (below + above) / 2.0
+    if rising(middle) < 0.0 { below = middle } else { above = middle }
+  }
+
+  below
+}
+
+fn Scene.chord(self, from: F64, to: F64) -> F64 { (@point(to) - @point(from)).length() }
+
+// Returns a whole number of runs of the sequence, which leaves each connector some length.
+fn Scene.bead_count(self, edit rng: Rng) -> Int {
+  run = @widths.sum(width => width + between(edit rng, 8, 12))
+  @widths.size * ((length_of(@room) / run).floor().to_int() else panic("it's finite"))
+}
+
+// Decorates the scene with a connector that can only just be each of these lengths.
+fn Scene.expect_fit(self, lengths: [F64], edit rng: Rng, options: Options = Options {}) -> Border {
+  (least, most) = ((lengths.min() else 0.0) - 0.02, (lengths.max() else 0.0) + 0.02)
+  natural = between(edit rng, least, most)
+  connector = thread(natural, least / natural, most / natural)
+  steps = @widths.flat_map(width => beads("A", width, connector).steps)
+  border = decorate(@path, Pattern { ..@trim, steps }, options)
+
+  expect border.reports.is_empty()
+  expect drawn_connectors(border).all(drawn => least - 1e-3 <= drawn <= most + 1e-3)
+  border
+}
+
+test "beads that fit with equal connectors are found, and get equal connectors" (seed: Int) {
+  var rng = random.new(seed)
+  scene = random_scene(edit rng)
+  count = scene.bead_count(edit rng)
+  length = root(0, 100, gap => {
+    var along = if scene.is_ring { 0.0 } else { gap }
+    for i in 0..count {
+      width = scene.widths[i % scene.widths.size]
+      along = gap + root(along, along + 1.5 * width, end => scene.chord(along, end) - width)
+    }
+
+    along - length_of(scene.room)
+  })
+
+  drawn = drawn_connectors(scene.expect_fit([length], edit rng))
+  expect drawn.all(each_length => each_length.is_near(drawn[0], 2e-3))
+}
+
+test "beads that fit in mirrored places are found, even if the path is lopsided" (seed: Int) {
+  var rng = random.new(seed)
+  scene = random_scene(edit rng)
+  (count, length) = (scene.bead_count(edit rng) + rng.below(2), length_of(scene.room))
+  widths = List.filled_by(count, i => scene.widths[min(i, count - 1 - i) % scene.widths.size])
+  gap = (length - widths.sum()) / F64(if scene.is_ring { count } else { count + 1 })
+
+  // This lists where each connector begins and ends.
+  var seams: List<F64> = [0.0], along = if scene.is_ring { gap / 2.0 } else { gap }
+  for width in widths {
+    center = along + width / 2.0
+    half = root(0, 0.75 * width, half => scene.chord(center - half, center + half) - width)
+    seams.extend([center - half, center + half])
+    along += width + gap
+  }
+
+  seams.push(length)
+  var lengths = seams.chunks(2).map(ends => ends[1] - ends[0])
+  if scene.is_ring { lengths[0] += lengths.remove(count) }
+  _ = scene.expect_fit(lengths, edit rng, Options { is_symmetric: true })
+}
