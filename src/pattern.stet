@@ -72,6 +72,10 @@ fn Elastic.part(self, role: Role) -> Part {
   Part { tile: @tile, role, is_rigid: false, min_scale: @min_scale, max_scale: @max_scale }
 }
 
+internal fn Part.rigid_width(self) -> F64 {
+  if @is_rigid { @tile.width } else { 0.0 }
+}
+
 // Returns how far the border reaches to either side of the path.
 internal fn Pattern.depth(self, tolerance: F64) -> F64 {
   var depth = @plain.depth(tolerance)

@@ -2,6 +2,7 @@
 //
 // On a curve, a rigid motif is wider than the chord of its slot, so it has to hang over both ends
 // of the slot to rest on the path. A neighbor that bends is drawn that much shorter than its own.
+import ./course { max_overhang, widen }
 import ./draw { Slot }
 import ./fit { Span, Ticks, no_span }
 import ./options { Options }
@@ -10,17 +11,13 @@ import ./plane { distance }
 import ./row { Space }
 import ./track { Track }
 
-// Across a right angle, a motif hangs over by 0.207 of its width. Much beyond that, it would lie
-// across the path and not along it.
-const max_overhang = 0.21
-
 // Returns the most that each part can hang over at one end, anywhere from `from` to `to`.
 pub fn overhangs(parts: [Part?], track: Track, from: F64, to: F64, options: Options) -> List<F64> {
   parts.map(present => {
     part = present else return 0.0
-    width = part.tile.width
+    width = part.rigid_width()
     widen(
-      part,
+      width,
       options,
       extra => track.shortest_chord(width + 2.0 * extra, from - extra, to + extra),
     )
@@ -30,24 +27,10 @@ pub fn overhangs(parts: [Part?], track: Track, from: F64, to: F64, options: Opti
 // Returns how far a part hangs over each end of one slot.
 pub fn overhang_in(slot: Slot, part: Part, track: Track, options: Options) -> F64 {
   widen(
-    part,
+    part.rigid_width(),
     options,
     extra => distance(track.point(slot.from - extra), track.point(slot.to + extra)),
   )
-}
-
-// Finds how much to add at each end of a slot for its chord to be as wide as the part. A chord
-// never grows faster than its slot, so this approaches the answer from below.
-fn widen(part: Part, options: Options, chord_with: fn(F64) -> F64) -> F64 {
-  var extra = 0.0
-  while part.is_rigid and extra <= max_overhang * part.tile.width {
-    // A couple of ticks are only rounding, which even a straight track has.
-    lack = part.tile.width - chord_with(extra)
-    if lack <= 2.0 * options.tick() { break }
-    extra += lack / 2.0
-  }
-
-  extra
 }
 
 // A part that bends needs enough to stay within its limits once its neighbors have hung over it.

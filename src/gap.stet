@@ -1,0 +1,37 @@
+// The path between two posts, which one flexible part has to fill.
+import ./course { Post }
+import ./fit { Span }
+import ./options { Options }
+
+pub data Gap {
+  span: Span,
+  // Whether a mirror passes through the part, so that its two halves are one piece.
+  is_halved: Bool = false,
+  // Whether there's no part at all, and the posts may hang over each other.
+  may_overlap: Bool = false,
+}
+
+// An overhang is only known to a tick or two, and a gap has one at each end.
+pub const slack_ticks = 4
+
+// Returns how much longer a gap has to get for its part to be drawn within its limits. That's
+// negative if it has to get shorter, and zero if it's fine as it is.
+pub fn Gap.error(self, before: Post, after: Post, options: Options) -> F64 {
+  (lack, excess) = @lack_and_excess(before, after, options)
+  slack = F64(slack_ticks) * options.tick()
+  if lack > slack { lack } else if excess > slack { -excess } else { 0.0 }
+}
+
+fn Gap.lack_and_excess(self, before: Post, after: Post, options: Options) -> (F64, F64) {
+  (own, reflected) = (after.start(0) - before.end(0), after.start(1) - before.end(1))
+  mean = (own + reflected) / 2.0
+  (shortest, longest) = if @is_halved {
+    (mean, mean)
+  } else if @may_overlap {
+    (own + before.overhangs[0] + after.overhangs[0], max(own, reflected))
+  } else {
+    (min(own, reflected), max(own, reflected))
+  }
+
+  (F64(@span.least) * options.tick() - shortest, longest - F64(@span.most) * options.tick())
+}
