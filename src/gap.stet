@@ -18,9 +18,16 @@ pub const slack_ticks = 4
 // negative if it has to get shorter, and zero if it's fine as it is.
 pub fn Gap.error(self, before: Post, after: Post, options: Options) -> F64 {
   (lack, excess) = @lack_and_excess(before, after, options)
-  slack = F64(slack_ticks) * options.tick()
-  if lack > slack { lack } else if excess > slack { -excess } else { 0.0 }
+  if lack > slack(options) { lack } else if excess > slack(options) { -excess } else { 0.0 }
 }
+
+// Says whether the two halves bend so differently here that no length would suit both.
+pub fn Gap.is_pinched(self, before: Post, after: Post, options: Options) -> Bool {
+  (lack, excess) = @lack_and_excess(before, after, options)
+  lack + excess > slack(options)
+}
+
+fn slack(options: Options) -> F64 { F64(slack_ticks) * options.tick() }
 
 fn Gap.lack_and_excess(self, before: Post, after: Post, options: Options) -> (F64, F64) {
   (own, reflected) = (after.start(0) - before.end(0), after.start(1) - before.end(1))

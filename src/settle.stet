@@ -1,0 +1,128 @@
+// Moves posts until every gap is within its limits.
+//
+// Moving a post forward moves both its ends forward. So a gap that's too short can only be mended
+// by its later post, and one that's too long by its earlier post, and if each goes no further than
+// it must, they stop at the first places that will do. The same goes for moving backward.
+import ./course { Course, Post }
+import ./gap { Gap }
+
+// A post couldn't go as far as it had to. `spare` is positive if the row didn't fill its course,
+// and negative if it overran, in both cases by at least that much.
+pub data Miss { spare: F64 }
+
+table Direction | sign: F64 {
+  forward       | 1.0
+  backward      | -1.0
+}
+
+pub fn holds(course: Course, posts: [Post], gaps: [Gap]) -> Bool {
+  for i, gap in gaps {
+    if gap.error(posts[i], posts[i + 1], course.options) != 0.0 { return false }
+  }
+
+  true
+}
+
+// Returns places near the wanted ones at which every gap holds, or fails if there are none at all.
+// The first and last posts stay where they are.
+pub fn settle(course: Course, wanted: [Post], gaps: [Gap]) -> List<Post> fails Miss {
+  require wanted.size == gaps.size + 1
+
+  (front, back) = (packed(course, wanted, gaps, :backward), packed(course, wanted, gaps, :forward))
+  earliest = push(course, front, gaps, :forward, back)
+  latest = push(course, back, gaps, :backward, earliest) catch _ { copy earliest }
+  nearest_between(course, wanted, gaps, earliest, latest)
+}
+
+// `earliest` and `latest` both hold already.
+fn nearest_between(
+  course: Course,
+  wanted: [Post],
+  gaps: [Gap],
+  earliest: [Post],
+  latest: [Post],
+) -> List<Post> {
+  later = push(course, wanted, gaps, :forward, latest) catch _ { copy latest }
+  earlier = push(course, wanted, gaps, :backward, earliest) catch _ { copy earliest }
+  if longest_move(wanted, later) <= longest_move(wanted, earlier) { later } else { earlier }
+}
+
+fn longest_move(from: [Post], to: [Post]) -> F64 {
+  moves(from, to).max() else panic("a row has two ends")
+}
+
+fn moves(from: [Post], to: [Post]) -> List<F64> {
+  List.filled_by(from.size, i => (to[i].center - from[i].center).abs())
+}
+
+// Crowds the posts toward one end, as closely as they could be on a straight line.
+fn packed(course: Course, posts: [Post], gaps: [Gap], toward: Direction) -> List<Post> {
+  var crowd = copy posts
+  for step in 1..gaps.size {
+    (at, neighbor) = match toward {
+      :backward => (step, step - 1)
+      :forward => (gaps.size - step, gaps.size - step + 1)
+    }
+
+    least = F64(gaps[min(at, neighbor)].span.least) * course.options.tick()
+    apart = least + (crowd[at].width + crowd[neighbor].width) / 2.0
+    crowd[at] = course.post(crowd[at].width, crowd[neighbor].center - toward.sign * apart)
+  }
+
+  crowd
+}
+
+// Moves posts in one direction until every gap holds. None may go beyond its place in `stops`.
+fn push(
+  course: Course,
+  from: [Post],
+  gaps: [Gap],
+  direction: Direction,
+  stops: [Post],
+) -> List<Post> fails Miss {
+  var posts = List.filled_by(from.size, i => {
+    if direction.has_reached(from[i].center, stops[i]) { stops[i] } else { from[i] }
+  })
+
+  // Sweeping there and back passes a push along the whole row, whichever way it spreads.
+  while not holds(course, posts, gaps) {
+    for at in 0..gaps.size { mend(course, edit posts, gaps[at], at, direction, stops) }
+    for at in reverse 0..gaps.size { mend(course, edit posts, gaps[at], at, direction, stops) }
+  }
+
+  posts
+}
+
+fn mend(
+  course: Course,
+  edit posts: List<Post>,
+  gap: Gap,
+  at: Size,
+  direction: Direction,
+  stops: [Post],
+) fails Miss {
+  loop {
+    error = gap.error(posts[at], posts[at + 1], course.options)
+    if error == 0.0 { return }
+
+    mover = if error * direction.sign > 0.0 { at + 1 } else { at }
+    Post { width, center, .. } = posts[mover]
+    if direction.has_reached(center, stops[mover]) {
+      fail Miss { spare: (if mover == 0 { 0.5 } else { -0.5 }) * error.abs() }
+    }
+
+    // A post's end moves at most twice as fast as its center, so half of the error isn't too far.
+    var step = error.abs() / 2.0
+    if gap.is_pinched(posts[at], posts[at + 1], course.options) {
+      step = max(step, course.options.tolerance)
+    }
+
+    next = center + direction.sign * step
+    is_stopped = direction.has_reached(next, stops[mover])
+    posts[mover] = if is_stopped { stops[mover] } else { course.post(width, next) }
+  }
+}
+
+fn Direction.has_reached(self, center: F64, stop: Post) -> Bool {
+  (center - stop.center) * @sign >= 0.0
+}
