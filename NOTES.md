@@ -14,8 +14,9 @@
 2. The border has no gaps or overlaps: along the path, each piece begins where the one before it ends.
 3. The motifs come in my order, around every corner and across the join of a closed border.
 4. A rigid motif, cap or corner piece keeps its exact size and shape.
-5. Nothing is stretched or squeezed further than I allowed.
-6. A stretch is left plain only if it can't be fitted, and then I'm told.
+5. As drawn, nothing is stretched or squeezed further than I allowed.
+6. A stretch is left plain only if it can't be fitted, and then I'm told. The one exception is a bend
+   that's too tight for a rigid motif to bridge, which README.md defines.
 7. If I ask for symmetry, each side's second half is the mirror image of its first.
 
 ## Other rules that a user would notice
@@ -30,10 +31,10 @@ Counting
 
 Curves
 - Stretching is measured on the path itself. Artwork on the outside of a curve is longer.
-- A rigid motif rests both ends on the path, and its flexible neighbors give up the extra length. They
-  have to be able to do that at the stretch's tightest bend, wherever the motifs happen to land.
-- A rigid motif never bridges a bend that's much tighter than a right angle.
-- Two rigid pieces with no connector between them overlap a little on a curve.
+- A rigid motif rests both ends on the path, so it takes more of the path than its width. A fit is
+  judged by the pieces as they're drawn, where they land.
+- Two rigid pieces with no connector between them meet end to end. If that can't be fitted, they may
+  overlap by as much as the curve adds to them. So may a motif at the end of a stretch.
 - A cusp inside a curve is a corner. Points that are closer than the tolerance count as one.
 
 Corners and caps

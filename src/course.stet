@@ -2,6 +2,7 @@
 //
 // A rigid motif rests both ends on the path, so on a curve it takes more of the path than its
 // width. The extra at each end is its overhang.
+import ./fit { Ticks }
 import ./options { Options }
 import ./plane { distance }
 import ./track { Track }
@@ -20,6 +21,16 @@ pub data Post { width: F64, center: F64, overhangs: [F64; 2] }
 pub fn Post.start(self, half: Half) -> F64 { @center - @width / 2.0 - @overhangs[half] }
 
 pub fn Post.end(self, half: Half) -> F64 { @center + @width / 2.0 + @overhangs[half] }
+
+pub fn Post.mean_start(self) -> F64 { (@start(0) + @start(1)) / 2.0 }
+
+pub fn Post.mean_end(self) -> F64 { (@end(0) + @end(1)) / 2.0 }
+
+pub fn Course.row_end(self) -> F64 {
+  if @options.is_symmetric { (@from + @to) / 2.0 } else { @to }
+}
+
+pub fn Course.room(self) -> Ticks { @options.ticks(@row_end() - @from) }
 
 pub fn Course.post(self, width: F64, center: F64) -> Post {
   own = @overhang(0, width, center)

@@ -18,8 +18,7 @@ pub fn course_on(track: Track, is_symmetric: Bool = false) -> Course {
 
 // Beads of 24 between the row's two ends, all still at its start.
 pub fn beads(course: Course, count: Size) -> List<Post> {
-  end = if course.options.is_symmetric { course.to / 2.0 } else { course.to }
-  [course.post(0, 0)] + List.filled(count, course.post(24, 0)) + [course.post(0, end)]
+  [course.post(0, 0)] + List.filled(count, course.post(24, 0)) + [course.post(0, course.row_end())]
 }
 
 pub fn threads(count: Size, least: F64 = 3.2, most: F64 = 5) -> List<Gap> {

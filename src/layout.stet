@@ -1,17 +1,18 @@
 // Takes a path and a pattern through every stage: splitting, counting, spacing and drawing.
 import ./border { Border, Problem, Report, Stretch }
 import ./chain { Link, chain }
+import ./course { Course, Half, Post }
 import ./draw { Slot }
-import ./fit { Ticks }
 import ./joint { End, Frame, Joint }
 import ./options { Options }
 import ./outline { Outline }
 import ./pattern { Part, Pattern }
 import ./plane { Point }
 import ./row { Fit, Row, Space }
-import ./sew { Spot, Strip }
+import ./sew { Overhang, Spot, Strip }
 import ./spacing
 import ./split { split }
+import ./strand { Berth }
 import ./symmetry
 import ./track { Track }
 import ./validate
@@ -25,8 +26,8 @@ type Job {
   symmetric_parts: List<Bool>?,
 }
 
-// A stretch that's being laid out. Its motifs and connectors have to fill it from `from` to `to`.
-type Side { track: read Track, start: End, end: End, from: F64, to: F64 }
+// A stretch that's being laid out. Its motifs and connectors have to fill its course.
+type Side { course: Course, start: End, end: End }
 
 pub fn lay_out(path: Outline, pattern: Pattern, options: Options) -> Border {
   validate.check_options(options)
@@ -83,13 +84,13 @@ fn Job.side(self, track: Track, start: End, end: End) -> Side {
   (from, to) = (max(start.clear, margin), track.length() - max(end.clear, margin))
 
   // On a short stretch, the two ends may leave no room at all.
-  Side { track, start, end, from, to: max(from, to) }
+  Side { course: Course { track, from, to: max(from, to), options: @options }, start, end }
 }
 
 // Returns each side's row, or none if it's to be plain.
 fn Job.choose_rows(self, sides: [Side], is_closed: Bool) -> List<Row?> {
-  links = sides.map(side => Link { room: @room(side), fits: @fits(side, @space(side)) })
-  if sides[0].track.is_ring or @options.is_symmetric {
+  links = sides.map(side => Link { room: side.course.room(), fits: @fits(side, @space(side)) })
+  if sides[0].course.track.is_ring or @options.is_symmetric {
     return links.map(link => link.fits.first()?.row)
   }
 
@@ -100,8 +101,8 @@ fn Job.choose_rows(self, sides: [Side], is_closed: Bool) -> List<Row?> {
 // best.
 fn Job.fits(self, side: Side, space: Space) -> List<Fit> {
   best = if @symmetric_parts is some(symmetric) {
-    space.mirrored_fit(symmetric, side.track.is_ring)
-  } else if side.track.is_ring {
+    space.mirrored_fit(symmetric, side.course.track.is_ring)
+  } else if side.course.track.is_ring {
     space.ring_fit()
   } else {
     return space.running_fits()
@@ -110,26 +111,17 @@ fn Job.fits(self, side: Side, space: Space) -> List<Fit> {
   if best is some(fit) { [fit] } else { [] }
 }
 
-fn Job.space(self, side: Side) -> Space {
-  overhangs = spacing.overhangs(@parts, side.track, side.from, side.to, @options)
-  spacing.space(@parts, overhangs, @room(side), @options)
-}
-
-fn Job.room(self, side: Side) -> Ticks { @options.ticks(@row_end(side) - side.from) }
-
-fn Job.row_end(self, side: Side) -> F64 {
-  if @options.is_symmetric { (side.from + side.to) / 2.0 } else { side.to }
-}
+fn Job.space(self, side: Side) -> Space { spacing.space(@parts, side.course) }
 
 fn Job.why_plain(self, side: Side) -> Problem {
   if not @fits(side, @space(side)).is_empty() { return :breaks_sequence }
 
-  straightened = spacing.space(@parts, @parts.map(_ => 0.0), @room(side), @options)
+  straightened = spacing.straightened(@parts, side.course)
   if @fits(side, straightened).is_empty() { :wrong_length } else { :too_curved }
 }
 
 fn Job.add_stretch(self, edit border: Border, side: Side, choice: Row?) {
-  track = side.track
+  track = side.course.track
   (stretch, length) = (border.stretches.size, track.length())
 
   if choice is none {
@@ -150,9 +142,9 @@ fn Job.add_stretch(self, edit border: Border, side: Side, choice: Row?) {
 }
 
 fn Job.spots(self, side: Side, choice: Row?) -> List<Spot> {
-  (from, to) = (side.start.covered, side.track.length() - side.end.covered)
+  (from, to) = (side.start.covered, side.course.track.length() - side.end.covered)
   row = choice else return @plain_spots(from, to)
-  @plain_spots(from, side.from) + @row_spots(side, row) + @plain_spots(side.to, to)
+  @plain_spots(from, side.course.from) + @row_spots(side, row) + @plain_spots(side.course.to, to)
 }
 
 // A gap of less than a tick is only rounding, and gets nothing.
@@ -162,37 +154,47 @@ fn Job.plain_spots(self, from: F64, to: F64) -> List<Spot> {
 }
 
 fn Job.row_spots(self, side: Side, row: Row) -> List<Spot> {
+  course = side.course
   var spots = List<Spot>(), reflections = List<Spot>()
-  for i, slot in @slots(side, row) {
-    part = @parts[row.part(i)] else continue
-    spots.push(@spot(part, side.track, slot))
-    if @options.is_symmetric and not row.is_halved(i) {
-      image = Slot { from: side.reflect(slot.to), to: side.reflect(slot.from), is_mirrored: true }
-      reflections.push(@spot(part, side.track, image))
+  for berth in @berths(side, row) {
+    part = @parts[row.part(berth.at)] else continue
+
+    // A halved part gets its other half back, beyond the mirror.
+    var slot = copy berth.slot
+    if berth.at == 0 and row.halves_first { slot.from = -slot.to }
+    if berth.at == row.size - 1 and row.halves_last { slot.to = course.reflect(slot.from) }
+
+    spots.push(spot(part, slot, overhang(berth.post, 0, slot)))
+    if @options.is_symmetric and not row.is_halved(berth.at) {
+      (from, to) = (course.reflect(slot.to), course.reflect(slot.from))
+      Overhang { before, after } = overhang(berth.post, 1, slot)
+      image = Slot { from, to, is_mirrored: true }
+      reflections.push(spot(part, image, Overhang { before: after, after: before }))
     }
   }
 
   spots + reflections.reversed()
 }
 
-fn Job.spot(self, part: Part, track: Track, slot: Slot) -> Spot {
-  overhang = spacing.overhang_in(slot, part, track, @options)
+fn spot(part: Part, slot: Slot, overhang: Overhang) -> Spot {
   Spot { tile: part.tile, role: part.role, is_rigid: part.is_rigid, slot, overhang }
 }
 
-// Returns a slot for each part of a row. A halved part gets its other half back, beyond the mirror.
-fn Job.slots(self, side: Side, row: Row) -> List<Slot> {
+fn overhang(post: Post?, half: Half, slot: Slot) -> Overhang {
+  landed = post else return Overhang {}
+  Overhang { before: slot.from - landed.start(half), after: landed.end(half) - slot.to }
+}
+
+fn Job.berths(self, side: Side, row: Row) -> List<Berth> {
   space = @space(side)
-  var seams: List<F64> = [side.from], ticks = 0
+  if space.curve is some(curve) { return curve.berths(space.cycle, row) }
+
+  var seams: List<F64> = [side.course.from], ticks = 0
   for length in space.lengths(row) {
     ticks += length
     fraction = F64(ticks) / F64(space.room)
-    seams.push(side.from * (1.0 - fraction) + @row_end(side) * fraction)
+    seams.push(side.course.from * (1.0 - fraction) + side.course.row_end() * fraction)
   }
 
-  if row.halves_first { seams[0] = -seams[1] }
-  if row.halves_last { seams[row.size] = side.reflect(seams[row.size - 1]) }
-  List.filled_by(row.size, i => Slot { from: seams[i], to: seams[i + 1] })
+  List.filled_by(row.size, at => Berth { at, slot: Slot { from: seams[at], to: seams[at + 1] } })
 }
-
-fn Side.reflect(self, along: F64) -> F64 { @from + @to - along }

@@ -3,6 +3,7 @@
 // A pattern is a cycle of parts, in which the even ones are connectors and the odd ones are motifs.
 // Part 0 is the connector that leads to the first motif.
 import ./fit { Span, Ticks, count_laps, share, total }
+import ./strand { Curve }
 
 // A run of consecutive parts, which may go round the cycle many times. For a symmetric stretch it's
 // the first half, and a part that the mirror passes through is halved.
@@ -14,8 +15,9 @@ pub data Row {
   halves_last: Bool = false,
 } where first < period and size >= 2
 
-// What a row has to fill, and how long each part of the cycle may be there.
-pub data Space { cycle: List<Span>, room: Ticks }
+// What a row has to fill, and how long each part of the cycle may be there. On a curve, a row that
+// meets those limits may still not fit, since what a rigid motif takes depends on where it lands.
+pub data Space { cycle: List<Span>, room: Ticks, curve: Curve? = none }
 
 // A row that fills its space. The misfit is how many ticks it's stretched or squeezed by in all.
 pub data Fit { row: Row, misfit: i128 }
@@ -28,7 +30,9 @@ pub fn Row.is_halved(self, at: Size) -> Bool {
   (at == 0 and @halves_first) or (at == @size - 1 and @halves_last)
 }
 
-fn Row.spans(self, cycle: [Span]) -> List<Span> {
+pub fn Row.with_laps(self, laps: Size) -> Row { Row { ..self, size: @size + laps * @period } }
+
+pub fn Row.spans(self, cycle: [Span]) -> List<Span> {
   List.filled_by(@size, at => if @is_halved(at) {
     cycle[@part(at)].half()
   } else {
@@ -38,7 +42,7 @@ fn Row.spans(self, cycle: [Span]) -> List<Span> {
 
 fn is_connector(part: Size) -> Bool { part % 2 == 0 }
 
-// Returns the length of each piece of a row that fits.
+// Returns the length of each piece of a row that fits, if there's no curve.
 pub fn Space.lengths(self, row: Row) -> List<Ticks> {
   claim result.size == row.size and result.sum() == @room
   claim every at, length in result {
@@ -106,8 +110,12 @@ fn Space.grow(self, row: Row) -> Fit? {
 
   (base, lap) = (total(row.spans(@cycle)), total(@cycle))
   laps = try count_laps(base, lap, @room)
-  Fit {
-    row: Row { ..row, size: row.size + laps * row.period },
-    misfit: (base.natural + laps * lap.natural - @room).abs(),
+  curve = @curve else {
+    misfit = (base.natural + laps * lap.natural - @room).abs()
+    return Fit { row: row.with_laps(laps), misfit }
   }
+
+  most = Int((@room - base.least) / lap.least)
+  (best, misfit) = curve.count_laps(@cycle, row, laps, most) catch _ { return none }
+  Fit { row: row.with_laps(best), misfit: curve.course.options.ticks(misfit) }
 }

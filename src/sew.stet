@@ -5,9 +5,18 @@ import ./pattern { Role, Tile }
 import ./plane { Placement, point }
 import ./track { Section, Track }
 
-// A tile that has been given its place, but isn't drawn yet. A rigid one may hang over both ends of
-// its slot.
-pub data Spot { tile: read Tile, role: Role, is_rigid: Bool, slot: Slot, overhang: F64 = 0 }
+// A tile that has been given its place, but isn't drawn yet.
+pub data Spot {
+  tile: read Tile,
+  role: Role,
+  is_rigid: Bool,
+  slot: Slot,
+  overhang: Overhang = Overhang {},
+}
+
+// How far a rigid tile reaches beyond each end of its slot. That's only other than zero where it
+// overlaps a neighbor, or its slot mirrors one that bends differently.
+pub data Overhang { before: F64 = 0, after: F64 = 0 }
 
 // The spots of one stretch in order, and the sections that the first and last have to meet, unless
 // they meet each other in a ring.
@@ -28,8 +37,8 @@ pub fn Strip.sew(self, stretch: Size, tolerance: F64) -> List<Piece> {
 }
 
 fn Strip.band(self, at: Size) -> Band {
-  from = @spots[at].slot.from + (@spot(at - 1)?.overhang else 0.0)
-  to = @spots[at].slot.to - (@spot(at + 1)?.overhang else 0.0)
+  from = @spots[at].slot.from + (@spot(at - 1)?.overhang.after else 0.0)
+  to = @spots[at].slot.to - (@spot(at + 1)?.overhang.before else 0.0)
 
   // A short plain piece may be hidden altogether.
   slot = Slot { ..@spots[at].slot, from, to: max(from, to) }
@@ -63,7 +72,7 @@ fn Spot.placement(self, track: Track) -> Placement? {
   if not @is_rigid { return none }
   place(
     track,
-    Slot { ..@slot, from: @slot.from - @overhang, to: @slot.to + @overhang },
+    Slot { ..@slot, from: @slot.from - @overhang.before, to: @slot.to + @overhang.after },
     @tile.width,
   )
 }

@@ -1,60 +1,38 @@
-// Says how much of a track each part of a pattern may take.
-//
-// On a curve, a rigid motif is wider than the chord of its slot, so it has to hang over both ends
-// of the slot to rest on the path. A neighbor that bends is drawn that much shorter than its own.
-import ./course { max_overhang, widen }
-import ./draw { Slot }
+// Says how much of a stretch each part of a pattern may take.
+import ./course { Course, max_overhang, widen }
 import ./fit { Span, Ticks, no_span }
-import ./options { Options }
 import ./pattern { Part }
-import ./plane { distance }
 import ./row { Space }
-import ./track { Track }
+import ./strand { Curve }
 
-// Returns the most that each part can hang over at one end, anywhere from `from` to `to`.
-pub fn overhangs(parts: [Part?], track: Track, from: F64, to: F64, options: Options) -> List<F64> {
-  parts.map(present => {
-    part = present else return 0.0
-    width = part.rigid_width()
-    widen(
-      width,
-      options,
-      extra => track.shortest_chord(width + 2.0 * extra, from - extra, to + extra),
-    )
-  })
+pub fn space(parts: [Part?], course: Course) -> Space {
+  overhangs = parts.map(part => worst_overhang(part?.rigid_width() else 0.0, course))
+  curve = if overhangs.any(overhang => overhang > 0.0) { Curve { course, parts } } else { none }
+  Space { cycle: cycle(parts, overhangs, course), room: course.room(), curve }
 }
 
-// Returns how far a part hangs over each end of one slot.
-pub fn overhang_in(slot: Slot, part: Part, track: Track, options: Options) -> F64 {
+// Returns the space that there would be if the course didn't bend.
+pub fn straightened(parts: [Part?], course: Course) -> Space {
+  Space { cycle: cycle(parts, parts.map(_ => 0.0), course), room: course.room() }
+}
+
+// Returns the most that a rigid motif can hang over at one end, anywhere on the course.
+fn worst_overhang(width: F64, course: Course) -> F64 {
+  Course { track, from, to, options } = course
   widen(
-    part.rigid_width(),
+    width,
     options,
-    extra => distance(track.point(slot.from - extra), track.point(slot.to + extra)),
+    extra => track.shortest_chord(width + 2.0 * extra, from - extra, to + extra),
   )
 }
 
-// A part that bends needs enough to stay within its limits once its neighbors have hung over it.
-pub fn space(parts: [Part?], overhangs: [F64], room: Ticks, options: Options) -> Space {
-  cycle = List.filled_by(parts.size, at => {
-    part = parts[at] else return no_span
-    (before, after) = (overhangs[neighbor(parts, at, -1)], overhangs[neighbor(parts, at, 1)])
-
-    // A part that lies on a mirror has the same neighbor on both sides.
-    lost = if options.is_symmetric { 2.0 * max(before, after) } else { before + after }
-    width = part.tile.width
-    least = width * part.min_scale + (if part.is_rigid { 0.0 } else { lost })
-    most = width * part.max_scale
-    if least > most or overhangs[at] > max_overhang * width { return too_long_for(room) }
-    options.span(least, max(width, least), most)
+fn cycle(parts: [Part?], overhangs: [F64], course: Course) -> List<Span> {
+  List.filled_by(parts.size, at => {
+    Part { tile, min_scale, max_scale, .. } = parts[at] else return no_span
+    width = tile.width
+    if overhangs[at] > max_overhang * width { return too_long_for(course.room()) }
+    course.options.span(width * min_scale, width, width * max_scale + 2.0 * overhangs[at])
   })
-
-  Space { cycle, room }
-}
-
-// Only a connector can be absent, so the part beyond it is there.
-fn neighbor(parts: [Part?], at: Size, step: Int) -> Size {
-  next = (at + step).floor_mod(parts.size)
-  if parts[next] is none { (next + step).floor_mod(parts.size) } else { next }
 }
 
 // This rules out every row that has the part, or half of it.

@@ -1,5 +1,5 @@
 // Rigid beads on paths that bend, where each takes more of the path than its width.
-import ornament { Border, Options, Outline, Pattern, Point, decorate }
+import ornament { Border, Options, Outline, Pattern, Point, Step, Tile, decorate }
 import ./helpers {
   beads, drawn_connectors, hem, is_near, problems, rails_meet, rounded_frame, spelled, thread,
 }
@@ -53,4 +53,29 @@ test "small bends don't spoil the count" {
   border = decorate(rounded_frame(800, 560, 1), beads("A", 10, thread(6, 0.7, 1.4)))
   expect border.stretches[0].motif_count is 169 | 170
   expect are_all_near(border, 6, 0.1) and is_even(border)
+}
+
+test "rigid motifs with no connector between them meet end to end" {
+  var pattern = necklace("AB")
+  pattern.steps[0].connector = none
+  border = decorate(Outline.ellipse(0, 0, 160, 60), pattern)
+  expect spelled(border) == "AB-".repeat(14) and rails_meet(border, true) and is_even(border)
+}
+
+test "or overlap a little, if that's the only way that they fit" {
+  // Six would meet on a circle of 24, and their widths add up to the length of one of 22.92.
+  pattern = Pattern { steps: [Step { motif: :rigid(Tile.line(24)) }] }
+  counts = [22.9, 22.95, 24.0, 24.05].map(radius => {
+    decorate(Outline.circle(0, 0, radius), pattern).stretches[0].motif_count
+  })
+
+  expect counts == [0, 6, 6, 0]
+}
+
+test "a right angle can be bridged, but not a much sharper bend" {
+  turn = each(90.0, 100.0)
+  bend = Outline.at(-200, 0).line_to(0, 0).arc_about(0, 1, turn)
+  (cos, sin) = (turn.to_radians().cos(), turn.to_radians().sin())
+  path = bend.line_to(bend.end().x + 200.0 * cos, bend.end().y + 200.0 * sin)
+  expect problems(decorate(path, necklace())) == if turn == 90 { [] } else { [(0, :too_curved)] }
 }

@@ -1,0 +1,152 @@
+// Fits a row to a stretch that bends, judging it by where its pieces really land.
+import ./course { Course, Post }
+import ./draw { Slot }
+import ./fit { Span, no_span }
+import ./gap { Gap }
+import ./pattern { Part }
+import ./row { Row }
+import ./settle { Miss, holds, settle }
+import ./spread { spread }
+
+// A course on which some of a pattern's rigid motifs can hang over.
+pub data Curve { course: Course, parts: [Part?] }
+
+// The slot of a row's part number `at`. A rigid motif on a curve also has a post.
+pub data Berth { at: Size, slot: Slot, post: Post? = none }
+
+// A row as posts and gaps by turns. `members` pairs each of the row's parts with its turn.
+type Strand { posts: List<Post>, gaps: List<Gap>, members: List<(Size, Size)> }
+
+// Returns how many laps to add to a row so that it fits with the least stretching, and how much
+// that is. It starts from a guess, and tries no more than `most`. If none fits, it fails with the
+// nearest miss.
+pub fn Curve.count_laps(self, cycle: [Span], row: Row, guess: Size, most: Size) -> (Size, F64)
+    fails Miss {
+  lap = F64(cycle.sum(span => span.natural)) * @course.options.tick()
+  var best: (Size, F64)? = none, nearest = F64.infinity()
+  var low: Int = 0, high: Int = most, laps: Int = guess, stride = 1
+  while low <= high {
+    var spare = 0.0
+    {
+      spare = @fitted(cycle, row.with_laps(laps)).spare(@course)
+      if best is none or best is some((_, least)) and spare.abs() < least {
+        best = (laps, spare.abs())
+      }
+
+      stride = (spare.abs() / lap).floor().to_int() else panic("lengths have been checked")
+    } catch miss {
+      spare = miss.spare
+      if spare.abs() < nearest.abs() { nearest = spare }
+      stride *= 2
+    }
+
+    // Whether or not it fits, a row with room to spare rules out all the shorter ones.
+    if spare > 0.0 { low = laps + 1 } else { high = laps - 1 }
+    stride = max(min(stride, (high - low) / 2), 1)
+    laps += if spare > 0.0 { stride } else { -stride }
+  }
+
+  best else fail Miss { spare: nearest }
+}
+
+// Returns a berth for each part of a row that fits. A halved part's ends at the mirror.
+pub fn Curve.berths(self, cycle: [Span], row: Row) -> List<Berth> {
+  strand = @fitted(cycle, row) catch _ { panic("the row was chosen because it fits") }
+  seams = strand.seams(@course)
+  strand.members.map(((at, turn)) => {
+    post = if turn % 2 == 0 { strand.posts[turn / 2] } else { none }
+    Berth { at, slot: Slot { from: seams[turn], to: seams[turn + 1] }, post }
+  })
+}
+
+fn Curve.fitted(self, cycle: [Span], row: Row) -> Strand fails Miss {
+  var strand = @strand(cycle, row)
+  strand.posts = spread(@course, strand.posts, strand.gaps)
+  if not holds(@course, strand.posts, strand.gaps) {
+    strand.posts = settle(@course, strand.posts, strand.gaps)
+  }
+
+  strand
+}
+
+// Only the first and last posts are given their places.
+fn Curve.strand(self, cycle: [Span], row: Row) -> Strand {
+  var strand = Strand { posts: [], gaps: [], members: [] }
+  touching = Gap { span: no_span, may_overlap: true }
+  at_end = Gap { ..touching, may_overlap: @may_overlap_ends(row) }
+
+  // A rigid motif on a mirror is the row's end.
+  is_end_post = [0, row.size - 1].map(at => row.is_halved(at) and @is_rigid(row.part(at)))
+  if not is_end_post[0] { strand.add_post(0, at_end) }
+  for at, span in row.spans(cycle) {
+    part = @parts[row.part(at)] else continue
+    if part.is_rigid {
+      strand.add_post(part.tile.width, if strand.members.is_empty() { at_end } else { touching })
+    } else {
+      if strand.gaps.size == strand.posts.size { strand.add_post(0, touching) }
+      strand.gaps.push(Gap { span, is_halved: row.is_halved(at) })
+    }
+
+    strand.members.push((at, strand.posts.size + strand.gaps.size - 1))
+  }
+
+  if not is_end_post[1] { strand.add_post(0, at_end) }
+  for (at, center) in [(0, @course.from), (strand.gaps.size, @course.row_end())] {
+    strand.posts[at] = @course.post(strand.posts[at].width, center)
+  }
+
+  strand
+}
+
+fn Curve.is_rigid(self, part: Size) -> Bool { @parts[part]?.is_rigid else false }
+
+// A ring's ends are each other's neighbors, and a motif mustn't hang over a part that bends.
+fn Curve.may_overlap_ends(self, row: Row) -> Bool {
+  if not @course.track.is_ring or @course.options.is_symmetric { return true }
+  @is_rigid(row.first) and @parts[row.last()] is none and @is_rigid(row.part(row.size - 2))
+}
+
+// If it follows another post, the two are parted by `gap`.
+fn Strand.add_post(edit self, width: F64, gap: Gap) {
+  if @posts.size > @gaps.size { @gaps.push(gap) }
+  @posts.push(Post { width, center: 0, overhangs: [0, 0] })
+}
+
+// Returns how much the gaps are stretched in all, which is negative if they're squeezed.
+fn Strand.spare(self, course: Course) -> F64 {
+  var spare = 0.0
+  for i, gap in @gaps {
+    spare += @posts[i + 1].mean_start() - @posts[i].mean_end()
+    spare -= F64(gap.span.natural) * course.options.tick()
+  }
+
+  spare
+}
+
+// Returns the distance at which each post starts and ends, with no overlaps.
+fn Strand.seams(self, course: Course) -> List<F64> {
+  var seams: List<F64> = [course.from]
+  for i, gap in @gaps {
+    (before, after) = (@posts[i], @posts[i + 1])
+    var (from, to) = (before.mean_end(), after.mean_start())
+
+    // Where there's no part, the two posts share a seam, and a point can't give way.
+    if gap.span.most == 0 {
+      from = if before.width == 0 {
+        from
+      } else if after.width == 0 {
+        to
+      } else {
+        (from + to) / 2.0
+      }
+
+      to = from
+    }
+
+    for seam in [from, to] {
+      seams.push(min(max(seam, seams[seams.size - 1]), course.row_end()))
+    }
+  }
+
+  seams + [course.row_end()]
+}
