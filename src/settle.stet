@@ -5,6 +5,7 @@
 // it must, they stop at the first places that will do. The same goes for moving backward.
 import ./course { Course, Post }
 import ./gap { Gap }
+import ./spread { spread }
 
 // A post couldn't go as far as it had to. `spare` is positive if the row didn't fill its course,
 // and negative if it overran, in both cases by at least that much.
@@ -31,7 +32,40 @@ pub fn settle(course: Course, wanted: [Post], gaps: [Gap]) -> List<Post> fails M
   (front, back) = (packed(course, wanted, gaps, :backward), packed(course, wanted, gaps, :forward))
   earliest = push(course, front, gaps, :forward, back)
   latest = push(course, back, gaps, :backward, earliest) catch _ { copy earliest }
-  nearest_between(course, wanted, gaps, earliest, latest)
+  nearest = nearest_between(course, wanted, gaps, earliest, latest)
+  even_out(course, wanted, gaps, nearest, rounds: 4)
+}
+
+// A post that's pushed takes its neighbors' gaps to their limits. So this pins the posts that moved
+// furthest, and spreads the others between them again. Each round leaves less to do around a bend,
+// and every gap holds after any number of them.
+// allow(may-not-terminate): `rounds` counts down to zero.
+fn even_out(
+  course: Course,
+  wanted: [Post],
+  gaps: [Gap],
+  posts: [Post],
+  rounds: Size,
+) -> List<Post> {
+  moved = moves(wanted, posts)
+  var pins = List<Size>()
+  for i in 1..gaps.size {
+    is_peak = moved[i - 1] <= moved[i] and moved[i] > moved[i + 1]
+    if is_peak and moved[i] > course.options.tolerance { pins.push(i) }
+  }
+
+  if pins.is_empty() or rounds == 0 { return copy posts }
+
+  var evened: List<Post> = [posts[0]], from = 0
+  for to in pins + [gaps.size] {
+    (run, between) = (posts[from..=to], gaps[from..to])
+    even = spread(course, run, between)
+    near = nearest_between(course, even, between, run, run)
+    evened.extend(even_out(course, even, between, near, rounds - 1)[1..])
+    from = to
+  }
+
+  evened
 }
 
 // `earliest` and `latest` both hold already.

@@ -1,5 +1,4 @@
 import ./helpers { beads, course_on, drawn, hem, threads }
-import ./spread { spread }
 
 fn settled(course: Course, count: Size) -> List<Post> {
   gaps = threads(count + 1)
@@ -30,4 +29,15 @@ test "a bend that no motif can be moved off stops any number of them" {
   (course, count) = (course_on(track, true), each(43..48))
   gaps = threads(count + 1, 3.9, 4.1)
   expect settle(course, spread(course, beads(course, count), gaps), gaps) fails Miss { .. }
+}
+
+test "the rest of the row shares that move evenly" {
+  first = 510.0 + F64(each(0..6))
+  track = hem(first, 13, 2530.0 - first)
+  lengths = drawn(settled(course_on(track, true), 45))
+
+  // The bend is under the 19th motif.
+  for run in [lengths[..16], lengths[22..]] {
+    expect run.all(length => length.is_near(run[0], 1e-3))
+  }
 }
