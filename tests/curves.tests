@@ -79,3 +79,15 @@ test "a right angle can be bridged, but not a much sharper bend" {
   path = bend.line_to(bend.end().x + 200.0 * cos, bend.end().y + 200.0 * sin)
   expect problems(decorate(path, necklace())) == if turn == 90 { [] } else { [(0, :too_curved)] }
 }
+
+test "a ring starts further on if its beads only fit there" {
+  // With a bead starting at the top, the connectors would have to be 4.53 long.
+  border = decorate(Outline.ellipse(0, 0, 40, 18), beads("A", 24, thread(6, 0.9, 1.1)))
+  expect spelled(border) == "A-".repeat(6) and border.reports.is_empty()
+  expect are_all_near(border, 6, 0.601) and is_even(border) and rails_meet(border, true)
+
+  (first, stretch) = (border.pieces[0], border.stretches[0])
+  expect first.from == 0
+    and is_near(first.outlines[0].start, stretch.start)
+    and stretch.start.x > 1.0
+}

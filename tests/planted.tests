@@ -81,14 +81,17 @@ test "beads that fit with equal connectors are found, and get equal connectors" 
   var rng = random.new(seed)
   scene = random_scene(edit rng)
   count = scene.bead_count(edit rng)
+
+  // A ring's first bead may be anywhere.
+  start = if scene.is_ring and rng.chance(0.7) { between(edit rng, 0, 100) } else { 0.0 }
   length = root(0, 100, gap => {
-    var along = if scene.is_ring { 0.0 } else { gap }
+    var along = if scene.is_ring { start } else { gap }
     for i in 0..count {
       width = scene.widths[i % scene.widths.size]
       along = gap + root(along, along + 1.5 * width, end => scene.chord(along, end) - width)
     }
 
-    along - length_of(scene.room)
+    along - start - length_of(scene.room)
   })
 
   drawn = drawn_connectors(scene.expect_fit([length], edit rng))
