@@ -28,6 +28,8 @@ Counting
   stretch or closes the border.
 - An open border starts with the first motif. A closed one starts at its first corner, with a later
   motif only if that leaves less plain or skips less.
+- A closed path without corners starts with the first motif at its own start. Without symmetry, if
+  nothing fits that way, its stretch starts at the first point further on where something does.
 
 Curves
 - Stretching is measured on the path itself. Artwork on the outside of a curve is longer.

@@ -8,6 +8,7 @@ import ./options { Options }
 import ./outline { Outline }
 import ./pattern { Part, Pattern }
 import ./plane { Point }
+import ./ring
 import ./row { Fit, Row, Space }
 import ./sew { Overhang, Spot, Strip }
 import ./spacing
@@ -39,19 +40,33 @@ pub fn lay_out(path: Outline, pattern: Pattern, options: Options) -> Border {
   tracks = split(path, options.corner_angle, options.tolerance, depth)
   validate.check_length(tracks, options.tolerance)
 
-  joints = Frame { tracks, is_closed: path.is_closed, pattern, depth, options }.joints()
+  border = job.border(tracks, path.is_closed, depth)
+
+  // A ring may start anywhere, unless its start is on a mirror.
+  if tracks[0].is_ring and not options.is_symmetric and not border.reports.is_empty() {
+    whole = Course { track: tracks[0], from: 0, to: tracks[0].length(), options }
+    if ring.restarted(spacing.space(job.parts, whole)) is some(track) {
+      return job.border([track], true, depth)
+    }
+  }
+
+  border
+}
+
+fn Job.border(self, tracks: [Track], is_closed: Bool, depth: F64) -> Border {
+  joints = Frame { tracks, is_closed, pattern: @pattern, depth, options: @options }.joints()
   var sides = List<Side>()
   for i, track in tracks {
-    sides.push(job.side(track, joints[i].after, joints[(i + 1) % joints.size].before))
+    sides.push(@side(track, joints[i].after, joints[(i + 1) % joints.size].before))
   }
 
   var border = Border { pieces: [], stretches: [], reports: [] }
-  for i, row in job.choose_rows(sides, path.is_closed) {
+  for i, row in @choose_rows(sides, is_closed) {
     add_joint(edit border, joints[i], i, tracks[i].point(0))
-    job.add_stretch(edit border, sides[i], row)
+    @add_stretch(edit border, sides[i], row)
   }
 
-  if not path.is_closed {
+  if not is_closed {
     last = tracks.size - 1
     add_joint(edit border, joints[last + 1], last, border.stretches[last].end)
   }

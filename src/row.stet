@@ -75,8 +75,10 @@ pub fn Space.ring_fit(self) -> Fit? {
   claim if result is some(fit) { fit.row.part(fit.row.size) == fit.row.part(0) }
   claim if result is some(fit) { fit.row.size % @cycle.size == 0 }
 
-  @grow(Row { period: @cycle.size, first: 1, size: @cycle.size })
+  @grow(@one_lap())
 }
+
+pub fn Space.one_lap(self) -> Row { Row { period: @cycle.size, first: 1, size: @cycle.size } }
 
 // Returns the best row for half of a stretch, given which parts are their own mirror images.
 //
@@ -108,14 +110,12 @@ fn Space.grow(self, row: Row) -> Fit? {
     fit.row.first == row.first and fit.row.last() == row.last() and fit.row.size >= row.size
   }
 
-  (base, lap) = (total(row.spans(@cycle)), total(@cycle))
-  laps = try count_laps(base, lap, @room)
-  curve = @curve else {
-    misfit = (base.natural + laps * lap.natural - @room).abs()
-    return Fit { row: row.with_laps(laps), misfit }
+  if @curve is some(curve) {
+    (laps, misfit) = curve.count_laps(@cycle, row) catch _ { return none }
+    return Fit { row: row.with_laps(laps), misfit: curve.course.options.ticks(misfit) }
   }
 
-  most = Int((@room - base.least) / lap.least)
-  (best, misfit) = curve.count_laps(@cycle, row, laps, most) catch _ { return none }
-  Fit { row: row.with_laps(best), misfit: curve.course.options.ticks(misfit) }
+  (base, lap) = (total(row.spans(@cycle)), total(@cycle))
+  laps = try count_laps(base, lap, @room)
+  Fit { row: row.with_laps(laps), misfit: (base.natural + laps * lap.natural - @room).abs() }
 }

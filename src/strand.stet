@@ -1,7 +1,7 @@
 // Fits a row to a stretch that bends, judging it by where its pieces really land.
 import ./course { Course, Post }
 import ./draw { Slot }
-import ./fit { Span, no_span }
+import ./fit { Span, count_laps, no_span, total }
 import ./gap { Gap }
 import ./pattern { Part }
 import ./row { Row }
@@ -18,13 +18,15 @@ pub data Berth { at: Size, slot: Slot, post: Post? = none }
 type Strand { posts: List<Post>, gaps: List<Gap>, members: List<(Size, Size)> }
 
 // Returns how many laps to add to a row so that it fits with the least stretching, and how much
-// that is. It starts from a guess, and tries no more than `most`. If none fits, it fails with the
-// nearest miss.
-pub fn Curve.count_laps(self, cycle: [Span], row: Row, guess: Size, most: Size) -> (Size, F64)
-    fails Miss {
-  lap = F64(cycle.sum(span => span.natural)) * @course.options.tick()
+// that is. If none fits, it fails with the nearest miss.
+pub fn Curve.count_laps(self, cycle: [Span], row: Row) -> (Size, F64) fails Miss {
+  (base, lap, room) = (total(row.spans(cycle)), total(cycle), @course.room())
+  lap_length = F64(lap.natural) * @course.options.tick()
+
+  // The cycle's limits allow for any overhang, so what they rule out fits nowhere.
   var best: (Size, F64)? = none, nearest = F64.infinity()
-  var low: Int = 0, high: Int = most, laps: Int = guess, stride = 1
+  var laps = count_laps(base, lap, room) else fail Miss { spare: nearest }
+  var low = 0, high = Int((room - base.least) / lap.least), stride = 1
   while low <= high {
     var spare = 0.0
     {
@@ -33,7 +35,7 @@ pub fn Curve.count_laps(self, cycle: [Span], row: Row, guess: Size, most: Size) 
         best = (laps, spare.abs())
       }
 
-      stride = (spare.abs() / lap).floor().to_int() else panic("lengths have been checked")
+      stride = (spare.abs() / lap_length).floor().to_int() else panic("lengths have been checked")
     } catch miss {
       spare = miss.spare
       if spare.abs() < nearest.abs() { nearest = spare }

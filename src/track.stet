@@ -56,6 +56,21 @@ pub fn Track.new(points: [Point], is_ring: Bool, depth: F64) -> Track {
   Track { stations, is_ring }
 }
 
+// Returns the same ring, measured from another of its points.
+pub fn Track.starting_at(self, start: F64) -> Track {
+  require @is_ring, 0.0 <= start < @length()
+
+  (section, length) = (@section(start), @length())
+  next = @stations.partition_point(station => station.along <= start)
+  ahead = @stations[next..].map(station => Station { ..station, along: station.along - start })
+  behind = @stations[1..next].map(station => {
+    Station { ..station, along: length - (start - station.along) }
+  })
+
+  stations = [Station { along: 0, section }] + ahead + behind + [Station { along: length, section }]
+  Track { stations, is_ring: true }
+}
+
 pub fn Track.length(self) -> F64 { @stations[@stations.size - 1].along }
 
 pub fn Track.point(self, along: F64) -> Point { @section(along).center }

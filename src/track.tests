@@ -23,6 +23,13 @@ test "a ring wraps around" {
   expect ring.kinks_between(7, 16) == [12.0, 15.0]
 }
 
+test "a ring can be measured from anywhere" {
+  ring = Track([point(0, 0), point(3, 0), point(3, 4), point(0, 0)], true, 0)
+  (start, along) = (each(0.0, 1.0, 3.0, 11.5), F64(each(-2..15)))
+  (turned, p) = (ring.starting_at(start), ring.point(start + along))
+  expect turned.length() == 12 and is_at(turned.point(along), p.x, p.y)
+}
+
 test "a miter stays short where the path doubles back" {
   expect miter(point(0, 0), point(1, 0), point(-1, 0)).across.length().is_near(4, 1e-9)
 }
