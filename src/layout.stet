@@ -104,7 +104,11 @@ fn Job.side(self, track: Track, start: End, end: End) -> Side {
 
 // Returns each side's row, or none if it's to be plain.
 fn Job.choose_rows(self, sides: [Side], is_closed: Bool) -> List<Row?> {
-  links = sides.map(side => Link { room: side.course.room(), fits: @fits(side, @space(side)) })
+  links = List.filled_by(sides.size, i => {
+    space = @space(sides[i])
+    Link { room: space.room, fits: @fits(sides[i], space, is_opening: i == 0 and not is_closed) }
+  })
+
   if sides[0].course.track.is_ring or @options.is_symmetric {
     return links.map(link => link.fits.first()?.row)
   }
@@ -114,13 +118,13 @@ fn Job.choose_rows(self, sides: [Side], is_closed: Bool) -> List<Row?> {
 
 // Lists the rows that would fill a side. If it doesn't depend on its neighbors, that's just the
 // best.
-fn Job.fits(self, side: Side, space: Space) -> List<Fit> {
+fn Job.fits(self, side: Side, space: Space, is_opening: Bool = false) -> List<Fit> {
   best = if @symmetric_parts is some(symmetric) {
     space.mirrored_fit(symmetric, side.course.track.is_ring)
   } else if side.course.track.is_ring {
     space.ring_fit()
   } else {
-    return space.running_fits()
+    return space.running_fits(is_opening)
   }
 
   if best is some(fit) { [fit] } else { [] }

@@ -57,11 +57,12 @@ pub fn Space.lengths(self, row: Row) -> List<Ticks> {
 }
 
 // Lists the best row from each connector to each connector, for the pairs that have one. So where
-// two stretches meet, the same connector is on both sides of the corner.
-pub fn Space.running_fits(self) -> List<Fit> {
+// two stretches meet, the same connector is on both sides of the corner. The stretch that opens a
+// border only needs the rows from the first connector.
+pub fn Space.running_fits(self, is_opening: Bool = false) -> List<Fit> {
   period = @cycle.size
   var fits = List<Fit>()
-  for first in 0..period by 2 {
+  for first in 0..(if is_opening { 1 } else { period }) by 2 {
     for motifs in 1..=period / 2 {
       if @grow(Row { period, first, size: 2 * motifs + 1 }) is some(fit) { fits.push(fit) }
     }
