@@ -8,7 +8,7 @@ import ./gap { Gap }
 import ./spread { spread }
 
 // A post couldn't go as far as it had to. `spare` is positive if the row didn't fill its course,
-// and negative if it overran, in both cases by at least that much.
+// and negative if it overran, and its size says by how much.
 pub data Miss { spare: F64 }
 
 table Direction | sign: F64 {
@@ -30,7 +30,17 @@ pub fn settle(course: Course, wanted: [Post], gaps: [Gap]) -> List<Post> fails M
   require wanted.size == gaps.size + 1
 
   (front, back) = (packed(course, wanted, gaps, :backward), packed(course, wanted, gaps, :forward))
-  earliest = push(course, front, gaps, :forward, back)
+
+  // A post creeps through a pinch, so it's best stopped as soon as the rest have no room. Without
+  // symmetry there are no pinches, and letting posts run on to the end measures a miss in full.
+  var stops = copy back
+  if not course.options.is_symmetric {
+    for i in 1..gaps.size {
+      stops[i] = course.post(back[i].width, back[gaps.size].center)
+    }
+  }
+
+  earliest = push(course, front, gaps, :forward, stops)
   latest = push(course, back, gaps, :backward, earliest) catch _ { copy earliest }
   nearest = nearest_between(course, wanted, gaps, earliest, latest)
   even_out(course, wanted, gaps, nearest, rounds: 4)
@@ -120,13 +130,23 @@ fn push(
 
   // Sweeping there and back passes a push along the whole row, whichever way it spreads.
   while not holds(course, posts, gaps) {
-    for at in 0..gaps.size { mend(course, edit posts, gaps[at], at, direction, stops) }
-    for at in reverse 0..gaps.size { mend(course, edit posts, gaps[at], at, direction, stops) }
+    for at in 0..gaps.size {
+      if not mend(course, edit posts, gaps[at], at, direction, stops) { continue }
+
+      // If the posts behind can't follow through a pinch, there's no use in going on to the next.
+      for behind in reverse 0..at {
+        if gaps[behind].error(posts[behind], posts[behind + 1], course.options) == 0.0 { break }
+        _ = mend(course, edit posts, gaps[behind], behind, direction, stops)
+      }
+    }
+
+    for at in reverse 0..gaps.size { _ = mend(course, edit posts, gaps[at], at, direction, stops) }
   }
 
   posts
 }
 
+// Moves a gap's two posts until it holds, and returns whether that took them through a pinch.
 fn mend(
   course: Course,
   edit posts: List<Post>,
@@ -134,21 +154,24 @@ fn mend(
   at: Size,
   direction: Direction,
   stops: [Post],
-) fails Miss {
+) -> Bool fails Miss {
+  var crept = 0.0
   loop {
     error = gap.error(posts[at], posts[at + 1], course.options)
-    if error == 0.0 { return }
+    if error == 0.0 { return crept > 0.0 }
 
     mover = if error * direction.sign > 0.0 { at + 1 } else { at }
     Post { width, center, .. } = posts[mover]
     if direction.has_reached(center, stops[mover]) {
-      fail Miss { spare: (if mover == 0 { 0.5 } else { -0.5 }) * error.abs() }
+      fail Miss { spare: if mover == 0 { error.abs() } else { -error.abs() } }
     }
 
     // A post's end moves at most twice as fast as its center, so half of the error isn't too far.
     var step = error.abs() / 2.0
     if gap.is_pinched(posts[at], posts[at + 1], course.options) {
-      step = max(step, course.options.tolerance)
+      // A shallow pinch can be long, so the steps through one grow.
+      step = max(step, max(course.options.tolerance, crept / 1000.0))
+      crept += step
     }
 
     next = center + direction.sign * step

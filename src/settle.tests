@@ -17,6 +17,14 @@ test "a row that misses says whether it's too short or too long" {
   expect spare(course, 7) > 0.0 and spare(course, 8) == 0 and spare(course, 9) < 0.0
 }
 
+test "a row that overruns because of a bend says by how much in all" {
+  track = hem(98.7, 15, 98.7)
+  course = course_on(track)
+  var along = 3.2
+  for _ in 0..8 { along += course.taken_from(0, along, 24) + 3.2 }
+  expect spare(course, 8).is_near(track.length() - along, 1e-3)
+}
+
 test "a motif is moved off a bend if its reflection couldn't share its connectors" {
   first = 500.0 + 4.0 * F64(each(0..7))
   track = hem(first, 15, 2500.0 - first)
