@@ -2,10 +2,20 @@
 // took. So each scene is known to have a fit, and hardly any other.
 import ornament { Border, Options, Outline, Pattern, Point, Tile, decorate }
 import random { Rng }
-import ./helpers { beads, drawn_connectors, hem, length_of, rosette, rounded_frame, thread }
+import ./helpers {
+  beads, drawn_connectors, hem, is_near, length_of, rosette, rounded_frame, thread,
+}
 
-// `room` is the part of the path that the caps or the corner piece leave.
-type Scene { path: Outline, is_ring: Bool, trim: Pattern, room: List<Point>, widths: List<F64> }
+// `room` is the part of the path that the caps or the corner piece leave. `skew` is how much more
+// they take of its start than of its end.
+type Scene {
+  path: Outline,
+  is_ring: Bool,
+  trim: Pattern,
+  room: List<Point>,
+  skew: F64,
+  widths: List<F64>,
+}
 
 fn between(edit rng: Rng, low: F64, high: F64) -> F64 { low + (high - low) * rng.float() }
 
@@ -28,10 +38,11 @@ fn random_scene(edit rng: Rng) -> Scene {
   }
 
   // That bead is too wide to fit, so the fallback traces the room.
-  pieces = decorate(path, trim).pieces
+  Border { pieces, stretches, .. } = decorate(path, trim)
   plain = pieces.first_where(piece => piece.role == :plain) else panic("nothing fits")
   widths = List.filled_by(1 + rng.below(3), _ => between(edit rng, 10, 24))
-  Scene { path, is_ring: kind < 2, trim, room: plain.outlines[0].points(), widths }
+  skew = plain.from - (stretches[0].length - plain.to)
+  Scene { path, is_ring: kind < 2, trim, room: plain.outlines[0].points(), skew, widths }
 }
 
 // A ring's distances wrap around, and any other room goes straight on beyond its end.
@@ -43,6 +54,26 @@ fn Scene.point(self, along: F64) -> Point {
     left -= step
     at += 1
   }
+}
+
+// Returns how far along the room a point lies, which has to be on it.
+fn Scene.locate(self, p: Point) -> F64 {
+  var along = 0.0
+  for i in 1..@room.size {
+    (from, to) = (@room[i - 1], @room[i])
+    ahead = (p - from).dot((to - from).normalize_or_zero()).clamp(0, (to - from).length())
+    if is_near(p, from + (to - from).normalize_or_zero() * ahead) { return along + ahead }
+    along += (to - from).length()
+  }
+
+  panic("{p} is off the path")
+}
+
+// Returns the distance that's midway between the ends of each bead, as it's drawn.
+fn Scene.centers(self, border: Border) -> List<F64> {
+  border.pieces
+    .filter(piece => piece.role == :motif)
+    .map(piece => { piece.outlines[0].points().sum(end => @locate(end)) / 2.0 })
 }
 
 // Finds where a rising function reaches zero.
@@ -72,7 +103,7 @@ fn Scene.expect_fit(self, lengths: [F64], edit rng: Rng, options: Options = Opti
   steps = @widths.flat_map(width => beads("A", width, connector).steps)
   border = decorate(@path, Pattern { ..@trim, steps }, options)
 
-  expect border.reports.is_empty()
+  expect border.reports.is_empty() and not @centers(border).is_empty()
   expect drawn_connectors(border).all(drawn => least - 1e-3 <= drawn <= most + 1e-3)
   border
 }
@@ -101,12 +132,15 @@ test "beads that fit with equal connectors are found, and get equal connectors" 
 test "beads that fit in mirrored places are found, even if the path is lopsided" (seed: Int) {
   var rng = random.new(seed)
   scene = random_scene(edit rng)
-  (count, length) = (scene.bead_count(edit rng) + rng.below(2), length_of(scene.room))
+  count = scene.bead_count(edit rng) + rng.below(2)
+
+  // The row is centered on the whole stretch.
+  (from, to) = (max(-scene.skew, 0.0), length_of(scene.room) - max(scene.skew, 0.0))
   widths = List.filled_by(count, i => scene.widths[min(i, count - 1 - i) % scene.widths.size])
-  gap = (length - widths.sum()) / F64(if scene.is_ring { count } else { count + 1 })
+  gap = (to - from - widths.sum()) / F64(if scene.is_ring { count } else { count + 1 })
 
   // This lists where each connector begins and ends.
-  var seams: List<F64> = [0.0], along = if scene.is_ring { gap / 2.0 } else { gap }
+  var seams: List<F64> = [from], along = from + (if scene.is_ring { gap / 2.0 } else { gap })
   for width in widths {
     center = along + width / 2.0
     half = root(0, 0.75 * width, half => scene.chord(center - half, center + half) - width)
@@ -114,8 +148,12 @@ test "beads that fit in mirrored places are found, even if the path is lopsided"
     along += width + gap
   }
 
-  seams.push(length)
+  seams.push(to)
   var lengths = seams.chunks(2).map(ends => ends[1] - ends[0])
   if scene.is_ring { lengths[0] += lengths.remove(count) }
-  _ = scene.expect_fit(lengths, edit rng, Options { is_symmetric: true })
+  border = scene.expect_fit(lengths, edit rng, Options { is_symmetric: true })
+
+  // A bead across a ring's join seems to be midway round, which is its own reflection too.
+  centers = scene.centers(border)
+  expect centers.all(center => centers.any(twin => (center + twin).is_near(from + to, 1e-3)))
 }
