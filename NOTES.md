@@ -8,6 +8,9 @@
   reflected at the join just as at every other corner.
 - **What if each side of a frame fits, but the sequence can't close?** The sequence wins: a side gets
   the plain fallback, and is reported.
+- **What's the mirror image of a side whose two halves bend differently?** Each motif's center is as
+  far along the path from one end as its twin's is from the other, and the connectors have to be
+  within their limits on both halves. So a stretch can fit without symmetry and be plain with it.
 
 ## Rules that must always hold
 1. No motif is cut: every stretch holds a whole number of them.
@@ -35,6 +38,10 @@ Curves
 - Stretching is measured on the path itself. Artwork on the outside of a curve is longer.
 - A rigid motif rests both ends on the path, so it takes more of the path than its width. A fit is
   judged by the pieces as they're drawn, where they land.
+- Stretching is shared evenly as it's drawn. On a symmetric side whose halves bend differently, the
+  connectors beside a bend are shorter than their twins, and a motif may be moved off the bend.
+- A piece's `from` and `to` are where it's drawn. If twins are drawn differently, they're the average,
+  and if rigid pieces overlap, they're trimmed to meet.
 - Two rigid pieces with no connector between them meet end to end. If that can't be fitted, they may
   overlap by as much as the curve adds to them. So may a motif at the end of a stretch.
 - A cusp inside a curve is a corner. Points that are closer than the tolerance count as one.

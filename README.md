@@ -76,24 +76,47 @@ A `Border` has three lists, in order along the path.
 doesn't look for distant parts of a path that cross or come close, and artwork folds over on the
 inside of a curve whose radius is less than the artwork's own height.
 
-A certificate takes a few milliseconds, and a million simple pieces about a second.
+A certificate takes a few milliseconds, and a million simple pieces about a second, or 10 to 20 if
+the path winds all the way. Where a curved stretch follows a corner, the time also grows with the
+square of the number of steps.
+
+### Rigid motifs on curves
+
+A rigid motif rests both ends on the path, and a fit is judged by the pieces as they're drawn, where
+they land. A curved stretch is only left plain if it can't be fitted, with one limit: **a bend can be
+too tight for a rigid motif to bridge.**
+
+- That's so if the motif, lying across the bend, would take more than 1.42 times its width of the
+  path. A right angle is just within that, however small its radius. A hairpin that's narrower than
+  the motif isn't. The motif is then not used anywhere on that stretch, even if it could have landed
+  clear of the bend, which usually leaves the stretch plain.
+- A smaller hairpin or loop, where the path runs backward underneath the motif, is bridged, but now
+  and then a fit across one is missed.
+
+Curves are only followed to the `tolerance`, so a fit with next to nothing to spare can be missed too.
 
 ## What's proved
 
-Fitting is done in whole ticks, each a thousandth of the tolerance. In ticks, it's proved that:
+A stretch that's straight, or whose pattern has no rigid motifs, is fitted in whole ticks, each a
+thousandth of the tolerance. For those, in ticks, it's proved that:
 
 - The lengths that are given to a stretch's motifs and connectors add up to exactly its room, and
   each is within the limits that were worked out for it (to a tick, for one on a mirror).
 - Given the limits of a row's first few pieces and of one whole repeat, if any number of repeats
   would fit, then the count that's worked out does, and no other count that fits stretches less.
-- Without symmetry, wherever two decorated stretches meet, including at the join of a closed border,
-  the row that's chosen for the second begins at the place in the sequence where the first one's
-  ends. The row for a closed path without corners leads back to its own start.
 
-That the chosen row fits its room is checked on every call.
+On any path, it's proved that without symmetry, wherever two decorated stretches meet, including at
+the join of a closed border, the row that's chosen for the second begins at the place in the sequence
+where the first one's ends. The row for a closed path without corners leads back to its own start.
 
-The rest is only tested. That covers measuring the path, working out the limits, choosing among rows
-that end differently, choosing corner pieces and drawing the outlines. Random paths and patterns
+That the chosen row fits its room is checked on every call. With rigid motifs on a curve, that check
+is of each flexible piece's length between the places where its neighbors land, to a few ticks.
+
+The rest is only tested. That covers measuring the path, working out the limits, counting and spacing
+rigid motifs on curves, choosing among rows that end differently, choosing corner pieces and drawing
+the outlines. Random paths and patterns
 check that pieces meet, that rigid ones keep their shape, that connectors are drawn within their
 limits, that motifs come in order, that symmetric sides match and that each plain stretch is
-reported. On rectangles, an exhaustive search confirms that no more is left plain than has to be.
+reported. On rectangles, an exhaustive search confirms that no more is left plain than has to be. On
+random curves, beads are laid by hand, and a fit has to be found with only the stretching that this
+took.
