@@ -113,7 +113,7 @@ fn Space.grow(self, row: Row) -> Fit? {
 
   if @curve is some(curve) {
     (laps, misfit) = curve.count_laps(@cycle, row) catch _ { return none }
-    return Fit { row: row.with_laps(laps), misfit: curve.course.options.ticks(misfit) }
+    return Fit { row: row.with_laps(laps), misfit }
   }
 
   (base, lap) = (total(row.spans(@cycle)), total(@cycle))

@@ -17,35 +17,34 @@ pub data Berth { at: Size, slot: Slot, post: Post? = none }
 // A row as posts and gaps by turns. `members` pairs each of the row's parts with its turn.
 type Strand { posts: List<Post>, gaps: List<Gap>, members: List<(Size, Size)> }
 
-// Returns how many laps to add to a row so that it fits with the least stretching, and how much
-// that is. If none fits, it fails with the nearest miss.
-pub fn Curve.count_laps(self, cycle: [Span], row: Row) -> (Size, F64) fails Miss {
+// Returns how many laps to add to a row so that it fits with the least stretching, and how many
+// ticks that is. If none fits, it fails with the nearest miss.
+pub fn Curve.count_laps(self, cycle: [Span], row: Row) -> (Size, i128) fails Miss {
   (base, lap, room) = (total(row.spans(cycle)), total(cycle), @course.room())
-  lap_length = F64(lap.natural) * @course.options.tick()
 
   // The cycle's limits allow for any overhang, so what they rule out fits nowhere.
-  var best: (Size, F64)? = none, nearest = F64.infinity()
+  var best: (Size, i128)? = none, nearest = F64.infinity()
   var laps = count_laps(base, lap, room) else fail Miss { spare: nearest }
   var low = 0, high = Int((room - base.least) / lap.least), stride = 1
   while low <= high {
-    var spare = 0.0
-    {
+    has_room = {
       spare = @fitted(cycle, row.with_laps(laps)).spare(@course)
       if best is none or best is some((_, least)) and spare.abs() < least {
         best = (laps, spare.abs())
       }
 
-      stride = (spare.abs() / lap_length).floor().to_int() else panic("lengths have been checked")
+      stride = Int(spare.abs() / lap.natural)
+      spare > 0
     } catch miss {
-      spare = miss.spare
-      if spare.abs() < nearest.abs() { nearest = spare }
+      if miss.spare.abs() < nearest.abs() { nearest = miss.spare }
       stride *= 2
+      miss.spare > 0.0
     }
 
     // Whether or not it fits, a row with room to spare rules out all the shorter ones.
-    if spare > 0.0 { low = laps + 1 } else { high = laps - 1 }
+    if has_room { low = laps + 1 } else { high = laps - 1 }
     stride = max(min(stride, (high - low) / 2), 1)
-    laps += if spare > 0.0 { stride } else { -stride }
+    laps += if has_room { stride } else { -stride }
   }
 
   best else fail Miss { spare: nearest }
@@ -114,15 +113,12 @@ fn Strand.add_post(edit self, width: F64, gap: Gap) {
   @posts.push(Post { width, center: 0, overhangs: [0, 0] })
 }
 
-// Returns how much the gaps are stretched in all, which is negative if they're squeezed.
-fn Strand.spare(self, course: Course) -> F64 {
-  var spare = 0.0
-  for i, gap in @gaps {
-    spare += @posts[i + 1].mean_start() - @posts[i].mean_end()
-    spare -= F64(gap.span.natural) * course.options.tick()
-  }
-
-  spare
+// Returns how many ticks the gaps are stretched by in all, which is negative if they're squeezed.
+fn Strand.spare(self, course: Course) -> i128 {
+  var drawn = 0.0
+  for i in 0..@gaps.size { drawn += @posts[i + 1].mean_start() - @posts[i].mean_end() }
+  ticks = (drawn / course.options.tick()).round().to_int() else panic("lengths have been checked")
+  ticks - @gaps.sum(gap => gap.span.natural)
 }
 
 // Returns the distance at which each post starts and ends, with no overlaps.

@@ -91,3 +91,8 @@ test "a ring starts further on if its beads only fit there" {
     and is_near(first.outlines[0].start, stretch.start)
     and stretch.start.x > 1.0
 }
+
+test "the widest connectors can be squeezed onto a curve" {
+  border = decorate(Outline.circle(0, 0, 50), beads("ABC", 24, thread(1e10, 0, 1)))
+  expect spelled(border) == "A-B-C-" and is_even(border)
+}
