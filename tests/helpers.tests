@@ -1,5 +1,8 @@
 // Patterns and measurements that the other tests share.
 import ornament { Border, Corner, Elastic, Outline, Pattern, Point, Problem, Step, Tile }
+import random { Rng }
+
+pub fn between(edit rng: Rng, low: F64, high: F64) -> F64 { low + (high - low) * rng.float() }
 
 // A tile's first outline is a rail beside the path, which shows whether neighbors meet.
 pub fn rail(name: Str, width: F64) -> Tile {

@@ -3,7 +3,7 @@
 import ornament { Border, Options, Outline, Pattern, Point, Tile, decorate }
 import random { Rng }
 import ./helpers {
-  beads, drawn_connectors, hem, is_near, length_of, rosette, rounded_frame, thread,
+  beads, between, drawn_connectors, hem, is_near, length_of, rosette, rounded_frame, thread,
 }
 
 // `room` is the part of the path that the caps or the corner piece leave. `skew` is how much more
@@ -16,8 +16,6 @@ type Scene {
   skew: F64,
   widths: List<F64>,
 }
-
-fn between(edit rng: Rng, low: F64, high: F64) -> F64 { low + (high - low) * rng.float() }
 
 // No bend is too tight for a bead of 24.
 fn random_scene(edit rng: Rng) -> Scene {

@@ -1,90 +1,12 @@
 // Checks the rules in NOTES.md on random paths and patterns, using only what a caller gets back.
-import ornament { Border, Corner, Elastic, Options, Outline, Pattern, Piece, Step, Tile, decorate }
-import random { Rng }
-import ./helpers { elbow, flag, is_near }
+import ornament { Border, Elastic, Options, decorate }
+import random
+import ./helpers { is_near }
+import ./scenes { Kind, Scene, neighbors, number, random_scene }
 
-type Scene { path: Outline, pattern: Pattern, options: Options }
-
-fn between(edit rng: Rng, low: F64, high: F64) -> F64 { low + (high - low) * rng.float() }
-
-// Points on a coarse grid often repeat, line up and double back.
-fn coordinate(edit rng: Rng, is_on_grid: Bool) -> F64 {
-  if is_on_grid { 60.0 * F64(rng.below(4)) } else { between(edit rng, -150, 150) }
-}
-
-fn random_path(edit rng: Rng) -> Outline {
-  is_on_grid = rng.chance(0.4)
-  if rng.chance(0.15) {
-    return Outline.ellipse(0, 0, between(edit rng, 1, 90), between(edit rng, 1, 90))
-  }
-
-  var path = Outline.at(0, 0).line_to(60, 0)
-  for _ in 0..rng.below(5) {
-    n = List.filled_by(6, _ => coordinate(edit rng, is_on_grid))
-    curved = path.curve_to(n[0], n[1], n[2], n[3], n[4], n[5])
-    path = if rng.chance(0.3) { curved } else { path.line_to(n[0], n[1]) }
-  }
-
-  if rng.chance(0.6) { path.closed() } else { path }
-}
-
-// The second outline is the path itself, which shows how far the tile was really stretched.
-fn random_elastic(edit rng: Rng, name: Str) -> Elastic {
-  width = between(edit rng, 3, 12)
-  var tile = flag(name, width)
-  tile.outlines.insert(1, Outline.at(0, 0).line_to(width, 0))
-  if rng.chance(0.5) { tile.outlines.truncate(2) }
-  Elastic { tile, min_scale: between(edit rng, 0.4, 1), max_scale: between(edit rng, 1, 2) }
-}
-
-fn random_scene(seed: Int) -> Scene {
-  var rng = random.new(seed), pattern = Pattern { steps: [], plain: flag("_", 1) }
-  for i in 0..=rng.below(4) {
-    var step = Step { motif: :rigid(flag("{i}", between(edit rng, 2, 20))) }
-    if rng.chance(0.3) { step.motif = :flexible(random_elastic(edit rng, "{i}")) }
-    if rng.chance(0.8) { step.connector = random_elastic(edit rng, "{i}") }
-    pattern.steps.push(step)
-  }
-
-  if rng.chance(0.5) { pattern.start_cap = flag("0", between(edit rng, 1, 40)) }
-  if rng.chance(0.5) { pattern.end_cap = flag("1", between(edit rng, 1, 40)) }
-  for i in 0..rng.below(8) {
-    corner = elbow("{i}", 45.0 * F64(rng.below(7) - 3), between(edit rng, 5, 40))
-    pattern.corners.push(Corner { ..corner, leeway: 20, may_flip: false })
-  }
-
-  Scene { path: random_path(edit rng), pattern, options: Options { is_symmetric: rng.chance(0.4) } }
-}
-
-// Every tile is named by its position in the pattern.
-fn number(piece: Piece) -> Int { piece.name.to_int() else panic("{piece.name} has no number") }
-
-fn Scene.elastic_of(self, piece: Piece) -> Elastic? {
-  if piece.role == :connector { return @pattern.steps[number(piece)].connector }
-  if piece.role == :motif and @pattern.steps[number(piece)].motif is :flexible(elastic) {
-    return elastic
-  }
-
-  none
-}
-
-fn Scene.rigid_artwork_of(self, piece: Piece) -> List<Outline>? {
-  match piece.role {
-    :motif => if @pattern.steps[number(piece)].motif is :rigid(tile) { tile.outlines } else { none }
-    :cap => [@pattern.start_cap, @pattern.end_cap][number(piece)]?.outlines
-    :corner => @pattern.corners[number(piece)].outlines
-    :connector | :plain => none
-  }
-}
-
-// Lists each item with the one after it.
-fn neighbors(count: Int, is_closed: Bool) -> List<(Int, Int)> {
-  List.filled_by(if is_closed { count } else { max(count - 1, 0) }, i => (i, (i + 1) % count))
-}
-
-test "the pieces cover the path once, and their outlines meet" (seed: Int) {
-  scene = random_scene(seed)
-  Border { pieces, stretches, .. } = decorate(scene.path, scene.pattern, scene.options)
+test "the pieces cover the path once, and their outlines meet" (kind: Kind, seed: Int) {
+  scene = random_scene(kind, seed)
+  Border { pieces, stretches, .. } = scene.border()
   length = stretches.sum(stretch => stretch.length)
   expect pieces.all(piece => piece.from <= piece.to)
   expect pieces.sum(piece => piece.to - piece.from).is_near(length, 1e-4)
@@ -101,9 +23,9 @@ test "the pieces cover the path once, and their outlines meet" (seed: Int) {
   }
 }
 
-test "a rigid piece keeps every distance within it" (seed: Int) {
-  scene = random_scene(seed)
-  for piece in decorate(scene.path, scene.pattern, scene.options).pieces {
+test "a rigid piece keeps every distance within it" (kind: Kind, seed: Int) {
+  scene = random_scene(kind, seed)
+  for piece in scene.border().pieces {
     artwork = scene.rigid_artwork_of(piece) else continue
     drawn = artwork.flat_map(outline => outline.points())
     placed = piece.outlines.flat_map(outline => outline.points())
@@ -116,16 +38,17 @@ test "a rigid piece keeps every distance within it" (seed: Int) {
   }
 }
 
-test "nothing is stretched or squeezed beyond its limits" (seed: Int) { expect_within_limits(seed) }
+test "nothing is stretched or squeezed beyond its limits" (kind: Kind, seed: Int) {
+  expect_within_limits(random_scene(kind, seed))
+}
 
 // These broke the limits across a ring's join, beside a corner piece, at hairpins and on a mirror.
 test "nor in the scenes where it once was" {
-  expect_within_limits(each(11, 23, 70, 5417, 15656, 9432))
+  expect_within_limits(random_scene(:wild, each(11, 23, 70, 5417, 15656, 9432)))
 }
 
-fn expect_within_limits(seed: Int) {
-  scene = random_scene(seed)
-  for piece in decorate(scene.path, scene.pattern, scene.options).pieces {
+fn expect_within_limits(scene: Scene) {
+  for piece in scene.border().pieces {
     Elastic { tile, min_scale, max_scale } = scene.elastic_of(piece) else continue
     expect min_scale - 1e-4 <= (piece.to - piece.from) / tile.width <= max_scale + 1e-4
 
@@ -136,8 +59,8 @@ fn expect_within_limits(seed: Int) {
   }
 }
 
-test "whole motifs follow in order, and a stretch without any is reported" (seed: Int) {
-  scene = random_scene(seed)
+test "whole motifs follow in order, and a stretch without any is reported" (kind: Kind, seed: Int) {
+  scene = random_scene(kind, seed)
   border = decorate(scene.path, scene.pattern)
 
   // A plain stretch is listed as none.
@@ -163,8 +86,8 @@ test "whole motifs follow in order, and a stretch without any is reported" (seed
   }
 }
 
-test "a symmetric stretch is the same from either end" (seed: Int) {
-  scene = random_scene(seed)
+test "a symmetric stretch is the same from either end" (kind: Kind, seed: Int) {
+  scene = random_scene(kind, seed)
   border = decorate(scene.path, scene.pattern, Options { is_symmetric: true })
   row = border.pieces.filter(piece => piece.role is :motif | :connector)
   for piece in row {
@@ -178,8 +101,8 @@ test "a symmetric stretch is the same from either end" (seed: Int) {
   }
 }
 
-test "odd options still give a border whose points are all near the path" (seed: Int) {
-  scene = random_scene(seed)
+test "odd options still give a border whose points are all near the path" (kind: Kind, seed: Int) {
+  scene = random_scene(kind, seed)
   var rng = random.stream(seed, 1)
   corner_angle = [0.001, 5.0, 100.0, 180.0][rng.below(4)]
   tolerance = [0.005, 0.3, 1.0][rng.below(3)]
