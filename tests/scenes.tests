@@ -1,7 +1,7 @@
 // Random paths and patterns, whose artwork shows where each piece was really drawn.
 import ornament { Border, Corner, Elastic, Options, Outline, Pattern, Piece, Step, Tile, decorate }
 import random { Rng }
-import ./helpers { between, elbow, flag, hem, line, rounded_frame }
+import ./helpers { between, elbow, flag, hem, line, rosette, rounded_frame }
 
 pub data Scene { path: Outline, pattern: Pattern, options: Options }
 
@@ -135,6 +135,29 @@ pub fn Scene.rigid_artwork_of(self, piece: Piece) -> List<Outline>? {
     :cap => [@pattern.start_cap, @pattern.end_cap][number(piece)]?.outlines
     :corner => @pattern.corners[number(piece)].outlines
     :connector | :plain => none
+  }
+}
+
+pub fn Scene.is_ring(self) -> Bool {
+  // Only a corner gets a report from a pattern whose one corner piece is too big for any.
+  pattern = Pattern {
+    steps: [Step { motif: :rigid(Tile.line(1e6)) }],
+    corners: [rosette("O", 1e6)],
+  }
+
+  @path.is_closed and decorate(@path, pattern, @options).reports.size == 1
+}
+
+// Says whether a piece is meant to run against the path.
+pub fn Scene.is_reversed(self, border: Border, piece: Piece) -> Bool {
+  match piece.role {
+    :cap => piece.name == "0"
+    :corner => @options.is_symmetric and piece.stretch % 2 == 1
+    :plain => false
+    :motif | :connector => {
+      @options.is_symmetric
+        and piece.from + piece.to > border.stretches[piece.stretch].length + 1e-6
+    }
   }
 }
 

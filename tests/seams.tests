@@ -1,0 +1,75 @@
+// Checks on random scenes that each piece is drawn from where the one before it ends.
+import ornament { Border, Pattern, Piece, Point, Step, Tile, decorate }
+import ./helpers { is_near }
+import ./scenes { Kind, Scene, neighbors, random_scene }
+import ./trace { Trace }
+
+// A rigid motif's ends are only placed to a few ticks.
+const slack = 2e-4
+
+// Where a piece's ends are drawn, in the order that the path meets them, and how far along its
+// stretch they lie. For a rigid motif, `added` is how much more of the path it takes than its
+// width.
+type Landing { start: Point, end: Point, from: F64, to: F64, added: F64 = 0 }
+
+// A motif that's too wide to fit leaves each stretch to the fallback, which traces it.
+fn traces(scene: Scene) -> List<Trace> {
+  pattern = Pattern { steps: [Step { motif: :rigid(Tile.line(1e6)) }] }
+  decorate(scene.path, pattern).pieces
+    .map(piece => Trace { points: piece.outlines[0].points(), is_ring: scene.is_ring() })
+}
+
+fn landing(scene: Scene, border: Border, trace: Trace, piece: Piece) -> Landing {
+  var (start, end) = (piece.outlines[1].start, piece.outlines[1].end())
+  if scene.is_reversed(border, piece) { swap(edit start, edit end) }
+  if piece.role != :motif or piece.placement is none {
+    return Landing { start, end, from: piece.from, to: piece.to }
+  }
+
+  // A ring's stretch may start further on than the path does.
+  offset = trace.locate(border.stretches[piece.stretch].start, 0)
+  from = trace.locate(start, offset + piece.from) - offset
+  to = trace.locate(end, offset + piece.to) - offset
+  Landing { start, end, from, to, added: to - from - (end - start).length() }
+}
+
+test "neighbors are never drawn apart, and only overlap by what a curve adds to a rigid motif" (
+  kind: Kind,
+  seed: Int,
+) {
+  scene = random_scene(kind, seed)
+  (border, paths) = (scene.border(), traces(scene))
+  Border { pieces, stretches, .. } = border
+  landings = pieces.map(piece => landing(scene, border, paths[piece.stretch], piece))
+  for (i, j) in neighbors(pieces.size, scene.path.is_closed) {
+    (a, b) = (landings[i], landings[j])
+
+    // A corner piece's arm gets no ramp if it ends within the tolerance of the path.
+    has_corner = pieces[i].role == :corner or pieces[j].role == :corner
+    margin = if has_corner { slack + scene.options.tolerance } else { slack }
+    if is_near(a.end, b.start, margin) { continue }
+
+    // Half of what's added to a motif is at each of its ends.
+    is_next_stretch = pieces[i].stretch != pieces[j].stretch or j == 0
+    passed = if is_next_stretch { stretches[pieces[i].stretch].length } else { 0.0 }
+    expect 0.0 < a.to - passed - b.from <= (a.added + b.added) / 2.0 + slack
+    expect is_next_stretch or pieces[i].placement is not none and pieces[j].placement is not none
+  }
+}
+
+test "an open border reaches both tips of its path" (kind: Kind, seed: Int) {
+  var scene = random_scene(kind, seed)
+  scene.path.is_closed = false
+  (border, paths) = (scene.border(), traces(scene))
+  (first, last) = (border.pieces[0], border.pieces[border.pieces.size - 1])
+  (a, z) =
+    (landing(scene, border, paths[0], first), landing(scene, border, paths[last.stretch], last))
+
+  // Points that are closer than the tolerance count as one.
+  tip = border.stretches[last.stretch].end
+  expect is_near(tip, scene.path.end(), scene.options.tolerance)
+
+  beyond = z.to - border.stretches[last.stretch].length
+  expect is_near(a.start, scene.path.start, slack) or 0.0 < -a.from <= a.added / 2.0 + slack
+  expect is_near(z.end, tip, slack) or 0.0 < beyond <= z.added / 2.0 + slack
+}
