@@ -162,14 +162,24 @@ fn Job.add_stretch(self, edit border: Border, side: Side, choice: Row?) {
 
 fn Job.spots(self, side: Side, choice: Row?) -> List<Spot> {
   (from, to) = (side.start.covered, side.course.track.length() - side.end.covered)
-  row = choice else return @plain_spots(from, to)
-  @plain_spots(from, side.course.from) + @row_spots(side, row) + @plain_spots(side.course.to, to)
+  if choice is some(row) {
+    return @plain_spots(from, side.course.from)
+      + @row_spots(side, row)
+      + @plain_spots(side.course.to, to)
+  }
+
+  // A ramp or a miter needs something to join it, even if rigid pieces leave no length for that.
+  needs_joining = [side.start, side.end].any(end => end.clear > end.covered)
+  if needs_joining { [@plain_spot(from, max(from, to))] } else { @plain_spots(from, to) }
 }
 
 // A gap of less than a tick is only rounding, and gets nothing.
 fn Job.plain_spots(self, from: F64, to: F64) -> List<Spot> {
-  if to - from < @options.tick() { return [] }
-  [Spot { tile: @pattern.plain, role: :plain, is_rigid: false, slot: Slot { from, to } }]
+  if to - from < @options.tick() { [] } else { [@plain_spot(from, to)] }
+}
+
+fn Job.plain_spot(self, from: F64, to: F64) -> Spot {
+  Spot { tile: @pattern.plain, role: :plain, is_rigid: false, slot: Slot { from, to } }
 }
 
 fn Job.row_spots(self, side: Side, row: Row) -> List<Spot> {

@@ -1,6 +1,6 @@
 // The caps at the tips of an open path.
 import ornament { Outline, Pattern, decorate }
-import ./helpers { flag, flags, is_at, is_near, line, problems, spelled }
+import ./helpers { flag, flags, is_at, is_near, line, problems, rails_meet, spelled }
 
 fn capped(start_width: F64, end_width: F64) -> Pattern {
   Pattern { ..flags("A"), start_cap: flag("<", start_width), end_cap: flag(">", end_width) }
@@ -25,6 +25,11 @@ test "on a curve, a cap's tip is the path's, and the connector meets it" {
 test "a plain stretch keeps its caps" {
   expect spelled(decorate(line(30), capped(8, 12))) == "<_>"
   expect spelled(decorate(line(20), capped(8, 12))) == "<>"
+}
+
+test "a cap that fills its side is still joined to the miter" {
+  border = decorate(line(52).line_to(52, 12), Pattern { ..flags("A"), end_cap: flag(">", 12) })
+  expect spelled(border) == "-A-A-A-_ _>" and rails_meet(border, false)
 }
 
 test "caps never overlap, and one that's left off is reported" {

@@ -31,6 +31,17 @@ test "the sides meet a piece whose turn is a little off" {
   expect rails_meet(decorate(bend(each(82.0, 97.0)), turning([elbow("L", 90, 10)])), false)
 }
 
+test "pieces that fill a side, and whose turns are a little off, are still joined" {
+  (x, y) = (20.0 * 85.0.to_radians().cos(), 20.0 * 85.0.to_radians().sin())
+  rhombus = line(20).line_to(20.0 + x, y).line_to(x, y).closed()
+  border = decorate(rhombus, turning([elbow("L", 90, 10)]))
+  expect spelled(border) == "L_ L_ L_ L_" and rails_meet(border, true)
+
+  // Where the turns are exact, there's nothing to join.
+  square = decorate(Outline.rectangle(0, 0, 20, 20), turning([elbow("L", 90, 10)]))
+  expect spelled(square) == "L L L L" and rails_meet(square, true)
+}
+
 test "a piece is flipped for the opposite turn, if it may be" {
   pieces = decorate(bend(-90), turning([elbow("L", 90, 5)])).pieces
   at = pieces.find_where(piece => piece.role == :corner) else panic("there's a corner")
