@@ -25,8 +25,9 @@
 ## Other rules that a user would notice
 Counting
 - A decorated stretch has at least one motif, with a connector at each end if the pattern has one there.
-- Counts are chosen to leave the least length plain, and then to stretch least. Without symmetry, two
-  equal sides may get different counts so that the sequence closes.
+- Counts are chosen to leave the least length plain, then to have overlaps on the fewest stretches,
+  and then to stretch least. Without symmetry, two equal sides may get different counts so that the
+  sequence closes.
 - After a plain stretch the sequence resumes where it stopped, unless skipping ahead saves another
   stretch or closes the border.
 - An open border starts with the first motif. A closed one starts at its first corner, with a later
@@ -42,8 +43,9 @@ Curves
   connectors beside a bend are shorter than their twins, and a motif may be moved off the bend.
 - A piece's `from` and `to` are where it's drawn. If twins are drawn differently, they're the average,
   and if rigid pieces overlap, they're trimmed to meet.
-- Two rigid pieces with no connector between them meet end to end. If that can't be fitted, they may
-  overlap by as much as the curve adds to them. So may a motif at the end of a stretch.
+- Two rigid pieces with no connector between them meet end to end. If no count fits that way, they
+  may overlap by as much as the curve adds to them. So may a motif at the end of a stretch. A ring
+  doesn't start further on just to avoid that.
 - A cusp inside a curve is a corner. Points that are closer than the tolerance count as one.
 
 Corners and caps

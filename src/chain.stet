@@ -8,9 +8,10 @@ import ./row { Fit, Row }
 // The rows that would fill one stretch.
 pub data Link { room: Ticks, fits: List<Fit> }
 
-// What's wrong with a border, worst first: the length that's plain, the plain stretches after which
-// the sequence doesn't resume where it stopped, and the stretching.
-type Cost { plain: Int = 0, skips: Int = 0, strain: F64 = 0 }
+// What's wrong with a border, worst first: the length that's plain, the stretches whose motifs
+// overlap, the plain stretches after which the sequence doesn't resume where it stopped, and the
+// stretching.
+type Cost { plain: Int = 0, overlaps: Int = 0, skips: Int = 0, strain: F64 = 0 }
 
 // The cheapest way to reach a phase at the end of a stretch, from a phase at its start.
 type Arrival { cost: Cost, from: Size }
@@ -45,13 +46,13 @@ fn Link.row_between(self, first: Size, last: Size) -> Row? {
   @fits.first_where(fit => fit.row.first == first and fit.row.last() == last)?.row
 }
 
-// A closed border starts with the first motif, unless another start leaves less of it plain or
-// skips less of the sequence.
+// A closed border starts with the first motif, unless another start leaves less of it plain,
+// overlaps less or skips less of the sequence.
 fn best_loop(links: [Link], period: Size) -> Route {
   unavoidable = links.sum(link => if link.fits.is_empty() { Int(link.room) } else { 0 })
   var best = best_route(links, period, 0, true)
   for start in 2..period by 2 {
-    if best.cost.flaws() == (unavoidable, 0) { break }
+    if best.cost.flaws() == (unavoidable, 0, 0) { break }
     route = best_route(links, period, start, true)
     if route.cost.flaws() < best.cost.flaws() { best = route }
   }
@@ -86,7 +87,8 @@ fn Link.cross(self, before: [Arrival?]) -> List<Arrival?> {
     // This is a spring's energy, which favors a little stretching everywhere over a lot in one
     // place.
     strain = arrival.cost.strain + F64(fit.misfit).powi(2) / F64(@room)
-    offer(edit after[fit.row.last()], Cost { ..arrival.cost, strain }, fit.row.first)
+    overlaps = arrival.cost.overlaps + if fit.overlaps { 1 } else { 0 }
+    offer(edit after[fit.row.last()], Cost { ..arrival.cost, overlaps, strain }, fit.row.first)
   }
 
   cheapest = cheapest_phase(before)
@@ -115,6 +117,6 @@ fn reached(stage: [Arrival?], phase: Size) -> Arrival {
   stage[phase] else panic("a plain stretch leads to every phase")
 }
 
-fn Cost.flaws(self) -> (Int, Int) { (@plain, @skips) }
+fn Cost.flaws(self) -> (Int, Int, Int) { (@plain, @overlaps, @skips) }
 
-fn Cost.rank(self) -> (Int, Int, F64) { (@plain, @skips, @strain) }
+fn Cost.rank(self) -> (Int, Int, Int, F64) { (@plain, @overlaps, @skips, @strain) }

@@ -47,6 +47,12 @@ test "a closed border starts with a later motif if that saves a side" {
   expect spelled(links, true) == "B CA"
 }
 
+test "a row whose motifs overlap is only better than none" {
+  overlapping = Fit { ..fit_of(0, 3, 0), overlaps: true }
+  expect spelled([Link { room: 100, fits: [overlapping, fit_of(0, 2, 50)] }], false) == "AB"
+  expect spelled([Link { room: 100, fits: [overlapping] }], false) == "ABC"
+}
+
 type Third = Int where 0 <= it < 3
 type Sample { room: u8, fits: List<(Third, Third)> }
 

@@ -20,7 +20,7 @@ pub data Row {
 pub data Space { cycle: List<Span>, room: Ticks, curve: Curve? = none }
 
 // A row that fills its space. The misfit is how many ticks it's stretched or squeezed by in all.
-pub data Fit { row: Row, misfit: i128 }
+pub data Fit { row: Row, misfit: i128, overlaps: Bool = false }
 
 pub fn Row.part(self, at: Size) -> Size { (@first + at) % @period }
 
@@ -97,7 +97,7 @@ pub fn Space.mirrored_fit(self, is_symmetric: [Bool], is_ring: Bool) -> Fit? {
     }
   }
 
-  fits.min_by(fit => (fit.row.stutters(), fit.misfit))
+  fits.min_by(fit => (fit.overlaps, fit.row.stutters(), fit.misfit))
 }
 
 // Counts the ends at which a mirror would show one motif twice running, against the sequence.
@@ -111,12 +111,18 @@ fn Space.grow(self, row: Row) -> Fit? {
     fit.row.first == row.first and fit.row.last() == row.last() and fit.row.size >= row.size
   }
 
+  // Rigid motifs only overlap if no number of laps would let them meet end to end.
   if @curve is some(curve) {
-    (laps, misfit) = curve.count_laps(@cycle, row) catch _ { return none }
-    return Fit { row: row.with_laps(laps), misfit }
+    if @grow_on(curve, row) is some(fit) { return fit }
+    return if curve.lacks_connector() { @grow_on(curve.overlapping(), row) } else { none }
   }
 
   (base, lap) = (total(row.spans(@cycle)), total(@cycle))
   laps = try count_laps(base, lap, @room)
   Fit { row: row.with_laps(laps), misfit: (base.natural + laps * lap.natural - @room).abs() }
+}
+
+fn Space.grow_on(self, curve: Curve, row: Row) -> Fit? {
+  (laps, misfit) = curve.count_laps(@cycle, row) catch _ { return none }
+  Fit { row: row.with_laps(laps), misfit, overlaps: curve.may_overlap }
 }

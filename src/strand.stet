@@ -8,14 +8,19 @@ import ./row { Row }
 import ./settle { Miss, holds, settle }
 import ./spread { spread }
 
-// A course on which some of a pattern's rigid motifs can hang over.
-pub data Curve { course: Course, parts: [Part?] }
+// A course on which some of a pattern's rigid motifs can hang over. `may_overlap` lets them hang
+// over each other, or over the course's ends, where the pattern has no connector.
+pub data Curve { course: Course, parts: [Part?], may_overlap: Bool = false }
 
 // The slot of a row's part number `at`. A rigid motif on a curve also has a post.
 pub data Berth { at: Size, slot: Slot, post: Post? = none }
 
 // A row as posts and gaps by turns. `members` pairs each of the row's parts with its turn.
 type Strand { posts: List<Post>, gaps: List<Gap>, members: List<(Size, Size)> }
+
+pub fn Curve.overlapping(self) -> Curve { Curve { ..self, may_overlap: true } }
+
+pub fn Curve.lacks_connector(self) -> Bool { @parts.any(part => part is none) }
 
 // Returns how many laps to add to a row so that it fits with the least stretching, and how many
 // ticks that is. If none fits, it fails with the nearest miss.
@@ -52,7 +57,10 @@ pub fn Curve.count_laps(self, cycle: [Span], row: Row) -> (Size, i128) fails Mis
 
 // Returns a berth for each part of a row that fits. A halved part's ends at the mirror.
 pub fn Curve.berths(self, cycle: [Span], row: Row) -> List<Berth> {
-  strand = @fitted(cycle, row) catch _ { panic("the row was chosen because it fits") }
+  strand = @fitted(cycle, row) catch _ {
+    @overlapping().fitted(cycle, row) catch _ { panic("the row was chosen because it fits") }
+  }
+
   seams = strand.seams(@course)
   strand.members.map(((at, turn)) => {
     post = if turn % 2 == 0 { strand.posts[turn / 2] } else { none }
@@ -73,8 +81,8 @@ fn Curve.fitted(self, cycle: [Span], row: Row) -> Strand fails Miss {
 // Only the first and last posts are given their places.
 fn Curve.strand(self, cycle: [Span], row: Row) -> Strand {
   var strand = Strand { posts: [], gaps: [], members: [] }
-  touching = Gap { span: no_span, may_overlap: true }
-  at_end = Gap { ..touching, may_overlap: @may_overlap_ends(row) }
+  touching = Gap { span: no_span, may_overlap: @may_overlap }
+  at_end = Gap { ..touching, may_overlap: @may_overlap and @may_overlap_ends(row) }
 
   // A rigid motif on a mirror is the row's end.
   is_end_post = [0, row.size - 1].map(at => row.is_halved(at) and @is_rigid(row.part(at)))

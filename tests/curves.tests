@@ -72,6 +72,14 @@ test "or overlap a little, if that's the only way that they fit" {
   expect counts == [0, 6, 6, 0]
 }
 
+test "but not just because that would stretch less" {
+  // Twelve would overlap a little, with their connectors at their own width.
+  var pattern = beads("AB", 24, thread(4, 0.99, 4))
+  pattern.steps[0].connector = none
+  border = decorate(Outline.circle(0, 0, 49.9), pattern)
+  expect spelled(border) == "AB-".repeat(5) and rails_meet(border, true)
+}
+
 test "a right angle can be bridged, but not a much sharper bend" {
   turn = each(90.0, 100.0)
   bend = Outline.at(-200, 0).line_to(0, 0).arc_about(0, 1, turn)

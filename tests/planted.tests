@@ -1,24 +1,16 @@
 // Lays beads on random curves by hand, and then gives the connector only the stretching that this
 // took. So each scene is known to have a fit, and hardly any other.
-import ornament { Border, Options, Outline, Pattern, Point, Tile, decorate }
+import ornament { Border, Options, Outline, Pattern, Tile, decorate }
 import random { Rng }
-import ./helpers {
-  beads, between, drawn_connectors, hem, is_near, length_of, rosette, rounded_frame, thread,
-}
+import ./helpers { beads, between, drawn_connectors, hem, rosette, rounded_frame, thread }
+import ./trace { Trace }
 
 // `room` is the part of the path that the caps or the corner piece leave. `skew` is how much more
 // they take of its start than of its end.
-type Scene {
-  path: Outline,
-  is_ring: Bool,
-  trim: Pattern,
-  room: List<Point>,
-  skew: F64,
-  widths: List<F64>,
-}
+pub data Scene { path: Outline, trim: Pattern, room: Trace, skew: F64, widths: List<F64> }
 
 // No bend is too tight for a bead of 24.
-fn random_scene(edit rng: Rng) -> Scene {
+pub fn random_scene(edit rng: Rng) -> Scene {
   (long, short) = (between(edit rng, 100, 300), between(edit rng, 100, 200))
   radius = between(edit rng, 1, 30)
   kind = rng.below(5)
@@ -40,42 +32,20 @@ fn random_scene(edit rng: Rng) -> Scene {
   plain = pieces.first_where(piece => piece.role == :plain) else panic("nothing fits")
   widths = List.filled_by(1 + rng.below(3), _ => between(edit rng, 10, 24))
   skew = plain.from - (stretches[0].length - plain.to)
-  Scene { path, is_ring: kind < 2, trim, room: plain.outlines[0].points(), skew, widths }
-}
-
-// A ring's distances wrap around, and any other room goes straight on beyond its end.
-fn Scene.point(self, along: F64) -> Point {
-  var left = if @is_ring { along.floor_mod(length_of(@room)) } else { along }, at = 0
-  loop {
-    step = (@room[at + 1] - @room[at]).length()
-    if left <= step or at == @room.size - 2 { return @room[at].mix(@room[at + 1], left / step) }
-    left -= step
-    at += 1
-  }
-}
-
-// Returns how far along the room a point lies, which has to be on it.
-fn Scene.locate(self, p: Point) -> F64 {
-  var along = 0.0
-  for i in 1..@room.size {
-    (from, to) = (@room[i - 1], @room[i])
-    ahead = (p - from).dot((to - from).normalize_or_zero()).clamp(0, (to - from).length())
-    if is_near(p, from + (to - from).normalize_or_zero() * ahead) { return along + ahead }
-    along += (to - from).length()
-  }
-
-  panic("{p} is off the path")
+  room = Trace { points: plain.outlines[0].points(), is_ring: kind < 2 }
+  Scene { path, trim, room, skew, widths }
 }
 
 // Returns the distance that's midway between the ends of each bead, as it's drawn.
 fn Scene.centers(self, border: Border) -> List<F64> {
-  border.pieces
-    .filter(piece => piece.role == :motif)
-    .map(piece => { piece.outlines[0].points().sum(end => @locate(end)) / 2.0 })
+  middle = @room.length() / 2.0
+  border.pieces.filter(piece => piece.role == :motif).map(piece => {
+    piece.outlines[0].points().sum(end => @room.locate(end, middle)) / 2.0
+  })
 }
 
 // Finds where a rising function reaches zero.
-fn root(low: F64, high: F64, rising: fn(F64) -> F64) -> F64 {
+pub fn root(low: F64, high: F64, rising: fn(F64) -> F64) -> F64 {
   var (below, above) = (low, high)
   for _ in 0..24 {
     middle = (below + above) / 2.0
@@ -85,12 +55,10 @@ fn root(low: F64, high: F64, rising: fn(F64) -> F64) -> F64 {
   below
 }
 
-fn Scene.chord(self, from: F64, to: F64) -> F64 { (@point(to) - @point(from)).length() }
-
 // Returns a whole number of runs of the sequence, which leaves each connector some length.
 fn Scene.bead_count(self, edit rng: Rng) -> Int {
   run = @widths.sum(width => width + between(edit rng, 8, 12))
-  @widths.size * ((length_of(@room) / run).floor().to_int() else panic("it's finite"))
+  @widths.size * ((@room.length() / run).floor().to_int() else panic("it's finite"))
 }
 
 // Decorates the scene with a connector that can only just be each of these lengths.
@@ -112,15 +80,15 @@ test "beads that fit with equal connectors are found, and get equal connectors" 
   count = scene.bead_count(edit rng)
 
   // A ring's first bead may be anywhere.
-  start = if scene.is_ring and rng.chance(0.7) { between(edit rng, 0, 100) } else { 0.0 }
+  start = if scene.room.is_ring and rng.chance(0.7) { between(edit rng, 0, 100) } else { 0.0 }
   length = root(0, 100, gap => {
-    var along = if scene.is_ring { start } else { gap }
+    var along = if scene.room.is_ring { start } else { gap }
     for i in 0..count {
       width = scene.widths[i % scene.widths.size]
-      along = gap + root(along, along + 1.5 * width, end => scene.chord(along, end) - width)
+      along = gap + root(along, along + 1.5 * width, end => scene.room.chord(along, end) - width)
     }
 
-    along - start - length_of(scene.room)
+    along - start - scene.room.length()
   })
 
   drawn = drawn_connectors(scene.expect_fit([length], edit rng))
@@ -133,22 +101,22 @@ test "beads that fit in mirrored places are found, even if the path is lopsided"
   count = scene.bead_count(edit rng) + rng.below(2)
 
   // The row is centered on the whole stretch.
-  (from, to) = (max(-scene.skew, 0.0), length_of(scene.room) - max(scene.skew, 0.0))
+  (from, to) = (max(-scene.skew, 0.0), scene.room.length() - max(scene.skew, 0.0))
   widths = List.filled_by(count, i => scene.widths[min(i, count - 1 - i) % scene.widths.size])
-  gap = (to - from - widths.sum()) / F64(if scene.is_ring { count } else { count + 1 })
+  gap = (to - from - widths.sum()) / F64(if scene.room.is_ring { count } else { count + 1 })
 
   // This lists where each connector begins and ends.
-  var seams: List<F64> = [from], along = from + (if scene.is_ring { gap / 2.0 } else { gap })
+  var seams: List<F64> = [from], along = from + (if scene.room.is_ring { gap / 2.0 } else { gap })
   for width in widths {
     center = along + width / 2.0
-    half = root(0, 0.75 * width, half => scene.chord(center - half, center + half) - width)
+    half = root(0, 0.75 * width, half => scene.room.chord(center - half, center + half) - width)
     seams.extend([center - half, center + half])
     along += width + gap
   }
 
   seams.push(to)
   var lengths = seams.chunks(2).map(ends => ends[1] - ends[0])
-  if scene.is_ring { lengths[0] += lengths.remove(count) }
+  if scene.room.is_ring { lengths[0] += lengths.remove(count) }
   border = scene.expect_fit(lengths, edit rng, Options { is_symmetric: true })
 
   // A bead across a ring's join seems to be midway round, which is its own reflection too.
