@@ -19,12 +19,13 @@ import ./track { Track }
 import ./validate
 
 // What's the same for every stretch. For a symmetric border, `symmetric_parts` says which parts are
-// their own mirror images.
+// their own mirror images, and `mirrors_plain` says that the fallback isn't.
 type Job {
   pattern: read Pattern,
   options: Options,
   parts: List<Part?>,
   symmetric_parts: List<Bool>?,
+  mirrors_plain: Bool = false,
 }
 
 // A stretch that's being laid out. Its motifs and connectors have to fill its course.
@@ -90,7 +91,9 @@ fn Job.new(pattern: Pattern, options: Options) -> Job {
     symmetry.is_symmetric(part.tile, options.tolerance)
   })
 
-  Job { pattern, options, parts, symmetric_parts }
+  // The fallback is stretched a long way, and so is any difference between its halves.
+  mirrors_plain = not symmetry.is_symmetric(pattern.plain, options.tick())
+  Job { pattern, options, parts, symmetric_parts, mirrors_plain }
 }
 
 fn Job.side(self, track: Track, start: End, end: End) -> Side {
@@ -161,25 +164,37 @@ fn Job.add_stretch(self, edit border: Border, side: Side, choice: Row?) {
 }
 
 fn Job.spots(self, side: Side, choice: Row?) -> List<Spot> {
-  (from, to) = (side.start.covered, side.course.track.length() - side.end.covered)
+  Course { track, from, to, .. } = side.course
+  (start, end) = (side.start.covered, track.length() - side.end.covered)
   if choice is some(row) {
-    return @plain_spots(from, side.course.from)
-      + @row_spots(side, row)
-      + @plain_spots(side.course.to, to)
+    return @plain_spots(track, start, from) + @row_spots(side, row) + @plain_spots(track, to, end)
   }
 
   // A ramp or a miter needs something to join it, even if rigid pieces leave no length for that.
-  needs_joining = [side.start, side.end].any(end => end.clear > end.covered)
-  if needs_joining { [@plain_spot(from, max(from, to))] } else { @plain_spots(from, to) }
+  spots = @plain_spots(track, start, end)
+  needs_joining = [side.start, side.end].any(each_end => each_end.clear > each_end.covered)
+  if spots.is_empty() and needs_joining {
+    [@plain_spot(track, start, max(start, end))]
+  } else {
+    spots
+  }
 }
 
-// A gap of less than a tick is only rounding, and gets nothing.
-fn Job.plain_spots(self, from: F64, to: F64) -> List<Spot> {
-  if to - from < @options.tick() { [] } else { [@plain_spot(from, to)] }
+fn Job.plain_spots(self, track: Track, from: F64, to: F64) -> List<Spot> {
+  // A gap of less than a tick is only rounding, and gets nothing.
+  (middle, tick) = (track.length() / 2.0, @options.tick())
+  if to - from < tick { return [] }
+
+  if @mirrors_plain and from + tick <= middle <= to - tick {
+    return [@plain_spot(track, from, middle), @plain_spot(track, middle, to)]
+  }
+
+  [@plain_spot(track, from, to)]
 }
 
-fn Job.plain_spot(self, from: F64, to: F64) -> Spot {
-  Spot { tile: @pattern.plain, role: :plain, is_rigid: false, slot: Slot { from, to } }
+fn Job.plain_spot(self, track: Track, from: F64, to: F64) -> Spot {
+  slot = Slot { from, to, is_mirrored: @mirrors_plain and from + to > track.length() }
+  Spot { tile: @pattern.plain, role: :plain, is_rigid: false, slot }
 }
 
 fn Job.row_spots(self, side: Side, row: Row) -> List<Spot> {

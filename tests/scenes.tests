@@ -114,6 +114,9 @@ fn corner(name: Str, turn: F64, reach: F64) -> Corner {
   var piece = Corner { ..elbow(name, turn, reach), leeway: 20, may_flip: false }
   (cos, sin) = (turn.to_radians().cos(), turn.to_radians().sin())
   piece.outlines.push(Outline.at(-reach, 0).line_to(0, 0).line_to(reach * cos, reach * sin))
+
+  // A mark on one arm shows whether the piece is reversed.
+  piece.outlines.push(Outline.at(-reach, 0).line_to(-reach / 2.0, -2))
   piece
 }
 
@@ -153,8 +156,7 @@ pub fn Scene.is_reversed(self, border: Border, piece: Piece) -> Bool {
   match piece.role {
     :cap => piece.name == "0"
     :corner => @options.is_symmetric and piece.stretch % 2 == 1
-    :plain => false
-    :motif | :connector => {
+    :motif | :connector | :plain => {
       @options.is_symmetric
         and piece.from + piece.to > border.stretches[piece.stretch].length + 1e-6
     }

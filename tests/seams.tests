@@ -10,16 +10,16 @@ const slack = 2e-4
 // Where a piece's ends are drawn, in the order that the path meets them, and how far along its
 // stretch they lie. For a rigid motif, `added` is how much more of the path it takes than its
 // width.
-type Landing { start: Point, end: Point, from: F64, to: F64, added: F64 = 0 }
+pub data Landing { start: Point, end: Point, from: F64, to: F64, added: F64 = 0 }
 
 // A motif that's too wide to fit leaves each stretch to the fallback, which traces it.
-fn traces(scene: Scene) -> List<Trace> {
+pub fn traces(scene: Scene) -> List<Trace> {
   pattern = Pattern { steps: [Step { motif: :rigid(Tile.line(1e6)) }] }
   decorate(scene.path, pattern).pieces
     .map(piece => Trace { points: piece.outlines[0].points(), is_ring: scene.is_ring() })
 }
 
-fn landing(scene: Scene, border: Border, trace: Trace, piece: Piece) -> Landing {
+pub fn landing(scene: Scene, border: Border, trace: Trace, piece: Piece) -> Landing {
   var (start, end) = (piece.outlines[1].start, piece.outlines[1].end())
   if scene.is_reversed(border, piece) { swap(edit start, edit end) }
   if piece.role != :motif or piece.placement is none {

@@ -43,6 +43,13 @@ test "a lopsided connector meets its reflection" {
   expect spelled(border) == "-A--A-" and is_mirrored_about(border, 20)
 }
 
+test "a lopsided fallback is mirrored too, in miters and on a plain side" {
+  pattern = Pattern { ..flags("A"), plain: flag("_", 1) }
+  border = decorate(Outline.rectangle(-20, 0, 40, 10), pattern, symmetric)
+  expect spelled(border) == "_-A-A-_ __ _-A-A-_ __" and is_mirrored_about(border, 0)
+  expect spelled(decorate(line(10), flags("A"), symmetric)) == "_"
+}
+
 test "the mirror is at the side's midpoint, even if only one end has a cap" {
   border = decorate(line(55), Pattern { ..flags("A"), start_cap: flag("<", 10) }, symmetric)
   expect spelled(border) == "<-A-A-_"

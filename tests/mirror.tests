@@ -1,0 +1,117 @@
+// Checks on random scenes that symmetric borders are drawn as mirror images, point for point.
+import ornament { Options, Outline, Piece, Point }
+import random { Rng }
+import ./helpers { between, is_near, line }
+import ./scenes { Kind, Scene, random_scene }
+import ./seams { landing, traces }
+
+// Curves are followed to the tolerance, and a corner piece's arm can end that far off the path.
+const margin = 0.02
+
+fn symmetric_scene(kind: Kind, seed: Int) -> Scene {
+  Scene { ..random_scene(kind, seed), options: Options { is_symmetric: true } }
+}
+
+// Reflects a point in the line that's midway between two others.
+fn reflected(p: Point, a: Point, b: Point) -> Point {
+  along = (b - a).normalize_or_zero()
+  p - along * (2.0 * (p - a.mix(b, 0.5)).dot(along))
+}
+
+fn is_on(p: Point, outline: Outline) -> Bool {
+  var points = outline.points()
+  if outline.is_closed { points.push(outline.start) }
+  for i in 1..points.size {
+    (from, step) = (points[i - 1], points[i] - points[i - 1])
+    ahead = (p - from).dot(step.normalize_or_zero()).clamp(0, step.length())
+    if is_near(p, from + step.normalize_or_zero() * ahead, margin) { return true }
+  }
+
+  false
+}
+
+// Says whether reflecting each of a piece's outlines puts it on the same outline of its twin.
+fn mirrors(piece: Piece, twin: Piece, a: Point, b: Point) -> Bool {
+  if (piece.role, piece.name) != (twin.role, twin.name) { return false }
+  for at, outline in piece.outlines {
+    if not outline.points().all(p => is_on(reflected(p, a, b), twin.outlines[at])) { return false }
+  }
+
+  true
+}
+
+test "on any straight side, the motifs and connectors are drawn as mirror images" (seed: Int) {
+  border = symmetric_scene(:wild, seed).border()
+  for i, stretch in border.stretches {
+    if stretch.length > (stretch.end - stretch.start).length() + 1e-9 { continue }
+    row = border.pieces.filter(piece => piece.stretch == i and piece.role is :motif | :connector)
+    for at, piece in row {
+      expect mirrors(piece, row[row.size - 1 - at], stretch.start, stretch.end)
+    }
+  }
+}
+
+test "however a side bends, rigid twins are drawn as far from its ends, and face each other" (
+  kind: Kind,
+  seed: Int,
+) {
+  scene = symmetric_scene(kind, seed)
+  border = scene.border()
+  for i, trace in traces(scene) {
+    rigid = border.pieces.filter(piece => {
+      piece.stretch == i and piece.role == :motif and piece.placement is not none
+    })
+
+    // A motif across a ring's join is its own twin.
+    row = rigid.filter(piece => piece.from >= 0.0)
+    landings = row.map(piece => landing(scene, border, trace, piece))
+    for at, own in landings {
+      twin = landings[row.size - 1 - at]
+      expect (own.from + own.to + twin.from + twin.to).is_near(2.0 * trace.length(), 1e-3)
+
+      // A tile that was turned round and not flipped would have its rail on the other side.
+      (rail, spine) = (row[at].outlines[0].start, row[at].outlines[1].start)
+      expect own.from < own.to and (own.end - own.start).cross(rail - spine) > 0.0
+    }
+  }
+}
+
+// Each of these is its own reflection in the y axis, and has no corner there.
+fn even_path(edit rng: Rng) -> Outline {
+  (x, y) = (between(edit rng, 10, 80), between(edit rng, 10, 90))
+  (lean, radius) = (between(edit rng, 1, 120), between(edit rng, 1, 30))
+
+  // A closed path may have no corners, and is then mirrored through its start.
+  is_closed = rng.chance(0.5)
+  left = if is_closed { line(-x) } else { Outline.at(-x, 0) }
+  path = match rng.below(6) {
+    0 => return Outline.ellipse(0, 0, x, y)
+    1 => {
+      half = line(x)
+        .arc_about(x, radius, 90)
+        .line_to(x + radius, radius + y)
+        .arc_about(x, radius + y, 90)
+      most = half.line_to(-x, 2.0 * radius + y).arc_about(-x, radius + y, 90)
+      return most.line_to(-x - radius, radius).arc_about(-x, radius, 90).closed()
+    }
+    2 => left.line_to(-lean, y).line_to(lean, y).line_to(x, 0)
+    3 => left.line_to(-x, -y).line_to(x, -y).line_to(x, 0)
+    4 => left.line_to(-x, -y).arc_about(0, -y, 180).line_to(x, 0)
+    else => left.curve_to(-lean, -y - 20.0, lean, -y - 20.0, x, 0)
+  }
+
+  Outline { ..path, is_closed }
+}
+
+test "if a path is its own mirror image, so is every outline of its border" (
+  kind: Kind,
+  seed: Int,
+) {
+  var scene = symmetric_scene(kind, seed), rng = random.stream(seed, 1)
+  scene.path = even_path(edit rng)
+  scene.pattern.end_cap = scene.pattern.start_cap
+
+  pieces = scene.border().pieces
+  (left, right) = (Point { x: -1, y: 0 }, Point { x: 1, y: 0 })
+  expect pieces.all(piece => pieces.any(twin => mirrors(piece, twin, left, right)))
+}
