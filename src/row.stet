@@ -2,7 +2,9 @@
 //
 // A pattern is a cycle of parts, in which the even ones are connectors and the odd ones are motifs.
 // Part 0 is the connector that leads to the first motif.
-import ./fit { Span, Ticks, count_laps, share, total }
+part row_terms, proofs/laps
+
+import ./fit { Span, Ticks, can_fill, count_laps, off_by, share, total }
 import ./strand { Curve }
 
 // A run of consecutive parts, which may go round the cycle many times. For a symmetric stretch it's
@@ -18,6 +20,7 @@ pub data Row {
 // What a row has to fill, and how long each part of the cycle may be there. On a curve, a row that
 // meets those limits may still not fit, since what a rigid motif takes depends on where it lands.
 pub data Space { cycle: List<Span>, room: Ticks, curve: Curve? = none }
+  where cycle.size >= 2 and cycle.size % 2 == 0
 
 // A row that fills its space. The misfit is how many ticks it's stretched or squeezed by in all.
 pub data Fit { row: Row, misfit: i128, overlaps: Bool = false }
@@ -60,11 +63,36 @@ pub fn Space.lengths(self, row: Row) -> List<Ticks> {
 // two stretches meet, the same connector is on both sides of the corner. The stretch that opens a
 // border only needs the rows from the first connector.
 pub fn Space.running_fits(self, is_opening: Bool = false) -> List<Fit> {
+  // Every row that's listed fits, and no row that fits is missed or beaten.
+  claim every fit in result { @is_running(fit.row, is_opening) and @is_sound(fit) }
+  claim every other: Row {
+    if @curve is none and @is_running(other, is_opening) and @is_filled_by(other) {
+      @has_as_good(result, other)
+    }
+  }
+
   period = @cycle.size
   var fits = List<Fit>()
   for first in 0..(if is_opening { 1 } else { period }) by 2 {
-    for motifs in 1..=period / 2 {
+    invariant every fit in fits { @is_running(fit.row, is_opening) and @is_sound(fit) }
+
+    for motifs in 1..period / 2 + 1 {
+      invariant every other: Row {
+        if @curve is none
+            and @is_running(other, is_opening)
+            and @is_filled_by(other)
+            and (other.first < first
+              or other.first == first and (other.size - 3) % period + 3 < 2 * motifs + 1) {
+          @has_as_good(fits, other)
+        }
+      }
+
       if @grow(Row { period, first, size: 2 * motifs + 1 }) is some(fit) { fits.push(fit) }
+    }
+
+    // Taking whole laps off any running row leaves one of the sizes that were tried.
+    prove every other: Row {
+      if @is_running(other, is_opening) { (other.size - 3) % period + 3 < 2 * (period / 2 + 1) + 1 }
     }
   }
 
@@ -75,6 +103,12 @@ pub fn Space.running_fits(self, is_opening: Bool = false) -> List<Fit> {
 pub fn Space.ring_fit(self) -> Fit? {
   claim if result is some(fit) { fit.row.part(fit.row.size) == fit.row.part(0) }
   claim if result is some(fit) { fit.row.size % @cycle.size == 0 }
+  claim if result is some(fit) { @is_ring(fit.row) and @is_sound(fit) }
+  claim every other: Row {
+    if @curve is none and @is_ring(other) and @is_filled_by(other) {
+      result is some(fit) and fit.misfit <= @stretching(other)
+    }
+  }
 
   @grow(@one_lap())
 }
@@ -86,10 +120,42 @@ pub fn Space.one_lap(self) -> Row { Row { period: @cycle.size, first: 1, size: @
 // Such a part can lie on the mirror. Any other connector meets its reflection there, and any other
 // motif can't be next to it. A ring's mirror passes through its join as well.
 pub fn Space.mirrored_fit(self, is_symmetric: [Bool], is_ring: Bool) -> Fit? {
+  require is_symmetric.size == @cycle.size
+
+  // If any half fits, then the result does, and no other stutters less or then stretches less.
+  claim if result is some(fit) { @is_half(fit.row, is_symmetric, is_ring) and @is_sound(fit) }
+  claim every other: Row {
+    if @curve is none and @is_half(other, is_symmetric, is_ring) and @is_filled_by(other) {
+      result is some(fit)
+        and (stutter_count(fit.row) < stutter_count(other)
+          or stutter_count(fit.row) == stutter_count(other) and fit.misfit <= @stretching(other))
+    }
+  }
+
   period = @cycle.size
   var fits = List<Fit>()
   for first in 0..(if is_ring and is_symmetric[1] { 2 } else { 1 }) {
+    invariant every fit in fits { @is_half(fit.row, is_symmetric, is_ring) and @is_sound(fit) }
+    invariant every other: Row {
+      if @curve is none
+          and @is_half(other, is_symmetric, is_ring)
+          and @is_filled_by(other)
+          and other.first < first {
+        @has_as_good(fits, other)
+      }
+    }
+
     for size in 2..period + 2 {
+      invariant every other: Row {
+        if @curve is none
+            and @is_half(other, is_symmetric, is_ring)
+            and @is_filled_by(other)
+            and (other.first < first
+              or other.first == first and (other.size - 2) % period + 2 < size) {
+          @has_as_good(fits, other)
+        }
+      }
+
       row = Row { period, first, size, halves_first: is_ring and is_symmetric[first] }
       halves_last = is_symmetric[row.last()]
       if not halves_last and not is_connector(row.last()) { continue }
@@ -102,13 +168,25 @@ pub fn Space.mirrored_fit(self, is_symmetric: [Bool], is_ring: Bool) -> Fit? {
 
 // Counts the ends at which a mirror would show one motif twice running, against the sequence.
 fn Row.stutters(self) -> Int {
+  claim result == stutter_count(self)
+
   if @period == 2 { 0 } else { [@first, @last()].count(part => is_connector(part)) }
 }
 
 // Adds the number of whole laps that makes a row fit best, which leaves both its ends as they are.
 fn Space.grow(self, row: Row) -> Fit? {
+  proved require row.period == @cycle.size
+
   claim if result is some(fit) {
     fit.row.first == row.first and fit.row.last() == row.last() and fit.row.size >= row.size
+  }
+
+  claim if result is some(fit) { extends(fit.row, row) and @is_sound(fit) }
+
+  claim every other: Row {
+    if @curve is none and extends(other, row) and @is_filled_by(other) {
+      result is some(fit) and fit.misfit <= @stretching(other)
+    }
   }
 
   // Rigid motifs only overlap if no number of laps would let them meet end to end.
@@ -117,8 +195,13 @@ fn Space.grow(self, row: Row) -> Fit? {
     return if curve.lacks_connector() { @grow_on(curve.overlapping(), row) } else { none }
   }
 
-  (base, lap) = (total(row.spans(@cycle)), total(@cycle))
+  spans = row.spans(@cycle)
+  (base, lap) = (total(spans), total(@cycle))
+  proof laps_are_counted(self, row, spans, base, lap)
+
   laps = try count_laps(base, lap, @room)
+  prove extends(row.with_laps(laps), row)
+  prove (row.with_laps(laps).size - row.size) / row.period == laps
   Fit { row: row.with_laps(laps), misfit: (base.natural + laps * lap.natural - @room).abs() }
 }
 

@@ -1,0 +1,134 @@
+// Shows that adding laps to a row adds the cycle's total to its length each time.
+part of row
+
+spec fn lap_length(cycle: [Span], measure: Measure) -> Int {
+  match measure {
+    :least => cycle.sum(span => span.least)
+    :natural => cycle.sum(span => span.natural)
+    :most => cycle.sum(span => span.most)
+  }
+}
+
+proof fn first_lap(cycle: [Span], size: Int, measure: Measure) {
+  require 0 <= size <= cycle.size
+
+  claim run_length(cycle, 0, size, measure) == lap_length(cycle[..size], measure)
+
+  if size > 0 { first_lap(cycle, size - 1, measure) }
+}
+
+proof fn from_start(cycle: [Span], first: Int, size: Int, measure: Measure) {
+  require first >= 0, size >= 0
+
+  claim run_length(cycle, first, size, measure)
+    == run_length(cycle, 0, first + size, measure) - run_length(cycle, 0, first, measure)
+
+  if size > 0 { from_start(cycle, first, size - 1, measure) }
+}
+
+proof fn one_more_lap(cycle: [Span], size: Int, measure: Measure) {
+  require size >= 0, cycle.size > 0
+
+  claim run_length(cycle, 0, size + cycle.size, measure)
+    == run_length(cycle, 0, size, measure) + lap_length(cycle, measure)
+
+  if size == 0 {
+    first_lap(cycle, cycle.size, measure)
+  } else {
+    one_more_lap(cycle, size - 1, measure)
+  }
+}
+
+proof fn more_laps(cycle: [Span], size: Int, laps: Int, measure: Measure) {
+  require size >= 0, laps >= 0, cycle.size > 0
+
+  claim run_length(cycle, 0, size + laps * cycle.size, measure)
+    == run_length(cycle, 0, size, measure) + laps * lap_length(cycle, measure)
+
+  if laps > 0 {
+    more_laps(cycle, size, laps - 1, measure)
+    one_more_lap(cycle, size + (laps - 1) * cycle.size, measure)
+  }
+}
+
+proof fn laps_add_up(cycle: [Span], row: Row, longer: Row, measure: Measure) {
+  require row.period == cycle.size, extends(longer, row)
+
+  claim row_length(cycle, longer, measure)
+    == row_length(cycle, row, measure)
+      + (longer.size - row.size) / row.period * lap_length(cycle, measure)
+
+  laps = (longer.size - row.size) / row.period
+  from_start(cycle, row.first, row.size, measure)
+  more_laps(cycle, row.first + row.size, laps, measure)
+  prove (row.first + longer.size - 1) % cycle.size == (row.first + row.size - 1) % cycle.size
+}
+
+spec fn are_spans_of(cycle: [Span], row: Row, spans: [Span], measure: Measure) -> Bool {
+  cycle.size > 0 and spans.size == row.size and every at, span in spans {
+    measured(span, measure)
+      == measured(cycle[(row.first + at) % cycle.size], measure)
+        - (if (at == 0 and row.halves_first) or (at == row.size - 1 and row.halves_last) {
+          cut_off(cycle, row.first + at, measure)
+        } else {
+          0
+        })
+  }
+}
+
+proof fn some_spans(cycle: [Span], row: Row, spans: [Span], size: Int, measure: Measure) {
+  require are_spans_of(cycle, row, spans, measure), 0 <= size <= row.size
+
+  claim lap_length(spans[..size], measure)
+    == run_length(cycle, row.first, size, measure)
+      - (if row.halves_first and size > 0 { cut_off(cycle, row.first, measure) } else { 0 })
+      - (if row.halves_last and size == row.size {
+        cut_off(cycle, row.first + size - 1, measure)
+      } else {
+        0
+      })
+
+  if size > 0 { some_spans(cycle, row, spans, size - 1, measure) }
+}
+
+proof fn spans_add_up(cycle: [Span], row: Row, spans: [Span]) {
+  require every measure: Measure { are_spans_of(cycle, row, spans, measure) }
+
+  claim row_length(cycle, row, :least) == spans.sum(span => span.least)
+  claim row_length(cycle, row, :natural) == spans.sum(span => span.natural)
+  claim row_length(cycle, row, :most) == spans.sum(span => span.most)
+
+  // Once for each measure.
+  some_spans(cycle, row, spans, row.size, :least)
+  some_spans(cycle, row, spans, row.size, :natural)
+  some_spans(cycle, row, spans, row.size, :most)
+}
+
+// So `count_laps`, which only sees two totals, judges every longer row rightly.
+proof fn laps_are_counted(space: Space, row: Row, spans: [Span], base: Span, lap: Span) {
+  require row.period == space.cycle.size
+  require every measure: Measure {
+    are_spans_of(space.cycle, row, spans, measure)
+      and measured(base, measure) == lap_length(spans, measure)
+      and measured(lap, measure) == lap_length(space.cycle, measure)
+  }
+
+  claim every other: Row {
+    if extends(other, row) {
+      laps = (other.size - row.size) / row.period
+      space.is_filled_by(other) == can_fill(base, lap, laps, space.room)
+        and space.stretching(other) == off_by(base, lap, laps, space.room)
+    }
+  } by {
+    spans_add_up(space.cycle, row, spans)
+    laps_add_up(space.cycle, row, other, :least)
+    laps_add_up(space.cycle, row, other, :natural)
+    laps_add_up(space.cycle, row, other, :most)
+    prove measured(base, :least) == lap_length(spans, :least)
+      and measured(lap, :least) == lap_length(space.cycle, :least)
+    prove measured(base, :natural) == lap_length(spans, :natural)
+      and measured(lap, :natural) == lap_length(space.cycle, :natural)
+    prove measured(base, :most) == lap_length(spans, :most)
+      and measured(lap, :most) == lap_length(space.cycle, :most)
+  }
+}
