@@ -2,6 +2,8 @@
 //
 // A phase is the connector at which two stretches meet. A plain stretch hides part of the sequence,
 // so it can lead from any phase to any other.
+part chain_terms, proofs/routes
+
 import ./fit { Ticks }
 import ./row { Fit, Row }
 
@@ -30,16 +32,20 @@ pub fn chain(links: [Link], period: Size, is_closed: Bool) -> List<Row?> {
 
   claim every i in 1..result.size { continues(result[i - 1], result[i]) }
   claim if is_closed { continues(result[result.size - 1], result[0]) }
+  claim if not is_closed and result[0] is some(row) { row.first == 0 }
+
+  // No other way of carrying the sequence round leaves less plain.
+  claim every phases: List<Size> {
+    if is_route(phases, links.size, period)
+        and phases[0] == (if is_closed { phases[links.size] } else { 0 }) {
+      left_plain(links, result, links.size) <= plain_along(links, phases, links.size)
+    }
+  }
 
   route = if is_closed { best_loop(links, period) } else { best_route(links, period, 0, false) }
-  List.filled_by(links.size, i => {
-    next = if is_closed and i == links.size - 1 { 0 } else { i + 1 }
-    links[i].row_between(route.phases[i], route.phases[next])
-  })
-}
-
-spec fn continues(before: Row?, after: Row?) -> Bool {
-  if before is some(a) and after is some(b) { (a.first + a.size - 1) % a.period == b.first }
+  rows = List.filled_by(links.size, i => links[i].row_between(route.phases[i], route.phases[i + 1]))
+  proof rows_follow_route(links, rows, route.phases, links.size)
+  rows
 }
 
 fn Link.row_between(self, first: Size, last: Size) -> Row? {
@@ -49,9 +55,33 @@ fn Link.row_between(self, first: Size, last: Size) -> Row? {
 // A closed border starts with the first motif, unless another start leaves less of it plain,
 // overlaps less or skips less of the sequence.
 fn best_loop(links: [Link], period: Size) -> Route {
+  claim result.is_priced(links) and result.phases[0] == result.phases[links.size]
+  claim every phases: List<Size> {
+    if is_route(phases, links.size, period) and phases[0] == phases[links.size] {
+      result.cost.plain <= plain_along(links, phases, links.size)
+    }
+  }
+
   unavoidable = links.sum(link => if link.fits.is_empty() { Int(link.room) } else { 0 })
+  prove every phases: List<Size> {
+    if is_route(phases, links.size, period) {
+      unavoidable <= plain_along(links, phases, links.size)
+    }
+  } by {
+    some_is_unavoidable(links, phases, links.size)
+  }
+
   var best = best_route(links, period, 0, true)
-  for start in 2..period by 2 {
+  for motif in 1..(period + 1) / 2 {
+    invariant every phases: List<Size> {
+      if is_route(phases, links.size, period)
+          and phases[0] == phases[links.size]
+          and phases[0] < 2 * motif {
+        best.cost.plain <= plain_along(links, phases, links.size)
+      }
+    }
+
+    start = 2 * motif
     if best.cost.flaws() == (unavoidable, 0, 0) { break }
     route = best_route(links, period, start, true)
     if route.cost.flaws() < best.cost.flaws() { best = route }
@@ -61,27 +91,65 @@ fn best_loop(links: [Link], period: Size) -> Route {
 }
 
 fn best_route(links: [Link], period: Size, start: Size, is_closed: Bool) -> Route {
+  claim result.is_priced(links) and result.phases[0] == start
+  claim if is_closed { result.phases[links.size] == start }
+  claim every phases: List<Size> {
+    if is_route(phases, links.size, period)
+        and phases[0] == start
+        and (phases[links.size] == start or not is_closed) {
+      result.cost.plain <= plain_along(links, phases, links.size)
+    }
+  }
+
   var origin = List<Arrival?>.filled(period, none)
   origin[start] = Arrival { cost: Cost {}, from: start }
 
+  spec opening = origin
   var stages: List<List<Arrival?>> = [origin]
-  for i, link in links { stages.push(link.cross(stages[i])) }
+  for i, link in links {
+    invariant stages.size == i + 1
+      and identical(stages[0], opening)
+      and are_stages(links, stages, period)
 
-  var phase = if is_closed { start } else { cheapest_phase(stages[links.size]) }
-  cost = reached(stages[links.size], phase).cost
-  var phases = List<Size>()
-  for stage in reverse stages {
-    phases.push(phase)
-    phase = reached(stage, phase).from
+    stages.push(link.cross(stages[i]))
   }
 
-  Route { cost, phases: phases.reversed() }
+  prove every other: List<Size> {
+    if is_route(other, links.size, period) and other[0] == start {
+      is_within(stages[links.size], other[links.size], plain_along(links, other, links.size))
+    }
+  } by {
+    none_is_cheaper(links, stages, period, other, links.size)
+  }
+
+  finish = if is_closed { start } else { cheapest_phase(stages[links.size]) }
+  cost = reached(stages[links.size], finish).cost
+  var phases = List<Size>.filled(stages.size, finish)
+  for i in reverse 1..stages.size {
+    invariant phases.size == stages.size and phases[links.size] == finish
+    invariant every at in i - 1..stages.size {
+      phases[at] < period
+        and stages[at][phases[at]] is some(arrival)
+        and (at == i - 1 or arrival.from == phases[at - 1])
+    }
+
+    phases[i - 1] = reached(stages[i], phases[i]).from
+  }
+
+  proof route_costs_no_more(links, stages, period, phases, links.size)
+  Route { cost, phases }
 }
 
 // Turns the arrivals at a stretch's start into those at its end.
 fn Link.cross(self, before: [Arrival?]) -> List<Arrival?> {
+  claim result.size == before.size
+  claim @is_traced(before, result)
+  claim @is_cheapest(before, result)
+
   var after = List<Arrival?>.filled(before.size, none)
   for fit in @fits {
+    invariant after.size == before.size and @is_traced(before, after)
+
     arrival = before[fit.row.first] else continue
 
     // This is a spring's energy, which favors a little stretching everywhere over a lot in one
@@ -92,7 +160,20 @@ fn Link.cross(self, before: [Arrival?]) -> List<Arrival?> {
   }
 
   cheapest = cheapest_phase(before)
-  for to in 0..before.size by 2 {
+  for motif in 0..(before.size + 1) / 2 {
+    invariant every done in @fits {
+      if done.row.first < before.size and before[done.row.first] is some(origin) {
+        is_within(after, (done.row.first + done.row.size - 1) % done.row.period, origin.cost.plain)
+      }
+    }
+
+    invariant every to in 0..2 * motif {
+      if to % 2 == 0 and before[cheapest] is some(origin) {
+        is_within(after, to, origin.cost.plain + @room)
+      }
+    }
+
+    to = 2 * motif
     for from in [to, cheapest] {
       Arrival { cost, .. } = before[from] else continue
       skips = cost.skips + if from == to { 0 } else { 1 }
@@ -109,8 +190,27 @@ fn offer(edit best: Arrival?, cost: Cost, from: Size) {
 }
 
 fn cheapest_phase(stage: [Arrival?]) -> Size {
-  phase = stage.find_min_by(arrival => (arrival is none, (arrival?.cost else Cost {}).rank()))
-  phase else panic("a cycle has phases")
+  claim result < stage.size
+  claim every slot in stage {
+    if slot is some(arrival) { is_within(stage, result, arrival.cost.plain) }
+  }
+
+  var best: (Size, Cost)? = none
+  for phase, slot in stage {
+    invariant if best is some((at, least)) {
+      is_within(stage, at, least.plain) and every done in stage[..phase] {
+        if done is some(arrival) { least.plain <= arrival.cost.plain }
+      }
+    } else {
+      every done in stage[..phase] { done is none }
+    }
+
+    Arrival { cost, .. } = slot else continue
+    if best is some((_, least)) and least.rank() <= cost.rank() { continue }
+    best = (phase, cost)
+  }
+
+  best?.0 else panic("some phase is reached")
 }
 
 fn reached(stage: [Arrival?], phase: Size) -> Arrival {
