@@ -1,6 +1,6 @@
 // Takes a path and a pattern through every stage: splitting, counting, spacing and drawing.
 import ./border { Border, Problem, Report, Stretch }
-import ./chain { Link, chain }
+import ./chain { Link, chain, continues }
 import ./course { Course, Half, Post }
 import ./draw { Slot }
 import ./joint { End, Frame, Joint }
@@ -26,7 +26,7 @@ type Job {
   parts: List<Part?>,
   symmetric_parts: List<Bool>?,
   mirrors_plain: Bool = false,
-}
+} where (symmetric_parts is not none) == options.is_symmetric
 
 // A stretch that's being laid out. Its motifs and connectors have to fill its course.
 type Side { course: Course, start: End, end: End }
@@ -107,6 +107,26 @@ fn Job.side(self, track: Track, start: End, end: End) -> Side {
 
 // Returns each side's row, or none if it's to be plain.
 fn Job.choose_rows(self, sides: [Side], is_closed: Bool) -> List<Row?> {
+  spec is_chained = not sides[0].course.track.is_ring and not @options.is_symmetric
+
+  claim result.size == sides.size
+  claim every i, choice in result {
+    if choice is some(row) and @space(sides[i]) returns space { @suits(sides[i], space, row) }
+  }
+
+  // A side that doesn't depend on its neighbors is only plain if no row suits it.
+  claim every i, choice in result {
+    if choice is none and not is_chained and @space(sides[i]) returns space {
+      @rules_out(sides[i], space)
+    }
+  }
+
+  claim if is_chained {
+    every i in 1..result.size { continues(result[i - 1], result[i]) }
+  }
+
+  claim if is_chained and is_closed { continues(result[result.size - 1], result[0]) }
+
   links = List.filled_by(sides.size, i => {
     space = @space(sides[i])
     Link { room: space.room, fits: @fits(sides[i], space, is_opening: i == 0 and not is_closed) }
@@ -119,9 +139,33 @@ fn Job.choose_rows(self, sides: [Side], is_closed: Bool) -> List<Row?> {
   chain(links, @parts.size, is_closed)
 }
 
+// Says whether a row is of the kind that a side needs, and fills it. Curves are left to the tests.
+spec fn Job.suits(self, side: Side, space: Space, row: Row) -> Bool {
+  is_ring = side.course.track.is_ring
+  is_right_kind = if @symmetric_parts is some(symmetric) {
+    space.is_half(row, symmetric, is_ring)
+  } else if is_ring {
+    space.is_ring(row)
+  } else {
+    space.is_running(row, false)
+  }
+
+  is_right_kind and (space.curve is not none or space.is_filled_by(row))
+}
+
+spec fn Job.rules_out(self, side: Side, space: Space) -> Bool {
+  space.curve is not none or every row: Row { not @suits(side, space, row) }
+}
+
 // Lists the rows that would fill a side. If it doesn't depend on its neighbors, that's just the
 // best.
 fn Job.fits(self, side: Side, space: Space, is_opening: Bool = false) -> List<Fit> {
+  claim every fit in result { @suits(side, space, fit.row) }
+  claim if result.size == 0
+      and (not is_opening or @symmetric_parts is not none or side.course.track.is_ring) {
+    @rules_out(side, space)
+  }
+
   best = if @symmetric_parts is some(symmetric) {
     space.mirrored_fit(symmetric, side.course.track.is_ring)
   } else if side.course.track.is_ring {
@@ -136,6 +180,8 @@ fn Job.fits(self, side: Side, space: Space, is_opening: Bool = false) -> List<Fi
 fn Job.space(self, side: Side) -> Space { spacing.space(@parts, side.course) }
 
 fn Job.why_plain(self, side: Side) -> Problem {
+  claim if result != :breaks_sequence and @space(side) returns space { @rules_out(side, space) }
+
   if not @fits(side, @space(side)).is_empty() { return :breaks_sequence }
 
   straightened = spacing.straightened(@parts, side.course)

@@ -33,7 +33,7 @@ spec fn row_length(cycle: [Span], row: Row, measure: Measure) -> Int {
 }
 
 // Says whether a row can be made exactly as long as the room, where there's no curve.
-spec fn Space.is_filled_by(self, row: Row) -> Bool {
+pub spec fn Space.is_filled_by(self, row: Row) -> Bool {
   row_length(@cycle, row, :least) <= @room <= row_length(@cycle, row, :most)
 }
 
@@ -61,7 +61,7 @@ spec fn Space.is_sound(self, fit: Fit) -> Bool {
 }
 
 // A running row has at least one motif, a connector at each end, and nothing halved.
-spec fn Space.is_running(self, row: Row, is_opening: Bool) -> Bool {
+pub spec fn Space.is_running(self, row: Row, is_opening: Bool) -> Bool {
   row.period == @cycle.size
     and row.first % 2 == 0
     and row.size % 2 == 1
@@ -80,7 +80,7 @@ spec fn Space.has_as_good(self, fits: [Fit], row: Row) -> Bool {
 }
 
 // A ring's row is whole laps, from the first motif.
-spec fn Space.is_ring(self, row: Row) -> Bool {
+pub spec fn Space.is_ring(self, row: Row) -> Bool {
   row.period == @cycle.size
     and row.first == 1
     and row.size % row.period == 0
@@ -90,7 +90,7 @@ spec fn Space.is_ring(self, row: Row) -> Bool {
 
 // Says whether a row can be half of a mirrored stretch. At each mirror, a part is halved if it's
 // its own mirror image, and otherwise has to be a connector.
-spec fn Space.is_half(self, row: Row, is_symmetric: [Bool], is_ring: Bool) -> Bool {
+pub spec fn Space.is_half(self, row: Row, is_symmetric: [Bool], is_ring: Bool) -> Bool {
   last = (row.first + row.size - 1) % row.period
   row.period == @cycle.size
     and is_symmetric.size == @cycle.size
