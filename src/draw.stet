@@ -1,7 +1,7 @@
 // Puts one tile on a track, either by moving it as a whole or by bending it.
 import ./outline { Outline, steps_within }
 import ./pattern { Tile }
-import ./plane { Placement, Point, angle_of, distance, point }
+import ./plane { Placement, Point, angle_of, direction, distance, is_unit, point }
 import ./track { Section, Track }
 
 // The part of a track that a tile gets. A mirrored tile runs from `to` back to `from`.
@@ -19,7 +19,27 @@ pub fn place(track: Track, slot: Slot, width: F64) -> Placement {
 }
 
 pub fn placed_outlines(placement: Placement, outlines: [Outline]) -> List<Outline> {
-  outlines.map(outline => outline.map(p => placement.apply(p)))
+  require is_unit(direction(placement.degrees))
+
+  claim result.size == outlines.size
+  claim every i, outline in outlines { is_placed(result[i], outline, placement) }
+
+  axis = direction(placement.degrees)
+  outlines.map(outline => outline.map(p => placement.apply_along(axis, p)))
+}
+
+// Says whether an outline has the same lines and curves as some artwork, with every point placed.
+pub spec fn is_placed(outline: Outline, artwork: Outline, placement: Placement) -> Bool {
+  identical(outline.start, placement.apply(artwork.start))
+    and outline.is_closed == artwork.is_closed
+    and outline.segments.size == artwork.segments.size
+    and every i, segment in artwork.segments {
+      match segment {
+        :line(to) => outline.segments[i] is :line(end) and identical(end, placement.apply(to))
+        :curve(a, b, to) => outline.segments[i] is :curve(c, d, end)
+          and identical((c, d, end), (placement.apply(a), placement.apply(b), placement.apply(to)))
+      }
+    }
 }
 
 // Returns where a placement puts a line across its artwork.

@@ -1,4 +1,6 @@
 // Points, directions, and the movements that keep a shape as it is.
+part proofs/distances
+
 import vectors { Vec2 }
 
 pub type Point = Vec2<F64>
@@ -29,6 +31,32 @@ pub fn turn_between(before: Point, after: Point) -> F64 {
 // is no way to express a scale or a shear.
 pub data Placement { origin: Point, degrees: F64, is_flipped: Bool = false }
 
-pub fn Placement.apply(self, p: Point) -> Point {
-  @origin + point(p.x, if @is_flipped { -p.y } else { p.y }).rotate(direction(@degrees))
+pub fn Placement.apply(self, p: Point) -> Point { @apply_along(direction(@degrees), p) }
+
+// The same, for a caller that has worked out the placement's direction already.
+internal fn Placement.apply_along(self, axis: Point, p: Point) -> Point {
+  @origin + turned(p, axis, @is_flipped)
+}
+
+fn turned(p: Point, axis: Point, is_flipped: Bool) -> Point {
+  point(p.x, if is_flipped { -p.y } else { p.y }).rotate(axis)
+}
+
+// Every direction is a unit vector, but the prover can't follow `sin` and `cos` to see that.
+pub fn is_unit(axis: Point) -> Bool {
+  axis.x.abs() <= 1.0 and axis.y.abs() <= 1.0 and (axis.length_squared() - 1.0).abs() <= 2e-15
+}
+
+spec fn is_within(p: Point, size: F64) -> Bool { p.x.abs() <= size and p.y.abs() <= size }
+
+// A placement keeps every distance, apart from rounding. The sizes are only here to bound that.
+pub proof fn keeps_distances(placement: Placement, p: Point, q: Point) {
+  require is_unit(direction(placement.degrees))
+  require is_within(p, 1e3), is_within(q, 1e3), is_within(placement.origin, 1e6)
+
+  claim (
+    (placement.apply(p) - placement.apply(q)).length_squared() - (p - q).length_squared()
+  ).abs() <= 1e-4 by {
+    moving_keeps_distances(placement, direction(placement.degrees), p, q)
+  }
 }

@@ -1,6 +1,6 @@
 // Draws the pieces of one stretch, so that each meets the next.
 import ./border { Piece }
-import ./draw { Band, Slot, place, placed_outlines, placed_section }
+import ./draw { Band, Slot, is_placed, place, placed_outlines, placed_section }
 import ./pattern { Role, Tile }
 import ./plane { Placement, point }
 import ./track { Section, Track }
@@ -23,6 +23,18 @@ pub data Overhang { before: F64 = 0, after: F64 = 0 }
 pub data Strip { track: read Track, spots: List<Spot>, start: Section, end: Section }
 
 pub fn Strip.sew(self, stretch: Size, tolerance: F64) -> List<Piece> {
+  // A rigid tile is never bent: its piece is its artwork, moved by the placement that it reports.
+  claim result.size == @spots.size
+  claim every i, spot in @spots {
+    if spot.is_rigid {
+      result[i].placement is some(placement)
+        and result[i].outlines.size == spot.tile.outlines.size
+        and every at, artwork in spot.tile.outlines {
+          is_placed(result[i].outlines[at], artwork, placement)
+        }
+    }
+  }
+
   List.filled_by(@spots.size, i => {
     Spot { tile, role, slot, .. } = @spots[i]
     placement = @spots[i].placement(@track)

@@ -30,6 +30,7 @@ test "a rigid piece keeps every distance within it" (kind: Kind, seed: Int) {
     drawn = artwork.flat_map(outline => outline.points())
     placed = piece.outlines.flat_map(outline => outline.points())
     expect placed.size == drawn.size
+    expect piece.placement is some(placement) and placed == drawn.map(p => placement.apply(p))
     for i in 0..drawn.size {
       for j in 0..i {
         expect (placed[i] - placed[j]).length().is_near((drawn[i] - drawn[j]).length(), 1e-9)
