@@ -1,5 +1,5 @@
 // Checks on random scenes that symmetric borders are drawn as mirror images, point for point.
-import ornament { Options, Outline, Piece, Point }
+import ornament { Outline, Piece, Point }
 import random { Rng }
 import ./helpers { between, is_near, line }
 import ./scenes { Kind, Scene, random_scene }
@@ -9,7 +9,9 @@ import ./seams { landing, traces }
 const margin = 0.02
 
 fn symmetric_scene(kind: Kind, seed: Int) -> Scene {
-  Scene { ..random_scene(kind, seed), options: Options { is_symmetric: true } }
+  var scene = random_scene(kind, seed)
+  scene.options.is_symmetric = true
+  scene
 }
 
 // Reflects a point in the line that's midway between two others.

@@ -62,7 +62,7 @@ fn expect_within_limits(scene: Scene) {
 
 test "whole motifs follow in order, and a stretch without any is reported" (kind: Kind, seed: Int) {
   scene = random_scene(kind, seed)
-  border = decorate(scene.path, scene.pattern)
+  border = decorate(scene.path, scene.pattern, Options { ..scene.options, is_symmetric: false })
 
   // A plain stretch is listed as none.
   var motifs = List<Int?>()
@@ -89,7 +89,7 @@ test "whole motifs follow in order, and a stretch without any is reported" (kind
 
 test "a symmetric stretch is the same from either end" (kind: Kind, seed: Int) {
   scene = random_scene(kind, seed)
-  border = decorate(scene.path, scene.pattern, Options { is_symmetric: true })
+  border = decorate(scene.path, scene.pattern, Options { ..scene.options, is_symmetric: true })
   row = border.pieces.filter(piece => piece.role is :motif | :connector)
   for piece in row {
     // A piece across a ring's join is its own twin.

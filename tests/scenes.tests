@@ -6,14 +6,16 @@ import ./helpers { between, elbow, flag, hem, line, rosette, rounded_frame }
 pub data Scene { path: Outline, pattern: Pattern, options: Options }
 
 // A wild scene has any corners and curves. A smooth one has an everyday path, and its motifs often
-// have no connector between them.
-pub type Kind = wild | smooth
+// have no connector between them. An odd one is wild, but takes other turns for corners, and has
+// connectors that can shrink to nothing.
+pub type Kind = wild | smooth | odd
 
 pub fn random_scene(kind: Kind, seed: Int) -> Scene {
   var rng = random.new(seed)
   match kind {
     :wild => wild_scene(edit rng)
     :smooth => smooth_scene(edit rng)
+    :odd => odd_scene(edit rng)
   }
 }
 
@@ -37,6 +39,16 @@ fn wild_scene(edit rng: Rng) -> Scene {
   }
 
   Scene { path: wild_path(edit rng), pattern, options: Options { is_symmetric: rng.chance(0.4) } }
+}
+
+fn odd_scene(edit rng: Rng) -> Scene {
+  var scene = wild_scene(edit rng)
+  scene.options.corner_angle = [5.0, 60.0, 100.0, 180.0][rng.below(4)]
+  for edit step in scene.pattern.steps {
+    if edit step.connector is some(connector) and rng.chance(0.3) { connector.min_scale = 0 }
+  }
+
+  scene
 }
 
 // Points on a coarse grid often repeat, line up and double back.

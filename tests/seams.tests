@@ -1,5 +1,5 @@
 // Checks on random scenes that each piece is drawn from where the one before it ends.
-import ornament { Border, Pattern, Piece, Point, Step, Tile, decorate }
+import ornament { Border, Options, Pattern, Piece, Point, Step, Tile, decorate }
 import ./helpers { is_near }
 import ./scenes { Kind, Scene, neighbors, random_scene }
 import ./trace { Trace }
@@ -15,7 +15,7 @@ pub data Landing { start: Point, end: Point, from: F64, to: F64, added: F64 = 0 
 // A motif that's too wide to fit leaves each stretch to the fallback, which traces it.
 pub fn traces(scene: Scene) -> List<Trace> {
   pattern = Pattern { steps: [Step { motif: :rigid(Tile.line(1e6)) }] }
-  decorate(scene.path, pattern).pieces
+  decorate(scene.path, pattern, Options { ..scene.options, is_symmetric: false }).pieces
     .map(piece => Trace { points: piece.outlines[0].points(), is_ring: scene.is_ring() })
 }
 
