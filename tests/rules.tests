@@ -88,12 +88,20 @@ test "whole motifs follow in order, and a stretch without any is reported" (kind
 }
 
 test "a symmetric stretch is the same from either end" (kind: Kind, seed: Int) {
-  scene = random_scene(kind, seed)
+  expect_same_from_either_end(random_scene(kind, seed))
+}
+
+test "even if the connector on a ring's join has shrunk to nothing" {
+  expect_same_from_either_end(random_scene(:odd, 7525))
+}
+
+fn expect_same_from_either_end(scene: Scene) {
   border = decorate(scene.path, scene.pattern, Options { ..scene.options, is_symmetric: true })
   row = border.pieces.filter(piece => piece.role is :motif | :connector)
   for piece in row {
     // A piece across a ring's join is its own twin.
-    mirror = if piece.from < 0.0 { 0.0 } else { border.stretches[piece.stretch].length }
+    is_on_join = piece.from < 0.0 or piece.to == 0 and scene.is_ring()
+    mirror = if is_on_join { 0.0 } else { border.stretches[piece.stretch].length }
     expect row.any(twin => {
       (twin.stretch, twin.role, twin.name) == (piece.stretch, piece.role, piece.name)
         and (twin.from + piece.to).is_near(mirror, 1e-9)
