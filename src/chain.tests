@@ -53,6 +53,11 @@ test "a row whose motifs overlap is only better than none" {
   expect spelled([Link { room: 100, fits: [overlapping] }], false) == "ABC"
 }
 
+test "a closed border starts with a later motif if that avoids an overlap" {
+  fits = [Fit { ..fit_of(0, 3, 0), overlaps: true }, fit_of(1, 3, 50)]
+  expect spelled([Link { room: 100, fits }], true) == "BCA"
+}
+
 type Third = Int where 0 <= it < 3
 type Sample { room: u8, fits: List<(Third, Third)> }
 

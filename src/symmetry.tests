@@ -11,3 +11,8 @@ expect is_symmetric_in_ten([Outline.at(0, 0).curve_to(3, 4, 7, 4, 10, 0)])
 expect not is_symmetric_in_ten([Outline.at(0, 0).curve_to(3, 4, 7, -4, 10, 0)])
 expect not is_symmetric_in_ten([Outline.circle(5.1, 0, 4)])
 expect not is_symmetric_in_ten([Outline.at(2, 0)])
+
+test "a filled shape isn't the twin of a stroked one" {
+  stroked = Outline.at(7, 0).line_to(9, 0).line_to(9, 2).line_to(7, 2).line_to(7, 0)
+  expect not is_symmetric_in_ten([Outline.rectangle(1, 0, 2, 2), stroked])
+}

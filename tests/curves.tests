@@ -80,6 +80,34 @@ test "but not just because that would stretch less" {
   expect spelled(border) == "AB-".repeat(5) and rails_meet(border, true)
 }
 
+test "nor on a symmetric ring, where another part could be on the mirror" {
+  var pattern = beads("AB", 24, thread(4, 0.99, 4))
+  pattern.steps[0].connector = none
+  for tenths in 500..650 {
+    radius = F64(tenths) / 10.0
+    pieces = decorate(Outline.circle(0, 0, radius), pattern, Options { is_symmetric: true }).pieces
+
+    // A bead that overlaps another is trimmed to less than the arc that it spans.
+    arc = 2.0 * radius * (12.0 / radius).asin()
+    motifs = pieces.filter(piece => piece.role == :motif)
+    expect motifs.size >= 8 and motifs.all(piece => (piece.to - piece.from).is_near(arc, 0.01))
+  }
+}
+
+test "a bead never overlaps the connector across a ring's join" {
+  var pattern = beads("AB", 24, thread(4, 1, 1))
+  pattern.steps[0].connector = none
+  tenths = each(168..=180)
+  border = decorate(Outline.circle(0, 0, F64(tenths) / 10.0), pattern)
+  expect border.reports.is_empty() == (tenths >= 174) and are_all_near(border, 4, 1e-3)
+}
+
+test "a ring starts further on if even overlapping beads only fit there" {
+  pattern = Pattern { steps: [Step { motif: :rigid(Tile.line(F64(each(219..=234)) / 10.0)) }] }
+  stretch = decorate(rounded_frame(96, 48, 2), pattern).stretches[0]
+  expect stretch.motif_count == 12 and stretch.start.x > 2.0
+}
+
 test "a right angle can be bridged, but not a much sharper bend" {
   turn = each(90.0, 100.0)
   bend = Outline.at(-200, 0).line_to(0, 0).arc_about(0, 1, turn)

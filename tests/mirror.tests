@@ -59,6 +59,8 @@ test "however a side bends, rigid twins are drawn as far from its ends, and face
 ) {
   scene = symmetric_scene(kind, seed)
   border = scene.border()
+  if scene.is_ring() { expect border.stretches[0].start == scene.path.start }
+
   for i, trace in traces(scene) {
     rigid = border.pieces.filter(piece => {
       piece.stretch == i and piece.role == :motif and piece.placement is not none

@@ -1,6 +1,6 @@
 // Borders that are mirrored about each side's midpoint.
 import ornament { Border, Options, Outline, Pattern, Point, Step, decorate }
-import ./helpers { elastic, elbow, flag, flags, is_near, line, problems, rail, spelled }
+import ./helpers { elastic, elbow, flag, flags, is_near, line, problems, rail, rosette, spelled }
 
 const symmetric = Options { is_symmetric: true }
 
@@ -50,6 +50,13 @@ test "a lopsided fallback is mirrored too, in miters and on a plain side" {
   expect spelled(decorate(line(10), flags("A"), symmetric)) == "_"
 }
 
+test "so is one that only looks lopsided once it's stretched" {
+  var plain = rail("_", 1)
+  plain.outlines.push(Outline.at(0.504, 0).line_to(0.504, 1))
+  border = decorate(line(30), Pattern { ..flags("A"), plain }, symmetric)
+  expect spelled(border) == "__" and is_mirrored_about(border, 15)
+}
+
 test "the mirror is at the side's midpoint, even if only one end has a cap" {
   border = decorate(line(55), Pattern { ..flags("A"), start_cap: flag("<", 10) }, symmetric)
   expect spelled(border) == "<-A-A-_"
@@ -57,7 +64,7 @@ test "the mirror is at the side's midpoint, even if only one end has a cap" {
 }
 
 test "a whole frame is symmetric both ways, even with lopsided corner pieces" {
-  var corner = elbow("L", each(90.0, -90.0), 5)
+  var corner = each(elbow("L", 90, 5), elbow("L", -90, 5), rosette("O", 5))
   corner.outlines.push(Outline.at(-4, 1).line_to(-1, -3))
   pattern = Pattern { ..flags("AB"), corners: [corner] }
   border = decorate(Outline.rectangle(-70, -40, 140, 80), pattern, symmetric)
