@@ -1,6 +1,8 @@
 // Borders that are mirrored about each side's midpoint.
 import ornament { Border, Options, Outline, Pattern, Point, Step, decorate }
-import ./helpers { elastic, elbow, flag, flags, is_near, line, problems, rail, rosette, spelled }
+import ./helpers {
+  beads, elastic, elbow, flag, flags, is_near, line, problems, rail, rosette, spelled, thread,
+}
 
 const symmetric = Options { is_symmetric: true }
 
@@ -77,4 +79,10 @@ test "a ring is mirrored through its join" {
   expect spelled(decorate(ring, bars("AB"), symmetric)) == "A-B-A-B-A-B-"
   expect spelled(decorate(ring, flags("AB"), symmetric)) == "-A-B-A-A-B-A"
   expect is_mirrored_about(decorate(ring, each(bars("AB"), flags("AB")), symmetric), 0)
+}
+
+test "a mirrored ring keeps its start, even if that leaves it plain" {
+  oval = Outline.ellipse(0, 0, F64(each(70..100)), 30)
+  border = decorate(oval, beads("A", 24, thread(6, 0.99, 1.01)), symmetric)
+  expect border.stretches[0].start == oval.start
 }
