@@ -82,7 +82,9 @@ test "a ring is mirrored through its join" {
 }
 
 test "a mirrored ring keeps its start, even if that leaves it plain" {
-  oval = Outline.ellipse(0, 0, F64(each(70..100)), 30)
-  border = decorate(oval, beads("A", 24, thread(6, 0.99, 1.01)), symmetric)
-  expect border.stretches[0].start == oval.start
+  for tenths in 700..1000 {
+    oval = Outline.ellipse(0, 0, F64(tenths) / 10.0, 30)
+    border = decorate(oval, beads("A", 24, thread(6, 0.99, 1.01)), symmetric)
+    expect border.stretches[0].start == oval.start
+  }
 }
