@@ -181,8 +181,14 @@ fn Job.space(self, side: Side) -> Space { spacing.space(@parts, side.course) }
 
 fn Job.why_plain(self, side: Side) -> Problem {
   claim if result != :breaks_sequence and @space(side) returns space { @rules_out(side, space) }
+  claim if result == :breaks_sequence and @space(side) returns space {
+    any row: Row { @suits(side, space, row) }
+  }
 
-  if not @fits(side, @space(side)).is_empty() { return :breaks_sequence }
+  if @fits(side, @space(side)).first() is some(fit) {
+    prove @suits(side, @space(side), fit.row)
+    return :breaks_sequence
+  }
 
   straightened = spacing.straightened(@parts, side.course)
   if @fits(side, straightened).is_empty() { :wrong_length } else { :too_curved }

@@ -40,8 +40,6 @@ proof fn shifting_keeps_distances(origin: Point, p: Point, q: Point) {
   claim (((origin + p) - (origin + q)).length_squared() - (p - q).length_squared()).abs() <= 5e-5
 
   (moved, own) = ((origin + p) - (origin + q), p - q)
-  prove (moved.x - own.x).abs() <= 2e-9 and (moved.y - own.y).abs() <= 2e-9
-  prove is_within(own, 4003)
   near_squares(moved, own)
 }
 

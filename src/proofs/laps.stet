@@ -98,10 +98,9 @@ proof fn spans_add_up(cycle: [Span], row: Row, spans: [Span]) {
   claim row_length(cycle, row, :natural) == spans.sum(span => span.natural)
   claim row_length(cycle, row, :most) == spans.sum(span => span.most)
 
-  // Once for each measure.
   some_spans(cycle, row, spans, row.size, :least)
   some_spans(cycle, row, spans, row.size, :natural)
-  some_spans(cycle, row, spans, row.size, :most)
+  some_spans(cycle, row, spans, row.size, :most)  // Every measure goes the same way.
 }
 
 // So `count_laps`, which only sees two totals, judges every longer row rightly.
@@ -123,7 +122,7 @@ proof fn laps_are_counted(space: Space, row: Row, spans: [Span], base: Span, lap
     spans_add_up(space.cycle, row, spans)
     laps_add_up(space.cycle, row, other, :least)
     laps_add_up(space.cycle, row, other, :natural)
-    laps_add_up(space.cycle, row, other, :most)
+    laps_add_up(space.cycle, row, other, :most)  // Every measure goes the same way.
     prove measured(base, :least) == lap_length(spans, :least)
       and measured(lap, :least) == lap_length(space.cycle, :least)
     prove measured(base, :natural) == lap_length(spans, :natural)
