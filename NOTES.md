@@ -1,6 +1,11 @@
 # Notes
 
 ## Open questions about the spec
+- **May rigid motifs overlap to save a curve from being plain?** Rule 2 says no overlaps. But with no
+  connector between them, they'd hardly ever fit a curve exactly. So as a last resort they overlap,
+  unreported, by up to a fifth of a width each, and rule 2 then only holds of their `from` and `to`.
+  They're never drawn apart. If plain is better, drop the second try in `Space.grow`, and
+  `may_overlap` in ring.stet.
 - **Does a stretch hold whole motifs, or whole runs of the sequence?** Taken as whole motifs. With
   A B C, one side may end on A, and then the next begins with B.
 - **How does a mirrored border continue its sequence?** A B C can't both run on and read the same
@@ -31,7 +36,7 @@ Counting
 - After a plain stretch the sequence resumes where it stopped, unless skipping ahead saves another
   stretch or closes the border.
 - An open border starts with the first motif. A closed one starts at its first corner, with a later
-  motif only if that leaves less plain or skips less.
+  motif only if that leaves less plain, overlaps less or skips less.
 - A closed path without corners starts with the first motif at its own start. Without symmetry, if
   nothing fits that way, its stretch starts at the first point further on where something does.
 
@@ -53,14 +58,15 @@ Corners and caps
   listed. A piece for any turn comes last.
 - A corner without a piece is mitered, and is plain until its two sides stop overlapping. That's only
   reported if the pattern has corner pieces. A miter sticks out by at most 4 times the border's depth.
-- If a corner piece's arm ends off the path, a short plain ramp leads back to it.
+- If a corner piece's arm ends off the path, a short plain ramp leads back to it. If rigid pieces leave
+  no length for a ramp or a miter, a plain piece of no length still joins them.
 - If the pieces at a stretch's two ends would overlap, any that takes more than half gives way.
 - A plain stretch keeps its caps and corner pieces.
 
 Symmetry
 - Only a tile that's its own mirror image, edge for edge, lies on a midpoint. Any other connector or
   fallback is doubled there. With several motifs, one in the middle is preferred to the same one twice
-  running.
+  running, unless it would make motifs overlap.
 - If a side's two ends take different lengths, the shorter is padded with plain.
 - Caps and corner pieces are only mirror images if both ends of the side have the same one. Every other
   corner piece is reversed for that, which leaves one side out if a frame has an odd number.

@@ -78,7 +78,8 @@ inside of a curve whose radius is less than the artwork's own height.
 
 A certificate takes a few milliseconds, and a million simple pieces about a second, or 10 to 20 if
 the path winds all the way. Where a curved stretch follows a corner, the time also grows with the
-square of the number of steps.
+square of the number of steps. Rigid motifs that have to overlap take longer, since meeting is tried
+first.
 
 ### Rigid motifs on curves
 
@@ -93,30 +94,65 @@ too tight for a rigid motif to bridge.**
 - A smaller hairpin or loop, where the path runs backward underneath the motif, is bridged, but now
   and then a fit across one is missed.
 
+Rigid motifs with no connector between them meet end to end. **If no count fits that way, they overlap
+instead,** and that isn't reported. Each reaches over by at most half of what the curve adds to it,
+which is a fifth of its width across a right angle. A motif with no connector at the end of a stretch
+may reach over that end in the same way. To rule this out, give every step a connector.
+
 Curves are only followed to the `tolerance`, so a fit with next to nothing to spare can be missed too.
 
 ## What's proved
 
-A stretch that's straight, or whose pattern has no rigid motifs, is fitted in whole ticks, each a
-thousandth of the tolerance. For those, in ticks, it's proved that:
+**Fitting.** A stretch that's straight, or whose pattern has no rigid motifs, is fitted in whole ticks,
+each a thousandth of the tolerance. Given its room and each part's limits in ticks, it's proved that:
 
-- The lengths that are given to a stretch's motifs and connectors add up to exactly its room, and
-  each is within the limits that were worked out for it (to a tick, for one on a mirror).
-- Given the limits of a row's first few pieces and of one whole repeat, if any number of repeats
-  would fit, then the count that's worked out does, and no other count that fits stretches less.
+- The row that's chosen for it can fill its room within those limits. The lengths that its motifs and
+  connectors then get add up to exactly the room, and each is within its own limits (to a tick, for
+  one on a mirror).
+- It's only found to be `:wrong_length` or `:too_curved` if no row would fit, and only
+  `:breaks_sequence` if one would. With symmetry, or on a closed path without corners, it's only left
+  plain if no row would fit.
+- For each connector that it could begin with and each that it could end with, a row is found if any
+  fits, and no other between those two stretches less. The same goes for the one row of a closed path
+  without corners. With symmetry, no mirrored row that fits shows a motif twice running at fewer
+  mirrors, or at as few and stretches less.
 
-On any path, it's proved that without symmetry, wherever two decorated stretches meet, including at
-the join of a closed border, the row that's chosen for the second begins at the place in the sequence
-where the first one's ends. The row for a closed path without corners leads back to its own start.
+**The sequence.** On any path, it's proved that:
 
-That the chosen row fits its room is checked on every call. With rigid motifs on a curve, that check
-is of each flexible piece's length between the places where its neighbors land, to a few ticks.
+- Without symmetry, a row has at least one motif, and none of its parts is cut. With it, the only part
+  that's halved is one on a mirror that was found to be its own mirror image.
+- Without symmetry, wherever two decorated stretches meet, including at the join of a closed border,
+  the second's row begins at the place in the sequence where the first one's ends. The row for a closed
+  path without corners leads back to its own start.
+- Given the rows that were found for each stretch, no other choice of them that keeps the sequence
+  leaves less room plain.
 
-The rest is only tested. That covers measuring the path, working out the limits, counting and spacing
-rigid motifs on curves, choosing among rows that end differently, choosing corner pieces and drawing
-the outlines. Random paths and patterns
-check that pieces meet, that rigid ones keep their shape, that connectors are drawn within their
-limits, that motifs come in order, that symmetric sides match and that each plain stretch is
-reported. On rectangles, an exhaustive search confirms that no more is left plain than has to be. On
-random curves, beads are laid by hand, and a fit has to be found with only the stretching that this
-took.
+**Rigid pieces.** It's proved that a rigid tile on a stretch is drawn by applying the `placement` that
+it reports to every point of its artwork, and that a `Placement` keeps every distance, apart from
+rounding. That's for artwork within 1,000 of its own origin, placed within a million of the path's,
+where the square of a distance changes by at most 0.0001. Other sizes only differ in their rounding,
+but aren't proved.
+
+### Checked on every call
+
+- The proof about a `Placement` needs the sine and cosine of its angle to make a unit vector. That's
+  checked for each rigid piece that `decorate` draws.
+- With rigid motifs on a curve, each flexible piece's length is checked between the places where its
+  neighbors land, to a few ticks.
+
+### Only tested
+
+No proof covers measuring the path, working out rooms and limits, counting and spacing rigid motifs on
+curves, or choosing and drawing caps and corner pieces. Nor does one cover sharing the stretching
+between sides, telling whether a tile is symmetric, or turning rows into pieces and reports, which
+includes mirroring and bending them.
+
+| Tests in tests/ | What they check on random input |
+|-|-|
+| rules | Pieces cover the path once, rigid ones keep their shape, flexible ones are drawn within their limits, motifs come in order, and each plain stretch is reported. |
+| seams | As they're drawn, neighbors are never apart, and only overlap by what a curve adds to a rigid motif. An open border reaches both tips. |
+| mirror | A straight side's rows are mirror images, point for point, and so is the whole border of a path that is one. On any side, rigid twins are as far from its ends, and are flipped. |
+| model, search | On rectangles and staircases, an exhaustive search confirms the reports, that no more is plain than has to be, and that the counts stretch least. It has squeezing, symmetry, caps, corner pieces and flexible motifs, and rings of those. |
+| planted, mixed | On curves, rows are laid by hand, and a fit has to be found with only the stretching that this took. They mix rigid and flexible motifs, with unlike connectors or none. Motifs mustn't overlap where a count would let them meet. |
+
+Nothing compares the count on a curve with every other, apart from a few examples.
