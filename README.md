@@ -127,7 +127,7 @@ each a thousandth of the tolerance. Given its room and each part's limits in tic
 - Given the rows that were found for each stretch, no other choice of them that keeps the sequence
   leaves less room plain.
 
-**Rigid pieces.** It's proved that a rigid tile on a stretch is drawn by applying the `placement` that
+**Rigid pieces.** It's proved that a rigid motif in a row is drawn by applying the `placement` that
 it reports to every point of its artwork, and that a `Placement` keeps every distance, apart from
 rounding. That's for artwork within 1,000 of its own origin, placed within a million of the path's,
 where the square of a distance changes by at most 0.0001. Other sizes only differ in their rounding,
@@ -152,7 +152,7 @@ includes mirroring and bending them.
 | rules | Pieces cover the path once, rigid ones keep their shape, flexible ones are drawn within their limits, motifs come in order, and each plain stretch is reported. |
 | seams | As they're drawn, neighbors are never apart, and only overlap by what a curve adds to a rigid motif. An open border reaches both tips. |
 | mirror | A straight side's rows are mirror images, point for point, and so is the whole border of a path that is one. On any side, rigid twins are as far from its ends, and are flipped. |
-| model, search | On rectangles and staircases, an exhaustive search confirms the reports, that no more is plain than has to be, and that the counts stretch least. It has squeezing, symmetry, caps, corner pieces and flexible motifs, and rings of those. |
+| model, search | On rectangles and staircases, an exhaustive search confirms the reports, that no more is plain than has to be, and that the counts stretch least. It has squeezing, symmetry, caps, corner pieces and flexible motifs. It covers circles too, if no motif is rigid. |
 | planted, mixed | On curves, rows are laid by hand, and a fit has to be found with only the stretching that this took. They mix rigid and flexible motifs, with unlike connectors or none. Motifs mustn't overlap where a count would let them meet. |
 
 Nothing compares the count on a curve with every other, apart from a few examples.
