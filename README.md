@@ -155,4 +155,5 @@ includes mirroring and bending them.
 | model, search | On rectangles and staircases, an exhaustive search confirms the reports, that no more is plain than has to be, and that the counts stretch least. It has squeezing, symmetry, caps, corner pieces and flexible motifs. It covers circles too, if no motif is rigid. |
 | planted, mixed | On curves, rows are laid by hand, and a fit has to be found with only the stretching that this took. They mix rigid and flexible motifs, with unlike connectors or none. Motifs mustn't overlap where a count would let them meet. |
 
-Nothing compares the count on a curve with every other, apart from a few examples.
+On random curves, src/strand.tests also compares the count that's found with every other. It judges
+each count by the library's own spacing, so it only tests the search among them.
