@@ -128,6 +128,13 @@ test "a ring starts further on if its beads only fit there" {
     and stretch.start.x > 1.0
 }
 
+test "that start is found even if the connectors can't stretch at all" {
+  // Each of these overruns from some starts and falls short from others, so it fits in between.
+  pattern = beads("A", F64(each(180..=194)) / 10.0, thread(4, 1, 1))
+  border = decorate(rounded_frame(96, 48, 2), pattern)
+  expect spelled(border) == "A-".repeat(12) and are_all_near(border, 4, 1e-3)
+}
+
 test "the widest connectors can be squeezed onto a curve" {
   border = decorate(Outline.circle(0, 0, 50), beads("ABC", 24, thread(1e10, 0, 1)))
   expect spelled(border) == "A-B-C-" and is_even(border)
