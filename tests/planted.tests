@@ -74,6 +74,19 @@ fn Scene.expect_fit(self, lengths: [F64], edit rng: Rng, options: Options = Opti
   border
 }
 
+// Returns how long equal connectors have to be, if the first bead or connector begins at `start`.
+fn Scene.connector_length(self, count: Int, start: F64) -> F64 {
+  root(0, 100, gap => {
+    var along = if @room.is_ring { start } else { gap }
+    for i in 0..count {
+      width = @widths[i % @widths.size]
+      along = gap + root(along, along + 1.5 * width, end => @room.chord(along, end) - width)
+    }
+
+    along - start - @room.length()
+  })
+}
+
 test "beads that fit with equal connectors are found, and get equal connectors" (seed: Int) {
   var rng = random.new(seed)
   scene = random_scene(edit rng)
@@ -81,18 +94,24 @@ test "beads that fit with equal connectors are found, and get equal connectors" 
 
   // A ring's first bead may be anywhere.
   start = if scene.room.is_ring and rng.chance(0.7) { between(edit rng, 0, 100) } else { 0.0 }
-  length = root(0, 100, gap => {
-    var along = if scene.room.is_ring { start } else { gap }
-    for i in 0..count {
-      width = scene.widths[i % scene.widths.size]
-      along = gap + root(along, along + 1.5 * width, end => scene.room.chord(along, end) - width)
-    }
-
-    along - start - scene.room.length()
-  })
-
-  drawn = drawn_connectors(scene.expect_fit([length], edit rng))
+  drawn = drawn_connectors(scene.expect_fit([scene.connector_length(count, start)], edit rng))
   expect drawn.all(each_length => each_length.is_near(drawn[0], 2e-3))
+}
+
+test "a row that overruns a ring from one start and falls short from another is fitted" (
+  seed: Int,
+) {
+  var rng = random.new(seed), scene = random_scene(edit rng)
+  while not scene.room.is_ring { scene = random_scene(edit rng) }
+  count = scene.bead_count(edit rng)
+  (a, b) =
+    (scene.connector_length(count, 0), scene.connector_length(count, between(edit rng, 0, 100)))
+
+  // If the two starts hardly differ, then the fit has next to nothing to spare.
+  if (a - b).abs() * F64(count) < 0.5 { return }
+  connector = thread((a + b) / 2.0, 1, 1)
+  steps = scene.widths.flat_map(width => beads("A", width, connector).steps)
+  expect decorate(scene.path, Pattern { steps }).reports.is_empty()
 }
 
 test "beads that fit in mirrored places are found, even if the path is lopsided" (seed: Int) {
