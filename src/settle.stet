@@ -11,6 +11,8 @@ import ./spread { spread }
 // and negative if it overran, and its size says by how much.
 pub data Miss { spare: F64 }
 
+pub fn Miss.is_short(self) -> Bool { @spare > 0.0 }
+
 table Direction | sign: F64 {
   forward       | 1.0
   backward      | -1.0

@@ -43,7 +43,7 @@ pub fn Curve.count_laps(self, cycle: [Span], row: Row) -> (Size, i128) fails Mis
     } catch miss {
       if miss.spare.abs() < nearest.abs() { nearest = miss.spare }
       stride *= 2
-      miss.spare > 0.0
+      miss.is_short()
     }
 
     // Whether or not it fits, a row with room to spare rules out all the shorter ones.
