@@ -62,17 +62,18 @@ test "rigid motifs with no connector between them meet end to end" {
   expect spelled(border) == "AB-".repeat(14) and rails_meet(border, true) and is_even(border)
 }
 
-test "or overlap a little, if that's the only way that they fit" {
-  // Six would meet on a circle of 24, and their widths add up to the length of one of 22.92.
+test "a circle on which they could only overlap is plain, and is reported" {
+  // Six meet on a circle of 24. On one of 22.95, each would lie over the next by about 1.
   pattern = Pattern { steps: [Step { motif: :rigid(Tile.line(24)) }] }
-  counts = [22.9, 22.95, 24.0, 24.05].map(radius => {
-    decorate(Outline.circle(0, 0, radius), pattern).stretches[0].motif_count
+  borders = [22.9, 22.95, 23.9, 24.0, 24.05].map(radius => {
+    decorate(Outline.circle(0, 0, radius), pattern)
   })
 
-  expect counts == [0, 6, 6, 0]
+  expect borders.map(border => border.stretches[0].motif_count) == [0, 0, 0, 6, 0]
+  expect borders.map(border => border.reports.size) == [1, 1, 1, 0, 1]
 }
 
-test "but not just because that would stretch less" {
+test "nor do they overlap because that would stretch less" {
   // Twelve would overlap a little, with their connectors at their own width.
   var pattern = beads("AB", 24, thread(4, 0.99, 4))
   pattern.steps[0].connector = none
