@@ -33,7 +33,7 @@ pub fn landing(scene: Scene, border: Border, trace: Trace, piece: Piece) -> Land
   Landing { start, end, from, to, added: to - from - (end - start).length() }
 }
 
-test "neighbors are never drawn apart, and only overlap by what a curve adds to a rigid motif" (
+test "neighbors are never drawn apart, and never overlap by more than the tolerance" (
   kind: Kind,
   seed: Int,
 ) {
@@ -49,7 +49,9 @@ test "neighbors are never drawn apart, and only overlap by what a curve adds to 
     margin = if has_corner { slack + scene.options.tolerance } else { slack }
     if is_near(a.end, b.start, margin) { continue }
 
-    // Half of what's added to a motif is at each of its ends.
+    expect is_near(a.end, b.start, margin + scene.options.tolerance)
+
+    // Even that much is only for what a curve adds to a motif, half of which is at each end.
     is_next_stretch = pieces[i].stretch != pieces[j].stretch or j == 0
     passed = if is_next_stretch { stretches[pieces[i].stretch].length } else { 0.0 }
     expect 0.0 < a.to - passed - b.from <= (a.added + b.added) / 2.0 + slack
@@ -68,6 +70,9 @@ test "an open border reaches both tips of its path" (kind: Kind, seed: Int) {
   // Points that are closer than the tolerance count as one.
   tip = border.stretches[last.stretch].end
   expect is_near(tip, scene.path.end(), scene.options.tolerance)
+
+  margin = slack + scene.options.tolerance / 2.0
+  expect is_near(a.start, scene.path.start, margin) and is_near(z.end, tip, margin)
 
   beyond = z.to - border.stretches[last.stretch].length
   expect is_near(a.start, scene.path.start, slack) or 0.0 < -a.from <= a.added / 2.0 + slack
