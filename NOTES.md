@@ -1,11 +1,10 @@
 # Notes
 
 ## Open questions about the spec
-- **May rigid motifs overlap to save a curve from being plain?** Rule 2 says no overlaps. But with no
-  connector between them, they'd hardly ever fit a curve exactly. So as a last resort they overlap,
-  unreported, by up to a fifth of a width each, and rule 2 then only holds of their `from` and `to`.
-  They're never drawn apart. If plain is better, drop the second try in `Space.grow`, and
-  `may_overlap` in ring.stet.
+- **Should a caller be able to ask for overlaps, to save a curve from being plain?** Rigid motifs with
+  no connector between them have to meet, so a pattern of nothing else hardly ever fits, on a curve or
+  on a line. With symmetry, two such neighbors also keep most lopsided curves plain. An option could
+  let them overlap further, by raising the limit in gap.stet's `leeway`.
 - **Does a stretch hold whole motifs, or whole runs of the sequence?** Taken as whole motifs. With
   A B C, one side may end on A, and then the next begins with B.
 - **How does a mirrored border continue its sequence?** A B C can't both run on and read the same
@@ -19,7 +18,8 @@
 
 ## Rules that must always hold
 1. No motif is cut: every stretch holds a whole number of them.
-2. The border has no gaps or overlaps: along the path, each piece begins where the one before it ends.
+2. The border has no gaps or overlaps: along the path, each piece begins where the one before it ends,
+   to within the tolerance.
 3. The motifs come in my order, around every corner and across the join of a closed border.
 4. A rigid motif, cap or corner piece keeps its exact size and shape.
 5. As drawn, nothing is stretched or squeezed further than I allowed.
@@ -49,8 +49,8 @@ Curves
 - A piece's `from` and `to` are where it's drawn. If twins are drawn differently, they're the average,
   and if rigid pieces overlap, they're trimmed to meet.
 - Two rigid pieces with no connector between them meet end to end. If no count fits that way, they
-  may overlap by as much as the curve adds to them. So may a motif at the end of a stretch. A ring
-  doesn't start further on just to avoid that.
+  may overlap on a curve by the tolerance, and a motif may pass the end of its stretch by half of it. A
+  ring doesn't start further on just to avoid that.
 - A cusp inside a curve is a corner. Points that are closer than the tolerance count as one.
 
 Corners and caps

@@ -78,8 +78,7 @@ inside of a curve whose radius is less than the artwork's own height.
 
 A certificate takes a few milliseconds, and a million simple pieces about a second, or 10 to 20 if
 the path winds all the way. Where a curved stretch follows a corner, the time also grows with the
-square of the number of steps. Rigid motifs that have to overlap take longer, since meeting is tried
-first.
+square of the number of steps. A long curve takes longer if the pattern has next to no stretch.
 
 ### Rigid motifs on curves
 
@@ -94,10 +93,9 @@ too tight for a rigid motif to bridge.**
 - A smaller hairpin or loop, where the path runs backward underneath the motif, is bridged, but now
   and then a fit across one is missed.
 
-Rigid motifs with no connector between them meet end to end. **If no count fits that way, they overlap
-instead,** and that isn't reported. Each reaches over by at most half of what the curve adds to it,
-which is a fifth of its width across a right angle. A motif with no connector at the end of a stretch
-may reach over that end in the same way. To rule this out, give every step a connector.
+Rigid motifs with no connector between them meet end to end, to within the tolerance. That leaves
+nothing to stretch, so give the pattern a connector or a flexible motif if it has to fit any length.
+With symmetry they have to meet on both halves, which a lopsided curve seldom allows.
 
 Curves are only followed to the `tolerance`, so a fit with next to nothing to spare can be missed too.
 
@@ -150,7 +148,7 @@ includes mirroring and bending them.
 | Tests in tests/ | What they check on random input |
 |-|-|
 | rules | Pieces cover the path once, rigid ones keep their shape, flexible ones are drawn within their limits, motifs come in order, and each plain stretch is reported. |
-| seams | As they're drawn, neighbors are never apart, and only overlap by what a curve adds to a rigid motif. An open border reaches both tips. |
+| seams | As they're drawn, neighbors are never apart, and never overlap by more than the tolerance. An open border reaches both tips. |
 | mirror | A straight side's rows are mirror images, point for point, and so is the whole border of a path that is one. On any side, rigid twins are as far from its ends, and are flipped. |
 | model, search | On rectangles and staircases, an exhaustive search confirms the reports, that no more is plain than has to be, and that the counts stretch least. It has squeezing, symmetry, caps, corner pieces and flexible motifs. It covers circles too, if no motif is rigid. |
 | planted, mixed | On curves, rows are laid by hand, and a fit has to be found with only the stretching that this took. They mix rigid and flexible motifs, with unlike connectors or none. Motifs mustn't overlap where a count would let them meet. |

@@ -1,5 +1,5 @@
 // The path between two posts, which one flexible part has to fill.
-import ./course { Post }
+import ./course { Half, Post }
 import ./fit { Span }
 import ./options { Options }
 
@@ -7,7 +7,8 @@ pub data Gap {
   span: Span,
   // Whether a mirror passes through the part, so that its two halves are one piece.
   is_halved: Bool = false,
-  // Whether there's no part at all, and the posts may hang over each other.
+  // Whether there's no part at all, and the posts may hang over each other by the tolerance. A
+  // curve is only followed that closely, so motifs that meet on the true one may need it.
   may_overlap: Bool = false,
 }
 
@@ -35,10 +36,17 @@ fn Gap.lack_and_excess(self, before: Post, after: Post, options: Options) -> (F6
   (shortest, longest) = if @is_halved {
     (mean, mean)
   } else if @may_overlap {
-    (own + before.overhangs[0] + after.overhangs[0], max(own, reflected))
+    eased =
+      min(own + leeway(before, after, 0, options), reflected + leeway(before, after, 1, options))
+    (eased, max(own, reflected))
   } else {
     (min(own, reflected), max(own, reflected))
   }
 
   (F64(@span.least) * options.tick() - shortest, longest - F64(@span.most) * options.tick())
+}
+
+// Each post may give up half of the tolerance, but only out of what the curve adds to it.
+fn leeway(before: Post, after: Post, half: Half, options: Options) -> F64 {
+  [before, after].sum(post => min(post.overhangs[half], options.tolerance / 2.0))
 }

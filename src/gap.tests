@@ -17,8 +17,17 @@ test "the halves of a part on the mirror make up for each other" {
   expect error_after(Gap { ..three_to_five(), is_halved: true }, post(0, 4), 16) == 0
 }
 
-test "rigid neighbors may hang over each other, but never part" {
+test "rigid neighbors may hang over each other by the tolerance, but never part" {
   gap = Gap { span: Options {}.span(0, 0, 0), may_overlap: true }
-  errors = [9.5, 10.0, 11.0, 11.5].map(center => error_after(gap, post(0, 1, 2), center))
-  expect errors == [0.5, 0.0, 0.0, -0.5]
+  errors = [11.5, 11.99, 12.0, 12.5].map(center => {
+    gap.error(post(0, 1, 1), post(center, 1, 1), Options {}).round_to(3)
+  })
+
+  expect errors == [0.49, 0.0, 0.0, -0.5]
+}
+
+test "that goes for both halves, and only where they bend" {
+  gap = Gap { span: Options {}.span(0, 0, 0), may_overlap: true }
+  expect gap.is_pinched(post(0, 1, 2), post(11), Options {})
+  expect error_after(gap, post(0), 9.995) == 0.005
 }

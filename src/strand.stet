@@ -9,7 +9,7 @@ import ./settle { Miss, holds, settle }
 import ./spread { spread }
 
 // A course on which some of a pattern's rigid motifs can hang over. `may_overlap` lets them hang
-// over each other, or over the course's ends, where the pattern has no connector.
+// over each other, or over the course's ends, by the tolerance where the pattern has no connector.
 pub data Curve { course: Course, parts: [Part?], may_overlap: Bool = false }
 
 // The slot of a row's part number `at`. A rigid motif on a curve also has a post.

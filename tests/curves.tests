@@ -98,12 +98,15 @@ test "nor on a symmetric ring, where another part could be on the mirror" {
 test "a bead never overlaps the connector across a ring's join" {
   var pattern = beads("AB", 24, thread(4, 1, 1))
   pattern.steps[0].connector = none
-  tenths = each(168..=180)
-  border = decorate(Outline.circle(0, 0, F64(tenths) / 10.0), pattern)
-  expect border.reports.is_empty() == (tenths >= 174) and are_all_near(border, 4, 1e-3)
+
+  // They fit a circle of 18, give or take the tolerance where two beads meet.
+  coarse = List.filled_by(12, i => 16_800 + 100 * i)
+  thousandths = each(coarse + List.filled_by(16, i => 17_990 + i))
+  border = decorate(Outline.circle(0, 0, F64(thousandths) / 1000.0), pattern)
+  expect border.reports.is_empty() == (thousandths >= 18_000) and are_all_near(border, 4, 1e-3)
 }
 
-test "a ring starts further on if even overlapping beads only fit there" {
+test "a ring starts further on if beads with no connector only fit there" {
   pattern = Pattern { steps: [Step { motif: :rigid(Tile.line(F64(each(219..=234)) / 10.0)) }] }
   stretch = decorate(rounded_frame(96, 48, 2), pattern).stretches[0]
   expect stretch.motif_count == 12 and stretch.start.x > 2.0

@@ -3,6 +3,7 @@ import ornament { Border, Elastic, Options, Pattern, Step, Tile, decorate }
 import random { Rng }
 import ./helpers { between, length_of, rails_meet }
 import ./planted { Scene, random_scene, root }
+import ./trace { Trace }
 
 // A pattern's parts are its motifs and connectors by turns. A flexible one has a weight, which says
 // how long it is beside the others.
@@ -38,21 +39,27 @@ fn lap_count(scene: Scene, parts: [Part]) -> Int {
   (scene.room.length() / lap).floor().to_int() else panic("it's finite")
 }
 
-// Returns the scale at which some laps, laid end to end, just fill the room.
+// Lays some laps end to end, and returns where they finish.
+fn end_of_laps(room: Trace, parts: [Part], laps: Int, scale: F64, start: F64) -> F64 {
+  var along = start
+  for i in 0..laps * parts.size {
+    part = parts[i % parts.size]
+    along = if part is :rigid(width) {
+      root(along, along + 1.5 * width, end => room.chord(along, end) - width)
+    } else {
+      along + part.length(scale)
+    }
+  }
+
+  along
+}
+
+// Returns the scale at which they just fill the room.
 fn filling_scale(scene: Scene, parts: [Part], laps: Int, start: F64 = 0) -> F64 {
   room = scene.room
   root(0, 20, scale => {
-    var along = if room.is_ring { start } else { parts[parts.size - 1].length(scale) }
-    for i in 0..laps * parts.size {
-      part = parts[i % parts.size]
-      along = if part is :rigid(width) {
-        root(along, along + 1.5 * width, end => room.chord(along, end) - width)
-      } else {
-        along + part.length(scale)
-      }
-    }
-
-    along - start - room.length()
+    first = if room.is_ring { start } else { parts[parts.size - 1].length(scale) }
+    end_of_laps(room, parts, laps, scale, first) - start - room.length()
   })
 }
 
@@ -133,6 +140,23 @@ test "motifs don't overlap to stretch less, if fewer of them would meet end to e
   expect meets_end_to_end(scene, expect_fit(scene, parts, limits))
 }
 
+test "any mix of parts that fits half of an oval end to end is found with symmetry" (seed: Int) {
+  var rng = random.new(seed), scene = random_scene(edit rng)
+  while not scene.room.is_ring or scene.path.start.x != 0 { scene = random_scene(edit rng) }
+  (room, parts) = (scene.room, random_parts(edit rng))
+
+  // The mirror passes through the last connector, at both ends of the half.
+  laps = max(lap_count(scene, parts) / 2, 1)
+  scale = root(0, 20, tried => {
+    end_of_laps(room, parts, laps, tried, parts[parts.size - 1].length(tried) / 2.0)
+      - parts[parts.size - 1].length(tried) / 2.0
+      - room.length() / 2.0
+  })
+
+  limits = parts.map(part => just_around(part.length(scale), part.length(scale), edit rng))
+  _ = expect_fit(scene, parts, limits, Options { is_symmetric: true })
+}
+
 test "any mix of parts that fits in mirrored places is found" (seed: Int) {
   var rng = random.new(seed)
   (scene, parts) = (random_scene(edit rng), random_parts(edit rng))
@@ -159,9 +183,13 @@ test "any mix of parts that fits in mirrored places is found" (seed: Int) {
     :rigid(width) = part else continue
     half = root(0, 0.75 * width, half => room.chord(center - half, center + half) - width)
     for side in [-1, 1] {
-      // It reaches past a missing connector, to the next part.
+      // It reaches past a missing connector, to the next part. If that can't give way, it's no fit.
       next = if row[i + side] is :missing { i + 2 * side } else { i + side }
-      if 0 <= next < row.size { lengths[next] -= half - width / 2.0 }
+      if row.get(next) is some(:flexible(_)) {
+        lengths[next] -= half - width / 2.0
+      } else if half - width / 2.0 > 0.004 {
+        return
+      }
     }
   }
 

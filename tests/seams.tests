@@ -1,6 +1,6 @@
 // Checks on random scenes that each piece is drawn from where the one before it ends.
-import ornament { Border, Options, Pattern, Piece, Point, Step, Tile, decorate }
-import ./helpers { is_near }
+import ornament { Border, Options, Outline, Pattern, Piece, Point, Step, Tile, decorate }
+import ./helpers { is_near, line }
 import ./scenes { Kind, Scene, neighbors, random_scene }
 import ./trace { Trace }
 
@@ -37,7 +37,19 @@ test "neighbors are never drawn apart, and never overlap by more than the tolera
   kind: Kind,
   seed: Int,
 ) {
-  scene = random_scene(kind, seed)
+  expect_neighbors_to_meet(random_scene(kind, seed))
+}
+
+test "nor where motifs just meet on the true curve, and need that tolerance" {
+  bead = Tile { name: "0", width: 24, outlines: [line(24), line(24)] }
+  pattern = Pattern { steps: [Step { motif: :rigid(bead) }] }
+  options = Options { is_symmetric: each(false, true) }
+  scene = Scene { path: Outline.circle(0, 0, 24), pattern, options }
+  expect scene.border().reports.is_empty()
+  expect_neighbors_to_meet(scene)
+}
+
+fn expect_neighbors_to_meet(scene: Scene) {
   (border, paths) = (scene.border(), traces(scene))
   Border { pieces, stretches, .. } = border
   landings = pieces.map(piece => landing(scene, border, paths[piece.stretch], piece))
@@ -47,9 +59,8 @@ test "neighbors are never drawn apart, and never overlap by more than the tolera
     // A corner piece's arm gets no ramp if it ends within the tolerance of the path.
     has_corner = pieces[i].role == :corner or pieces[j].role == :corner
     margin = if has_corner { slack + scene.options.tolerance } else { slack }
-    if is_near(a.end, b.start, margin) { continue }
-
     expect is_near(a.end, b.start, margin + scene.options.tolerance)
+    if is_near(a.end, b.start, margin) { continue }
 
     // Even that much is only for what a curve adds to a motif, half of which is at each end.
     is_next_stretch = pieces[i].stretch != pieces[j].stretch or j == 0
