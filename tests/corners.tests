@@ -1,6 +1,8 @@
 // Choosing corner pieces, and joining them to the sides.
-import ornament { Corner, Outline, Pattern, decorate }
-import ./helpers { elbow, flags, line, problems, rails_meet, rosette, spelled }
+import ornament { Corner, Options, Outline, Pattern, decorate }
+import ./helpers {
+  elbow, flags, line, problems, rails_meet, rosette, rounded_frame, spelled, subdivided,
+}
 
 fn turning(corners: [Corner]) -> Pattern { Pattern { ..flags("A"), corners } }
 
@@ -80,4 +82,16 @@ test "a teardrop's one corner serves both ends of its one stretch" {
   // The sides curve away from the piece's straight arms, so each gets a plain ramp.
   expect spelled(border) == "L_" + "-A".repeat(18) + "-_"
   expect border.reports.is_empty() and rails_meet(border, true)
+}
+
+test "points that are closer than the tolerance don't cost a frame its corner pieces" {
+  frame = subdivided(Outline.rectangle(0, 0, 100, 70), each(0.15, 0.2, 0.3, 0.4))
+  border = decorate(frame, turning([elbow("L", 90, 5)]), Options { tolerance: 0.5 })
+  expect border.reports.is_empty()
+  expect border.stretches.map(stretch => stretch.motif_count) == [6, 4, 6, 4]
+}
+
+test "nor does rounding that's smaller than the tolerance" {
+  frame = rounded_frame(100, 75, each(0.003, 0.008, 0.012))
+  expect decorate(frame, turning([elbow("L", 90, 5)])).reports.is_empty()
 }

@@ -105,3 +105,16 @@ pub fn drawn_connectors(border: Border) -> List<F64> {
   connectors = border.pieces.filter(piece => piece.role == :connector)
   connectors.map(piece => length_of(piece.outlines[0].points()))
 }
+
+// Returns the same path of straight lines, with a point about every `step` along it.
+pub fn subdivided(path: Outline, step: F64) -> Outline {
+  var corners = path.points(), points: List<Point> = [path.start]
+  if path.is_closed { corners.push(path.start) }
+  for i in 1..corners.size {
+    (from, to) = (corners[i - 1], corners[i])
+    count = ((to - from).length() / step).ceil().to_int() else panic("it's finite")
+    for j in 1..=count { points.push(from.mix(to, F64(j) / F64(count))) }
+  }
+
+  Outline { ..Outline.through(points), is_closed: path.is_closed }
+}
