@@ -6,6 +6,9 @@ import ./track { Track }
 // A point of the flattened path, with the directions that the true path has on either side of it.
 type Vertex { point: Point, arriving: Point, leaving: Point }
 
+// A vertex, and the other points nearby that it stands for.
+type Cluster { vertex: Vertex, others: List<Point> = [] }
+
 // If a flattened curve turns by this many degrees at once, then it has a cusp, or a bend that's too
 // tight to tell from one.
 const cusp_angle = 45.0
@@ -16,7 +19,7 @@ pub const angle_slack = 1e-6
 // Returns the stretches in order, or none at all if the path has no length. Those of a closed path
 // begin at its first corner.
 pub fn split(path: Outline, corner_angle: F64, tolerance: F64, depth: F64) -> List<Track> {
-  vertices = vertices_of(path, tolerance)
+  vertices = vertices_of(path, corner_angle, tolerance)
   count = vertices.size
   if count < 2 { return [] }
 
@@ -38,33 +41,76 @@ pub fn split(path: Outline, corner_angle: F64, tolerance: F64, depth: F64) -> Li
 }
 
 fn Vertex.is_sharp(self, before: Point, after: Point, corner_angle: F64) -> Bool {
-  true_turn = turn_between(@arriving, @leaving).abs() + angle_slack
   flattened_turn = turn_between(@point - before, after - @point).abs() + angle_slack
-  true_turn >= corner_angle or flattened_turn >= max(corner_angle, cusp_angle)
+  @turns_by(corner_angle) or flattened_turn >= max(corner_angle, cusp_angle)
+}
+
+fn Vertex.turns_by(self, degrees: F64) -> Bool {
+  turn_between(@arriving, @leaving).abs() + angle_slack >= degrees
 }
 
 // Points within the tolerance of the one before are merged with it, so that neither a repeated
-// point nor a closing line that's left over from rounding makes a corner.
-fn vertices_of(path: Outline, tolerance: F64) -> List<Vertex> {
-  var vertices = List<Vertex>()
-  for edge in path.edges() {
-    for vertex in vertices_along(edge, tolerance) {
-      if edit vertices.last() is some(last) and distance(last.point, vertex.point) < tolerance {
-        last.leaving = vertex.leaving
-      } else {
-        vertices.push(vertex)
+// point nor a closing line that's left over from rounding makes a corner. A corner takes in twice
+// as much, since that's how wide a bend is if its radius is the tolerance.
+fn Vertex.absorbs(self, next: Vertex, corner_angle: F64, tolerance: F64) -> Bool {
+  apart = distance(@point, next.point)
+  apart < tolerance
+    or apart < 2.0 * tolerance and (@turns_by(corner_angle) or next.turns_by(corner_angle))
+}
+
+// Returns vertices that are each at least the tolerance from the next.
+fn vertices_of(path: Outline, corner_angle: F64, tolerance: F64) -> List<Vertex> {
+  var vertices = path.edges().flat_map(edge => vertices_along(edge, tolerance))
+  loop {
+    clusters = clusters_of(vertices, path.is_closed, corner_angle, tolerance)
+    count = clusters.size
+    if count == vertices.size { return vertices }
+
+    // A corner goes to its very tip, which may bring it close to a neighbor for the next round.
+    vertices = clusters.map(cluster => cluster.vertex)
+    for i, cluster in clusters {
+      (before, after) = (vertices[(i + count - 1) % count].point, vertices[(i + 1) % count].point)
+      is_inside = path.is_closed or 0 < i < count - 1
+      if is_inside and cluster.vertex.turns_by(corner_angle) {
+        vertices[i].point = cluster.tip(before, after)
+      } else if not is_inside and i > 0 and distance(before, path.end()) >= tolerance {
+        vertices[i].point = path.end()
       }
     }
   }
+}
 
-  while path.is_closed and vertices.size > 1 {
-    last = vertices[vertices.size - 1]
-    if distance(last.point, vertices[0].point) >= tolerance { break }
-    vertices[0].arriving = last.arriving
-    vertices.truncate(vertices.size - 1)
+fn clusters_of(
+  vertices: [Vertex],
+  is_closed: Bool,
+  corner_angle: F64,
+  tolerance: F64,
+) -> List<Cluster> {
+  var clusters = List<Cluster>()
+  for vertex in vertices {
+    if edit clusters.last() is some(last) and last.vertex.absorbs(vertex, corner_angle, tolerance) {
+      last.vertex.leaving = vertex.leaving
+      last.others.push(vertex.point)
+    } else {
+      clusters.push(Cluster { vertex })
+    }
   }
 
-  vertices
+  while is_closed and clusters.size > 1 {
+    Cluster { vertex, others } = clusters[clusters.size - 1]
+    if not vertex.absorbs(clusters[0].vertex, corner_angle, tolerance) { break }
+    clusters[0].vertex.arriving = vertex.arriving
+    clusters[0].others.extend([vertex.point] + others)
+    clusters.truncate(clusters.size - 1)
+  }
+
+  clusters
+}
+
+// Returns the point that's furthest out of the way between the cluster's two neighbors.
+fn Cluster.tip(self, before: Point, after: Point) -> Point {
+  ([@vertex.point] + @others).max_by(p => distance(before, p) + distance(p, after))
+    else panic("there's at least one point")
 }
 
 fn vertices_along(edge: Edge, tolerance: F64) -> List<Vertex> {

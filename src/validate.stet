@@ -24,7 +24,7 @@ pub InvalidInput is Shown {
     match self {
       :bad_corner_angle => "the corner angle has to be from 0.001 to 180 degrees"
       :bad_tolerance => "the tolerance has to be from 1e-100 to 1e100"
-      :empty_path => "the path is shorter than the tolerance"
+      :empty_path => "the path is too small to follow at this tolerance"
       :path_out_of_range => "the path has a coordinate or a length that {out_of_range}"
       :no_steps => "the pattern has no motifs"
       :bad_size(name) => "the size of {name} isn't positive, {out_of_range}"
