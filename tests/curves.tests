@@ -143,3 +143,15 @@ test "the widest connectors can be squeezed onto a curve" {
   border = decorate(Outline.circle(0, 0, 50), beads("ABC", 24, thread(1e10, 0, 1)))
   expect spelled(border) == "A-B-C-" and is_even(border)
 }
+
+test "a rounded frame has no corners, even if it's only followed to half a pixel" {
+  border =
+    decorate(rounded_frame(800, 560, each(2.0, 3.0, 4.0)), necklace(), Options { tolerance: 0.5 })
+  expect border.stretches.size == 1 and border.reports.is_empty()
+}
+
+test "and a small circle is still one ring" {
+  pattern = beads("A", 3, thread(1, 0.5, 2))
+  border = decorate(Outline.circle(0, 0, each(4.0, 5.0, 7.0)), pattern, Options { tolerance: 1 })
+  expect border.stretches.size == 1 and border.reports.is_empty()
+}
