@@ -52,3 +52,42 @@ test "a corner that's rounded by less than the tolerance is still one corner" (s
   path = rounded_turn(between(edit rng, 0, tolerance), between(edit rng, 25, 150))
   expect stretches(path).size == 2
 }
+
+test "a bend whose radius is over three times the tolerance is no corner" (seed: Int) {
+  var rng = random.new(seed)
+  radius = between(edit rng, 3.5, 15) * tolerance
+  expect stretches(rounded_turn(radius, 15.0 * F64(rng.between(1, 12)))).size == 1
+
+  // An ellipse is tightest at the ends of its long axis.
+  ratio = between(edit rng, 1, 5)
+  expect stretches(Outline.ellipse(0, 0, radius * ratio * ratio, radius * ratio)).size == 1
+
+  // Drawing programs make a quarter circle from one curve.
+  (x, handle) = (50.0 + radius, 0.5523 * radius)
+  quarter = line(50).curve_to(50.0 + handle, 0, x, radius - handle, x, radius)
+  expect stretches(quarter.line_to(x, 50)).size == 1
+}
+
+test "a cusp is a corner, wherever it falls on its curve" (seed: Int) {
+  var rng = random.new(seed)
+  [a, b] = List.filled_by(2, _ => Point {
+    x: between(edit rng, 50, 200),
+    y: between(edit rng, -200, 200),
+  }) else panic("there are two")
+
+  // The curve stops dead at `t`, where its three legs cancel out.
+  t = between(edit rng, 0.3, 0.7)
+  middle = -(a * ((1.0 - t) * (1.0 - t)) + b * (t * t)) / (2.0 * t * (1.0 - t))
+  (c, end) = (a + middle, a + middle + b)
+  if a.normalize_or_zero().cross(b.normalize_or_zero()).abs() < 0.3 { return }
+
+  // It may have a hairpin as well, even right beside that.
+  cusp = a * (3.0 * t * (1.0 - t) * (1.0 - t)) + c * (3.0 * t * t * (1.0 - t)) + end * (t * t * t)
+  found = stretches(Outline.at(0, 0).curve_to(a.x, a.y, c.x, c.y, end.x, end.y))
+  expect found[1..].any(stretch => is_near(stretch.start, cusp, 3.0 * tolerance))
+}
+
+test "so is a turn that a tiny handle only seems to smooth" {
+  handle = each(0.0, 0.4, 0.6, 1.0, 2.0)
+  expect stretches(line(50).curve_to(50.0 + handle, 0, 50, 70, 50, 100)).size == 2
+}
