@@ -51,7 +51,7 @@ Curves
 - Two rigid pieces with no connector between them meet end to end. If no count fits that way, they
   may overlap on a curve by the tolerance, and a motif may pass the end of its stretch by half of it. A
   ring doesn't start further on just to avoid that.
-- A cusp inside a curve is a corner.
+- A cusp inside a curve is a corner. So may be a bend whose radius is under three times the tolerance.
 - Points that are closer than the tolerance count as one. A corner takes in those within twice that,
   and lies at the outermost of them.
 

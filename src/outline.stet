@@ -136,6 +136,16 @@ internal fn Edge.flatten(self, tolerance: F64) -> List<Point> {
   })
 }
 
+// Says whether the edge may be bending more tightly than a radius, at `t` from 0 to 1. A curve's
+// radius is at least the square of its speed over its acceleration, which also vanishes near a
+// cusp.
+internal fn Edge.may_bend_within(self, radius: F64, t: F64) -> Bool {
+  :curve(a, b, to) = @segment else return false
+  (early, late) = ((a - @from).mix(b - a, t), (b - a).mix(to - b, t))
+  (velocity, acceleration) = (early.mix(late, t) * 3.0, (late - early) * 6.0)
+  velocity.length_squared() <= radius * acceleration.length()
+}
+
 // Says how many lines it takes to follow a curve that strays this far from a single line.
 pub fn steps_within(stray: F64, tolerance: F64) -> Int {
   steps = (stray / tolerance).sqrt().ceil().to_int() else panic("coordinates have been checked")

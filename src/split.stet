@@ -4,14 +4,17 @@ import ./plane { Point, distance, turn_between }
 import ./track { Track }
 
 // A point of the flattened path, with the directions that the true path has on either side of it.
-type Vertex { point: Point, arriving: Point, leaving: Point }
+// It's tight if the true path may bend there with a radius under `cusp_radius`.
+type Vertex { point: Point, arriving: Point, leaving: Point, is_tight: Bool }
 
 // A vertex, and the other points nearby that it stands for.
 type Cluster { vertex: Vertex, others: List<Point> = [] }
 
-// If a flattened curve turns by this many degrees at once, then it has a cusp, or a bend that's too
-// tight to tell from one.
+// If a flattened curve turns by this many degrees at once, and within this many tolerances, then it
+// has a cusp, or a bend that's too tight to tell from one. Flattening alone can turn a gentler bend
+// by as much.
 const cusp_angle = 45.0
+const cusp_radius = 3.0
 
 // Angles that differ by less than this are the same, so rounding can't set equal corners apart.
 pub const angle_slack = 1e-6
@@ -42,7 +45,7 @@ pub fn split(path: Outline, corner_angle: F64, tolerance: F64, depth: F64) -> Li
 
 fn Vertex.is_sharp(self, before: Point, after: Point, corner_angle: F64) -> Bool {
   flattened_turn = turn_between(@point - before, after - @point).abs() + angle_slack
-  @turns_by(corner_angle) or flattened_turn >= max(corner_angle, cusp_angle)
+  @turns_by(corner_angle) or @is_tight and flattened_turn >= max(corner_angle, cusp_angle)
 }
 
 fn Vertex.turns_by(self, degrees: F64) -> Bool {
@@ -90,6 +93,7 @@ fn clusters_of(
   for vertex in vertices {
     if edit clusters.last() is some(last) and last.vertex.absorbs(vertex, corner_angle, tolerance) {
       last.vertex.leaving = vertex.leaving
+      last.vertex.is_tight = last.vertex.is_tight or vertex.is_tight
       last.others.push(vertex.point)
     } else {
       clusters.push(Cluster { vertex })
@@ -100,6 +104,7 @@ fn clusters_of(
     Cluster { vertex, others } = clusters[clusters.size - 1]
     if not vertex.absorbs(clusters[0].vertex, corner_angle, tolerance) { break }
     clusters[0].vertex.arriving = vertex.arriving
+    clusters[0].vertex.is_tight = clusters[0].vertex.is_tight or vertex.is_tight
     clusters[0].others.extend([vertex.point] + others)
     clusters.truncate(clusters.size - 1)
   }
@@ -131,6 +136,7 @@ fn vertices_along(edge: Edge, tolerance: F64) -> List<Vertex> {
       points[i + 1] - points[i - 1]
     }
 
-    Vertex { point: points[i], arriving: heading, leaving: heading }
+    is_tight = edge.may_bend_within(cusp_radius * tolerance, F64(i) / F64(points.size - 1))
+    Vertex { point: points[i], arriving: heading, leaving: heading, is_tight }
   })
 }
