@@ -1,5 +1,5 @@
 // Borders that are mirrored about each side's midpoint.
-import ornament { Border, Options, Outline, Pattern, Point, Step, decorate }
+import ornament { Border, Elastic, Options, Outline, Pattern, Point, Step, decorate }
 import ./helpers {
   beads, elastic, elbow, flag, flags, is_near, line, problems, rail, rosette, spelled, thread,
 }
@@ -57,6 +57,19 @@ test "so is one that only looks lopsided once it's stretched" {
   plain.outlines.push(Outline.at(0.504, 0).line_to(0.504, 1))
   border = decorate(line(30), Pattern { ..flags("A"), plain }, symmetric)
   expect spelled(border) == "__" and is_mirrored_about(border, 15)
+}
+
+test "and so is such a connector, or a fallback that's drawn very narrow" {
+  var link = rail("-", 0.1)
+  link.outlines.push(Outline.at(0.054, 0).line_to(0.054, 1))
+  connector = Elastic { tile: link, min_scale: 1, max_scale: 100 }
+  pattern = Pattern {
+    steps: [Step { motif: :rigid(flag("A", 10)), connector }],
+    plain: flag("_", 1e-6),
+  }
+
+  expect is_mirrored_about(decorate(line(44), pattern, symmetric), 22)
+  expect is_mirrored_about(decorate(line(10), pattern, symmetric), 5)
 }
 
 test "the mirror is at the side's midpoint, even if only one end has a cap" {
