@@ -1,5 +1,5 @@
 // Checks on random scenes that symmetric borders are drawn as mirror images, point for point.
-import ornament { Outline, Piece, Point }
+import ornament { Elastic, Motif, Options, Outline, Pattern, Piece, Point, Step, Tile, decorate }
 import random { Rng }
 import ./helpers { between, is_near, line }
 import ./scenes { Kind, Scene, random_scene }
@@ -50,6 +50,45 @@ test "on any straight side, the motifs and connectors are drawn as mirror images
     for at, piece in row {
       expect mirrors(piece, row[row.size - 1 - at], stretch.start, stretch.end)
     }
+  }
+}
+
+// A tile of any width, with a mark that's anywhere from a hair to a long way off its middle.
+fn marked(edit rng: Rng, name: Str) -> Tile {
+  width = 10.0.pow(between(edit rng, -1, 1))
+  x = width * (0.5 + 10.0.pow(between(edit rng, -7, -0.5)))
+  Tile { name, width, outlines: [line(width), Outline.at(x, 0).line_to(x, 1)] }
+}
+
+fn stretchy(edit rng: Rng, name: Str) -> Elastic {
+  tile = marked(edit rng, name)
+  Elastic { tile, min_scale: 1, max_scale: between(edit rng, 10, 40) / tile.width }
+}
+
+test "that goes for every piece, however slightly lopsided it is and however far it's stretched" (
+  seed: Int,
+) {
+  var rng = random.new(seed)
+  motif = if rng.chance(0.5) {
+    Motif.rigid(marked(edit rng, "A"))
+  } else {
+    Motif.flexible(stretchy(edit rng, "A"))
+  }
+
+  step = Step { motif, connector: stretchy(edit rng, "-") }
+
+  // A motif that's this wide leaves the line to the fallback, whose own width may be tiny.
+  wide = Step { motif: :rigid(Tile.line(1e6)) }
+  narrowing = 10.0.pow(between(edit rng, -6, 0))
+  Tile { width, outlines, .. } = marked(edit rng, "_")
+  narrowed = outlines.map(outline => outline.map(p => Point { x: p.x * narrowing, y: p.y }))
+  plain = Tile { name: "_", width: width * narrowing, outlines: narrowed }
+
+  path = line(between(edit rng, 10, 40))
+  pattern = Pattern { steps: [if rng.chance(0.7) { step } else { wide }], plain }
+  pieces = decorate(path, pattern, Options { is_symmetric: true }).pieces
+  for at, piece in pieces {
+    expect mirrors(piece, pieces[pieces.size - 1 - at], path.start, path.end())
   }
 }
 
