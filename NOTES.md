@@ -66,9 +66,9 @@ Corners and caps
 - A plain stretch keeps its caps and corner pieces.
 
 Symmetry
-- Only a tile that's its own mirror image, edge for edge, lies on a midpoint. Any other connector or
-  fallback is doubled there. With several motifs, one in the middle is preferred to the same one twice
-  running, unless it would make motifs overlap.
+- Only a tile that's its own mirror image, edge for edge and at the widest that it could be drawn, lies
+  on a midpoint. Any other connector or fallback is doubled there. With several motifs, one in the
+  middle is preferred to the same one twice running, unless it would make motifs overlap.
 - If a side's two ends take different lengths, the shorter is padded with plain.
 - Caps and corner pieces are only mirror images if both ends of the side have the same one. Every other
   corner piece is reversed for that, which leaves one side out if a frame has an odd number.

@@ -36,11 +36,11 @@ pub fn lay_out(path: Outline, pattern: Pattern, options: Options) -> Border {
   validate.check_path(path, options.tolerance)
   validate.check_pattern(pattern, options.tolerance)
 
-  job = Job(pattern, options)
   depth = pattern.depth(options.tolerance)
   tracks = split(path, options.corner_angle, options.tolerance, depth)
   validate.check_length(tracks, options.tolerance)
 
+  job = Job(pattern, options, tracks)
   border = job.border(tracks, path.is_closed, depth)
 
   // A ring may start anywhere, unless its start is on a mirror.
@@ -80,19 +80,23 @@ fn add_joint(edit border: Border, joint: Joint, stretch: Size, at: Point) {
   if joint.problem is some(problem) { border.reports.push(Report { stretch, at, problem }) }
 }
 
-fn Job.new(pattern: Pattern, options: Options) -> Job {
+fn Job.new(pattern: Pattern, options: Options, tracks: [Track]) -> Job {
   parts = pattern.parts()
   if not options.is_symmetric {
     return Job { pattern, options, parts, symmetric_parts: none }
   }
 
+  // Stretching a tile stretches any difference between its halves, so each is judged at its widest.
+  longest = tracks.map(track => track.length()).max() else panic("the path isn't empty")
   symmetric_parts = parts.map(present => {
-    part = present else return true
-    symmetry.is_symmetric(part.tile, options.tolerance)
+    Part { tile, max_scale, .. } = present else return true
+    symmetry.is_symmetric(
+      tile.stretched_to(min(tile.width * max_scale, longest)),
+      options.tolerance,
+    )
   })
 
-  // The fallback is stretched a long way, and so is any difference between its halves.
-  mirrors_plain = not symmetry.is_symmetric(pattern.plain, options.tick())
+  mirrors_plain = not symmetry.is_symmetric(pattern.plain.stretched_to(longest), options.tolerance)
   Job { pattern, options, parts, symmetric_parts, mirrors_plain }
 }
 

@@ -53,6 +53,11 @@ pub fn Tile.line(width: F64) -> Tile {
   Tile { name: "line", width, outlines: [Outline.at(0, 0).line_to(width, 0)] }
 }
 
+internal fn Tile.stretched_to(self, width: F64) -> Tile {
+  outlines = @outlines.map(outline => outline.map(p => point(p.x / @width * width, p.y)))
+  Tile { name: @name, width, outlines }
+}
+
 // Lists the cycle that rows are cut from: each motif, after the connector that leads to it.
 internal fn Pattern.parts(self) -> List<Part?> {
   var parts = List<Part?>()
