@@ -1,0 +1,19 @@
+// Large input. These take a second or two, and time out if the work grows much faster than it has
+// to.
+import ornament { Outline, Pattern, Step, Tile, decorate }
+import ./helpers { thread }
+
+// Each letter of an inscription is a step of its own.
+fn inscription(letters: Int) -> Pattern {
+  steps = List.filled_by(letters, i => {
+    Step { motif: :rigid(Tile.line(10.0 + F64(i % 7))), connector: thread(4, 0.7, 1.4) }
+  })
+
+  Pattern { steps }
+}
+
+test "a long inscription goes round a frame" {
+  border = decorate(Outline.rectangle(0, 0, 5000, 3500), inscription(1000))
+  expect border.reports.is_empty()
+  expect border.stretches.sum(stretch => stretch.motif_count) == 1000
+}
