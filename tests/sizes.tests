@@ -1,6 +1,6 @@
 // Large input. These take a second or two, and time out if the work grows much faster than it has
 // to.
-import ornament { Outline, Pattern, Step, Tile, decorate }
+import ornament { Options, Outline, Pattern, Step, Tile, decorate }
 import ./helpers { thread }
 
 // Each letter of an inscription is a step of its own.
@@ -16,4 +16,15 @@ test "a long inscription goes round a frame" {
   border = decorate(Outline.rectangle(0, 0, 5000, 3500), inscription(1000))
   expect border.reports.is_empty()
   expect border.stretches.sum(stretch => stretch.motif_count) == 1000
+}
+
+test "and along any other path, with or without symmetry" {
+  path = each(
+    Outline.at(0, 0).line_to(5000, 0).line_to(5000, 3500).line_to(0, 5000).line_to(0, 9000),
+    Outline.rectangle(0, 0, 40_000, 30_000),
+    Outline.circle(0, 0, 2700),
+  )
+
+  options = Options { is_symmetric: each(false, true) }
+  expect decorate(path, inscription(1000), options).reports.is_empty()
 }
