@@ -77,8 +77,8 @@ doesn't look for distant parts of a path that cross or come close, and artwork f
 inside of a curve whose radius is less than the artwork's own height.
 
 A certificate takes a few milliseconds, and a million simple pieces about a second, or 10 to 20 if
-the path winds all the way. Where a curved stretch follows a corner, the time also grows with the
-square of the number of steps. A long curve takes longer if the pattern has next to no stretch.
+the path winds all the way. The time also grows with the square of the number of steps, and faster on
+curves. A long curve takes longer if the pattern has next to no stretch.
 
 ### Rigid motifs on curves
 

@@ -16,20 +16,17 @@ pub fn Span.half(self) -> Span {
   Span { least: @least / 2, natural: @natural / 2, most: @most - @most / 2 }
 }
 
+pub fn Span.plus(self, other: Span) -> Span {
+  Span { least: @least + other.least, natural: @natural + other.natural, most: @most + other.most }
+}
+
 pub fn total(spans: [Span]) -> Span {
   claim result.least == spans.sum(span => span.least)
   claim result.natural == spans.sum(span => span.natural)
   claim result.most == spans.sum(span => span.most)
 
   var sum = no_span
-  for span in spans {
-    sum = Span {
-      least: sum.least + span.least,
-      natural: sum.natural + span.natural,
-      most: sum.most + span.most,
-    }
-  }
-
+  for span in spans { sum = sum.plus(span) }
   sum
 }
 

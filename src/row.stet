@@ -71,12 +71,15 @@ pub fn Space.running_fits(self, is_opening: Bool = false) -> List<Fit> {
     }
   }
 
-  period = @cycle.size
+  (period, lap) = (@cycle.size, @lap())
   var fits = List<Fit>()
   for first in 0..(if is_opening { 1 } else { period }) by 2 {
     invariant every fit in fits { @is_running(fit.row, is_opening) and @is_sound(fit) }
 
+    // Each row is the one before with a motif and a connector added.
+    var span = copy @cycle[first]
     for motifs in 1..period / 2 + 1 {
+      invariant is_run(span, @cycle, first, 2 * motifs - 1)
       invariant every other: Row {
         if @curve is none
             and @is_running(other, is_opening)
@@ -87,7 +90,9 @@ pub fn Space.running_fits(self, is_opening: Bool = false) -> List<Fit> {
         }
       }
 
-      if @grow(Row { period, first, size: 2 * motifs + 1 }) is some(fit) { fits.push(fit) }
+      row = Row { period, first, size: 2 * motifs + 1 }
+      span = span.plus(@cycle[row.part(row.size - 2)]).plus(@cycle[row.last()])
+      if @grow(row, span, lap) is some(fit) { fits.push(fit) }
     }
 
     // Taking whole laps off any running row leaves one of the sizes that were tried.
@@ -110,7 +115,7 @@ pub fn Space.ring_fit(self) -> Fit? {
     }
   }
 
-  @grow(@one_lap())
+  @grow(@one_lap(), @span_of(@one_lap()), @lap())
 }
 
 pub fn Space.one_lap(self) -> Row { Row { period: @cycle.size, first: 1, size: @cycle.size } }
@@ -132,7 +137,7 @@ pub fn Space.mirrored_fit(self, is_symmetric: [Bool], is_ring: Bool) -> Fit? {
     }
   }
 
-  period = @cycle.size
+  (period, lap) = (@cycle.size, @lap())
   var fits = List<Fit>()
   for first in 0..(if is_ring and is_symmetric[1] { 2 } else { 1 }) {
     invariant every fit in fits { @is_half(fit.row, is_symmetric, is_ring) and @is_sound(fit) }
@@ -159,7 +164,8 @@ pub fn Space.mirrored_fit(self, is_symmetric: [Bool], is_ring: Bool) -> Fit? {
       row = Row { period, first, size, halves_first: is_ring and is_symmetric[first] }
       halves_last = is_symmetric[row.last()]
       if not halves_last and not is_connector(row.last()) { continue }
-      if @grow(Row { ..row, halves_last }) is some(fit) { fits.push(fit) }
+      half = Row { ..row, halves_last }
+      if @grow(half, @span_of(half), lap) is some(fit) { fits.push(fit) }
     }
   }
 
@@ -173,9 +179,27 @@ fn Row.stutters(self) -> Int {
   if @period == 2 { 0 } else { [@first, @last()].count(part => is_connector(part)) }
 }
 
-// Adds the number of whole laps that makes a row fit best, which leaves both its ends as they are.
-fn Space.grow(self, row: Row) -> Fit? {
+fn Space.lap(self) -> Span {
+  claim is_lap(result, @cycle)
+
+  total(@cycle)
+}
+
+fn Space.span_of(self, row: Row) -> Span {
   proved require row.period == @cycle.size
+
+  claim is_row(result, @cycle, row)
+
+  spans = row.spans(@cycle)
+  proof spans_add_up(@cycle, row, spans)
+  total(spans)
+}
+
+// Adds the number of whole laps that makes a row fit best, which leaves both its ends as they are.
+// `base` is the row's own span.
+fn Space.grow(self, row: Row, base: Span, lap: Span) -> Fit? {
+  proved require row.period == @cycle.size
+  proved require is_row(base, @cycle, row) and is_lap(lap, @cycle)
 
   claim if result is some(fit) {
     fit.row.first == row.first and fit.row.last() == row.last() and fit.row.size >= row.size
@@ -189,17 +213,16 @@ fn Space.grow(self, row: Row) -> Fit? {
     }
   }
 
+  // What these limits rule out doesn't fit on a curve either.
+  proof laps_are_counted(self, row, base, lap)
+  laps = try count_laps(base, lap, @room)
+
   // Rigid motifs only overlap if no number of laps would let them meet end to end.
   if @curve is some(curve) {
     if @grow_on(curve, row) is some(fit) { return fit }
     return if curve.lacks_connector() { @grow_on(curve.overlapping(), row) } else { none }
   }
 
-  spans = row.spans(@cycle)
-  (base, lap) = (total(spans), total(@cycle))
-  proof laps_are_counted(self, row, spans, base, lap)
-
-  laps = try count_laps(base, lap, @room)
   prove extends(row.with_laps(laps), row)
   prove (row.with_laps(laps).size - row.size) / row.period == laps
   Fit { row: row.with_laps(laps), misfit: (base.natural + laps * lap.natural - @room).abs() }

@@ -9,6 +9,25 @@ spec fn lap_length(cycle: [Span], measure: Measure) -> Int {
   }
 }
 
+// These say whether a span is the total of a lap, of a run of whole parts, or of a row.
+spec fn is_lap(span: Span, cycle: [Span]) -> Bool {
+  span.least == lap_length(cycle, :least)
+    and span.natural == lap_length(cycle, :natural)
+    and span.most == lap_length(cycle, :most)
+}
+
+spec fn is_run(span: Span, cycle: [Span], first: Int, size: Int) -> Bool {
+  span.least == run_length(cycle, first, size, :least)
+    and span.natural == run_length(cycle, first, size, :natural)
+    and span.most == run_length(cycle, first, size, :most)
+}
+
+spec fn is_row(span: Span, cycle: [Span], row: Row) -> Bool {
+  span.least == row_length(cycle, row, :least)
+    and span.natural == row_length(cycle, row, :natural)
+    and span.most == row_length(cycle, row, :most)
+}
+
 proof fn first_lap(cycle: [Span], size: Int, measure: Measure) {
   require 0 <= size <= cycle.size
 
@@ -104,13 +123,9 @@ proof fn spans_add_up(cycle: [Span], row: Row, spans: [Span]) {
 }
 
 // So `count_laps`, which only sees two totals, judges every longer row rightly.
-proof fn laps_are_counted(space: Space, row: Row, spans: [Span], base: Span, lap: Span) {
+proof fn laps_are_counted(space: Space, row: Row, base: Span, lap: Span) {
   require row.period == space.cycle.size
-  require every measure: Measure {
-    are_spans_of(space.cycle, row, spans, measure)
-      and measured(base, measure) == lap_length(spans, measure)
-      and measured(lap, measure) == lap_length(space.cycle, measure)
-  }
+  require is_row(base, space.cycle, row), is_lap(lap, space.cycle)
 
   claim every other: Row {
     if extends(other, row) {
@@ -119,15 +134,8 @@ proof fn laps_are_counted(space: Space, row: Row, spans: [Span], base: Span, lap
         and space.stretching(other) == off_by(base, lap, laps, space.room)
     }
   } by {
-    spans_add_up(space.cycle, row, spans)
     laps_add_up(space.cycle, row, other, :least)
     laps_add_up(space.cycle, row, other, :natural)
     laps_add_up(space.cycle, row, other, :most)  // Every measure goes the same way.
-    prove measured(base, :least) == lap_length(spans, :least)
-      and measured(lap, :least) == lap_length(space.cycle, :least)
-    prove measured(base, :natural) == lap_length(spans, :natural)
-      and measured(lap, :natural) == lap_length(space.cycle, :natural)
-    prove measured(base, :most) == lap_length(spans, :most)
-      and measured(lap, :most) == lap_length(space.cycle, :most)
   }
 }
