@@ -1,6 +1,6 @@
 // Large input. These take a second or two, and time out if the work grows much faster than it has
 // to.
-import ornament { Options, Outline, Pattern, Step, Tile, decorate }
+import ornament { Options, Outline, Pattern, Point, Step, Tile, decorate }
 import ./helpers { thread }
 
 // Each letter of an inscription is a step of its own.
@@ -27,4 +27,13 @@ test "and along any other path, with or without symmetry" {
 
   options = Options { is_symmetric: each(false, true) }
   expect decorate(path, inscription(1000), options).reports.is_empty()
+}
+
+test "a finely traced motif is found to be symmetric" {
+  count = 60_000
+  zigzag = List.filled_by(count + 1, i => Point { x: 100.0 * F64(i) / F64(count), y: F64(i % 2) })
+  motif = Tile { name: "A", width: 100, outlines: [Outline.through(zigzag)] }
+  pattern = Pattern { steps: [Step { motif: :rigid(motif) }] }
+  border = decorate(Outline.at(0, 0).line_to(100, 0), pattern, Options { is_symmetric: true })
+  expect border.stretches[0].motif_count == 1
 }
