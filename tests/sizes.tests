@@ -29,10 +29,22 @@ test "and along any other path, with or without symmetry" {
   expect decorate(path, inscription(1000), options).reports.is_empty()
 }
 
-test "a finely traced motif is found to be symmetric" {
-  count = 60_000
-  zigzag = List.filled_by(count + 1, i => Point { x: 100.0 * F64(i) / F64(count), y: F64(i % 2) })
-  motif = Tile { name: "A", width: 100, outlines: [Outline.through(zigzag)] }
+type Figure = zigzag | ladder | oval
+
+// As `t` goes from 0 to 1, this traces a figure that's symmetric about x = 50.
+fn Figure.point(self, t: F64, is_odd: Bool) -> Point {
+  (side, angle) = (if is_odd { 1.0 } else { -1.0 }, (360.0 * t).to_radians())
+  match self {
+    :zigzag => Point { x: 100.0 * t, y: side }
+    :ladder => Point { x: 50.0 + side * (t - 0.5), y: 200.0 * (t - 0.5).abs() }
+    :oval => Point { x: 50.0 + 50.0 * angle.sin(), y: 30.0 * angle.cos() }
+  }
+}
+
+test "a finely traced motif is found to be symmetric, whichever way its edges run" {
+  (figure, count) = (each(Figure.all), 60_000)
+  points = List.filled_by(count + 1, i => figure.point(F64(i) / F64(count), i % 2 == 1))
+  motif = Tile { name: "A", width: 100, outlines: [Outline.through(points)] }
   pattern = Pattern { steps: [Step { motif: :rigid(motif) }] }
   border = decorate(Outline.at(0, 0).line_to(100, 0), pattern, Options { is_symmetric: true })
   expect border.stretches[0].motif_count == 1
