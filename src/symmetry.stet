@@ -6,11 +6,24 @@ import ./plane { Point, distance, point }
 type Stroke { points: [Point; 4], is_closed: Bool }
 
 // Each edge needs a mirrored twin. So this is false for a symmetric shape whose two halves are cut
-// into edges differently, which only costs it the place in the middle.
+// into edges differently. That costs it the place in the middle, and so can leave a short side
+// plain.
 pub fn is_symmetric(tile: Tile, tolerance: F64) -> Bool {
-  strokes = strokes_of(tile, tolerance)
-  strokes.all(stroke => strokes.any(twin => stroke.mirrors(twin, tile.width, tolerance)))
+  strokes = strokes_of(tile, tolerance).sorted_by(stroke => stroke.key(tile.width))
+  keys = strokes.map(stroke => stroke.key(tile.width))
+  for i, stroke in strokes {
+    from = keys.partition_point(key => key < keys[i] - 2.0 * tolerance)
+    to = keys.partition_point(key => key <= keys[i] + 2.0 * tolerance)
+    if not strokes[from..to].any(twin => stroke.mirrors(twin, tile.width, tolerance)) {
+      return false
+    }
+  }
+
+  true
 }
+
+// Twins are as high, and as far from the middle, so their keys are within twice the tolerance.
+fn Stroke.key(self, width: F64) -> F64 { @points.sum(p => (p.x - width / 2.0).abs() + p.y) / 4.0 }
 
 fn strokes_of(tile: Tile, tolerance: F64) -> List<Stroke> {
   var strokes = List<Stroke>()
