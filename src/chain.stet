@@ -35,12 +35,7 @@ pub fn chain(links: [Link], period: Size, is_closed: Bool) -> List<Row?> {
   claim if not is_closed and result[0] is some(row) { row.first == 0 }
 
   // No other way of carrying the sequence round leaves less plain.
-  claim every phases: List<Size> {
-    if is_route(phases, links.size, period)
-        and phases[0] == (if is_closed { phases[links.size] } else { 0 }) {
-      left_plain(links, result, links.size) <= plain_along(links, phases, links.size)
-    }
-  }
+  claim leaves_least_plain(links, result, period, is_closed)
 
   route = if is_closed { best_loop(links, period) } else { best_route(links, period, 0, false) }
   rows = List.filled_by(links.size, i => links[i].row_between(route.phases[i], route.phases[i + 1]))

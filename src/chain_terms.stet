@@ -33,6 +33,15 @@ spec fn left_plain(links: [Link], rows: [Row?], count: Int) -> Int {
     + if rows[count - 1] is none { links[count - 1].room } else { 0 }
 }
 
+pub spec fn leaves_least_plain(links: [Link], rows: [Row?], period: Int, is_closed: Bool) -> Bool {
+  every phases: List<Size> {
+    if is_route(phases, links.size, period)
+        and phases[0] == (if is_closed { phases[links.size] } else { 0 }) {
+      left_plain(links, rows, links.size) <= plain_along(links, phases, links.size)
+    }
+  }
+}
+
 // Says whether a row begins at the connector where the one before it ends.
 pub spec fn continues(before: Row?, after: Row?) -> Bool {
   if before is some(a) and after is some(b) { (a.first + a.size - 1) % a.period == b.first }

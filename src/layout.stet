@@ -1,6 +1,6 @@
 // Takes a path and a pattern through every stage: splitting, counting, spacing and drawing.
 import ./border { Border, Problem, Report, Stretch }
-import ./chain { Link, chain, continues }
+import ./chain { Link, chain, continues, leaves_least_plain }
 import ./course { Course, Half, Post }
 import ./draw { Slot }
 import ./joint { End, Frame, Joint }
@@ -130,17 +130,23 @@ fn Job.choose_rows(self, sides: [Side], is_closed: Bool) -> List<Row?> {
   }
 
   claim if is_chained and is_closed { continues(result[result.size - 1], result[0]) }
+  claim if is_chained and @links(sides, is_closed) returns found {
+    leaves_least_plain(found, result, @parts.size, is_closed)
+  }
 
-  links = List.filled_by(sides.size, i => {
-    space = @space(sides[i])
-    Link { room: space.room, fits: @fits(sides[i], space, is_opening: i == 0 and not is_closed) }
-  })
-
+  links = @links(sides, is_closed)
   if sides[0].course.track.is_ring or @options.is_symmetric {
     return links.map(link => link.fits.first()?.row)
   }
 
   chain(links, @parts.size, is_closed)
+}
+
+fn Job.links(self, sides: [Side], is_closed: Bool) -> List<Link> {
+  List.filled_by(sides.size, i => {
+    space = @space(sides[i])
+    Link { room: space.room, fits: @fits(sides[i], space, is_opening: i == 0 and not is_closed) }
+  })
 }
 
 // Says whether a row is of the kind that a side needs, and fills it. Curves are left to the tests.
