@@ -91,3 +91,18 @@ test "so is a turn that a tiny handle only seems to smooth" {
   handle = each(0.0, 0.4, 0.6, 1.0, 2.0)
   expect stretches(line(50).curve_to(50.0 + handle, 0, 50, 70, 50, 100)).size == 2
 }
+
+test "a tangle that's about as fine as the tolerance leaves no stretch shorter than that" (
+  seed: Int,
+) {
+  var rng = random.new(seed), path = line(20)
+  for _ in 0..rng.between(1, 40) {
+    // Points on a grid often repeat and double back.
+    n = List.filled_by(6, i => F64(rng.between(-4, 4)) * tolerance / 2.0 + F64(1 - i % 2) * 20.0)
+    curved = path.curve_to(n[0], n[1], n[2], n[3], n[4], n[5])
+    path = if rng.chance(0.3) { curved } else { path.line_to(n[0], n[1]) }
+  }
+
+  path.is_closed = rng.chance(0.5)
+  expect stretches(path).all(stretch => stretch.length >= tolerance)
+}
