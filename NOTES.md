@@ -5,6 +5,13 @@
   no connector between them have to meet, so a pattern of nothing else hardly ever fits, on a curve or
   on a line. With symmetry, two such neighbors also keep most lopsided curves plain. An option could
   let them overlap further, by raising the limit in gap.stet's `leeway`.
+- **Should a small corner piece keep the two sides' motifs apart?** A piece that's drawn for a turn is
+  trusted: the row begins at its `reach`. If that's less than the border's depth, motifs can collide on
+  the inside of the corner, unreported. A piece for any turn is padded with plain instead. Doing that
+  for all would also pad borders that lie wholly outside their frame.
+- **Is a motif symmetric if only its shape is?** Its edges have to mirror each other, so one extra point
+  on a line keeps it off the midpoint, and a side with room for just one is plain. Comparing shapes
+  would be slower, and would mirror the shape but not the points.
 - **Does a stretch hold whole motifs, or whole runs of the sequence?** Taken as whole motifs. With
   A B C, one side may end on A, and then the next begins with B.
 - **How does a mirrored border continue its sequence?** A B C can't both run on and read the same
@@ -42,6 +49,8 @@ Counting
 
 Curves
 - Stretching is measured on the path itself. Artwork on the outside of a curve is longer.
+- A border's ends are square to the flattened path. On a tight curve that's a degree or two off the
+  true one, and a finer tolerance lessens it.
 - A rigid motif rests both ends on the path, so it takes more of the path than its width. A fit is
   judged by the pieces as they're drawn, where they land.
 - Stretching is shared evenly as it's drawn. On a symmetric side whose halves bend differently, the

@@ -54,7 +54,7 @@ Draw a `Tile` as if the path ran along the x axis, from 0 to its `width`. On a `
 |-|-|-|
 | `is_symmetric` | false | Mirrors each side about its midpoint. |
 | `corner_angle` | 25 | A turn of at least this many degrees is a corner. |
-| `tolerance` | 0.01 | Roughly how closely curves are followed, in your own units. |
+| `tolerance` | 0.01 | Roughly how closely curves are followed, in your own units. A bend whose radius is under three times this may count as a corner. |
 
 ### What comes back
 
@@ -149,9 +149,10 @@ includes mirroring and bending them.
 |-|-|
 | rules | Pieces cover the path once, rigid ones keep their shape, flexible ones are drawn within their limits, motifs come in order, and each plain stretch is reported. |
 | seams | As they're drawn, neighbors are never apart, and never overlap by more than the tolerance. An open border reaches both tips. |
-| mirror | A straight side's rows are mirror images, point for point, and so is the whole border of a path that is one. On any side, rigid twins are as far from its ends, and are flipped. |
+| splits | More points along a path's lines, or rounding that's finer than the tolerance, change none of its corners. A gentle bend isn't a corner, and a cusp is. |
+| mirror | A straight side's rows are mirror images, point for point, however far they're stretched, and so is the whole border of a path that is one. On any side, rigid twins are as far from its ends, and are flipped. |
 | model, search | On rectangles and staircases, an exhaustive search confirms the reports, that no more is plain than has to be, and that the counts stretch least. It has squeezing, symmetry, caps, corner pieces and flexible motifs. It covers circles too, if no motif is rigid. |
-| planted, mixed | On curves, rows are laid by hand, and a fit has to be found with only the stretching that this took. They mix rigid and flexible motifs, with unlike connectors or none. Motifs mustn't overlap where a count would let them meet. |
+| planted, mixed | On curves, rows are laid by hand, and a fit has to be found with only the stretching that this took. They mix rigid and flexible motifs, with unlike connectors or none. Motifs mustn't overlap where a count would let them meet. A ring is fitted if its row overruns from one start and falls short from another. |
 
 On random curves, src/strand.tests also compares the count that's found with every other. It judges
 each count by the library's own spacing, so it only tests the search among them.
