@@ -4,7 +4,7 @@
 // Part 0 is the connector that leads to the first motif.
 part row_terms, proofs/laps
 
-import ./fit { Span, Ticks, can_fill, count_laps, off_by, share, total }
+import ./fit { Span, Ticks, can_fill, count_laps, no_span, off_by, share, total }
 import ./strand { Curve }
 
 // A run of consecutive parts, which may go round the cycle many times. For a symmetric stretch it's
@@ -75,11 +75,18 @@ pub fn Space.running_fits(self, is_opening: Bool = false) -> List<Fit> {
   var fits = List<Fit>()
   for first in 0..(if is_opening { 1 } else { period }) by 2 {
     invariant every fit in fits { @is_running(fit.row, is_opening) and @is_sound(fit) }
+    invariant every other: Row {
+      if @curve is none
+          and @is_running(other, is_opening)
+          and @is_filled_by(other)
+          and other.first < first {
+        @has_as_good(fits, other)
+      }
+    }
 
-    // Each row is the one before with a motif and a connector added.
-    var span = copy @cycle[first]
+    totals = @running_totals(first)
     for motifs in 1..period / 2 + 1 {
-      invariant is_run(span, @cycle, first, 2 * motifs - 1)
+      invariant every fit in fits { @is_running(fit.row, is_opening) and @is_sound(fit) }
       invariant every other: Row {
         if @curve is none
             and @is_running(other, is_opening)
@@ -91,8 +98,14 @@ pub fn Space.running_fits(self, is_opening: Bool = false) -> List<Fit> {
       }
 
       row = Row { period, first, size: 2 * motifs + 1 }
-      span = span.plus(@cycle[row.part(row.size - 2)]).plus(@cycle[row.last()])
-      if @grow(row, span, lap) is some(fit) { fits.push(fit) }
+      prove @is_running(row, is_opening)
+      if @grow(row, totals[row.size], lap) is some(fit) {
+        prove @is_running(fit.row, is_opening) by {
+          laps_keep_running(self, row, fit.row, is_opening)
+        }
+
+        fits.push(fit)
+      }
     }
 
     // Taking whole laps off any running row leaves one of the sizes that were tried.
@@ -102,6 +115,22 @@ pub fn Space.running_fits(self, is_opening: Bool = false) -> List<Fit> {
   }
 
   fits
+}
+
+// Lists the spans of the runs that begin at one part, by their size, up to a lap and one more part.
+fn Space.running_totals(self, first: Size) -> List<Span> {
+  claim result.size == @cycle.size + 2
+  claim every size, span in result { is_run(span, @cycle, first, size) }
+
+  var totals: List<Span> = [no_span]
+  for at in 0..@cycle.size + 1 {
+    invariant totals.size == at + 1
+    invariant every size, span in totals { is_run(span, @cycle, first, size) }
+
+    totals.push(totals[at].plus(@cycle[(first + at) % @cycle.size]))
+  }
+
+  totals
 }
 
 // Returns the best row that starts with the first motif, and leads back to it.

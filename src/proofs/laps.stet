@@ -139,3 +139,13 @@ proof fn laps_are_counted(space: Space, row: Row, base: Span, lap: Span) {
     laps_add_up(space.cycle, row, other, :most)  // Every measure goes the same way.
   }
 }
+
+// A lap has an even number of parts, so a row with more laps still ends on a connector.
+proof fn laps_keep_running(space: Space, row: Row, longer: Row, is_opening: Bool) {
+  require space.is_running(row, is_opening), extends(longer, row)
+
+  claim space.is_running(longer, is_opening)
+
+  laps = (longer.size - row.size) / row.period
+  prove longer.size == row.size + 2 * (laps * (row.period / 2))
+}
