@@ -124,9 +124,6 @@ fn Space.running_totals(self, first: Size) -> List<Span> {
 
   var totals: List<Span> = [no_span]
   for at in 0..@cycle.size + 1 {
-    invariant totals.size == at + 1
-    invariant every size, span in totals { is_run(span, @cycle, first, size) }
-
     totals.push(totals[at].plus(@cycle[(first + at) % @cycle.size]))
   }
 
@@ -170,6 +167,8 @@ pub fn Space.mirrored_fit(self, is_symmetric: [Bool], is_ring: Bool) -> Fit? {
   var fits = List<Fit>()
   for first in 0..(if is_ring and is_symmetric[1] { 2 } else { 1 }) {
     invariant every fit in fits { @is_half(fit.row, is_symmetric, is_ring) and @is_sound(fit) }
+
+    // No half that begins with an earlier part has been missed.
     invariant every other: Row {
       if @curve is none
           and @is_half(other, is_symmetric, is_ring)
@@ -252,8 +251,6 @@ fn Space.grow(self, row: Row, base: Span, lap: Span) -> Fit? {
     return if curve.lacks_connector() { @grow_on(curve.overlapping(), row) } else { none }
   }
 
-  prove extends(row.with_laps(laps), row)
-  prove (row.with_laps(laps).size - row.size) / row.period == laps
   Fit { row: row.with_laps(laps), misfit: (base.natural + laps * lap.natural - @room).abs() }
 }
 

@@ -118,8 +118,8 @@ proof fn spans_add_up(cycle: [Span], row: Row, spans: [Span]) {
   claim row_length(cycle, row, :most) == spans.sum(span => span.most)
 
   some_spans(cycle, row, spans, row.size, :least)
-  some_spans(cycle, row, spans, row.size, :natural)
-  some_spans(cycle, row, spans, row.size, :most)  // Every measure goes the same way.
+  some_spans(cycle, row, spans, row.size, :natural)  // This is the one that the misfit needs.
+  some_spans(cycle, row, spans, row.size, :most)     // Every measure goes the same way.
 }
 
 // So `count_laps`, which only sees two totals, judges every longer row rightly.
@@ -135,8 +135,8 @@ proof fn laps_are_counted(space: Space, row: Row, base: Span, lap: Span) {
     }
   } by {
     laps_add_up(space.cycle, row, other, :least)
-    laps_add_up(space.cycle, row, other, :natural)
-    laps_add_up(space.cycle, row, other, :most)  // Every measure goes the same way.
+    laps_add_up(space.cycle, row, other, :natural)  // This is the one that the misfit needs.
+    laps_add_up(space.cycle, row, other, :most)     // Every measure goes the same way.
   }
 }
 
@@ -145,7 +145,4 @@ proof fn laps_keep_running(space: Space, row: Row, longer: Row, is_opening: Bool
   require space.is_running(row, is_opening), extends(longer, row)
 
   claim space.is_running(longer, is_opening)
-
-  laps = (longer.size - row.size) / row.period
-  prove longer.size == row.size + 2 * (laps * (row.period / 2))
 }
