@@ -1,10 +1,6 @@
 # Notes
 
 ## Open questions about the spec
-- **Should a caller be able to ask for overlaps, to save a curve from being plain?** Rigid motifs with
-  no connector between them have to meet, so a pattern of nothing else hardly ever fits, on a curve or
-  on a line. With symmetry, two such neighbors also keep most lopsided curves plain. An option could
-  let them overlap further, by raising the limit in gap.stet's `leeway`.
 - **Should a small corner piece keep the two sides' motifs apart?** A piece that's drawn for a turn is
   trusted: the row begins at its `reach`. If that's less than the border's depth, motifs can collide on
   the inside of the corner, unreported. A piece for any turn is padded with plain instead. Doing that
@@ -12,16 +8,6 @@
 - **Is a motif symmetric if only its shape is?** Its edges have to mirror each other, so one extra point
   on a line keeps it off the midpoint, and a side with room for just one is plain. Comparing shapes
   would be slower, and would mirror the shape but not the points.
-- **Does a stretch hold whole motifs, or whole runs of the sequence?** Taken as whole motifs. With
-  A B C, one side may end on A, and then the next begins with B.
-- **How does a mirrored border continue its sequence?** A B C can't both run on and read the same
-  backward. Symmetry wins: the sequence runs from both ends of each side toward its midpoint, so it's
-  reflected at the join just as at every other corner.
-- **What if each side of a frame fits, but the sequence can't close?** The sequence wins: a side gets
-  the plain fallback, and is reported.
-- **What's the mirror image of a side whose two halves bend differently?** Each motif's center is as
-  far along the path from one end as its twin's is from the other, and the connectors have to be
-  within their limits on both halves. So a stretch can fit without symmetry and be plain with it.
 
 ## Rules that must always hold
 1. No motif is cut: every stretch holds a whole number of them.
@@ -36,6 +22,9 @@
 
 ## Other rules that a user would notice
 Counting
+- A stretch holds whole motifs, and not whole runs of the sequence. With A B C, one side may end on A,
+  and then the next begins with B.
+- If each side of a frame fits, but the sequence can't close, a side is left plain and reported.
 - A decorated stretch has at least one motif, with a connector at each end if the pattern has one there.
 - Counts are chosen to leave the least length plain, then to have overlaps on the fewest stretches,
   and then to stretch least. Without symmetry, two equal sides may get different counts so that the
@@ -59,7 +48,8 @@ Curves
   and if rigid pieces overlap, they're trimmed to meet.
 - Two rigid pieces with no connector between them meet end to end. If no count fits that way, they
   may overlap on a curve by the tolerance, and a motif may pass the end of its stretch by half of it. A
-  ring doesn't start further on just to avoid that.
+  ring doesn't start further on just to avoid that. If they'd overlap by more, the stretch is plain
+  and reported, and no option allows it.
 - A cusp inside a curve is a corner. So may be a bend whose radius is under three times the tolerance.
 - Points that are closer than the tolerance count as one. A corner takes in those within twice that,
   and lies at the outermost of them.
@@ -75,6 +65,11 @@ Corners and caps
 - A plain stretch keeps its caps and corner pieces.
 
 Symmetry
+- The sequence runs from both ends of each side toward its midpoint, so it's reflected at every corner
+  and at the join.
+- If a side's two halves bend differently, each motif's center is as far along the path from one end as
+  its twin's is from the other, and the connectors have to be within their limits on both halves. So a
+  stretch can fit without symmetry and be plain with it.
 - Only a tile that's its own mirror image, edge for edge and at the widest that it could be drawn, lies
   on a midpoint. Any other connector or fallback is doubled there. With several motifs, one in the
   middle is preferred to the same one twice running, unless it would make motifs overlap.
