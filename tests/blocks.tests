@@ -1,0 +1,71 @@
+// The room that deep borders keep at corners, in the owner's own cases.
+import ornament { Border, Corner, Outline, Pattern, Step, Tile, decorate }
+import ./helpers { drawn_connectors, is_at, length_of, rosette, thread }
+
+// Blocks that are 10 wide and fill 16 from `y`, on lines that can be from 3 to 5 long.
+fn blocks(y: F64, corners: [Corner] = []) -> Pattern {
+  block = Tile { name: "A", width: 10, outlines: [Outline.rectangle(0, y, 10, 16)] }
+  Pattern { steps: [Step { motif: :rigid(block), connector: thread(4, 0.75, 1.25) }], corners }
+}
+
+const outside = -16.0
+const frame = Outline.rectangle(0, 0, 104, 78)
+
+fn square_piece(reach: F64) -> Corner { Corner { name: "L", reach, outlines: [] } }
+
+// Each side has a count of blocks, and a length for its connectors.
+fn expect_rows(border: Border, sides: [(Int, F64)]) {
+  expect border.reports.is_empty() and border.stretches.size == sides.size
+  for i, (count, length) in sides {
+    expect border.stretches[i].motif_count == count
+    side = Border { ..border, pieces: border.pieces.filter(piece => piece.stretch == i) }
+    expect drawn_connectors(side).all(drawn => drawn.is_near(length, 1e-3))
+  }
+}
+
+// Lists the lengths of the path that are plain, each after the number of its stretch.
+fn plain_lengths(border: Border) -> Text {
+  plain = border.pieces.filter(piece => piece.role == :plain and piece.to > piece.from)
+  plain.map(piece => "{piece.stretch}:{piece.from.round_to(6)}-{piece.to.round_to(6)}").join(" ")
+}
+
+test "blocks outside a frame begin at its corner pieces" {
+  border = decorate(frame, blocks(outside, [each(square_piece(4), rosette("O", 4))]))
+  expect_rows(border, [(7, 3.25), (5, 3.333), (7, 3.25), (5, 3.333)])
+  expect plain_lengths(border) == ""
+}
+
+test "or at the corners themselves, if there are no pieces" {
+  border = decorate(frame, blocks(outside))
+  expect_rows(border, [(7, 4.25), (5, 4.667), (7, 4.25), (5, 4.667)])
+  expect plain_lengths(border) == ""
+}
+
+test "the fallback carries a line round the outside of a miter, and no connector is skewed" {
+  var pattern = blocks(outside)
+  edit connector = pattern.steps[0].connector else panic("there's a connector")
+  connector.tile.outlines.push(Outline.at(0, -16).line_to(4, -16))
+  pattern.plain.outlines.push(Outline.at(0, -16).line_to(1, -16))
+
+  border = decorate(frame, pattern)
+  expect_rows(border, [(7, 4.25), (5, 4.667), (7, 4.25), (5, 4.667)])
+  expect plain_lengths(border) == ""
+
+  plain = border.pieces.filter(piece => piece.role == :plain)
+  expect plain.map(piece => piece.outlines[1].svg_path()) == [
+    "M-16,-16 L0,-16", "M104,-16 L120,-16", "M120,-16 L120,0", "M120,78 L120,94",
+    "M120,94 L104,94", "M0,94 L-16,94", "M-16,94 L-16,78", "M-16,0 L-16,-16",
+  ]
+
+  for piece in border.pieces.filter(piece => piece.role == :connector) {
+    expect length_of(piece.outlines[0].points())
+      .is_near(length_of(piece.outlines[1].points()), 1e-9)
+  }
+}
+
+test "blocks outside an L only keep back from the corner that turns toward them" {
+  notch = Outline.at(0, 0).line_to(120, 0).line_to(120, 60).line_to(60, 60)
+  border = decorate(notch.line_to(60, 120).line_to(0, 120).closed(), blocks(outside))
+  expect_rows(border, [(8, 4.444), (4, 4), (3, 3.5), (3, 3.5), (4, 4), (8, 4.444)])
+  expect plain_lengths(border) == "2:44-60 3:0-16"
+}
