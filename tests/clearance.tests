@@ -1,0 +1,160 @@
+// Checks on random corners that the two sides keep back as far as they have to, and no further.
+import ornament {
+  Corner, Elastic, Motif, Options, Outline, Pattern, Piece, Point, Step, Stretch, Tile, decorate,
+}
+import random { Rng }
+import ./helpers { between, is_near, line, rails_meet, rosette }
+
+// A tile that fills its width, from `low` to `high`.
+fn box(width: F64, low: F64, high: F64) -> Tile {
+  Tile { name: "box", width, outlines: [Outline.rectangle(0, low, width, high - low)] }
+}
+
+// A box may lie across the path, against either side of it, or clear of it.
+fn random_box(edit rng: Rng, width: F64, side: F64) -> Tile {
+  var ys = List.filled_by(2, _ => if rng.chance(0.3) { 0.0 } else { between(edit rng, -16, 16) })
+  if side != 0 { ys = ys.map(y => y.abs() * side) }
+  box(width, min(ys[0], ys[1]), max(ys[0], ys[1]))
+}
+
+fn stretchy(tile: Tile) -> Elastic { Elastic { tile, min_scale: 0.5, max_scale: 3 } }
+
+// `low` and `high` are the least and greatest y of the path and of any tile.
+type Boxes { pattern: Pattern, low: F64, high: F64 }
+
+fn random_boxes(edit rng: Rng) -> Boxes {
+  side = F64(rng.between(-1, 1))
+  tiles = [10.0, 4.0, 1.0].map(width => random_box(edit rng, width, side))
+  motif = if rng.chance(0.5) { Motif.rigid(tiles[0]) } else { Motif.flexible(stretchy(tiles[0])) }
+  ys = [0.0] + tiles.flat_map(tile => tile.outlines[0].points().map(p => p.y))
+  Boxes {
+    pattern: Pattern { steps: [Step { motif, connector: stretchy(tiles[1]) }], plain: tiles[2] },
+    low: ys.min() else panic("there's one"),
+    high: ys.max() else panic("there's one"),
+  }
+}
+
+fn random_turn(edit rng: Rng) -> F64 {
+  between(edit rng, 26, 170) * (if rng.chance(0.5) { 1.0 } else { -1.0 })
+}
+
+// Straight sides of one length, with these turns between them.
+fn zigzag(length: F64, turns: [F64]) -> Outline {
+  var path = line(length), angle = 0.0
+  for turn in turns {
+    angle += turn.to_radians()
+    end = path.end()
+    path = path.line_to(end.x + length * angle.cos(), end.y + length * angle.sin())
+  }
+
+  path
+}
+
+fn is_in_row(piece: Piece) -> Bool { piece.role is :motif | :connector }
+
+type Finish = miter | any_turn
+
+test "a side keeps back by the depth inside the turn, times the tangent of half of it" (
+  seed: Int,
+  finish: Finish,
+  is_symmetric: Bool,
+) {
+  var rng = random.new(seed)
+  var boxes = random_boxes(edit rng)
+  (length, turns) = (450.0, List.filled_by(3, _ => random_turn(edit rng)))
+  reach = if finish == :miter { 0.0 } else { between(edit rng, 1, 20) }
+  boxes.pattern.corners = match finish {
+    :miter => []
+    :any_turn => [rosette("O", reach)]
+  }
+
+  at_corners = turns.map(turn => {
+    inside = if turn > 0.0 { boxes.high } else { boxes.low }
+    max(reach, inside * (turn / 2.0).to_radians().tan())
+  })
+
+  margins = [0.0] + at_corners + [0.0]
+  border = decorate(zigzag(length, turns), boxes.pattern, Options { is_symmetric })
+  expect border.reports.is_empty()
+  for i in 0..=turns.size {
+    padded = if is_symmetric { max(margins[i], margins[i + 1]) } else { 0.0 }
+    row = border.pieces.filter(piece => piece.stretch == i and is_in_row(piece))
+    expect row[0].from.is_near(max(margins[i], padded), 1e-6)
+    expect row[row.size - 1].to.is_near(length - max(margins[i + 1], padded), 1e-6)
+  }
+}
+
+test "the fallback fills each miter to its tip, and nothing else is skewed" (
+  seed: Int,
+  is_symmetric: Bool,
+) {
+  var rng = random.new(seed)
+  pattern = random_boxes(edit rng).pattern
+
+  // A sharper miter is cut short.
+  turn = random_turn(edit rng) * 150.0 / 170.0
+  border = decorate(zigzag(200, [turn]), pattern, Options { is_symmetric, corner_angle: 20 })
+  for piece in border.pieces.filter(is_in_row) {
+    Stretch { start, end, .. } = border.stretches[piece.stretch]
+    (along, points) = ((end - start).normalize_or_zero(), piece.outlines[0].points())
+    for p in points {
+      for at in [piece.from, piece.to] {
+        expect points.any(q => is_near(q, p + along * (at - (p - start).dot(along))))
+      }
+    }
+  }
+
+  for y in pattern.plain.outlines[0].points().map(p => p.y).filter(y => y != 0) {
+    tip = Point { x: 200.0 - y * (turn / 2.0).to_radians().tan(), y }
+    for stretch in 0..2 {
+      plain = border.pieces.filter(piece => piece.stretch == stretch and piece.role == :plain)
+      expect plain.any(piece => piece.outlines[0].points().any(p => is_near(p, tip)))
+    }
+  }
+}
+
+fn boxes_between(low: F64, high: F64) -> Pattern {
+  step = Step { motif: :rigid(box(10, low, high)), connector: stretchy(box(4, low, high)) }
+  Pattern { steps: [step], plain: box(1, low, high) }
+}
+
+test "a path that doubles back on itself is only plain if the border lies on both sides" {
+  angle = F64(each(0..12)) * 0.5
+  path = Outline.at(0, 0).line_to(100.0 * angle.cos(), 100.0 * angle.sin()).line_to(0, 0)
+  expect decorate(path, boxes_between(-2, 3)).reports.size == 2
+
+  // The miter points away from the motifs.
+  border = decorate(path, each(boxes_between(0, 3), boxes_between(-3, 0)))
+  expect border.reports.is_empty()
+  for piece in border.pieces.filter(piece => piece.role == :plain) {
+    expect piece.from == piece.to and piece.outlines[0].points().all(p => p.length() > 99.999)
+  }
+}
+
+test "the inside of a cusp is between its curves, however they were flattened" {
+  (radius, degrees) = (F64(each(90..100)), each(100.0, 130.0, 180.0))
+  start = Outline.at(0, 0).arc_about(0, 100, 170).end()
+  horn = Outline.at(start.x, start.y).arc_about(0, 100, -170).arc_about(0, radius, degrees)
+  first_motif = [boxes_between(0, 1), boxes_between(-1, 0)].map(pattern => {
+    decorate(horn, pattern).pieces
+      .first_where(piece => piece.stretch == 1 and is_in_row(piece))?.from
+  })
+
+  expect first_motif[0] == 0.0 and (first_motif[1] else F64.infinity()) > 40.0
+}
+
+test "a dot is as deep as any other artwork" {
+  var pattern = boxes_between(0, 0)
+  pattern.plain.outlines.push(Outline.at(0.5, 7))
+  row = decorate(zigzag(100, [90.0]), pattern).pieces
+    .filter(piece => { piece.stretch == 1 and is_in_row(piece) })
+
+  expect row[0].from.is_near(7, 1e-6)
+}
+
+test "a miter that takes no length is still joined to a cap that fills its side" {
+  cap = Tile { name: "<", width: 10, outlines: [Outline.at(10, 2).line_to(0, 2)] }
+  rail = Tile { name: "_", width: 1, outlines: [Outline.at(0, 2).line_to(1, 2)] }
+  pattern = Pattern { steps: [Step { motif: :rigid(Tile.line(1e6)) }], start_cap: cap, plain: rail }
+  expect rails_meet(decorate(line(10).line_to(10, -50), pattern), false)
+}
