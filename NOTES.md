@@ -19,6 +19,8 @@
 6. A stretch is left plain only if it can't be fitted, and then I'm told. The one exception is a bend
    that's too tight for a rigid motif to bridge, which README.md defines.
 7. If I ask for symmetry, each side's second half is the mirror image of its first.
+8. No more is left plain at a corner than it takes for the two sides to stop overlapping on the inside
+   of the turn, or than a ramp or symmetry calls for.
 
 ## Other rules that a user would notice
 Counting
@@ -57,10 +59,11 @@ Curves
 Corners and caps
 - A corner gets the piece with the nearest turn, then one that needn't be flipped, then the first
   listed. A piece for any turn comes last.
-- A corner without a piece is mitered, and is plain until its two sides stop overlapping. That's only
-  reported if the pattern has corner pieces. A miter sticks out by at most 4 times the border's depth.
-- If a corner piece's arm ends off the path, a short plain ramp leads back to it. If rigid pieces leave
-  no length for a ramp or a miter, a plain piece of no length still joins them.
+- A corner without a piece is mitered. That's only reported if the pattern has corner pieces. A miter
+  sticks out by at most 4 times the border's depth.
+- A path that doubles back on itself exactly has the border's shallower side as the inside of its turn.
+- If a corner piece's arm ends off the path, a short plain ramp leads back to it. Only the fallback is
+  drawn to a ramp or a miter, as a piece of no length if there's none for it.
 - If the pieces at a stretch's two ends would overlap, any that takes more than half gives way.
 - A plain stretch keeps its caps and corner pieces.
 

@@ -9,7 +9,7 @@ fn samples() -> List<Sample> {
   frame = Outline.rectangle(40, 40, 480, 320)
   arch = Outline.at(590, 360).line_to(590, 175).arc_about(725, 175, 180).line_to(860, 360).closed()
   wave = Outline.at(40, 450).curve_to(200, 340, 340, 560, 520, 430)
-  weather = Outline.at(40, 660).curve_to(120, 480, 300, 700, 490, 560).line_to(525, 580)
+  weather = Outline.at(40, 660).curve_to(120, 480, 300, 700, 490, 560).line_to(515, 575)
   [
     Sample { title: "certificate", path: frame, pattern: laurel(), is_symmetric: true },
     Sample { title: "wreath", path: Outline.ellipse(280, 200, 160, 95), pattern: hem() },
@@ -18,7 +18,7 @@ fn samples() -> List<Sample> {
     Sample { title: "hem", path: wave, pattern: hem() },
     Sample { title: "star", path: star(725, 555, 150, 75), pattern: hem() },
     // The middle leg shows the fallback: no whole number of motifs fits it.
-    Sample { title: "front", path: weather.line_to(560, 550), pattern: front() },
+    Sample { title: "front", path: weather.line_to(550, 545), pattern: front() },
   ]
 }
 

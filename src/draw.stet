@@ -64,9 +64,12 @@ pub fn Band.new(track: Track, slot: Slot, start: Section, end: Section) -> Band 
 
 // Returns the tile's outlines, stretched and bent to fill the band. They're made of straight lines.
 pub fn Band.bend(self, tile: Tile, tolerance: F64) -> List<Outline> {
-  // Curves are flattened at their stretched size. A connector's slot may have no length at all.
-  width = max(@slot.to - @slot.from, tolerance)
   tile.outlines.map(outline => {
+    // Curves are flattened at their stretched size. A slot may have no length at all, and still be
+    // wide on the outside of a miter.
+    var width = max(@slot.to - @slot.from, tolerance)
+    for p in outline.points() { width = max(width, distance(@start.at(p.y), @end.at(p.y))) }
+
     stretched = outline.map(p => point(p.x / tile.width * width, p.y))
     var from = @unit_point(stretched.start, width)
     var points: List<Point> = [@bent(from)]

@@ -2,15 +2,16 @@
 import ./border { Piece, Problem }
 import ./draw { Slot, place, placed_outlines, placed_section }
 import ./options { Options }
-import ./pattern { Corner, Pattern, Tile }
+import ./pattern { Corner, Depth, Pattern, Tile }
 import ./plane { Placement, Point, angle_of, direction, distance, point, turn_between }
 import ./split { angle_slack }
-import ./track { Section, Track, miter }
+import ./track { Section, Track, miter_of_turn }
 
 // How one end of a stretch is finished, by distance from the joint. A cap or a corner piece has
 // `covered` the first part. Motifs and connectors stay `clear` of at least that, and anything in
-// between is plain. The stretch's last piece is drawn to `edge`.
-pub data End { covered: F64 = 0, clear: F64 = 0, edge: Section }
+// between is plain. The stretch's last piece is drawn to `edge`. At a miter or a ramp, that edge
+// `is_askew`, so the last piece has to be plain, even if there's no length for it.
+pub data End { covered: F64 = 0, clear: F64 = 0, edge: Section, is_askew: Bool = false }
 
 // `before` is the end of the stretch that arrives, and `after` the start of the one that leaves. At
 // a tip, they're the same.
@@ -21,7 +22,7 @@ pub data Frame {
   tracks: [Track],
   is_closed: Bool,
   pattern: read Pattern,
-  depth: F64,
+  depth: Depth,
   options: Options,
 }
 
@@ -58,7 +59,7 @@ fn Frame.joint(self, at: Size, taken_before: F64, taken_after: F64) -> Joint {
 }
 
 fn Frame.corner_joint(self, before: Arm, after: Arm) -> Joint {
-  mitered = mitered_joint(before, after, @depth, @options)
+  mitered = @mitered_joint(before, after)
   if @pattern.corners.is_empty() { return mitered }
 
   suitable = @pattern.corners.flat_map(corner => suitable_uses(corner, before, after))
@@ -104,12 +105,11 @@ fn Frame.end_at(self, use: CornerUse, arm: Arm, mitered: End) -> End {
 
   // If the piece ends off the path, then a connector that reached for it could be overstretched. So
   // a plain ramp leads back.
-  miss = max(
-    distance(edge.at(@depth), section.at(@depth)),
-    distance(edge.at(-@depth), section.at(-@depth)),
-  )
+  depth = @depth.greatest()
+  miss =
+    max(distance(edge.at(depth), section.at(depth)), distance(edge.at(-depth), section.at(-depth)))
   ramp = if miss > @options.tolerance { ramp_per_miss * miss } else { 0.0 }
-  End { covered, clear: covered + ramp, edge }
+  End { covered, clear: covered + ramp, edge, is_askew: ramp > 0.0 }
 }
 
 // However much the other end wants, each is entitled to half. The extra tick is for rounding.
@@ -202,24 +202,50 @@ fn CornerUse.reversed_placement(self) -> Placement {
   Placement { origin, degrees: degrees + turn - 180.0, is_flipped: not is_flipped }
 }
 
-fn mitered_joint(before: Arm, after: Arm, depth: F64, options: Options) -> Joint {
-  edge = miter(after.point(0), before.heading(), after.heading())
-  end = End { clear: clearance(before, after, depth, options), edge }
+fn Frame.mitered_joint(self, before: Arm, after: Arm) -> Joint {
+  turn = @turn(before, after)
+  end = End {
+    clear: @clearance(before, after, turn),
+    edge: miter_of_turn(after.point(0), before.heading(), turn),
+    is_askew: @depth.greatest() > 0.0,
+  }
+
   Joint { before: end, after: end }
 }
 
-// Returns how far from a corner two bands stop overlapping. For straight arms, that's
-// depth * tan(turn / 2). But at a cusp that's infinite, though the curves soon part, so this
-// searches for where the arms are as far apart as straight ones would be there.
-fn clearance(before: Arm, after: Arm, depth: F64, options: Options) -> F64 {
-  half_turn = turn_between(before.heading(), after.heading()).abs() / 2.0
-  gap = 2.0 * depth * direction(half_turn).y
+// Returns the degrees by which the path turns at a corner. At a cusp, flattening or rounding may
+// have swapped the two headings, so the inside is found where the arms part. The turn can then be a
+// little over 180.
+fn Frame.turn(self, before: Arm, after: Arm) -> F64 {
+  turn = turn_between(before.heading(), after.heading())
+  if turn.abs() <= 90.0 { return turn }
+
+  limit = min(before.track.length(), after.track.length()) + @depth.greatest()
+  var away = @options.tolerance
+  while away < limit and gap_at(before, after, away) < @options.tolerance { away *= 2.0 }
+
+  // Arms that lie on each other only overlap as far as the border's shallower side reaches.
+  inside = if gap_at(before, after, away) < @options.tolerance {
+    -(@depth.low + @depth.high)
+  } else {
+    turn_between(before.point(0) - before.point(away), after.point(away) - after.point(0))
+  }
+
+  if inside * turn >= 0.0 { turn } else if turn > 0.0 { turn - 360.0 } else { turn + 360.0 }
+}
+
+// Returns how far from a corner two bands stop overlapping on the inside of its turn. For straight
+// arms, that's depth * tan(turn / 2). But at a cusp that's infinite, though the curves soon part,
+// so this searches for where the arms are as far apart as straight ones would be there.
+fn Frame.clearance(self, before: Arm, after: Arm, turn: F64) -> F64 {
+  depth = if turn > 0.0 { @depth.high } else { -@depth.low }
+  gap = 2.0 * depth * direction(turn.abs() / 2.0).y
 
   // Once it's past the end of the shorter arm, the longer one has nothing to overlap.
   limit = min(before.track.length(), after.track.length()) + depth
 
-  var low = 0.0, high = options.tolerance
-  while high < limit and not are_apart(before, after, high, gap) {
+  var low = 0.0, high = @options.tolerance
+  while high < limit and gap_at(before, after, high) < gap {
     low = high
     high = min(2.0 * high, limit)
   }
@@ -227,12 +253,12 @@ fn clearance(before: Arm, after: Arm, depth: F64, options: Options) -> F64 {
   // An F64 has 53 bits to find.
   for _ in 0..53 {
     middle = (low + high) / 2.0
-    if are_apart(before, after, middle, gap) { high = middle } else { low = middle }
+    if gap_at(before, after, middle) < gap { low = middle } else { high = middle }
   }
 
   low
 }
 
-fn are_apart(before: Arm, after: Arm, away: F64, gap: F64) -> Bool {
-  distance(before.point(away), after.point(away)) >= gap
+fn gap_at(before: Arm, after: Arm, away: F64) -> F64 {
+  distance(before.point(away), after.point(away))
 }

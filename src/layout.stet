@@ -6,7 +6,7 @@ import ./draw { Slot }
 import ./joint { End, Frame, Joint }
 import ./options { Options }
 import ./outline { Outline }
-import ./pattern { Part, Pattern }
+import ./pattern { Depth, Part, Pattern }
 import ./plane { Point }
 import ./ring
 import ./row { Fit, Row, Space }
@@ -37,7 +37,7 @@ pub fn lay_out(path: Outline, pattern: Pattern, options: Options) -> Border {
   validate.check_pattern(pattern, options.tolerance)
 
   depth = pattern.depth(options.tolerance)
-  tracks = split(path, options.corner_angle, options.tolerance, depth)
+  tracks = split(path, options.corner_angle, options.tolerance, depth.greatest())
   validate.check_length(tracks, options.tolerance)
 
   job = Job(pattern, options, tracks)
@@ -54,7 +54,7 @@ pub fn lay_out(path: Outline, pattern: Pattern, options: Options) -> Border {
   border
 }
 
-fn Job.border(self, tracks: [Track], is_closed: Bool, depth: F64) -> Border {
+fn Job.border(self, tracks: [Track], is_closed: Bool, depth: Depth) -> Border {
   joints = Frame { tracks, is_closed, pattern: @pattern, depth, options: @options }.joints()
   var sides = List<Side>()
   for i, track in tracks {
@@ -228,24 +228,19 @@ fn Job.add_stretch(self, edit border: Border, side: Side, choice: Row?) {
 fn Job.spots(self, side: Side, choice: Row?) -> List<Spot> {
   Course { track, from, to, .. } = side.course
   (start, end) = (side.start.covered, track.length() - side.end.covered)
-  if choice is some(row) {
-    return @plain_spots(track, start, from) + @row_spots(side, row) + @plain_spots(track, to, end)
-  }
+  row = choice else return @plain_spots(track, start, end, side.start.is_askew or side.end.is_askew)
 
-  // A ramp or a miter needs something to join it, even if rigid pieces leave no length for that.
-  spots = @plain_spots(track, start, end)
-  needs_joining = [side.start, side.end].any(each_end => each_end.clear > each_end.covered)
-  if spots.is_empty() and needs_joining {
-    [@plain_spot(track, start, max(start, end))]
-  } else {
-    spots
-  }
+  @plain_spots(track, start, from, side.start.is_askew)
+    + @row_spots(side, row)
+    + @plain_spots(track, to, end, side.end.is_askew)
 }
 
-fn Job.plain_spots(self, track: Track, from: F64, to: F64) -> List<Spot> {
-  // A gap of less than a tick is only rounding, and gets nothing.
+fn Job.plain_spots(self, track: Track, from: F64, to: F64, is_askew: Bool) -> List<Spot> {
+  // A gap of less than a tick is only rounding, and gets nothing unless it has an edge to reach.
   (middle, tick) = (track.length() / 2.0, @options.tick())
-  if to - from < tick { return [] }
+  if to - from < tick {
+    return if is_askew { [@plain_spot(track, from, max(from, to))] } else { [] }
+  }
 
   if @mirrors_plain and from + tick <= middle <= to - tick {
     return [@plain_spot(track, from, middle), @plain_spot(track, middle, to)]

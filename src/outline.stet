@@ -121,6 +121,14 @@ internal fn Outline.edges(self) -> List<Edge> {
   edges
 }
 
+// Returns points all along the outline, and back to its start if it's closed. The lines between
+// them stay within the tolerance of it.
+internal fn Outline.flatten(self, tolerance: F64) -> List<Point> {
+  var points: List<Point> = [@start]
+  for edge in @edges() { points.extend(edge.flatten(tolerance)[1..]) }
+  points
+}
+
 // Returns points from one end of the edge to the other, such that the lines between them stay
 // within the tolerance of it. The steps are even, so a mirrored curve gets mirrored points.
 internal fn Edge.flatten(self, tolerance: F64) -> List<Point> {

@@ -81,21 +81,25 @@ internal fn Part.rigid_width(self) -> F64 {
   if @is_rigid { @tile.width } else { 0.0 }
 }
 
-// Returns how far the border reaches to either side of the path.
-internal fn Pattern.depth(self, tolerance: F64) -> F64 {
-  var depth = @plain.depth(tolerance)
+// How far the border reaches to each side of the path, as the least and greatest y in its tiles.
+internal data Depth { low: F64 = 0, high: F64 = 0 }
+
+internal fn Depth.greatest(self) -> F64 { max(-@low, @high) }
+
+internal fn Pattern.depth(self, tolerance: F64) -> Depth {
+  var depth = Depth {}
+  depth.take_in(@plain, tolerance)
   for part in @parts() {
-    if part is some(present) { depth = max(depth, present.tile.depth(tolerance)) }
+    if part is some(present) { depth.take_in(present.tile, tolerance) }
   }
 
   depth
 }
 
-fn Tile.depth(self, tolerance: F64) -> F64 {
-  var depth = 0.0
-  for edge in @outlines.flat_map(outline => outline.map(p => point(0, p.y)).edges()) {
-    for p in edge.flatten(tolerance) { depth = max(depth, p.y.abs()) }
+fn Depth.take_in(edit self, tile: Tile, tolerance: F64) {
+  for outline in tile.outlines {
+    for p in outline.map(p => point(0, p.y)).flatten(tolerance) {
+      self = Depth { low: min(@low, p.y), high: max(@high, p.y) }
+    }
   }
-
-  depth
 }

@@ -12,7 +12,12 @@ const miter_limit = 4.0
 
 // Returns the section on which two straight bands meet. Their directions are unit vectors.
 pub fn miter(center: Point, arriving: Point, leaving: Point) -> Section {
-  half_turn = direction(turn_between(arriving, leaving) / 2.0)
+  miter_of_turn(center, arriving, turn_between(arriving, leaving))
+}
+
+// The same for a turn in degrees, which also says which way round a path doubles back.
+pub fn miter_of_turn(center: Point, arriving: Point, turn: F64) -> Section {
+  half_turn = direction(turn / 2.0)
   across = arriving.perpendicular().rotate(half_turn)
   Section { center, across: across / max(half_turn.x, 1.0 / miter_limit) }
 }

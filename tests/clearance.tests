@@ -158,3 +158,15 @@ test "a miter that takes no length is still joined to a cap that fills its side"
   pattern = Pattern { steps: [Step { motif: :rigid(Tile.line(1e6)) }], start_cap: cap, plain: rail }
   expect rails_meet(decorate(line(10).line_to(10, -50), pattern), false)
 }
+
+test "a fallback's curves are followed round a miter that takes no length" {
+  var pattern = boxes_between(0, 0)
+  pattern.plain.outlines = [Outline.at(0, -16).curve_to(0, -15, 1, -14, 1, -13)]
+  plain = decorate(zigzag(100, [90.0]), pattern).pieces.filter(piece => piece.role == :plain)
+
+  // Along the curve, y is -16 + 3t, and x is the part 3t² - 2t³ of the way to the miter.
+  for p in plain[0].outlines[0].points() {
+    t = (p.y + 16.0) / 3.0
+    expect p.x.is_near(100.0 - p.y * t * t * (3.0 - 2.0 * t), 0.05)
+  }
+}
