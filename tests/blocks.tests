@@ -8,6 +8,7 @@ fn blocks(y: F64, corners: [Corner] = []) -> Pattern {
   Pattern { steps: [Step { motif: :rigid(block), connector: thread(4, 0.75, 1.25) }], corners }
 }
 
+const inside = 0.0
 const outside = -16.0
 const frame = Outline.rectangle(0, 0, 104, 78)
 
@@ -27,6 +28,18 @@ fn expect_rows(border: Border, sides: [(Int, F64)]) {
 fn plain_lengths(border: Border) -> Text {
   plain = border.pieces.filter(piece => piece.role == :plain and piece.to > piece.from)
   plain.map(piece => "{piece.stretch}:{piece.from.round_to(6)}-{piece.to.round_to(6)}").join(" ")
+}
+
+test "blocks inside a frame keep clear of each other behind a small corner piece" {
+  border = decorate(frame, blocks(inside, [square_piece(4)]))
+  expect_rows(border, [(5, 3.667), (3, 4), (5, 3.667), (3, 4)])
+  expect plain_lengths(border) == "0:4-16 0:88-100 1:4-16 1:62-74 2:4-16 2:88-100 3:4-16 3:62-74"
+}
+
+test "a piece that reaches as far as they're deep needs no fallback, even if it fills a side" {
+  path = each(frame, Outline.rectangle(0, 0, 104, 32))
+  expect decorate(path, blocks(inside, [square_piece(16)])).pieces
+    .all(piece => piece.role != :plain)
 }
 
 test "blocks outside a frame begin at its corner pieces" {
