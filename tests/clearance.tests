@@ -1,9 +1,9 @@
 // Checks on random corners that the two sides keep back as far as they have to, and no further.
 import ornament {
-  Corner, Elastic, Motif, Options, Outline, Pattern, Piece, Point, Step, Stretch, Tile, decorate,
+  Border, Elastic, Motif, Options, Outline, Pattern, Piece, Point, Step, Stretch, Tile, decorate,
 }
 import random { Rng }
-import ./helpers { between, is_near, line, rails_meet, rosette }
+import ./helpers { between, elbow, is_near, line, rails_meet, rosette }
 
 // A tile that fills its width, from `low` to `high`.
 fn box(width: F64, low: F64, high: F64) -> Tile {
@@ -52,7 +52,7 @@ fn zigzag(length: F64, turns: [F64]) -> Outline {
 
 fn is_in_row(piece: Piece) -> Bool { piece.role is :motif | :connector }
 
-type Finish = miter | any_turn
+type Finish = miter | any_turn | drawn
 
 test "a side keeps back by the depth inside the turn, times the tangent of half of it" (
   seed: Int,
@@ -66,6 +66,7 @@ test "a side keeps back by the depth inside the turn, times the tangent of half 
   boxes.pattern.corners = match finish {
     :miter => []
     :any_turn => [rosette("O", reach)]
+    :drawn => turns.map(turn => elbow("L", turn, reach))
   }
 
   at_corners = turns.map(turn => {
@@ -82,6 +83,50 @@ test "a side keeps back by the depth inside the turn, times the tangent of half 
     expect row[0].from.is_near(max(margins[i], padded), 1e-6)
     expect row[row.size - 1].to.is_near(length - max(margins[i + 1], padded), 1e-6)
   }
+}
+
+// Says whether two convex shapes overlap by more than a margin, in every direction.
+fn overlap(a: [Point], b: [Point], margin: F64) -> Bool {
+  for shape in [a, b] {
+    for i, p in shape {
+      axis = (shape[(i + 1) % shape.size] - p).perpendicular().normalize() else continue
+      (first, second) = (a.map(q => q.dot(axis)).sorted(), b.map(q => q.dot(axis)).sorted())
+      if min(first[a.size - 1] - second[0], second[b.size - 1] - first[0]) <= margin {
+        return false
+      }
+    }
+  }
+
+  true
+}
+
+// Lists the boxes of a side's motifs and connectors.
+fn row_of(border: Border, stretch: Int) -> List<List<Point>> {
+  row = border.pieces.filter(piece => piece.stretch == stretch and is_in_row(piece))
+  row.map(piece => piece.outlines[0].points())
+}
+
+test "no motif or connector lies across one from the other side of a corner" (
+  seed: Int,
+  is_symmetric: Bool,
+) {
+  var rng = random.new(seed)
+  var pattern = random_boxes(edit rng).pattern
+  turn = between(edit rng, -180, 180)
+
+  // A piece may be a little off, need flipping, be too big, or not suit the turn at all.
+  for _ in 0..rng.below(3) {
+    drawn = (turn + between(edit rng, -15, 15)).clamp(-179, 179) * [1.0, -1.0][rng.below(2)]
+    reach = between(edit rng, 0.1, 30)
+    pattern.corners.push(
+      if rng.chance(0.8) { elbow("L", drawn, reach) } else { rosette("O", reach) }
+    )
+  }
+
+  var path = zigzag(between(edit rng, 10, 150), [turn])
+  path.start.x = between(edit rng, -50, 9)
+  border = decorate(path, pattern, Options { is_symmetric, corner_angle: 0.001 })
+  for a in row_of(border, 0) { expect row_of(border, 1).all(b => not overlap(a, b, 0.01)) }
 }
 
 test "the fallback fills each miter to its tip, and nothing else is skewed" (

@@ -133,11 +133,11 @@ fn Puzzle.has_room(self, at: Int) -> Bool {
   })
 }
 
-// At a right angle, a miter is plain for the border's depth if the path turns toward it. A frame
+// At a right angle, the sides keep back by the border's depth if the path turns toward it. A frame
 // always does, and a staircase at every other corner.
 fn Puzzle.margin(self, at: Int) -> F64 {
-  if @piece_size(at) > 0.0 and @has_room(at) { return @piece_size(at) }
-  if @is_closed or not @is_tip(at) and at % 2 == 1 { @depth } else { 0 }
+  is_inside = @is_closed or not @is_tip(at) and at % 2 == 1
+  max(if @has_room(at) { @piece_size(at) } else { 0.0 }, if is_inside { @depth } else { 0.0 })
 }
 
 fn Puzzle.rooms(self, is_symmetric: Bool) -> List<F64> {
