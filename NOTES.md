@@ -1,10 +1,10 @@
 # Notes
 
 ## Open questions about the spec
-- **Should a small corner piece keep the two sides' motifs apart?** A piece that's drawn for a turn is
-  trusted: the row begins at its `reach`. If that's less than the border's depth, motifs can collide on
-  the inside of the corner, unreported. A piece for any turn is padded with plain instead. Doing that
-  for all would also pad borders that lie wholly outside their frame.
+- **At a spike, should a long side keep back from a short one that has already ended?** The depth times
+  the tangent of half the turn grows without limit toward 180°, and would let a tiny spur leave a long
+  side plain. So a side never keeps back by more than the shorter one's length plus that depth. This
+  only matters if the shorter side is wholly plain.
 - **Is a motif symmetric if only its shape is?** Its edges have to mirror each other, so one extra point
   on a line keeps it off the midpoint, and a side with room for just one is plain. Comparing shapes
   would be slower, and would mirror the shape but not the points.
@@ -21,6 +21,8 @@
 7. If I ask for symmetry, each side's second half is the mirror image of its first.
 8. No more is left plain at a corner than it takes for the two sides to stop overlapping on the inside
    of the turn, or than a ramp or symmetry calls for.
+9. At a corner between two straight sides, no motif or connector of one overlaps one of the other,
+   unless the artwork sticks out past its own tile's ends.
 
 ## Other rules that a user would notice
 Counting

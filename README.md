@@ -56,6 +56,16 @@ Draw a `Tile` as if the path ran along the x axis, from 0 to its `width`. On a `
 | `corner_angle` | 25 | A turn of at least this many degrees is a corner. |
 | `tolerance` | 0.01 | Roughly how closely curves are followed, in your own units. A bend whose radius is under three times this may count as a corner. |
 
+### Room at corners
+
+At a corner, the two sides keep back until they stop overlapping on the inside of the turn. Between
+straight sides, that's **depth × tan(turn / 2)**, where the depth is how far the motifs, connectors and
+fallback reach from the path on that side. So a border that lies outside a turn runs right up to it,
+and the fallback fills the outside of the miter, with pieces that take no length of the path.
+
+If a corner piece's `reach` is less than that distance, the fallback fills in the rest, and that isn't
+reported. To avoid it, give the piece at least that reach. At a right angle, it's just the depth.
+
 ### What comes back
 
 A `Border` has three lists, in order along the path.

@@ -94,9 +94,11 @@ fn Frame.end_at(self, use: CornerUse, arm: Arm, mitered: End) -> End {
   covered = arm.cover(reach)
   section = arm.section(covered)
 
-  // A piece for any turn has no edges to meet, and may be too small to keep the two sides apart.
-  drawn = use.corner.turn
-    else return End { covered, clear: max(covered, mitered.clear), edge: section }
+  // Any piece may be too small to keep the two sides apart.
+  clear = max(covered, mitered.clear)
+
+  // A piece for any turn has no edges to meet.
+  drawn = use.corner.turn else return End { covered, clear, edge: section }
 
   heading = direction(if arm.is_arriving { 0.0 } else { drawn })
   center = heading * (if arm.is_arriving { -reach } else { reach })
@@ -109,7 +111,7 @@ fn Frame.end_at(self, use: CornerUse, arm: Arm, mitered: End) -> End {
   miss =
     max(distance(edge.at(depth), section.at(depth)), distance(edge.at(-depth), section.at(-depth)))
   ramp = if miss > @options.tolerance { ramp_per_miss * miss } else { 0.0 }
-  End { covered, clear: covered + ramp, edge, is_askew: ramp > 0.0 }
+  End { covered, clear: max(clear, covered + ramp), edge, is_askew: ramp > 0.0 }
 }
 
 // However much the other end wants, each is entitled to half. The extra tick is for rounding.
