@@ -1,5 +1,5 @@
 // The room that deep borders keep at corners, in the owner's own cases.
-import ornament { Border, Corner, Outline, Pattern, Step, Tile, decorate }
+import ornament { Border, Corner, Elastic, Outline, Pattern, Step, Tile, decorate }
 import ./helpers { drawn_connectors, is_at, length_of, rosette, thread }
 
 // Blocks that are 10 wide and fill 16 from `y`, on lines that can be from 3 to 5 long.
@@ -81,4 +81,19 @@ test "blocks outside an L only keep back from the corner that turns toward them"
   border = decorate(notch.line_to(60, 120).line_to(0, 120).closed(), blocks(outside))
   expect_rows(border, [(8, 4.444), (4, 4), (3, 3.5), (3, 3.5), (4, 4), (8, 4.444)])
   expect plain_lengths(border) == "2:44-60 3:0-16"
+}
+
+test "blocks inside a lens keep clear of each other, though its sides curve in" {
+  lens = Outline.at(0, 0).arc_about(0, 70, 120).arc_about(60.6218, 35, 120).closed()
+  var pattern = blocks(inside)
+  tile = Tile { name: "A", width: 10, outlines: [Outline.rectangle(0, 0, 10, 16)] }
+  pattern.steps[0] = Step { motif: :flexible(Elastic { tile, min_scale: 0.8, max_scale: 1.2 }) }
+
+  // The first side's blocks stay to one side of the line through the two corners.
+  border = decorate(lens, pattern)
+  axis = border.stretches[0].end.normalize_or_zero()
+  expect border.reports.is_empty()
+  for piece in border.pieces.filter(piece => piece.stretch == 0 and piece.role == :motif) {
+    expect piece.outlines[0].points().all(p => axis.cross(p) < 0.01)
+  }
 }
