@@ -129,6 +129,50 @@ test "no motif or connector lies across one from the other side of a corner" (
   for a in row_of(border, 0) { expect row_of(border, 1).all(b => not overlap(a, b, 0.01)) }
 }
 
+// A side of 45 that leaves the origin at an angle. It turns toward +y if its radius is positive.
+type Arc { heading: Point, radius: F64 }
+
+fn random_arc(edit rng: Rng, degrees: F64) -> Arc {
+  heading = Point { x: degrees.to_radians().cos(), y: degrees.to_radians().sin() }
+  Arc { heading, radius: [60.0, -60.0][rng.below(2)] / between(edit rng, 0.01, 1) }
+}
+
+fn Arc.center(self) -> Point { @heading.perpendicular() * @radius }
+
+fn Arc.follow(self, path: Outline, length: F64) -> Outline {
+  path.arc_about(@center().x, @center().y, (length / @radius).to_degrees())
+}
+
+// Returns how far along the arc a point lies, and how far to its +y side.
+fn Arc.locate(self, p: Point) -> Point {
+  (origin, ray) = (-@center(), p - @center())
+  y = (@radius.abs() - ray.length()) * @radius / @radius.abs()
+  Point { x: origin.cross(ray).atan2(origin.dot(ray)) * @radius, y }
+}
+
+test "nor do the rows of two curved sides" (seed: Int) {
+  var rng = random.new(seed)
+  (low, high) = (between(edit rng, -16, 0), between(edit rng, 0, 16))
+  pattern = Pattern { steps: [Step { motif: :flexible(stretchy(box(2, low, high))) }] }
+  turn = between(edit rng, 26, 90) * [1.0, -1.0][rng.below(2)]
+  arcs = [random_arc(edit rng, 0), random_arc(edit rng, turn)]
+  start = arcs[0].follow(Outline.at(0, 0), -45).end()
+  path = arcs[1].follow(arcs[0].follow(Outline { start }, 45), 45)
+
+  // Boxes are square to the flattened path, so it has to follow the arcs closely.
+  border = decorate(path, pattern, Options { tolerance: 1e-4 })
+
+  expect border.reports.is_empty()
+  for i, arc in arcs {
+    row = border.pieces.filter(piece => piece.stretch == i and is_in_row(piece))
+    shift = if i == 0 { border.stretches[0].length } else { 0.0 }
+    (from, to) = (row[0].from - shift, row[row.size - 1].to - shift)
+    for p in row_of(border, 1 - i).flat_map(points => points.map(p => arc.locate(p))) {
+      expect min(min(p.x - from, to - p.x), min(p.y - low, high - p.y)) < 0.01
+    }
+  }
+}
+
 test "the fallback fills each miter to its tip, and nothing else is skewed" (
   seed: Int,
   is_symmetric: Bool,
