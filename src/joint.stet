@@ -236,18 +236,21 @@ fn Frame.turn(self, before: Arm, after: Arm) -> F64 {
   if inside * turn >= 0.0 { turn } else if turn > 0.0 { turn - 360.0 } else { turn + 360.0 }
 }
 
+fn gap_at(before: Arm, after: Arm, away: F64) -> F64 {
+  distance(before.point(away), after.point(away))
+}
+
 // Returns how far from a corner two bands stop overlapping on the inside of its turn. For straight
-// arms, that's depth * tan(turn / 2). But at a cusp that's infinite, though the curves soon part,
-// so this searches for where the arms are as far apart as straight ones would be there.
+// arms, that's depth * tan(turn / 2). But curves may close in or draw apart, so this searches.
 fn Frame.clearance(self, before: Arm, after: Arm, turn: F64) -> F64 {
-  depth = if turn > 0.0 { @depth.high } else { -@depth.low }
-  gap = 2.0 * depth * direction(turn.abs() / 2.0).y
+  inside = if turn > 0.0 { @depth.high } else { @depth.low }
+  gap = 2.0 * inside * direction(turn / 2.0).y
 
   // Once it's past the end of the shorter arm, the longer one has nothing to overlap.
-  limit = min(before.track.length(), after.track.length()) + depth
+  limit = min(before.track.length(), after.track.length()) + inside.abs()
 
   var low = 0.0, high = @options.tolerance
-  while high < limit and gap_at(before, after, high) < gap {
+  while high < limit and not are_apart(before.section(high), after.section(high), gap, inside) {
     low = high
     high = min(2.0 * high, limit)
   }
@@ -255,12 +258,17 @@ fn Frame.clearance(self, before: Arm, after: Arm, turn: F64) -> F64 {
   // An F64 has 53 bits to find.
   for _ in 0..53 {
     middle = (low + high) / 2.0
-    if gap_at(before, after, middle) < gap { low = middle } else { high = middle }
+    is_clear = are_apart(before.section(middle), after.section(middle), gap, inside)
+    if is_clear { high = middle } else { low = middle }
   }
 
   low
 }
 
-fn gap_at(before: Arm, after: Arm, away: F64) -> F64 {
-  distance(before.point(away), after.point(away))
+// Two arms have to be as far apart as straight ones would be, and their edges at `inside` must have
+// passed each other. The second takes longer if they curve toward the border, but says nothing
+// where they lie on each other.
+fn are_apart(before: Section, after: Section, gap: F64, inside: F64) -> Bool {
+  between = after.center - before.center
+  between.length() >= gap and between.dot(after.at(inside) - before.at(inside)) >= 0.0
 }
