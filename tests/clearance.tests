@@ -150,17 +150,20 @@ fn Arc.locate(self, p: Point) -> Point {
   Point { x: origin.cross(ray).atan2(origin.dot(ray)) * @radius, y }
 }
 
+// Boxes are square to the flattened path, so it has to follow the arcs closely.
+fn decorate_corner(arcs: [Arc; 2], pattern: Pattern) -> Border {
+  start = arcs[0].follow(Outline.at(0, 0), -45).end()
+  path = arcs[1].follow(arcs[0].follow(Outline { start }, 45), 45)
+  decorate(path, pattern, Options { tolerance: 1e-4 })
+}
+
 test "nor do the rows of two curved sides" (seed: Int) {
   var rng = random.new(seed)
   (low, high) = (between(edit rng, -16, 0), between(edit rng, 0, 16))
   pattern = Pattern { steps: [Step { motif: :flexible(stretchy(box(2, low, high))) }] }
   turn = between(edit rng, 26, 90) * [1.0, -1.0][rng.below(2)]
   arcs = [random_arc(edit rng, 0), random_arc(edit rng, turn)]
-  start = arcs[0].follow(Outline.at(0, 0), -45).end()
-  path = arcs[1].follow(arcs[0].follow(Outline { start }, 45), 45)
-
-  // Boxes are square to the flattened path, so it has to follow the arcs closely.
-  border = decorate(path, pattern, Options { tolerance: 1e-4 })
+  border = decorate_corner(arcs, pattern)
 
   expect border.reports.is_empty()
   for i, arc in arcs {
@@ -171,6 +174,18 @@ test "nor do the rows of two curved sides" (seed: Int) {
       expect min(min(p.x - from, to - p.x), min(p.y - low, high - p.y)) < 0.01
     }
   }
+}
+
+test "two sides that curve alike keep back until their rows just touch" (seed: Int) {
+  var rng = random.new(seed)
+  depth = between(edit rng, 1, 16)
+  pattern = Pattern { steps: [Step { motif: :flexible(stretchy(box(2, 0, depth))) }] }
+  first = random_arc(edit rng, 0)
+  second = Arc { ..random_arc(edit rng, between(edit rng, 26, 90)), radius: first.radius }
+  border = decorate_corner([first, second], pattern)
+
+  (before, after) = (row_of(border, 0), row_of(border, 1))
+  expect before[before.size - 1].any(p => after[0].any(q => is_near(p, q, 0.01)))
 }
 
 test "the fallback fills each miter to its tip, and nothing else is skewed" (
