@@ -64,8 +64,8 @@ Corners and caps
 - A corner without a piece is mitered. That's only reported if the pattern has corner pieces. A miter
   sticks out by at most 4 times the border's depth.
 - Both sides of a corner keep back equally far. If they're curved, that's until their inner edges have
-  passed each other, and their paths are as far apart as straight ones would have to be. Where they
-  curve away from each other, that's somewhat further than it takes.
+  passed each other. At a cusp, which turns by over 170°, their paths also have to be about twice the
+  inside depth apart.
 - A path that doubles back on itself exactly has the border's shallower side as the inside of its turn.
 - If a corner piece's arm ends off the path, a short plain ramp leads back to it. Only the fallback is
   drawn to a ramp or a miter, as a piece of no length if there's none for it.

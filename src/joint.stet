@@ -35,6 +35,9 @@ type CornerUse { corner: read Corner, placement: Placement, mismatch: F64 }
 // This gives a slope of under 20 degrees.
 const ramp_per_miss = 3.0
 
+// A flattened cusp turns by a little less than 180 degrees.
+const cusp_turn = 170.0
+
 // Returns the joint at the start of each track, and if the path is open, one more at its end.
 //
 // Each joint first chooses as if it had its stretches to itself, and then again with the room that
@@ -244,7 +247,10 @@ fn gap_at(before: Arm, after: Arm, away: F64) -> F64 {
 // arms, that's depth * tan(turn / 2). But curves may close in or draw apart, so this searches.
 fn Frame.clearance(self, before: Arm, after: Arm, turn: F64) -> F64 {
   inside = if turn > 0.0 { @depth.high } else { @depth.low }
-  gap = 2.0 * inside * direction(turn / 2.0).y
+
+  // At a cusp the arms may lie on each other, so they also have to part as far as straight ones
+  // would.
+  gap = if turn.abs() > cusp_turn { 2.0 * inside * direction(turn / 2.0).y } else { 0.0 }
 
   // Once it's past the end of the shorter arm, the longer one has nothing to overlap.
   limit = min(before.track.length(), after.track.length()) + inside.abs()
@@ -265,9 +271,8 @@ fn Frame.clearance(self, before: Arm, after: Arm, turn: F64) -> F64 {
   low
 }
 
-// Two arms have to be as far apart as straight ones would be, and their edges at `inside` must have
-// passed each other. The second takes longer if they curve toward the border, but says nothing
-// where they lie on each other.
+// Says whether two arms are at least `gap` apart, and their edges at `inside` have passed each
+// other.
 fn are_apart(before: Section, after: Section, gap: F64, inside: F64) -> Bool {
   between = after.center - before.center
   between.length() >= gap and between.dot(after.at(inside) - before.at(inside)) >= 0.0
