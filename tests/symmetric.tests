@@ -1,5 +1,5 @@
 // Borders that are mirrored about each side's midpoint.
-import ornament { Border, Elastic, Options, Outline, Pattern, Point, Step, decorate }
+import ornament { Border, Elastic, Options, Outline, Pattern, Point, Step, Tile, decorate }
 import ./helpers {
   beads, elastic, elbow, flag, flags, is_near, line, problems, rail, rosette, spelled, thread,
 }
@@ -32,6 +32,42 @@ test "the sequence runs from both ends to the middle" {
 test "only a symmetric motif sits on the midpoint" {
   expect spelled(decorate(line(50), bars("AB"), symmetric)) == "-A-B-A-"
   expect problems(decorate(line(50), flags("AB"), symmetric)) == [(0, :wrong_length)]
+}
+
+// A rigid motif of width 10, with connectors that can be from 3 to 5 long.
+fn strung(outline: Outline) -> Pattern {
+  motif = Tile { name: "A", width: 10, outlines: [outline] }
+  Pattern { steps: [Step { motif: :rigid(motif), connector: thread(4, 0.75, 1.25) }] }
+}
+
+// A slab with an extra point at (3, y).
+fn slab(y: F64) -> Outline {
+  Outline.at(0, -3).line_to(3, y).line_to(10, -3).line_to(10, 3).line_to(0, 3).closed()
+}
+
+fn circle_from(degrees: F64) -> Outline {
+  angle = degrees.to_radians()
+  Outline.at(5.0 + 5.0 * angle.cos(), 5.0 * angle.sin()).arc_about(5, 0, 360).closed()
+}
+
+test "an extra point or an odd start doesn't keep a motif off the midpoint" {
+  outline = each(slab(-3), circle_from(17))
+  border = decorate(line(18), strung(outline), symmetric)
+  expect spelled(border) == "-A-" and border.reports.is_empty()
+
+  motif = border.pieces[1]
+  expect motif.from.is_near(4, 1e-9) and motif.to.is_near(14, 1e-9)
+  expect motif.outlines[0].svg_path() == outline.map(p => Point { x: p.x + 4.0, y: p.y }).svg_path()
+}
+
+test "so it leaves no more lines plain than one that's drawn tidily" {
+  pattern = strung(each(Outline.rectangle(0, -3, 10, 6), slab(-3), circle_from(17)))
+  lines = List.filled_by(184, i => line(F64(16 + i)))
+  expect lines.count(path => not decorate(path, pattern, symmetric).reports.is_empty()) == 20
+}
+
+test "but a point that's out of line does" {
+  expect problems(decorate(line(18), strung(slab(-2.9)), symmetric)) == [(0, :wrong_length)]
 }
 
 test "a motif in the middle is preferred to the same one twice" {
