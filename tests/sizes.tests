@@ -29,7 +29,7 @@ test "and along any other path, with or without symmetry" {
   expect decorate(path, inscription(1000), options).reports.is_empty()
 }
 
-type Figure = zigzag | ladder | oval
+type Figure = zigzag | ladder | oval | roof | star
 
 // As `t` goes from 0 to 1, this traces a figure that's symmetric about x = 50.
 fn Figure.point(self, t: F64, is_odd: Bool) -> Point {
@@ -38,14 +38,33 @@ fn Figure.point(self, t: F64, is_odd: Bool) -> Point {
     :zigzag => Point { x: 100.0 * t, y: side }
     :ladder => Point { x: 50.0 + side * (t - 0.5), y: 200.0 * (t - 0.5).abs() }
     :oval => Point { x: 50.0 + 50.0 * angle.sin(), y: 30.0 * angle.cos() }
+    :roof => Point { x: 100.0 * t, y: 50.0 - 100.0 * (t - 0.5).abs() }
+    :star => Point { x: 50, y: 0 } + Point { x: angle.sin(), y: angle.cos() } * (26.0 + 24.0 * side)
   }
 }
 
-test "a finely traced motif is found to be symmetric, whichever way its edges run" {
-  (figure, count) = (each(Figure.all), 60_000)
-  points = List.filled_by(count + 1, i => figure.point(F64(i) / F64(count), i % 2 == 1))
+fn Figure.points(self, count: Int) -> List<Point> {
+  List.filled_by(count + 1, i => @point(F64(i) / F64(count), i % 2 == 1))
+}
+
+fn takes_midpoint(points: [Point]) -> Bool {
   motif = Tile { name: "A", width: 100, outlines: [Outline.through(points)] }
   pattern = Pattern { steps: [Step { motif: :rigid(motif) }] }
   border = decorate(Outline.at(0, 0).line_to(100, 0), pattern, Options { is_symmetric: true })
-  expect border.stretches[0].motif_count == 1
+  border.stretches[0].motif_count == 1
+}
+
+test "a finely traced motif is found to be symmetric, whichever way its edges run" {
+  expect takes_midpoint(each(Figure.all).points(60_000))
+}
+
+test "and so is one with an extra point on every third edge" {
+  traced = each(Figure.all).points(30_000)
+  var points: List<Point> = [traced[0]]
+  for i in 1..traced.size {
+    if i % 3 == 0 { points.push(traced[i - 1].mix(traced[i], 0.3)) }
+    points.push(traced[i])
+  }
+
+  expect takes_midpoint(points)
 }
