@@ -5,9 +5,6 @@
   the tangent of half the turn grows without limit toward 180°, and would let a tiny spur leave a long
   side plain. So a side never keeps back by more than the shorter one's length plus that depth. This
   only matters if the shorter side is wholly plain.
-- **Is a motif symmetric if only its shape is?** Its edges have to mirror each other, so one extra point
-  on a line keeps it off the midpoint, and a side with room for just one is plain. Comparing shapes
-  would be slower, and would mirror the shape but not the points.
 
 ## Rules that must always hold
 1. No motif is cut: every stretch holds a whole number of them.
@@ -23,6 +20,7 @@
    of the turn, or than a ramp or symmetry calls for.
 9. At a corner between two straight sides, no motif or connector of one overlaps one of the other,
    unless the artwork sticks out past its own tile's ends.
+10. A symmetric tile counts as symmetric however its outlines are cut into edges.
 
 ## Other rules that a user would notice
 Counting
@@ -78,9 +76,12 @@ Symmetry
 - If a side's two halves bend differently, each motif's center is as far along the path from one end as
   its twin's is from the other, and the connectors have to be within their limits on both halves. So a
   stretch can fit without symmetry and be plain with it.
-- Only a tile that's its own mirror image, edge for edge and at the widest that it could be drawn, lies
-  on a midpoint. Any other connector or fallback is doubled there. With several motifs, one in the
-  middle is preferred to the same one twice running, unless it would make motifs overlap.
+- A tile is its own mirror image if, at the widest that it could be drawn, its mirrored outlines lie on
+  its outlines, closed on closed and open on open. One that's within the tolerance of that counts, and
+  one that's off anywhere by more than twice the tolerance doesn't.
+- Only such a tile lies on a midpoint. Any other connector or fallback is doubled there. With several
+  motifs, one in the middle is preferred to the same one twice running, unless it would make motifs
+  overlap.
 - If a side's two ends take different lengths, the shorter is padded with plain.
 - Caps and corner pieces are only mirror images if both ends of the side have the same one. Every other
   corner piece is reversed for that, which leaves one side out if a frame has an odd number.

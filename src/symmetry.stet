@@ -1,63 +1,56 @@
 // Tells whether a tile is its own mirror image, and so can sit on the midpoint of a mirrored side.
+import ./cover { Cover, Line }
+import ./outline { Edge, Outline }
 import ./pattern { Tile }
-import ./plane { Point, distance, point }
+import ./plane { point }
 
-// An edge of the artwork, as a curve's four points.
-type Stroke { points: [Point; 4], is_closed: Bool }
+// These are in tolerances. Flattening moves both an outline and its twin, so a tile that's off by
+// up to 1.1 counts as symmetric, and one that's off by over 1.9 doesn't.
+const flattening = 0.2
+const margin = 1.5
 
-// Each edge needs a mirrored twin. So this is false for a symmetric shape whose two halves are cut
-// into edges differently. That costs it the place in the middle, and so can leave a short side
-// plain.
+// The mirrored outlines have to lie on the outlines, closed on closed and open on open.
 pub fn is_symmetric(tile: Tile, tolerance: F64) -> Bool {
-  strokes = strokes_of(tile, tolerance).sorted_by(stroke => stroke.key(tile.width))
-  keys = strokes.map(stroke => stroke.key(tile.width))
-  for i, stroke in strokes {
-    from = keys.partition_point(key => key < keys[i] - 2.0 * tolerance)
-    to = keys.partition_point(key => key <= keys[i] + 2.0 * tolerance)
-    if not strokes[from..to].any(twin => stroke.mirrors(twin, tile.width, tolerance)) {
-      return false
-    }
-  }
-
-  true
+  [false, true].all(is_closed => {
+    outlines = tile.outlines.filter(outline => outline.is_closed == is_closed)
+    images = outlines.map(outline => outline.map(p => point(tile.width - p.x, p.y)))
+    lie_on(images, outlines.flat_map(edges_of), tolerance)
+  })
 }
 
-// Twins are as high, and as far from the middle, so their keys are within twice the tolerance.
-fn Stroke.key(self, width: F64) -> F64 { @points.sum(p => (p.x - width / 2.0).abs() + p.y) / 4.0 }
-
-fn strokes_of(tile: Tile, tolerance: F64) -> List<Stroke> {
-  var strokes = List<Stroke>()
-  for outline in tile.outlines {
-    var edges = outline.edges()
-
-    // A closing line that's left over from rounding isn't part of the drawing.
-    if distance(outline.start, outline.end()) <= tolerance { edges.truncate(outline.segments.size) }
-
-    for edge in edges {
-      points = match edge.segment {
-        :line(to) => [edge.from, edge.from, to, to]
-        :curve(a, b, to) => [edge.from, a, b, to]
-      }
-
-      strokes.push(Stroke { points, is_closed: outline.is_closed })
-    }
-
-    // An outline of one point may stand for a dot or a stitch.
-    if edges.is_empty() {
-      strokes.push(Stroke { points: [outline.start; 4], is_closed: false })
-    }
+// An outline of one point may stand for a dot or a stitch.
+fn edges_of(outline: Outline) -> List<Edge> {
+  if outline.segments.is_empty() {
+    return [Edge { from: outline.start, segment: :line(outline.start) }]
   }
 
-  strokes
+  outline.edges()
 }
 
-fn Stroke.mirrors(self, twin: Stroke, width: F64, tolerance: F64) -> Bool {
-  var forward = true, backward = true
-  for i, p in @points {
-    image = point(width - p.x, p.y)
-    forward = forward and distance(image, twin.points[i]) <= tolerance
-    backward = backward and distance(image, twin.points[3 - i]) <= tolerance
-  }
+fn lie_on(images: [Outline], edges: [Edge], tolerance: F64) -> Bool {
+  // Most outlines have a twin for each edge, with the same points, which saves flattening them.
+  keys = Set.of(edges.map(edge => key_of(edge, tolerance)))
+  unmatched =
+    images.filter(image => not edges_of(image).all(edge => keys.has(key_of(edge, tolerance))))
+  if unmatched.is_empty() { return true }
 
-  @is_closed == twin.is_closed and (forward or backward)
+  cover = Cover(edges.map(edge => lines_of(edge, tolerance)), margin * tolerance)
+  cover.holds(unmatched.flat_map(edges_of).flat_map(edge => lines_of(edge, tolerance)))
+}
+
+// Edges only have the same key if their points are within 1.42 tolerances, in one order or the
+// other.
+fn key_of(edge: Edge, tolerance: F64) -> List<(u64, u64)> {
+  // Adding zero turns -0 into 0.
+  cells = Outline { start: edge.from, segments: [edge.segment] }.points().map(p => {
+    (((p.x / tolerance).round() + 0.0).bits(), ((p.y / tolerance).round() + 0.0).bits())
+  })
+
+  backward = cells.reversed()
+  if cells < backward { cells } else { backward }
+}
+
+fn lines_of(edge: Edge, tolerance: F64) -> List<Line> {
+  points = edge.flatten(flattening * tolerance)
+  List.filled_by(points.size - 1, i => Line { from: points[i], to: points[i + 1] })
 }

@@ -1,6 +1,7 @@
 // Large input. These take a second or two, and time out if the work grows much faster than it has
 // to.
 import ornament { Options, Outline, Pattern, Point, Step, Tile, decorate }
+import random
 import ./helpers { thread }
 
 // Each letter of an inscription is a step of its own.
@@ -47,15 +48,15 @@ fn Figure.points(self, count: Int) -> List<Point> {
   List.filled_by(count + 1, i => @point(F64(i) / F64(count), i % 2 == 1))
 }
 
-fn takes_midpoint(points: [Point]) -> Bool {
-  motif = Tile { name: "A", width: 100, outlines: [Outline.through(points)] }
+fn takes_midpoint(outlines: [Outline]) -> Bool {
+  motif = Tile { name: "A", width: 100, outlines }
   pattern = Pattern { steps: [Step { motif: :rigid(motif) }] }
   border = decorate(Outline.at(0, 0).line_to(100, 0), pattern, Options { is_symmetric: true })
   border.stretches[0].motif_count == 1
 }
 
 test "a finely traced motif is found to be symmetric, whichever way its edges run" {
-  expect takes_midpoint(each(Figure.all).points(60_000))
+  expect takes_midpoint([Outline.through(each(Figure.all).points(60_000))])
 }
 
 test "and so is one with an extra point on every third edge" {
@@ -66,5 +67,17 @@ test "and so is one with an extra point on every third edge" {
     points.push(traced[i])
   }
 
-  expect takes_midpoint(points)
+  expect takes_midpoint([Outline.through(points)])
+}
+
+test "and one of many separate curves, whose twins start elsewhere" {
+  var rng = random.new(1), outlines = List<Outline>()
+  for _ in 0..2500 {
+    (x, y) = (100.0 * rng.float(), 100.0 * rng.float())
+    twin = Outline.at(103.0 - x, y + 4.0).arc_about(100.0 - x, y, 360).closed()
+    outlines.extend([Outline.circle(x, y, 5), twin])
+  }
+
+  rng.shuffle(edit outlines)
+  expect takes_midpoint(outlines)
 }
