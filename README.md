@@ -52,7 +52,7 @@ Draw a `Tile` as if the path ran along the x axis, from 0 to its `width`. On a `
 
 | In `Options` | Default | |
 |-|-|-|
-| `is_symmetric` | false | Mirrors each side about its midpoint. |
+| `is_symmetric` | false | Mirrors each side about its midpoint. Only a tile whose shape is its own mirror image can lie there, however its outlines are cut into edges. |
 | `corner_angle` | 25 | A turn of at least this many degrees is a corner. |
 | `tolerance` | 0.01 | Roughly how closely curves are followed, in your own units. A bend whose radius is under three times this may count as a corner. |
 
@@ -65,6 +65,9 @@ and the fallback fills the outside of the miter, with pieces that take no length
 
 If a corner piece's `reach` is less than that distance, the fallback fills in the rest, and that isn't
 reported. To avoid it, give the piece at least that reach. At a right angle, it's just the depth.
+
+Sides that curve toward the border keep back further, and those that curve away, less. A rigid motif
+leans a little on a curve, so if no connector comes first, it may still clip the other side's.
 
 ### What comes back
 
@@ -88,7 +91,9 @@ inside of a curve whose radius is less than the artwork's own height.
 
 A certificate takes a few milliseconds, and a million simple pieces about a second, or 10 to 20 if
 the path winds all the way. The time also grows with the square of the number of steps, and faster on
-curves. A long curve takes longer if the pattern has next to no stretch.
+curves. A long curve takes longer if the pattern has next to no stretch. Judging the symmetry of a
+tile with 40,000 edges takes from 0.01 to 0.3 seconds. It can take 2 if they're separate strokes in no
+order, which each cross thousands of others and are cut differently from their twins.
 
 ### Rigid motifs on curves
 
@@ -151,18 +156,21 @@ but aren't proved.
 ### Only tested
 
 No proof covers measuring the path, working out rooms and limits, counting and spacing rigid motifs on
-curves, or choosing and drawing caps and corner pieces. Nor does one cover sharing the stretching
-between sides, telling whether a tile is symmetric, or turning rows into pieces and reports, which
-includes mirroring and bending them.
+curves, keeping room at corners, or choosing and drawing caps and corner pieces. Nor does one cover
+sharing the stretching between sides, telling whether a tile is symmetric, or turning rows into pieces
+and reports, which includes mirroring and bending them.
 
 | Tests in tests/ | What they check on random input |
 |-|-|
 | rules | Pieces cover the path once, rigid ones keep their shape, flexible ones are drawn within their limits, motifs come in order, and each plain stretch is reported. |
 | seams | As they're drawn, neighbors are never apart, and never overlap by more than the tolerance. An open border reaches both tips. |
 | splits | More points along a path's lines, or rounding that's finer than the tolerance, change none of its corners. A gentle bend isn't a corner, and a cusp is. |
+| clearance | Straight sides keep back by just the distance above, with any corner piece or none. The rows of two straight sides never overlap, nor do flexible ones on arcs. The fallback fills each miter, and nothing else is skewed. |
+| shapes | A tile within the tolerance of its mirror image takes the midpoint, however it's cut up. One that's off by over twice that doesn't. |
 | mirror | A straight side's rows are mirror images, point for point, however far they're stretched, and so is the whole border of a path that is one. On any side, rigid twins are as far from its ends, and are flipped. |
 | model, search | On rectangles and staircases, an exhaustive search confirms the reports, that no more is plain than has to be, and that the counts stretch least. It has squeezing, symmetry, caps, corner pieces and flexible motifs. It covers circles too, if no motif is rigid. |
 | planted, mixed | On curves, rows are laid by hand, and a fit has to be found with only the stretching that this took. They mix rigid and flexible motifs, with unlike connectors or none. Motifs mustn't overlap where a count would let them meet. A ring is fitted if its row overruns from one start and falls short from another. |
 
 On random curves, src/strand.tests also compares the count that's found with every other. It judges
 each count by the library's own spacing, so it only tests the search among them.
+src/cover.tests compares the search behind a tile's symmetry with measuring to every line.
