@@ -1,5 +1,7 @@
 // Random paths and patterns, whose artwork shows where each piece was really drawn.
-import ornament { Border, Corner, Elastic, Options, Outline, Pattern, Piece, Step, Tile, decorate }
+import ornament {
+  Border, Corner, Elastic, Options, Outline, Pattern, Piece, Point, Step, Tile, decorate,
+}
 import random { Rng }
 import ./helpers { between, elbow, flag, hem, line, rosette, rounded_frame }
 
@@ -7,8 +9,9 @@ pub data Scene { path: Outline, pattern: Pattern, options: Options }
 
 // A wild scene has any corners and curves. A smooth one has an everyday path, and its motifs often
 // have no connector between them. An odd one is wild, but takes other turns for corners, and has
-// connectors that can shrink to nothing.
-pub type Kind = wild | smooth | odd
+// connectors that can shrink to nothing. A fringed one has its whole border on one side of the
+// path.
+pub type Kind = wild | smooth | odd | fringed
 
 pub fn random_scene(kind: Kind, seed: Int) -> Scene {
   var rng = random.new(seed)
@@ -16,6 +19,7 @@ pub fn random_scene(kind: Kind, seed: Int) -> Scene {
     :wild => wild_scene(edit rng)
     :smooth => smooth_scene(edit rng)
     :odd => odd_scene(edit rng)
+    :fringed => fringed_scene(edit rng)
   }
 }
 
@@ -49,6 +53,25 @@ fn odd_scene(edit rng: Rng) -> Scene {
   }
 
   scene
+}
+
+fn fringed_scene(edit rng: Rng) -> Scene {
+  var scene = if rng.chance(0.5) { wild_scene(edit rng) } else { smooth_scene(edit rng) }
+  fold_up(edit scene.pattern.plain)
+  for edit step in scene.pattern.steps {
+    match edit step.motif {
+      :rigid(tile) => fold_up(edit tile)
+      :flexible(elastic) => fold_up(edit elastic.tile)
+    }
+
+    if edit step.connector is some(connector) { fold_up(edit connector.tile) }
+  }
+
+  scene
+}
+
+fn fold_up(edit tile: Tile) {
+  tile.outlines = tile.outlines.map(outline => outline.map(p => Point { x: p.x, y: p.y.abs() }))
 }
 
 // Points on a coarse grid often repeat, line up and double back.
