@@ -50,6 +50,11 @@ pub fn Cover.new(curves: [List<Line>], margin: F64) -> Cover {
 
 // Leaves go together if both their ends are close, so they're split by the end that's spread most.
 fn tree_of(edit leaves: [Node]) -> Node {
+  require not leaves.is_empty()
+
+  claim terminates
+  decreases leaves.size
+
   if leaves.size == 1 { return leaves[0] }
 
   var low = leaves[0].capsule.spine, high = low, radius = 0.0
@@ -78,9 +83,11 @@ fn tree_of(edit leaves: [Node]) -> Node {
   // If all the spines are the same, any split will do.
   if count == 0 or count == leaves.size { count = leaves.size / 2 }
 
+  // allow(deep-input): each level halves a spread or a count, and an F64 only halves so often.
+  children: List<Node> = [tree_of(edit leaves[..count]), tree_of(edit leaves[count..])]
   Node {
     capsule: Capsule { spine, radius: radius + spread.length() / 2.0 },
-    under: :nodes([tree_of(edit leaves[..count]), tree_of(edit leaves[count..])]),
+    under: :nodes(children),
   }
 }
 
