@@ -1,26 +1,37 @@
 # Notes
 
 ## Open questions about the spec
-- **At a spike, should a long side keep back from a short one that has already ended?** The depth times
-  the tangent of half the turn grows without limit toward 180°, and would let a tiny spur leave a long
-  side plain. So a side never keeps back by more than the shorter one's length plus that depth. This
-  only matters if the shorter side is wholly plain.
+- **Should the sides of a corner that vanishes in a narrow opening still keep clear of each other?**
+  If both edges of the opening lie within the room that the corner would keep, their motifs would
+  overlap, against rule 9. So there, and only there, they still keep that room, in plain.
+- **Which cap do openings get when they become one, if their caps differ?** Each edge gets the cap of
+  the opening that reaches it. If several do, it's the first listed that has one.
 
 ## Rules that must always hold
+These hold with marks too.
+
 1. No motif is cut: every stretch holds a whole number of them.
 2. The border has no gaps or overlaps: along the path, each piece begins where the one before it ends,
-   to within the tolerance.
-3. The motifs come in my order, around every corner and across the join of a closed border.
-4. A rigid motif, cap or corner piece keeps its exact size and shape.
+   to within the tolerance, unless an opening lies between them.
+3. The motifs come in my order, around every corner, across every mark and across the join of a closed
+   border.
+4. A rigid motif, cap, corner piece or medallion keeps its exact size and shape.
 5. As drawn, nothing is stretched or squeezed further than I allowed.
 6. A stretch is left plain only if it can't be fitted, and then I'm told. The one exception is a bend
    that's too tight for a rigid motif to bridge, which README.md defines.
-7. If I ask for symmetry, each side's second half is the mirror image of its first.
+7. If I ask for symmetry, each side's second half is the mirror image of its first. A side's only
+   medallion or opening takes the mirror's place if it's on the midpoint, and the two stretches are
+   then both decorated or both plain. Otherwise each stretch is a side of its own.
 8. No more is left plain at a corner than it takes for the two sides to stop overlapping on the inside
    of the turn, or than a ramp or symmetry calls for.
 9. At a corner between two straight sides, no motif or connector of one overlaps one of the other,
    unless the artwork sticks out past its own tile's ends.
 10. A symmetric tile counts as symmetric however its outlines are cut into edges.
+11. At a spike, a side never keeps back by more than the shorter side's length plus the depth inside
+    the turn, so a tiny spur can't leave a long side plain.
+12. No piece, even the fallback, covers any length of an opening.
+13. Every medallion is centered on its mark, undistorted, or else I'm told. The border is then as if I
+    hadn't given it.
 
 ## Other rules that a user would notice
 Counting
@@ -33,10 +44,11 @@ Counting
   sequence closes.
 - After a plain stretch the sequence resumes where it stopped, unless skipping ahead saves another
   stretch or closes the border.
-- An open border starts with the first motif. A closed one starts at its first corner, with a later
-  motif only if that leaves less plain, overlaps less or skips less.
-- A closed path without corners starts with the first motif at its own start. Without symmetry, if
-  nothing fits that way, its stretch starts at the first point further on where something does.
+- An open border starts with the first motif. A closed one starts with the first stretch that begins
+  at or after the path's start, with a later motif only if that leaves less plain, overlaps less or
+  skips less.
+- A closed path without corners or marks starts with the first motif at its own start. Without
+  symmetry, if nothing fits that way, its stretch starts at the first point further on where something does.
 
 Curves
 - Stretching is measured on the path itself. Artwork on the outside of a curve is longer.
@@ -70,6 +82,20 @@ Corners and caps
 - If the pieces at a stretch's two ends would overlap, any that takes more than half gives way.
 - A plain stretch keeps its caps and corner pieces.
 
+Marks
+- Places whose distances from a mark differ by under a tenth of the tolerance are a tie.
+- A corner mark within twice the tolerance of a corner, a tip or an earlier corner mark changes nothing.
+- An opening takes in a corner, a tip or another opening that's closer to its edge than the tolerance.
+- An opening's edge on a curve is only as exact as a tip: a rigid motif with no connector may be drawn
+  past it by half the tolerance, though its `from` and `to` stop there.
+- If an opening ends within the room kept at a corner, the stretch beyond it keeps the rest of that
+  room. For rule 11, a side ends at an opening that reaches beyond the room.
+- A medallion is never flipped, and never makes a cap or a corner piece give way. Like a motif, it
+  can't be narrower than the tolerance, and on a curve two may overlap by that much.
+- If a medallion touches its neighbor, the stretch between them has no room, and is reported as plain.
+- A medallion that's left out where two stretches meet is reported with the one that leaves. In the
+  very middle of an opening, it's reported with the first of the two.
+
 Symmetry
 - The sequence runs from both ends of each side toward its midpoint, so it's reflected at every corner
   and at the join.
@@ -82,7 +108,13 @@ Symmetry
 - Only such a tile lies on a midpoint. Any other connector or fallback is doubled there. With several
   motifs, one in the middle is preferred to the same one twice running, unless it would make motifs
   overlap.
-- If a side's two ends take different lengths, the shorter is padded with plain.
+- If a side's two ends take different lengths, the shorter is padded with plain. Nothing is padded to
+  match a medallion or an opening, and a stretch that ends at one is mirrored about the middle of its
+  room, unless that mark takes the mirror's place.
+- A side runs between the corners that openings leave. Openings that have become one count as one, and
+  a medallion that's left out doesn't count.
+- A medallion or an opening that's within the tolerance of its side's midpoint is moved onto it.
 - Caps and corner pieces are only mirror images if both ends of the side have the same one. Every other
-  corner piece is reversed for that, which leaves one side out if a frame has an odd number.
-- A closed path without corners is mirrored through its starting point.
+  corner piece is reversed for that, which leaves one side out if a frame has an odd number. Corners
+  that have vanished aren't counted.
+- A closed path without corners or marks is mirrored through its starting point.
