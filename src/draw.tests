@@ -1,7 +1,7 @@
 import math { pi }
-import ./split { split }
+import ./helpers { tracks_of }
 
-fn track_of(path: Outline) -> Track { split(path, 25, 0.001, 5)[0] }
+fn track_of(path: Outline) -> Track { tracks_of(path, 25, 0.001, 5)[0] }
 
 fn straight() -> Track { track_of(Outline.at(0, 0).line_to(0, 100)) }
 

@@ -6,10 +6,15 @@ import ./outline { Outline }
 import ./split { split }
 import ./track { Track }
 
+pub fn tracks_of(path: Outline, corner_angle: F64, tolerance: F64, depth: F64) -> List<Track> {
+  trail = split(path, corner_angle, tolerance) else return []
+  trail.tracks(depth)
+}
+
 // Two straight legs, with a quarter circle between them.
 pub fn hem(first: F64, radius: F64, second: F64) -> Track {
   bend = Outline.at(0, 0).line_to(first, 0).arc_about(first, radius, 90)
-  split(bend.line_to(first + radius, radius + second), 25, 0.01, 0)[0]
+  tracks_of(bend.line_to(first + radius, radius + second), 25, 0.01, 0)[0]
 }
 
 pub fn course_on(track: Track, is_symmetric: Bool = false) -> Course {

@@ -16,7 +16,7 @@ import ./split { split }
 import ./strand { Berth }
 import ./symmetry
 import ./track { Track }
-import ./validate
+import ./validate { InvalidInput }
 
 // What's the same for every stretch. For a symmetric border, `symmetric_parts` says which parts are
 // their own mirror images, and `mirrors_plain` says that the fallback isn't.
@@ -36,10 +36,11 @@ pub fn lay_out(path: Outline, pattern: Pattern, options: Options) -> Border {
   validate.check_path(path, options.tolerance)
   validate.check_pattern(pattern, options.tolerance)
 
-  depth = pattern.depth(options.tolerance)
-  tracks = split(path, options.corner_angle, options.tolerance, depth.greatest())
-  validate.check_length(tracks, options.tolerance)
+  trail = split(path, options.corner_angle, options.tolerance) else fail InvalidInput.empty_path
+  validate.check_length(trail.length(), options.tolerance)
 
+  depth = pattern.depth(options.tolerance)
+  tracks = trail.tracks(depth.greatest())
   job = Job(pattern, options, tracks)
   border = job.border(tracks, path.is_closed, depth)
 

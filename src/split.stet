@@ -1,7 +1,8 @@
-// Splits a path into stretches at its sharp turns.
+// Flattens a path, and finds the sharp turns that split it.
+import ./options { Options }
 import ./outline { Edge, Outline }
 import ./plane { Point, distance, turn_between }
-import ./track { Track }
+import ./trail { Trail, Waypoint }
 
 // A point of the flattened path, with the directions that the true path has on either side of it.
 // It's tight if the true path may bend there with a radius under `cusp_radius`.
@@ -19,28 +20,26 @@ const cusp_radius = 3.0
 // Angles that differ by less than this are the same, so rounding can't set equal corners apart.
 pub const angle_slack = 1e-6
 
-// Returns the stretches in order, or none at all if the path has no length. Those of a closed path
-// begin at its first corner.
-pub fn split(path: Outline, corner_angle: F64, tolerance: F64, depth: F64) -> List<Track> {
+// Returns none if the path has no length.
+pub fn split(path: Outline, corner_angle: F64, tolerance: F64) -> Trail? {
   vertices = vertices_of(path, corner_angle, tolerance)
   count = vertices.size
-  if count < 2 { return [] }
+  if count < 2 { return none }
 
-  var cuts = List<Int>()
+  var waypoints = List<Waypoint>(), corners = List<F64>(), along = 0.0
   for i, vertex in vertices {
     is_tip = not path.is_closed and (i == 0 or i == count - 1)
     (before, after) = (vertices[(i + count - 1) % count], vertices[(i + 1) % count])
-    if is_tip or vertex.is_sharp(before.point, after.point, corner_angle) { cuts.push(i) }
+    if not is_tip and vertex.is_sharp(before.point, after.point, corner_angle) {
+      corners.push(along)
+    }
+
+    waypoints.push(Waypoint { point: vertex.point, along })
+    along += distance(vertex.point, after.point)
   }
 
-  is_ring = cuts.is_empty()
-  if is_ring { cuts.push(0) }
-  if path.is_closed { cuts.push(cuts[0] + count) }
-
-  List.filled_by(cuts.size - 1, i => {
-    points = List.filled_by(cuts[i + 1] - cuts[i] + 1, j => vertices[(cuts[i] + j) % count].point)
-    Track(points, is_ring, depth)
-  })
+  if path.is_closed { waypoints.push(Waypoint { ..waypoints[0], along }) }
+  Trail { waypoints, corners, is_closed: path.is_closed, tick: Options { tolerance }.tick() }
 }
 
 fn Vertex.is_sharp(self, before: Point, after: Point, corner_angle: F64) -> Bool {

@@ -1,7 +1,8 @@
+import ./helpers { tracks_of }
 import ./plane { direction }
 
 fn lengths(path: Outline, corner_angle: F64 = 25) -> List<F64> {
-  split(path, corner_angle, 0.01, 3).map(track => track.length().round())
+  tracks_of(path, corner_angle, 0.01, 3).map(track => track.length().round())
 }
 
 expect lengths(Outline.rectangle(0, 0, 30, 40)) == [30.0, 40.0, 30.0, 40.0]
@@ -21,7 +22,7 @@ test "turns of exactly the corner angle are all corners" {
 }
 
 test "a circle is one ring, however coarsely it's flattened" {
-  tracks = split(Outline.circle(0, 0, 100), 1, each(0.01, 2.0), 3)
+  tracks = tracks_of(Outline.circle(0, 0, 100), 1, each(0.01, 2.0), 3)
   expect tracks.size == 1 and tracks[0].is_ring
   expect lengths(Outline.circle(0, 0, 100)) == [628.0]
 }
@@ -48,6 +49,6 @@ test "a cusp inside a curve is a corner" {
 }
 
 test "a teardrop is one stretch, from its corner back to it" {
-  tracks = split(Outline.at(0, 0).curve_to(200, 0, 0, 200, 0, 0).closed(), 25, 0.01, 3)
+  tracks = tracks_of(Outline.at(0, 0).curve_to(200, 0, 0, 200, 0, 0).closed(), 25, 0.01, 3)
   expect tracks.size == 1 and not tracks[0].is_ring
 }

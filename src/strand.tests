@@ -3,7 +3,7 @@ import ./options { Options }
 import ./outline { Outline }
 import ./pattern { Elastic, Pattern, Step, Tile }
 import ./spacing
-import ./split { split }
+import ./helpers { tracks_of }
 
 fn between(edit rng: Rng, low: F64, high: F64) -> F64 { low + (high - low) * rng.float() }
 
@@ -32,7 +32,7 @@ test "the search for a curve's count does as well as trying every count" (
   is_symmetric: Bool,
 ) {
   var rng = random.new(seed)
-  track = split(random_path(edit rng), 25, 0.01, 0)[0]
+  track = tracks_of(random_path(edit rng), 25, 0.01, 0)[0]
   parts = Pattern { steps: List.filled_by(1 + rng.below(2), _ => random_step(edit rng)) }.parts()
   course = Course { track, from: 0, to: track.length(), options: Options { is_symmetric } }
   space = spacing.space(parts, course)

@@ -2,7 +2,6 @@
 import ./options { Options }
 import ./outline { Outline }
 import ./pattern { Corner, Part, Pattern, Tile }
-import ./track { Track }
 
 // Each Text is the name of the tile that's at fault.
 pub type InvalidInput =
@@ -51,9 +50,7 @@ pub fn check_path(path: Outline, tolerance: F64) {
   if not is_outline_in_range(path, tolerance, tolerance) { fail InvalidInput.path_out_of_range }
 }
 
-pub fn check_length(tracks: [Track], tolerance: F64) {
-  if tracks.is_empty() { fail InvalidInput.empty_path }
-  length = tracks.sum(track => track.length())
+pub fn check_length(length: F64, tolerance: F64) {
   if not is_in_range(length, tolerance) { fail InvalidInput.path_out_of_range }
 }
 

@@ -1,0 +1,59 @@
+// A trail is the whole flattened path, measured by distance from its start. Tracks are cut from it.
+import ./plane { Point }
+import ./track { Track }
+
+pub data Waypoint { point: Point, along: F64 }
+
+// A closed trail's last waypoint is its first again, and its distances wrap around. `corners` are
+// in order, and don't include the tips.
+pub data Trail { waypoints: List<Waypoint>, corners: List<F64>, is_closed: Bool, tick: F64 }
+  where waypoints.size >= 2
+
+pub fn Trail.length(self) -> F64 { @waypoints[@waypoints.size - 1].along }
+
+pub fn Trail.wrapped(self, along: F64) -> F64 {
+  if @is_closed { along.floor_mod(@length()) } else { along }
+}
+
+// Within a tick of a waypoint, this is the waypoint itself, so rounding never moves a corner.
+pub fn Trail.point(self, along: F64) -> Point {
+  within = @wrapped(along)
+  next = @count_up_to(within + @tick)
+  before = @waypoints[next - 1]
+  if within <= before.along + @tick { return before.point }
+
+  after = @waypoints[next]
+  before.point.mix(after.point, (within - before.along) / (after.along - before.along))
+}
+
+// Lists the points from one distance to another, which may be up to a lap further on.
+pub fn Trail.points_between(self, from: F64, to: F64) -> List<Point> {
+  // A waypoint that `point` may have taken for an end mustn't be listed twice.
+  (first, last) = (@wrapped(from) + 2.0 * @tick, @wrapped(from) + (to - from) - 2.0 * @tick)
+  var points: List<Point> = [@point(from)]
+  for lap in [0.0, @length()] {
+    for i in max(@count_up_to(first - lap), 1)..@count_up_to(last - lap) {
+      points.push(@waypoints[i].point)
+    }
+  }
+
+  points.push(@point(to))
+  points
+}
+
+fn Trail.count_up_to(self, along: F64) -> Size {
+  @waypoints.partition_point(waypoint => waypoint.along <= along)
+}
+
+// Returns the track from each corner or tip to the next. Those of a closed trail begin at its first
+// corner.
+pub fn Trail.tracks(self, depth: F64) -> List<Track> {
+  is_ring = @is_closed and @corners.is_empty()
+  cuts = if @is_closed and not is_ring {
+    @corners + [@corners[0] + @length()]
+  } else {
+    [0.0] + @corners + [@length()]
+  }
+
+  List.filled_by(cuts.size - 1, i => Track(@points_between(cuts[i], cuts[i + 1]), is_ring, depth))
+}
