@@ -34,8 +34,9 @@ pub fn split(path: Outline, corner_angle: F64, tolerance: F64) -> Trail? {
       corners.push(along)
     }
 
-    waypoints.push(Waypoint { point: vertex.point, along })
-    along += distance(vertex.point, after.point)
+    Vertex { point, arriving, leaving, .. } = vertex
+    waypoints.push(Waypoint { point, along, arriving, leaving })
+    along += distance(point, after.point)
   }
 
   if path.is_closed { waypoints.push(Waypoint { ..waypoints[0], along }) }

@@ -2,7 +2,8 @@
 import ./plane { Point }
 import ./track { Track }
 
-pub data Waypoint { point: Point, along: F64 }
+// A point of the flattened path, with the directions that the true path has on either side of it.
+pub data Waypoint { point: Point, along: F64, arriving: Point, leaving: Point }
 
 // A closed trail's last waypoint is its first again, and its distances wrap around. `corners` are
 // in order, and don't include the tips.
