@@ -5,6 +5,7 @@ pub module
 
 import ./src/border
 import ./src/layout
+import ./src/mark
 import ./src/options
 import ./src/outline
 import ./src/pattern
@@ -24,6 +25,8 @@ pub type Elastic = pattern.Elastic
 pub type Tile = pattern.Tile
 pub type Corner = pattern.Corner
 pub type Options = options.Options
+pub type Mark = mark.Mark
+pub type MarkKind = mark.MarkKind
 
 // What comes back.
 pub type Border = border.Border
@@ -37,7 +40,11 @@ pub type InvalidInput = validate.InvalidInput
 
 // Lays a pattern along a path. A stretch that can't be fitted isn't a failure: it gets the
 // pattern's plain fallback, and is listed in the border's `reports`.
-pub fn decorate(path: Outline, pattern: Pattern, options: Options = Options {}) -> Border
-    fails InvalidInput {
-  layout.lay_out(path, pattern, options)
+pub fn decorate(
+  path: Outline,
+  pattern: Pattern,
+  options: Options = Options {},
+  marks: [Mark] = [],
+) -> Border fails InvalidInput {
+  layout.lay_out(path, pattern, options, marks)
 }

@@ -4,6 +4,8 @@ import ./chain { Link, chain, continues, leaves_least_plain }
 import ./course { Course, Half, Post }
 import ./draw { Slot }
 import ./joint { End, Frame, Joint }
+import ./landing { land }
+import ./mark { Mark }
 import ./options { Options }
 import ./outline { Outline }
 import ./pattern { Depth, Part, Pattern }
@@ -31,13 +33,19 @@ type Job {
 // A stretch that's being laid out. Its motifs and connectors have to fill its course.
 type Side { course: Course, start: End, end: End }
 
-pub fn lay_out(path: Outline, pattern: Pattern, options: Options) -> Border {
+pub fn lay_out(path: Outline, pattern: Pattern, options: Options, marks: [Mark]) -> Border {
   validate.check_options(options)
   validate.check_path(path, options.tolerance)
   validate.check_pattern(pattern, options.tolerance)
+  for mark in marks { validate.check_mark(mark) }
 
-  trail = split(path, options.corner_angle, options.tolerance) else fail InvalidInput.empty_path
+  var trail = split(path, options.corner_angle, options.tolerance) else fail InvalidInput.empty_path
   validate.check_length(trail.length(), options.tolerance)
+
+  landings = land(marks.map(mark => mark.at), path, trail, options)
+  for i, mark in marks {
+    if mark.kind is :corner { trail.add_corner(landings[i], options.tolerance) }
+  }
 
   depth = pattern.depth(options.tolerance)
   tracks = trail.tracks(depth.greatest())

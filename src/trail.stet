@@ -42,6 +42,31 @@ pub fn Trail.points_between(self, from: F64, to: F64) -> List<Point> {
   points
 }
 
+// A new corner goes to a waypoint that's within the tolerance, so that it takes in any kink there.
+// Like any other corner or a tip, it stands for the points within twice that.
+pub fn Trail.add_corner(edit self, near: F64, tolerance: F64) {
+  next = @count_up_to(near)
+  waypoint = @waypoints[next - 1..].first_items(2).min_by(waypoint => (waypoint.along - near).abs())
+    else panic("the first waypoint is at zero")
+  along = @wrapped(if (waypoint.along - near).abs() < tolerance { waypoint.along } else { near })
+
+  at = @corners.partition_point(corner => corner < along)
+  (before_first, after_last) = if @is_closed {
+    (
+      @corners.last().map(last => last - @length()),
+      @corners.first().map(first => first + @length()),
+    )
+  } else {
+    (0.0, @length())
+  }
+
+  for neighbor in [@corners.get(at - 1) else before_first, @corners.get(at) else after_last] {
+    if neighbor is some(other) and (other - along).abs() < 2.0 * tolerance { return }
+  }
+
+  @corners.insert(at, along)
+}
+
 fn Trail.count_up_to(self, along: F64) -> Size {
   @waypoints.partition_point(waypoint => waypoint.along <= along)
 }

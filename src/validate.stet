@@ -1,4 +1,5 @@
 // Checks the caller's numbers, so that the later stages needn't.
+import ./mark { Mark }
 import ./options { Options }
 import ./outline { Outline }
 import ./pattern { Corner, Part, Pattern, Tile }
@@ -15,6 +16,7 @@ pub type InvalidInput =
   | bad_scales(Text)
   | bad_turn(Text)
   | too_small(Text)
+  | bad_mark
 
 const out_of_range = "isn't finite, or is over 1e12 times the tolerance"
 
@@ -31,6 +33,7 @@ pub InvalidInput is Shown {
       :bad_scales(name) => "{name} needs 0 <= min_scale <= 1 <= max_scale"
       :bad_turn(name) => "{name} needs a turn from -180 to 180, and a leeway from 0 to 180"
       :too_small(name) => "{name} can be shorter than the tolerance"
+      :bad_mark => "a mark's point isn't finite"
     }
   }
 }
@@ -68,6 +71,10 @@ pub fn check_pattern(pattern: Pattern, tolerance: F64) {
 
   for corner in pattern.corners { check_corner(corner, tolerance) }
   check_tile(pattern.plain, tolerance)
+}
+
+pub fn check_mark(mark: Mark) {
+  if not mark.at.is_finite() { fail InvalidInput.bad_mark }
 }
 
 fn check_part(part: Part, tolerance: F64) {

@@ -1,0 +1,10 @@
+// Places on a path that shape its border, as sharp turns do.
+import ./plane { Point, point }
+
+// A mark lands on the point of the path that's nearest to `at`, or in a tie, on the first of them.
+pub data Mark { at: Point, kind: MarkKind }
+
+pub type MarkKind = corner
+
+// Makes a corner, however smooth the path is.
+pub fn Mark.corner(x: F64, y: F64) -> Mark { Mark { at: point(x, y), kind: :corner } }
