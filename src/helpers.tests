@@ -1,6 +1,7 @@
 // Courses and rows that the tests of spacing share.
 import ./course { Course, Post }
 import ./gap { Gap }
+import ./leg { legs_of }
 import ./options { Options }
 import ./outline { Outline }
 import ./split { split }
@@ -8,7 +9,7 @@ import ./track { Track }
 
 pub fn tracks_of(path: Outline, corner_angle: F64, tolerance: F64, depth: F64) -> List<Track> {
   trail = split(path, corner_angle, tolerance) else return []
-  trail.tracks(depth)
+  legs_of(trail, depth).map(leg => leg.track)
 }
 
 // Two straight legs, with a quarter circle between them.

@@ -1,25 +1,47 @@
 // Works out what happens where stretches end: at the corners, and at the tips of an open path.
 import ./border { Piece, Problem }
 import ./draw { Slot, place, placed_outlines, placed_section }
+import ./leg { Leg, Stop }
 import ./options { Options }
-import ./pattern { Corner, Depth, Pattern, Tile }
+import ./outline { Outline }
+import ./pattern { Corner, Depth, Pattern, Role, Tile }
 import ./plane { Placement, Point, angle_of, direction, distance, point, turn_between }
 import ./split { angle_slack }
 import ./track { Section, Track, miter_of_turn }
+
+// A rigid piece on a joint, which covers the path from `before` it to `after` it.
+pub data Fitting {
+  name: Text,
+  role: Role,
+  outlines: List<Outline>,
+  placement: Placement,
+  before: F64,
+  after: F64,
+}
 
 // How one end of a stretch is finished, by distance from the joint. A cap or a corner piece has
 // `covered` the first part. Motifs and connectors stay `clear` of at least that, and anything in
 // between is plain. The stretch's last piece is drawn to `edge`. At a miter or a ramp, that edge
 // `is_askew`, so the last piece has to be plain, even if there's no length for it.
-pub data End { covered: F64 = 0, clear: F64 = 0, edge: Section, is_askew: Bool = false }
+//
+// Where two stretches meet, the one that leaves has the `fitting` and the `problem`.
+pub data End {
+  covered: F64 = 0,
+  clear: F64 = 0,
+  edge: Section,
+  is_askew: Bool = false,
+  fitting: Fitting? = none,
+  problem: Problem? = none,
+}
 
-// `before` is the end of the stretch that arrives, and `after` the start of the one that leaves. At
-// a tip, they're the same.
-pub data Joint { before: End, after: End, piece: Piece? = none, problem: Problem? = none }
+pub data Ends { start: End, end: End }
+
+// `before` is the end of the stretch that arrives, and `after` the start of the one that leaves.
+type Joint { before: End, after: End }
 
 // All that the joints depend on.
 pub data Frame {
-  tracks: [Track],
+  legs: [Leg],
   is_closed: Bool,
   pattern: read Pattern,
   depth: Depth,
@@ -27,7 +49,7 @@ pub data Frame {
 }
 
 // A stretch as it's seen from one of its ends. A piece there may cover as much as `room`.
-type Arm { track: read Track, stretch: Size, is_arriving: Bool, room: F64 }
+type Arm { track: read Track, is_arriving: Bool, room: F64 }
 
 // A way to put a piece on a corner. `mismatch` is how many degrees their turns differ by.
 type CornerUse { corner: read Corner, placement: Placement, mismatch: F64 }
@@ -38,58 +60,79 @@ const ramp_per_miss = 3.0
 // A flattened cusp turns by a little less than 180 degrees.
 const cusp_turn = 170.0
 
-// Returns the joint at the start of each track, and if the path is open, one more at its end.
+// The joint is at this distance along the stretch.
+pub fn Fitting.piece(self, stretch: Size, along: F64) -> Piece {
+  Fitting { name, role, outlines, placement, before, after } = self
+  Piece { name, role, outlines, placement, stretch, from: along - before, to: along + after }
+}
+
+// Returns the two ends of each leg.
 //
 // Each joint first chooses as if it had its stretches to itself, and then again with the room that
 // its neighbors' first choices leave. It never takes more the second time, so no two overlap.
-pub fn Frame.joints(self) -> List<Joint> {
-  count = if @is_closed { @tracks.size } else { @tracks.size + 1 }
-  wishes = List.filled_by(count, i => @joint(i, 0, 0))
-  List.filled_by(count, i => {
-    (previous, next) = ((i + count - 1) % count, (i + 1) % count)
-    @joint(i, wishes[previous].after.covered, wishes[next].before.covered)
+pub fn Frame.ends(self) -> List<Ends> {
+  wishes = @ends_given(List.filled(@legs.size, (0.0, 0.0)))
+  @ends_given(wishes.map(ends => (ends.start.covered, ends.end.covered)))
+}
+
+// `taken` says how much of each leg is wanted by its start, and by its end.
+fn Frame.ends_given(self, taken: [(F64, F64)]) -> List<Ends> {
+  leaving = List.filled_by(@legs.size, i => @arm(i, false, taken[i].1))
+  arriving = List.filled_by(@legs.size, i => @arm(i, true, taken[i].0))
+  var ends = List.filled_by(@legs.size, i => Ends {
+    start: capped_end(leaving[i], cap_at(@legs[i].start, @pattern.start_cap)),
+    end: capped_end(arriving[i], cap_at(@legs[i].end, @pattern.end_cap)),
   })
+
+  // With every other piece reversed, even lopsided ones mirror each other across a side.
+  var is_odd = not @is_closed
+  for i, leg in @legs {
+    if leg.start is not :corner { continue }
+    previous = (i + @legs.size - 1) % @legs.size
+    joint = @corner_joint(arriving[previous], leaving[i], @options.is_symmetric and is_odd)
+    ends[previous].end = joint.before
+    ends[i].start = joint.after
+    is_odd = not is_odd
+  }
+
+  ends
 }
 
-fn Frame.joint(self, at: Size, taken_before: F64, taken_after: F64) -> Joint {
-  count = @tracks.size
-  before = @arm((at + count - 1) % count, true, taken_before)
-  after = @arm(at % count, false, taken_after)
-  if after.track.is_ring { return square_joint(after) }
-  if at == count { return tip_joint(before, @pattern.end_cap) }
-  if at == 0 and not @is_closed { return tip_joint(after, @pattern.start_cap) }
-  @corner_joint(before, after)
+fn cap_at(stop: Stop, for_tip: Tile?) -> Tile? {
+  match stop {
+    :tip => for_tip
+    :join | :corner => none
+  }
 }
 
-fn Frame.corner_joint(self, before: Arm, after: Arm) -> Joint {
+fn Frame.corner_joint(self, before: Arm, after: Arm, is_reversed: Bool) -> Joint {
   mitered = @mitered_joint(before, after)
   if @pattern.corners.is_empty() { return mitered }
 
   suitable = @pattern.corners.flat_map(corner => suitable_uses(corner, before, after))
-  if suitable.is_empty() { return Joint { ..mitered, problem: :no_corner_for_turn } }
+  if suitable.is_empty() { return mitered.reported(:no_corner_for_turn) }
 
   roomy =
     suitable.filter(use => before.has_room(use.corner.reach) and after.has_room(use.corner.reach))
-  best = roomy.min_by(use => use.rank())
-    else return Joint { ..mitered, problem: :no_room_for_corner }
+  best = roomy.min_by(use => use.rank()) else return mitered.reported(:no_room_for_corner)
 
-  // With every other piece reversed, even lopsided ones mirror each other across a side.
-  is_reversed = @options.is_symmetric and after.stretch % 2 == 1
   placement = if is_reversed { best.reversed_placement() } else { best.placement }
-
   arrival = @end_at(best, before, mitered.before)
   departure = @end_at(best, after, mitered.after)
-  piece = Piece {
+  fitting = Fitting {
     name: best.corner.name,
     role: :corner,
     outlines: placed_outlines(placement, best.corner.outlines),
     placement,
-    stretch: after.stretch,
-    from: -arrival.covered,
-    to: departure.covered,
+    before: arrival.covered,
+    after: departure.covered,
   }
 
-  Joint { before: arrival, after: departure, piece }
+  Joint { before: arrival, after: End { ..departure, fitting } }
+}
+
+fn Joint.reported(self, problem: Problem) -> Joint {
+  Joint { before: @before, after: End { ..@after, problem } }
 }
 
 fn Frame.end_at(self, use: CornerUse, arm: Arm, mitered: End) -> End {
@@ -118,10 +161,10 @@ fn Frame.end_at(self, use: CornerUse, arm: Arm, mitered: End) -> End {
 }
 
 // However much the other end wants, each is entitled to half. The extra tick is for rounding.
-fn Frame.arm(self, stretch: Size, is_arriving: Bool, taken: F64) -> Arm {
-  length = @tracks[stretch].length()
+fn Frame.arm(self, leg: Size, is_arriving: Bool, taken: F64) -> Arm {
+  length = @legs[leg].track.length()
   room = max(length - taken, length / 2.0) + @options.tick()
-  Arm { track: @tracks[stretch], stretch, is_arriving, room }
+  Arm { track: @legs[leg].track, is_arriving, room }
 }
 
 // Returns how much of the arm a rigid piece covers if it reaches this far in a straight line.
@@ -139,33 +182,30 @@ fn Arm.point(self, away: F64) -> Point { @section(away).center }
 
 fn Arm.heading(self) -> Point { @track.heading(@along(0)) }
 
-fn square_joint(arm: Arm) -> Joint {
-  end = End { edge: arm.section(0) }
-  Joint { before: end, after: end }
-}
-
-fn tip_joint(arm: Arm, wanted: Tile?) -> Joint {
-  cap = wanted else return square_joint(arm)
-  if not arm.has_room(cap.width) {
-    return Joint { ..square_joint(arm), problem: :no_room_for_cap }
-  }
+fn capped_end(arm: Arm, wanted: Tile?) -> End {
+  square = End { edge: arm.section(0) }
+  cap = wanted else return square
+  if not arm.has_room(cap.width) { return End { ..square, problem: :no_room_for_cap } }
 
   covered = arm.cover(cap.width)
   (tip, neck) = (arm.along(0), arm.along(covered))
   slot = Slot { from: min(tip, neck), to: max(tip, neck), is_mirrored: not arm.is_arriving }
   placement = place(arm.track, slot, cap.width)
-  piece = Piece {
+  fitting = Fitting {
     name: cap.name,
     role: :cap,
     outlines: placed_outlines(placement, cap.outlines),
     placement,
-    stretch: arm.stretch,
-    from: slot.from,
-    to: slot.to,
+    before: if arm.is_arriving { covered } else { 0.0 },
+    after: if arm.is_arriving { 0.0 } else { covered },
   }
 
-  end = End { covered, clear: covered, edge: placed_section(placement, point(0, 0), point(0, 1)) }
-  Joint { before: end, after: end, piece }
+  End {
+    covered,
+    clear: covered,
+    edge: placed_section(placement, point(0, 0), point(0, 1)),
+    fitting,
+  }
 }
 
 // The turn is measured between the points where the piece's arms would end, so that it allows for

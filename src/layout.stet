@@ -3,13 +3,13 @@ import ./border { Border, Problem, Report, Stretch }
 import ./chain { Link, chain, continues, leaves_least_plain }
 import ./course { Course, Half, Post }
 import ./draw { Slot }
-import ./joint { End, Frame, Joint }
+import ./joint { End, Ends, Frame }
 import ./landing { land }
+import ./leg { Leg, legs_of }
 import ./mark { Mark }
 import ./options { Options }
 import ./outline { Outline }
 import ./pattern { Depth, Part, Pattern }
-import ./plane { Point }
 import ./ring
 import ./row { Fit, Row, Space }
 import ./sew { Overhang, Spot, Strip }
@@ -31,7 +31,7 @@ type Job {
 } where (symmetric_parts is not none) == options.is_symmetric
 
 // A stretch that's being laid out. Its motifs and connectors have to fill its course.
-type Side { course: Course, start: End, end: End }
+type Side { course: Course, start: read End, end: read End }
 
 pub fn lay_out(path: Outline, pattern: Pattern, options: Options, marks: [Mark]) -> Border {
   validate.check_options(options)
@@ -48,55 +48,45 @@ pub fn lay_out(path: Outline, pattern: Pattern, options: Options, marks: [Mark])
   }
 
   depth = pattern.depth(options.tolerance)
-  tracks = trail.tracks(depth.greatest())
-  job = Job(pattern, options, tracks)
-  border = job.border(tracks, path.is_closed, depth)
+  legs = legs_of(trail, depth.greatest())
+  frame = Frame { legs, is_closed: path.is_closed, pattern, depth, options }
+  job = Job(pattern, options, legs)
+  border = job.border(legs, frame.ends(), path.is_closed)
 
   // A ring may start anywhere, unless its start is on a mirror.
-  if tracks[0].is_ring and not options.is_symmetric and not border.reports.is_empty() {
-    whole = Course { track: tracks[0], from: 0, to: tracks[0].length(), options }
+  if legs[0].track.is_ring and not options.is_symmetric and not border.reports.is_empty() {
+    whole = Course { track: legs[0].track, from: 0, to: legs[0].track.length(), options }
     if ring.restarted(spacing.space(job.parts, whole)) is some(track) {
-      return job.border([track], true, depth)
+      return job.border([Leg { ..legs[0], track }], frame.ends(), true)
     }
   }
 
   border
 }
 
-fn Job.border(self, tracks: [Track], is_closed: Bool, depth: Depth) -> Border {
-  joints = Frame { tracks, is_closed, pattern: @pattern, depth, options: @options }.joints()
-  var sides = List<Side>()
-  for i, track in tracks {
-    sides.push(@side(track, joints[i].after, joints[(i + 1) % joints.size].before))
-  }
-
+fn Job.border(self, legs: [Leg], ends: [Ends], is_closed: Bool) -> Border {
+  sides = List.filled_by(legs.size, i => @side(legs[i].track, ends[i].start, ends[i].end))
   var border = Border { pieces: [], stretches: [], reports: [] }
-  for i, row in @choose_rows(sides, is_closed) {
-    add_joint(edit border, joints[i], i, tracks[i].point(0))
-    @add_stretch(edit border, sides[i], row)
-  }
-
-  if not is_closed {
-    last = tracks.size - 1
-    add_joint(edit border, joints[last + 1], last, border.stretches[last].end)
-  }
-
+  for i, row in @choose_rows(sides, is_closed) { @add_stretch(edit border, sides[i], row) }
   border
 }
 
-fn add_joint(edit border: Border, joint: Joint, stretch: Size, at: Point) {
-  if joint.piece is some(piece) { border.pieces.push(piece) }
-  if joint.problem is some(problem) { border.reports.push(Report { stretch, at, problem }) }
+fn add_end(edit border: Border, end: End, track: Track, along: F64) {
+  stretch = border.stretches.size
+  if end.fitting is some(fitting) { border.pieces.push(fitting.piece(stretch, along)) }
+  if end.problem is some(problem) {
+    border.reports.push(Report { stretch, at: track.point(along), problem })
+  }
 }
 
-fn Job.new(pattern: Pattern, options: Options, tracks: [Track]) -> Job {
+fn Job.new(pattern: Pattern, options: Options, legs: [Leg]) -> Job {
   parts = pattern.parts()
   if not options.is_symmetric {
     return Job { pattern, options, parts, symmetric_parts: none }
   }
 
   // Stretching a tile stretches any difference between its halves, so each is judged at its widest.
-  longest = tracks.map(track => track.length()).max() else panic("the path isn't empty")
+  longest = legs.map(leg => leg.track.length()).max() else panic("the path isn't empty")
   symmetric_parts = parts.map(present => {
     Part { tile, max_scale, .. } = present else return true
     symmetry.is_symmetric(
@@ -217,6 +207,7 @@ fn Job.add_stretch(self, edit border: Border, side: Side, choice: Row?) {
   track = side.course.track
   (stretch, length) = (border.stretches.size, track.length())
 
+  add_end(edit border, side.start, track, 0)
   if choice is none {
     at = track.point(length / 2.0)
     border.reports.push(Report { stretch, at, problem: @why_plain(side) })
@@ -226,6 +217,7 @@ fn Job.add_stretch(self, edit border: Border, side: Side, choice: Row?) {
   motif_count = spots.count(spot => spot.role == :motif)
   strip = Strip { track, spots, start: side.start.edge, end: side.end.edge }
   border.pieces.append(strip.sew(stretch, @options.tolerance))
+  add_end(edit border, side.end, track, length)
   border.stretches.push(Stretch {
     start: track.point(0),
     end: track.point(length),

@@ -1,6 +1,5 @@
 // A trail is the whole flattened path, measured by distance from its start. Tracks are cut from it.
 import ./plane { Point }
-import ./track { Track }
 
 // A point of the flattened path, with the directions that the true path has on either side of it.
 pub data Waypoint { point: Point, along: F64, arriving: Point, leaving: Point }
@@ -69,17 +68,4 @@ pub fn Trail.add_corner(edit self, near: F64, tolerance: F64) {
 
 fn Trail.count_up_to(self, along: F64) -> Size {
   @waypoints.partition_point(waypoint => waypoint.along <= along)
-}
-
-// Returns the track from each corner or tip to the next. Those of a closed trail begin at its first
-// corner.
-pub fn Trail.tracks(self, depth: F64) -> List<Track> {
-  is_ring = @is_closed and @corners.is_empty()
-  cuts = if @is_closed and not is_ring {
-    @corners + [@corners[0] + @length()]
-  } else {
-    [0.0] + @corners + [@length()]
-  }
-
-  List.filled_by(cuts.size - 1, i => Track(@points_between(cuts[i], cuts[i + 1]), is_ring, depth))
 }
