@@ -21,7 +21,7 @@ pub data Piece {
   to: F64,
 }
 
-// A part of the path between two sharp turns or ends. It has no motifs only if it's plain.
+// A part of the path from one corner, tip or mark to the next. It has no motifs only if it's plain.
 pub data Stretch { start: Point, end: Point, length: F64, motif_count: Size }
 
 // Says where the border isn't as the pattern asked, and why.

@@ -9,7 +9,7 @@ import ./track { Track }
 
 pub fn tracks_of(path: Outline, corner_angle: F64, tolerance: F64, depth: F64) -> List<Track> {
   trail = split(path, corner_angle, tolerance) else return []
-  legs_of(trail, depth).map(leg => leg.track)
+  legs_of(trail, [], depth, Options { tolerance }).map(leg => leg.track)
 }
 
 // Two straight legs, with a quarter circle between them.

@@ -1,4 +1,4 @@
-// Works out what happens where stretches end: at the corners, and at the tips of an open path.
+// Works out what happens where stretches end: at corners, tips and the edges of openings.
 import ./border { Piece, Problem }
 import ./draw { Slot, place, placed_outlines, placed_section }
 import ./leg { Leg, Stop }
@@ -101,6 +101,7 @@ fn Frame.ends_given(self, taken: [(F64, F64)]) -> List<Ends> {
 fn cap_at(stop: Stop, for_tip: Tile?) -> Tile? {
   match stop {
     :tip => for_tip
+    :opening(cap) => cap
     :join | :corner => none
   }
 }

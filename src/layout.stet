@@ -3,15 +3,16 @@ import ./border { Border, Problem, Report, Stretch }
 import ./chain { Link, chain, continues, leaves_least_plain }
 import ./course { Course, Half, Post }
 import ./draw { Slot }
-import ./joint { End, Ends, Frame }
+import ./joint { End, Frame }
 import ./landing { land }
-import ./leg { Leg, legs_of }
+import ./leg { Leg, Opening, legs_of }
 import ./mark { Mark }
 import ./options { Options }
 import ./outline { Outline }
 import ./pattern { Depth, Part, Pattern }
 import ./ring
 import ./row { Fit, Row, Space }
+import ./run { Run, from_start, runs_of }
 import ./sew { Overhang, Spot, Strip }
 import ./spacing
 import ./split { split }
@@ -37,35 +38,46 @@ pub fn lay_out(path: Outline, pattern: Pattern, options: Options, marks: [Mark])
   validate.check_options(options)
   validate.check_path(path, options.tolerance)
   validate.check_pattern(pattern, options.tolerance)
-  for mark in marks { validate.check_mark(mark) }
+  for mark in marks { validate.check_mark(mark, options.tolerance) }
 
   var trail = split(path, options.corner_angle, options.tolerance) else fail InvalidInput.empty_path
   validate.check_length(trail.length(), options.tolerance)
 
   landings = land(marks.map(mark => mark.at), path, trail, options)
+  var openings = List<Opening>()
   for i, mark in marks {
-    if mark.kind is :corner { trail.add_corner(landings[i], options.tolerance) }
+    match mark.kind {
+      :corner => trail.add_corner(landings[i], options.tolerance)
+      :opening(length, cap) => openings.push(Opening { center: landings[i], length, cap })
+    }
   }
 
   depth = pattern.depth(options.tolerance)
-  legs = legs_of(trail, depth.greatest())
-  frame = Frame { legs, is_closed: path.is_closed, pattern, depth, options }
-  job = Job(pattern, options, legs)
-  border = job.border(legs, frame.ends(), path.is_closed)
+  legs = legs_of(trail, openings, depth.greatest(), options)
+  if legs.is_empty() { fail InvalidInput.no_path_left }
+
+  ends = Frame { legs, is_closed: path.is_closed, pattern, depth, options }.ends()
+  runs = from_start(runs_of(legs, ends), trail, options.tolerance)
+  Job(pattern, options, runs).best_border(runs, path.is_closed)
+}
+
+fn Job.best_border(self, runs: [Run], is_closed: Bool) -> Border {
+  border = @border(runs, is_closed)
 
   // A ring may start anywhere, unless its start is on a mirror.
-  if legs[0].track.is_ring and not options.is_symmetric and not border.reports.is_empty() {
-    whole = Course { track: legs[0].track, from: 0, to: legs[0].track.length(), options }
-    if ring.restarted(spacing.space(job.parts, whole)) is some(track) {
-      return job.border([Leg { ..legs[0], track }], frame.ends(), true)
+  leg = runs[0].leg
+  if leg.track.is_ring and not @options.is_symmetric and not border.reports.is_empty() {
+    whole = Course { track: leg.track, from: 0, to: leg.track.length(), options: @options }
+    if ring.restarted(spacing.space(@parts, whole)) is some(track) {
+      return @border([Run { ..runs[0], leg: Leg { ..leg, track } }], true)
     }
   }
 
   border
 }
 
-fn Job.border(self, legs: [Leg], ends: [Ends], is_closed: Bool) -> Border {
-  sides = List.filled_by(legs.size, i => @side(legs[i].track, ends[i].start, ends[i].end))
+fn Job.border(self, runs: [Run], is_closed: Bool) -> Border {
+  sides = runs.map(run => @side(run.leg.track, run.start, run.end))
   var border = Border { pieces: [], stretches: [], reports: [] }
   for i, row in @choose_rows(sides, is_closed) { @add_stretch(edit border, sides[i], row) }
   border
@@ -79,14 +91,14 @@ fn add_end(edit border: Border, end: End, track: Track, along: F64) {
   }
 }
 
-fn Job.new(pattern: Pattern, options: Options, legs: [Leg]) -> Job {
+fn Job.new(pattern: Pattern, options: Options, runs: [Run]) -> Job {
   parts = pattern.parts()
   if not options.is_symmetric {
     return Job { pattern, options, parts, symmetric_parts: none }
   }
 
   // Stretching a tile stretches any difference between its halves, so each is judged at its widest.
-  longest = legs.map(leg => leg.track.length()).max() else panic("the path isn't empty")
+  longest = runs.map(run => run.leg.track.length()).max() else panic("the path isn't empty")
   symmetric_parts = parts.map(present => {
     Part { tile, max_scale, .. } = present else return true
     symmetry.is_symmetric(

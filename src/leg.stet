@@ -1,23 +1,108 @@
 // Cuts a trail into legs, each of which runs from one stop to the next.
+import ./options { Options }
+import ./pattern { Tile }
 import ./track { Track }
 import ./trail { Trail }
 
-// What a leg ends at. Only a ring has a join.
-pub type Stop = join | tip | corner
+// What a leg ends at. Only a ring has a join. An opening may have a cap for that edge.
+pub type Stop = join | tip | corner | opening(Tile?)
 
 // `from` is how far along the trail the leg begins.
 pub data Leg { track: Track, from: F64, start: Stop, end: Stop }
 
-// Returns the legs in order. Those of a closed trail begin at its first corner.
-pub fn legs_of(trail: Trail, depth: F64) -> List<Leg> {
-  var stops = trail.corners.map(along => (along, Stop.corner))
-  is_ring = trail.is_closed and stops.is_empty()
-  if is_ring { stops.push((0, :join)) }
-  if not trail.is_closed { stops.insert(0, (0, :tip)) }
-  stops.push((stops[0].0 + trail.length(), stops[0].1))
+pub data Opening { center: F64, length: F64, cap: Tile? }
 
-  List.filled_by(stops.size - 1, i => {
-    ((from, start), (to, end)) = (stops[i], stops[i + 1])
-    Leg { track: Track(trail.points_between(from, to), is_ring, depth), from, start, end }
+// A part of the trail that belongs to no leg. Only an opening's has any length.
+type Cut { stop: Stop, from: Rim, to: Rim }
+
+// One end of a cut, and the index of the opening whose cap goes there.
+type Rim { along: F64, capped_by: Size? = none }
+
+// Returns the legs in order, or none at all if the openings leave no path. On a closed trail, the
+// corners that are left come in order from its start.
+pub fn legs_of(trail: Trail, openings: [Opening], depth: F64, options: Options) -> List<Leg> {
+  var cuts = merged(cuts_of(trail, openings), trail, options.tolerance)
+  if cuts.is_empty() { return [] }
+  if trail.is_closed { cuts.push(cuts[0].moved(trail.length())) }
+
+  List.filled_by(cuts.size - 1, i => {
+    (before, after) = (cuts[i], cuts[i + 1])
+    points = trail.points_between(before.to.along, after.from.along)
+    Leg {
+      track: Track(points, before.stop is :join, depth),
+      from: before.to.along,
+      start: before.stop_at(before.to, openings),
+      end: after.stop_at(after.from, openings),
+    }
   })
 }
+
+fn cuts_of(trail: Trail, openings: [Opening]) -> List<Cut> {
+  var cuts = trail.corners.map(along => cut_at(along, :corner))
+  if not trail.is_closed { cuts.extend([cut_at(0, :tip), cut_at(trail.length(), :tip)]) }
+  for i, opening in openings {
+    from = Rim {
+      along: trail.wrapped(opening.center - opening.length / 2.0),
+      capped_by: if opening.cap is none { none } else { i },
+    }
+
+    cuts.push(Cut { stop: :opening(none), from, to: from.moved(opening.length) })
+  }
+
+  if cuts.is_empty() { cuts.push(cut_at(0, :join)) }
+  cuts.sort_by(cut => cut.from.along)
+  cuts
+}
+
+fn cut_at(along: F64, stop: Stop) -> Cut { Cut { stop, from: Rim { along }, to: Rim { along } } }
+
+// Lets each opening take in the corners, tips and other openings that it reaches. One that reaches
+// itself round a closed trail leaves nothing.
+fn merged(sorted: [Cut], trail: Trail, tolerance: F64) -> List<Cut> {
+  var cuts = List<Cut>()
+  for cut in sorted {
+    if edit cuts.last() is some(last) and last.reaches(cut, tolerance) {
+      last.take_in(cut, tolerance)
+    } else {
+      cuts.push(cut)
+    }
+  }
+
+  if not trail.is_closed { return cuts }
+
+  // The last cut may run on across the start.
+  last = cuts.size - 1
+  for first in 0..cuts.size {
+    next = cuts[first].moved(trail.length())
+    if not cuts[last].reaches(next, tolerance) { return copy cuts[first..] }
+    cuts[last].take_in(next, tolerance)
+  }
+
+  []
+}
+
+fn Cut.reaches(self, next: Cut, tolerance: F64) -> Bool {
+  (@stop is :opening(_) or next.stop is :opening(_)) and next.from.along - @to.along < tolerance
+}
+
+fn Cut.take_in(edit self, next: Cut, tolerance: F64) {
+  @stop = :opening(none)
+  @from = rim_at(min(@from.along, next.from.along), [@from, next.from], tolerance)
+  @to = rim_at(max(@to.along, next.to.along), [@to, next.to], tolerance)
+}
+
+// Of the rims that lie there, the first that's listed with a cap gives it.
+fn rim_at(along: F64, rims: [Rim], tolerance: F64) -> Rim {
+  there = rims.filter(rim => (rim.along - along).abs() < tolerance)
+  Rim { along, capped_by: there.filter_map(rim => rim.capped_by).min() }
+}
+
+fn Cut.stop_at(self, rim: Rim, openings: [Opening]) -> Stop {
+  if rim.capped_by is some(at) { :opening(openings[at].cap) } else { @stop }
+}
+
+fn Cut.moved(self, by: F64) -> Cut {
+  Cut { stop: @stop, from: @from.moved(by), to: @to.moved(by) }
+}
+
+fn Rim.moved(self, by: F64) -> Rim { Rim { ..self, along: @along + by } }

@@ -17,6 +17,8 @@ pub type InvalidInput =
   | bad_turn(Text)
   | too_small(Text)
   | bad_mark
+  | bad_opening
+  | no_path_left
 
 const out_of_range = "isn't finite, or is over 1e12 times the tolerance"
 
@@ -34,6 +36,8 @@ pub InvalidInput is Shown {
       :bad_turn(name) => "{name} needs a turn from -180 to 180, and a leeway from 0 to 180"
       :too_small(name) => "{name} can be shorter than the tolerance"
       :bad_mark => "a mark's point isn't finite"
+      :bad_opening => "an opening's length isn't finite, or is under the tolerance"
+      :no_path_left => "the openings leave none of the path"
     }
   }
 }
@@ -63,18 +67,26 @@ pub fn check_pattern(pattern: Pattern, tolerance: F64) {
     if part is some(present) { check_part(present, tolerance) }
   }
 
-  for cap in [pattern.start_cap, pattern.end_cap] {
-    tile = cap else continue
-    check_tile(tile, tolerance)
-    check_size(tile.name, tile.width, tolerance)
-  }
-
+  for cap in [pattern.start_cap, pattern.end_cap] { check_cap(cap, tolerance) }
   for corner in pattern.corners { check_corner(corner, tolerance) }
   check_tile(pattern.plain, tolerance)
 }
 
-pub fn check_mark(mark: Mark) {
+pub fn check_mark(mark: Mark, tolerance: F64) {
   if not mark.at.is_finite() { fail InvalidInput.bad_mark }
+  match mark.kind {
+    :corner => {}
+    :opening(length, cap) => {
+      if not (length >= tolerance and length.is_finite()) { fail InvalidInput.bad_opening }
+      check_cap(cap, tolerance)
+    }
+  }
+}
+
+fn check_cap(cap: Tile?, tolerance: F64) {
+  tile = cap else return
+  check_tile(tile, tolerance)
+  check_size(tile.name, tile.width, tolerance)
 }
 
 fn check_part(part: Part, tolerance: F64) {
