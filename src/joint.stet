@@ -284,10 +284,22 @@ fn gap_at(before: Arm, after: Arm, away: F64) -> F64 {
   distance(before.point(away), after.point(away))
 }
 
+// Returns how far the sides keep back from the corner at which a leg starts, whatever piece it has,
+// and the border's depth inside that turn.
+pub fn Frame.room_at(self, leg: Size) -> (F64, F64) {
+  (before, after) = (@arm((leg + @legs.size - 1) % @legs.size, true, 0), @arm(leg, false, 0))
+  turn = @turn(before, after)
+  (@clearance(before, after, turn), @inside(turn).abs())
+}
+
+fn Frame.inside(self, turn: F64) -> F64 {
+  if turn > 0.0 { @depth.high } else { @depth.low }
+}
+
 // Returns how far from a corner two bands stop overlapping on the inside of its turn. For straight
 // arms, that's depth * tan(turn / 2). But curves may close in or draw apart, so this searches.
 fn Frame.clearance(self, before: Arm, after: Arm, turn: F64) -> F64 {
-  inside = if turn > 0.0 { @depth.high } else { @depth.low }
+  inside = @inside(turn)
 
   // At a cusp the arms may lie on each other, so they also have to part as far as straight ones
   // would.

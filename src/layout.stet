@@ -12,7 +12,7 @@ import ./outline { Outline }
 import ./pattern { Depth, Part, Pattern }
 import ./ring
 import ./row { Fit, Row, Space }
-import ./run { Run, from_start, runs_of }
+import ./run { Run, from_start, keep_apart, runs_of }
 import ./sew { Overhang, Spot, Strip }
 import ./spacing
 import ./split { split }
@@ -57,7 +57,17 @@ pub fn lay_out(path: Outline, pattern: Pattern, options: Options, marks: [Mark])
   if legs.is_empty() { fail InvalidInput.no_path_left }
 
   ends = Frame { legs, is_closed: path.is_closed, pattern, depth, options }.ends()
-  runs = from_start(runs_of(legs, ends), trail, options.tolerance)
+  var runs = runs_of(legs, ends)
+  if not openings.is_empty() {
+    uncut = legs_of(trail, [], depth.greatest(), options)
+    keep_apart(
+      edit runs,
+      Frame { legs: uncut, is_closed: path.is_closed, pattern, depth, options },
+      trail,
+    )
+  }
+
+  runs = from_start(runs, trail, options.tolerance)
   Job(pattern, options, runs).best_border(runs, path.is_closed)
 }
 

@@ -1,5 +1,5 @@
 // A run is a stretch that's ready for its row: a leg whose ends have been finished.
-import ./joint { End, Ends }
+import ./joint { End, Ends, Frame }
 import ./leg { Leg }
 import ./trail { Trail }
 
@@ -13,6 +13,40 @@ pub fn runs_of(take legs: List<Leg>, ends: [Ends]) -> List<Run> {
 
   runs
 }
+
+// How near to a corner a run comes, and how far from it the run reaches.
+type Extent { run: Size, near: F64, far: F64 }
+
+// The room that a corner needs may reach beyond an opening, or the corner may have vanished in a
+// narrow one. The runs on its two sides then still have to keep clear of each other. `whole` is the
+// frame without any openings.
+pub fn keep_apart(edit runs: List<Run>, whole: Frame, trail: Trail) {
+  starts = whole.legs.map(side => side.from)
+  var leaving = List.filled(starts.size, List<Extent>()), arriving = copy leaving
+  for i, run in runs {
+    half = run.leg.track.length() / 2.0
+    (side, middle) = trail.locate(starts, run.leg.from + half)
+    rest = whole.legs[side].track.length() - middle
+    leaving[side].push(Extent { run: i, near: middle - half, far: middle + half })
+    arriving[(side + 1) % starts.size].push(Extent { run: i, near: rest - half, far: rest + half })
+  }
+
+  for at, side in whole.legs {
+    if side.start is not :corner { continue }
+    (room, depth) = whole.room_at(at)
+    before = arriving[at].filter(extent => extent.near + trail.tick < room)
+    after = leaving[at].filter(extent => extent.near + trail.tick < room)
+
+    // As at any spike, the longer side has nothing to overlap once it's past the shorter one.
+    far_before = before.map(extent => extent.far).max() else continue
+    far_after = after.map(extent => extent.far).max() else continue
+    kept = min(room, min(far_before, far_after) + depth)
+    for extent in before { keep_clear(edit runs[extent.run].end, kept - extent.near) }
+    for extent in after { keep_clear(edit runs[extent.run].start, kept - extent.near) }
+  }
+}
+
+fn keep_clear(edit end: End, clear: F64) { end.clear = max(end.clear, clear) }
 
 // Puts first the run that begins at or next after the trail's start.
 pub fn from_start(take runs: List<Run>, trail: Trail, tolerance: F64) -> List<Run> {

@@ -69,3 +69,14 @@ pub fn Trail.add_corner(edit self, near: F64, tolerance: F64) {
 fn Trail.count_up_to(self, along: F64) -> Size {
   @waypoints.partition_point(waypoint => waypoint.along <= along)
 }
+
+// Given where some parts of the trail begin, in order, this returns the last that begins at or
+// before a place, and how far beyond its beginning that is. On an open trail, a place before them
+// all goes to the first.
+pub fn Trail.locate(self, starts: [F64], along: F64) -> (Size, F64) {
+  require not starts.is_empty()
+
+  ahead = @wrapped(along - starts[0])
+  at = max(starts.partition_point(start => start - starts[0] <= ahead) - 1, 0)
+  (at, ahead - (starts[at] - starts[0]))
+}

@@ -1,6 +1,7 @@
 // Checks on random corners that the two sides keep back as far as they have to, and no further.
 import ornament {
-  Border, Elastic, Motif, Options, Outline, Pattern, Piece, Point, Step, Stretch, Tile, decorate,
+  Border, Elastic, Mark, Motif, Options, Outline, Pattern, Piece, Point, Step, Stretch, Tile,
+  decorate,
 }
 import random { Rng }
 import ./helpers { between, elbow, is_near, line, rails_meet, rosette }
@@ -127,6 +128,27 @@ test "no motif or connector lies across one from the other side of a corner" (
   path.start.x = between(edit rng, -50, 9)
   border = decorate(path, pattern, Options { is_symmetric, corner_angle: 0.001 })
   for a in row_of(border, 0) { expect row_of(border, 1).all(b => not overlap(a, b, 0.01)) }
+}
+
+test "nor does one beyond an opening, even if that takes in the corner" (
+  seed: Int,
+  is_symmetric: Bool,
+) {
+  var rng = random.new(seed)
+  (pattern, path) = (random_boxes(edit rng).pattern, zigzag(150, [random_turn(edit rng)]))
+  corner = path.points()[1]
+  marks = List.filled_by(rng.between(1, 3), _ => {
+    at = corner.mix([path.start, path.end()][rng.below(2)], 0.2 * rng.float().powi(2))
+    Mark.opening(at.x, at.y, between(edit rng, 0.5, 12))
+  })
+
+  border = decorate(path, pattern, Options { is_symmetric }, marks)
+  boxes = List.filled_by(border.stretches.size, i => row_of(border, i))
+  for i, row in boxes {
+    for a in row {
+      expect boxes[..i].all(other => other.all(b => not overlap(a, b, 0.01)))
+    }
+  }
 }
 
 // A side of 45 that leaves the origin at an angle. It turns toward +y if its radius is positive.

@@ -1,6 +1,6 @@
 // Lengths of the path that are left bare.
 import ornament { Border, Mark, Outline, Pattern, Tile, decorate }
-import ./helpers { elbow, flag, is_at, line, problems }
+import ./helpers { elbow, flag, is_at, line, problems, thread }
 import ./marked { block, blocks, connectors, counts, lengths, plain_parts, reading }
 
 const frame = Outline.rectangle(0, 0, 104, 78)
@@ -88,6 +88,29 @@ test "an opening's cap gives way as a tip's does" {
 test "a corner piece gives way to an opening" {
   border = decorate(frame, cornered("A"), marks: [Mark.opening(89, 0, 20)])
   expect problems(border).has((2, :no_room_for_corner)) and lengths(border)[..2] == [79.0, 5.0]
+}
+
+// Returns what's plain beside a corner at (100, 0), where the sides keep back by 3 * 4.
+fn plain_at_spike(marks: [Mark]) -> Text {
+  path = line(100).line_to(100.0 - 1500.0 / 17.0, 800.0 / 17.0)
+  var pattern = blocks()
+  for edit step in pattern.steps { step.connector = thread(4, 0.5, 3) }
+  plain_parts(decorate(path, pattern, marks: marks))
+}
+
+test "the room at a corner is kept beyond an opening that ends within it" {
+  expect plain_at_spike([]) == "0:88-100 1:0-12"
+  expect plain_at_spike([Mark.opening(96, 0, 4)]) == "0:88-94 1:0-2 2:0-12"
+}
+
+test "but a side that ends at an opening is as short as one that ends at a tip" {
+  expect plain_at_spike([Mark.opening(88, 0, 20)]) == "1:0-2 2:0-5"
+}
+
+test "a corner that has vanished only keeps room if its sides would overlap" {
+  expect plain_at_spike([Mark.opening(100, 0, 8)]) == "0:88-96 1:0-8"
+  expect plain_at_spike([Mark.opening(100, 0, 24)]) == ""
+  expect plain_at_spike([Mark.opening(94, 0, 12)]) == ""
 }
 
 test "the first stretch is the first that begins at or after the start" {
