@@ -15,7 +15,7 @@ pub data Piece {
   // For a rigid piece, the movement that took its artwork there.
   placement: Placement?,
   // The index of its stretch, and the distances along that stretch that it covers. A corner piece
-  // belongs to the stretch that leaves it, so its `from` is negative.
+  // or a medallion belongs to the stretch that leaves it, so its `from` is negative.
   stretch: Size,
   from: F64,
   to: F64,
@@ -27,13 +27,14 @@ pub data Stretch { start: Point, end: Point, length: F64, motif_count: Size }
 // Says where the border isn't as the pattern asked, and why.
 pub data Report { stretch: Size, at: Point, problem: Problem }
 
-pub table Problem    | description: Str {
-  wrong_length       | "left plain, as no whole number of motifs fits within the allowed stretching"
-  too_curved         | "left plain, as it bends too tightly for the rigid motifs"
-  breaks_sequence    | "left plain, as no number of motifs that fits would keep the sequence"
-  no_room_for_cap    | "has no cap, as the stretch is too short for it"
-  no_room_for_corner | "is mitered, as a stretch beside the corner is too short for its piece"
-  no_corner_for_turn | "is mitered, as no corner piece suits the turn"
+pub table Problem       | description: Str {
+  wrong_length          | "left plain, as no whole number of motifs fits within the allowed stretching"
+  too_curved            | "left plain, as it bends too tightly for the rigid motifs"
+  breaks_sequence       | "left plain, as no number of motifs that fits would keep the sequence"
+  no_room_for_cap       | "has no cap, as the stretch is too short for it"
+  no_room_for_corner    | "is mitered, as a stretch beside the corner is too short for its piece"
+  no_corner_for_turn    | "is mitered, as no corner piece suits the turn"
+  no_room_for_medallion | "has no medallion, as something is in its way or the bend is too tight"
 }
 
 pub Report is Shown {

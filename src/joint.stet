@@ -19,7 +19,7 @@ pub data Fitting {
   after: F64,
 }
 
-// How one end of a stretch is finished, by distance from the joint. A cap or a corner piece has
+// How one end of a stretch is finished, by distance from the joint. A rigid piece there has
 // `covered` the first part. Motifs and connectors stay `clear` of at least that, and anything in
 // between is plain. The stretch's last piece is drawn to `edge`. At a miter or a ramp, that edge
 // `is_askew`, so the last piece has to be plain, even if there's no length for it.
@@ -102,7 +102,7 @@ fn cap_at(stop: Stop, for_tip: Tile?) -> Tile? {
   match stop {
     :tip => for_tip
     :opening(cap) => cap
-    :join | :corner => none
+    :join | :corner | :medallion => none
   }
 }
 

@@ -1,18 +1,19 @@
 // Takes a path and a pattern through every stage: splitting, counting, spacing and drawing.
-import ./border { Border, Problem, Report, Stretch }
+import ./border { Border, Problem, Stretch }
 import ./chain { Link, chain, continues, leaves_least_plain }
 import ./course { Course, Half, Post }
 import ./draw { Slot }
-import ./joint { End, Frame }
+import ./joint { Frame }
 import ./landing { land }
 import ./leg { Leg, Opening, legs_of }
 import ./mark { Mark }
+import ./medallion { Medallion, Setter }
 import ./options { Options }
 import ./outline { Outline }
 import ./pattern { Depth, Part, Pattern }
 import ./ring
 import ./row { Fit, Row, Space }
-import ./run { Run, from_start, keep_apart, runs_of }
+import ./run { Run, keep_apart, runs_of }
 import ./sew { Overhang, Spot, Strip }
 import ./spacing
 import ./split { split }
@@ -32,7 +33,7 @@ type Job {
 } where (symmetric_parts is not none) == options.is_symmetric
 
 // A stretch that's being laid out. Its motifs and connectors have to fill its course.
-type Side { course: Course, start: read End, end: read End }
+type Side { course: Course, run: read Run }
 
 pub fn lay_out(path: Outline, pattern: Pattern, options: Options, marks: [Mark]) -> Border {
   validate.check_options(options)
@@ -44,10 +45,11 @@ pub fn lay_out(path: Outline, pattern: Pattern, options: Options, marks: [Mark])
   validate.check_length(trail.length(), options.tolerance)
 
   landings = land(marks.map(mark => mark.at), path, trail, options)
-  var openings = List<Opening>()
+  var openings = List<Opening>(), medallions = List<Medallion>()
   for i, mark in marks {
     match mark.kind {
       :corner => trail.add_corner(landings[i], options.tolerance)
+      :medallion(tile) => medallions.push(Medallion { center: landings[i], tile })
       :opening(length, cap) => openings.push(Opening { center: landings[i], length, cap })
     }
   }
@@ -67,7 +69,7 @@ pub fn lay_out(path: Outline, pattern: Pattern, options: Options, marks: [Mark])
     )
   }
 
-  runs = from_start(runs, trail, options.tolerance)
+  runs = Setter { trail, depth: depth.greatest(), options }.set(medallions, runs)
   Job(pattern, options, runs).best_border(runs, path.is_closed)
 }
 
@@ -76,7 +78,7 @@ fn Job.best_border(self, runs: [Run], is_closed: Bool) -> Border {
 
   // A ring may start anywhere, unless its start is on a mirror.
   leg = runs[0].leg
-  if leg.track.is_ring and not @options.is_symmetric and not border.reports.is_empty() {
+  if leg.track.is_ring and not @options.is_symmetric and border.stretches[0].motif_count == 0 {
     whole = Course { track: leg.track, from: 0, to: leg.track.length(), options: @options }
     if ring.restarted(spacing.space(@parts, whole)) is some(track) {
       return @border([Run { ..runs[0], leg: Leg { ..leg, track } }], true)
@@ -87,18 +89,10 @@ fn Job.best_border(self, runs: [Run], is_closed: Bool) -> Border {
 }
 
 fn Job.border(self, runs: [Run], is_closed: Bool) -> Border {
-  sides = runs.map(run => @side(run.leg.track, run.start, run.end))
+  sides = runs.map(run => @side(run))
   var border = Border { pieces: [], stretches: [], reports: [] }
   for i, row in @choose_rows(sides, is_closed) { @add_stretch(edit border, sides[i], row) }
   border
-}
-
-fn add_end(edit border: Border, end: End, track: Track, along: F64) {
-  stretch = border.stretches.size
-  if end.fitting is some(fitting) { border.pieces.push(fitting.piece(stretch, along)) }
-  if end.problem is some(problem) {
-    border.reports.push(Report { stretch, at: track.point(along), problem })
-  }
 }
 
 fn Job.new(pattern: Pattern, options: Options, runs: [Run]) -> Job {
@@ -121,13 +115,15 @@ fn Job.new(pattern: Pattern, options: Options, runs: [Run]) -> Job {
   Job { pattern, options, parts, symmetric_parts, mirrors_plain }
 }
 
-fn Job.side(self, track: Track, start: End, end: End) -> Side {
+fn Job.side(self, run: Run) -> Side {
+  (track, start, end) = (run.leg.track, run.start, run.end)
+
   // A symmetric row is centered on the stretch, even if its two ends take different amounts.
   margin = if @options.is_symmetric { max(start.clear, end.clear) } else { 0.0 }
   (from, to) = (max(start.clear, margin), track.length() - max(end.clear, margin))
 
   // On a short stretch, the two ends may leave no room at all.
-  Side { course: Course { track, from, to: max(from, to), options: @options }, start, end }
+  Side { course: Course { track, from, to: max(from, to), options: @options }, run }
 }
 
 // Returns each side's row, or none if it's to be plain.
@@ -226,20 +222,17 @@ fn Job.why_plain(self, side: Side) -> Problem {
 }
 
 fn Job.add_stretch(self, edit border: Border, side: Side, choice: Row?) {
-  track = side.course.track
-  (stretch, length) = (border.stretches.size, track.length())
-
-  add_end(edit border, side.start, track, 0)
-  if choice is none {
-    at = track.point(length / 2.0)
-    border.reports.push(Report { stretch, at, problem: @why_plain(side) })
-  }
+  Run { leg, start, end, .. } = side.run
+  (track, stretch, length) = (leg.track, border.stretches.size, leg.track.length())
+  why_plain = if choice is none { @why_plain(side) } else { none }
+  border.reports.append(side.run.reports(stretch, why_plain))
 
   spots = @spots(side, choice)
   motif_count = spots.count(spot => spot.role == :motif)
-  strip = Strip { track, spots, start: side.start.edge, end: side.end.edge }
+  strip = Strip { track, spots, start: start.edge, end: end.edge }
+  if start.fitting is some(fitting) { border.pieces.push(fitting.piece(stretch, 0)) }
   border.pieces.append(strip.sew(stretch, @options.tolerance))
-  add_end(edit border, side.end, track, length)
+  if end.fitting is some(fitting) { border.pieces.push(fitting.piece(stretch, length)) }
   border.stretches.push(Stretch {
     start: track.point(0),
     end: track.point(length),
@@ -250,12 +243,13 @@ fn Job.add_stretch(self, edit border: Border, side: Side, choice: Row?) {
 
 fn Job.spots(self, side: Side, choice: Row?) -> List<Spot> {
   Course { track, from, to, .. } = side.course
-  (start, end) = (side.start.covered, track.length() - side.end.covered)
-  row = choice else return @plain_spots(track, start, end, side.start.is_askew or side.end.is_askew)
+  Run { start, end, .. } = side.run
+  (first, last) = (start.covered, track.length() - end.covered)
+  row = choice else return @plain_spots(track, first, last, start.is_askew or end.is_askew)
 
-  @plain_spots(track, start, from, side.start.is_askew)
+  @plain_spots(track, first, from, start.is_askew)
     + @row_spots(side, row)
-    + @plain_spots(track, to, end, side.end.is_askew)
+    + @plain_spots(track, to, last, end.is_askew)
 }
 
 fn Job.plain_spots(self, track: Track, from: F64, to: F64, is_askew: Bool) -> List<Spot> {

@@ -5,10 +5,10 @@ import ./track { Track }
 import ./trail { Trail }
 
 // What a leg ends at. Only a ring has a join. An opening may have a cap for that edge.
-pub type Stop = join | tip | corner | opening(Tile?)
+pub type Stop = join | tip | corner | opening(Tile?) | medallion
 
-// `from` is how far along the trail the leg begins.
-pub data Leg { track: Track, from: F64, start: Stop, end: Stop }
+// `from` and `to` are distances along the trail.
+pub data Leg { track: Track, from: F64, to: F64, start: Stop, end: Stop }
 
 pub data Opening { center: F64, length: F64, cap: Tile? }
 
@@ -31,6 +31,7 @@ pub fn legs_of(trail: Trail, openings: [Opening], depth: F64, options: Options) 
     Leg {
       track: Track(points, before.stop is :join, depth),
       from: before.to.along,
+      to: after.from.along,
       start: before.stop_at(before.to, openings),
       end: after.stop_at(after.from, openings),
     }

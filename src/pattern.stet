@@ -43,7 +43,7 @@ pub data Pattern {
   plain: Tile = Tile.line(1),
 }
 
-pub type Role = motif | connector | corner | cap | plain
+pub type Role = motif | connector | corner | cap | plain | medallion
 
 // A motif or a connector, in the one form that's used to lay out both.
 internal data Part { tile: Tile, role: Role, is_rigid: Bool, min_scale: F64, max_scale: F64 }

@@ -77,6 +77,6 @@ pub fn Trail.locate(self, starts: [F64], along: F64) -> (Size, F64) {
   require not starts.is_empty()
 
   ahead = @wrapped(along - starts[0])
-  at = max(starts.partition_point(start => start - starts[0] <= ahead) - 1, 0)
-  (at, ahead - (starts[at] - starts[0]))
+  at = max(starts.partition_point(start => @wrapped(start - starts[0]) <= ahead) - 1, 0)
+  (at, ahead - @wrapped(starts[at] - starts[0]))
 }

@@ -67,7 +67,10 @@ pub fn check_pattern(pattern: Pattern, tolerance: F64) {
     if part is some(present) { check_part(present, tolerance) }
   }
 
-  for cap in [pattern.start_cap, pattern.end_cap] { check_cap(cap, tolerance) }
+  for cap in [pattern.start_cap, pattern.end_cap] {
+    if cap is some(tile) { check_rigid(tile, tolerance) }
+  }
+
   for corner in pattern.corners { check_corner(corner, tolerance) }
   check_tile(pattern.plain, tolerance)
 }
@@ -76,15 +79,18 @@ pub fn check_mark(mark: Mark, tolerance: F64) {
   if not mark.at.is_finite() { fail InvalidInput.bad_mark }
   match mark.kind {
     :corner => {}
+    :medallion(tile) => {
+      check_rigid(tile, tolerance)
+      if tile.width < tolerance { fail InvalidInput.too_small(tile.name) }
+    }
     :opening(length, cap) => {
       if not (length >= tolerance and length.is_finite()) { fail InvalidInput.bad_opening }
-      check_cap(cap, tolerance)
+      if cap is some(tile) { check_rigid(tile, tolerance) }
     }
   }
 }
 
-fn check_cap(cap: Tile?, tolerance: F64) {
-  tile = cap else return
+fn check_rigid(tile: Tile, tolerance: F64) {
   check_tile(tile, tolerance)
   check_size(tile.name, tile.width, tolerance)
 }

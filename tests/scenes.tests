@@ -172,7 +172,7 @@ pub fn Scene.rigid_artwork_of(self, piece: Piece) -> List<Outline>? {
     :motif => if @pattern.steps[number(piece)].motif is :rigid(tile) { tile.outlines } else { none }
     :cap => [@pattern.start_cap, @pattern.end_cap][number(piece)]?.outlines
     :corner => @pattern.corners[number(piece)].outlines
-    :connector | :plain => none
+    :connector | :plain | :medallion => none
   }
 }
 
@@ -189,6 +189,7 @@ pub fn Scene.is_ring(self) -> Bool {
 // Says whether a piece is meant to run against the path.
 pub fn Scene.is_reversed(self, border: Border, piece: Piece) -> Bool {
   match piece.role {
+    :medallion => false
     :cap => piece.name == "0"
     :corner => @options.is_symmetric and piece.stretch % 2 == 1
     :motif | :connector | :plain => {
