@@ -19,7 +19,6 @@ import ./spacing
 import ./split { split }
 import ./strand { Berth }
 import ./symmetry
-import ./track { Track }
 import ./validate { InvalidInput }
 
 // What's the same for every stretch. For a symmetric border, `symmetric_parts` says which parts are
@@ -32,8 +31,9 @@ type Job {
   mirrors_plain: Bool = false,
 } where (symmetric_parts is not none) == options.is_symmetric
 
-// A stretch that's being laid out. Its motifs and connectors have to fill its course.
-type Side { course: Course, run: read Run }
+// A stretch that's being laid out. Its motifs and connectors have to fill its course. With
+// symmetry, what lies further along it than `mirror` is reflected.
+type Side { course: Course, run: read Run, mirror: F64 }
 
 pub fn lay_out(path: Outline, pattern: Pattern, options: Options, marks: [Mark]) -> Border {
   validate.check_options(options)
@@ -118,12 +118,15 @@ fn Job.new(pattern: Pattern, options: Options, runs: [Run]) -> Job {
 fn Job.side(self, run: Run) -> Side {
   (track, start, end) = (run.leg.track, run.start, run.end)
 
-  // A symmetric row is centered on the stretch, even if its two ends take different amounts.
-  margin = if @options.is_symmetric { max(start.clear, end.clear) } else { 0.0 }
+  // A symmetric row is centered on the stretch, even if its two ends take different amounts. But
+  // nothing is padded to match a medallion or an opening.
+  is_centered = not run.leg.start.is_mark() and not run.leg.end.is_mark()
+  margin = if @options.is_symmetric and is_centered { max(start.clear, end.clear) } else { 0.0 }
   (from, to) = (max(start.clear, margin), track.length() - max(end.clear, margin))
 
   // On a short stretch, the two ends may leave no room at all.
-  Side { course: Course { track, from, to: max(from, to), options: @options }, run }
+  course = Course { track, from, to: max(from, to), options: @options }
+  Side { course, run, mirror: (if is_centered { track.length() } else { from + to }) / 2.0 }
 }
 
 // Returns each side's row, or none if it's to be plain.
@@ -245,29 +248,29 @@ fn Job.spots(self, side: Side, choice: Row?) -> List<Spot> {
   Course { track, from, to, .. } = side.course
   Run { start, end, .. } = side.run
   (first, last) = (start.covered, track.length() - end.covered)
-  row = choice else return @plain_spots(track, first, last, start.is_askew or end.is_askew)
+  row = choice else return @plain_spots(side, first, last, start.is_askew or end.is_askew)
 
-  @plain_spots(track, first, from, start.is_askew)
+  @plain_spots(side, first, from, start.is_askew)
     + @row_spots(side, row)
-    + @plain_spots(track, to, last, end.is_askew)
+    + @plain_spots(side, to, last, end.is_askew)
 }
 
-fn Job.plain_spots(self, track: Track, from: F64, to: F64, is_askew: Bool) -> List<Spot> {
+fn Job.plain_spots(self, side: Side, from: F64, to: F64, is_askew: Bool) -> List<Spot> {
   // A gap of less than a tick is only rounding, and gets nothing unless it has an edge to reach.
-  (middle, tick) = (track.length() / 2.0, @options.tick())
+  (mirror, tick) = (side.mirror, @options.tick())
   if to - from < tick {
-    return if is_askew { [@plain_spot(track, from, max(from, to))] } else { [] }
+    return if is_askew { [@plain_spot(mirror, from, max(from, to))] } else { [] }
   }
 
-  if @mirrors_plain and from + tick <= middle <= to - tick {
-    return [@plain_spot(track, from, middle), @plain_spot(track, middle, to)]
+  if @mirrors_plain and from + tick <= mirror <= to - tick {
+    return [@plain_spot(mirror, from, mirror), @plain_spot(mirror, mirror, to)]
   }
 
-  [@plain_spot(track, from, to)]
+  [@plain_spot(mirror, from, to)]
 }
 
-fn Job.plain_spot(self, track: Track, from: F64, to: F64) -> Spot {
-  slot = Slot { from, to, is_mirrored: @mirrors_plain and from + to > track.length() }
+fn Job.plain_spot(self, mirror: F64, from: F64, to: F64) -> Spot {
+  slot = Slot { from, to, is_mirrored: @mirrors_plain and from + to > 2.0 * mirror }
   Spot { tile: @pattern.plain, role: :plain, is_rigid: false, slot }
 }
 

@@ -7,6 +7,9 @@ import ./trail { Trail }
 // What a leg ends at. Only a ring has a join. An opening may have a cap for that edge.
 pub type Stop = join | tip | corner | opening(Tile?) | medallion
 
+// Says whether it lies inside a side, where a corner or a tip would end one.
+pub fn Stop.is_mark(self) -> Bool { self is :opening(_) | :medallion }
+
 // `from` and `to` are distances along the trail.
 pub data Leg { track: Track, from: F64, to: F64, start: Stop, end: Stop }
 
