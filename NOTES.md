@@ -113,7 +113,8 @@ Symmetry
   room, unless that mark takes the mirror's place.
 - A side runs between the corners that openings leave. Openings that have become one count as one, and
   a medallion that's left out doesn't count.
-- A medallion or an opening that's within the tolerance of its side's midpoint is moved onto it.
+- If a side's only opening is within the tolerance of its midpoint, it's moved onto it. So is the only
+  medallion of a side that has no opening, if it fits there.
 - Caps and corner pieces are only mirror images if both ends of the side have the same one. Every other
   corner piece is reversed for that, which leaves one side out if a frame has an odd number. Corners
   that have vanished aren't counted.

@@ -8,8 +8,15 @@ import ./plane { distance }
 import ./track { Track }
 
 // The part of a track that a row has to fill. A symmetric row fills the first half, and has to suit
-// the second as well, which may bend differently.
-pub data Course { track: read Track, from: F64, to: F64, options: Options }
+// the second as well, which may bend differently. If a mark takes the mirror's place, the row fills
+// all of it, and the second half is on the `twin`, which is measured back from its end.
+pub data Course {
+  track: read Track,
+  from: F64,
+  to: F64,
+  options: Options,
+  twin: read Track? = none,
+}
 
 // Half 0 is the row itself. Half 1 is its reflection, whose distances are those of the row.
 pub type Half = Int where 0 <= it <= 1
@@ -27,7 +34,7 @@ pub fn Post.mean_start(self) -> F64 { (@start(0) + @start(1)) / 2.0 }
 pub fn Post.mean_end(self) -> F64 { (@end(0) + @end(1)) / 2.0 }
 
 pub fn Course.row_end(self) -> F64 {
-  if @options.is_symmetric { (@from + @to) / 2.0 } else { @to }
+  if @options.is_symmetric and @twin is none { (@from + @to) / 2.0 } else { @to }
 }
 
 pub fn Course.room(self) -> Ticks { @options.ticks(@row_end() - @from) }
@@ -49,11 +56,12 @@ pub fn Course.taken_from(self, half: Half, start: F64, width: F64) -> F64 {
 }
 
 fn Course.chord(self, half: Half, a: F64, b: F64) -> F64 {
-  (near, far) = if half == 0 { (a, b) } else { (@reflect(a), @reflect(b)) }
-  distance(@track.point(near), @track.point(far))
+  if half == 0 { return distance(@track.point(a), @track.point(b)) }
+  track = @twin else @track
+  distance(track.point(@reflect(a)), track.point(@reflect(b)))
 }
 
-pub fn Course.reflect(self, along: F64) -> F64 { @from + @to - along }
+pub fn Course.reflect(self, along: F64) -> F64 { (@twin?.length() else (@from + @to)) - along }
 
 // Across a right angle, a motif hangs over by 0.207 of its width. Much beyond that, it would lie
 // across the path and not along it.

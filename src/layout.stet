@@ -5,7 +5,7 @@ import ./course { Course, Half, Post }
 import ./draw { Slot }
 import ./joint { Frame }
 import ./landing { land }
-import ./leg { Leg, Opening, legs_of }
+import ./leg { Leg, Opening, is_midway, legs_of }
 import ./mark { Mark }
 import ./medallion { Medallion, Setter }
 import ./options { Options }
@@ -33,7 +33,10 @@ type Job {
 
 // A stretch that's being laid out. Its motifs and connectors have to fill its course. With
 // symmetry, what lies further along it than `mirror` is reflected.
-type Side { course: Course, run: read Run, mirror: F64 }
+//
+// The two stretches beside a mark on the mirror have the same course, and so the same row or none.
+// The second `is_twin`, and only draws that row's reflection.
+type Side { course: Course, run: read Run, mirror: F64, is_twin: Bool = false }
 
 pub fn lay_out(path: Outline, pattern: Pattern, options: Options, marks: [Mark]) -> Border {
   validate.check_options(options)
@@ -89,7 +92,7 @@ fn Job.best_border(self, runs: [Run], is_closed: Bool) -> Border {
 }
 
 fn Job.border(self, runs: [Run], is_closed: Bool) -> Border {
-  sides = runs.map(run => @side(run))
+  sides = @sides(runs, is_closed)
   var border = Border { pieces: [], stretches: [], reports: [] }
   for i, row in @choose_rows(sides, is_closed) { @add_stretch(edit border, sides[i], row) }
   border
@@ -113,6 +116,34 @@ fn Job.new(pattern: Pattern, options: Options, runs: [Run]) -> Job {
 
   mirrors_plain = not symmetry.is_symmetric(pattern.plain.stretched_to(longest), options.tolerance)
   Job { pattern, options, parts, symmetric_parts, mirrors_plain }
+}
+
+fn Job.sides(self, runs: [Run], is_closed: Bool) -> List<Side> {
+  var sides = runs.map(run => @side(run))
+  if not @options.is_symmetric { return sides }
+
+  for i in 0..runs.size - (if is_closed { 0 } else { 1 }) {
+    next = (i + 1) % runs.size
+    course = @shared_course(runs[i], runs[next]) else continue
+    sides[i] = Side { course, run: runs[i], mirror: F64.infinity() }
+    sides[next] = Side { course, run: runs[next], mirror: -F64.infinity(), is_twin: true }
+  }
+
+  sides
+}
+
+// Returns none unless two runs are all of a side, and the mark between them is on its midpoint.
+fn Job.shared_course(self, first: Run, second: Run) -> Course? {
+  (track, twin) = (first.leg.track, second.leg.track)
+  if first.leg.start.is_mark() or not first.leg.end.is_mark() or second.leg.end.is_mark() {
+    return none
+  }
+
+  if not is_midway(track.length(), twin.length(), @options) { return none }
+
+  from = max(first.start.clear, second.end.clear)
+  to = min(track.length() - first.end.clear, twin.length() - second.start.clear)
+  Course { track, from, to: max(from, to), options: @options, twin }
 }
 
 fn Job.side(self, run: Run) -> Side {
@@ -172,7 +203,9 @@ fn Job.links(self, sides: [Side], is_closed: Bool) -> List<Link> {
 // Says whether a row is of the kind that a side needs, and fills it. Curves are left to the tests.
 spec fn Job.suits(self, side: Side, space: Space, row: Row) -> Bool {
   is_ring = side.course.track.is_ring
-  is_right_kind = if @symmetric_parts is some(symmetric) {
+  is_right_kind = if side.course.twin is not none {
+    space.is_running(row, true)
+  } else if @symmetric_parts is some(symmetric) {
     space.is_half(row, symmetric, is_ring)
   } else if is_ring {
     space.is_ring(row)
@@ -196,7 +229,9 @@ fn Job.fits(self, side: Side, space: Space, is_opening: Bool = false) -> List<Fi
     @rules_out(side, space)
   }
 
-  best = if @symmetric_parts is some(symmetric) {
+  best = if side.course.twin is not none {
+    space.leading_fit()
+  } else if @symmetric_parts is some(symmetric) {
     space.mirrored_fit(symmetric, side.course.track.is_ring)
   } else if side.course.track.is_ring {
     space.ring_fit()
@@ -245,9 +280,15 @@ fn Job.add_stretch(self, edit border: Border, side: Side, choice: Row?) {
 }
 
 fn Job.spots(self, side: Side, choice: Row?) -> List<Spot> {
-  Course { track, from, to, .. } = side.course
-  Run { start, end, .. } = side.run
-  (first, last) = (start.covered, track.length() - end.covered)
+  course = side.course
+  (from, to) = if side.is_twin {
+    (course.reflect(course.to), course.reflect(course.from))
+  } else {
+    (course.from, course.to)
+  }
+
+  Run { leg, start, end, .. } = side.run
+  (first, last) = (start.covered, leg.track.length() - end.covered)
   row = choice else return @plain_spots(side, first, last, start.is_askew or end.is_askew)
 
   @plain_spots(side, first, from, start.is_askew)
@@ -294,7 +335,8 @@ fn Job.row_spots(self, side: Side, row: Row) -> List<Spot> {
     }
   }
 
-  spots + reflections.reversed()
+  if course.twin is none { return spots + reflections.reversed() }
+  if side.is_twin { reflections.reversed() } else { spots }
 }
 
 fn spot(part: Part, slot: Slot, overhang: Overhang) -> Spot {

@@ -26,6 +26,7 @@ type Rim { along: F64, capped_by: Size? = none }
 pub fn legs_of(trail: Trail, openings: [Opening], depth: F64, options: Options) -> List<Leg> {
   var cuts = merged(cuts_of(trail, openings), trail, options.tolerance)
   if cuts.is_empty() { return [] }
+  if options.is_symmetric { center_openings(edit cuts, trail, options) }
   if trail.is_closed { cuts.push(cuts[0].moved(trail.length())) }
 
   List.filled_by(cuts.size - 1, i => {
@@ -83,6 +84,27 @@ fn merged(sorted: [Cut], trail: Trail, tolerance: F64) -> List<Cut> {
   }
 
   []
+}
+
+// Says whether a mark with these lengths before and after it is on the midpoint of its side.
+pub fn is_midway(before: F64, after: F64, options: Options) -> Bool {
+  (after - before).abs() / 2.0 <= options.tolerance + options.tick()
+}
+
+// If a side's only opening is nearly on its midpoint, it's moved there, so that its two legs match.
+fn center_openings(edit cuts: List<Cut>, trail: Trail, options: Options) {
+  last = cuts.size - 1
+  for i in 0..cuts.size {
+    if not cuts[i].stop.is_mark() or not trail.is_closed and (i == 0 or i == last) { continue }
+    previous = cuts.get(i - 1) else cuts[last].moved(-trail.length())
+    next = cuts.get(i + 1) else cuts[0].moved(trail.length())
+    (before, after) = (cuts[i].from.along - previous.to.along, next.from.along - cuts[i].to.along)
+    if not previous.stop.is_mark()
+        and not next.stop.is_mark()
+        and is_midway(before, after, options) {
+      cuts[i] = cuts[i].moved((after - before) / 2.0)
+    }
+  }
 }
 
 fn Cut.reaches(self, next: Cut, tolerance: F64) -> Bool {

@@ -3,7 +3,7 @@ import ./course { max_overhang, widen }
 import ./draw { Slot, place, placed_outlines, placed_section }
 import ./gap { slack_ticks }
 import ./joint { End, Fitting }
-import ./leg { Leg, Stop }
+import ./leg { Leg, Stop, is_midway }
 import ./options { Options }
 import ./pattern { Tile }
 import ./plane { Placement, distance, point }
@@ -97,7 +97,12 @@ fn Seat.moved(self, by: F64) -> Seat {
 
 fn Setter.divide(self, run: Run, seats: [Seat]) -> List<Run> {
   Run { leg, start, end, .. } = run
-  inner = seats.map(seat => seat.junction(leg.from))
+  inner = if @centered(run, seats) is some(seat) {
+    [seat.junction(leg.from)]
+  } else {
+    seats.map(seat => seat.junction(leg.from))
+  }
+
   junctions = if leg.track.is_ring {
     inner + [Junction { ..inner[0], along: inner[0].along + @trail.length() }]
   } else {
@@ -115,6 +120,15 @@ fn Setter.divide(self, run: Run, seats: [Seat]) -> List<Run> {
       end: last.arrival,
     }
   })
+}
+
+// If a side's only medallion is nearly on its mirror, it's moved there, so that its two runs match.
+fn Setter.centered(self, run: Run, seats: [Seat]) -> Seat? {
+  [seat] = seats else return none
+  Leg { track, start, end, .. } = run.leg
+  if not @options.is_symmetric or track.is_ring or start.is_mark() or end.is_mark() { return none }
+  if not is_midway(seat.center, track.length() - seat.center, @options) { return none }
+  @seat(seat.tile, track.length() / 2.0, run, [])
 }
 
 // The seat's run begins at `offset` along the trail.

@@ -117,6 +117,19 @@ pub fn Space.running_fits(self, is_opening: Bool = false) -> List<Fit> {
   fits
 }
 
+// Returns the best row from the first connector to any other, which is one that leads up to a mark
+// on the mirror.
+pub fn Space.leading_fit(self) -> Fit? {
+  claim if result is some(fit) { @is_running(fit.row, true) and @is_sound(fit) }
+  claim every other: Row {
+    if @curve is none and @is_running(other, true) and @is_filled_by(other) {
+      result is some(fit) and fit.misfit <= @stretching(other)
+    }
+  }
+
+  @running_fits(true).min_by(fit => (fit.overlaps, fit.misfit))
+}
+
 // Lists the spans of the runs that begin at one part, by their size, up to a lap and one more part.
 fn Space.running_totals(self, first: Size) -> List<Span> {
   claim result.size == @cycle.size + 2

@@ -18,12 +18,13 @@ pub fn straightened(parts: [Part?], course: Course) -> Space {
 
 // Returns the most that a rigid motif can hang over at one end, anywhere on the course.
 fn worst_overhang(width: F64, course: Course) -> F64 {
-  Course { track, from, to, options } = course
-  widen(
-    width,
-    options,
-    extra => track.shortest_chord(width + 2.0 * extra, from - extra, to + extra),
-  )
+  Course { track, from, to, options, .. } = course
+  widen(width, options, extra => {
+    taken = width + 2.0 * extra
+    own = track.shortest_chord(taken, from - extra, to + extra)
+    twin = course.twin else return own
+    min(own, twin.shortest_chord(taken, course.reflect(to + extra), course.reflect(from - extra)))
+  })
 }
 
 fn cycle(parts: [Part?], overhangs: [F64], course: Course) -> List<Span> {
