@@ -3,23 +3,20 @@ import ./border { Border, Problem, Stretch }
 import ./chain { Link, chain, continues, leaves_least_plain }
 import ./course { Course, Half, Post }
 import ./draw { Slot }
-import ./joint { Frame }
-import ./landing { land }
-import ./leg { Leg, Opening, is_midway, legs_of }
+import ./leg { Leg, is_midway }
 import ./mark { Mark }
-import ./medallion { Medallion, Setter }
 import ./options { Options }
 import ./outline { Outline }
-import ./pattern { Depth, Part, Pattern }
+import ./pattern { Part, Pattern }
+import ./plan { runs_along }
 import ./ring
 import ./row { Fit, Row, Space }
-import ./run { Run, keep_apart, runs_of }
+import ./run { Run }
 import ./sew { Overhang, Spot, Strip }
 import ./spacing
-import ./split { split }
 import ./strand { Berth }
 import ./symmetry
-import ./validate { InvalidInput }
+import ./validate
 
 // What's the same for every stretch. For a symmetric border, `symmetric_parts` says which parts are
 // their own mirror images, and `mirrors_plain` says that the fallback isn't.
@@ -44,35 +41,7 @@ pub fn lay_out(path: Outline, pattern: Pattern, options: Options, marks: [Mark])
   validate.check_pattern(pattern, options.tolerance)
   for mark in marks { validate.check_mark(mark, options.tolerance) }
 
-  var trail = split(path, options.corner_angle, options.tolerance) else fail InvalidInput.empty_path
-  validate.check_length(trail.length(), options.tolerance)
-
-  landings = land(marks.map(mark => mark.at), path, trail, options)
-  var openings = List<Opening>(), medallions = List<Medallion>()
-  for i, mark in marks {
-    match mark.kind {
-      :corner => trail.add_corner(landings[i], options.tolerance)
-      :medallion(tile) => medallions.push(Medallion { center: landings[i], tile })
-      :opening(length, cap) => openings.push(Opening { center: landings[i], length, cap })
-    }
-  }
-
-  depth = pattern.depth(options.tolerance)
-  legs = legs_of(trail, openings, depth.greatest(), options)
-  if legs.is_empty() { fail InvalidInput.no_path_left }
-
-  ends = Frame { legs, is_closed: path.is_closed, pattern, depth, options }.ends()
-  var runs = runs_of(legs, ends)
-  if not openings.is_empty() {
-    uncut = legs_of(trail, [], depth.greatest(), options)
-    keep_apart(
-      edit runs,
-      Frame { legs: uncut, is_closed: path.is_closed, pattern, depth, options },
-      trail,
-    )
-  }
-
-  runs = Setter { trail, depth: depth.greatest(), options }.set(medallions, runs)
+  runs = runs_along(path, pattern, options, marks)
   Job(pattern, options, runs).best_border(runs, path.is_closed)
 }
 

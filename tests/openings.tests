@@ -113,6 +113,11 @@ test "a corner that has vanished only keeps room if its sides would overlap" {
   expect plain_at_spike([Mark.opening(94, 0, 12)]) == ""
 }
 
+test "a marked corner that has vanished makes no difference" {
+  marks = [Mark.opening(96, 0, 4), Mark.corner(96, 0)]
+  expect plain_at_spike(marks) == plain_at_spike(marks[..1])
+}
+
 test "the first stretch is the first that begins at or after the start" {
   path = Outline.at(52, 0).line_to(104, 0).line_to(104, 78).line_to(0, 78).line_to(0, 0).closed()
   starts = [40.0, 42.0, 50.0, 70.0].map(x => {
