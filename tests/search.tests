@@ -2,17 +2,17 @@
 // number and every turn a right angle, so that many fits are exact, and the search needs no
 // rounding.
 import ornament {
-  Border, Corner, Elastic, Options, Outline, Pattern, Problem, Step, Tile, decorate,
+  Border, Corner, Elastic, Mark, Options, Outline, Pattern, Problem, Step, Tile, decorate,
 }
 import random { Rng }
 import ./helpers { line, problems }
 
 // A missing connector has no length.
-type Part { least: F64, natural: F64, most: F64, is_lopsided: Bool = false }
+pub data Part { least: F64, natural: F64, most: F64, is_lopsided: Bool = false }
 
 // The parts are connectors and motifs by turns, from the connector that leads to the first motif. A
 // cap or a reach of zero stands for no such piece.
-type Puzzle {
+pub data Puzzle {
   parts: List<Part>,
   depth: F64,
   caps: [F64; 2],
@@ -21,7 +21,7 @@ type Puzzle {
   is_closed: Bool,
 }
 
-fn whole(edit rng: Rng, low: Int, high: Int) -> F64 { F64(rng.between(low, high)) }
+pub fn whole(edit rng: Rng, low: Int, high: Int) -> F64 { F64(rng.between(low, high)) }
 
 fn random_parts(edit rng: Rng, rigid_chance: F64) -> List<Part> {
   List.filled_by(2 * rng.between(1, 3), at => {
@@ -43,7 +43,7 @@ fn random_parts(edit rng: Rng, rigid_chance: F64) -> List<Part> {
   })
 }
 
-fn random_puzzle(seed: Int) -> Puzzle {
+pub fn random_puzzle(seed: Int) -> Puzzle {
   var rng = random.new(seed)
   (parts, is_closed) = (random_parts(edit rng, 0.6), rng.chance(0.5))
   sizes = List.filled_by(4, _ => if rng.chance(0.5) { whole(edit rng, 1, 12) } else { 0.0 })
@@ -87,7 +87,7 @@ fn steps_of(parts: [Part]) -> List<Step> {
 }
 
 // An open path is a staircase, so it turns both ways.
-fn Puzzle.border(self, options: Options) -> Border {
+pub fn Puzzle.path(self) -> Outline {
   var path = Outline.at(0, 0)
   for i, side in @sides {
     end = path.end()
@@ -98,7 +98,10 @@ fn Puzzle.border(self, options: Options) -> Border {
     }
   }
 
-  if @is_closed { path = Outline.rectangle(0, 0, @sides[0], @sides[1]) }
+  if @is_closed { Outline.rectangle(0, 0, @sides[0], @sides[1]) } else { path }
+}
+
+pub fn Puzzle.border(self, options: Options, marks: [Mark] = []) -> Border {
   plain = Tile { name: "_", width: 1, outlines: [Outline.at(0, @depth).line_to(1, @depth)] }
   var pattern = Pattern { steps: steps_of(@parts), plain }
   if @caps[0] > 0.0 { pattern.start_cap = Tile.line(@caps[0]) }
@@ -107,7 +110,7 @@ fn Puzzle.border(self, options: Options) -> Border {
     pattern.corners.push(Corner { name: "L", reach: @reach, outlines: [] })
   }
 
-  decorate(path, pattern, options)
+  decorate(@path(), pattern, options, marks)
 }
 
 // Joint `at` is where the side with that number starts.
@@ -174,7 +177,7 @@ fn misfit(row: [Part], room: F64) -> F64? {
 }
 
 // The same for the row that a stretch was given, or none if it's plain.
-fn drawn_misfit(parts: [Part], border: Border, stretch: Int, room: F64) -> F64? {
+pub fn drawn_misfit(parts: [Part], border: Border, stretch: Int, room: F64) -> F64? {
   pieces =
     border.pieces.filter(piece => piece.stretch == stretch and piece.role is :motif | :connector)
   if pieces.is_empty() { return none }
@@ -185,7 +188,7 @@ fn drawn_misfit(parts: [Part], border: Border, stretch: Int, room: F64) -> F64? 
 }
 
 // Returns the least misfit of any row that runs from one connector to another.
-fn running_misfit(parts: [Part], first: Int, last: Int, room: F64) -> F64? {
+pub fn running_misfit(parts: [Part], first: Int, last: Int, room: F64) -> F64? {
   var misfits = List<F64>(), count = (last - first - 2).floor_mod(parts.size) + 3
   while run_of(parts, first, count).sum(part => part.least) <= room {
     if misfit(run_of(parts, first, count), room) is some(found) { misfits.push(found) }
@@ -216,7 +219,14 @@ fn least_cost(parts: [Part], rooms: [F64], first: Int, finish: Int?) -> Cost? {
 
 test "the counts leave the least plain, and then stretch least" (seed: Int) {
   puzzle = random_puzzle(seed)
-  (parts, rooms, border) = (puzzle.parts, puzzle.rooms(false), puzzle.border(Options {}))
+  border = puzzle.border(Options {})
+  why_plain = expect_best_counts(puzzle, puzzle.rooms(false), border)
+  expect problems(border) == puzzle.problems(i => why_plain[i])
+}
+
+// Returns the problem that's due for each stretch.
+pub fn expect_best_counts(puzzle: Puzzle, rooms: [F64], border: Border) -> List<Problem?> {
+  parts = puzzle.parts
   connectors = List.filled_by(parts.size / 2, i => 2 * i)
 
   // A closed border doesn't start with a later motif just to stretch less.
@@ -234,7 +244,7 @@ test "the counts leave the least plain, and then stretch least" (seed: Int) {
   }
 
   expect best is some((least, _, gentlest)) and plain == least and strain.is_near(gentlest, 1e-9)
-  expect problems(border) == puzzle.problems(i => {
+  List.filled_by(rooms.size, i => {
     if misfits[i] is not none { return none }
     could_fit =
       connectors.any(a => connectors.any(b => running_misfit(parts, a, b, rooms[i]) is not none))
@@ -244,7 +254,7 @@ test "the counts leave the least plain, and then stretch least" (seed: Int) {
 
 // Returns the misfit of the best row that reads the same both ways. A line's begins with the first
 // connector, and a ring's is mirrored at its join too, through that connector or the first motif.
-fn mirrored_misfit(parts: [Part], room: F64, is_ring: Bool) -> F64? {
+pub fn mirrored_misfit(parts: [Part], room: F64, is_ring: Bool) -> F64? {
   var found = List<(Int, F64)>()
   for first in 0..(if is_ring { 2 } else { 1 }) {
     for count in 2..=2 * ((room.ceil().to_int() else 0) + 2) {
