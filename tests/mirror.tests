@@ -33,7 +33,7 @@ fn is_on(p: Point, outline: Outline) -> Bool {
 }
 
 // Says whether reflecting each of a piece's outlines puts it on the same outline of its twin.
-fn mirrors(piece: Piece, twin: Piece, a: Point, b: Point) -> Bool {
+pub fn mirrors(piece: Piece, twin: Piece, a: Point, b: Point) -> Bool {
   if (piece.role, piece.name) != (twin.role, twin.name) { return false }
   for at, outline in piece.outlines {
     if not outline.points().all(p => is_on(reflected(p, a, b), twin.outlines[at])) { return false }
@@ -120,7 +120,7 @@ test "however a side bends, rigid twins are drawn as far from its ends, and face
 }
 
 // Each of these is its own reflection in the y axis, and has no corner there.
-fn even_path(edit rng: Rng) -> Outline {
+pub fn even_path(edit rng: Rng) -> Outline {
   (x, y) = (between(edit rng, 10, 80), between(edit rng, 10, 90))
   (lean, radius) = (between(edit rng, 1, 120), between(edit rng, 1, 30))
 

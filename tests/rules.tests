@@ -5,7 +5,11 @@ import ./helpers { is_near }
 import ./scenes { Kind, Scene, neighbors, number, random_scene }
 
 test "the pieces cover the path once, and their outlines meet" (kind: Kind, seed: Int) {
-  scene = random_scene(kind, seed)
+  expect_covered_once(random_scene(kind, seed))
+}
+
+pub fn expect_covered_once(scene: Scene) {
+  has_openings = scene.marks.any(mark => mark.kind is :opening(_, _))
   Border { pieces, stretches, .. } = scene.border()
   length = stretches.sum(stretch => stretch.length)
   expect pieces.all(piece => piece.from <= piece.to)
@@ -16,6 +20,9 @@ test "the pieces cover the path once, and their outlines meet" (kind: Kind, seed
     passed = if a.stretch != b.stretch or j == 0 { stretches[a.stretch].length } else { 0.0 }
     expect (a.to - passed).is_near(b.from, 1e-4)
 
+    // Where two stretches have no piece in common, an opening may part them.
+    if has_openings and passed > 0.0 and b.role is not :corner | :medallion { continue }
+
     // Two rigid pieces can't be drawn to each other.
     if a.placement is not none and b.placement is not none { continue }
     ends = [b.outlines[0].start, b.outlines[0].end()]
@@ -24,7 +31,10 @@ test "the pieces cover the path once, and their outlines meet" (kind: Kind, seed
 }
 
 test "a rigid piece keeps every distance within it" (kind: Kind, seed: Int) {
-  scene = random_scene(kind, seed)
+  expect_undistorted(random_scene(kind, seed))
+}
+
+pub fn expect_undistorted(scene: Scene) {
   for piece in scene.border().pieces {
     artwork = scene.rigid_artwork_of(piece) else continue
     drawn = artwork.flat_map(outline => outline.points())
@@ -48,7 +58,7 @@ test "nor in the scenes where it once was" {
   expect_within_limits(random_scene(:wild, each(11, 23, 70, 5417, 15656, 9432)))
 }
 
-fn expect_within_limits(scene: Scene) {
+pub fn expect_within_limits(scene: Scene) {
   for piece in scene.border().pieces {
     Elastic { tile, min_scale, max_scale } = scene.elastic_of(piece) else continue
     expect min_scale - 1e-4 <= (piece.to - piece.from) / tile.width <= max_scale + 1e-4
@@ -61,8 +71,16 @@ fn expect_within_limits(scene: Scene) {
 }
 
 test "whole motifs follow in order, and a stretch without any is reported" (kind: Kind, seed: Int) {
-  scene = random_scene(kind, seed)
-  border = decorate(scene.path, scene.pattern, Options { ..scene.options, is_symmetric: false })
+  expect_in_order(random_scene(kind, seed))
+}
+
+pub fn expect_in_order(scene: Scene) {
+  border = decorate(
+    scene.path,
+    scene.pattern,
+    Options { ..scene.options, is_symmetric: false },
+    scene.marks,
+  )
 
   // A plain stretch is listed as none.
   var motifs = List<Int?>()

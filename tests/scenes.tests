@@ -1,11 +1,11 @@
 // Random paths and patterns, whose artwork shows where each piece was really drawn.
 import ornament {
-  Border, Corner, Elastic, Options, Outline, Pattern, Piece, Point, Step, Tile, decorate,
+  Border, Corner, Elastic, Mark, Options, Outline, Pattern, Piece, Point, Step, Tile, decorate,
 }
 import random { Rng }
 import ./helpers { between, elbow, flag, hem, line, rosette, rounded_frame }
 
-pub data Scene { path: Outline, pattern: Pattern, options: Options }
+pub data Scene { path: Outline, pattern: Pattern, options: Options, marks: List<Mark> = [] }
 
 // A wild scene has any corners and curves. A smooth one has an everyday path, and its motifs often
 // have no connector between them. An odd one is wild, but takes other turns for corners, and has
@@ -23,7 +23,7 @@ pub fn random_scene(kind: Kind, seed: Int) -> Scene {
   }
 }
 
-pub fn Scene.border(self) -> Border { decorate(@path, @pattern, @options) }
+pub fn Scene.border(self) -> Border { decorate(@path, @pattern, @options, @marks) }
 
 // Some tests name seeds that once failed, so this has to go on drawing the same numbers.
 fn wild_scene(edit rng: Rng) -> Scene {
@@ -127,7 +127,7 @@ fn smooth_path(edit rng: Rng) -> Outline {
 }
 
 // Every tile's first outline is a rail beside the path, and its second is the path itself.
-fn lopsided(name: Str, width: F64) -> Tile {
+pub fn lopsided(name: Str, width: F64) -> Tile {
   var tile = flag(name, width)
   tile.outlines.insert(1, line(width))
   tile
@@ -155,7 +155,8 @@ fn corner(name: Str, turn: F64, reach: F64) -> Corner {
   piece
 }
 
-// Every tile is named by its position in the pattern.
+// Every tile is named by its position in the pattern. An opening's cap comes after the pattern's
+// two.
 pub fn number(piece: Piece) -> Int { piece.name.to_int() else panic("{piece.name} has no number") }
 
 pub fn Scene.elastic_of(self, piece: Piece) -> Elastic? {
@@ -170,9 +171,13 @@ pub fn Scene.elastic_of(self, piece: Piece) -> Elastic? {
 pub fn Scene.rigid_artwork_of(self, piece: Piece) -> List<Outline>? {
   match piece.role {
     :motif => if @pattern.steps[number(piece)].motif is :rigid(tile) { tile.outlines } else { none }
+    :cap if number(piece) >= 2 => {
+      if @marks[number(piece) - 2].kind is :opening(_, cap) { cap?.outlines } else { none }
+    }
     :cap => [@pattern.start_cap, @pattern.end_cap][number(piece)]?.outlines
+    :medallion => if @marks[number(piece)].kind is :medallion(tile) { tile.outlines } else { none }
     :corner => @pattern.corners[number(piece)].outlines
-    :connector | :plain | :medallion => none
+    :connector | :plain => none
   }
 }
 

@@ -25,6 +25,18 @@ pub fn Trace.chord(self, from: F64, to: F64) -> F64 { (@point(to) - @point(from)
 // Returns how far along a point lies, which has to be on the trace. If the trace passes through it
 // more than once, that's the distance which is closest to `near`.
 pub fn Trace.locate(self, p: Point, near: F64) -> F64 {
+  var found = @distances_to(p)
+  if @is_ring {
+    lap = @length()
+    found = found.map(at => at + lap * ((near - at) / lap).round())
+  }
+
+  found.min_by(at => (at - near).abs()) else panic("{p} is off the path")
+}
+
+pub fn Trace.passes_through(self, p: Point) -> Bool { not @distances_to(p).is_empty() }
+
+fn Trace.distances_to(self, p: Point) -> List<F64> {
   var found = List<F64>(), along = 0.0
   for i in 1..@points.size {
     (from, to) = (@points[i - 1], @points[i])
@@ -36,9 +48,5 @@ pub fn Trace.locate(self, p: Point, near: F64) -> F64 {
     along += (to - from).length()
   }
 
-  if @is_ring {
-    found = found.map(at => at + along * ((near - at) / along).round())
-  }
-
-  found.min_by(at => (at - near).abs()) else panic("{p} is off the path")
+  found
 }
