@@ -60,6 +60,9 @@ const ramp_per_miss = 3.0
 // A flattened cusp turns by a little less than 180 degrees.
 const cusp_turn = 170.0
 
+// A turn of up to this many degrees is only rounding. It's below the least `corner_angle`.
+const no_turn = 1e-4
+
 // The joint is at this distance along the stretch.
 pub fn Fitting.piece(self, stretch: Size, along: F64) -> Piece {
   Fitting { name, role, outlines, placement, before, after } = self
@@ -289,17 +292,26 @@ fn gap_at(before: Arm, after: Arm, away: F64) -> F64 {
 pub fn Frame.room_at(self, leg: Size) -> (F64, F64) {
   (before, after) = (@arm((leg + @legs.size - 1) % @legs.size, true, 0), @arm(leg, false, 0))
   turn = @turn(before, after)
-  (@clearance(before, after, turn), @inside(turn).abs())
+  (@clearance(before, after, turn), @inside(before, after, turn).abs())
 }
 
-fn Frame.inside(self, turn: F64) -> F64 {
-  if turn > 0.0 { @depth.high } else { @depth.low }
+// Returns how far the border reaches on the inside of a corner. A marked corner may have no turn of
+// its own, and then the inside is that of the curve which it's on.
+fn Frame.inside(self, before: Arm, after: Arm, turn: F64) -> F64 {
+  away = @options.tolerance
+  bend = if turn.abs() > no_turn {
+    turn
+  } else {
+    turn_between(before.section(away).across, after.section(away).across)
+  }
+
+  if bend > 0.0 { @depth.high } else { @depth.low }
 }
 
 // Returns how far from a corner two bands stop overlapping on the inside of its turn. For straight
 // arms, that's depth * tan(turn / 2). But curves may close in or draw apart, so this searches.
 fn Frame.clearance(self, before: Arm, after: Arm, turn: F64) -> F64 {
-  inside = @inside(turn)
+  inside = @inside(before, after, turn)
 
   // At a cusp the arms may lie on each other, so they also have to part as far as straight ones
   // would.

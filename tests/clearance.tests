@@ -210,6 +210,18 @@ test "two sides that curve alike keep back until their rows just touch" (seed: I
   expect before[before.size - 1].any(p => after[0].any(q => is_near(p, q, 0.01)))
 }
 
+test "nor do they overlap at a corner that's marked on a bend which is tighter than they're deep" {
+  side = each(1.0, -1.0)
+  path = line(100).arc_about(100, 5.0 * side, 90.0 * side).line_to(105, 100.0 * side)
+  angle = F64(each(35..=55)).to_radians()
+  mark = Mark.corner(100.0 + 9.0 * angle.sin(), (5.0 - 9.0 * angle.cos()) * side)
+  border =
+    decorate(path, boxes_between(min(16.0 * side, 0.0), max(16.0 * side, 0.0)), marks: [mark])
+
+  expect border.reports.is_empty()
+  expect row_of(border, 0).all(a => row_of(border, 1).all(b => not overlap(a, b, 0.01)))
+}
+
 test "the fallback fills each miter to its tip, and nothing else is skewed" (
   seed: Int,
   is_symmetric: Bool,
