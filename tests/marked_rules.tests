@@ -81,6 +81,25 @@ test "neighbors meet to within the tolerance, unless an opening parts them" (
   }
 }
 
+test "marks from anywhere, with odd options, still give a border that's near the path" (
+  kind: Kind,
+  seed: Int,
+) {
+  var scene = random_scene(kind, seed), rng = random.stream(seed, 1)
+  scene.options.corner_angle = [0.001, 5.0, 100.0, 180.0][rng.below(4)]
+  scene.options.tolerance = [0.005, 0.1, 0.5][rng.below(3)]
+  for _ in 0..rng.between(1, 12) {
+    [x, y] = List.filled_by(2, _ => 30.0 * F64(rng.between(-6, 6))) else panic("there are two")
+    scene.marks.push(scene.random_mark(edit rng, Point { x, y }))
+  }
+
+  border = scene.border() catch :no_path_left { return }
+  expect border.pieces.all(piece => piece.from <= piece.to)
+  for outline in border.pieces.flat_map(piece => piece.outlines) {
+    expect outline.points().all(p => p.x.abs() <= 221.0 and p.y.abs() <= 221.0)
+  }
+}
+
 fn is_medallion(mark: Mark) -> Bool { mark.kind is :medallion(_) }
 
 test "a medallion that's left out is reported, and the border is as it is without it" (

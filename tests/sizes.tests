@@ -1,6 +1,6 @@
 // Large input. These take a second or two, and time out if the work grows much faster than it has
 // to.
-import ornament { Options, Outline, Pattern, Point, Step, Tile, decorate }
+import ornament { Mark, Options, Outline, Pattern, Point, Step, Tile, decorate }
 import random
 import ./helpers { thread }
 
@@ -28,6 +28,21 @@ test "and along any other path, with or without symmetry" {
 
   options = Options { is_symmetric: each(false, true) }
   expect decorate(path, inscription(1000), options).reports.is_empty()
+}
+
+test "thousands of marks go along a path of many points" {
+  wave = Outline.through(List.filled_by(60_001, i => Point {
+    x: 5.0 * F64(i),
+    y: 20.0 * (F64(i) / 20.0).sin(),
+  }))
+
+  marks = List.filled_by(2997, i => {
+    x = 100.0 * F64(2997 - i)
+    [Mark.corner(x, 0), Mark.medallion(x, 0, Tile.line(20)), Mark.opening(x, 0, 20)][i % 3]
+  })
+
+  border = decorate(wave, inscription(1), Options { is_symmetric: each(false, true) }, marks)
+  expect border.stretches.size == 2998 and border.reports.is_empty()
 }
 
 type Figure = zigzag | ladder | oval | roof | star
