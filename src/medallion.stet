@@ -7,7 +7,7 @@ import ./leg { Leg, Stop, is_midway }
 import ./options { Options }
 import ./pattern { Tile }
 import ./plane { Placement, distance, point }
-import ./run { LeftOut, Run, from_start }
+import ./run { LeftOut, Run }
 import ./track { Track }
 import ./trail { Trail }
 
@@ -23,8 +23,10 @@ type Seat { tile: read Tile, placement: Placement, center: F64, from: F64, to: F
 // A place on the trail at which one run may end, and another begin.
 type Junction { along: F64, stop: Stop, arrival: End, departure: End }
 
-// Returns the runs from the trail's start on, with each medallion either set or noted as left out.
-pub fn Setter.set(self, medallions: [Medallion], take runs: List<Run>) -> List<Run> {
+// Sets each medallion that has room, and returns where the others landed.
+pub fn Setter.set(self, medallions: [Medallion], edit runs: List<Run>) -> List<F64> {
+  if medallions.is_empty() { return [] }
+
   starts = runs.map(run => run.leg.from)
   var seats = List.filled(runs.size, List<Seat>()), left_out = List<F64>()
   for medallion in medallions {
@@ -36,14 +38,11 @@ pub fn Setter.set(self, medallions: [Medallion], take runs: List<Run>) -> List<R
     }
   }
 
-  var divided = List<Run>()
-  for at, run in take runs {
-    if seats[at].is_empty() { divided.push(run) } else { divided.append(@divide(run, seats[at])) }
+  for at, run in replace(edit runs, []) {
+    if seats[at].is_empty() { runs.push(run) } else { runs.append(@divide(run, seats[at])) }
   }
 
-  divided = from_start(divided, @trail, @options.tolerance)
-  @note(edit divided, left_out)
-  divided
+  left_out
 }
 
 fn count_before(seats: [Seat], center: F64) -> Size {
@@ -152,7 +151,7 @@ fn Seat.end_at(self, x: F64, covered: F64) -> End {
 }
 
 // Gives each medallion that was left out to the run that's nearest along the trail.
-fn Setter.note(self, edit runs: List<Run>, left_out: [F64]) {
+pub fn Setter.note(self, edit runs: List<Run>, left_out: [F64]) {
   (starts, tolerance) = (runs.map(run => run.leg.from), @options.tolerance)
   for center in left_out {
     // Where two runs meet, this finds the one that leaves.

@@ -7,7 +7,7 @@ import ./medallion { Medallion, Setter }
 import ./options { Options }
 import ./outline { Outline }
 import ./pattern { Pattern }
-import ./run { Run, keep_apart, runs_of }
+import ./run { Run, begin_at_start, keep_apart, runs_of }
 import ./split { split }
 import ./validate { InvalidInput }
 
@@ -45,5 +45,9 @@ pub fn runs_along(path: Outline, pattern: Pattern, options: Options, marks: [Mar
     keep_apart(edit runs, Frame { legs: uncut, is_closed, pattern, depth, options }, trail)
   }
 
-  Setter { trail, depth: depth.greatest(), options }.set(medallions, runs)
+  setter = Setter { trail, depth: depth.greatest(), options }
+  left_out = setter.set(medallions, edit runs)
+  begin_at_start(edit runs, trail, tolerance)
+  setter.note(edit runs, left_out)
+  runs
 }

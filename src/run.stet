@@ -30,6 +30,7 @@ pub fn Run.reports(self, stretch: Size, why_plain: Problem?) -> List<Report> {
 
 pub fn runs_of(take legs: List<Leg>, ends: [Ends]) -> List<Run> {
   var runs = List<Run>()
+  runs.reserve(legs.size)
   for i, leg in take legs {
     runs.push(Run { leg, start: ends[i].start, end: ends[i].end })
   }
@@ -72,11 +73,12 @@ pub fn keep_apart(edit runs: List<Run>, whole: Frame, trail: Trail) {
 fn keep_clear(edit end: End, clear: F64) { end.clear = max(end.clear, clear) }
 
 // Puts first the run that begins at or next after the trail's start.
-pub fn from_start(take runs: List<Run>, trail: Trail, tolerance: F64) -> List<Run> {
+pub fn begin_at_start(edit runs: List<Run>, trail: Trail, tolerance: F64) {
   first = runs.find_min_by(run => trail.wrapped(run.leg.from + tolerance / 2.0))
     else panic("there's a run")
-  var earlier = runs
-  var later = earlier.split_off(first)
-  later.append(earlier)
-  later
+  if first == 0 { return }
+
+  runs[..first].reverse()
+  runs[first..].reverse()
+  runs.reverse()
 }
