@@ -1,9 +1,19 @@
 // Prints a sampler of borders as SVG, and logs whatever couldn't be fitted.
 import markup
-import ornament { Options, Outline, Pattern, Piece, Point, decorate }
-import ./patterns { front, hem, laurel }
+import ornament { Border, Mark, Options, Outline, Pattern, Piece, Point, decorate }
+import ./patterns { crest, finial, front, hem, laurel, rounded_laurel }
 
-type Sample { title: Text, path: Outline, pattern: Pattern, is_symmetric: Bool = false }
+type Sample {
+  title: Text,
+  path: Outline,
+  pattern: Pattern,
+  is_symmetric: Bool = false,
+  marks: List<Mark> = [],
+}
+
+fn Sample.border(self) -> Border {
+  decorate(@path, @pattern, Options { is_symmetric: @is_symmetric }, @marks)
+}
 
 fn samples() -> List<Sample> {
   frame = Outline.rectangle(40, 40, 480, 320)
@@ -19,7 +29,31 @@ fn samples() -> List<Sample> {
     Sample { title: "star", path: star(725, 555, 150, 75), pattern: hem() },
     // The middle leg shows the fallback: no whole number of motifs fits it.
     Sample { title: "front", path: weather.line_to(550, 545), pattern: front() },
+    rounded_certificate(),
   ]
+}
+
+// It has a piece on each rounded corner, an opening for its title, and a crest at its foot.
+fn rounded_certificate() -> Sample {
+  top = Outline.at(90, 750).line_to(810, 750).arc_about(810, 800, 90)
+  half = top.line_to(860, 1030).arc_about(810, 1030, 90)
+  most = half.line_to(90, 1080).arc_about(90, 1030, 90)
+  path = most.line_to(40, 800).arc_about(90, 800, 90).closed()
+
+  corners = [
+    Mark.corner(40, 750),
+    Mark.corner(860, 750),
+    Mark.corner(860, 1080),
+    Mark.corner(40, 1080),
+  ]
+  marks = corners[..] + [Mark.opening(450, 750, 260, finial()), Mark.medallion(450, 1080, crest())]
+  Sample {
+    title: "rounded certificate",
+    path,
+    pattern: rounded_laurel(),
+    is_symmetric: true,
+    marks,
+  }
 }
 
 fn star(x: F64, y: F64, outer: F64, inner: F64) -> Outline {
@@ -50,13 +84,14 @@ fn draw(piece: Piece) -> List<Html> {
 }
 
 fn main() {
-  var elements = List<Html>()
+  title: Html = "<text x='450' y='762' font-size='36' text-anchor='middle'>Certificate</text>\n"
+  var elements: List<Html> = [title]
   for sample in samples() {
-    border = decorate(sample.path, sample.pattern, Options { is_symmetric: sample.is_symmetric })
+    border = sample.border()
     for report in border.reports { Log.line("{sample.title}: {report}") }
     for piece in border.pieces { elements.append(draw(piece)) }
   }
 
-  page: Html = "<svg xmlns='http://www.w3.org/2000/svg' viewBox='0 0 900 720'>\n{elements}</svg>"
+  page: Html = "<svg xmlns='http://www.w3.org/2000/svg' viewBox='0 0 900 1130'>\n{elements}</svg>"
   Console.print(page.text())
 }

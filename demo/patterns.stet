@@ -52,6 +52,33 @@ pub fn laurel() -> Pattern {
   }
 }
 
+// A flower in a ring, which the two rules meet at `reach` on either side of x.
+fn rosette(x: F64, reach: F64) -> List<Outline> {
+  radius = reach.hypot(11)
+  flower(x, radius - 2.0) + [Outline { ..Outline.circle(x, 0, radius), is_closed: false }]
+}
+
+// A rounded frame's marked corners need a piece for any turn.
+pub fn rounded_laurel() -> Pattern {
+  Pattern {
+    ..laurel(),
+    corners: [Corner { name: "flower", reach: 16, outlines: rosette(0, 16), turn: none }],
+  }
+}
+
+pub fn crest() -> Tile {
+  Tile { name: "flower", width: 48, outlines: rosette(24, 24) }
+}
+
+// Joins the two rules where the border stops.
+pub fn finial() -> Tile {
+  Tile {
+    name: "gold",
+    width: 11,
+    outlines: [Outline.at(0, -11).arc_about(0, 0, 180), leaf(0, 0, 0, 9)],
+  }
+}
+
 pub fn hem() -> Pattern {
   stem = Outline.at(0, 0).curve_to(8, -9, 16, 9, 24, 0)
   tile = Tile { name: "vine", width: 24, outlines: [stem, leaf(9, -2, -50, 9), leaf(13, 1, 75, 9)] }
