@@ -85,6 +85,8 @@ Corners and caps
 Marks
 - Places whose distances from a mark differ by under a tenth of the tolerance are a tie.
 - A corner mark within twice the tolerance of a corner, a tip or an earlier corner mark changes nothing.
+- A marked corner keeps room for the inside of the curve that it's on, if that's tighter than the border
+  is deep.
 - An opening takes in a corner, a tip or another opening that's closer to its edge than the tolerance.
 - An opening's edge on a curve is only as exact as a tip: a rigid motif with no connector may be drawn
   past it by half the tolerance, though its `from` and `to` stop there.

@@ -3,7 +3,7 @@
 A Stet package that repeats motifs along any line or frame. It splits the path at sharp turns,
 chooses corner pieces, gives each stretch a whole number of motifs, and stretches the connectors a
 little so that everything meets. You get back positioned outlines, and a report for each place where
-the pattern couldn't be fitted.
+the pattern couldn't be fitted. Marks add corners, medallions and openings wherever you want them.
 
 ## Using it
 
@@ -27,7 +27,7 @@ fn main() {
 }
 ```
 
-demo/ draws a certificate, a hem, a weather front and more. Its patterns are a good place to start.
+demo/ draws two certificates, a hem, a weather front and more. Its patterns are a good place to start.
 
     stet build demo/main.stet -o tmp/demo && tmp/demo > tmp/sampler.svg
 
@@ -56,6 +56,34 @@ Draw a `Tile` as if the path ran along the x axis, from 0 to its `width`. On a `
 | `corner_angle` | 25 | A turn of at least this many degrees is a corner. |
 | `tolerance` | 0.01 | Roughly how closely curves are followed, in your own units. A bend whose radius is under three times this may count as a corner. |
 
+### Marks
+
+`decorate` also takes a list of marks. Each lands on the point of the path that's nearest to its own,
+to within the tolerance, or in a tie, on the first along the path.
+
+```stet
+marks = [Mark.corner(0, 0), Mark.medallion(100, 120, crest), Mark.opening(100, 0, 60, finial)]
+border = decorate(frame, pattern, Options { is_symmetric: true }, marks)
+```
+
+| Mark | What it does |
+|-|-|
+| `Mark.corner(x, y)` | Makes a corner, however smooth the path is. On a rounded corner, a piece for any turn usually suits it best. |
+| `Mark.medallion(x, y, tile)` | Centers a rigid tile there, outside the sequence, with both ends on the path. Two stretches meet at the mark, and it belongs to the one that leaves. Its height doesn't count toward the border's depth. |
+| `Mark.opening(x, y, length, cap)` | Leaves a length bare, half on each side. Corners and tips that it reaches vanish, and openings that touch become one. The cap is optional, is drawn as a tip's is, and points into the opening from each edge. |
+
+The sequence carries on across every mark. On a closed path, a medallion or an opening may lie across
+the start, and the first stretch is the first that begins at or after it.
+
+Corners and openings are settled first, and then medallions, in the order listed. A medallion is left
+out, and reported as `:no_room_for_medallion`, if it would pass a tip or a corner, or lie on a bend
+that's too tight to bridge. So is one that would overlap an opening, a cap, a corner piece, the room
+kept at a corner or an earlier medallion.
+
+With symmetry, if a side's only medallion or opening is on its midpoint, it takes the mirror's place,
+and the sequence runs toward it from both ends. Otherwise, and on a closed path without corners, each
+stretch is mirrored about the middle of its own room.
+
 ### Room at corners
 
 At a corner, the two sides keep back until they stop overlapping on the inside of the turn. Between
@@ -77,7 +105,8 @@ A `Border` has three lists, in order along the path.
   curves and has a `placement`, with which you can position a symbol of your own. A bent piece is
   made of short lines.
 - `stretches` have their ends, their `length` and their `motif_count`.
-- `reports` say which stretches were left plain, and which caps or corner pieces were left off.
+- `reports` say which stretches were left plain, and which caps, corner pieces or medallions were
+  left off.
 
 | A plain stretch's `problem` | What helps |
 |-|-|
@@ -85,15 +114,18 @@ A `Border` has three lists, in order along the path.
 | `:too_curved` | Allow more stretching, make the motifs flexible, or make the tight bend a corner. |
 | `:breaks_sequence` | Allow more stretching, or use a shorter sequence. |
 
-`decorate` only fails for invalid input, such as an empty path or a width that isn't a number. It
-doesn't look for distant parts of a path that cross or come close, and artwork folds over on the
-inside of a curve whose radius is less than the artwork's own height.
+`decorate` only fails for invalid input, such as an empty path, a width that isn't a number, or
+openings that leave no path. It doesn't look for distant parts of a path that cross or come close, and
+artwork folds over on the inside of a curve whose radius is less than the artwork's own height.
 
 A certificate takes a few milliseconds, and a million simple pieces about a second, or 10 to 20 if
 the path winds all the way. The time also grows with the square of the number of steps, and faster on
 curves. A long curve takes longer if the pattern has next to no stretch. Judging the symmetry of a
 tile with 40,000 edges takes from 0.01 to 0.3 seconds. It can take 2 if they're separate strokes in no
 order, which each cross thousands of others and are cut differently from their twins.
+
+Ten thousand marks take under a second on a path of some thousands of points. A hundred thousand can
+take 12 seconds, or half a minute if the path has a million points.
 
 ### Rigid motifs on curves
 
@@ -117,26 +149,28 @@ Curves are only followed to the `tolerance`, so a fit with next to nothing to sp
 ## What's proved
 
 **Fitting.** A stretch that's straight, or whose pattern has no rigid motifs, is fitted in whole ticks,
-each a thousandth of the tolerance. Given its room and each part's limits in ticks, it's proved that:
+each a thousandth of the tolerance. Beside a mark on the mirror, both stretches have to be straight
+for that. Given its room and each part's limits in ticks, it's proved that:
 
 - The row that's chosen for it can fill its room within those limits. The lengths that its motifs and
   connectors then get add up to exactly the room, and each is within its own limits (to a tick, for
   one on a mirror).
 - It's only found to be `:wrong_length` or `:too_curved` if no row would fit, and only
-  `:breaks_sequence` if one would. With symmetry, or on a closed path without corners, it's only left
-  plain if no row would fit.
+  `:breaks_sequence` if one would. With symmetry, or on a closed path without corners or marks, it's
+  only left plain if no row would fit.
 - For each connector that it could begin with and each that it could end with, a row is found if any
   fits, and no other between those two stretches less. The same goes for the one row of a closed path
-  without corners. With symmetry, no mirrored row that fits shows a motif twice running at fewer
-  mirrors, or at as few and stretches less.
+  without corners or marks. With symmetry, no mirrored row that fits shows a motif twice running at
+  fewer mirrors, or at as few and stretches less. Toward a mark on the mirror, no row that fits and
+  begins with the first motif stretches less than the one that's found.
 
 **The sequence.** On any path, it's proved that:
 
 - Without symmetry, a row has at least one motif, and none of its parts is cut. With it, the only part
   that's halved is one on a mirror that was found to be its own mirror image.
-- Without symmetry, wherever two decorated stretches meet, including at the join of a closed border,
-  the second's row begins at the place in the sequence where the first one's ends. The row for a closed
-  path without corners leads back to its own start.
+- Without symmetry, wherever two decorated stretches meet or face each other across an opening,
+  including at the join of a closed border, the second's row begins at the place in the sequence where
+  the first one's ends. The row for a closed path without corners or marks leads back to its own start.
 - Given the rows that were found for each stretch, no other choice of them that keeps the sequence
   leaves less room plain.
 
@@ -158,19 +192,23 @@ but aren't proved.
 No proof covers measuring the path, working out rooms and limits, counting and spacing rigid motifs on
 curves, keeping room at corners, or choosing and drawing caps and corner pieces. Nor does one cover
 sharing the stretching between sides, telling whether a tile is symmetric, or turning rows into pieces
-and reports, which includes mirroring and bending them.
+and reports, which includes mirroring and bending them. Where marks land, that openings stay bare, that
+medallions are centered or reported, and that the two stretches beside one match are only tested too.
 
 | Tests in tests/ | What they check on random input |
 |-|-|
 | rules | Pieces cover the path once, rigid ones keep their shape, flexible ones are drawn within their limits, motifs come in order, and each plain stretch is reported. |
 | seams | As they're drawn, neighbors are never apart, and never overlap by more than the tolerance. An open border reaches both tips. |
 | splits | More points along a path's lines, or rounding that's finer than the tolerance, change none of its corners. A gentle bend isn't a corner, and a cusp is. |
-| clearance | Straight sides keep back by just the distance above, with any corner piece or none. The rows of two straight sides never overlap, nor do flexible ones on arcs. The fallback fills each miter, and nothing else is skewed. |
+| clearance | Straight sides keep back by just the distance above, with any corner piece or none. The rows of two straight sides never overlap, even beyond an opening, nor do flexible ones on arcs. The fallback fills each miter, and nothing else is skewed. |
 | shapes | A tile within the tolerance of its mirror image takes the midpoint, however it's cut up. One that's off by over twice that doesn't. |
 | mirror | A straight side's rows are mirror images, point for point, however far they're stretched, and so is the whole border of a path that is one. On any side, rigid twins are as far from its ends, and are flipped. |
 | model, search | On rectangles and staircases, an exhaustive search confirms the reports, that no more is plain than has to be, and that the counts stretch least. It has squeezing, symmetry, caps, corner pieces and flexible motifs. It covers circles too, if no motif is rigid. |
 | planted, mixed | On curves, rows are laid by hand, and a fit has to be found with only the stretching that this took. They mix rigid and flexible motifs, with unlike connectors or none. Motifs mustn't overlap where a count would let them meet. A ring is fitted if its row overruns from one start and falls short from another. |
+| marked_search | With marks on rectangles and staircases, the same search and a model of the marks confirm the stretches, the reports, which medallions are left out, and the counts, with symmetry or without. |
+| marked_rules | With marks, pieces cover each stretch once, meet, and keep their shape, limits and order. Nothing is drawn along an opening, and the rest of the path is covered. A medallion is centered, or is reported and changes nothing. Twins beside a mark match however the side bends, and mirrored marks give a mirrored border. |
 
+src/landing.tests compares where marks land on random curves with a much finer search.
 On random curves, src/strand.tests also compares the count that's found with every other. It judges
 each count by the library's own spacing, so it only tests the search among them.
 src/cover.tests compares the search behind a tile's symmetry with measuring to every line.

@@ -39,7 +39,8 @@ pub type Problem = border.Problem
 pub type InvalidInput = validate.InvalidInput
 
 // Lays a pattern along a path. A stretch that can't be fitted isn't a failure: it gets the
-// pattern's plain fallback, and is listed in the border's `reports`.
+// pattern's plain fallback, and is listed in the border's `reports`. So is a medallion that has no
+// room. `marks` add corners, medallions and openings to the path.
 pub fn decorate(
   path: Outline,
   pattern: Pattern,
