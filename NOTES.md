@@ -2,8 +2,8 @@
 
 ## Open questions about the spec
 - **Should the sides of a corner that vanishes in a narrow opening still keep clear of each other?**
-  If both edges of the opening lie within the room that the corner would keep, their motifs would
-  overlap, against rule 9. So there, and only there, they still keep that room, in plain.
+  If the opening is narrow for the border's depth, their motifs would overlap, against rule 9. So
+  there, and only there, they still keep back in plain, as far as it takes.
 - **Which cap do openings get when they become one, if their caps differ?** Each edge gets the cap of
   the opening that reaches it. If several do, it's the first listed that has one.
 

@@ -58,16 +58,39 @@ pub fn keep_apart(edit runs: List<Run>, whole: Frame, trail: Trail) {
   for at, side in whole.legs {
     if side.start is not :corner { continue }
     (room, depth) = whole.room_at(at)
-    before = arriving[at].filter(extent => extent.near + trail.tick < room)
-    after = leaving[at].filter(extent => extent.near + trail.tick < room)
+    kept_before = room_facing(leaving[at], room, depth, trail.tick)
+    kept_after = room_facing(arriving[at], room, depth, trail.tick)
+    before = arriving[at].filter(extent => extent.near + trail.tick < kept_before)
+    after = leaving[at].filter(extent => extent.near + trail.tick < kept_after)
 
     // As at any spike, the longer side has nothing to overlap once it's past the shorter one.
-    far_before = before.map(extent => extent.far).max() else continue
-    far_after = after.map(extent => extent.far).max() else continue
-    kept = min(room, min(far_before, far_after) + depth)
-    for extent in before { keep_clear(edit runs[extent.run].end, kept - extent.near) }
-    for extent in after { keep_clear(edit runs[extent.run].start, kept - extent.near) }
+    limit = min(furthest(before), furthest(after)) + depth
+    for extent in before {
+      keep_clear(edit runs[extent.run].end, min(kept_before, limit) - extent.near)
+    }
+
+    for extent in after {
+      keep_clear(edit runs[extent.run].start, min(kept_after, limit) - extent.near)
+    }
   }
+}
+
+// Returns how far one side has to keep back from a corner, given the runs on its other side. `room`
+// is how far both would, if they both reached it.
+fn room_facing(others: [Extent], room: F64, depth: F64, tick: F64) -> F64 {
+  near = others.map(extent => extent.near).min() else return 0
+  if near + tick < room { return room }
+  if near + tick >= depth { return 0 }
+
+  // At a turn of under 90 degrees, a side's inner edge begins further back along the other than
+  // `room`. It's clear after (depth * sin(turn) - near) / cos(turn), and room / depth is
+  // tan(turn / 2).
+  squared = (room / depth).powi(2)
+  min((2.0 * room - near * (1.0 + squared)) / (1.0 - squared), room)
+}
+
+fn furthest(extents: [Extent]) -> F64 {
+  extents.map(extent => extent.far).max() else F64.infinity()
 }
 
 fn keep_clear(edit end: End, clear: F64) { end.clear = max(end.clear, clear) }

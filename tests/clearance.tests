@@ -134,6 +134,24 @@ test "nor does one beyond an opening, even if that takes in the corner" (
   seed: Int,
   is_symmetric: Bool,
 ) {
+  expect_no_overlap_near_openings(seed, is_symmetric)
+}
+
+test "nor where only one side came near a gentle corner, and once leaned over the other" {
+  expect_no_overlap_near_openings(772, false)
+}
+
+test "that side keeps back just until its inner edge has passed the other's end" {
+  // The first side ends 8 before the corner, and the second begins at it.
+  (path, pattern) = (zigzag(150, [60.0]), boxes_between(0, 12))
+  border = decorate(path, pattern, marks: [Mark.opening(146, 0, 8)])
+  (before, after) = (row_of(border, 0), row_of(border, 1))
+  for end in [before[before.size - 1].map(p => p.x).max(), after[0].map(p => p.x).min()] {
+    expect end is some(x) and x.is_near(142, 1e-6)
+  }
+}
+
+fn expect_no_overlap_near_openings(seed: Int, is_symmetric: Bool) {
   var rng = random.new(seed)
   (pattern, path) = (random_boxes(edit rng).pattern, zigzag(150, [random_turn(edit rng)]))
   corner = path.points()[1]
