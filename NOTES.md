@@ -1,11 +1,12 @@
 # Notes
 
 ## Open questions about the spec
-- **Should the sides of a corner that vanishes in a narrow opening still keep clear of each other?**
-  If the opening is narrow for the border's depth, their motifs would overlap, against rule 9. So
-  there, and only there, they still keep back in plain, as far as it takes.
-- **Which cap do openings get when they become one, if their caps differ?** Each edge gets the cap of
-  the opening that reaches it. If several do, it's the first listed that has one.
+- **What if the two stretches beside a mark on the mirror are given different counts?** No border
+  could then keep both rule 7 and rule 14, so both are left plain and reported. If only one has a
+  count, the other follows it.
+- **Should a count ever give way to keep a border decorated?** It never does. If it can't be met, its
+  stretch is plain and reported. If it stops a frame's sequence from closing, the least length is left
+  plain as usual, and that may be a side that has no count.
 
 ## Rules that must always hold
 These hold with marks too.
@@ -32,6 +33,7 @@ These hold with marks too.
 12. No piece, even the fallback, covers any length of an opening.
 13. Every medallion is centered on its mark, undistorted, or else I'm told. The border is then as if I
     hadn't given it.
+14. A decorated stretch that has a count holds exactly that many motifs.
 
 ## Other rules that a user would notice
 Counting
@@ -39,16 +41,17 @@ Counting
   and then the next begins with B.
 - If each side of a frame fits, but the sequence can't close, a side is left plain and reported.
 - A decorated stretch has at least one motif, with a connector at each end if the pattern has one there.
-- Counts are chosen to leave the least length plain, then to have overlaps on the fewest stretches,
-  and then to stretch least. Without symmetry, two equal sides may get different counts so that the
-  sequence closes.
+- Where no mark gives them, counts are chosen to leave the least length plain, then to have overlaps
+  on the fewest stretches, and then to stretch least. Without symmetry, two equal sides may get
+  different counts so that the sequence closes.
 - After a plain stretch the sequence resumes where it stopped, unless skipping ahead saves another
   stretch or closes the border.
 - An open border starts with the first motif. A closed one starts with the first stretch that begins
   at or after the path's start, with a later motif only if that leaves less plain, overlaps less or
   skips less.
-- A closed path without corners or marks starts with the first motif at its own start. Without
-  symmetry, if nothing fits that way, its stretch starts at the first point further on where something does.
+- A closed path with no corners, and no marks but counts, starts with the first motif at its own start.
+  Without symmetry, if nothing fits that way, its stretch starts at the first point further on where
+  something does. If it has a count, only that many motifs are tried.
 
 Curves
 - Stretching is measured on the path itself. Artwork on the outside of a curve is longer.
@@ -88,6 +91,10 @@ Marks
 - A marked corner keeps room for the inside of the curve that it's on, if that's tighter than the border
   is deep.
 - An opening takes in a corner, a tip or another opening that's closer to its edge than the tolerance.
+- Where openings become one, each edge gets the cap of the opening that reaches it. If several do,
+  it's the first listed that has one.
+- The sides of a corner that vanishes in a narrow opening still keep back in plain, as far as it takes
+  to keep clear of each other.
 - An opening's edge on a curve is only as exact as a tip: a rigid motif with no connector may be drawn
   past it by half the tolerance, though its `from` and `to` stop there.
 - If an opening ends within the room kept at a corner, the stretch beyond it keeps the rest of that
@@ -97,6 +104,11 @@ Marks
 - If a medallion touches its neighbor, the stretch between them has no room, and is reported as plain.
 - A medallion that's left out where two stretches meet is reported with the one that leaves. In the
   very middle of an opening, it's reported with the first of the two.
+- A count that's no further into an opening than the tolerance is on its edge, or on the nearer of two.
+  A count under 1 is invalid even where it wouldn't be used.
+- A stretch that can't hold its count is reported as `:wrong_count`, where one without a count would be
+  `:wrong_length`. So is a closed path of one stretch, with no corner or other mark and no symmetry,
+  whose count isn't whole runs of the sequence.
 
 Symmetry
 - The sequence runs from both ends of each side toward its midpoint, so it's reflected at every corner
@@ -110,6 +122,8 @@ Symmetry
 - Only such a tile lies on a midpoint. Any other connector or fallback is doubled there. With several
   motifs, one in the middle is preferred to the same one twice running, unless it would make motifs
   overlap.
+- A count is for both halves of its stretch. An even one shows the middle motif twice running. An odd
+  one needs a motif on the mirror, so the stretch is plain unless that motif is its own mirror image.
 - If a side's two ends take different lengths, the shorter is padded with plain. Nothing is padded to
   match a medallion or an opening, and a stretch that ends at one is mirrored about the middle of its
   room, unless that mark takes the mirror's place.
@@ -120,4 +134,4 @@ Symmetry
 - Caps and corner pieces are only mirror images if both ends of the side have the same one. Every other
   corner piece is reversed for that, which leaves one side out if a frame has an odd number. Corners
   that have vanished aren't counted.
-- A closed path without corners or marks is mirrored through its starting point.
+- A closed path with no corners, and no marks but counts, is mirrored through its starting point.
