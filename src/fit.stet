@@ -30,20 +30,28 @@ pub fn total(spans: [Span]) -> Span {
   sum
 }
 
+// The numbers of laps that may be tried. There are none if `fewest` is more than `most`.
+pub data Laps { fewest: i128, most: i128 }
+
+// A lap takes at least a tick, so no room holds more than this.
+pub const any_laps = Laps { fewest: 0, most: 1 << 51 }
+
+pub spec fn Laps.has(self, laps: Int) -> Bool { @fewest <= laps <= @most }
+
 // Returns how many laps to add to a base so that they fill the room with the least stretching, or
-// none if no whole number of laps can fill it.
-pub fn count_laps(base: Span, lap: Span, room: Ticks) -> Int? {
+// none if no number of laps that's allowed can fill it.
+pub fn count_laps(base: Span, lap: Span, room: Ticks, allowed: Laps = any_laps) -> Int? {
   require lap.least > 0
 
-  claim if result is some(laps) { can_fill(base, lap, laps, room) }
+  claim if result is some(laps) { can_fill(base, lap, laps, room) and allowed.has(laps) }
   claim every other: Int {
-    if can_fill(base, lap, other, room) {
+    if can_fill(base, lap, other, room) and (allowed == any_laps or allowed.has(other)) {
       result is some(laps) and off_by(base, lap, laps, room) <= off_by(base, lap, other, room)
     }
   }
 
-  fewest = max(-(base.most - room).floor_div(lap.most), 0)
-  most = (room - base.least).floor_div(lap.least)
+  fewest = max(-(base.most - room).floor_div(lap.most), max(allowed.fewest, 0))
+  most = min((room - base.least).floor_div(lap.least), allowed.most)
   if fewest > most { return none }
 
   nearest = (2 * (room - base.natural) + lap.natural).floor_div(2 * lap.natural)

@@ -4,7 +4,7 @@
 // Part 0 is the connector that leads to the first motif.
 part row_terms, proofs/laps
 
-import ./fit { Span, Ticks, can_fill, count_laps, no_span, off_by, share, total }
+import ./fit { Laps, Span, Ticks, any_laps, can_fill, count_laps, no_span, off_by, share, total }
 import ./strand { Curve }
 
 // A run of consecutive parts, which may go round the cycle many times. For a symmetric stretch it's
@@ -19,7 +19,10 @@ pub data Row {
 
 // What a row has to fill, and how long each part of the cycle may be there. On a curve, a row that
 // meets those limits may still not fit, since what a rigid motif takes depends on where it lands.
-pub data Space { cycle: List<Span>, room: Ticks, curve: Curve? = none }
+//
+// If there's a `quota`, the row has to hold just that many halves of a motif. It's in halves since
+// a mirror may pass through one.
+pub data Space { cycle: List<Span>, room: Ticks, curve: Curve? = none, quota: i128? = none }
   where cycle.size >= 2 and cycle.size % 2 == 0
 
 // A row that fills its space. The misfit is how many ticks it's stretched or squeezed by in all.
@@ -44,6 +47,22 @@ pub fn Row.spans(self, cycle: [Span]) -> List<Span> {
 }
 
 fn is_connector(part: Size) -> Bool { part % 2 == 0 }
+
+fn Row.motif_halves(self) -> Int {
+  var halves = 2 * ((@first + @size) / 2 - @first / 2)
+  if @halves_first and not is_connector(@first) { halves -= 1 }
+  if @halves_last and not is_connector(@last()) { halves -= 1 }
+  halves
+}
+
+// Returns the numbers of laps that could be added to a row. A quota leaves one at most.
+pub fn Space.laps_for(self, row: Row) -> Laps {
+  quota = @quota else return any_laps
+
+  // A lap has as many halves of a motif as it has parts.
+  missing = quota - row.motif_halves()
+  Laps { fewest: -(-missing).floor_div(row.period), most: missing.floor_div(row.period) }
+}
 
 // Returns the length of each piece of a row that fits, if there's no curve.
 pub fn Space.lengths(self, row: Row) -> List<Ticks> {
@@ -256,7 +275,7 @@ fn Space.grow(self, row: Row, base: Span, lap: Span) -> Fit? {
 
   // What these limits rule out doesn't fit on a curve either.
   proof laps_are_counted(self, row, base, lap)
-  laps = try count_laps(base, lap, @room)
+  laps = try count_laps(base, lap, @room, @laps_for(row))
 
   // Rigid motifs only overlap if no number of laps would let them meet end to end.
   if @curve is some(curve) {
@@ -268,6 +287,6 @@ fn Space.grow(self, row: Row, base: Span, lap: Span) -> Fit? {
 }
 
 fn Space.grow_on(self, curve: Curve, row: Row) -> Fit? {
-  (laps, misfit) = curve.count_laps(@cycle, row) catch _ { return none }
+  (laps, misfit) = curve.count_laps(@cycle, row, @laps_for(row)) catch _ { return none }
   Fit { row: row.with_laps(laps), misfit, overlaps: curve.may_overlap }
 }

@@ -1,7 +1,7 @@
 // Fits a row to a stretch that bends, judging it by where its pieces really land.
 import ./course { Course, Post }
 import ./draw { Slot }
-import ./fit { Span, count_laps, no_span, total }
+import ./fit { Laps, Span, any_laps, count_laps, no_span, total }
 import ./gap { Gap }
 import ./pattern { Part }
 import ./row { Row }
@@ -23,14 +23,16 @@ pub fn Curve.overlapping(self) -> Curve { Curve { ..self, may_overlap: true } }
 pub fn Curve.lacks_connector(self) -> Bool { @parts.any(part => part is none) }
 
 // Returns how many laps to add to a row so that it fits with the least stretching, and how many
-// ticks that is. If none fits, it fails with the nearest miss.
-pub fn Curve.count_laps(self, cycle: [Span], row: Row) -> (Size, i128) fails Miss {
+// ticks that is. If none that's allowed fits, it fails with the nearest miss.
+pub fn Curve.count_laps(self, cycle: [Span], row: Row, allowed: Laps = any_laps) -> (Size, i128)
+    fails Miss {
   (base, lap, room) = (total(row.spans(cycle)), total(cycle), @course.room())
 
   // The cycle's limits allow for any overhang, so what they rule out fits nowhere.
   var best: (Size, i128)? = none, nearest = F64.infinity()
-  var laps = count_laps(base, lap, room) else fail Miss { spare: nearest }
-  var low = 0, high = Int((room - base.least) / lap.least), stride = 1
+  var laps = count_laps(base, lap, room, allowed) else fail Miss { spare: nearest }
+  var low = Int(max(allowed.fewest, 0)), stride = 1
+  var high = Int(min((room - base.least) / lap.least, allowed.most))
   while low <= high {
     has_room = {
       spare = @fitted(cycle, row.with_laps(laps)).spare(@course)
