@@ -122,8 +122,8 @@ Symmetry
 - Only such a tile lies on a midpoint. Any other connector or fallback is doubled there. With several
   motifs, one in the middle is preferred to the same one twice running, unless it would make motifs
   overlap.
-- A count is for both halves of its stretch. An even one shows the middle motif twice running. An odd
-  one needs a motif on the mirror, so the stretch is plain unless that motif is its own mirror image.
+- A count is for both halves of its stretch. An even one may show a motif twice running at the mirror.
+  An odd one needs a motif on the mirror, so the stretch is plain unless that one is its own mirror image.
 - If a side's two ends take different lengths, the shorter is padded with plain. Nothing is padded to
   match a medallion or an opening, and a stretch that ends at one is mirrored about the middle of its
   room, unless that mark takes the mirror's place.

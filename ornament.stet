@@ -40,7 +40,8 @@ pub type InvalidInput = validate.InvalidInput
 
 // Lays a pattern along a path. A stretch that can't be fitted isn't a failure: it gets the
 // pattern's plain fallback, and is listed in the border's `reports`. So is a medallion that has no
-// room. `marks` add corners, medallions and openings to the path.
+// room. `marks` add corners, medallions and openings to the path, or say how many motifs a stretch
+// holds.
 pub fn decorate(
   path: Outline,
   pattern: Pattern,

@@ -10,12 +10,15 @@ import ./track { Track }
 // The part of a track that a row has to fill. A symmetric row fills the first half, and has to suit
 // the second as well, which may bend differently. If a mark takes the mirror's place, the row fills
 // all of it, and the second half is on the `twin`, which is measured back from its end.
+//
+// `count` is the number of motifs that have to be drawn on the track, if that isn't free.
 pub data Course {
   track: read Track,
   from: F64,
   to: F64,
   options: Options,
   twin: read Track? = none,
+  count: Int? = none,
 }
 
 // Half 0 is the row itself. Half 1 is its reflection, whose distances are those of the row.
@@ -33,8 +36,16 @@ pub fn Post.mean_start(self) -> F64 { (@start(0) + @start(1)) / 2.0 }
 
 pub fn Post.mean_end(self) -> F64 { (@end(0) + @end(1)) / 2.0 }
 
+fn Course.is_folded(self) -> Bool { @options.is_symmetric and @twin is none }
+
 pub fn Course.row_end(self) -> F64 {
-  if @options.is_symmetric and @twin is none { (@from + @to) / 2.0 } else { @to }
+  if @is_folded() { (@from + @to) / 2.0 } else { @to }
+}
+
+// Returns how many halves of a motif the row has to hold, given that a folded one is drawn twice.
+pub fn Course.quota(self) -> i128? {
+  count: i128 = try @count
+  if @is_folded() { count } else { 2 * count }
 }
 
 pub fn Course.room(self) -> Ticks { @options.ticks(@row_end() - @from) }

@@ -125,7 +125,7 @@ fn Job.side(self, run: Run) -> Side {
   (from, to) = (max(start.clear, margin), track.length() - max(end.clear, margin))
 
   // On a short stretch, the two ends may leave no room at all.
-  course = Course { track, from, to: max(from, to), options: @options }
+  course = Course { track, from, to: max(from, to), options: @options, count: run.count }
   Side { course, run, mirror: (if is_centered { track.length() } else { from + to }) / 2.0 }
 }
 

@@ -1,4 +1,5 @@
 // Decides where the stretches are, and how their ends are finished, before any row is fitted.
+import ./count { Count, assign_counts }
 import ./joint { Frame }
 import ./landing { land }
 import ./leg { Opening, legs_of }
@@ -11,7 +12,8 @@ import ./run { Run, begin_at_start, keep_apart, runs_of }
 import ./split { split }
 import ./validate { InvalidInput }
 
-// Corners and openings are settled first, and medallions then take what room is left.
+// Corners and openings are settled first, and medallions then take what room is left. Counts go to
+// the runs that result.
 pub fn runs_along(path: Outline, pattern: Pattern, options: Options, marks: [Mark]) -> List<Run> {
   (tolerance, is_closed) = (options.tolerance, path.is_closed)
   var trail = split(path, options.corner_angle, tolerance) else fail InvalidInput.empty_path
@@ -19,12 +21,13 @@ pub fn runs_along(path: Outline, pattern: Pattern, options: Options, marks: [Mar
 
   sharp_corners = trail.corners
   landings = land(marks.map(mark => mark.at), path, trail, options)
-  var openings = List<Opening>(), medallions = List<Medallion>()
+  var openings = List<Opening>(), medallions = List<Medallion>(), counts = List<Count>()
   for i, mark in marks {
     match mark.kind {
       :corner => trail.add_corner(landings[i], tolerance)
       :medallion(tile) => medallions.push(Medallion { center: landings[i], tile })
       :opening(length, cap) => openings.push(Opening { center: landings[i], length, cap })
+      :count(motifs) => counts.push(Count { along: landings[i], motifs })
     }
   }
 
@@ -49,5 +52,6 @@ pub fn runs_along(path: Outline, pattern: Pattern, options: Options, marks: [Mar
   left_out = setter.set(medallions, edit runs)
   begin_at_start(edit runs, trail, tolerance)
   setter.note(edit runs, left_out)
+  assign_counts(edit runs, counts, trail, options)
   runs
 }

@@ -5,7 +5,8 @@ import ./leg { Leg }
 import ./plane { Point }
 import ./trail { Trail }
 
-pub data Run { leg: Leg, start: End, end: End, left_out: List<LeftOut> = [] }
+// `count` is the number of motifs that a mark asks it to hold.
+pub data Run { leg: Leg, start: End, end: End, left_out: List<LeftOut> = [], count: Int? = none }
 
 // Where a medallion landed, and how far along its run that is. In an opening, it's beyond an end.
 pub data LeftOut { along: F64, at: Point }

@@ -8,12 +8,21 @@ import ./strand { Curve }
 pub fn space(parts: [Part?], course: Course) -> Space {
   overhangs = parts.map(part => worst_overhang(part?.rigid_width() else 0.0, course))
   curve = if overhangs.any(overhang => overhang > 0.0) { Curve { course, parts } } else { none }
-  Space { cycle: cycle(parts, overhangs, course), room: course.room(), curve }
+  Space {
+    cycle: cycle(parts, overhangs, course),
+    room: course.room(),
+    curve,
+    quota: course.quota(),
+  }
 }
 
 // Returns the space that there would be if the course didn't bend.
 pub fn straightened(parts: [Part?], course: Course) -> Space {
-  Space { cycle: cycle(parts, parts.map(_ => 0.0), course), room: course.room() }
+  Space {
+    cycle: cycle(parts, parts.map(_ => 0.0), course),
+    room: course.room(),
+    quota: course.quota(),
+  }
 }
 
 // Returns the most that a rigid motif can hang over at one end, anywhere on the course.

@@ -19,6 +19,7 @@ pub type InvalidInput =
   | bad_mark
   | bad_opening
   | no_path_left
+  | bad_count
 
 const out_of_range = "isn't finite, or is over 1e12 times the tolerance"
 
@@ -38,6 +39,7 @@ pub InvalidInput is Shown {
       :bad_mark => "a mark's point isn't finite"
       :bad_opening => "an opening's length isn't finite, or is under the tolerance"
       :no_path_left => "the openings leave none of the path"
+      :bad_count => "a count has to be at least 1"
     }
   }
 }
@@ -87,6 +89,7 @@ pub fn check_mark(mark: Mark, tolerance: F64) {
       if not (length >= tolerance and length.is_finite()) { fail InvalidInput.bad_opening }
       if cap is some(tile) { check_rigid(tile, tolerance) }
     }
+    :count(motifs) => if motifs < 1 { fail InvalidInput.bad_count }
   }
 }
 

@@ -1,0 +1,130 @@
+// Marks that say how many motifs a stretch holds.
+import ornament { Border, Mark, Options, Outline, Pattern, decorate }
+import ./helpers { elbow, flag, is_near, line, problems, thread }
+import ./marked { block, blocks, connectors, counts, reading, symmetric }
+
+const frame = Outline.rectangle(0, 0, 200, 120)
+const seal = Outline.circle(0, 0, 30)
+
+// Blocks whose connectors can be from 2 to 8 long, with a corner piece.
+fn loose(letters: Str = "ABC") -> Pattern {
+  var pattern = blocks(letters, [elbow("L", 90, 7)])
+  for edit step in pattern.steps { step.connector = thread(4, 0.5, 2) }
+  pattern
+}
+
+fn on_line(marks: [Mark]) -> Border { decorate(line(140), loose(), Options {}, marks) }
+
+test "a count takes the place of the number that would stretch least" {
+  border = on_line([Mark.count(70, 9, 8)])
+  expect reading(border) == "ABCABCAB" and connectors(border) == [6.667]
+  expect border.reports.is_empty() and counts(on_line([])) == [10]
+}
+
+test "a circle is still one stretch, from its own start" {
+  border = decorate(seal, loose("A"), marks: [Mark.count(20, 20, 12)])
+  expect counts(border) == [12] and connectors(border, 2) == [5.66]
+  expect border.reports.is_empty() and is_near(border.stretches[0].start, seal.start)
+  expect counts(decorate(seal, loose("A"))) == [13]
+}
+
+test "a count on a corner is for the side that leaves, and other sides are as they were" {
+  border = decorate(frame, loose("A"), marks: [Mark.count(100, 0, 11), Mark.count(200, 0, 8)])
+  expect counts(border) == [11, 8, 13, 7] and connectors(border) == [6.333, 2.889, 4.0, 4.5]
+  expect border.reports.is_empty()
+}
+
+test "the sequence carries on after a count" {
+  border = decorate(line(140).line_to(140, 109), loose(), marks: [Mark.count(70, 0, 8)])
+  expect reading(border) == "ABCABCAB LCABCABC" and connectors(border) == [5.889, 4.0]
+  expect border.reports.is_empty()
+}
+
+test "a count is for a stretch that a later mark makes" {
+  border = on_line([Mark.count(150, 0, 5), Mark.medallion(42, 9, block("M", 20))])
+  expect reading(border) == "AB MCABCA" and connectors(border) == [4.0, 6.333]
+  expect border.reports.is_empty()
+}
+
+test "with symmetry, a count is for both halves together" {
+  border = decorate(line(140), loose(), symmetric, [Mark.count(10, 0, 11)])
+  expect reading(border) == "ABCABCBACBA" and connectors(border) == [2.5]
+  expect border.reports.is_empty() and counts(decorate(line(140), loose(), symmetric)) == [9]
+}
+
+test "a count changes nothing inside an opening, but does on its edge" {
+  opening = Mark.opening(42, 0, 20)
+  inside = on_line([opening, Mark.count(45, 0, 5)])
+  expect reading(inside) == "AB CABCAB" and inside == on_line([opening])
+
+  border = on_line([opening, Mark.count(52, 0, 5)])
+  expect reading(border) == "AB CABCA" and connectors(border) == [4.0, 6.333]
+  expect inside.reports.is_empty() and border.reports.is_empty()
+}
+
+test "of several on one stretch, the first listed is used" {
+  expect on_line([Mark.count(100, 0, 8), Mark.count(20, 0, 11)]) == on_line([Mark.count(70, 9, 8)])
+}
+
+test "a number under 1 is refused, even if it wouldn't be used" {
+  bad = Mark.count(70, 0, each(0, -1, Int.min_value()))
+  expect on_line([bad]) fails :bad_count
+  expect on_line([each(Mark.count(70, 0, 8), Mark.opening(70, 0, 20)), bad]) fails :bad_count
+}
+
+expect on_line([Mark.count(F64.nan(), 0, 8)]) fails :bad_mark
+
+test "stretches meet to within the tolerance, even at the join" {
+  (x, y, motifs, due) = each(
+    (199.99, 0.0, 8, [13, 8, 13, 7]),
+    (199.98, 0.0, 11, [11, 7, 13, 7]),
+    (0.0, 0.0, 11, [11, 7, 13, 7]),
+    (0.0, 0.01, 11, [11, 7, 13, 7]),
+    (0.0, 0.02, 8, [13, 7, 13, 8]),
+  )
+
+  expect counts(decorate(frame, loose("A"), marks: [Mark.count(x, y, motifs)])) == due
+}
+
+test "they meet at the center of a medallion" {
+  crest = Mark.medallion(70, 0, block("M", 12))
+  expect counts(on_line([crest, Mark.count(each(69.99, 70.0, 75.0), 0, 5)])) == [4, 5]
+  expect counts(on_line([crest, Mark.count(each(-9.0, 65.0, 69.98), 0, 5)])) == [5, 4]
+}
+
+test "an opening's edges reach as far as the tolerance" {
+  (x, due) =
+    each((64.0, [5, 4]), (64.01, [5, 4]), (64.02, [4, 4]), (75.98, [4, 4]), (75.99, [4, 5]))
+  expect counts(on_line([Mark.opening(70, 0, 12), Mark.count(x, 0, 5)])) == due
+}
+
+test "each edge of the narrowest opening has its own stretch" {
+  slit = Mark.opening(70, 0, 0.01)
+  expect counts(on_line([slit, Mark.count(69.995, 0, 4)])) == [4, 5]
+  expect counts(on_line([slit, Mark.count(70.005, 0, 4)])) == [5, 4]
+}
+
+test "a tip or a start that has vanished is inside its opening" {
+  (path, x) = each((line(140), 0.0), (line(140), 140.0), (frame, 0.0))
+  opening = Mark.opening(x, 0, 20)
+  expect decorate(path, loose(), marks: [Mark.count(x, 0, 8), opening])
+    == decorate(path, loose(), marks: [opening])
+}
+
+test "caps aren't counted" {
+  capped = Pattern { ..loose(), start_cap: block("<", 6), end_cap: block(">", 6) }
+  expect reading(decorate(line(140), capped, marks: [Mark.count(0, 0, 7)])) == "<ABCABCA>"
+}
+
+test "with symmetry, an odd count needs a motif that can lie on the mirror" {
+  var pattern = loose()
+  pattern.steps[2].motif = :rigid(flag("C", 10))
+  (motifs, words) = each((9, "ABCABACBA"), (10, "ABCABBACBA"), (11, "_"))
+  border = decorate(line(140), pattern, symmetric, [Mark.count(0, 0, motifs)])
+  expect reading(border) == words and problems(border).is_empty() == (words != "_")
+}
+
+test "a mirrored circle may hold an odd or an even number" {
+  (motifs, words) = each((11, "ABCABCBACBA"), (12, "ABCABCACBACB"))
+  expect reading(decorate(seal, loose(), symmetric, [Mark.count(20, 20, motifs)])) == words
+}
