@@ -35,6 +35,7 @@ pub table Problem       | description: Str {
   no_room_for_corner    | "is mitered, as a stretch beside the corner is too short for its piece"
   no_corner_for_turn    | "is mitered, as no corner piece suits the turn"
   no_room_for_medallion | "has no medallion, as something is in its way or the bend is too tight"
+  wrong_count           | "left plain, as it can't hold the number of motifs that was asked for"
 }
 
 pub Report is Shown {

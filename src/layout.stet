@@ -225,7 +225,8 @@ fn Job.why_plain(self, side: Side) -> Problem {
   }
 
   straightened = spacing.straightened(@parts, side.course)
-  if @fits(side, straightened).is_empty() { :wrong_length } else { :too_curved }
+  if not @fits(side, straightened).is_empty() { return :too_curved }
+  if side.course.count is none { :wrong_length } else { :wrong_count }
 }
 
 fn Job.add_stretch(self, edit border: Border, side: Side, choice: Row?) {

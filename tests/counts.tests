@@ -128,3 +128,43 @@ test "a mirrored circle may hold an odd or an even number" {
   (motifs, words) = each((11, "ABCABCBACBA"), (12, "ABCABCACBACB"))
   expect reading(decorate(seal, loose(), symmetric, [Mark.count(20, 20, motifs)])) == words
 }
+
+test "a stretch that can't hold its count is plain, and the report says so" {
+  count = Mark.count(70, 0, each(1, 7, 17, Int.max_value()))
+  options = Options { is_symmetric: each(false, true) }
+  border = decorate(each(line(140), seal), loose("A"), options, [count])
+  expect reading(border) == "_" and problems(border) == [(0, :wrong_count)]
+}
+
+test "a later count doesn't stand in for it" {
+  expect problems(on_line([Mark.count(70, 0, 7), Mark.count(70, 0, 8)])) == [(0, :wrong_count)]
+}
+
+test "a circle's count has to be whole runs of the sequence" {
+  expect reading(decorate(seal, loose(), marks: [Mark.count(20, 20, 12)])) == "ABCABCABCABC"
+  expect problems(decorate(seal, loose(), marks: [Mark.count(20, 20, 13)])) == [(0, :wrong_count)]
+}
+
+test "a count that would only fit if the stretch were straight is too curved" {
+  // This is a little over 72 round, and six blocks with their shortest connectors are 72.
+  ring = Outline.circle(0, 0, 11.5)
+  expect problems(decorate(ring, loose("A"), marks: [Mark.count(9, 9, 6)])) == [(0, :too_curved)]
+  expect counts(decorate(ring, loose("A"))) == [5]
+}
+
+test "a frame's other sides make up for a count, so that the sequence closes" {
+  motifs = each(10..=15)
+  border = decorate(frame, loose(), marks: [Mark.count(100, 0, motifs)])
+  expect counts(border)[0] == motifs and counts(border).sum() % 3 == 0 and border.reports.is_empty()
+}
+
+test "if they all have counts that can't close it, a short one is plain" {
+  marks = [
+    Mark.count(0, 0, 13),
+    Mark.count(200, 0, 7),
+    Mark.count(200, 120, 13),
+    Mark.count(0, 120, 7),
+  ]
+  border = decorate(frame, loose(), marks: marks)
+  expect counts(border) == [13, 0, 13, 7] and problems(border) == [(1, :breaks_sequence)]
+}
