@@ -112,7 +112,15 @@ fn Job.shared_course(self, first: Run, second: Run) -> Course? {
 
   from = max(first.start.clear, second.end.clear)
   to = min(track.length() - first.end.clear, twin.length() - second.start.clear)
-  Course { track, from, to: max(from, to), options: @options, twin }
+  count = shared_count(first.count, second.count)
+  Course { track, from, to: max(from, to), options: @options, twin, count }
+}
+
+// Twins hold the same number of motifs, so a count on either is for both. If they're given
+// different ones, they can only be plain, which is to hold none.
+fn shared_count(first: Int?, second: Int?) -> Int? {
+  if first is some(a) and second is some(b) and a != b { return 0 }
+  first else second
 }
 
 fn Job.side(self, run: Run) -> Side {

@@ -168,3 +168,32 @@ test "if they all have counts that can't close it, a short one is plain" {
   border = decorate(frame, loose(), marks: marks)
   expect counts(border) == [13, 0, 13, 7] and problems(border) == [(1, :breaks_sequence)]
 }
+
+fn beside(mirror: Mark, marks: [Mark]) -> Border {
+  decorate(line(168), loose(), symmetric, marks + [mirror])
+}
+
+fn mirrors() -> List<Mark> {
+  [Mark.medallion(84, 0, block("", 20)), Mark.opening(84, 0, 20)]
+}
+
+test "beside a mark on the mirror, a count on either stretch is for both" {
+  (mirror, left, right) = (each(mirrors()), Mark.count(10, 0, 6), Mark.count(160, 0, 6))
+  for marks in [[left][..], [right][..], [left, right][..]] {
+    border = beside(mirror, marks)
+    expect reading(border) == "ABCABC CBACBA" and border.reports.is_empty()
+  }
+
+  expect counts(beside(mirror, [])) == [5, 5]
+}
+
+test "if their counts differ, or can't be met, both are plain" {
+  (left, right) = each((5, 6), (6, 5), (9, 9))
+  border = beside(each(mirrors()), [Mark.count(10, 0, left), Mark.count(160, 0, right)])
+  expect reading(border) == "_ _" and problems(border) == [(0, :wrong_count), (1, :wrong_count)]
+}
+
+test "stretches that aren't twins keep their own counts" {
+  marks = [Mark.count(10, 0, 5), Mark.count(160, 0, 6)]
+  expect reading(beside(Mark.opening(83, 0, 20), marks)) == "ABCBA ABCCBA"
+}
