@@ -49,9 +49,9 @@ fn Job.best_border(self, runs: [Run], is_closed: Bool) -> Border {
   border = @border(runs, is_closed)
 
   // A ring may start anywhere, unless its start is on a mirror.
-  leg = runs[0].leg
+  Run { leg, count, .. } = runs[0]
   if leg.track.is_ring and not @options.is_symmetric and border.stretches[0].motif_count == 0 {
-    whole = Course { track: leg.track, from: 0, to: leg.track.length(), options: @options }
+    whole = Course { track: leg.track, from: 0, to: leg.track.length(), options: @options, count }
     if ring.restarted(spacing.space(@parts, whole)) is some(track) {
       return @border([Run { ..runs[0], leg: Leg { ..leg, track } }], true)
     }

@@ -50,6 +50,7 @@ fn start_between(space: Space, curve: Curve, from: F64, to: F64, is_short_first:
 fn miss_from(space: Space, curve: Curve, start: F64) -> Miss? {
   track = curve.course.track.starting_at(start)
   moved = Curve { ..curve.overlapping(), course: Course { ..curve.course, track } }
-  _ = moved.count_laps(space.cycle, space.one_lap()) catch miss { return miss }
+  row = space.one_lap()
+  _ = moved.count_laps(space.cycle, row, space.laps_for(row)) catch miss { return miss }
   none
 }

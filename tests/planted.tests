@@ -1,6 +1,6 @@
 // Lays beads on random curves by hand, and then gives the connector only the stretching that this
 // took. So each scene is known to have a fit, and hardly any other.
-import ornament { Border, Options, Outline, Pattern, Tile, decorate }
+import ornament { Border, Mark, Options, Outline, Pattern, Tile, decorate }
 import random { Rng }
 import ./helpers { beads, between, drawn_connectors, hem, rosette, rounded_frame, thread }
 import ./trace { Trace }
@@ -96,6 +96,26 @@ test "beads that fit with equal connectors are found, and get equal connectors" 
   start = if scene.room.is_ring and rng.chance(0.7) { between(edit rng, 0, 100) } else { 0.0 }
   drawn = drawn_connectors(scene.expect_fit([scene.connector_length(count, start)], edit rng))
   expect drawn.all(each_length => each_length.is_near(drawn[0], 2e-3))
+}
+
+test "a count is met if its beads only just fit, though other numbers would stretch less" (
+  seed: Int,
+  is_squeezed: Bool,
+) {
+  var rng = random.new(seed)
+  scene = random_scene(edit rng)
+  count = scene.bead_count(edit rng)
+  start = if scene.room.is_ring { between(edit rng, 0, 100) } else { 0.0 }
+  length = scene.connector_length(count, start)
+  connector = if is_squeezed {
+    thread(4.0 * (length - 0.02), 0.25, 4)
+  } else {
+    thread((length + 0.02) / 4.0, 0, 4)
+  }
+
+  steps = scene.widths.flat_map(width => beads("A", width, connector).steps)
+  border = decorate(scene.path, Pattern { ..scene.trim, steps }, marks: [Mark.count(0, 0, count)])
+  expect border.reports.is_empty() and scene.centers(border).size == count
 }
 
 test "a row that overruns a ring from one start and falls short from another is fitted" (
