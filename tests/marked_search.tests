@@ -4,7 +4,8 @@ import ornament { Border, Mark, Options, Point, Problem, Tile }
 import random
 import ./helpers { is_near, problems }
 import ./search {
-  Puzzle, drawn_misfit, expect_best_counts, mirrored_misfit, random_puzzle, running_misfit,
+  Puzzle, drawn_misfit, expect_best_counts, mirrored_misfit, misfit_problem, random_puzzle,
+  running_misfit,
 }
 import ./trace { Trace }
 
@@ -13,8 +14,10 @@ type Kind = corner | medallion | opening
 // A medallion or an opening takes `half` on each side of its mark.
 type Wish { kind: Kind, at: Int, half: Int }
 
+type Count { at: Int, motifs: Int }
+
 // Every opening has the same cap, or none if that's zero.
-type Plot { puzzle: Puzzle, wishes: List<Wish>, cap: F64 }
+type Plot { puzzle: Puzzle, wishes: List<Wish>, cap: F64, counts: List<Count> = [] }
 
 type Stop = tip | corner | edge | medallion
 
@@ -43,6 +46,26 @@ fn random_plot(seed: Int) -> Plot {
   plot
 }
 
+// Many counts are on or beside the end of a stretch, and ask for about as many as would fit it.
+fn counted_plot(seed: Int) -> Plot {
+  var plot = random_plot(seed), rng = random.stream(seed, 2)
+  if rng.chance(0.5) { plot.wishes.truncate(rng.below(2)) }
+
+  parts = plot.puzzle.parts
+  pitch = parts.sum(part => part.natural) / F64(parts.size / 2)
+  for reach in plot.stretches().0 {
+    (from, to) = (reach.start.at, reach.end.at)
+    for _ in 0..rng.below(3) {
+      near = [from - 1, from, to, to + 1, rng.between(from, to)][min(rng.below(8), 4)]
+      motifs = max(units((reach.room() / pitch).round()) + [-1, 0, 0, 1][rng.below(4)], 1)
+      plot.counts.push(Count { at: plot.wrapped(near).clamp(0, plot.length()), motifs })
+    }
+  }
+
+  rng.shuffle(edit plot.counts)
+  plot
+}
+
 fn Plot.length(self) -> Int { units(@puzzle.sides.sum()) }
 
 fn Plot.wrapped(self, at: Int) -> Int {
@@ -66,7 +89,8 @@ fn Plot.border(self, is_symmetric: Bool) -> Border {
     }
   })
 
-  @puzzle.border(Options { is_symmetric }, marks)
+  counts = @counts.map(count => Mark { at: @point(count.at), kind: :count(count.motifs) })
+  @puzzle.border(Options { is_symmetric }, counts + marks)
 }
 
 // Says whether the unit of the path that begins at a distance is in an opening.
@@ -210,6 +234,16 @@ fn Plot.remoteness(self, at: Int, reach: Reach) -> F64 {
     else panic("there are three")
 }
 
+// Returns the first count that's on a stretch. One on its end is only for it if no other leaves.
+fn Plot.asked(self, reach: Reach) -> Int? {
+  own = @counts.first_where(count => {
+    0.0 <= F64(@wrapped(count.at - reach.start.at)) < reach.length()
+      or count.at == @wrapped(reach.end.at) and reach.end.stop is :tip | :edge
+  })
+
+  own?.motifs
+}
+
 fn Plot.expect_stretches_and_reports(self, border: Border, why_plain: [Problem?]) {
   (stretches, left_out) = @stretches()
   expect border.stretches.size == stretches.size
@@ -218,6 +252,10 @@ fn Plot.expect_stretches_and_reports(self, border: Border, why_plain: [Problem?]
   for i, reach in stretches {
     expect is_near(border.stretches[i].start, @point(reach.start.at))
     expect border.stretches[i].length.is_near(reach.length(), 1e-9)
+    if @asked(reach) is some(motifs) and why_plain[i] is none {
+      expect border.pieces.count(piece => piece.stretch == i and piece.role == :motif) == motifs
+    }
+
     for problem in [reach.start.problem, why_plain[i], reach.end.problem] {
       if problem is some(found) { due.push((i, found)) }
     }
@@ -239,6 +277,8 @@ test "marks give the stretches and reports that are due, and the best counts" (s
   expect_best_border(random_plot(seed))
 }
 
+test "and so they do with counts" (seed: Int) { expect_best_border(counted_plot(seed)) }
+
 test "or are refused, if they leave no path" {
   plot = random_plot(each(0..20))
   wish = Wish { kind: :opening, at: plot.length() / 2, half: plot.length() - plot.length() / 2 }
@@ -252,7 +292,8 @@ fn expect_best_border(plot: Plot) {
   }
 
   (border, rooms) = (plot.border(false), plot.stretches().0.map(reach => reach.room()))
-  plot.expect_stretches_and_reports(border, expect_best_counts(plot.puzzle, rooms, border))
+  asked = plot.stretches().0.map(reach => plot.asked(reach))
+  plot.expect_stretches_and_reports(border, expect_best_counts(plot.puzzle, rooms, asked, border))
 }
 
 fn Plot.nth(self, stretches: [Reach], at: Int) -> Reach? {
@@ -270,24 +311,42 @@ fn shared_room(first: Reach?, second: Reach?) -> F64? {
 }
 
 test "with symmetry, each stretch gets the best row for its kind of side" (seed: Int) {
-  plot = random_plot(seed)
+  expect_best_mirrored_border(random_plot(seed))
+}
+
+test "or the best that meets its count, and its twin's" (seed: Int) {
+  expect_best_mirrored_border(counted_plot(seed))
+}
+
+fn expect_best_mirrored_border(plot: Plot) {
   if plot.legs().is_empty() { return }
 
   (border, stretches, parts) = (plot.border(true), plot.stretches().0, plot.puzzle.parts)
   why_plain = List.filled_by(stretches.size, i => {
     (before, after) = (plot.nth(stretches, i - 1), plot.nth(stretches, i + 1))
     own = stretches[i]
+    twin = if shared_room(before, own) is not none {
+      before
+    } else if shared_room(own, after) is not none {
+      after
+    } else {
+      none
+    }
+
+    all_asked = [own, twin else own].filter_map(reach => plot.asked(reach))
+    asked = all_asked.first()
     (room, best) = if (shared_room(before, own) else shared_room(own, after)) is some(shared) {
       lasts = List.filled_by(parts.size / 2, motif => 2 * motif)
-      (shared, lasts.filter_map(last => running_misfit(parts, 0, last, shared)).min())
+      least = lasts.filter_map(last => running_misfit(parts, 0, last, shared, asked)).min()
+      (shared, if all_asked.min() == all_asked.max() { least } else { none })
     } else {
       padded = max(own.length() - 2.0 * max(own.start.margin, own.end.margin), 0.0)
       left = if own.start.ends_side() and own.end.ends_side() { padded } else { own.room() }
-      (left, mirrored_misfit(parts, left, false))
+      (left, mirrored_misfit(parts, left, false, asked))
     }
 
     expect drawn_misfit(parts, border, i, room) == best
-    if best is none { Problem.wrong_length } else { none }
+    if best is none { misfit_problem(asked) } else { none }
   })
 
   plot.expect_stretches_and_reports(border, why_plain)

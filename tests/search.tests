@@ -187,11 +187,17 @@ pub fn drawn_misfit(parts: [Part], border: Border, stretch: Int, room: F64) -> F
   misfit(row, room) else panic("stretch {stretch} has a row that doesn't fit")
 }
 
-// Returns the least misfit of any row that runs from one connector to another.
-pub fn running_misfit(parts: [Part], first: Int, last: Int, room: F64) -> F64? {
+fn meets(asked: Int?, motifs: Int) -> Bool { asked is none or asked == motifs }
+
+// Returns the least misfit of any row that runs from one connector to another, and has the number
+// of motifs that's `asked` for, if any is.
+pub fn running_misfit(parts: [Part], first: Int, last: Int, room: F64, asked: Int?) -> F64? {
   var misfits = List<F64>(), count = (last - first - 2).floor_mod(parts.size) + 3
   while run_of(parts, first, count).sum(part => part.least) <= room {
-    if misfit(run_of(parts, first, count), room) is some(found) { misfits.push(found) }
+    if misfit(run_of(parts, first, count), room) is some(found) and meets(asked, count / 2) {
+      misfits.push(found)
+    }
+
     count += parts.size
   }
 
@@ -202,14 +208,14 @@ pub fn running_misfit(parts: [Part], first: Int, last: Int, room: F64) -> F64? {
 type Cost = (F64, Int, F64)
 
 // Tries every connector at the end of every side.
-fn least_cost(parts: [Part], rooms: [F64], first: Int, finish: Int?) -> Cost? {
+fn least_cost(parts: [Part], rooms: [F64], asked: [Int?], first: Int, finish: Int?) -> Cost? {
   room = rooms.first() else return if finish is none or finish == first { (0, 0, 0) } else { none }
 
   var costs = List<Cost>()
   for next in 0..parts.size by 2 {
-    (plain, skips, strain) = least_cost(parts, rooms[1..], next, finish) else continue
+    (plain, skips, strain) = least_cost(parts, rooms[1..], asked[1..], next, finish) else continue
     costs.push((plain + room, skips + (if next == first { 0 } else { 1 }), strain))
-    if running_misfit(parts, first, next, room) is some(off) {
+    if running_misfit(parts, first, next, room, asked[0]) is some(off) {
       costs.push((plain, skips, strain + off * off / room))
     }
   }
@@ -219,22 +225,27 @@ fn least_cost(parts: [Part], rooms: [F64], first: Int, finish: Int?) -> Cost? {
 
 test "the counts leave the least plain, and then stretch least" (seed: Int) {
   puzzle = random_puzzle(seed)
-  border = puzzle.border(Options {})
-  why_plain = expect_best_counts(puzzle, puzzle.rooms(false), border)
+  (border, asked) = (puzzle.border(Options {}), List<Int?>.filled(puzzle.sides.size, none))
+  why_plain = expect_best_counts(puzzle, puzzle.rooms(false), asked, border)
   expect problems(border) == puzzle.problems(i => why_plain[i])
 }
 
 // Returns the problem that's due for each stretch.
-pub fn expect_best_counts(puzzle: Puzzle, rooms: [F64], border: Border) -> List<Problem?> {
+pub fn expect_best_counts(
+  puzzle: Puzzle,
+  rooms: [F64],
+  asked: [Int?],
+  border: Border,
+) -> List<Problem?> {
   parts = puzzle.parts
   connectors = List.filled_by(parts.size / 2, i => 2 * i)
 
   // A closed border doesn't start with a later motif just to stretch less.
   best = if puzzle.is_closed {
-    loops = connectors.filter_map(first => least_cost(parts, rooms, first, first))
+    loops = connectors.filter_map(first => least_cost(parts, rooms, asked, first, first))
     loops.min_by(((plain, skips, _)) => (plain, skips))
   } else {
-    least_cost(parts, rooms, 0, none)
+    least_cost(parts, rooms, asked, 0, none)
   }
 
   misfits = List.filled_by(rooms.size, i => drawn_misfit(parts, border, i, rooms[i]))
@@ -246,32 +257,41 @@ pub fn expect_best_counts(puzzle: Puzzle, rooms: [F64], border: Border) -> List<
   expect best is some((least, _, gentlest)) and plain == least and strain.is_near(gentlest, 1e-9)
   List.filled_by(rooms.size, i => {
     if misfits[i] is not none { return none }
-    could_fit =
-      connectors.any(a => connectors.any(b => running_misfit(parts, a, b, rooms[i]) is not none))
-    if could_fit { Problem.breaks_sequence } else { Problem.wrong_length }
+    could_fit = connectors.any(
+      a => connectors.any(b => running_misfit(parts, a, b, rooms[i], asked[i]) is not none)
+    )
+    if could_fit { Problem.breaks_sequence } else { misfit_problem(asked[i]) }
   })
+}
+
+pub fn misfit_problem(asked: Int?) -> Problem {
+  if asked is none { :wrong_length } else { :wrong_count }
 }
 
 // Returns the misfit of the best row that reads the same both ways. A line's begins with the first
 // connector, and a ring's is mirrored at its join too, through that connector or the first motif.
-pub fn mirrored_misfit(parts: [Part], room: F64, is_ring: Bool) -> F64? {
+pub fn mirrored_misfit(parts: [Part], room: F64, is_ring: Bool, asked: Int? = none) -> F64? {
   var found = List<(Int, F64)>()
   for first in 0..(if is_ring { 2 } else { 1 }) {
     for count in 2..=2 * ((room.ceil().to_int() else 0) + 2) {
       half = run_of(parts, first, count)
       var row = half + half.reversed(), stutters = 0, is_allowed = true
+      var motifs = 2 * List.filled_by(count, i => (first + i) % 2).sum()
       for (at, part) in [(count, first + count - 1), (0, first)].first_items(
         if is_ring { 2 } else { 1 }
       ) {
         if part % 2 == 0 and parts.size > 2 { stutters += 1 }
         if not row[at].is_lopsided {
           _ = row.remove(at)
+          motifs -= part % 2
         } else if part % 2 == 1 {
           is_allowed = false
         }
       }
 
-      if is_allowed and misfit(row, room) is some(off) { found.push((stutters, off)) }
+      if is_allowed and meets(asked, motifs) and misfit(row, room) is some(off) {
+        found.push((stutters, off))
+      }
     }
   }
 
@@ -291,21 +311,32 @@ test "a symmetric side gets its best mirrored row, if it has any" (seed: Int) {
 }
 
 test "a ring of flexible motifs gets its best row, if it has any" (seed: Int, is_symmetric: Bool) {
+  expect_best_ring(seed, is_symmetric, none)
+}
+
+test "or its best with the count that it's given" (seed: Int, is_symmetric: Bool) {
+  for asked in 1..=12 { expect_best_ring(seed, is_symmetric, asked) }
+}
+
+fn expect_best_ring(seed: Int, is_symmetric: Bool, asked: Int?) {
   var rng = random.new(seed)
   parts = random_parts(edit rng, 0)
     .map(part => if part.most == 0 { part } else { Part { ..part, most: part.most + 1.0 } })
   circle = Outline.circle(0, 0, whole(edit rng, 1, 12))
-  border = decorate(circle, Pattern { steps: steps_of(parts) }, Options { is_symmetric })
+  marks: List<Mark> = if asked is some(motifs) { [Mark.count(1, 1, motifs)] } else { [] }
+  border = decorate(circle, Pattern { steps: steps_of(parts) }, Options { is_symmetric }, marks)
 
   room = border.stretches[0].length
   best = if is_symmetric {
-    mirrored_misfit(parts, room, true)
+    mirrored_misfit(parts, room, true, asked)
   } else {
     List
       .filled_by(80, laps => run_of(parts, 0, (laps + 1) * parts.size))
+      .filter(row => meets(asked, row.size / 2))
       .filter_map(row => misfit(row, room))
       .min()
   }
 
   expect drawn_misfit(parts, border, 0, room) == best
+  expect best is none or meets(asked, border.stretches[0].motif_count)
 }
