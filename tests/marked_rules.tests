@@ -178,6 +178,28 @@ test "nothing is drawn along an opening, and all the rest of the path is in a st
   }
 }
 
+test "a count is met or reported, splits nothing, and keeps the other rules" (seed: Int) {
+  var scene = marked_scene(:smooth, seed), rng = random.stream(seed, 3)
+  if rng.chance(0.4) { scene.marks.clear() }
+  (trace, free) = (whole_trace(scene), scene.border().stretches)
+  at = rng.below(free.size)
+
+  // The middle of a very short stretch is also where it meets the next.
+  if free[at].length < 4.0 * scene.options.tolerance { return }
+  middle = trace.point(trace.locate(free[at].start, 0) + free[at].length / 2.0)
+  motifs = max(free[at].motif_count + rng.between(-1, 1), 1)
+  scene.marks.push(Mark.count(middle.x, middle.y, motifs))
+
+  stretches = scene.border().stretches
+  expect stretches.map(stretch => stretch.length) == free.map(stretch => stretch.length)
+  expect stretches[at].motif_count == motifs
+    or stretches[at].motif_count == 0 and motifs != free[at].motif_count
+  expect_covered_once(scene)
+  expect_undistorted(scene)
+  expect_within_limits(scene)
+  expect_in_order(scene)
+}
+
 test "however a side bends, the twins beside a mark on its midpoint are as far from its ends" (
   seed: Int,
 ) {

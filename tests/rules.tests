@@ -92,7 +92,9 @@ pub fn expect_in_order(scene: Scene) {
     if own.is_empty() { motifs.push(none) }
 
     reports = border.reports.count(report => {
-      report.stretch == i and report.problem is :wrong_length | :too_curved | :breaks_sequence
+      report.stretch == i
+        and (report.problem is :wrong_length | :too_curved | :breaks_sequence
+          or report.problem is :wrong_count and scene.marks.any(mark => mark.kind is :count(_)))
     })
 
     expect reports == if own.is_empty() { 1 } else { 0 }

@@ -45,6 +45,19 @@ test "thousands of marks go along a path of many points" {
   expect border.stretches.size == 2998 and border.reports.is_empty()
 }
 
+test "each of thousands of sides gets its own count" {
+  stairs = Outline.through(List.filled_by(5001, i => Point {
+    x: 200.0 * F64((i + 1) / 2),
+    y: 200.0 * F64(i / 2),
+  }))
+
+  corners = stairs.points()
+  marks = List.filled_by(5000, i => Mark.count(corners[i].x, corners[i].y, 13 + i % 3))
+  border = decorate(stairs, inscription(1), Options { is_symmetric: each(false, true) }, marks)
+  expect border.stretches.map(stretch => Int(stretch.motif_count))
+    == List.filled_by(5000, i => 13 + i % 3)
+}
+
 type Figure = zigzag | ladder | oval | roof | star
 
 // As `t` goes from 0 to 1, this traces a figure that's symmetric about x = 50.
