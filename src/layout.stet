@@ -10,7 +10,7 @@ import ./outline { Outline }
 import ./pattern { Part, Pattern }
 import ./plan { runs_along }
 import ./ring
-import ./row { Fit, Row, Space }
+import ./row { Fit, Row, Space, halves_held }
 import ./run { Run }
 import ./sew { Overhang, Spot, Strip }
 import ./spacing
@@ -34,6 +34,8 @@ type Job {
 // The two stretches beside a mark on the mirror have the same course, and so the same row or none.
 // The second `is_twin`, and only draws that row's reflection.
 type Side { course: Course, run: read Run, mirror: F64, is_twin: Bool = false }
+  // A run's count is never lost or swapped for its twin's.
+  claim if @run.count is some(motifs) { @course.count == motifs or @course.count == 0 }
 
 pub fn lay_out(path: Outline, pattern: Pattern, options: Options, marks: [Mark]) -> Border {
   validate.check_options(options)
@@ -146,6 +148,13 @@ fn Job.choose_rows(self, sides: [Side], is_closed: Bool) -> List<Row?> {
     if choice is some(row) and @space(sides[i]) returns space { @suits(sides[i], space, row) }
   }
 
+  // A decorated side that has a count holds exactly that many motifs, on a curve too.
+  claim every i, choice in result {
+    if choice is some(row) and sides[i].run.count is some(motifs) {
+      halves_held(row) * sides[i].times_drawn() == 2 * motifs
+    }
+  }
+
   // A side that doesn't depend on its neighbors is only plain if no row suits it.
   claim every i, choice in result {
     if choice is none and not is_chained and @space(sides[i]) returns space {
@@ -177,6 +186,11 @@ fn Job.links(self, sides: [Side], is_closed: Bool) -> List<Link> {
   })
 }
 
+// A stretch shows its row and then that row's reflection, unless a twin does so.
+spec fn Side.times_drawn(self) -> Int {
+  if @course.options.is_symmetric and @course.twin is none { 2 } else { 1 }
+}
+
 // Says whether a row is of the kind that a side needs, and fills it. Curves are left to the tests.
 spec fn Job.suits(self, side: Side, space: Space, row: Row) -> Bool {
   is_ring = side.course.track.is_ring
@@ -190,7 +204,7 @@ spec fn Job.suits(self, side: Side, space: Space, row: Row) -> Bool {
     space.is_running(row, false)
   }
 
-  is_right_kind and (space.curve is not none or space.is_filled_by(row))
+  is_right_kind and space.meets_quota(row) and (space.curve is not none or space.is_filled_by(row))
 }
 
 spec fn Job.rules_out(self, side: Side, space: Space) -> Bool {

@@ -49,6 +49,11 @@ pub fn Row.spans(self, cycle: [Span]) -> List<Span> {
 fn is_connector(part: Size) -> Bool { part % 2 == 0 }
 
 fn Row.motif_halves(self) -> Int {
+  require @period % 2 == 0
+
+  claim result == halves_held(self)
+
+  proof motifs_alternate(self, @size)
   var halves = 2 * ((@first + @size) / 2 - @first / 2)
   if @halves_first and not is_connector(@first) { halves -= 1 }
   if @halves_last and not is_connector(@last()) { halves -= 1 }
@@ -57,6 +62,17 @@ fn Row.motif_halves(self) -> Int {
 
 // Returns the numbers of laps that could be added to a row. A quota leaves one at most.
 pub fn Space.laps_for(self, row: Row) -> Laps {
+  require row.period == @cycle.size
+
+  claim if @quota is none { result == any_laps }
+  claim every other: Row {
+    if @quota is not none and extends(other, row) {
+      @meets_quota(other) == result.has((other.size - row.size) / row.period)
+    }
+  } by {
+    laps_add_motifs(row, other)
+  }
+
   quota = @quota else return any_laps
 
   // A lap has as many halves of a motif as it has parts.
@@ -287,6 +303,8 @@ fn Space.grow(self, row: Row, base: Span, lap: Span) -> Fit? {
 }
 
 fn Space.grow_on(self, curve: Curve, row: Row) -> Fit? {
+  claim if result is some(fit) { extends(fit.row, row) and @meets_quota(fit.row) }
+
   (laps, misfit) = curve.count_laps(@cycle, row, @laps_for(row)) catch _ { return none }
   Fit { row: row.with_laps(laps), misfit, overlaps: curve.may_overlap }
 }

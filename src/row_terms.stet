@@ -32,9 +32,28 @@ spec fn row_length(cycle: [Span], row: Row, measure: Measure) -> Int {
     - (if row.halves_last { cut_off(cycle, row.first + row.size - 1, measure) } else { 0 })
 }
 
-// Says whether a row can be made exactly as long as the room, where there's no curve.
+// Counts the motifs among a row's first `size` parts, one at a time.
+spec fn motifs_among(row: Row, size: Int) -> Int {
+  if size <= 0 { return 0 }
+  motifs_among(row, size - 1) + (row.first + size - 1) % row.period % 2
+}
+
+// A whole motif has two halves, and one on a mirror has one.
+pub spec fn halves_held(row: Row) -> Int {
+  2 * motifs_among(row, row.size)
+    - (if row.halves_first { row.first % 2 } else { 0 })
+    - (if row.halves_last { (row.first + row.size - 1) % row.period % 2 } else { 0 })
+}
+
+// Every row has some of a motif, so none meets a quota of zero.
+pub spec fn Space.meets_quota(self, row: Row) -> Bool {
+  if @quota is some(halves) { halves_held(row) == halves and halves > 0 }
+}
+
+// Says whether a row meets any quota, and can be made exactly as long as the room, where there's no
+// curve.
 pub spec fn Space.is_filled_by(self, row: Row) -> Bool {
-  row_length(@cycle, row, :least) <= @room <= row_length(@cycle, row, :most)
+  row_length(@cycle, row, :least) <= @room <= row_length(@cycle, row, :most) and @meets_quota(row)
 }
 
 // Returns how many ticks a row has to be stretched or squeezed by in all.
@@ -53,11 +72,13 @@ spec fn extends(longer: Row, row: Row) -> Bool {
     and (longer.size - row.size) % row.period == 0
 }
 
-// Says whether a fit's row fills the room, and its misfit is right. Curves are left to the tests.
+// Says whether a fit's row fills the room, and its misfit is right. On a curve, all but its quota
+// is left to the tests.
 spec fn Space.is_sound(self, fit: Fit) -> Bool {
-  if @curve is none {
-    @is_filled_by(fit.row) and fit.misfit == @stretching(fit.row) and not fit.overlaps
-  }
+  @meets_quota(fit.row)
+    and if @curve is none {
+      @is_filled_by(fit.row) and fit.misfit == @stretching(fit.row) and not fit.overlaps
+    }
 }
 
 // A running row has at least one motif, a connector at each end, and nothing halved.

@@ -26,6 +26,8 @@ pub fn Curve.lacks_connector(self) -> Bool { @parts.any(part => part is none) }
 // ticks that is. If none that's allowed fits, it fails with the nearest miss.
 pub fn Curve.count_laps(self, cycle: [Span], row: Row, allowed: Laps = any_laps) -> (Size, i128)
     fails Miss {
+  claim if succeeds { allowed.has(result.0) }
+
   (base, lap, room) = (total(row.spans(cycle)), total(cycle), @course.room())
 
   // The cycle's limits allow for any overhang, so what they rule out fits nowhere.
@@ -34,6 +36,10 @@ pub fn Curve.count_laps(self, cycle: [Span], row: Row, allowed: Laps = any_laps)
   var low = Int(max(allowed.fewest, 0)), stride = 1
   var high = Int(min((room - base.least) / lap.least, allowed.most))
   while low <= high {
+    invariant allowed.fewest <= low and high <= allowed.most
+    invariant low > high or low <= laps <= high
+    invariant if best is some((found, _)) { allowed.has(found) }
+
     has_room = {
       spare = @fitted(cycle, row.with_laps(laps)).spare(@course)
       if best is none or best is some((_, least)) and spare.abs() < least {

@@ -130,7 +130,8 @@ proof fn laps_are_counted(space: Space, row: Row, base: Span, lap: Span) {
   claim every other: Row {
     if extends(other, row) {
       laps = (other.size - row.size) / row.period
-      space.is_filled_by(other) == can_fill(base, lap, laps, space.room)
+      space.is_filled_by(other)
+          == (can_fill(base, lap, laps, space.room) and space.meets_quota(other))
         and space.stretching(other) == off_by(base, lap, laps, space.room)
     }
   } by {
@@ -145,4 +146,36 @@ proof fn laps_keep_running(space: Space, row: Row, longer: Row, is_opening: Bool
   require space.is_running(row, is_opening), extends(longer, row)
 
   claim space.is_running(longer, is_opening)
+}
+
+// It follows that every other part is a motif, however many laps a row makes.
+proof fn motifs_alternate(row: Row, size: Int) {
+  require row.period % 2 == 0, size >= 0
+
+  claim motifs_among(row, size) == (row.first + size) / 2 - row.first / 2
+
+  if size > 0 {
+    motifs_alternate(row, size - 1)
+    laps_keep_parity(row.first + size - 1, row.period)
+  }
+}
+
+proof fn laps_keep_parity(at: Int, period: Int) {
+  require at >= 0, period > 0, period % 2 == 0
+
+  claim at % period % 2 == at % 2
+
+  prove at == at % period + 2 * (at / period * (period / 2))
+}
+
+proof fn laps_add_motifs(row: Row, longer: Row) {
+  require row.period % 2 == 0, extends(longer, row)
+
+  claim halves_held(longer) == halves_held(row) + longer.size - row.size
+  claim halves_held(row) > 0
+
+  motifs_alternate(row, row.size)
+  motifs_alternate(longer, longer.size)
+  laps_keep_parity(longer.size - row.size, row.period)
+  prove (row.first + longer.size - 1) % row.period == (row.first + row.size - 1) % row.period
 }
