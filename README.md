@@ -3,7 +3,8 @@
 A Stet package that repeats motifs along any line or frame. It splits the path at sharp turns,
 chooses corner pieces, gives each stretch a whole number of motifs, and stretches the connectors a
 little so that everything meets. You get back positioned outlines, and a report for each place where
-the pattern couldn't be fitted. Marks add corners, medallions and openings wherever you want them.
+the pattern couldn't be fitted. Marks add corners, medallions and openings wherever you want them,
+or say how many motifs a stretch holds.
 
 ## Using it
 
@@ -71,6 +72,7 @@ border = decorate(frame, pattern, Options { is_symmetric: true }, marks)
 | `Mark.corner(x, y)` | Makes a corner, however smooth the path is. On a rounded corner, a piece for any turn usually suits it best. |
 | `Mark.medallion(x, y, tile)` | Centers a rigid tile there, outside the sequence, with both ends on the path. Two stretches meet at the mark, and it belongs to the one that leaves. Its height doesn't count toward the border's depth. |
 | `Mark.opening(x, y, length, cap)` | Leaves a length bare, half on each side. Corners and tips that it reaches vanish, and openings that touch become one. The cap is optional, is drawn as a tip's is, and points into the opening from each edge. |
+| `Mark.count(x, y, motifs)` | Asks for just that many motifs, at least 1, on the stretch where it lands. Caps, corner pieces and medallions aren't counted. It draws nothing and splits nothing. |
 
 The sequence carries on across every mark. On a closed path, a medallion or an opening may lie across
 the start, and the first stretch is the first that begins at or after it.
@@ -83,6 +85,31 @@ kept at a corner or an earlier medallion.
 With symmetry, if a side's only medallion or opening is on its midpoint, it takes the mirror's place,
 and the sequence runs toward it from both ends. Otherwise, and on a closed path without corners, each
 stretch is mirrored about the middle of its own room.
+
+### Choosing the number of motifs
+
+A count takes the place of the number that would stretch least. This puts twelve motifs round a
+circle that would otherwise have thirteen:
+
+```stet
+bead = Tile { name: "bead", width: 10, outlines: [Outline.circle(5, 0, 5)] }
+thread = Elastic { tile: Tile.line(4), min_scale: 0.5, max_scale: 2 }
+pattern = Pattern { steps: [Step { motif: :rigid(bead), connector: thread }] }
+seal = decorate(Outline.circle(0, 0, 30), pattern, marks: [Mark.count(30, 0, 12)])
+```
+
+Where two stretches meet, to within the tolerance, a count is for the one that leaves. On a tip or an
+opening's edge, it's for the stretch that begins or ends there, and inside an opening it changes
+nothing. If several land on one stretch, the first listed is used.
+
+A stretch never gets some other number. If it can't hold its count, it's left plain and reported:
+
+- The motifs still have to fit within the stretching that you allowed.
+- Without symmetry, a closed border's sequence still has to close. So round a circle, A B C can make
+  12 but not 13. On a frame, the other sides make up the difference, and if they can't, a side is plain.
+- With symmetry, the count is for the whole stretch, and an odd one needs a motif on the mirror that's
+  its own mirror image. Beside a mark that takes the mirror's place, a count on either stretch gives
+  each of the two that many. If they're given different counts, both are plain.
 
 ### Room at corners
 
@@ -112,11 +139,12 @@ A `Border` has three lists, in order along the path.
 |-|-|
 | `:wrong_length` | Allow more stretching, or use narrower motifs. |
 | `:too_curved` | Allow more stretching, make the motifs flexible, or make the tight bend a corner. |
-| `:breaks_sequence` | Allow more stretching, or use a shorter sequence. |
+| `:breaks_sequence` | Allow more stretching, use a shorter sequence, or change a count. |
+| `:wrong_count` | Ask for another number, or allow more stretching. |
 
-`decorate` only fails for invalid input, such as an empty path, a width that isn't a number, or
-openings that leave no path. It doesn't look for distant parts of a path that cross or come close, and
-artwork folds over on the inside of a curve whose radius is less than the artwork's own height.
+`decorate` only fails for invalid input, such as an empty path, a width that isn't a number, a count
+under 1, or openings that leave no path. It doesn't look for distant parts of a path that cross or come
+close, and artwork folds over on the inside of a curve whose radius is less than the artwork's own height.
 
 A certificate takes a few milliseconds, and a million simple pieces about a second, or 10 to 20 if
 the path winds all the way. The time also grows with the square of the number of steps, and faster on
@@ -150,17 +178,18 @@ Curves are only followed to the `tolerance`, so a fit with next to nothing to sp
 
 **Fitting.** A stretch that's straight, or whose pattern has no rigid motifs, is fitted in whole ticks,
 each a thousandth of the tolerance. Beside a mark on the mirror, both stretches have to be straight
-for that. Given its room and each part's limits in ticks, it's proved that:
+for that. If it has a count, only a row with that many motifs is said to fit. Given its room, its count
+and each part's limits in ticks, it's proved that:
 
 - The row that's chosen for it can fill its room within those limits. The lengths that its motifs and
   connectors then get add up to exactly the room, and each is within its own limits (to a tick, for
   one on a mirror).
-- It's only found to be `:wrong_length` or `:too_curved` if no row would fit, and only
-  `:breaks_sequence` if one would. With symmetry, or on a closed path without corners or marks, it's
-  only left plain if no row would fit.
+- It's only found to be `:wrong_length`, `:wrong_count` or `:too_curved` if no row would fit, and only
+  `:breaks_sequence` if one would. With symmetry, or on a ring (a closed path with no corners, and no
+  marks but counts), it's only left plain if no row would fit.
 - For each connector that it could begin with and each that it could end with, a row is found if any
-  fits, and no other between those two stretches less. The same goes for the one row of a closed path
-  without corners or marks. With symmetry, no mirrored row that fits shows a motif twice running at
+  fits, and no other between those two stretches less. The same goes for the one row of a ring.
+  With symmetry, no mirrored row that fits shows a motif twice running at
   fewer mirrors, or at as few and stretches less. Toward a mark on the mirror, no row that fits and
   begins with the first motif stretches less than the one that's found.
 
@@ -170,9 +199,13 @@ for that. Given its room and each part's limits in ticks, it's proved that:
   that's halved is one on a mirror that was found to be its own mirror image.
 - Without symmetry, wherever two decorated stretches meet or face each other across an opening,
   including at the join of a closed border, the second's row begins at the place in the sequence where
-  the first one's ends. The row for a closed path without corners or marks leads back to its own start.
+  the first one's ends. The row for a ring leads back to its own start.
 - Given the rows that were found for each stretch, no other choice of them that keeps the sequence
   leaves less room plain.
+
+**Counts.** On any path, it's proved that a row that's chosen for a stretch with a count holds exactly
+that many motifs, taken with its reflection if the stretch is mirrored. Finding which stretch a count is
+for, and drawing the row, are only tested.
 
 **Rigid pieces.** It's proved that a rigid motif in a row is drawn by applying the `placement` that
 it reports to every point of its artwork, and that a `Placement` keeps every distance, apart from
@@ -203,10 +236,10 @@ medallions are centered or reported, and that the two stretches beside one match
 | clearance | Straight sides keep back by just the distance above, with any corner piece or none. The rows of two straight sides never overlap, even beyond an opening, nor do flexible ones on arcs. The fallback fills each miter, and nothing else is skewed. |
 | shapes | A tile within the tolerance of its mirror image takes the midpoint, however it's cut up. One that's off by over twice that doesn't. |
 | mirror | A straight side's rows are mirror images, point for point, however far they're stretched, and so is the whole border of a path that is one. On any side, rigid twins are as far from its ends, and are flipped. |
-| model, search | On rectangles and staircases, an exhaustive search confirms the reports, that no more is plain than has to be, and that the counts stretch least. It has squeezing, symmetry, caps, corner pieces and flexible motifs. It covers circles too, if no motif is rigid. |
-| planted, mixed | On curves, rows are laid by hand, and a fit has to be found with only the stretching that this took. They mix rigid and flexible motifs, with unlike connectors or none. Motifs mustn't overlap where a count would let them meet. A ring is fitted if its row overruns from one start and falls short from another. |
-| marked_search | With marks on rectangles and staircases, the same search and a model of the marks confirm the stretches, the reports, which medallions are left out, and the counts, with symmetry or without. |
-| marked_rules | With marks, pieces cover each stretch once, meet, and keep their shape, limits and order. Nothing is drawn along an opening, and the rest of the path is covered. A medallion is centered, or is reported and changes nothing. Twins beside a mark match however the side bends, and mirrored marks give a mirrored border. |
+| model, search | On rectangles and staircases, an exhaustive search confirms the reports, that no more is plain than has to be, and that the counts stretch least. It has squeezing, symmetry, caps, corner pieces and flexible motifs. It covers circles too, with a count or without, if no motif is rigid. |
+| planted, mixed | On curves, rows are laid by hand, and a fit has to be found with only the stretching that this took. They mix rigid and flexible motifs, with unlike connectors or none. Motifs mustn't overlap where a count would let them meet. A ring is fitted if its row overruns from one start and falls short from another. A count is met even if it only just fits. |
+| marked_search | With marks on rectangles and staircases, the same search and a model of the marks confirm the stretches, the reports, which medallions are left out, which stretch a count is for, and the numbers of motifs, with symmetry or without. |
+| marked_rules | With marks, pieces cover each stretch once, meet, and keep their shape, limits and order. Nothing is drawn along an opening, and the rest of the path is covered. A medallion is centered, or is reported and changes nothing. Twins beside a mark match however the side bends, and mirrored marks give a mirrored border. A count is met or reported, and splits nothing. |
 
 src/landing.tests compares where marks land on random curves with a much finer search.
 On random curves, src/strand.tests also compares the count that's found with every other. It judges
