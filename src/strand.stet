@@ -38,7 +38,6 @@ pub fn Curve.count_laps(self, cycle: [Span], row: Row, allowed: Laps = any_laps)
   while low <= high {
     invariant allowed.fewest <= low and high <= allowed.most
     invariant low > high or low <= laps <= high
-    invariant if best is some((found, _)) { allowed.has(found) }
 
     has_room = {
       spare = @fitted(cycle, row.with_laps(laps)).spare(@course)

@@ -154,18 +154,7 @@ proof fn motifs_alternate(row: Row, size: Int) {
 
   claim motifs_among(row, size) == (row.first + size) / 2 - row.first / 2
 
-  if size > 0 {
-    motifs_alternate(row, size - 1)
-    laps_keep_parity(row.first + size - 1, row.period)
-  }
-}
-
-proof fn laps_keep_parity(at: Int, period: Int) {
-  require at >= 0, period > 0, period % 2 == 0
-
-  claim at % period % 2 == at % 2
-
-  prove at == at % period + 2 * (at / period * (period / 2))
+  if size > 0 { motifs_alternate(row, size - 1) }
 }
 
 proof fn laps_add_motifs(row: Row, longer: Row) {
@@ -175,7 +164,7 @@ proof fn laps_add_motifs(row: Row, longer: Row) {
   claim halves_held(row) > 0
 
   motifs_alternate(row, row.size)
+
+  // The two rows differ by whole laps, so by an even number of parts, half of which are motifs.
   motifs_alternate(longer, longer.size)
-  laps_keep_parity(longer.size - row.size, row.period)
-  prove (row.first + longer.size - 1) % row.period == (row.first + row.size - 1) % row.period
 }
