@@ -176,42 +176,46 @@ Curves are only followed to the `tolerance`, so a fit with next to nothing to sp
 
 ## What's proved
 
-**Fitting.** A stretch that's straight, or whose pattern has no rigid motifs, is fitted in whole ticks,
-each a thousandth of the tolerance. Beside a mark on the mirror, both stretches have to be straight
-for that. If it has a count, only a row with that many motifs is said to fit. Given its room, its count
-and each part's limits in ticks, it's proved that:
+The proofs are about each stretch's **row**, which is the list of motifs and connectors that's chosen
+for it. They stop short of the finished border: turning rows into pieces and reports is only tested.
 
-- The row that's chosen for it can fill its room within those limits. The lengths that its motifs and
-  connectors then get add up to exactly the room, and each is within its own limits (to a tick, for
-  one on a mirror).
-- It's only found to be `:wrong_length`, `:wrong_count` or `:too_curved` if no row would fit, and only
-  `:breaks_sequence` if one would. With symmetry, or on a ring (a closed path with no corners, and no
-  marks but counts), it's only left plain if no row would fit.
-- For each connector that it could begin with and each that it could end with, a row is found if any
-  fits, and no other between those two stretches less. The same goes for the one row of a ring.
-  With symmetry, no mirrored row that fits shows a motif twice running at
-  fewer mirrors, or at as few and stretches less. Toward a mark on the mirror, no row that fits and
-  begins with the first motif stretches less than the one that's found.
+**Fitting.** This covers any stretch of a pattern that has no rigid motifs, and straight stretches of
+any other. Two stretches beside a mark on the mirror only count as straight if both are. Lengths are in
+ticks, each a thousandth of the tolerance. A row *fits* if it can fill the stretch's room within the
+stretching that you allowed, and has the right number of motifs if there's a count. Taking the room,
+the limits and the count as given, it's proved that:
+
+- The chosen row fits. Its parts' lengths add up to exactly the room, and each is within its own limits
+  (to a tick, for one on a mirror).
+- A stretch is only called `:wrong_length`, `:wrong_count` or `:too_curved` if no row fits, and only
+  `:breaks_sequence` if one does.
+- With symmetry, or on a ring (a closed path with no corners, and no marks but counts), a stretch is
+  only left plain if no row fits.
+- The search for rows misses no better one. It finds the row that stretches least, for each place in
+  the sequence where the stretch could begin and each where it could end. A mirrored row first avoids
+  showing a motif twice running at its mirrors, and then stretches least. That the border ends up with
+  the least stretching is only tested.
 
 **The sequence.** On any path, it's proved that:
 
 - Without symmetry, a row has at least one motif, and none of its parts is cut. With it, the only part
   that's halved is one on a mirror that was found to be its own mirror image.
-- Without symmetry, wherever two decorated stretches meet or face each other across an opening,
-  including at the join of a closed border, the second's row begins at the place in the sequence where
-  the first one's ends. The row for a ring leads back to its own start.
-- Given the rows that were found for each stretch, no other choice of them that keeps the sequence
-  leaves less room plain.
+- Without symmetry, if two neighboring stretches are both decorated, the second takes up the sequence
+  where the first stopped, even across an opening or the join of a closed border. A ring's row leads
+  back to its own start.
+- Without symmetry, and apart from a ring, no other choice among the rows on offer would keep the
+  sequence and leave less room plain. That every row which fits is on offer is only tested.
 
-**Counts.** On any path, it's proved that a row that's chosen for a stretch with a count holds exactly
-that many motifs, taken with its reflection if the stretch is mirrored. Finding which stretch a count is
-for, and drawing the row, are only tested.
+**Counts.** On any path, it's proved that if a stretch has a count and gets a row, the row holds exactly
+that many motifs, including its reflection if the stretch is mirrored. Finding which stretch a count is
+for, and passing it on to the search, are only tested. So is sharing it across a mark on the mirror.
 
-**Rigid pieces.** It's proved that a rigid motif in a row is drawn by applying the `placement` that
-it reports to every point of its artwork, and that a `Placement` keeps every distance, apart from
-rounding. That's for artwork within 1,000 of its own origin, placed within a million of the path's,
-where the square of a distance changes by at most 0.0001. Other sizes only differ in their rounding,
-but aren't proved.
+**Rigid motifs.** It's proved that a motif which is drawn as rigid is its artwork moved by the
+`placement` that it reports, and that a `Placement` keeps every distance, apart from rounding. That's
+for artwork within 1,000 of its own origin, placed within a million of the path's origin, where the
+square of a distance changes by at most 0.0001. Other sizes only differ in their rounding, but aren't
+proved. That every `:rigid` motif is drawn this way is only tested, as it is for caps, corner pieces
+and medallions.
 
 ### Checked on every call
 
@@ -222,17 +226,21 @@ but aren't proved.
 
 ### Only tested
 
-No proof covers measuring the path, working out rooms and limits, counting and spacing rigid motifs on
-curves, keeping room at corners, or choosing and drawing caps and corner pieces. Nor does one cover
-sharing the stretching between sides, telling whether a tile is symmetric, or turning rows into pieces
-and reports, which includes mirroring and bending them. Where marks land, that openings stay bare, that
-medallions are centered or reported, and that the two stretches beside one match are only tested too.
+Besides the gaps above, no proof covers:
+
+- Measuring the path, finding its corners, and telling whether a stretch is straight.
+- Working out rooms and limits, keeping room at corners, and choosing caps and corner pieces.
+- Listing your steps in order, and telling whether a tile is symmetric.
+- Finding a row that fits, and spacing it, if it has rigid motifs on a curve.
+- Mirroring and bending the pieces.
+- Where marks land, that openings stay bare, that medallions are centered or reported, and that the two
+  stretches beside a mark on the mirror match.
 
 | Tests in tests/ | What they check on random input |
 |-|-|
 | rules | Pieces cover the path once, rigid ones keep their shape, flexible ones are drawn within their limits, motifs come in order, and each plain stretch is reported. |
 | seams | As they're drawn, neighbors are never apart, and never overlap by more than the tolerance. An open border reaches both tips. |
-| splits | More points along a path's lines, or rounding that's finer than the tolerance, change none of its corners. A gentle bend isn't a corner, and a cusp is. |
+| splits | Adding points exactly on a path's lines changes none of its corners, nor does rounding off a corner by less than the tolerance. A gentle bend isn't a corner, and a cusp is. |
 | clearance | Straight sides keep back by just the distance above, with any corner piece or none. The rows of two straight sides never overlap, even beyond an opening, nor do flexible ones on arcs. The fallback fills each miter, and nothing else is skewed. |
 | shapes | A tile within the tolerance of its mirror image takes the midpoint, however it's cut up. One that's off by over twice that doesn't. |
 | mirror | A straight side's rows are mirror images, point for point, however far they're stretched, and so is the whole border of a path that is one. On any side, rigid twins are as far from its ends, and are flipped. |
