@@ -73,3 +73,77 @@ Much is left plain, and reported:
   3 to 5, a count of 13 on the top leaves the right side plain. Without it, all four are decorated.
 - **Unequal counts beside a mark on the mirror.** On a symmetric line of 168, with a medallion of 20 on
   its midpoint, counts of 5 and 6 leave both stretches plain, though either would fit.
+
+## 2027-01-09, at 6843b24
+
+The last review checked where pieces lie along the path, so I looked at the artwork as it's drawn. From
+a throwaway package that imports this one, I drew and measured ruled borders and deep blocks on hearts,
+scallops, spikes and 4,000 random corners between curves. I compared 6,000 random curved paths with the
+same path reversed, cut into more curves, moved by 5,000,000 and followed more finely. Reversing and
+moving kept the number of stretches, how many were plain, and the number of motifs to within one. I also
+ran 80,000 degenerate scenes, with repeated points, paths as small as the tolerance, empty tiles, corner
+angles of 0.001° and 180° and the largest count. None panicked, broke a limit, left a gap or missed a
+plain stretch's report. Last, I timed long sequences and patterns with no stretch on long paths.
+
+Unless it says otherwise, the motif and connector are those of the last review, and the options are the
+defaults.
+
+### Bugs
+
+**1. At a cusp whose sides cross by a hair, room is kept on the wrong side, so motifs lie on top of each
+other with no report.** That's how a notch comes out if its two handles aren't quite in line. README.md
+says that a corner's two sides keep back until they stop overlapping, and rule 8 that no more is left
+plain than that takes. This heart's two sides cross by 0.06, within 3 of its notch:
+
+```stet
+heart = Outline.at(0, 0).curve_to(-2, -50, 100, -40, 90, 20).curve_to(85, 60, 30, 90, 0, 130)
+  .curve_to(-30, 90, -85, 60, -90, 20).curve_to(-100, -40, 2, -50, 0, 0).closed()
+```
+
+- With blocks outside it, from y = -16 to 0, each side should keep back by about 33 at the notch, and
+  hold 18. That's what happens with handles of -1 and 1, or 0 and 0, in place of -2 and 2. It keeps back
+  by nothing and holds 20, and two blocks of each side overlap the other's.
+- With blocks inside it, from y = 0 to 16, nothing should be plain at the notch, and each side should
+  hold 19, as with those other handles. It leaves 33.5 of each side plain there, and holds 16.
+- With handles of -10 and 10, blocks from y = -8 to 8 overlap too. The sides keep back by 12, where
+  with 0 and 0 they need 23.
+
+Two scallops of radius 50 do the same if they're arcs of 183°, though they're right at 182°.
+
+**2. On a plain stretch that ends at a sharp miter, the fallback's lines stray from the path, far from
+the corner.** README.md says to give the fallback the same rules as the tiles' edges, and `Options` that
+a bent outline is roughly within the tolerance of the true curve. So each rule should stay as far from
+the path as it was drawn. Let the fallback have three lines, at y = -8, 0 and 8. The counts below just
+make the stretch plain. A motif that's too wide does that too.
+
+- Take `Outline.at(100, 60).line_to(0, 0).line_to(120, 0).arc_about(120, 20, 90).line_to(140, 200)`,
+  with `Mark.count(140, 100, 50)`. Round the bend, which is 120 from the corner, the outer and inner
+  rules should be 28 and 12 from (120, 20). The outer bulges to 33. The inner is from 16.4 to 21.9 away,
+  so it crosses the path and comes out on the other side.
+- On the heart above, with handles of 0 and 0 and `Mark.count(90, 20, 50)`, the outer rule is up to 14.5
+  from the path, and the inner one comes within 0.2 of it, both more than 35 from either corner.
+- On the straight side from (0, 0) to (1000, 0), which goes on to (0, 100), with `Mark.count(500, 0, 5)`,
+  the rules taper all the way along. Halfway, they're under 5 from the path.
+
+**3. A cusp that's rounded by less than the tolerance can become two corners, and its sides then
+overlap.** `Outline.at(0, 0).curve_to(197, 200, 0, 200, 200, 0)` turns back with a radius of 0.004.
+NOTES.md says that a cusp inside a curve is a corner, and README.md that rounding off a corner by less
+than the tolerance changes none. So it should have two stretches of 12 and no report, as it does with
+198 or 193 in place of 197. It gets three: 13 motifs, a stretch 0.012 long that's reported as
+`:wrong_length`, and 13 more. The two blocks beside the cusp overlap, and nothing reports that. So it is
+with 196, 195 and 194.
+
+### For the owner to decide
+
+- **An exact fit has no tolerance on a straight line.** Blocks with no connector fill a line of 100, but
+  one of 99.999 or 100.001 is plain and reported, though that's a tenth of the tolerance. Rounded
+  coordinates would do this to a slanted side.
+- **A cap can give way to a piece that isn't drawn.** On (0, 0), (20, 0), (20, 16), with caps of 12 and
+  a 90° corner piece of reach 9, all three are left off. The first side is reported as too short for its
+  cap, and then holds a motif. NOTES.md's rule on giving way allows it.
+- **`may_flip: false` doesn't stop a corner piece from being mirrored.** With symmetry, two of a
+  rectangle's four come back with `is_flipped`, so a monogram would read backward. NOTES.md says that
+  every other piece is reversed, but README.md doesn't.
+- **If a frame's sequence can't close, the time grows with the cube of its steps,** and not with the
+  square, as README.md says. `inscription(1000)` on a frame of 4,000 by 2,500 takes 0.6 s. With twice
+  the letters and size it takes 5 s, and with four times, 39 s.
