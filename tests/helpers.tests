@@ -54,6 +54,10 @@ pub fn problems(border: Border) -> List<(Int, Problem)> {
   border.reports.map(report => (Int(report.stretch), report.problem))
 }
 
+pub fn heading(degrees: F64) -> Point {
+  Point { x: degrees.to_radians().cos(), y: degrees.to_radians().sin() }
+}
+
 pub fn is_near(a: Point, b: Point, tolerance: F64 = 1e-4) -> Bool { (a - b).length() <= tolerance }
 
 pub fn is_at(p: Point, x: F64, y: F64) -> Bool { is_near(p, Point { x, y }) }
@@ -80,6 +84,12 @@ pub fn beads(letters: Str, width: F64, connector: Elastic) -> Pattern {
 
 pub fn thread(width: F64, min_scale: F64, max_scale: F64) -> Elastic {
   Elastic { tile: Tile { ..Tile.line(width), name: "-" }, min_scale, max_scale }
+}
+
+// Rigid blocks that are 10 wide and reach from `low` to `high`, on lines from 2 to 8 long.
+pub fn loose_blocks(low: F64 = -3, high: F64 = 3) -> Pattern {
+  block = Tile { name: "A", width: 10, outlines: [Outline.rectangle(0, low, 10, high - low)] }
+  Pattern { steps: [Step { motif: :rigid(block), connector: thread(4, 0.5, 2) }] }
 }
 
 // Starts at the end of a corner, so its mirror pairs each bend with a straight part.
