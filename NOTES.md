@@ -34,6 +34,7 @@ These hold with marks too.
 13. Every medallion is centered on its mark, undistorted, or else I'm told. The border is then as if I
     hadn't given it.
 14. A decorated stretch that has a count holds exactly that many motifs.
+15. Detail that's well under the tolerance changes no corner. README.md says how much is safe.
 
 ## Other rules that a user would notice
 Counting
@@ -70,6 +71,8 @@ Curves
 - A cusp inside a curve is a corner. So may be a bend whose radius is under three times the tolerance.
 - Points that are closer than the tolerance count as one. A corner takes in those within twice that,
   and lies at the outermost of them.
+- Beside an edge that's shorter than 12 times the tolerance, a turn that's close to the corner angle
+  may go either way even without wobble. Between longer edges, it's exact.
 
 Corners and caps
 - A corner gets the piece with the nearest turn, then one that needn't be flipped, then the first

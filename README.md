@@ -57,6 +57,22 @@ Draw a `Tile` as if the path ran along the x axis, from 0 to its `width`. On a `
 | `corner_angle` | 25 | A turn of at least this many degrees is a corner. |
 | `tolerance` | 0.01 | Roughly how closely curves are followed, in your own units. A bend whose radius is under three times this may count as a corner. |
 
+### Traced paths
+
+Scanned and exported outlines have many points, each a little off the true line. So a turn is measured
+between the parts of the path that run straight on either side of it, to within half the tolerance and
+for up to 12 times the tolerance. A straight part that zigzags is then followed as one line.
+
+**Wobble of up to a sixth of the tolerance is safe,** however close together the points are. So set the
+tolerance to at least six times as far as a point can be from the true line. That's 0.5 for coordinates
+that are rounded to one decimal place. On a path that wobbles:
+
+- A turn within 15° of the `corner_angle` may go either way.
+- A bend whose radius is under 20 times the tolerance may count as a corner.
+- Corners that are closer than three times the tolerance count as one.
+
+Those figures are for the default `corner_angle`. A smaller one needs less wobble, and wider bends.
+
 ### Marks
 
 `decorate` also takes a list of marks. Each lands on the point of the path that's nearest to its own,
@@ -241,6 +257,7 @@ Besides the gaps above, no proof covers:
 | rules | Pieces cover the path once, rigid ones keep their shape, flexible ones are drawn within their limits, motifs come in order, and each plain stretch is reported. |
 | seams | As they're drawn, neighbors are never apart, and never overlap by more than the tolerance. An open border reaches both tips. |
 | splits | Adding points exactly on a path's lines changes none of its corners, nor does rounding off a corner by less than the tolerance. A gentle bend isn't a corner, and a cusp is. |
+| traced | Lines, frames and ovals keep their corners when they're traced with wobble, at any spacing, and a side keeps its length. |
 | clearance | Straight sides keep back by just the distance above, with any corner piece or none. The rows of two straight sides never overlap, even beyond an opening, nor do flexible ones on arcs. The fallback fills each miter, and nothing else is skewed. |
 | shapes | A tile within the tolerance of its mirror image takes the midpoint, however it's cut up. One that's off by over twice that doesn't. |
 | mirror | A straight side's rows are mirror images, point for point, however far they're stretched, and so is the whole border of a path that is one. On any side, rigid twins are as far from its ends, and are flipped. |

@@ -5,8 +5,7 @@ import ./leg { Leg, Stop }
 import ./options { Options }
 import ./outline { Outline }
 import ./pattern { Corner, Depth, Pattern, Role, Tile }
-import ./plane { Placement, Point, angle_of, direction, distance, point, turn_between }
-import ./split { angle_slack }
+import ./plane { Placement, Point, angle_of, angle_slack, direction, distance, point, turn_between }
 import ./track { Section, Track, miter_of_turn }
 
 // A rigid piece on a joint, which covers the path from `before` it to `after` it.

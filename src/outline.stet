@@ -1,5 +1,5 @@
 // Outlines of lines and curves. The path to decorate, the artwork and the results are all outlines.
-import ./plane { Point, direction, point }
+import ./plane { Point, direction, distance, point }
 
 // A curve is a cubic Bézier, given by its two control points and then its end.
 pub type Segment = line(Point) | curve(Point, Point, Point)
@@ -142,6 +142,17 @@ internal fn Edge.flatten(self, tolerance: F64) -> List<Point> {
     u = 1.0 - t
     @from * (u * u * u) + a * (3.0 * u * u * t) + b * (3.0 * u * t * t) + to * (t * t * t)
   })
+}
+
+// Returns the directions in which the edge begins and ends.
+internal fn Edge.directions(self, tolerance: F64) -> (Point, Point) {
+  to = @segment.end()
+  :curve(a, b, _) = @segment else return (to - @from, to - @from)
+
+  // A control point that sits on its end of the curve gives no direction.
+  ahead = [a, b].first_where(p => distance(@from, p) >= tolerance) else to
+  behind = [a, b].last_where(p => distance(p, to) >= tolerance) else @from
+  (ahead - @from, to - behind)
 }
 
 // Says whether the edge may be bending more tightly than a radius, at `t` from 0 to 1. A curve's

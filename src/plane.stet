@@ -5,6 +5,9 @@ import vectors { Vec2 }
 
 pub type Point = Vec2<F64>
 
+// Angles that differ by less than this are the same, so rounding can't set equal corners apart.
+pub const angle_slack = 1e-6
+
 pub fn point(x: F64, y: F64) -> Point { Point { x, y } }
 
 pub fn distance(a: Point, b: Point) -> F64 { (b - a).length() }
@@ -25,6 +28,11 @@ pub fn angle_of(heading: Point) -> F64 { heading.y.atan2(heading.x).to_degrees()
 // Returns the angle from one direction to another, from -180 to 180 degrees.
 pub fn turn_between(before: Point, after: Point) -> F64 {
   before.cross(after).atan2(before.dot(after)).to_degrees()
+}
+
+// Says whether two directions differ by at least an angle, either way.
+pub fn is_turn_of(degrees: F64, before: Point, after: Point) -> Bool {
+  turn_between(before, after).abs() + angle_slack >= degrees
 }
 
 // Flips artwork about its x axis if `is_flipped`, then rotates it, and then moves its origin. There

@@ -1,15 +1,18 @@
 // Flattens a path, and finds the sharp turns that split it.
 import ./options { Options }
 import ./outline { Edge, Outline }
-import ./plane { Point, distance, turn_between }
+import ./plane { Point, distance, is_turn_of }
 import ./trail { Trail, Waypoint }
+import ./wobble { Verdict, is_small, judge_joints, steady_points }
 
 // A point of the flattened path, with the directions that the true path has on either side of it.
 // It's tight if the true path may bend there with a radius under `cusp_radius`.
-type Vertex { point: Point, arriving: Point, leaving: Point, is_tight: Bool }
+//
+// At a small edge those directions may be wobble, so it has a `verdict` that doesn't rely on them.
+type Vertex { point: Point, arriving: Point, leaving: Point, is_tight: Bool, verdict: Verdict? }
 
-// A vertex, and the other points nearby that it stands for.
-type Cluster { vertex: Vertex, others: List<Point> = [] }
+// A vertex that stands for others nearby, and those of their points at which a corner could lie.
+type Cluster { vertex: Vertex, tips: List<Point> = [] }
 
 // If a flattened curve turns by this many degrees at once, and within this many tolerances, then it
 // has a cusp, or a bend that's too tight to tell from one. Flattening alone can turn a gentler bend
@@ -17,12 +20,9 @@ type Cluster { vertex: Vertex, others: List<Point> = [] }
 const cusp_angle = 45.0
 const cusp_radius = 3.0
 
-// Angles that differ by less than this are the same, so rounding can't set equal corners apart.
-pub const angle_slack = 1e-6
-
 // Returns none if the path has no length.
 pub fn split(path: Outline, corner_angle: F64, tolerance: F64) -> Trail? {
-  vertices = vertices_of(path, corner_angle, tolerance)
+  vertices = without_wobble(vertices_of(path, corner_angle, tolerance), tolerance)
   count = vertices.size
   if count < 2 { return none }
 
@@ -44,26 +44,35 @@ pub fn split(path: Outline, corner_angle: F64, tolerance: F64) -> Trail? {
 }
 
 fn Vertex.is_sharp(self, before: Point, after: Point, corner_angle: F64) -> Bool {
-  flattened_turn = turn_between(@point - before, after - @point).abs() + angle_slack
-  @turns_by(corner_angle) or @is_tight and flattened_turn >= max(corner_angle, cusp_angle)
+  @turns_by(corner_angle)
+    or @is_tight and is_turn_of(max(corner_angle, cusp_angle), @point - before, after - @point)
 }
 
 fn Vertex.turns_by(self, degrees: F64) -> Bool {
-  turn_between(@arriving, @leaving).abs() + angle_slack >= degrees
+  verdict = @verdict else return is_turn_of(degrees, @arriving, @leaving)
+  verdict != :no_corner
 }
 
 // Points within the tolerance of the one before are merged with it, so that neither a repeated
 // point nor a closing line that's left over from rounding makes a corner. A corner takes in twice
-// as much, since that's how wide a bend is if its radius is the tolerance.
+// as much, since that's how wide a bend is if its radius is the tolerance. A rough one also takes
+// in any other corner that could be its own tip.
 fn Vertex.absorbs(self, next: Vertex, corner_angle: F64, tolerance: F64) -> Bool {
   apart = distance(@point, next.point)
-  apart < tolerance
-    or apart < 2.0 * tolerance and (@turns_by(corner_angle) or next.turns_by(corner_angle))
+  if apart < tolerance { return true }
+  if apart < 2.0 * tolerance {
+    return @turns_by(corner_angle) or next.turns_by(corner_angle)
+  }
+
+  apart < cusp_radius * tolerance
+    and (@verdict == :rough_corner or next.verdict == :rough_corner)
+    and @turns_by(corner_angle)
+    and next.turns_by(corner_angle)
 }
 
 // Returns vertices that are each at least the tolerance from the next.
 fn vertices_of(path: Outline, corner_angle: F64, tolerance: F64) -> List<Vertex> {
-  var vertices = path.edges().flat_map(edge => vertices_along(edge, tolerance))
+  var vertices = all_vertices(path, corner_angle, tolerance)
   loop {
     clusters = clusters_of(vertices, path.is_closed, corner_angle, tolerance)
     count = clusters.size
@@ -93,50 +102,105 @@ fn clusters_of(
   for vertex in vertices {
     if edit clusters.last() is some(last) and last.vertex.absorbs(vertex, corner_angle, tolerance) {
       last.vertex.leaving = vertex.leaving
-      last.vertex.is_tight = last.vertex.is_tight or vertex.is_tight
-      last.others.push(vertex.point)
+      last.vertex.take_in(vertex)
     } else {
       clusters.push(Cluster { vertex })
     }
+
+    if vertex.verdict != :no_corner { clusters[clusters.size - 1].tips.push(vertex.point) }
   }
 
   while is_closed and clusters.size > 1 {
-    Cluster { vertex, others } = clusters[clusters.size - 1]
+    Cluster { vertex, tips } = clusters[clusters.size - 1]
     if not vertex.absorbs(clusters[0].vertex, corner_angle, tolerance) { break }
     clusters[0].vertex.arriving = vertex.arriving
-    clusters[0].vertex.is_tight = clusters[0].vertex.is_tight or vertex.is_tight
-    clusters[0].others.extend([vertex.point] + others)
+    clusters[0].vertex.take_in(vertex)
+    clusters[0].tips.extend(tips)
     clusters.truncate(clusters.size - 1)
   }
 
   clusters
 }
 
-// Returns the point that's furthest out of the way between the cluster's two neighbors.
-fn Cluster.tip(self, before: Point, after: Point) -> Point {
-  ([@vertex.point] + @others).max_by(p => distance(before, p) + distance(p, after))
-    else panic("there's at least one point")
+fn Vertex.take_in(edit self, other: Vertex) {
+  @is_tight = @is_tight or other.is_tight
+  if other.verdict is some(verdict) and Int(verdict) >= Int(@verdict else :no_corner) {
+    @verdict = verdict
+  }
 }
 
-fn vertices_along(edge: Edge, tolerance: F64) -> List<Vertex> {
-  controls = Outline { start: edge.from, segments: [edge.segment] }.points()
-  (from, to) = (edge.from, edge.segment.end())
+// Returns the point that's furthest out of the way between the cluster's two neighbors.
+fn Cluster.tip(self, before: Point, after: Point) -> Point {
+  @tips.max_by(p => distance(before, p) + distance(p, after)) else panic("a corner has a tip")
+}
 
-  // A control point that sits on its end of the curve gives no direction.
-  ahead = controls.first_where(p => distance(from, p) >= tolerance) else to
-  behind = controls.last_where(p => distance(p, to) >= tolerance) else from
+// Wobble would add to the path's length, and tilt the border this way and that.
+fn without_wobble(take vertices: List<Vertex>, tolerance: F64) -> List<Vertex> {
+  if not vertices.any(vertex => vertex.verdict == :no_corner) { return vertices }
 
-  points = edge.flatten(tolerance)
-  List.filled_by(points.size, i => {
+  kept = steady_points(vertices.map(vertex => vertex.point), tolerance, i => {
+    vertices[i].verdict == :no_corner and not vertices[i].is_tight
+  })
+
+  var steady = kept.map(i => vertices[i])
+  for i in 1..kept.size {
+    if kept[i] == kept[i - 1] + 1 { continue }
+    heading = steady[i].point - steady[i - 1].point
+    steady[i - 1].leaving = heading
+    steady[i].arriving = heading
+  }
+
+  steady
+}
+
+// Lists the vertices of every edge, so there are two wherever edges meet.
+fn all_vertices(path: Outline, corner_angle: F64, tolerance: F64) -> List<Vertex> {
+  edges = path.edges()
+  var verdicts = judge_joints(edges, path.is_closed, corner_angle, tolerance)
+  for i, edit verdict in verdicts {
+    if verdict is none or verdict == :no_corner { continue }
+    previous = edges[(i + edges.size - 1) % edges.size]
+    if is_smooth(previous, edges[i], corner_angle, tolerance) { verdict = :no_corner }
+  }
+
+  var vertices = List<Vertex>()
+  for i, edge in edges {
+    first = vertices.size
+    add_vertices(edit vertices, edge, tolerance)
+    vertices[first].verdict = verdicts[i]
+    vertices[vertices.size - 1].verdict = verdicts[(i + 1) % edges.size]
+  }
+
+  vertices
+}
+
+// A small curve that bends gently says for itself that it has no corner. But an edge that's shorter
+// than the tolerance has no direction to compare with.
+fn is_smooth(before: Edge, after: Edge, corner_angle: F64, tolerance: F64) -> Bool {
+  is_gentle = [(before, 1.0), (after, 0.0)].any(((edge, t)) => {
+    edge.segment is :curve(_, _, _) and not edge.may_bend_within(cusp_radius * tolerance, t)
+  })
+
+  (arriving, leaving) = (before.directions(tolerance).1, after.directions(tolerance).0)
+  is_gentle
+    and min(arriving.length(), leaving.length()) >= tolerance
+    and not is_turn_of(corner_angle, arriving, leaving)
+}
+
+fn add_vertices(edit vertices: List<Vertex>, edge: Edge, tolerance: F64) {
+  (points, (leaving, arriving)) = (edge.flatten(tolerance), edge.directions(tolerance))
+  verdict: Verdict? = if is_small(edge, tolerance) { :no_corner } else { none }
+  for i, point in points {
     heading = if i == 0 {
-      ahead - from
+      leaving
     } else if i == points.size - 1 {
-      to - behind
+      arriving
     } else {
       points[i + 1] - points[i - 1]
     }
 
-    is_tight = edge.may_bend_within(cusp_radius * tolerance, F64(i) / F64(points.size - 1))
-    Vertex { point: points[i], arriving: heading, leaving: heading, is_tight }
-  })
+    t = F64(i) / F64(points.size - 1)
+    is_tight = verdict is none and edge.may_bend_within(cusp_radius * tolerance, t)
+    vertices.push(Vertex { point, arriving: heading, leaving: heading, is_tight, verdict })
+  }
 }

@@ -44,6 +44,11 @@ test "a repeated first point doesn't hide a shallow corner at the join" {
   expect lengths(path) == [25.0, 48.0, 25.0]
 }
 
+test "nor does a repeated point hide one between two curves" {
+  first = Outline.at(0, 0).curve_to(10, 0, 20, 0, 30, 0).line_to(30, 0)
+  expect lengths(first.curve_to(30, 10, 30, 30, 30, 40)) == [30.0, 40.0]
+}
+
 test "a cusp inside a curve is a corner" {
   expect lengths(Outline.at(0, 0).curve_to(100, 100, 0, 100, 100, 0)) == [91.0, 91.0]
 }
