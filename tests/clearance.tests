@@ -51,7 +51,7 @@ fn zigzag(length: F64, turns: [F64]) -> Outline {
   path
 }
 
-fn is_in_row(piece: Piece) -> Bool { piece.role is :motif | :connector }
+pub fn is_in_row(piece: Piece) -> Bool { piece.role is :motif | :connector }
 
 type Finish = miter | any_turn | drawn
 
@@ -87,7 +87,7 @@ test "a side keeps back by the depth inside the turn, times the tangent of half 
 }
 
 // Says whether two convex shapes overlap by more than a margin, in every direction.
-fn overlap(a: [Point], b: [Point], margin: F64) -> Bool {
+pub fn overlap(a: [Point], b: [Point], margin: F64) -> Bool {
   for shape in [a, b] {
     for i, p in shape {
       axis = (shape[(i + 1) % shape.size] - p).perpendicular().normalize() else continue
