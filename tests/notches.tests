@@ -1,7 +1,8 @@
 // Notches, whose two sides leave their corner side by side, and may cross each other by a little.
-import ornament { Border, Outline, Point, decorate }
+import ornament { Border, Elastic, Outline, Pattern, Point, Step, Tile, decorate }
+import random { Rng }
 import ./clearance { is_in_row, overlap }
-import ./helpers { heading, loose_blocks }
+import ./helpers { between, heading, loose_blocks, rosette }
 import ./marked { counts }
 
 // The notch is at the start. Its sides cross if `lean` is positive.
@@ -56,4 +57,82 @@ test "scallops that cross by a hair keep the room of those that touch" {
   expect counts(outer) == [8, 8] and rooms(outer, 1).all(room => room.is_near(42.5, 0.5))
   expect counts(inner) == [11, 11] and rooms(inner, 1).all(room => room < 1e-6)
   expect outer.reports.is_empty() and inner.reports.is_empty()
+}
+
+// Two arcs that leave the origin toward -y and curve apart, so the -y side of the border lies
+// between them. Each first leans over the other by `lean` degrees. A negative `side` mirrors it
+// all.
+type Notch { radii: [F64; 2], lean: F64, side: F64 }
+
+// Its sides cross by anything from nothing at all up to `widest`.
+fn random_notch(edit rng: Rng, widest: F64) -> Notch {
+  radii = [between(edit rng, 50, 200), between(edit rng, 50, 200)]
+  width = widest * rng.float().powi(3)
+  lean = (1.0 - width / (radii[0] + radii[1])).acos().to_degrees()
+  Notch { radii, lean, side: if rng.chance(0.5) { 1.0 } else { -1.0 } }
+}
+
+fn Notch.path(self) -> Outline {
+  (left, right) = (heading(180.0 + @lean) * @radii[0], heading(-@lean) * @radii[1])
+  start = Outline.at(0, 0).arc_about(left.x, left.y, -120).end()
+  path = Outline { start }.arc_about(left.x, left.y, 120).arc_about(right.x, right.y, 120)
+  path.map(p => Point { x: p.x * @side, y: p.y })
+}
+
+// The blocks reach as far as `inner` toward the other side, and `outer` away from it.
+fn Notch.border(self, inner: F64, outer: F64) -> Border {
+  pattern = if @side > 0.0 { loose_blocks(-inner, outer) } else { loose_blocks(-outer, inner) }
+  decorate(@path(), pattern)
+}
+
+// Returns a distance along the sides by which they have crossed.
+fn Notch.crossing(self) -> F64 { 2.0 * @lean.to_radians() * max(@radii[0], @radii[1]) }
+
+test "where a notch's sides cross by up to a quarter of the depth, its motifs don't overlap" (
+  seed: Int,
+) {
+  var rng = random.new(seed)
+  (deep, shallow) =
+    (between(edit rng, 2, 16), if rng.chance(0.5) { 0.0 } else { rng.float() * 2.0 })
+  (inner, outer) = if rng.chance(0.5) { (deep, shallow) } else { (shallow, deep) }
+  notch = random_notch(edit rng, deep / 4.0)
+  border = notch.border(inner, outer)
+
+  // Sides that cross by a twentieth of the depth count as touching.
+  expect border.reports.is_empty()
+  expect not sides_overlap(border, if inner == 0 { outer / 20.0 } else { 0.01 })
+
+  // Nor is more room kept than where they touch, apart from what it takes to cross.
+  due = rooms(Notch { ..notch, lean: 0 }.border(inner, outer), 1)[1]
+  expect rooms(border, 1).all(room => room <= due + notch.crossing() + 0.1)
+}
+
+test "if that's only by a hair, a border that faces away keeps no room" (seed: Int) {
+  var rng = random.new(seed)
+  depth = between(edit rng, 1, 16)
+  expect rooms(random_notch(edit rng, depth / 25.0).border(0, depth), 1).all(room => room < 1e-6)
+}
+
+test "and a piece for any turn is the same way up as where they touch" (seed: Int) {
+  var rng = random.new(seed)
+  pattern = Pattern { ..loose_blocks(), corners: [rosette("O", between(edit rng, 1, 10))] }
+  notch = random_notch(edit rng, 0.75)
+  axes = [notch, Notch { ..notch, lean: 0 }].map(own => {
+    piece = decorate(own.path(), pattern).pieces.first_where(piece => piece.role == :corner)
+    heading(piece?.placement?.degrees else panic("there's a corner piece"))
+  })
+
+  expect axes[0].dot(axes[1]) > 0.99
+}
+
+test "small scallops under a deep border keep no room on the side that faces away" {
+  radius = F64(each(1..12))
+  path =
+    Outline.at(-2.0 * radius, 0).arc_about(-radius, 0, 180).arc_about(radius, 0, each(180.0, 300.0))
+  tile = Tile { name: "A", width: 1, outlines: [Outline.rectangle(0, 0, 1, 50)] }
+  pattern = Pattern {
+    steps: [Step { motif: :flexible(Elastic { tile, min_scale: 0.5, max_scale: 2 }) }],
+  }
+
+  expect rooms(decorate(path, pattern), 1).all(room => room < 1e-6)
 }
