@@ -81,7 +81,7 @@ Corners and caps
   sticks out by at most 4 times the border's depth.
 - Both sides of a corner keep back equally far. If they're curved, that's until their inner edges have
   passed each other. At a cusp, which turns by over 170°, their paths also have to be about twice the
-  inside depth apart.
+  inside depth apart. So do those of a notch whose sides cross.
 - A path that doubles back on itself exactly has the border's shallower side as the inside of its turn.
 - If a corner piece's arm ends off the path, a short plain ramp leads back to it. Only the fallback is
   drawn to a ramp or a miter, as a piece of no length if there's none for it.

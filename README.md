@@ -140,6 +140,16 @@ reported. To avoid it, give the piece at least that reach. At a right angle, it'
 Sides that curve toward the border keep back further, and those that curve away, less. A rigid motif
 leans a little on a curve, so if no connector comes first, it may still clip the other side's.
 
+At a notch, such as a heart's, the two sides may cross each other before they part. The inside of the
+turn is then where they end up facing each other, so the notch keeps the room that it would if they just
+touched. That depends on how wide the sliver between them is, against the border's depth on its deeper side:
+
+- Up to a twentieth of the depth, they count as touching. Artwork that faces away from the notch runs
+  right up to it, and may overlap by the sliver's width.
+- Up to a quarter, both sides keep back at least until they have crossed.
+- **A crossing that's wider than a quarter of the depth is too large.** It's a loop in the path, and
+  artwork may overlap there with no report.
+
 ### What comes back
 
 A `Border` has three lists, in order along the path.
@@ -259,6 +269,7 @@ Besides the gaps above, no proof covers:
 | splits | Adding points exactly on a path's lines changes none of its corners, nor does rounding off a corner by less than the tolerance. A gentle bend isn't a corner, and a cusp is. |
 | traced | Lines, frames and ovals keep their corners when they're traced with wobble, at any spacing, and a side keeps its length. |
 | clearance | Straight sides keep back by just the distance above, with any corner piece or none. The rows of two straight sides never overlap, even beyond an opening, nor do flexible ones on arcs. The fallback fills each miter, and nothing else is skewed. |
+| notches | Where a notch's sides cross, their motifs don't overlap, and they keep no more room than where they touch, apart from what it takes to cross. |
 | shapes | A tile within the tolerance of its mirror image takes the midpoint, however it's cut up. One that's off by over twice that doesn't. |
 | mirror | A straight side's rows are mirror images, point for point, however far they're stretched, and so is the whole border of a path that is one. On any side, rigid twins are as far from its ends, and are flipped. |
 | model, search | On rectangles and staircases, an exhaustive search confirms the reports, that no more is plain than has to be, and that the counts stretch least. It has squeezing, symmetry, caps, corner pieces and flexible motifs. It covers circles too, with a count or without, if no motif is rigid. |

@@ -53,11 +53,20 @@ type Arm { track: read Track, is_arriving: Bool, room: F64 }
 // A way to put a piece on a corner. `mismatch` is how many degrees their turns differ by.
 type CornerUse { corner: read Corner, placement: Placement, mismatch: F64 }
 
+// How the path turns at a corner. A notch's arms may cross each other before they part for good.
+// They then do so at `crossing` from the corner, after being as much as `crossed_by` apart.
+type Turn { degrees: F64, crossing: F64 = 0, crossed_by: F64 = 0 }
+
 // This gives a slope of under 20 degrees.
 const ramp_per_miss = 3.0
 
 // A flattened cusp turns by a little less than 180 degrees.
 const cusp_turn = 170.0
+
+// These are parts of the border's depth. Arms that cross by no more than the first count as
+// touching, and those that cross by more than the second make a loop, and not a notch.
+const hair = 0.05
+const widest_crossing = 0.25
 
 // A turn of up to this many degrees is only rounding. It's below the least `corner_angle`.
 const no_turn = 1e-4
@@ -109,10 +118,11 @@ fn cap_at(stop: Stop, for_tip: Tile?) -> Tile? {
 }
 
 fn Frame.corner_joint(self, before: Arm, after: Arm, is_reversed: Bool) -> Joint {
-  mitered = @mitered_joint(before, after)
+  turn = @turn(before, after)
+  mitered = @mitered_joint(before, after, turn)
   if @pattern.corners.is_empty() { return mitered }
 
-  suitable = @pattern.corners.flat_map(corner => suitable_uses(corner, before, after))
+  suitable = @pattern.corners.flat_map(corner => suitable_uses(corner, before, after, turn.degrees))
   if suitable.is_empty() { return mitered.reported(:no_corner_for_turn) }
 
   roomy =
@@ -213,13 +223,16 @@ fn capped_end(arm: Arm, wanted: Tile?) -> End {
 
 // The turn is measured between the points where the piece's arms would end, so that it allows for
 // curved sides. Any mismatch is split evenly between the two.
-fn suitable_uses(corner: Corner, before: Arm, after: Arm) -> List<CornerUse> {
+fn suitable_uses(corner: Corner, before: Arm, after: Arm, turn: F64) -> List<CornerUse> {
   origin = after.point(0)
   arriving = origin - before.point(before.cover(corner.reach))
   leaving = after.point(after.cover(corner.reach)) - origin
 
   drawn = corner.turn else {
-    degrees = angle_of(arriving) + turn_between(arriving, leaving) / 2.0
+    // Where a notch's arms have yet to cross, they seem to turn the other way.
+    var own = turn_between(arriving, leaving)
+    if turn.abs() > 180.0 and own.abs() > 90.0 { own = turning_as(turn, own) }
+    degrees = angle_of(arriving) + own / 2.0
     return [CornerUse { corner, placement: Placement { origin, degrees }, mismatch: 0 }]
   }
 
@@ -250,36 +263,75 @@ fn CornerUse.reversed_placement(self) -> Placement {
   Placement { origin, degrees: degrees + turn - 180.0, is_flipped: not is_flipped }
 }
 
-fn Frame.mitered_joint(self, before: Arm, after: Arm) -> Joint {
-  turn = @turn(before, after)
+fn Frame.mitered_joint(self, before: Arm, after: Arm, turn: Turn) -> Joint {
   end = End {
     clear: @clearance(before, after, turn),
-    edge: miter_of_turn(after.point(0), before.heading(), turn),
+    edge: miter_of_turn(after.point(0), before.heading(), turn.degrees),
     is_askew: @depth.greatest() > 0.0,
   }
 
   Joint { before: end, after: end }
 }
 
-// Returns the degrees by which the path turns at a corner. At a cusp, flattening or rounding may
-// have swapped the two headings, so the inside is found where the arms part. The turn can then be a
-// little over 180.
-fn Frame.turn(self, before: Arm, after: Arm) -> F64 {
-  turn = turn_between(before.heading(), after.heading())
-  if turn.abs() <= 90.0 { return turn }
+// At a cusp, flattening, rounding or a shaky hand may have swapped the two headings, so the inside
+// is found where the arms part. The turn can then be over 180 degrees.
+fn Frame.turn(self, before: Arm, after: Arm) -> Turn {
+  degrees = turn_between(before.heading(), after.heading())
+  if degrees.abs() <= 90.0 { return Turn { degrees } }
 
   limit = min(before.track.length(), after.track.length()) + @depth.greatest()
   var away = @options.tolerance
   while away < limit and gap_at(before, after, away) < @options.tolerance { away *= 2.0 }
 
   // Arms that lie on each other only overlap as far as the border's shallower side reaches.
-  inside = if gap_at(before, after, away) < @options.tolerance {
-    -(@depth.low + @depth.high)
-  } else {
-    turn_between(before.point(0) - before.point(away), after.point(away) - after.point(0))
+  if gap_at(before, after, away) < @options.tolerance {
+    return Turn { degrees: turning_as(-(@depth.low + @depth.high), degrees) }
   }
 
-  if inside * turn >= 0.0 { turn } else if turn > 0.0 { turn - 360.0 } else { turn + 360.0 }
+  parting = @parting(before, after, away)
+  Turn { ..parting, degrees: turning_as(parting.degrees, degrees) }
+}
+
+// Follows two arms on from where they first part, until they're too far apart to be a notch's.
+// The turn is the one that they make after their last crossing.
+fn Frame.parting(self, before: Arm, after: Arm, start: F64) -> Turn {
+  // The two ends of one stretch meet halfway along it.
+  limit =
+    min(before.track.length(), after.track.length()) / (if @legs.size == 1 { 2.0 } else { 1.0 })
+  most = widest_crossing * @depth.greatest()
+  var away = start, widest = gap_at(before, after, away)
+  var turn = Turn { degrees: turn_at(before, after, away) }
+  while away < limit and widest <= most {
+    next = min(2.0 * away, limit)
+    (gap, degrees) = (gap_at(before, after, next), turn_at(before, after, next))
+    if gap >= @options.tolerance and degrees * turn.degrees < 0.0 {
+      crossing = last_before(away, next, at => turn_at(before, after, at) * degrees > 0.0)
+
+      // The turn also changes sides if the arms open out flat, or one curls back.
+      if gap_at(before, after, crossing) > widest { break }
+      turn = Turn { degrees, crossing, crossed_by: widest }
+    }
+
+    away = next
+    widest = max(widest, gap)
+  }
+
+  turn
+}
+
+// Returns the same change of direction, going round the way that another turn does.
+fn turning_as(other: F64, degrees: F64) -> F64 {
+  if other * degrees >= 0.0 {
+    degrees
+  } else if degrees > 0.0 {
+    degrees - 360.0
+  } else {
+    degrees + 360.0
+  }
+}
+
+fn turn_at(before: Arm, after: Arm, away: F64) -> F64 {
+  turn_between(before.point(0) - before.point(away), after.point(away) - after.point(0))
 }
 
 fn gap_at(before: Arm, after: Arm, away: F64) -> F64 {
@@ -291,7 +343,7 @@ fn gap_at(before: Arm, after: Arm, away: F64) -> F64 {
 pub fn Frame.room_at(self, leg: Size) -> (F64, F64) {
   (before, after) = (@arm((leg + @legs.size - 1) % @legs.size, true, 0), @arm(leg, false, 0))
   turn = @turn(before, after)
-  (@clearance(before, after, turn), @inside(before, after, turn).abs())
+  (@clearance(before, after, turn), @inside(before, after, turn.degrees).abs())
 }
 
 // Returns how far the border reaches on the inside of a corner. A marked corner may have no turn of
@@ -309,27 +361,37 @@ fn Frame.inside(self, before: Arm, after: Arm, turn: F64) -> F64 {
 
 // Returns how far from a corner two bands stop overlapping on the inside of its turn. For straight
 // arms, that's depth * tan(turn / 2). But curves may close in or draw apart, so this searches.
-fn Frame.clearance(self, before: Arm, after: Arm, turn: F64) -> F64 {
-  inside = @inside(before, after, turn)
+fn Frame.clearance(self, before: Arm, after: Arm, turn: Turn) -> F64 {
+  Turn { degrees, crossing, crossed_by } = turn
+  inside = @inside(before, after, degrees)
+
+  // Arms that cross overlap until they've done so, even if the border then faces away.
+  if inside == 0 and crossed_by <= hair * @depth.greatest() { return 0 }
 
   // At a cusp the arms may lie on each other, so they also have to part as far as straight ones
   // would.
-  gap = if turn.abs() > cusp_turn { 2.0 * inside * direction(turn / 2.0).y } else { 0.0 }
+  gap = if degrees.abs() > cusp_turn { 2.0 * inside * direction(degrees / 2.0).y } else { 0.0 }
 
   // Once it's past the end of the shorter arm, the longer one has nothing to overlap.
   limit = min(before.track.length(), after.track.length()) + inside.abs()
 
-  var low = 0.0, high = @options.tolerance
+  var low = crossing, high = crossing + @options.tolerance
   while high < limit and not are_apart(before.section(high), after.section(high), gap, inside) {
     low = high
     high = min(2.0 * high, limit)
   }
 
+  last_before(low, high, at => are_apart(before.section(at), after.section(at), gap, inside))
+}
+
+// Returns the last distance in a range before something becomes true.
+fn last_before(from: F64, to: F64, has_happened: fn(F64) -> Bool) -> F64 {
+  var (low, high) = (from, to)
+
   // An F64 has 53 bits to find.
   for _ in 0..53 {
     middle = (low + high) / 2.0
-    is_clear = are_apart(before.section(middle), after.section(middle), gap, inside)
-    if is_clear { high = middle } else { low = middle }
+    if has_happened(middle) { high = middle } else { low = middle }
   }
 
   low
