@@ -35,6 +35,7 @@ These hold with marks too.
     hadn't given it.
 14. A decorated stretch that has a count holds exactly that many motifs.
 15. Detail that's well under the tolerance changes no corner. README.md says how much is safe.
+16. Outside the room kept at a corner, the fallback follows the path as I drew it.
 
 ## Other rules that a user would notice
 Counting
@@ -78,7 +79,9 @@ Corners and caps
 - A corner gets the piece with the nearest turn, then one that needn't be flipped, then the first
   listed. A piece for any turn comes last.
 - A corner without a piece is mitered. That's only reported if the pattern has corner pieces. A miter
-  sticks out by at most 4 times the border's depth.
+  sticks out by at most 4 times the border's depth, and its inside is no longer than the room kept.
+- Where the fallback meets a rigid piece that leans on a curve, it only slants for as far as that
+  piece's edge leans over.
 - Both sides of a corner keep back equally far. If they're curved, that's until their inner edges have
   passed each other. At a cusp, which turns by over 170°, their paths also have to be about twice the
   inside depth apart. So do those of a notch whose sides cross.

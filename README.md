@@ -137,6 +137,9 @@ and the fallback fills the outside of the miter, with pieces that take no length
 If a corner piece's `reach` is less than that distance, the fallback fills in the rest, and that isn't
 reported. To avoid it, give the piece at least that reach. At a right angle, it's just the depth.
 
+Outside that room, every line of the fallback is as far from the path as you drew it, to about the
+tolerance. Its lines only slant within the room, to meet those of the other side in the miter.
+
 Sides that curve toward the border keep back further, and those that curve away, less. A rigid motif
 leans a little on a curve, so if no connector comes first, it may still clip the other side's.
 
@@ -270,6 +273,7 @@ Besides the gaps above, no proof covers:
 | traced | Lines, frames and ovals keep their corners when they're traced with wobble, at any spacing, and a side keeps its length. |
 | clearance | Straight sides keep back by just the distance above, with any corner piece or none. The rows of two straight sides never overlap, even beyond an opening, nor do flexible ones on arcs. The fallback fills each miter, and nothing else is skewed. |
 | notches | Where a notch's sides cross, their motifs don't overlap, and they keep no more room than where they touch, apart from what it takes to cross. |
+| fallback | Outside the room that a stretch's ends keep, the fallback's lines are as far from the path as they were drawn, round a bend too. |
 | shapes | A tile within the tolerance of its mirror image takes the midpoint, however it's cut up. One that's off by over twice that doesn't. |
 | mirror | A straight side's rows are mirror images, point for point, however far they're stretched, and so is the whole border of a path that is one. On any side, rigid twins are as far from its ends, and are flipped. |
 | model, search | On rectangles and staircases, an exhaustive search confirms the reports, that no more is plain than has to be, and that the counts stretch least. It has squeezing, symmetry, caps, corner pieces and flexible motifs. It covers circles too, with a count or without, if no motif is rigid. |

@@ -1,6 +1,6 @@
 // Puts one tile on a track, either by moving it as a whole or by bending it.
 import ./outline { Outline, steps_within }
-import ./pattern { Tile }
+import ./pattern { Depth, Tile }
 import ./plane { Placement, Point, angle_of, direction, distance, is_unit, point }
 import ./track { Section, Track }
 
@@ -48,8 +48,12 @@ pub fn placed_section(placement: Placement, center: Point, across: Point) -> Sec
   Section { center: placed, across: placement.apply(center + across) - placed }
 }
 
-// A slot for a tile that bends. `start` and `end` are relative to the track's own sections there.
-pub type Band { track: read Track, slot: Slot, start: Section, end: Section }
+// A slot for a tile that bends.
+pub type Band { track: read Track, slot: Slot, start: Seam, end: Seam }
+
+// One end of a band, relative to the track's own section there. The two sides of the track each
+// have their own section. Its slant fades out over the part `fade` of the slot.
+type Seam { low: Section, high: Section, fade: F64 = 1 }
 
 // The tile's ends are drawn to `start` and `end`, which needn't be square to the track. That's how
 // it meets a rigid neighbor on a curve, or a miter.
@@ -57,8 +61,49 @@ pub fn Band.new(track: Track, slot: Slot, start: Section, end: Section) -> Band 
   Band {
     track,
     slot,
-    start: relative_to(track.section(slot.from), start),
-    end: relative_to(track.section(slot.to), end),
+    start: Seam(relative_to(track.section(slot.from), start)),
+    end: Seam(relative_to(track.section(slot.to), end)),
+  }
+}
+
+// Returns a band that's square to the track, apart from near its ends. `rooms` are the lengths that
+// a miter or a ramp has at each.
+pub fn Band.squared_up(take self, depth: Depth, rooms: (F64, F64), tolerance: F64) -> Band {
+  length = @slot.to - @slot.from
+  start = @start.confined(depth, rooms.0, length, -1, tolerance)
+  end = @end.confined(depth, rooms.1, length, 1, tolerance)
+  Band { ..self, start, end }
+}
+
+fn Seam.new(section: Section) -> Seam { Seam { low: section, high: section } }
+
+fn Seam.at(self, y: F64) -> Point {
+  if y < 0.0 { @low.at(y) } else { @high.at(y) }
+}
+
+// `inward` is the sign of a relative y that leads into the band.
+fn Seam.confined(self, depth: Depth, room: F64, length: F64, inward: F64, tolerance: F64) -> Seam {
+  if [depth.low, depth.high].all(y => distance(@at(y), point(y, 0)) <= tolerance / 2.0) {
+    return self
+  }
+
+  // With no room of its own, a seam takes just as much as it leans over.
+  (low_lean, high_lean) = (@at(depth.low).y * inward, @at(depth.high).y * inward)
+  taken = if room > 0.0 { room } else { max(low_lean, high_lean) }
+  Seam {
+    low: cut_short(@low, low_lean, taken),
+    high: cut_short(@high, high_lean, taken),
+    fade: min(max(taken, tolerance) / length, 1.0),
+  }
+}
+
+// If a corner's sides curve apart, the inside of its miter would reach beyond the room that they
+// keep.
+fn cut_short(section: Section, lean: F64, room: F64) -> Section {
+  if lean > max(room, 0.0) {
+    Section { ..section, across: section.across * (room / lean) }
+  } else {
+    section
   }
 }
 
@@ -94,10 +139,18 @@ fn Band.unit_point(self, p: Point, width: F64) -> Point {
 
 fn Band.along(self, unit: Point) -> F64 { @slot.from + (@slot.to - @slot.from) * unit.x }
 
-// Adds a bent line, apart from its first point. It gets a point at each of the track's kinks.
+// Adds a bent line, apart from its first point. It gets a point at each of the track's kinks, and
+// wherever a seam's slant has faded out.
 fn Band.add_line(self, edit points: List<Point>, from: Point, to: Point, tolerance: F64) {
   (start, end) = (@along(from), @along(to))
   var kinks = @track.kinks_between(min(start, end), max(start, end))
+  for x in [@start.fade, 1.0 - @end.fade] {
+    along = @along(point(x, 0))
+    if 0.0 < x < 1.0 and min(start, end) < along < max(start, end) {
+      kinks.insert(kinks.partition_point(kink => kink < along), along)
+    }
+  }
+
   if end < start { kinks.reverse() }
 
   var last = from
@@ -117,14 +170,17 @@ fn Band.add_smooth_line(self, edit points: List<Point>, from: Point, to: Point, 
   points.push(end)
 }
 
-// Blends from the point's offset at the start to its offset at the end. The offsets turn with the
-// track, so this works however far the band curves.
+// Blends the point's offsets at the two ends with the one that's square to the track. The offsets
+// turn with the track, so this works however far the band curves.
 fn Band.bent(self, unit: Point) -> Point {
-  (at_start, at_end) = (@start.at(unit.y), @end.at(unit.y))
-  section = @track.section(@along(unit))
-
   // Artwork that sticks out of its tile keeps the offset of the nearer end.
-  section.center + at_start.mix(at_end, unit.x.clamp(0, 1)).rotate(section.across)
+  (x, square) = (unit.x.clamp(0, 1), point(unit.y, 0))
+  offset = square
+    + (@start.at(unit.y) - square) * max(1.0 - x / @start.fade, 0.0)
+    + (@end.at(unit.y) - square) * max(1.0 - (1.0 - x) / @end.fade, 0.0)
+
+  section = @track.section(@along(unit))
+  section.center + offset.rotate(section.across)
 }
 
 // Converts a section to coordinates in which the base's center is (0, 0) and its `across` is (1,

@@ -71,6 +71,11 @@ const widest_crossing = 0.25
 // A turn of up to this many degrees is only rounding. It's below the least `corner_angle`.
 const no_turn = 1e-4
 
+// Returns the length that the plain piece at a miter or a ramp has to come square in.
+pub fn End.slant_room(self) -> F64 {
+  if @is_askew { @clear - @covered } else { 0.0 }
+}
+
 // The joint is at this distance along the stretch.
 pub fn Fitting.piece(self, stretch: Size, along: F64) -> Piece {
   Fitting { name, role, outlines, placement, before, after } = self

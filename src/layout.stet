@@ -259,7 +259,14 @@ fn Job.add_stretch(self, edit border: Border, side: Side, choice: Row?) {
 
   spots = @spots(side, choice)
   motif_count = spots.count(spot => spot.role == :motif)
-  strip = Strip { track, spots, start: start.edge, end: end.edge }
+  strip = Strip {
+    track,
+    spots,
+    start: start.edge,
+    end: end.edge,
+    rooms: (start.slant_room(), end.slant_room()),
+  }
+
   if start.fitting is some(fitting) { border.pieces.push(fitting.piece(stretch, 0)) }
   border.pieces.append(strip.sew(stretch, @options.tolerance))
   if end.fitting is some(fitting) { border.pieces.push(fitting.piece(stretch, length)) }

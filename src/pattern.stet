@@ -87,12 +87,17 @@ internal data Depth { low: F64 = 0, high: F64 = 0 }
 internal fn Depth.greatest(self) -> F64 { max(-@low, @high) }
 
 internal fn Pattern.depth(self, tolerance: F64) -> Depth {
-  var depth = Depth {}
-  depth.take_in(@plain, tolerance)
+  var depth = @plain.depth(tolerance)
   for part in @parts() {
     if part is some(present) { depth.take_in(present.tile, tolerance) }
   }
 
+  depth
+}
+
+internal fn Tile.depth(self, tolerance: F64) -> Depth {
+  var depth = Depth {}
+  depth.take_in(self, tolerance)
   depth
 }
 

@@ -19,8 +19,15 @@ pub data Spot {
 pub data Overhang { before: F64 = 0, after: F64 = 0 }
 
 // The spots of one stretch in order, and the sections that the first and last have to meet, unless
-// they meet each other in a ring.
-pub data Strip { track: read Track, spots: List<Spot>, start: Section, end: Section }
+// they meet each other in a ring. `rooms` are the lengths that a miter or a ramp may take at each
+// end.
+pub data Strip {
+  track: read Track,
+  spots: List<Spot>,
+  start: Section,
+  end: Section,
+  rooms: (F64, F64),
+}
 
 pub fn Strip.sew(self, stretch: Size, tolerance: F64) -> List<Piece> {
   // A rigid tile is never bent: its piece is its artwork, moved by the placement that it reports.
@@ -41,20 +48,25 @@ pub fn Strip.sew(self, stretch: Size, tolerance: F64) -> List<Piece> {
     outlines = if placement is some(rigid) {
       placed_outlines(rigid, tile.outlines)
     } else {
-      @band(i).bend(tile, tolerance)
+      @band(i, tolerance).bend(tile, tolerance)
     }
 
     Piece { name: tile.name, role, outlines, placement, stretch, from: slot.from, to: slot.to }
   })
 }
 
-fn Strip.band(self, at: Size) -> Band {
+fn Strip.band(self, at: Size, tolerance: F64) -> Band {
   from = @spots[at].slot.from + (@spot(at - 1)?.overhang.after else 0.0)
   to = @spots[at].slot.to - (@spot(at + 1)?.overhang.before else 0.0)
 
   // A short plain piece may be hidden altogether.
   slot = Slot { ..@spots[at].slot, from, to: max(from, to) }
-  Band(@track, slot, @seam(at), @seam(at + 1))
+  band = Band(@track, slot, @seam(at), @seam(at + 1))
+  if @spots[at].role != :plain { return band }
+
+  // A plain piece may be any length, so what it does to meet its neighbors has to stay near them.
+  rooms = (if at == 0 { @rooms.0 } else { 0.0 }, if at == @spots.size - 1 { @rooms.1 } else { 0.0 })
+  band.squared_up(@spots[at].tile.depth(tolerance), rooms, tolerance)
 }
 
 fn Strip.spot(self, at: Int) -> read Spot? {
