@@ -59,6 +59,12 @@ test "scallops that cross by a hair keep the room of those that touch" {
   expect outer.reports.is_empty() and inner.reports.is_empty()
 }
 
+test "a curve that turns back within the tolerance has one corner, as a perfect cusp does" {
+  path = Outline.at(0, 0).curve_to(F64(each(193..=200)), 200, 0, 200, 200, 0)
+  border = decorate(path, loose_blocks())
+  expect counts(border) == [12, 12] and border.reports.is_empty() and not sides_overlap(border)
+}
+
 // Two arcs that leave the origin toward -y and curve apart, so the -y side of the border lies
 // between them. Each first leans over the other by `lean` degrees. A negative `side` mirrors it
 // all.
