@@ -1,7 +1,7 @@
 // Checks on random paths that corners depend on the path's shape, and not on how it's written.
 import ornament { Options, Outline, Pattern, Point, Step, Stretch, Tile, decorate }
 import random { Rng }
-import ./helpers { between, is_near, line, subdivided }
+import ./helpers { between, heading, is_near, line, subdivided }
 
 const tolerance = 0.5
 
@@ -85,6 +85,33 @@ test "a cusp is a corner, wherever it falls on its curve" (seed: Int) {
   cusp = a * (3.0 * t * (1.0 - t) * (1.0 - t)) + c * (3.0 * t * t * (1.0 - t)) + end * (t * t * t)
   found = stretches(Outline.at(0, 0).curve_to(a.x, a.y, c.x, c.y, end.x, end.y))
   expect found[1..].any(stretch => is_near(stretch.start, cusp, 3.0 * tolerance))
+}
+
+test "a turn back whose radius is under the tolerance is just one corner" (seed: Int) {
+  var rng = random.new(seed)
+  (radius, speed) = (tolerance * rng.float().powi(2), between(edit rng, 200, 2000))
+  (sideways, skew) = ((radius * speed).sqrt(), between(edit rng, -0.5, 0.5) * speed)
+
+  // This has that radius at the origin, where `t` is zero. It may go on to cross itself.
+  (from, to) = (between(edit rng, -0.7, -0.3), between(edit rng, 0.3, 0.7))
+  [a, b] = [from, to].map(t => Point { x: sideways * t + skew * t * t * t, y: speed * t * t / 2.0 })
+    else panic("there are two")
+  [c, d] = [from, to].map(
+    t => Point { x: sideways + 3.0 * skew * t * t, y: speed * t } * ((to - from) / 3.0)
+  ) else panic("there are two")
+
+  found = stretches(Outline { start: a, segments: [:curve(a + c, b - d, b)] })
+  expect found.size == 2 and found[1].start.length() <= 3.0 * tolerance
+}
+
+test "and so is a hairpin of arcs or short lines" (seed: Int) {
+  var rng = random.new(seed)
+  (radius, lines) = (between(edit rng, 0, 0.99) * tolerance, rng.between(1, 20))
+  expect stretches(rounded_turn(radius, between(edit rng, 150, 180))).size == 2
+
+  bend = List.filled_by(lines + 1, i => heading(180.0 * F64(i) / F64(lines)) * radius)
+  path = Outline.through([Point { x: radius, y: -50 }] + bend + [Point { x: -radius, y: -50 }])
+  expect stretches(path).size == 2
 }
 
 test "so is a turn that a tiny handle only seems to smooth" {
