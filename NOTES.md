@@ -69,7 +69,8 @@ Curves
   may overlap on a curve by the tolerance, and a motif may pass the end of its stretch by half of it. A
   ring doesn't start further on just to avoid that. If they'd overlap by more, the stretch is plain
   and reported, and no option allows it.
-- A cusp inside a curve is a corner. So may be a bend whose radius is under three times the tolerance.
+- A cusp inside a curve is one corner, and so is a turn back whose radius is under the tolerance. So may
+  be a bend whose radius is under three times the tolerance.
 - Points that are closer than the tolerance count as one. A corner takes in those within twice that,
   and lies at the outermost of them.
 - Beside an edge that's shorter than 12 times the tolerance, a turn that's close to the corner angle

@@ -269,7 +269,7 @@ Besides the gaps above, no proof covers:
 |-|-|
 | rules | Pieces cover the path once, rigid ones keep their shape, flexible ones are drawn within their limits, motifs come in order, and each plain stretch is reported. |
 | seams | As they're drawn, neighbors are never apart, and never overlap by more than the tolerance. An open border reaches both tips. |
-| splits | Adding points exactly on a path's lines changes none of its corners, nor does rounding off a corner by less than the tolerance. A gentle bend isn't a corner, and a cusp is. |
+| splits | Adding points exactly on a path's lines changes none of its corners, nor does rounding off a corner by less than the tolerance. A gentle bend isn't a corner, and a cusp is just one, even if it's rounded by less than the tolerance. |
 | traced | Lines, frames and ovals keep their corners when they're traced with wobble, at any spacing, and a side keeps its length. |
 | clearance | Straight sides keep back by just the distance above, with any corner piece or none. The rows of two straight sides never overlap, even beyond an opening, nor do flexible ones on arcs. The fallback fills each miter, and nothing else is skewed. |
 | notches | Where a notch's sides cross, their motifs don't overlap, and they keep no more room than where they touch, apart from what it takes to cross. |

@@ -76,7 +76,12 @@ fn vertices_of(path: Outline, corner_angle: F64, tolerance: F64) -> List<Vertex>
   loop {
     clusters = clusters_of(vertices, path.is_closed, corner_angle, tolerance)
     count = clusters.size
-    if count == vertices.size { return vertices }
+    if count == vertices.size {
+      straddling = straddling_cusps(vertices, path.is_closed, corner_angle, tolerance)
+      if straddling.is_empty() { return vertices }
+      for i in straddling { vertices[i].verdict = :rough_corner }
+      continue
+    }
 
     // A corner goes to its very tip, which may bring it close to a neighbor for the next round.
     vertices = clusters.map(cluster => cluster.vertex)
@@ -90,6 +95,33 @@ fn vertices_of(path: Outline, corner_angle: F64, tolerance: F64) -> List<Vertex>
       }
     }
   }
+}
+
+// A cusp may fall between two points of a flattened curve, and both then seem to be corners. This
+// lists such points, so that they can be merged.
+fn straddling_cusps(
+  vertices: [Vertex],
+  is_closed: Bool,
+  corner_angle: F64,
+  tolerance: F64,
+) -> List<Size> {
+  count = vertices.size
+  var found = List<Size>()
+  for i in (if is_closed { 0 } else { 1 })..count - (if is_closed { 0 } else { 2 }) {
+    next = (i + 1) % count
+    (first, second) = (vertices[i], vertices[next])
+    if not first.is_tight and not second.is_tight or next == i { continue }
+    if distance(first.point, second.point) >= cusp_radius * tolerance { continue }
+
+    // Two corners that the true path has are left as they are.
+    if first.turns_by(corner_angle) and second.turns_by(corner_angle) { continue }
+    if first.is_sharp(vertices[(i + count - 1) % count].point, second.point, corner_angle)
+        and second.is_sharp(first.point, vertices[(i + 2) % count].point, corner_angle) {
+      found.extend([i, next])
+    }
+  }
+
+  found
 }
 
 fn clusters_of(
