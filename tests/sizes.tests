@@ -2,7 +2,7 @@
 // to.
 import ornament { Mark, Options, Outline, Pattern, Point, Step, Tile, decorate }
 import random
-import ./helpers { thread }
+import ./helpers { rounded_frame, thread }
 
 // Each letter of an inscription is a step of its own.
 fn inscription(letters: Int) -> Pattern {
@@ -28,6 +28,17 @@ test "and along any other path, with or without symmetry" {
 
   options = Options { is_symmetric: each(false, true) }
   expect decorate(path, inscription(1000), options).reports.is_empty()
+}
+
+test "and round a curve that has a medallion" {
+  (path, mark) = each(
+    (Outline.circle(0, 0, 2700), Mark.medallion(0, -2700, Tile.line(20))),
+    (rounded_frame(5000, 3500, 50), Mark.medallion(2500, 0, Tile.line(20))),
+  )
+
+  border = decorate(path, inscription(1000), marks: [mark])
+  expect border.stretches.map(stretch => stretch.motif_count) == [1000]
+    and border.reports.is_empty()
 }
 
 test "thousands of marks go along a path of many points" {
