@@ -41,6 +41,25 @@ test "and round a curve that has a medallion" {
     and border.reports.is_empty()
 }
 
+test "or any other marks, whether the curve is open or closed" {
+  path = Outline { ..Outline.at(0, -1620).arc_about(0, 0, 360), is_closed: each(false, true) }
+  first = each(Mark.opening(1620, 0, 20), Mark.corner(1620, 0))
+  marks = [first, Mark.medallion(-1620, 0, Tile.line(20))]
+  expect decorate(path, inscription(600), marks: marks[..each(1, 2)]).reports.is_empty()
+}
+
+test "or a mark that leaves a stretch too short for any letter" {
+  (path, mark) = (Outline.at(0, -1620).arc_about(0, 0, 360), Mark.corner(5, -1620))
+  border = decorate(path, inscription(600), marks: [mark])
+  expect border.reports.map(report => (report.stretch, report.problem)) == [(0, :wrong_length)]
+}
+
+test "and it's soon reported if it can't close round a curve that has one mark" {
+  path = Outline.circle(0, 0, each(2000.0, 3500.0))
+  border = decorate(path, inscription(1000), marks: [Mark.corner(9000, 0)])
+  expect border.reports.map(report => report.problem) == [:breaks_sequence]
+}
+
 test "thousands of marks go along a path of many points" {
   wave = Outline.through(List.filled_by(60_001, i => Point {
     x: 5.0 * F64(i),
