@@ -233,7 +233,8 @@ the limits and the count as given, it's proved that:
   where the first stopped, even across an opening or the join of a closed border. A ring's row leads
   back to its own start.
 - Without symmetry, and apart from a ring, no other choice among the rows on offer would keep the
-  sequence and leave less room plain. That every row which fits is on offer is only tested.
+  sequence and leave less room plain. That the rows on offer include the best is only tested. On a
+  curve with rigid motifs, they leave out some that the sequence doesn't lead to.
 
 **Counts.** On any path, it's proved that if a stretch has a count and gets a row, the row holds exactly
 that many motifs, including its reflection if the stretch is mirrored. Finding which stretch a count is
@@ -284,4 +285,5 @@ Besides the gaps above, no proof covers:
 src/landing.tests compares where marks land on random curves with a much finer search.
 On random curves, src/strand.tests also compares the count that's found with every other. It judges
 each count by the library's own spacing, so it only tests the search among them.
+src/layout.tests checks that leaving rows untried on a curve changes nothing that's chosen.
 src/cover.tests compares the search behind a tile's symmetry with measuring to every line.

@@ -10,7 +10,7 @@ import ./outline { Outline }
 import ./pattern { Part, Pattern }
 import ./plan { runs_along }
 import ./ring
-import ./row { Fit, Row, Space, halves_held }
+import ./row { Fit, Row, Space, Wanted, halves_held }
 import ./run { Run }
 import ./sew { Overhang, Spot, Strip }
 import ./spacing
@@ -179,10 +179,61 @@ fn Job.choose_rows(self, sides: [Side], is_closed: Bool) -> List<Row?> {
   chain(links, @parts.size, is_closed)
 }
 
+// Lists the rows on offer for each side. A curve's leave out some that couldn't be chosen.
 fn Job.links(self, sides: [Side], is_closed: Bool) -> List<Link> {
+  spaces = sides.map(side => @space(side))
+  is_chained = not sides[0].course.track.is_ring and not @options.is_symmetric
+  is_own_neighbor = is_closed and sides.size == 1
+  if is_chained and not is_own_neighbor and spaces.any(space => space.curve is not none) {
+    return @reachable_links(sides, spaces, is_closed)
+  }
+
+  wanted: Wanted = if is_own_neighbor { :closing } else { :all }
+  List.filled_by(sides.size, i => Link {
+    room: spaces[i].room,
+    fits: @fits(sides[i], spaces[i], i == 0 and not is_closed, wanted),
+  })
+}
+
+// Follows the sequence from its first motif, and only tries the rows that start where it can get
+// to. If it gets through with no overlaps or skips, and decorates every side that any row fits,
+// then no other route is better. Otherwise the rest of the rows are tried as well.
+fn Job.reachable_links(self, sides: [Side], spaces: [Space], is_closed: Bool) -> List<Link> {
+  require spaces.size == sides.size
+
+  claim result.size == sides.size
+  claim every i, link in result {
+    every fit in link.fits { @suits(sides[i], spaces[i], fit.row) }
+  }
+
+  var links = List<Link>(), untried = List<Wanted?>(), reached: Set<Size> = Set.of([0])
+  for i, side in sides {
+    (space, is_opening) = (spaces[i], i == 0 and not is_closed)
+    var fits = @fits(side, space, is_opening, :starting_at(copy reached))
+    var rest: Wanted? = if space.curve is none { none } else { :not_starting_at(reached) }
+    if fits.is_empty() and rest.take() is some(wanted) {
+      fits = @fits(side, space, is_opening, wanted)
+    }
+
+    // After a side that has to be plain, the sequence resumes where it stopped.
+    if not fits.is_empty() {
+      onward = fits.filter(fit => reached.has(fit.row.first) and not fit.overlaps)
+      reached = Set.of(onward.map(fit => fit.row.last()))
+    }
+
+    links.push(Link { room: space.room, fits })
+    untried.push(rest)
+  }
+
+  gets_through = if is_closed { reached.has(0) } else { not reached.is_empty() }
+  if gets_through { return links }
+
   List.filled_by(sides.size, i => {
-    space = @space(sides[i])
-    Link { room: space.room, fits: @fits(sides[i], space, is_opening: i == 0 and not is_closed) }
+    wanted = untried[i] else return links[i]
+    others = @fits(sides[i], spaces[i], i == 0 and not is_closed, wanted)
+
+    // Their order settles ties.
+    Link { room: spaces[i].room, fits: (links[i].fits + others).sorted_by(fit => fit.row.first) }
   })
 }
 
@@ -213,7 +264,13 @@ spec fn Job.rules_out(self, side: Side, space: Space) -> Bool {
 
 // Lists the rows that would fill a side. If it doesn't depend on its neighbors, that's just the
 // best.
-fn Job.fits(self, side: Side, space: Space, is_opening: Bool = false) -> List<Fit> {
+fn Job.fits(
+  self,
+  side: Side,
+  space: Space,
+  is_opening: Bool = false,
+  wanted: Wanted = :all,
+) -> List<Fit> {
   claim every fit in result { @suits(side, space, fit.row) }
   claim if result.size == 0
       and (not is_opening or @symmetric_parts is not none or side.course.track.is_ring) {
@@ -227,7 +284,7 @@ fn Job.fits(self, side: Side, space: Space, is_opening: Bool = false) -> List<Fi
   } else if side.course.track.is_ring {
     space.ring_fit()
   } else {
-    return space.running_fits(is_opening)
+    return space.running_fits(is_opening, wanted)
   }
 
   if best is some(fit) { [fit] } else { [] }
@@ -241,7 +298,7 @@ fn Job.why_plain(self, side: Side) -> Problem {
     any row: Row { @suits(side, space, row) }
   }
 
-  if @fits(side, @space(side)).first() is some(fit) {
+  if @fits(side, @space(side), wanted: :any_one).first() is some(fit) {
     prove @suits(side, @space(side), fit.row)
     return :breaks_sequence
   }

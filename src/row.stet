@@ -28,6 +28,20 @@ pub data Space { cycle: List<Span>, room: Ticks, curve: Curve? = none, quota: i1
 // A row that fills its space. The misfit is how many ticks it's stretched or squeezed by in all.
 pub data Fit { row: Row, misfit: i128, overlaps: Bool = false }
 
+// Fitting a row to a curve takes time for each of its motifs, and a long sequence has a great many
+// rows. So only those that are wanted are tried there. A closing row ends where it starts.
+pub type Wanted = all | any_one | closing | starting_at(Set<Size>) | not_starting_at(Set<Size>)
+
+fn Wanted.has(self, row: Row, found: Size) -> Bool {
+  match self {
+    :all => true
+    :any_one => found == 0
+    :closing => row.first == row.last()
+    :starting_at(parts) => parts.has(row.first)
+    :not_starting_at(parts) => not parts.has(row.first)
+  }
+}
+
 pub fn Row.part(self, at: Size) -> Size { (@first + at) % @period }
 
 pub fn Row.last(self) -> Size { @part(@size - 1) }
@@ -96,8 +110,8 @@ pub fn Space.lengths(self, row: Row) -> List<Ticks> {
 
 // Lists the best row from each connector to each connector, for the pairs that have one. So where
 // two stretches meet, the same connector is on both sides of the corner. The stretch that opens a
-// border only needs the rows from the first connector.
-pub fn Space.running_fits(self, is_opening: Bool = false) -> List<Fit> {
+// border only needs the rows from the first connector, and a curve only those that are wanted.
+pub fn Space.running_fits(self, is_opening: Bool = false, wanted: Wanted = :all) -> List<Fit> {
   // Every row that's listed fits, and no row that fits is missed or beaten.
   claim every fit in result { @is_running(fit.row, is_opening) and @is_sound(fit) }
   claim every other: Row {
@@ -133,6 +147,8 @@ pub fn Space.running_fits(self, is_opening: Bool = false) -> List<Fit> {
       }
 
       row = Row { period, first, size: 2 * motifs + 1 }
+      if @curve is not none and not wanted.has(row, fits.size) { continue }
+
       prove @is_running(row, is_opening)
       if @grow(row, totals[row.size], lap) is some(fit) {
         prove @is_running(fit.row, is_opening) by {
