@@ -65,6 +65,12 @@ test "a curve that turns back within the tolerance has one corner, as a perfect 
   expect counts(border) == [12, 12] and border.reports.is_empty() and not sides_overlap(border)
 }
 
+test "its sides keep clear of each other even if they cross, and its tip is a little round" {
+  path = Outline.at(0, 0).curve_to(F64(each(201..=207)), 200, 0, 200, 200, 0)
+  border = decorate(path, each(loose_blocks(), loose_blocks(-16, 0), loose_blocks(0, 16)))
+  expect border.stretches.size == 2 and border.reports.is_empty() and not sides_overlap(border)
+}
+
 // Two arcs that leave the origin toward -y and curve apart, so the -y side of the border lies
 // between them. Each first leans over the other by `lean` degrees. A negative `side` mirrors it
 // all.
