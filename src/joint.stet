@@ -282,7 +282,12 @@ fn Frame.mitered_joint(self, before: Arm, after: Arm, turn: Turn) -> Joint {
 // is found where the arms part. The turn can then be over 180 degrees.
 fn Frame.turn(self, before: Arm, after: Arm) -> Turn {
   degrees = turn_between(before.heading(), after.heading())
-  if degrees.abs() <= 90.0 { return Turn { degrees } }
+  if degrees.abs() <= 90.0 {
+    // A notch whose tip is a little round may only make part of its turn at the corner itself.
+    parting = @parting(before, after, @options.tolerance)
+    if parting.crossing == 0 { return Turn { degrees } }
+    return Turn { ..parting, degrees: turning_as(parting.degrees, degrees) }
+  }
 
   limit = min(before.track.length(), after.track.length()) + @depth.greatest()
   var away = @options.tolerance
@@ -300,12 +305,14 @@ fn Frame.turn(self, before: Arm, after: Arm) -> Turn {
 // Follows two arms on from where they first part, until they're too far apart to be a notch's.
 // The turn is the one that they make after their last crossing.
 fn Frame.parting(self, before: Arm, after: Arm, start: F64) -> Turn {
+  var turn = Turn { degrees: turn_at(before, after, start) }
+  if before.track.is_straight() and after.track.is_straight() { return turn }
+
   // The two ends of one stretch meet halfway along it.
   limit =
     min(before.track.length(), after.track.length()) / (if @legs.size == 1 { 2.0 } else { 1.0 })
   most = widest_crossing * @depth.greatest()
   var away = start, widest = gap_at(before, after, away)
-  var turn = Turn { degrees: turn_at(before, after, away) }
   while away < limit and widest <= most {
     next = min(2.0 * away, limit)
     (gap, degrees) = (gap_at(before, after, next), turn_at(before, after, next))
@@ -313,7 +320,8 @@ fn Frame.parting(self, before: Arm, after: Arm, start: F64) -> Turn {
       crossing = last_before(away, next, at => turn_at(before, after, at) * degrees > 0.0)
 
       // The turn also changes sides if the arms open out flat, or one curls back.
-      if gap_at(before, after, crossing) > widest { break }
+      is_flat = turn_at(before, after, crossing).abs() <= 90.0
+      if is_flat or gap_at(before, after, crossing) > widest { break }
       turn = Turn { degrees, crossing, crossed_by: widest }
     }
 

@@ -78,6 +78,12 @@ pub fn Track.starting_at(self, start: F64) -> Track {
 
 pub fn Track.length(self) -> F64 { @stations[@stations.size - 1].along }
 
+// This only allows for rounding.
+pub fn Track.is_straight(self) -> Bool {
+  (first, last) = (@stations[0], @stations[@stations.size - 1])
+  distance(first.section.center, last.section.center) >= last.along * (1.0 - 1e-12)
+}
+
 pub fn Track.point(self, along: F64) -> Point { @section(along).center }
 
 // Returns the unit vector that points along the track.
