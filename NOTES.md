@@ -1,12 +1,7 @@
 # Notes
 
 ## Open questions about the spec
-- **What if the two stretches beside a mark on the mirror are given different counts?** No border
-  could then keep both rule 7 and rule 14, so both are left plain and reported. If only one has a
-  count, the other follows it.
-- **Should a count ever give way to keep a border decorated?** It never does. If it can't be met, its
-  stretch is plain and reported. If it stops a frame's sequence from closing, the least length is left
-  plain as usual, and that may be a side that has no count.
+None.
 
 ## Rules that must always hold
 These hold with marks too.
@@ -41,6 +36,8 @@ These hold with marks too.
 Counting
 - A stretch holds whole motifs, and not whole runs of the sequence. With A B C, one side may end on A,
   and then the next begins with B.
+- A count never gives way to keep a border decorated. If it stops a frame's sequence from closing, the
+  least length is left plain as usual, and that may be a side that has no count.
 - If each side of a frame fits, but the sequence can't close, a side is left plain and reported.
 - A decorated stretch has at least one motif, with a connector at each end if the pattern has one there.
 - Where no mark gives them, counts are chosen to leave the least length plain, then to have overlaps

@@ -55,13 +55,15 @@ Draw a `Tile` as if the path ran along the x axis, from 0 to its `width`. On a `
 |-|-|-|
 | `is_symmetric` | false | Mirrors each side about its midpoint. Only a tile whose shape is its own mirror image can lie there, however its outlines are cut into edges. |
 | `corner_angle` | 25 | A turn of at least this many degrees is a corner. |
-| `tolerance` | 0.01 | Roughly how closely curves are followed, in your own units. A bend whose radius is under three times this may count as a corner. |
+| `tolerance` | 0.01 | Roughly how closely curves are followed, in your own units. A bend whose radius is under three times this may count as a corner. For a path that wobbles, see Traced paths. |
 
 ### Traced paths
 
-Scanned and exported outlines have many points, each a little off the true line. So a turn is measured
-between the parts of the path that run straight on either side of it, to within half the tolerance and
-for up to 12 times the tolerance. A straight part that zigzags is then followed as one line.
+Scanned and exported outlines have many points, each a little off the true line. So the rule for a
+corner looks past them: **a turn is measured between the straight parts of the path on either side of it.**
+A part is straight if it keeps within half the tolerance of a line, and up to 12 times the tolerance of it
+is used. The turn also has to be made close to the point, or it's only a bend. A straight part that
+zigzags is then followed as one line.
 
 **Wobble of up to a sixth of the tolerance is safe,** however close together the points are. So set the
 tolerance to at least six times as far as a point can be from the true line. That's 0.5 for coordinates
@@ -177,12 +179,34 @@ close, and artwork folds over on the inside of a curve whose radius is less than
 
 A certificate takes a few milliseconds, and a million simple pieces about a second, or 10 to 20 if
 the path winds all the way. The time also grows with the square of the number of steps, and faster on
-curves. A long curve takes longer if the pattern has next to no stretch. Judging the symmetry of a
-tile with 40,000 edges takes from 0.01 to 0.3 seconds. It can take 2 if they're separate strokes in no
-order, which each cross thousands of others and are cut differently from their twins.
+curves. An inscription of 1,000 steps goes along a curve with a few marks in a second or two.
+
+**A frame whose long sequence can't close takes far longer.** That time grows with the cube of the steps:
+about half a second for 1,000, 4 seconds for 2,000 and 40 for 4,000. If it has curved stretches, 1,000
+steps can take from 15 seconds to over a minute. So can any path on which a curved stretch is left
+plain, or begun at a later step, for the sake of the sequence.
+
+A long curve takes longer if the pattern has next to no stretch. Judging the symmetry of a tile with
+40,000 edges takes from 0.01 to 0.3 seconds. It can take 2 if they're separate strokes in no order,
+which each cross thousands of others and are cut differently from their twins.
 
 Ten thousand marks take under a second on a path of some thousands of points. A hundred thousand can
 take 12 seconds, or half a minute if the path has a million points.
+
+### Limits
+
+Artwork can overlap, with no report:
+
+- Across a very short side, such as a small chamfer.
+- On a rounded corner that's tighter than the border is deep. Marking the corner cures that.
+- Between the caps of a narrow opening on a corner.
+- Beside a tall medallion.
+
+On a straight line, rigid motifs with no connector have to fit exactly. Blocks of 10 fill a line of 100,
+but one of 100.001 is left plain, though that's within the tolerance.
+
+Symmetry mirrors every other corner piece, even one that may not be flipped to turn the other way. So
+with `may_flip: false`, a monogram still reads backward on two corners of a symmetric rectangle.
 
 ### Rigid motifs on curves
 
@@ -197,9 +221,9 @@ too tight for a rigid motif to bridge.**
 - A smaller hairpin or loop, where the path runs backward underneath the motif, is bridged, but now
   and then a fit across one is missed.
 
-Rigid motifs with no connector between them meet end to end, to within the tolerance. That leaves
-nothing to stretch, so give the pattern a connector or a flexible motif if it has to fit any length.
-With symmetry they have to meet on both halves, which a lopsided curve seldom allows.
+On a curve, rigid motifs with no connector between them meet end to end, to within the tolerance.
+That leaves nothing to stretch, so give the pattern a connector or a flexible motif if it has to fit any
+length. With symmetry they have to meet on both halves, which a lopsided curve seldom allows.
 
 Curves are only followed to the `tolerance`, so a fit with next to nothing to spare can be missed too.
 
