@@ -1,6 +1,8 @@
 // The room that deep borders keep at corners, in the owner's own cases.
 import ornament { Border, Corner, Elastic, Outline, Pattern, Step, Tile, decorate }
-import ./helpers { drawn_connectors, is_at, length_of, rosette, thread }
+import ./helpers/geometry { length_of }
+import ./helpers/patterns { rosette, thread }
+import ./helpers/readings { drawn_connectors }
 
 // Blocks that are 10 wide and fill 16 from `y`, on lines that can be from 3 to 5 long.
 fn blocks(y: F64, corners: [Corner] = []) -> Pattern {

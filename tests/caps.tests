@@ -1,6 +1,9 @@
 // The caps at the tips of an open path.
 import ornament { Outline, Pattern, decorate }
-import ./helpers { flag, flags, is_at, is_near, line, problems, rails_meet, spelled }
+import ./helpers/geometry { is_at, is_near }
+import ./helpers/paths { line }
+import ./helpers/patterns { flag, flags }
+import ./helpers/readings { problems, rails_meet, spelled }
 
 fn capped(start_width: F64, end_width: F64) -> Pattern {
   Pattern { ..flags("A"), start_cap: flag("<", start_width), end_cap: flag(">", end_width) }

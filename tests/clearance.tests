@@ -4,7 +4,10 @@ import ornament {
   decorate,
 }
 import random { Rng }
-import ./helpers { between, elbow, is_near, line, rails_meet, rosette }
+import ./helpers/geometry { between, is_near }
+import ./helpers/paths { line }
+import ./helpers/patterns { elbow, rosette }
+import ./helpers/readings { rails_meet }
 
 // A tile that fills its width, from `low` to `high`.
 fn box(width: F64, low: F64, high: F64) -> Tile {

@@ -1,7 +1,9 @@
 // Corners that are marked on a smooth path.
 import ornament { Mark, Options, Outline, decorate }
-import ./helpers { elbow, is_at, is_near, line, problems, rosette, rounded_frame }
-import ./marked { blocks, connectors, counts, lengths, plain_parts, reading, symmetric }
+import ./helpers/geometry { is_at, is_near }
+import ./helpers/paths { line, rounded_frame }
+import ./helpers/patterns { blocks, elbow, rosette, symmetric }
+import ./helpers/readings { connectors, counts, lengths, plain_parts, problems, reading }
 
 test "a rounded frame gets a piece on the middle of each arc" {
   (frame, pattern) = (rounded_frame(200, 120, 12), blocks("A", [rosette("O", 7)]))

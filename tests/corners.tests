@@ -1,8 +1,8 @@
 // Choosing corner pieces, and joining them to the sides.
 import ornament { Corner, Options, Outline, Pattern, decorate }
-import ./helpers {
-  elbow, flags, line, problems, rails_meet, rosette, rounded_frame, spelled, subdivided,
-}
+import ./helpers/paths { line, rounded_frame, subdivided }
+import ./helpers/patterns { elbow, flags, rosette }
+import ./helpers/readings { problems, rails_meet, spelled }
 
 fn turning(corners: [Corner]) -> Pattern { Pattern { ..flags("A"), corners } }
 

@@ -1,7 +1,9 @@
 // Marks that say how many motifs a stretch holds.
 import ornament { Border, Mark, Options, Outline, Pattern, decorate }
-import ./helpers { elbow, flag, is_near, line, problems, thread }
-import ./marked { block, blocks, connectors, counts, reading, symmetric }
+import ./helpers/geometry { is_near }
+import ./helpers/paths { line }
+import ./helpers/patterns { block, blocks, elbow, flag, symmetric, thread }
+import ./helpers/readings { connectors, counts, problems, reading }
 
 const frame = Outline.rectangle(0, 0, 200, 120)
 const seal = Outline.circle(0, 0, 30)

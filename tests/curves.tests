@@ -1,8 +1,9 @@
 // Rigid beads on paths that bend, where each takes more of the path than its width.
 import ornament { Border, Options, Outline, Pattern, Point, Step, Tile, decorate }
-import ./helpers {
-  beads, drawn_connectors, hem, is_near, problems, rails_meet, rounded_frame, spelled, thread,
-}
+import ./helpers/geometry { is_near }
+import ./helpers/paths { hem, rounded_frame }
+import ./helpers/patterns { beads, thread }
+import ./helpers/readings { drawn_connectors, problems, rails_meet, spelled }
 
 fn necklace(letters: Str = "A") -> Pattern { beads(letters, 24, thread(4, 0.8, 1.25)) }
 

@@ -1,7 +1,10 @@
 // The fallback's lines keep their distance from the path, outside the room that's kept at a corner.
 import ornament { Mark, Options, Outline, Pattern, Point, Tile, decorate }
 import random { Rng }
-import ./helpers { between, elbow, heading, is_near, loose_blocks, problems, subdivided }
+import ./helpers/geometry { between, heading, is_near }
+import ./helpers/paths { subdivided }
+import ./helpers/patterns { elbow, loose_blocks }
+import ./helpers/readings { problems }
 
 const rules = [-8.0, 0.0, 8.0]
 

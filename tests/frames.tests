@@ -1,6 +1,9 @@
 // Borders that go around corners, in patterns that have no corner pieces.
 import ornament { Outline, decorate }
-import ./helpers { flags, is_at, line, problems, rails_meet, spelled }
+import ./helpers/geometry { is_at }
+import ./helpers/paths { line }
+import ./helpers/patterns { flags }
+import ./helpers/readings { problems, rails_meet, spelled }
 
 test "a corner is mitered in plain, which keeps the motifs clear of each other" {
   border = decorate(line(37).line_to(37, 37), flags("ABC"))

@@ -1,6 +1,8 @@
 // Input that's refused, and unusual input that isn't.
 import ornament { Corner, Elastic, Options, Outline, Pattern, Step, Tile, decorate }
-import ./helpers { flag, flags, line, rail, spelled }
+import ./helpers/paths { line }
+import ./helpers/patterns { flag, flags, rail }
+import ./helpers/readings { spelled }
 
 fn linked_by(min_scale: F64, max_scale: F64) -> Pattern {
   connector = Elastic { tile: rail("-", 5), min_scale, max_scale }

@@ -1,6 +1,9 @@
 // Borders on paths that have no corners.
 import ornament { Elastic, Outline, Pattern, Step, decorate }
-import ./helpers { elastic, flag, flags, is_at, line, problems, rail, rails_meet, spelled }
+import ./helpers/geometry { is_at }
+import ./helpers/paths { line }
+import ./helpers/patterns { elastic, flag, flags, rail }
+import ./helpers/readings { problems, rails_meet, spelled }
 
 test "connectors take up the slack, and motifs keep their width" {
   border = decorate(line(70), flags("ABC"))

@@ -2,12 +2,13 @@
 // words one unit of the path at a time.
 import ornament { Border, Mark, Options, Point, Problem, Tile }
 import random
-import ./helpers { is_near, problems }
+import ./helpers/geometry { is_near }
+import ./helpers/readings { problems }
+import ./helpers/trace { Trace }
 import ./search {
   Puzzle, drawn_misfit, expect_best_counts, mirrored_misfit, misfit_problem, random_puzzle,
   running_misfit,
 }
-import ./trace { Trace }
 
 type Kind = corner | medallion | opening
 

@@ -1,7 +1,11 @@
 // Rigid tiles that are centered on a mark, outside the sequence.
 import ornament { Border, Mark, Outline, Pattern, Piece, Point, Tile, decorate }
-import ./helpers { beads, elbow, flag, flags, is_at, is_near, line, problems, rails_meet, thread }
-import ./marked { block, blocks, connectors, counts, lengths, plain_parts, reading }
+import ./helpers/geometry { is_at, is_near }
+import ./helpers/paths { line }
+import ./helpers/patterns { beads, block, blocks, elbow, flag, flags, thread }
+import ./helpers/readings {
+  connectors, counts, lengths, plain_parts, problems, rails_meet, reading,
+}
 
 const frame = Outline.rectangle(0, 0, 104, 78)
 const ring = Outline.circle(0, 0, 50)

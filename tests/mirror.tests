@@ -1,8 +1,9 @@
 // Checks on random scenes that symmetric borders are drawn as mirror images, point for point.
 import ornament { Elastic, Motif, Options, Outline, Pattern, Piece, Point, Step, Tile, decorate }
 import random { Rng }
-import ./helpers { between, is_near, line }
-import ./scenes { Kind, Scene, random_scene }
+import ./helpers/geometry { between, is_near }
+import ./helpers/paths { line }
+import ./helpers/scenes { Kind, Scene, random_scene }
 import ./seams { landing, traces }
 
 // Curves are followed to the tolerance, and a corner piece's arm can end that far off the path.

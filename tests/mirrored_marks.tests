@@ -1,7 +1,8 @@
 // Medallions and openings in symmetric borders.
 import ornament { Border, Mark, Outline, Pattern, Piece, decorate }
-import ./helpers { elbow, flag, line, problems }
-import ./marked { block, blocks, connectors, lengths, plain_parts, reading, symmetric }
+import ./helpers/paths { line }
+import ./helpers/patterns { block, blocks, elbow, flag, symmetric }
+import ./helpers/readings { connectors, lengths, plain_parts, problems, reading }
 
 const frame = Outline.rectangle(0, 0, 200, 120)
 

@@ -1,9 +1,10 @@
 // Plants fits as planted.tests does, but with flexible motifs, unlike connectors and missing ones.
 import ornament { Border, Elastic, Options, Pattern, Step, Tile, decorate }
 import random { Rng }
-import ./helpers { between, length_of, rails_meet }
+import ./helpers/geometry { between, length_of }
+import ./helpers/readings { rails_meet }
+import ./helpers/trace { Trace }
 import ./planted { Scene, random_scene, root }
-import ./trace { Trace }
 
 // A pattern's parts are its motifs and connectors by turns. A flexible one has a weight, which says
 // how long it is beside the others.

@@ -2,8 +2,9 @@
 import ornament { Border, Elastic, Outline, Pattern, Point, Step, Tile, decorate }
 import random { Rng }
 import ./clearance { is_in_row, overlap }
-import ./helpers { between, heading, loose_blocks, rosette }
-import ./marked { counts }
+import ./helpers/geometry { between, heading }
+import ./helpers/patterns { loose_blocks, rosette }
+import ./helpers/readings { counts }
 
 // The notch is at the start. Its sides cross if `lean` is positive.
 fn heart(lean: F64) -> Outline {

@@ -1,7 +1,9 @@
 // Lengths of the path that are left bare.
 import ornament { Border, Mark, Outline, Pattern, Tile, decorate }
-import ./helpers { elbow, flag, is_at, line, problems, thread }
-import ./marked { block, blocks, connectors, counts, lengths, plain_parts, reading }
+import ./helpers/geometry { is_at }
+import ./helpers/paths { line }
+import ./helpers/patterns { block, blocks, elbow, flag, thread }
+import ./helpers/readings { connectors, counts, lengths, plain_parts, problems, reading }
 
 const frame = Outline.rectangle(0, 0, 104, 78)
 

@@ -2,8 +2,11 @@
 // took. So each scene is known to have a fit, and hardly any other.
 import ornament { Border, Mark, Options, Outline, Pattern, Tile, decorate }
 import random { Rng }
-import ./helpers { beads, between, drawn_connectors, hem, rosette, rounded_frame, thread }
-import ./trace { Trace }
+import ./helpers/geometry { between }
+import ./helpers/paths { hem, rounded_frame }
+import ./helpers/patterns { beads, rosette, thread }
+import ./helpers/readings { drawn_connectors }
+import ./helpers/trace { Trace }
 
 // `room` is the part of the path that the caps or the corner piece leave. `skew` is how much more
 // they take of its start than of its end.

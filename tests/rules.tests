@@ -1,8 +1,8 @@
 // Checks the rules in NOTES.md on random paths and patterns, using only what a caller gets back.
 import ornament { Border, Elastic, Options, decorate }
 import random
-import ./helpers { is_near }
-import ./scenes { Kind, Scene, neighbors, number, random_scene }
+import ./helpers/geometry { is_near }
+import ./helpers/scenes { Kind, Scene, neighbors, number, random_scene }
 
 test "the pieces cover the path once, and their outlines meet" (kind: Kind, seed: Int) {
   expect_covered_once(random_scene(kind, seed))

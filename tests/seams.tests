@@ -1,8 +1,9 @@
 // Checks on random scenes that each piece is drawn from where the one before it ends.
 import ornament { Border, Options, Outline, Pattern, Piece, Point, Step, Tile, decorate }
-import ./helpers { is_near, line }
-import ./scenes { Kind, Scene, neighbors, random_scene }
-import ./trace { Trace }
+import ./helpers/geometry { is_near }
+import ./helpers/paths { line }
+import ./helpers/scenes { Kind, Scene, neighbors, random_scene }
+import ./helpers/trace { Trace }
 
 // A rigid motif's ends are only placed to a few ticks.
 const slack = 2e-4

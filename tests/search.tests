@@ -5,7 +5,8 @@ import ornament {
   Border, Corner, Elastic, Mark, Options, Outline, Pattern, Problem, Step, Tile, decorate,
 }
 import random { Rng }
-import ./helpers { line, problems }
+import ./helpers/paths { line }
+import ./helpers/readings { problems }
 
 // A missing connector has no length.
 pub data Part { least: F64, natural: F64, most: F64, is_lopsided: Bool = false }

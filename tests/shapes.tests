@@ -1,7 +1,8 @@
 // Checks on random artwork that a tile is judged by its shape, and not by how that's cut up.
 import ornament { Elastic, Motif, Options, Outline, Pattern, Point, Segment, Step, Tile, decorate }
 import random { Rng }
-import ./helpers { between, line, thread }
+import ./helpers/geometry { between }
+import ./helpers/paths { line }
 
 const tolerance = 0.01
 

@@ -2,7 +2,8 @@
 // to.
 import ornament { Mark, Options, Outline, Pattern, Point, Step, Tile, decorate }
 import random
-import ./helpers { rounded_frame, thread }
+import ./helpers/paths { rounded_frame }
+import ./helpers/patterns { thread }
 
 // Each letter of an inscription is a step of its own.
 fn inscription(letters: Int) -> Pattern {

@@ -1,7 +1,8 @@
 // Checks on random paths that corners depend on the path's shape, and not on how it's written.
 import ornament { Options, Outline, Pattern, Point, Step, Stretch, Tile, decorate }
 import random { Rng }
-import ./helpers { between, heading, is_near, line, subdivided }
+import ./helpers/geometry { between, heading, is_near }
+import ./helpers/paths { line, subdivided }
 
 const tolerance = 0.5
 

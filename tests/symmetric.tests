@@ -1,8 +1,9 @@
 // Borders that are mirrored about each side's midpoint.
 import ornament { Border, Elastic, Options, Outline, Pattern, Point, Step, Tile, decorate }
-import ./helpers {
-  beads, elastic, elbow, flag, flags, is_near, line, problems, rail, rosette, spelled, thread,
-}
+import ./helpers/geometry { is_near }
+import ./helpers/paths { line }
+import ./helpers/patterns { beads, elastic, elbow, flag, flags, rail, rosette, thread }
+import ./helpers/readings { problems, spelled }
 
 const symmetric = Options { is_symmetric: true }
 

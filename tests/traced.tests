@@ -1,8 +1,10 @@
 // Traced paths, whose many points are each a little off the true line.
 import ornament { Border, Mark, Options, Outline, Pattern, Point, decorate }
 import random { Rng }
-import ./helpers { between, elbow, heading, is_near, loose_blocks, subdivided }
-import ./marked { counts }
+import ./helpers/geometry { between, heading, is_near }
+import ./helpers/paths { subdivided }
+import ./helpers/patterns { elbow, loose_blocks }
+import ./helpers/readings { counts }
 
 fn cornered() -> Pattern { Pattern { ..loose_blocks(), corners: [elbow("L", 90, 7)] } }
 

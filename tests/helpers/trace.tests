@@ -1,6 +1,6 @@
 // Measures distances along a part of the path, without the library's help.
 import ornament { Point }
-import ./helpers { is_near, length_of }
+import ./geometry { is_near, length_of }
 
 // A ring's distances wrap around, and any other trace goes straight on beyond its ends.
 pub data Trace { points: List<Point>, is_ring: Bool }

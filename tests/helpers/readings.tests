@@ -1,20 +1,14 @@
-// The owner's cases for marks all use this pattern, and read their borders in these ways.
-import ornament { Border, Corner, Options, Outline, Pattern, Step, Tile }
-import ./helpers { drawn_connectors, thread }
+// Ways to read a finished border.
+import ornament { Border, Problem }
+import ./geometry { is_near, length_of }
 
-pub const symmetric = Options { is_symmetric: true }
-
-pub fn block(name: Str, width: F64) -> Tile {
-  Tile { name, width, outlines: [Outline.rectangle(0, -3, width, 6)] }
-}
-
-// A rigid block of width 10 for each letter, with connectors that can be from 3 to 5 long.
-pub fn blocks(letters: Str = "ABC", corners: [Corner] = []) -> Pattern {
-  steps = letters.char_list().map(letter => {
-    Step { motif: :rigid(block("{letter}", 10)), connector: thread(4, 0.75, 1.25) }
+// Joins the pieces' names, with a space between stretches.
+pub fn spelled(border: Border) -> Text {
+  words = List.filled_by(border.stretches.size, i => {
+    border.pieces.filter(piece => piece.stretch == i).map(piece => piece.name).join("")
   })
 
-  Pattern { steps, corners, plain: Tile { ..Tile.line(1), name: "_" } }
+  words.join(" ")
 }
 
 // Joins the names of all but the connectors, with a space between stretches.
@@ -32,6 +26,27 @@ pub fn lengths(border: Border) -> List<F64> {
 }
 
 pub fn counts(border: Border) -> List<Int> { border.stretches.map(stretch => stretch.motif_count) }
+
+pub fn problems(border: Border) -> List<(Int, Problem)> {
+  border.reports.map(report => (Int(report.stretch), report.problem))
+}
+
+// Says whether each piece's rail begins where the one before ends.
+pub fn rails_meet(border: Border, is_closed: Bool) -> Bool {
+  pieces = border.pieces
+  for i in 0..pieces.size - (if is_closed { 0 } else { 1 }) {
+    (before, after) = (pieces[i], pieces[(i + 1) % pieces.size])
+    if not is_near(before.outlines[0].end(), after.outlines[0].start) { return false }
+  }
+
+  true
+}
+
+// Measures each connector's first outline.
+pub fn drawn_connectors(border: Border) -> List<F64> {
+  connectors = border.pieces.filter(piece => piece.role == :connector)
+  connectors.map(piece => length_of(piece.outlines[0].points()))
+}
 
 // Lists the lengths that connectors are drawn at, without repeats.
 pub fn connectors(border: Border, places: Int = 3) -> List<F64> {

@@ -3,7 +3,9 @@ import ornament {
   Border, Corner, Elastic, Mark, Options, Outline, Pattern, Piece, Point, Step, Tile, decorate,
 }
 import random { Rng }
-import ./helpers { between, elbow, flag, hem, line, rosette, rounded_frame }
+import ./geometry { between }
+import ./paths { hem, line, rounded_frame }
+import ./patterns { elbow, flag, rosette }
 
 pub data Scene { path: Outline, pattern: Pattern, options: Options, marks: List<Mark> = [] }
 

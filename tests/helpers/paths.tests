@@ -1,0 +1,31 @@
+// Paths to decorate.
+import ornament { Outline, Point }
+
+pub fn line(length: F64) -> Outline { Outline.at(0, 0).line_to(length, 0) }
+
+// Starts at the end of a corner, so its mirror pairs each bend with a straight part.
+pub fn rounded_frame(width: F64, height: F64, radius: F64) -> Outline {
+  (right, bottom) = (width - radius, height - radius)
+  top = Outline.at(radius, 0).line_to(right, 0).arc_about(right, radius, 90)
+  half = top.line_to(width, bottom).arc_about(right, bottom, 90)
+  most = half.line_to(radius, height).arc_about(radius, bottom, 90)
+  most.line_to(0, radius).arc_about(radius, radius, 90).closed()
+}
+
+// Two straight legs, with a quarter circle between them.
+pub fn hem(first: F64, radius: F64, second: F64) -> Outline {
+  line(first).arc_about(first, radius, 90).line_to(first + radius, radius + second)
+}
+
+// Returns the same path of straight lines, with a point about every `step` along it.
+pub fn subdivided(path: Outline, step: F64) -> Outline {
+  var corners = path.points(), points: List<Point> = [path.start]
+  if path.is_closed { corners.push(path.start) }
+  for i in 1..corners.size {
+    (from, to) = (corners[i - 1], corners[i])
+    count = ((to - from).length() / step).ceil().to_int() else panic("it's finite")
+    for j in 1..=count { points.push(from.mix(to, F64(j) / F64(count))) }
+  }
+
+  Outline { ..Outline.through(points), is_closed: path.is_closed }
+}

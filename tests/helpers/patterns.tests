@@ -1,0 +1,71 @@
+// Tiles, corner pieces and patterns to decorate with.
+import ornament { Corner, Elastic, Options, Outline, Pattern, Step, Tile }
+
+pub const symmetric = Options { is_symmetric: true }
+
+// A tile's first outline is a rail beside the path, which shows whether neighbors meet.
+pub fn rail(name: Str, width: F64) -> Tile {
+  Tile { name, width, outlines: [Outline.at(0, 2).line_to(width, 2)] }
+}
+
+// A flag looks different whichever way it's turned or flipped.
+pub fn flag(name: Str, width: F64) -> Tile {
+  var tile = rail(name, width)
+  tile.outlines.push(Outline.at(0, 0).line_to(width, 0).line_to(width, -2).closed())
+  tile
+}
+
+pub fn elastic(tile: Tile) -> Elastic { Elastic { tile, min_scale: 0.8, max_scale: 1.4 } }
+
+// A rigid flag of width 10 for each letter, with connectors that can be from 4 to 7 long.
+pub fn flags(letters: Str) -> Pattern {
+  steps = letters.char_list().map(letter => {
+    Step { motif: :rigid(flag("{letter}", 10)), connector: elastic(rail("-", 5)) }
+  })
+
+  Pattern { steps, plain: rail("_", 1) }
+}
+
+// A corner piece whose first outline is the rail, mitered.
+pub fn elbow(name: Str, turn: F64, reach: F64) -> Corner {
+  (cos, sin) = (turn.to_radians().cos(), turn.to_radians().sin())
+  rail_in = Outline.at(-reach, 2).line_to(-2.0 * (turn / 2.0).to_radians().tan(), 2)
+  outline = rail_in.line_to(reach * cos - 2.0 * sin, reach * sin + 2.0 * cos)
+  Corner { name, reach, outlines: [outline], turn }
+}
+
+pub fn rosette(name: Str, reach: F64) -> Corner {
+  Corner { name, reach, outlines: [Outline.circle(0, 0, reach)], turn: none }
+}
+
+// A rigid bead for each letter, on a connector. Both just draw the path, so they can be measured.
+pub fn beads(letters: Str, width: F64, connector: Elastic) -> Pattern {
+  steps = letters.char_list().map(letter => {
+    Step { motif: :rigid(Tile { ..Tile.line(width), name: "{letter}" }), connector }
+  })
+
+  Pattern { steps }
+}
+
+pub fn thread(width: F64, min_scale: F64, max_scale: F64) -> Elastic {
+  Elastic { tile: Tile { ..Tile.line(width), name: "-" }, min_scale, max_scale }
+}
+
+// Rigid blocks that are 10 wide and reach from `low` to `high`, on lines from 2 to 8 long.
+pub fn loose_blocks(low: F64 = -3, high: F64 = 3) -> Pattern {
+  block = Tile { name: "A", width: 10, outlines: [Outline.rectangle(0, low, 10, high - low)] }
+  Pattern { steps: [Step { motif: :rigid(block), connector: thread(4, 0.5, 2) }] }
+}
+
+pub fn block(name: Str, width: F64) -> Tile {
+  Tile { name, width, outlines: [Outline.rectangle(0, -3, width, 6)] }
+}
+
+// A rigid block of width 10 for each letter, with connectors that can be from 3 to 5 long.
+pub fn blocks(letters: Str = "ABC", corners: [Corner] = []) -> Pattern {
+  steps = letters.char_list().map(letter => {
+    Step { motif: :rigid(block("{letter}", 10)), connector: thread(4, 0.75, 1.25) }
+  })
+
+  Pattern { steps, corners, plain: Tile { ..Tile.line(1), name: "_" } }
+}
