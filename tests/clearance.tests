@@ -1,13 +1,12 @@
 // Checks on random corners that the two sides keep back as far as they have to, and no further.
 import ornament {
-  Border, Elastic, Mark, Motif, Options, Outline, Pattern, Piece, Point, Step, Stretch, Tile,
-  decorate,
+  Border, Elastic, Mark, Motif, Options, Outline, Pattern, Point, Step, Stretch, Tile, decorate,
 }
 import random { Rng }
-import ./helpers/geometry { between, is_near }
+import ./helpers/geometry { between, is_near, overlap }
 import ./helpers/paths { line }
 import ./helpers/patterns { elbow, rosette }
-import ./helpers/readings { rails_meet }
+import ./helpers/readings { is_in_row, rails_meet }
 
 // A tile that fills its width, from `low` to `high`.
 fn box(width: F64, low: F64, high: F64) -> Tile {
@@ -54,8 +53,6 @@ fn zigzag(length: F64, turns: [F64]) -> Outline {
   path
 }
 
-pub fn is_in_row(piece: Piece) -> Bool { piece.role is :motif | :connector }
-
 type Finish = miter | any_turn | drawn
 
 test "a side keeps back by the depth inside the turn, times the tangent of half of it" (
@@ -87,21 +84,6 @@ test "a side keeps back by the depth inside the turn, times the tangent of half 
     expect row[0].from.is_near(max(margins[i], padded), 1e-6)
     expect row[row.size - 1].to.is_near(length - max(margins[i + 1], padded), 1e-6)
   }
-}
-
-// Says whether two convex shapes overlap by more than a margin, in every direction.
-pub fn overlap(a: [Point], b: [Point], margin: F64) -> Bool {
-  for shape in [a, b] {
-    for i, p in shape {
-      axis = (shape[(i + 1) % shape.size] - p).perpendicular().normalize() else continue
-      (first, second) = (a.map(q => q.dot(axis)).sorted(), b.map(q => q.dot(axis)).sorted())
-      if min(first[a.size - 1] - second[0], second[b.size - 1] - first[0]) <= margin {
-        return false
-      }
-    }
-  }
-
-  true
 }
 
 // Lists the boxes of a side's motifs and connectors.

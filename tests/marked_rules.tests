@@ -1,12 +1,14 @@
 // Checks the rules in NOTES.md on random scenes that have marks, by where their pieces are drawn.
 import ornament { Border, Mark, Piece, Point }
 import random { Rng }
+import ./helpers/checks {
+  expect_covered_once, expect_in_order, expect_undistorted, expect_within_limits,
+}
 import ./helpers/geometry { between, is_near }
-import ./helpers/scenes { Kind, Scene, lopsided, neighbors, number, random_scene }
+import ./helpers/paths { even_path }
+import ./helpers/readings { mirrors }
+import ./helpers/scenes { Kind, Scene, lopsided, neighbors, number, random_scene, traces }
 import ./helpers/trace { Trace }
-import ./mirror { even_path, mirrors }
-import ./rules { expect_covered_once, expect_in_order, expect_undistorted, expect_within_limits }
-import ./seams { traces }
 
 // A rigid piece's ends are only placed to a few ticks.
 const slack = 2e-4

@@ -1,46 +1,15 @@
 // Checks on random scenes that symmetric borders are drawn as mirror images, point for point.
-import ornament { Elastic, Motif, Options, Outline, Pattern, Piece, Point, Step, Tile, decorate }
+import ornament { Elastic, Motif, Options, Outline, Pattern, Point, Step, Tile, decorate }
 import random { Rng }
-import ./helpers/geometry { between, is_near }
-import ./helpers/paths { line }
-import ./helpers/scenes { Kind, Scene, random_scene }
-import ./seams { landing, traces }
-
-// Curves are followed to the tolerance, and a corner piece's arm can end that far off the path.
-const margin = 0.02
+import ./helpers/geometry { between }
+import ./helpers/paths { even_path, line }
+import ./helpers/readings { mirrors }
+import ./helpers/scenes { Kind, Scene, landing, random_scene, traces }
 
 fn symmetric_scene(kind: Kind, seed: Int) -> Scene {
   var scene = random_scene(kind, seed)
   scene.options.is_symmetric = true
   scene
-}
-
-// Reflects a point in the line that's midway between two others.
-fn reflected(p: Point, a: Point, b: Point) -> Point {
-  along = (b - a).normalize_or_zero()
-  p - along * (2.0 * (p - a.mix(b, 0.5)).dot(along))
-}
-
-fn is_on(p: Point, outline: Outline) -> Bool {
-  var points = outline.points()
-  if outline.is_closed { points.push(outline.start) }
-  for i in 1..points.size {
-    (from, step) = (points[i - 1], points[i] - points[i - 1])
-    ahead = (p - from).dot(step.normalize_or_zero()).clamp(0, step.length())
-    if is_near(p, from + step.normalize_or_zero() * ahead, margin) { return true }
-  }
-
-  false
-}
-
-// Says whether reflecting each of a piece's outlines puts it on the same outline of its twin.
-pub fn mirrors(piece: Piece, twin: Piece, a: Point, b: Point) -> Bool {
-  if (piece.role, piece.name) != (twin.role, twin.name) { return false }
-  for at, outline in piece.outlines {
-    if not outline.points().all(p => is_on(reflected(p, a, b), twin.outlines[at])) { return false }
-  }
-
-  true
 }
 
 test "on any straight side, the motifs and connectors are drawn as mirror images" (seed: Int) {
@@ -118,33 +87,6 @@ test "however a side bends, rigid twins are drawn as far from its ends, and face
       expect own.from < own.to and (own.end - own.start).cross(rail - spine) > 0.0
     }
   }
-}
-
-// Each of these is its own reflection in the y axis, and has no corner there.
-pub fn even_path(edit rng: Rng) -> Outline {
-  (x, y) = (between(edit rng, 10, 80), between(edit rng, 10, 90))
-  (lean, radius) = (between(edit rng, 1, 120), between(edit rng, 1, 30))
-
-  // A closed path may have no corners, and is then mirrored through its start.
-  is_closed = rng.chance(0.5)
-  left = if is_closed { line(-x) } else { Outline.at(-x, 0) }
-  path = match rng.below(6) {
-    0 => return Outline.ellipse(0, 0, x, y)
-    1 => {
-      half = line(x)
-        .arc_about(x, radius, 90)
-        .line_to(x + radius, radius + y)
-        .arc_about(x, radius + y, 90)
-      most = half.line_to(-x, 2.0 * radius + y).arc_about(-x, radius + y, 90)
-      return most.line_to(-x - radius, radius).arc_about(-x, radius, 90).closed()
-    }
-    2 => left.line_to(-lean, y).line_to(lean, y).line_to(x, 0)
-    3 => left.line_to(-x, -y).line_to(x, -y).line_to(x, 0)
-    4 => left.line_to(-x, -y).arc_about(0, -y, 180).line_to(x, 0)
-    else => left.curve_to(-lean, -y - 20.0, lean, -y - 20.0, x, 0)
-  }
-
-  Outline { ..path, is_closed }
 }
 
 test "if a path is its own mirror image, so is every outline of its border" (

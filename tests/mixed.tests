@@ -1,10 +1,10 @@
 // Plants fits as planted.tests does, but with flexible motifs, unlike connectors and missing ones.
 import ornament { Border, Elastic, Options, Pattern, Step, Tile, decorate }
 import random { Rng }
-import ./helpers/geometry { between, length_of }
+import ./helpers/beds { Bed, random_bed }
+import ./helpers/geometry { between, length_of, root }
 import ./helpers/readings { rails_meet }
 import ./helpers/trace { Trace }
-import ./planted { Scene, random_scene, root }
 
 // A pattern's parts are its motifs and connectors by turns. A flexible one has a weight, which says
 // how long it is beside the others.
@@ -35,9 +35,9 @@ fn random_parts(edit rng: Rng) -> List<Part> {
 }
 
 // Returns a number of runs of the sequence that leaves the flexible parts some length.
-fn lap_count(scene: Scene, parts: [Part]) -> Int {
+fn lap_count(bed: Bed, parts: [Part]) -> Int {
   lap = parts.sum(part => part.length(1) + if part is :rigid(_) { 3.0 } else { 0.0 })
-  (scene.room.length() / lap).floor().to_int() else panic("it's finite")
+  (bed.room.length() / lap).floor().to_int() else panic("it's finite")
 }
 
 // Lays some laps end to end, and returns where they finish.
@@ -56,8 +56,8 @@ fn end_of_laps(room: Trace, parts: [Part], laps: Int, scale: F64, start: F64) ->
 }
 
 // Returns the scale at which they just fill the room.
-fn filling_scale(scene: Scene, parts: [Part], laps: Int, start: F64 = 0) -> F64 {
-  room = scene.room
+fn filling_scale(bed: Bed, parts: [Part], laps: Int, start: F64 = 0) -> F64 {
+  room = bed.room
   root(0, 20, scale => {
     first = if room.is_ring { start } else { parts[parts.size - 1].length(scale) }
     end_of_laps(room, parts, laps, scale, first) - start - room.length()
@@ -77,12 +77,7 @@ fn elastic(at: Int, limits: Limits) -> Elastic {
   Elastic { tile, min_scale: least / natural, max_scale: most / natural }
 }
 
-fn expect_fit(
-  scene: Scene,
-  parts: [Part],
-  limits: [Limits],
-  options: Options = Options {},
-) -> Border {
+fn expect_fit(bed: Bed, parts: [Part], limits: [Limits], options: Options = Options {}) -> Border {
   steps = List.filled_by(parts.size / 2, i => {
     (at, next) = (2 * i, 2 * i + 1)
     Step {
@@ -95,7 +90,7 @@ fn expect_fit(
     }
   })
 
-  border = decorate(scene.path, Pattern { ..scene.trim, steps }, options)
+  border = decorate(bed.path, Pattern { ..bed.trim, steps }, options)
   expect border.reports.is_empty()
   for piece in border.pieces {
     Limits { least, most, .. } = limits[piece.name.to_int() else continue]
@@ -105,49 +100,49 @@ fn expect_fit(
   border
 }
 
-fn meets_end_to_end(scene: Scene, border: Border) -> Bool {
+fn meets_end_to_end(bed: Bed, border: Border) -> Bool {
   pieces = border.pieces.filter(piece => piece.role is :motif | :connector)
   ends = [pieces[0].outlines[0].start, pieces[pieces.size - 1].outlines[0].end()]
-  reach = ends.map(end => scene.room.locate(end, scene.room.length() / 2.0))
-  rails_meet(Border { ..border, pieces }, scene.room.is_ring)
-    and reach.all(along => -1e-4 <= along <= scene.room.length() + 1e-4)
+  reach = ends.map(end => bed.room.locate(end, bed.room.length() / 2.0))
+  rails_meet(Border { ..border, pieces }, bed.room.is_ring)
+    and reach.all(along => -1e-4 <= along <= bed.room.length() + 1e-4)
 }
 
 test "any mix of parts that fits end to end is found" (seed: Int) {
   var rng = random.new(seed)
-  (scene, parts) = (random_scene(edit rng), random_parts(edit rng))
-  start = if scene.room.is_ring and rng.chance(0.5) { between(edit rng, 0, 100) } else { 0.0 }
-  scale = filling_scale(scene, parts, lap_count(scene, parts), start)
+  (bed, parts) = (random_bed(edit rng), random_parts(edit rng))
+  start = if bed.room.is_ring and rng.chance(0.5) { between(edit rng, 0, 100) } else { 0.0 }
+  scale = filling_scale(bed, parts, lap_count(bed, parts), start)
   limits = parts.map(part => just_around(part.length(scale), part.length(scale), edit rng))
-  border = expect_fit(scene, parts, limits)
+  border = expect_fit(bed, parts, limits)
 
   // A ring doesn't start further on just to avoid an overlap.
-  expect start > 0.0 or meets_end_to_end(scene, border)
+  expect start > 0.0 or meets_end_to_end(bed, border)
 }
 
 test "motifs don't overlap to stretch less, if fewer of them would meet end to end" (seed: Int) {
   var rng = random.new(seed)
-  (scene, parts) = (random_scene(edit rng), random_parts(edit rng))
-  laps = lap_count(scene, parts)
+  (bed, parts) = (random_bed(edit rng), random_parts(edit rng))
+  laps = lap_count(bed, parts)
   if laps < 2 { return }
 
   // At their own widths, the parts are a little too long for all the laps.
-  (tight, loose) = (filling_scale(scene, parts, laps), filling_scale(scene, parts, laps - 1))
+  (tight, loose) = (filling_scale(bed, parts, laps), filling_scale(bed, parts, laps - 1))
   limits = parts.map(part => {
     natural = part.length(tight) + 0.01
     Limits { least: natural, natural, most: part.length(loose) + 0.02 }
   })
 
-  expect meets_end_to_end(scene, expect_fit(scene, parts, limits))
+  expect meets_end_to_end(bed, expect_fit(bed, parts, limits))
 }
 
 test "any mix of parts that fits half of an oval end to end is found with symmetry" (seed: Int) {
-  var rng = random.new(seed), scene = random_scene(edit rng)
-  while not scene.room.is_ring or scene.path.start.x != 0 { scene = random_scene(edit rng) }
-  (room, parts) = (scene.room, random_parts(edit rng))
+  var rng = random.new(seed), bed = random_bed(edit rng)
+  while not bed.room.is_ring or bed.path.start.x != 0 { bed = random_bed(edit rng) }
+  (room, parts) = (bed.room, random_parts(edit rng))
 
   // The mirror passes through the last connector, at both ends of the half.
-  laps = max(lap_count(scene, parts) / 2, 1)
+  laps = max(lap_count(bed, parts) / 2, 1)
   scale = root(0, 20, tried => {
     end_of_laps(room, parts, laps, tried, parts[parts.size - 1].length(tried) / 2.0)
       - parts[parts.size - 1].length(tried) / 2.0
@@ -155,20 +150,20 @@ test "any mix of parts that fits half of an oval end to end is found with symmet
   })
 
   limits = parts.map(part => just_around(part.length(scale), part.length(scale), edit rng))
-  _ = expect_fit(scene, parts, limits, Options { is_symmetric: true })
+  _ = expect_fit(bed, parts, limits, Options { is_symmetric: true })
 }
 
 test "any mix of parts that fits in mirrored places is found" (seed: Int) {
   var rng = random.new(seed)
-  (scene, parts) = (random_scene(edit rng), random_parts(edit rng))
-  room = scene.room
+  (bed, parts) = (random_bed(edit rng), random_parts(edit rng))
+  room = bed.room
 
   // The row runs from the last connector to any part in the middle, and then back. On a ring, its
   // two ends are the halves of one connector.
-  middle = max(lap_count(scene, parts) * parts.size / 2 - rng.below(2), 2)
+  middle = max(lap_count(bed, parts) * parts.size / 2 - rng.below(2), 2)
   order = List.filled_by(2 * middle + 1, i => (min(i, 2 * middle - i) - 1).floor_mod(parts.size))
   row = order.map(at => parts[at])
-  (from, to) = (max(-scene.skew, 0.0), room.length() - max(scene.skew, 0.0))
+  (from, to) = (max(-bed.skew, 0.0), room.length() - max(bed.skew, 0.0))
   scale = root(0, 20, tried => {
     row.sum(part => part.length(tried))
       - (if room.is_ring { row[0].length(tried) } else { 0.0 })
@@ -205,5 +200,5 @@ test "any mix of parts that fits in mirrored places is found" (seed: Int) {
     just_around(own.min() else 10.0, own.max() else 10.0, edit rng)
   })
 
-  _ = expect_fit(scene, parts, limits, Options { is_symmetric: true })
+  _ = expect_fit(bed, parts, limits, Options { is_symmetric: true })
 }

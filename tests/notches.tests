@@ -1,10 +1,9 @@
 // Notches, whose two sides leave their corner side by side, and may cross each other by a little.
 import ornament { Border, Elastic, Outline, Pattern, Point, Step, Tile, decorate }
 import random { Rng }
-import ./clearance { is_in_row, overlap }
-import ./helpers/geometry { between, heading }
+import ./helpers/geometry { between, heading, overlap }
 import ./helpers/patterns { loose_blocks, rosette }
-import ./helpers/readings { counts }
+import ./helpers/readings { counts, is_in_row }
 
 // The notch is at the start. Its sides cross if `lean` is positive.
 fn heart(lean: F64) -> Outline {

@@ -1,38 +1,11 @@
 // Checks on random scenes that each piece is drawn from where the one before it ends.
-import ornament { Border, Options, Outline, Pattern, Piece, Point, Step, Tile, decorate }
+import ornament { Border, Options, Outline, Pattern, Step, Tile }
 import ./helpers/geometry { is_near }
 import ./helpers/paths { line }
-import ./helpers/scenes { Kind, Scene, neighbors, random_scene }
-import ./helpers/trace { Trace }
+import ./helpers/scenes { Kind, Scene, landing, neighbors, random_scene, traces }
 
 // A rigid motif's ends are only placed to a few ticks.
 const slack = 2e-4
-
-// Where a piece's ends are drawn, in the order that the path meets them, and how far along its
-// stretch they lie. For a rigid motif, `added` is how much more of the path it takes than its
-// width.
-pub data Landing { start: Point, end: Point, from: F64, to: F64, added: F64 = 0 }
-
-// A motif that's too wide to fit leaves each stretch to the fallback, which traces it.
-pub fn traces(scene: Scene) -> List<Trace> {
-  pattern = Pattern { steps: [Step { motif: :rigid(Tile.line(1e6)) }] }
-  decorate(scene.path, pattern, Options { ..scene.options, is_symmetric: false }).pieces
-    .map(piece => Trace { points: piece.outlines[0].points(), is_ring: scene.is_ring() })
-}
-
-pub fn landing(scene: Scene, border: Border, trace: Trace, piece: Piece) -> Landing {
-  var (start, end) = (piece.outlines[1].start, piece.outlines[1].end())
-  if scene.is_reversed(border, piece) { swap(edit start, edit end) }
-  if piece.role != :motif or piece.placement is none {
-    return Landing { start, end, from: piece.from, to: piece.to }
-  }
-
-  // A ring's stretch may start further on than the path does.
-  offset = trace.locate(border.stretches[piece.stretch].start, 0)
-  from = trace.locate(start, offset + piece.from) - offset
-  to = trace.locate(end, offset + piece.to) - offset
-  Landing { start, end, from, to, added: to - from - (end - start).length() }
-}
 
 test "neighbors are never drawn apart, and never overlap by more than the tolerance" (
   kind: Kind,

@@ -1,5 +1,7 @@
 // Paths to decorate.
 import ornament { Outline, Point }
+import random { Rng }
+import ./geometry { between }
 
 pub fn line(length: F64) -> Outline { Outline.at(0, 0).line_to(length, 0) }
 
@@ -28,4 +30,31 @@ pub fn subdivided(path: Outline, step: F64) -> Outline {
   }
 
   Outline { ..Outline.through(points), is_closed: path.is_closed }
+}
+
+// Each of these is its own reflection in the y axis, and has no corner there.
+pub fn even_path(edit rng: Rng) -> Outline {
+  (x, y) = (between(edit rng, 10, 80), between(edit rng, 10, 90))
+  (lean, radius) = (between(edit rng, 1, 120), between(edit rng, 1, 30))
+
+  // A closed path may have no corners, and is then mirrored through its start.
+  is_closed = rng.chance(0.5)
+  left = if is_closed { line(-x) } else { Outline.at(-x, 0) }
+  path = match rng.below(6) {
+    0 => return Outline.ellipse(0, 0, x, y)
+    1 => {
+      half = line(x)
+        .arc_about(x, radius, 90)
+        .line_to(x + radius, radius + y)
+        .arc_about(x, radius + y, 90)
+      most = half.line_to(-x, 2.0 * radius + y).arc_about(-x, radius + y, 90)
+      return most.line_to(-x - radius, radius).arc_about(-x, radius, 90).closed()
+    }
+    2 => left.line_to(-lean, y).line_to(lean, y).line_to(x, 0)
+    3 => left.line_to(-x, -y).line_to(x, -y).line_to(x, 0)
+    4 => left.line_to(-x, -y).arc_about(0, -y, 180).line_to(x, 0)
+    else => left.curve_to(-lean, -y - 20.0, lean, -y - 20.0, x, 0)
+  }
+
+  Outline { ..path, is_closed }
 }

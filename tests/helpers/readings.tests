@@ -1,5 +1,5 @@
 // Ways to read a finished border.
-import ornament { Border, Problem }
+import ornament { Border, Outline, Piece, Point, Problem }
 import ./geometry { is_near, length_of }
 
 // Joins the pieces' names, with a space between stretches.
@@ -61,4 +61,37 @@ pub fn connectors(border: Border, places: Int = 3) -> List<F64> {
 pub fn plain_parts(border: Border) -> Text {
   plain = border.pieces.filter(piece => piece.role == :plain and piece.to > piece.from + 1e-9)
   plain.map(piece => "{piece.stretch}:{piece.from.round_to(3)}-{piece.to.round_to(3)}").join(" ")
+}
+
+pub fn is_in_row(piece: Piece) -> Bool { piece.role is :motif | :connector }
+
+// Says whether reflecting each of a piece's outlines puts it on the same outline of its twin.
+pub fn mirrors(piece: Piece, twin: Piece, a: Point, b: Point) -> Bool {
+  if (piece.role, piece.name) != (twin.role, twin.name) { return false }
+  for at, outline in piece.outlines {
+    if not outline.points().all(p => is_on(reflected(p, a, b), twin.outlines[at])) { return false }
+  }
+
+  true
+}
+
+// Curves are followed to the tolerance, and a corner piece's arm can end that far off the path.
+const mirror_margin = 0.02
+
+// Reflects a point in the line that's midway between two others.
+fn reflected(p: Point, a: Point, b: Point) -> Point {
+  along = (b - a).normalize_or_zero()
+  p - along * (2.0 * (p - a.mix(b, 0.5)).dot(along))
+}
+
+fn is_on(p: Point, outline: Outline) -> Bool {
+  var points = outline.points()
+  if outline.is_closed { points.push(outline.start) }
+  for i in 1..points.size {
+    (from, step) = (points[i - 1], points[i] - points[i - 1])
+    ahead = (p - from).dot(step.normalize_or_zero()).clamp(0, step.length())
+    if is_near(p, from + step.normalize_or_zero() * ahead, mirror_margin) { return true }
+  }
+
+  false
 }

@@ -6,6 +6,7 @@ import random { Rng }
 import ./geometry { between }
 import ./paths { hem, line, rounded_frame }
 import ./patterns { elbow, flag, rosette }
+import ./trace { Trace }
 
 pub data Scene { path: Outline, pattern: Pattern, options: Options, marks: List<Mark> = [] }
 
@@ -209,4 +210,30 @@ pub fn Scene.is_reversed(self, border: Border, piece: Piece) -> Bool {
 // Lists each item with the one after it.
 pub fn neighbors(count: Int, is_closed: Bool) -> List<(Int, Int)> {
   List.filled_by(if is_closed { count } else { max(count - 1, 0) }, i => (i, (i + 1) % count))
+}
+
+// A motif that's too wide to fit leaves each stretch to the fallback, which traces it.
+pub fn traces(scene: Scene) -> List<Trace> {
+  pattern = Pattern { steps: [Step { motif: :rigid(Tile.line(1e6)) }] }
+  decorate(scene.path, pattern, Options { ..scene.options, is_symmetric: false }).pieces
+    .map(piece => Trace { points: piece.outlines[0].points(), is_ring: scene.is_ring() })
+}
+
+// Where a piece's ends are drawn, in the order that the path meets them, and how far along its
+// stretch they lie. For a rigid motif, `added` is how much more of the path it takes than its
+// width.
+pub data Landing { start: Point, end: Point, from: F64, to: F64, added: F64 = 0 }
+
+pub fn landing(scene: Scene, border: Border, trace: Trace, piece: Piece) -> Landing {
+  var (start, end) = (piece.outlines[1].start, piece.outlines[1].end())
+  if scene.is_reversed(border, piece) { swap(edit start, edit end) }
+  if piece.role != :motif or piece.placement is none {
+    return Landing { start, end, from: piece.from, to: piece.to }
+  }
+
+  // A ring's stretch may start further on than the path does.
+  offset = trace.locate(border.stretches[piece.stretch].start, 0)
+  from = trace.locate(start, offset + piece.from) - offset
+  to = trace.locate(end, offset + piece.to) - offset
+  Landing { start, end, from, to, added: to - from - (end - start).length() }
 }
