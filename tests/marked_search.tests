@@ -3,12 +3,12 @@
 import ornament { Border, Mark, Options, Point, Problem, Tile }
 import random
 import ./helpers/geometry { is_near }
-import ./helpers/readings { problems }
-import ./helpers/trace { Trace }
-import ./search {
+import ./helpers/puzzles {
   Puzzle, drawn_misfit, expect_best_counts, mirrored_misfit, misfit_problem, random_puzzle,
   running_misfit,
 }
+import ./helpers/readings { problems }
+import ./helpers/trace { Trace }
 
 type Kind = corner | medallion | opening
 
