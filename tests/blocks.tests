@@ -1,17 +1,12 @@
 // The room that deep borders keep at corners, in the owner's own cases.
-import ornament { Border, Corner, Elastic, Outline, Pattern, Step, Tile, decorate }
+import ornament { Border, Corner, Elastic, Outline, Step, decorate }
 import ./helpers/geometry { length_of }
-import ./helpers/patterns { rosette, thread }
+import ./helpers/patterns { block, blocks, cornered, rosette, snug }
 import ./helpers/readings { drawn_connectors }
 
-// Blocks that are 10 wide and fill 16 from `y`, on lines that can be from 3 to 5 long.
-fn blocks(y: F64, corners: [Corner] = []) -> Pattern {
-  block = Tile { name: "A", width: 10, outlines: [Outline.rectangle(0, y, 10, 16)] }
-  Pattern { steps: [Step { motif: :rigid(block), connector: thread(4, 0.75, 1.25) }], corners }
-}
-
-const inside = 0.0
-const outside = -16.0
+// Blocks that are 16 deep, and lie inside a frame or outside it.
+const inside = blocks("A", snug, 0, 16)
+const outside = blocks("A", snug, -16, 0)
 const frame = Outline.rectangle(0, 0, 104, 78)
 
 fn square_piece(reach: F64) -> Corner { Corner { name: "L", reach, outlines: [] } }
@@ -33,31 +28,31 @@ fn plain_lengths(border: Border) -> Text {
 }
 
 test "blocks inside a frame keep clear of each other behind a small corner piece" {
-  border = decorate(frame, blocks(inside, [square_piece(4)]))
+  border = decorate(frame, cornered(inside, [square_piece(4)]))
   expect_rows(border, [(5, 3.667), (3, 4), (5, 3.667), (3, 4)])
   expect plain_lengths(border) == "0:4-16 0:88-100 1:4-16 1:62-74 2:4-16 2:88-100 3:4-16 3:62-74"
 }
 
 test "a piece that reaches as far as they're deep needs no fallback, even if it fills a side" {
   path = each(frame, Outline.rectangle(0, 0, 104, 32))
-  expect decorate(path, blocks(inside, [square_piece(16)])).pieces
+  expect decorate(path, cornered(inside, [square_piece(16)])).pieces
     .all(piece => piece.role != :plain)
 }
 
 test "blocks outside a frame begin at its corner pieces" {
-  border = decorate(frame, blocks(outside, [each(square_piece(4), rosette("O", 4))]))
+  border = decorate(frame, cornered(outside, [each(square_piece(4), rosette("O", 4))]))
   expect_rows(border, [(7, 3.25), (5, 3.333), (7, 3.25), (5, 3.333)])
   expect plain_lengths(border) == ""
 }
 
 test "or at the corners themselves, if there are no pieces" {
-  border = decorate(frame, blocks(outside))
+  border = decorate(frame, outside)
   expect_rows(border, [(7, 4.25), (5, 4.667), (7, 4.25), (5, 4.667)])
   expect plain_lengths(border) == ""
 }
 
 test "the fallback carries a line round the outside of a miter, and no connector is skewed" {
-  var pattern = blocks(outside)
+  var pattern = outside
   edit connector = pattern.steps[0].connector else panic("there's a connector")
   connector.tile.outlines.push(Outline.at(0, -16).line_to(4, -16))
   pattern.plain.outlines.push(Outline.at(0, -16).line_to(1, -16))
@@ -80,15 +75,15 @@ test "the fallback carries a line round the outside of a miter, and no connector
 
 test "blocks outside an L only keep back from the corner that turns toward them" {
   notch = Outline.at(0, 0).line_to(120, 0).line_to(120, 60).line_to(60, 60)
-  border = decorate(notch.line_to(60, 120).line_to(0, 120).closed(), blocks(outside))
+  border = decorate(notch.line_to(60, 120).line_to(0, 120).closed(), outside)
   expect_rows(border, [(8, 4.444), (4, 4), (3, 3.5), (3, 3.5), (4, 4), (8, 4.444)])
   expect plain_lengths(border) == "2:44-60 3:0-16"
 }
 
 test "blocks inside a lens keep clear of each other, though its sides curve in" {
   lens = Outline.at(0, 0).arc_about(0, 70, 120).arc_about(60.6218, 35, 120).closed()
-  var pattern = blocks(inside)
-  tile = Tile { name: "A", width: 10, outlines: [Outline.rectangle(0, 0, 10, 16)] }
+  var pattern = inside
+  tile = block("A", 10, 0, 16)
   pattern.steps[0] = Step { motif: :flexible(Elastic { tile, min_scale: 0.8, max_scale: 1.2 }) }
 
   // The first side's blocks stay to one side of the line through the two corners.

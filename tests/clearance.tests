@@ -5,19 +5,14 @@ import ornament {
 import random { Rng }
 import ./helpers/geometry { between, is_near, overlap }
 import ./helpers/paths { line }
-import ./helpers/patterns { elbow, rosette }
+import ./helpers/patterns { block, elbow, rosette }
 import ./helpers/readings { is_in_row, rails_meet }
-
-// A tile that fills its width, from `low` to `high`.
-fn box(width: F64, low: F64, high: F64) -> Tile {
-  Tile { name: "box", width, outlines: [Outline.rectangle(0, low, width, high - low)] }
-}
 
 // A box may lie across the path, against either side of it, or clear of it.
 fn random_box(edit rng: Rng, width: F64, side: F64) -> Tile {
   var ys = List.filled_by(2, _ => if rng.chance(0.3) { 0.0 } else { between(edit rng, -16, 16) })
   if side != 0 { ys = ys.map(y => y.abs() * side) }
-  box(width, min(ys[0], ys[1]), max(ys[0], ys[1]))
+  block("box", width, min(ys[0], ys[1]), max(ys[0], ys[1]))
 }
 
 fn stretchy(tile: Tile) -> Elastic { Elastic { tile, min_scale: 0.5, max_scale: 3 } }
@@ -185,7 +180,7 @@ fn decorate_corner(arcs: [Arc; 2], pattern: Pattern) -> Border {
 test "nor do the rows of two curved sides" (seed: Int) {
   var rng = random.new(seed)
   (low, high) = (between(edit rng, -16, 0), between(edit rng, 0, 16))
-  pattern = Pattern { steps: [Step { motif: :flexible(stretchy(box(2, low, high))) }] }
+  pattern = Pattern { steps: [Step { motif: :flexible(stretchy(block("box", 2, low, high))) }] }
   turn = between(edit rng, 26, 90) * [1.0, -1.0][rng.below(2)]
   arcs = [random_arc(edit rng, 0), random_arc(edit rng, turn)]
   border = decorate_corner(arcs, pattern)
@@ -204,7 +199,7 @@ test "nor do the rows of two curved sides" (seed: Int) {
 test "two sides that curve alike keep back until their rows just touch" (seed: Int) {
   var rng = random.new(seed)
   depth = between(edit rng, 1, 16)
-  pattern = Pattern { steps: [Step { motif: :flexible(stretchy(box(2, 0, depth))) }] }
+  pattern = Pattern { steps: [Step { motif: :flexible(stretchy(block("box", 2, 0, depth))) }] }
   first = random_arc(edit rng, 0)
   second = Arc { ..random_arc(edit rng, between(edit rng, 26, 90)), radius: first.radius }
   border = decorate_corner([first, second], pattern)
@@ -255,8 +250,12 @@ test "the fallback fills each miter to its tip, and nothing else is skewed" (
 }
 
 fn boxes_between(low: F64, high: F64) -> Pattern {
-  step = Step { motif: :rigid(box(10, low, high)), connector: stretchy(box(4, low, high)) }
-  Pattern { steps: [step], plain: box(1, low, high) }
+  step = Step {
+    motif: :rigid(block("box", 10, low, high)),
+    connector: stretchy(block("box", 4, low, high)),
+  }
+
+  Pattern { steps: [step], plain: block("box", 1, low, high) }
 }
 
 test "a path that doubles back on itself is only plain if the border lies on both sides" {

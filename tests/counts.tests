@@ -2,20 +2,15 @@
 import ornament { Border, Mark, Options, Outline, Pattern, decorate }
 import ./helpers/geometry { is_near }
 import ./helpers/paths { line }
-import ./helpers/patterns { block, blocks, elbow, flag, symmetric, thread }
+import ./helpers/patterns { block, blocks, cornered, flag, loose, symmetric }
 import ./helpers/readings { connectors, counts, problems, reading }
 
+const abc = cornered(blocks("ABC", loose))
+const just_a = cornered(blocks("A", loose))
 const frame = Outline.rectangle(0, 0, 200, 120)
 const seal = Outline.circle(0, 0, 30)
 
-// Blocks whose connectors can be from 2 to 8 long, with a corner piece.
-fn loose(letters: Str = "ABC") -> Pattern {
-  var pattern = blocks(letters, [elbow("L", 90, 7)])
-  for edit step in pattern.steps { step.connector = thread(4, 0.5, 2) }
-  pattern
-}
-
-fn on_line(marks: [Mark]) -> Border { decorate(line(140), loose(), Options {}, marks) }
+fn on_line(marks: [Mark]) -> Border { decorate(line(140), abc, Options {}, marks) }
 
 test "a count takes the place of the number that would stretch least" {
   border = on_line([Mark.count(70, 9, 8)])
@@ -24,20 +19,20 @@ test "a count takes the place of the number that would stretch least" {
 }
 
 test "a circle is still one stretch, from its own start" {
-  border = decorate(seal, loose("A"), marks: [Mark.count(20, 20, 12)])
+  border = decorate(seal, just_a, marks: [Mark.count(20, 20, 12)])
   expect counts(border) == [12] and connectors(border, 2) == [5.66]
   expect border.reports.is_empty() and is_near(border.stretches[0].start, seal.start)
-  expect counts(decorate(seal, loose("A"))) == [13]
+  expect counts(decorate(seal, just_a)) == [13]
 }
 
 test "a count on a corner is for the side that leaves, and other sides are as they were" {
-  border = decorate(frame, loose("A"), marks: [Mark.count(100, 0, 11), Mark.count(200, 0, 8)])
+  border = decorate(frame, just_a, marks: [Mark.count(100, 0, 11), Mark.count(200, 0, 8)])
   expect counts(border) == [11, 8, 13, 7] and connectors(border) == [6.333, 2.889, 4.0, 4.5]
   expect border.reports.is_empty()
 }
 
 test "the sequence carries on after a count" {
-  border = decorate(line(140).line_to(140, 109), loose(), marks: [Mark.count(70, 0, 8)])
+  border = decorate(line(140).line_to(140, 109), abc, marks: [Mark.count(70, 0, 8)])
   expect reading(border) == "ABCABCAB LCABCABC" and connectors(border) == [5.889, 4.0]
   expect border.reports.is_empty()
 }
@@ -49,9 +44,9 @@ test "a count is for a stretch that a later mark makes" {
 }
 
 test "with symmetry, a count is for both halves together" {
-  border = decorate(line(140), loose(), symmetric, [Mark.count(10, 0, 11)])
+  border = decorate(line(140), abc, symmetric, [Mark.count(10, 0, 11)])
   expect reading(border) == "ABCABCBACBA" and connectors(border) == [2.5]
-  expect border.reports.is_empty() and counts(decorate(line(140), loose(), symmetric)) == [9]
+  expect border.reports.is_empty() and counts(decorate(line(140), abc, symmetric)) == [9]
 }
 
 test "a count changes nothing inside an opening, but does on its edge" {
@@ -85,13 +80,13 @@ test "stretches meet to within the tolerance, even at the join" {
     (0.0, 0.02, 8, [13, 7, 13, 8]),
   )
 
-  expect counts(decorate(frame, loose("A"), marks: [Mark.count(x, y, motifs)])) == due
+  expect counts(decorate(frame, just_a, marks: [Mark.count(x, y, motifs)])) == due
 }
 
 test "they meet at the center of a medallion" {
-  crest = Mark.medallion(70, 0, block("M", 12))
-  expect counts(on_line([crest, Mark.count(each(69.99, 70.0, 75.0), 0, 5)])) == [4, 5]
-  expect counts(on_line([crest, Mark.count(each(-9.0, 65.0, 69.98), 0, 5)])) == [5, 4]
+  medallion = Mark.medallion(70, 0, block("M", 12))
+  expect counts(on_line([medallion, Mark.count(each(69.99, 70.0, 75.0), 0, 5)])) == [4, 5]
+  expect counts(on_line([medallion, Mark.count(each(-9.0, 65.0, 69.98), 0, 5)])) == [5, 4]
 }
 
 test "an opening's edges reach as far as the tolerance" {
@@ -109,17 +104,17 @@ test "each edge of the narrowest opening has its own stretch" {
 test "a tip or a start that has vanished is inside its opening" {
   (path, x) = each((line(140), 0.0), (line(140), 140.0), (frame, 0.0))
   opening = Mark.opening(x, 0, 20)
-  expect decorate(path, loose(), marks: [Mark.count(x, 0, 8), opening])
-    == decorate(path, loose(), marks: [opening])
+  expect decorate(path, abc, marks: [Mark.count(x, 0, 8), opening])
+    == decorate(path, abc, marks: [opening])
 }
 
 test "caps aren't counted" {
-  capped = Pattern { ..loose(), start_cap: block("<", 6), end_cap: block(">", 6) }
+  capped = Pattern { ..abc, start_cap: block("<", 6), end_cap: block(">", 6) }
   expect reading(decorate(line(140), capped, marks: [Mark.count(0, 0, 7)])) == "<ABCABCA>"
 }
 
 test "with symmetry, an odd count needs a motif that can lie on the mirror" {
-  var pattern = loose()
+  var pattern = abc
   pattern.steps[2].motif = :rigid(flag("C", 10))
   (motifs, words) = each((9, "ABCABACBA"), (10, "ABCABBACBA"), (11, "_"))
   border = decorate(line(140), pattern, symmetric, [Mark.count(0, 0, motifs)])
@@ -128,13 +123,13 @@ test "with symmetry, an odd count needs a motif that can lie on the mirror" {
 
 test "a mirrored circle may hold an odd or an even number" {
   (motifs, words) = each((11, "ABCABCBACBA"), (12, "ABCABCACBACB"))
-  expect reading(decorate(seal, loose(), symmetric, [Mark.count(20, 20, motifs)])) == words
+  expect reading(decorate(seal, abc, symmetric, [Mark.count(20, 20, motifs)])) == words
 }
 
 test "a stretch that can't hold its count is plain, and the report says so" {
   count = Mark.count(70, 0, each(1, 7, 17, Int.max_value()))
   options = Options { is_symmetric: each(false, true) }
-  border = decorate(each(line(140), seal), loose("A"), options, [count])
+  border = decorate(each(line(140), seal), just_a, options, [count])
   expect reading(border) == "_" and problems(border) == [(0, :wrong_count)]
 }
 
@@ -143,20 +138,20 @@ test "a later count doesn't stand in for it" {
 }
 
 test "a circle's count has to be whole runs of the sequence" {
-  expect reading(decorate(seal, loose(), marks: [Mark.count(20, 20, 12)])) == "ABCABCABCABC"
-  expect problems(decorate(seal, loose(), marks: [Mark.count(20, 20, 13)])) == [(0, :wrong_count)]
+  expect reading(decorate(seal, abc, marks: [Mark.count(20, 20, 12)])) == "ABCABCABCABC"
+  expect problems(decorate(seal, abc, marks: [Mark.count(20, 20, 13)])) == [(0, :wrong_count)]
 }
 
 test "a count that would only fit if the stretch were straight is too curved" {
   // This is a little over 72 round, and six blocks with their shortest connectors are 72.
   ring = Outline.circle(0, 0, 11.5)
-  expect problems(decorate(ring, loose("A"), marks: [Mark.count(9, 9, 6)])) == [(0, :too_curved)]
-  expect counts(decorate(ring, loose("A"))) == [5]
+  expect problems(decorate(ring, just_a, marks: [Mark.count(9, 9, 6)])) == [(0, :too_curved)]
+  expect counts(decorate(ring, just_a)) == [5]
 }
 
 test "a frame's other sides make up for a count, so that the sequence closes" {
   motifs = each(10..=15)
-  border = decorate(frame, loose(), marks: [Mark.count(100, 0, motifs)])
+  border = decorate(frame, abc, marks: [Mark.count(100, 0, motifs)])
   expect counts(border)[0] == motifs and counts(border).sum() % 3 == 0 and border.reports.is_empty()
 }
 
@@ -167,12 +162,12 @@ test "if they all have counts that can't close it, a short one is plain" {
     Mark.count(200, 120, 13),
     Mark.count(0, 120, 7),
   ]
-  border = decorate(frame, loose(), marks: marks)
+  border = decorate(frame, abc, marks: marks)
   expect counts(border) == [13, 0, 13, 7] and problems(border) == [(1, :breaks_sequence)]
 }
 
 fn beside(mirror: Mark, marks: [Mark]) -> Border {
-  decorate(line(168), loose(), symmetric, marks + [mirror])
+  decorate(line(168), abc, symmetric, marks + [mirror])
 }
 
 fn mirrors() -> List<Mark> {

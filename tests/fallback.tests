@@ -3,7 +3,7 @@ import ornament { Mark, Options, Outline, Pattern, Point, Tile, decorate }
 import random { Rng }
 import ./helpers/geometry { between, heading, is_near }
 import ./helpers/paths { subdivided }
-import ./helpers/patterns { elbow, loose_blocks }
+import ./helpers/patterns { blocks, elbow, loose }
 import ./helpers/readings { problems }
 
 const rules = [-8.0, 0.0, 8.0]
@@ -14,7 +14,7 @@ fn ruled(ys: [F64]) -> Tile {
 
 // Lists points all along each rule of a stretch that a count has made plain.
 fn plain_rules(path: Outline, count: Mark, stretch: Int) -> List<List<Point>> {
-  border = decorate(path, Pattern { ..loose_blocks(), plain: ruled(rules) }, marks: [count])
+  border = decorate(path, Pattern { ..blocks("A", loose), plain: ruled(rules) }, marks: [count])
   expect problems(border) == [(stretch, :wrong_count)]
 
   // They still meet those of the other side.
@@ -95,7 +95,7 @@ test "outside the room that its ends keep, the fallback's lines are as far from 
     side.follow(Outline { start: heading(-turns[0]) * -300.0 }.line_to(0, 0)).line_to(far.x, far.y)
 
   ys = each([-8.0, 0.0, 8.0], [3.0, 8.0], [-8.0])
-  var pattern = Pattern { ..loose_blocks(0, 0), plain: ruled(ys) }, marks = List<Mark>()
+  var pattern = Pattern { ..blocks("A", loose, 0, 0), plain: ruled(ys) }, marks = List<Mark>()
   match start {
     :miter => {}
     :corner_piece => pattern.corners = [elbow("L", turns[0] + between(edit rng, -5, 5), 1)]

@@ -1,7 +1,7 @@
 // Input that's refused, and unusual input that isn't.
 import ornament { Corner, Elastic, Options, Outline, Pattern, Step, Tile, decorate }
 import ./helpers/paths { line }
-import ./helpers/patterns { flag, flags, rail }
+import ./helpers/patterns { cornered, flag, flags, rail }
 import ./helpers/readings { spelled }
 
 fn linked_by(min_scale: F64, max_scale: F64) -> Pattern {
@@ -10,8 +10,6 @@ fn linked_by(min_scale: F64, max_scale: F64) -> Pattern {
 }
 
 fn only(tile: Tile) -> Pattern { Pattern { steps: [Step { motif: :rigid(tile) }] } }
-
-fn turning(corner: Corner) -> Pattern { Pattern { ..flags("A"), corners: [corner] } }
 
 expect decorate(Outline.at(1, 1), flags("A")) fails :empty_path
 expect decorate(line(0).closed(), flags("A")) fails :empty_path
@@ -35,13 +33,22 @@ test "a number that's out of range is refused, wherever it is" {
 test "a corner piece is checked too" {
   bad = each(F64.nan(), F64.infinity(), -1e200)
   good = Corner { name: "L", reach: 5, outlines: [] }
-  expect decorate(line(50), turning(Corner { ..good, reach: bad })) fails :bad_size("L")
-  expect decorate(line(50), turning(Corner { ..good, reach: 1e-9 })) fails :too_small("L")
-  expect decorate(line(50), turning(Corner { ..good, turn: bad })) fails :bad_turn("L")
-  expect decorate(line(50), turning(Corner { ..good, leeway: bad })) fails :bad_turn("L")
+  expect decorate(line(50), cornered(flags("A"), [Corner { ..good, reach: bad }])) fails :bad_size(
+    "L"
+  )
+  expect decorate(
+    line(50),
+    cornered(flags("A"), [Corner { ..good, reach: 1e-9 }]),
+  ) fails :too_small("L")
+  expect decorate(line(50), cornered(flags("A"), [Corner { ..good, turn: bad }])) fails :bad_turn(
+    "L"
+  )
+  expect decorate(line(50), cornered(flags("A"), [Corner { ..good, leeway: bad }])) fails :bad_turn(
+    "L"
+  )
 
   drawn = Corner { ..good, outlines: [line(bad)] }
-  expect decorate(line(50), turning(drawn)) fails :bad_artwork("L")
+  expect decorate(line(50), cornered(flags("A"), [drawn])) fails :bad_artwork("L")
 }
 
 test "a tile's own width has to be within its limits" {

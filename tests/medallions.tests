@@ -2,15 +2,13 @@
 import ornament { Border, Mark, Outline, Pattern, Piece, Point, Tile, decorate }
 import ./helpers/geometry { is_at, is_near }
 import ./helpers/paths { line }
-import ./helpers/patterns { beads, block, blocks, elbow, flag, flags, thread }
+import ./helpers/patterns { beads, block, blocks, cornered, crest, flags, thread }
 import ./helpers/readings {
   connectors, counts, lengths, plain_parts, problems, rails_meet, reading,
 }
 
 const frame = Outline.rectangle(0, 0, 104, 78)
 const ring = Outline.circle(0, 0, 50)
-
-fn crest(x: F64, y: F64, width: F64 = 20) -> Mark { Mark.medallion(x, y, flag("M", width)) }
 
 fn medallions(border: Border) -> List<Piece> {
   border.pieces.filter(piece => piece.role == :medallion)
@@ -69,7 +67,7 @@ test "it may touch a tip, a cap, a corner's piece or room, or an opening, but no
   expect is_set(line(140), capped, [], [10, 9.999]) == [true, false]
   expect is_set(line(140), capped, [], [124, 124.001]) == [true, false]
   expect is_set(frame, blocks(), [], [13, 12.999]) == [true, false]
-  expect is_set(frame, blocks("A", [elbow("L", 90, 7)]), [], [87, 87.001]) == [true, false]
+  expect is_set(frame, cornered(blocks("A")), [], [87, 87.001]) == [true, false]
   expect is_set(line(140), blocks(), [Mark.corner(70, 0)], [60, 60.001]) == [true, false]
 
   (bare, edged) = (Mark.opening(50, 0, 24), Mark.opening(50, 0, 24, block("|", 6)))
@@ -119,7 +117,7 @@ test "it's reported with the nearest stretch, and reports stay in order along th
   expect left_out(decorate(line(140), blocks(), marks: marks)) == "0:M2,0 0:M44,0 0:M50,0 1:M56,0"
 
   around = [Mark.opening(0, 0, 40), crest(0, 5), crest(110, -5), crest(0, 0), crest(0, 75)]
-  border = decorate(frame, blocks("A", [elbow("L", 90, 7)]), marks: around)
+  border = decorate(frame, cornered(blocks("A")), marks: around)
   expect left_out(border) == "0:M0,0 1:M104,0 3:M0,75 3:M0,5"
   expect border.reports[3].problem == :wrong_length
 
@@ -134,7 +132,7 @@ test "it's reported with the nearest stretch, and reports stay in order along th
 }
 
 test "its height doesn't count toward the room at corners" {
-  tall = Tile { name: "M", width: 20, outlines: [Outline.rectangle(0, -30, 20, 60)] }
+  tall = block("M", 20, -30, 30)
   border = decorate(frame, blocks("A"), marks: [Mark.medallion(45, 0, tall)])
   expect plain_parts(border).starts_with("0:0-3 1:56-59 2:0-3 2:75-78 ")
 }

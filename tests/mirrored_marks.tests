@@ -1,17 +1,15 @@
 // Medallions and openings in symmetric borders.
 import ornament { Border, Mark, Outline, Pattern, Piece, decorate }
 import ./helpers/paths { line }
-import ./helpers/patterns { block, blocks, elbow, flag, symmetric }
+import ./helpers/patterns { block, blocks, cornered, crest, elbow, flag, symmetric }
 import ./helpers/readings { connectors, lengths, plain_parts, problems, reading }
 
 const frame = Outline.rectangle(0, 0, 200, 120)
 
-fn crest(x: F64, y: F64, width: F64 = 20) -> Mark { Mark.medallion(x, y, flag("M", width)) }
-
 fn lopsided_corners() -> Pattern {
   var corner = elbow("L", 90, 7)
   corner.outlines.push(Outline.at(-4, 1).line_to(-1, -3))
-  blocks("ABC", [corner])
+  cornered(blocks("ABC"), [corner])
 }
 
 fn drawn(pieces: [Piece]) -> List<Text> {

@@ -1,8 +1,8 @@
 // Notches, whose two sides leave their corner side by side, and may cross each other by a little.
-import ornament { Border, Elastic, Outline, Pattern, Point, Step, Tile, decorate }
+import ornament { Border, Elastic, Outline, Pattern, Point, Step, decorate }
 import random { Rng }
 import ./helpers/geometry { between, heading, overlap }
-import ./helpers/patterns { loose_blocks, rosette }
+import ./helpers/patterns { block, blocks, cornered, loose, rosette }
 import ./helpers/readings { counts, is_in_row }
 
 // The notch is at the start. Its sides cross if `lean` is positive.
@@ -35,25 +35,26 @@ fn sides_overlap(border: Border, margin: F64 = 0.01) -> Bool {
 }
 
 test "blocks outside a heart keep back from its notch, even if its sides cross by a hair" {
-  border = decorate(heart(each(0.0, 2.0)), loose_blocks(-16, 0))
+  border = decorate(heart(each(0.0, 2.0)), blocks("A", loose, -16, 0))
   expect counts(border) == [18, 18] and border.reports.is_empty() and not sides_overlap(border)
   expect rooms(border, 0).all(room => room.is_near(33, 1))
 }
 
 test "and blocks inside it run right up to the notch" {
-  border = decorate(heart(each(0.0, 2.0)), loose_blocks(0, 16))
+  border = decorate(heart(each(0.0, 2.0)), blocks("A", loose, 0, 16))
   expect counts(border) == [19, 19] and border.reports.is_empty()
   expect rooms(border, 0).all(room => room < 1e-6)
 }
 
 test "blocks on both sides of it keep clear of each other at a wider crossing" {
-  border = decorate(heart(10), loose_blocks(-8, 8))
+  border = decorate(heart(10), blocks("A", loose, -8, 8))
   expect border.reports.is_empty() and not sides_overlap(border)
 }
 
 test "scallops that cross by a hair keep the room of those that touch" {
   path = scallops(each(182.0, 183.0))
-  (outer, inner) = (decorate(path, loose_blocks(-16, 0)), decorate(path, loose_blocks(0, 16)))
+  (outer, inner) =
+    (decorate(path, blocks("A", loose, -16, 0)), decorate(path, blocks("A", loose, 0, 16)))
   expect counts(outer) == [8, 8] and rooms(outer, 1).all(room => room.is_near(42.5, 0.5))
   expect counts(inner) == [11, 11] and rooms(inner, 1).all(room => room < 1e-6)
   expect outer.reports.is_empty() and inner.reports.is_empty()
@@ -61,13 +62,14 @@ test "scallops that cross by a hair keep the room of those that touch" {
 
 test "a curve that turns back within the tolerance has one corner, as a perfect cusp does" {
   path = Outline.at(0, 0).curve_to(F64(each(193..=200)), 200, 0, 200, 200, 0)
-  border = decorate(path, loose_blocks())
+  border = decorate(path, blocks("A", loose))
   expect counts(border) == [12, 12] and border.reports.is_empty() and not sides_overlap(border)
 }
 
 test "its sides keep clear of each other even if they cross, and its tip is a little round" {
   path = Outline.at(0, 0).curve_to(F64(each(201..=207)), 200, 0, 200, 200, 0)
-  border = decorate(path, each(loose_blocks(), loose_blocks(-16, 0), loose_blocks(0, 16)))
+  border =
+    decorate(path, each(blocks("A", loose), blocks("A", loose, -16, 0), blocks("A", loose, 0, 16)))
   expect border.stretches.size == 2 and border.reports.is_empty() and not sides_overlap(border)
 }
 
@@ -93,7 +95,12 @@ fn Notch.path(self) -> Outline {
 
 // The blocks reach as far as `inner` toward the other side, and `outer` away from it.
 fn Notch.border(self, inner: F64, outer: F64) -> Border {
-  pattern = if @side > 0.0 { loose_blocks(-inner, outer) } else { loose_blocks(-outer, inner) }
+  pattern = if @side > 0.0 {
+    blocks("A", loose, -inner, outer)
+  } else {
+    blocks("A", loose, -outer, inner)
+  }
+
   decorate(@path(), pattern)
 }
 
@@ -127,7 +134,7 @@ test "if that's only by a hair, a border that faces away keeps no room" (seed: I
 
 test "and a piece for any turn is the same way up as where they touch" (seed: Int) {
   var rng = random.new(seed)
-  pattern = Pattern { ..loose_blocks(), corners: [rosette("O", between(edit rng, 1, 10))] }
+  pattern = cornered(blocks("A", loose), [rosette("O", between(edit rng, 1, 10))])
   notch = random_notch(edit rng, 0.75)
   axes = [notch, Notch { ..notch, lean: 0 }].map(own => {
     piece = decorate(own.path(), pattern).pieces.first_where(piece => piece.role == :corner)
@@ -141,7 +148,7 @@ test "small scallops under a deep border keep no room on the side that faces awa
   radius = F64(each(1..12))
   path =
     Outline.at(-2.0 * radius, 0).arc_about(-radius, 0, 180).arc_about(radius, 0, each(180.0, 300.0))
-  tile = Tile { name: "A", width: 1, outlines: [Outline.rectangle(0, 0, 1, 50)] }
+  tile = block("A", 1, 0, 50)
   pattern = Pattern {
     steps: [Step { motif: :flexible(Elastic { tile, min_scale: 0.5, max_scale: 2 }) }],
   }

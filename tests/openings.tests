@@ -2,12 +2,10 @@
 import ornament { Border, Mark, Outline, Pattern, Tile, decorate }
 import ./helpers/geometry { is_at }
 import ./helpers/paths { line }
-import ./helpers/patterns { block, blocks, elbow, flag, thread }
+import ./helpers/patterns { block, blocks, cornered, flag, thread }
 import ./helpers/readings { connectors, counts, lengths, plain_parts, problems, reading }
 
 const frame = Outline.rectangle(0, 0, 104, 78)
-
-fn cornered(letters: Str) -> Pattern { blocks(letters, [elbow("L", 90, 7)]) }
 
 fn capped() -> Pattern {
   Pattern { ..blocks(), start_cap: block("<", 6), end_cap: block(">", 6) }
@@ -39,7 +37,7 @@ test "an opening is bare, and its caps point into it" {
 }
 
 test "a corner vanishes in an opening, which may lie across the start" {
-  border = decorate(frame, cornered("A"), marks: [Mark.opening(0, 0, 40)])
+  border = decorate(frame, cornered(blocks("A")), marks: [Mark.opening(0, 0, 40)])
   expect reading(border) == "AAAAA LAAAA LAAAAAA L_" and is_at(border.stretches[0].start, 20, 0)
   expect lengths(border) == [84.0, 78.0, 104.0, 58.0] and connectors(border) == [4.5, 4.8, 4.286]
   expect plain_parts(border) == "3:7-58" and problems(border) == [(3, :wrong_length)]
@@ -47,7 +45,7 @@ test "a corner vanishes in an opening, which may lie across the start" {
 }
 
 test "so does one on its very edge" {
-  border = decorate(frame, cornered("A"), marks: [Mark.opening(94, 0, each(19.99, 20.0))])
+  border = decorate(frame, cornered(blocks("A")), marks: [Mark.opening(94, 0, each(19.99, 20.0))])
   expect border.pieces.count(piece => piece.role == :corner) == 3
   expect is_at(border.stretches[1].start, 104, 0) and border.stretches.size == 4
 }
@@ -76,7 +74,7 @@ test "openings that touch become one, and each edge has the cap of the opening t
 
 test "they do across the start too" {
   marks = [Mark.opening(0, 20, 20), Mark.opening(10, 0, 40), Mark.opening(35, 0, 10)]
-  border = decorate(frame, cornered("A"), marks: marks)
+  border = decorate(frame, cornered(blocks("A")), marks: marks)
   expect lengths(border) == [64.0, 78.0, 104.0, 48.0] and is_at(border.stretches[0].start, 40, 0)
 }
 
@@ -88,16 +86,14 @@ test "an opening's cap gives way as a tip's does" {
 }
 
 test "a corner piece gives way to an opening" {
-  border = decorate(frame, cornered("A"), marks: [Mark.opening(89, 0, 20)])
+  border = decorate(frame, cornered(blocks("A")), marks: [Mark.opening(89, 0, 20)])
   expect problems(border).has((2, :no_room_for_corner)) and lengths(border)[..2] == [79.0, 5.0]
 }
 
 // Returns what's plain beside a corner at (100, 0), where the sides keep back by 3 * 4.
 fn plain_at_spike(marks: [Mark]) -> Text {
   path = line(100).line_to(100.0 - 1500.0 / 17.0, 800.0 / 17.0)
-  var pattern = blocks()
-  for edit step in pattern.steps { step.connector = thread(4, 0.5, 3) }
-  plain_parts(decorate(path, pattern, marks: marks))
+  plain_parts(decorate(path, blocks("ABC", thread(4, 0.5, 3)), marks: marks))
 }
 
 test "the room at a corner is kept beyond an opening that ends within it" {

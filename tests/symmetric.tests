@@ -1,11 +1,11 @@
 // Borders that are mirrored about each side's midpoint.
-import ornament { Border, Elastic, Options, Outline, Pattern, Point, Step, Tile, decorate }
+import ornament { Border, Elastic, Outline, Pattern, Point, Step, Tile, decorate }
 import ./helpers/geometry { is_near }
 import ./helpers/paths { line }
-import ./helpers/patterns { beads, elastic, elbow, flag, flags, rail, rosette, thread }
+import ./helpers/patterns {
+  beads, cornered, elastic, elbow, flag, flags, rail, rosette, snug, symmetric, thread,
+}
 import ./helpers/readings { problems, spelled }
-
-const symmetric = Options { is_symmetric: true }
 
 // Like `flags`, but each motif is its own mirror image.
 fn bars(letters: Str) -> Pattern {
@@ -38,7 +38,7 @@ test "only a symmetric motif sits on the midpoint" {
 // A rigid motif of width 10, with connectors that can be from 3 to 5 long.
 fn strung(outline: Outline) -> Pattern {
   motif = Tile { name: "A", width: 10, outlines: [outline] }
-  Pattern { steps: [Step { motif: :rigid(motif), connector: thread(4, 0.75, 1.25) }] }
+  Pattern { steps: [Step { motif: :rigid(motif), connector: snug }] }
 }
 
 // A slab with an extra point at (3, y).
@@ -118,7 +118,7 @@ test "the mirror is at the side's midpoint, even if only one end has a cap" {
 test "a whole frame is symmetric both ways, even with lopsided corner pieces" {
   var corner = each(elbow("L", 90, 5), elbow("L", -90, 5), rosette("O", 5))
   corner.outlines.push(Outline.at(-4, 1).line_to(-1, -3))
-  pattern = Pattern { ..flags("AB"), corners: [corner] }
+  pattern = cornered(flags("AB"), [corner])
   border = decorate(Outline.rectangle(-70, -40, 140, 80), pattern, symmetric)
   expect border.reports.is_empty() and is_mirrored_about(border, 0)
   expect is_unchanged_by(border, p => Point { x: p.x, y: -p.y })

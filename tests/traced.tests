@@ -1,12 +1,12 @@
 // Traced paths, whose many points are each a little off the true line.
-import ornament { Border, Mark, Options, Outline, Pattern, Point, decorate }
+import ornament { Border, Mark, Options, Outline, Point, decorate }
 import random { Rng }
 import ./helpers/geometry { between, heading, is_near }
 import ./helpers/paths { subdivided }
-import ./helpers/patterns { elbow, loose_blocks }
+import ./helpers/patterns { blocks, cornered, loose }
 import ./helpers/readings { counts }
 
-fn cornered() -> Pattern { Pattern { ..loose_blocks(), corners: [elbow("L", 90, 7)] } }
+const pattern = blocks("A", loose)
 
 fn corner_pieces(border: Border) -> Int { border.pieces.count(piece => piece.role == :corner) }
 
@@ -19,24 +19,24 @@ test "a V that's drawn in steps keeps its corner" {
     path = path.line_to(x + 1.0, y).line_to(x + 1.0, if i < 100 { y + 1.0 } else { y - 1.0 })
   }
 
-  border = decorate(path, cornered(), Options { tolerance: each(2.0, 3.0) })
+  border = decorate(path, cornered(pattern), Options { tolerance: each(2.0, 3.0) })
   expect counts(border) == [9, 9] and corner_pieces(border) == 1 and border.reports.is_empty()
 }
 
 test "a rectangle whose points are rounded keeps its four, however it's turned" {
   axis = heading(F64(each(0..90)))
   path = subdivided(Outline.rectangle(0, 0, 200, 120), 0.1).map(p => rounded(p.rotate(axis)))
-  border = decorate(path, cornered(), Options { tolerance: 0.5 })
+  border = decorate(path, cornered(pattern), Options { tolerance: 0.5 })
   expect counts(border) == [13, 7, 13, 7]
   expect corner_pieces(border) == 4 and border.reports.is_empty()
 }
 
 test "a circle whose points are rounded gets none" {
   path = Outline.through(List.filled_by(1000, i => rounded(heading(0.36 * F64(i)) * 30.0))).closed()
-  free = decorate(path, loose_blocks(), Options { tolerance: 0.5 })
+  free = decorate(path, pattern, Options { tolerance: 0.5 })
   expect counts(free) == [13] and free.reports.is_empty()
 
-  counted = decorate(path, loose_blocks(), Options { tolerance: 0.5 }, [Mark.count(20, 20, 12)])
+  counted = decorate(path, pattern, Options { tolerance: 0.5 }, [Mark.count(20, 20, 12)])
   expect counts(counted) == [12] and counted.reports.is_empty()
 }
 
@@ -99,7 +99,7 @@ fn polygon(sides: Int, x_radius: F64, y_radius: F64) -> Outline {
 }
 
 fn expect_same_stretches(shape: Outline, path: Outline) {
-  (due, found) = (decorate(shape, loose_blocks(), options), decorate(path, loose_blocks(), options))
+  (due, found) = (decorate(shape, pattern, options), decorate(path, pattern, options))
   expect found.stretches.size == due.stretches.size
   if due.stretches.size == 1 and shape.is_closed { return }
 
@@ -140,7 +140,7 @@ test "nor round a bend whose radius is twenty times the tolerance" (seed: Int, t
 test "nor does it add to a side's length" (seed: Int, tracing: Tracing) {
   var rng = random.new(seed)
   side = Outline.through([Point.zero(), heading(between(edit rng, 0, 360)) * 200.0])
-  stretches = decorate(traced(edit rng, side, tracing), loose_blocks(), options).stretches
+  stretches = decorate(traced(edit rng, side, tracing), pattern, options).stretches
   expect stretches.size == 1 and stretches[0].length.is_near(200, 1.5)
 }
 
@@ -155,12 +155,12 @@ test "with no wobble, a bend of short lines is no corner if its radius is over t
     points.push(points[points.size - 1] + heading(turn * F64(i + 1)) * length)
   }
 
-  expect decorate(Outline.through(points), loose_blocks(), options).stretches.size == 1
+  expect decorate(Outline.through(points), pattern, options).stretches.size == 1
 }
 
 test "and a step that's a few tolerances high has both its corners" (seed: Int) {
   var rng = random.new(seed)
   top = heading(between(edit rng, 30, 90)) * between(edit rng, 2.1, 15)
   path = Outline.at(-50, 0).line_to(0, 0).line_to(top.x, top.y).line_to(top.x + 50.0, top.y)
-  expect decorate(path, loose_blocks(), options).stretches.size == 3
+  expect decorate(path, pattern, options).stretches.size == 3
 }

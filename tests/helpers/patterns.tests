@@ -1,5 +1,5 @@
-// Tiles, corner pieces and patterns to decorate with.
-import ornament { Corner, Elastic, Options, Outline, Pattern, Step, Tile }
+// Tiles, corner pieces, patterns and marks to decorate with.
+import ornament { Corner, Elastic, Mark, Options, Outline, Pattern, Step, Tile }
 
 pub const symmetric = Options { is_symmetric: true }
 
@@ -51,21 +51,34 @@ pub fn thread(width: F64, min_scale: F64, max_scale: F64) -> Elastic {
   Elastic { tile: Tile { ..Tile.line(width), name: "-" }, min_scale, max_scale }
 }
 
-// Rigid blocks that are 10 wide and reach from `low` to `high`, on lines from 2 to 8 long.
-pub fn loose_blocks(low: F64 = -3, high: F64 = 3) -> Pattern {
-  block = Tile { name: "A", width: 10, outlines: [Outline.rectangle(0, low, 10, high - low)] }
-  Pattern { steps: [Step { motif: :rigid(block), connector: thread(4, 0.5, 2) }] }
+// A tile that fills its width, from `low` to `high`.
+pub fn block(name: Str, width: F64, low: F64 = -3, high: F64 = 3) -> Tile {
+  Tile { name, width, outlines: [Outline.rectangle(0, low, width, high - low)] }
 }
 
-pub fn block(name: Str, width: F64) -> Tile {
-  Tile { name, width, outlines: [Outline.rectangle(0, -3, width, 6)] }
-}
+// Connectors of 4, which may be drawn from 3 to 5, and from 2 to 8.
+pub const snug = thread(4, 0.75, 1.25)
+pub const loose = thread(4, 0.5, 2)
 
-// A rigid block of width 10 for each letter, with connectors that can be from 3 to 5 long.
-pub fn blocks(letters: Str = "ABC", corners: [Corner] = []) -> Pattern {
+// A rigid block of width 10 for each letter.
+pub fn blocks(
+  letters: Str = "ABC",
+  connector: Elastic = snug,
+  low: F64 = -3,
+  high: F64 = 3,
+) -> Pattern {
   steps = letters.char_list().map(letter => {
-    Step { motif: :rigid(block("{letter}", 10)), connector: thread(4, 0.75, 1.25) }
+    Step { motif: :rigid(block("{letter}", 10, low, high)), connector }
   })
 
-  Pattern { steps, corners, plain: Tile { ..Tile.line(1), name: "_" } }
+  Pattern { steps, plain: Tile { ..Tile.line(1), name: "_" } }
 }
+
+const right_angle: List<Corner> = [elbow("L", 90, 7)]
+
+pub fn cornered(pattern: Pattern, corners: [Corner] = right_angle) -> Pattern {
+  Pattern { ..pattern, corners }
+}
+
+// A medallion that shows whether it has been flipped.
+pub fn crest(x: F64, y: F64, width: F64 = 20) -> Mark { Mark.medallion(x, y, flag("M", width)) }
