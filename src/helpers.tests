@@ -1,4 +1,5 @@
-// Courses and rows that the tests of spacing share.
+// Random numbers, courses and rows that the modules' tests share.
+import random { Rng }
 import ./course { Course, Post }
 import ./gap { Gap }
 import ./leg { legs_of }
@@ -6,6 +7,8 @@ import ./options { Options }
 import ./outline { Outline }
 import ./split { split }
 import ./track { Track }
+
+pub fn between(edit rng: Rng, low: F64, high: F64) -> F64 { low + (high - low) * rng.float() }
 
 pub fn tracks_of(path: Outline, corner_angle: F64, tolerance: F64, depth: F64) -> List<Track> {
   trail = split(path, corner_angle, tolerance) else return []

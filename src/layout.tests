@@ -1,7 +1,6 @@
 import random { Rng }
+import ./helpers { between }
 import ./pattern { Elastic, Step, Tile }
-
-fn between(edit rng: Rng, low: F64, high: F64) -> F64 { low + (high - low) * rng.float() }
 
 // Widths repeat, so that rows tie, and some motifs have no connector, so that they may overlap.
 fn random_pattern(edit rng: Rng) -> Pattern {

@@ -3,9 +3,7 @@ import ./options { Options }
 import ./outline { Outline }
 import ./pattern { Elastic, Pattern, Step, Tile }
 import ./spacing
-import ./helpers { tracks_of }
-
-fn between(edit rng: Rng, low: F64, high: F64) -> F64 { low + (high - low) * rng.float() }
+import ./helpers { between, tracks_of }
 
 fn random_path(edit rng: Rng) -> Outline {
   if rng.chance(0.3) {

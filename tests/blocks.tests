@@ -2,7 +2,7 @@
 import ornament { Border, Corner, Elastic, Outline, Step, decorate }
 import ./helpers/geometry { length_of }
 import ./helpers/patterns { block, blocks, cornered, rosette, snug }
-import ./helpers/readings { drawn_connectors }
+import ./helpers/readings { drawn_connectors, plain_parts }
 
 // Blocks that are 16 deep, and lie inside a frame or outside it.
 const inside = blocks("A", snug, 0, 16)
@@ -21,16 +21,10 @@ fn expect_rows(border: Border, sides: [(Int, F64)]) {
   }
 }
 
-// Lists the lengths of the path that are plain, each after the number of its stretch.
-fn plain_lengths(border: Border) -> Text {
-  plain = border.pieces.filter(piece => piece.role == :plain and piece.to > piece.from)
-  plain.map(piece => "{piece.stretch}:{piece.from.round_to(6)}-{piece.to.round_to(6)}").join(" ")
-}
-
 test "blocks inside a frame keep clear of each other behind a small corner piece" {
   border = decorate(frame, cornered(inside, [square_piece(4)]))
   expect_rows(border, [(5, 3.667), (3, 4), (5, 3.667), (3, 4)])
-  expect plain_lengths(border) == "0:4-16 0:88-100 1:4-16 1:62-74 2:4-16 2:88-100 3:4-16 3:62-74"
+  expect plain_parts(border) == "0:4-16 0:88-100 1:4-16 1:62-74 2:4-16 2:88-100 3:4-16 3:62-74"
 }
 
 test "a piece that reaches as far as they're deep needs no fallback, even if it fills a side" {
@@ -42,13 +36,13 @@ test "a piece that reaches as far as they're deep needs no fallback, even if it 
 test "blocks outside a frame begin at its corner pieces" {
   border = decorate(frame, cornered(outside, [each(square_piece(4), rosette("O", 4))]))
   expect_rows(border, [(7, 3.25), (5, 3.333), (7, 3.25), (5, 3.333)])
-  expect plain_lengths(border) == ""
+  expect plain_parts(border) == ""
 }
 
 test "or at the corners themselves, if there are no pieces" {
   border = decorate(frame, outside)
   expect_rows(border, [(7, 4.25), (5, 4.667), (7, 4.25), (5, 4.667)])
-  expect plain_lengths(border) == ""
+  expect plain_parts(border) == ""
 }
 
 test "the fallback carries a line round the outside of a miter, and no connector is skewed" {
@@ -59,7 +53,7 @@ test "the fallback carries a line round the outside of a miter, and no connector
 
   border = decorate(frame, pattern)
   expect_rows(border, [(7, 4.25), (5, 4.667), (7, 4.25), (5, 4.667)])
-  expect plain_lengths(border) == ""
+  expect plain_parts(border) == ""
 
   plain = border.pieces.filter(piece => piece.role == :plain)
   expect plain.map(piece => piece.outlines[1].svg_path()) == [
@@ -77,7 +71,7 @@ test "blocks outside an L only keep back from the corner that turns toward them"
   notch = Outline.at(0, 0).line_to(120, 0).line_to(120, 60).line_to(60, 60)
   border = decorate(notch.line_to(60, 120).line_to(0, 120).closed(), outside)
   expect_rows(border, [(8, 4.444), (4, 4), (3, 3.5), (3, 3.5), (4, 4), (8, 4.444)])
-  expect plain_lengths(border) == "2:44-60 3:0-16"
+  expect plain_parts(border) == "2:44-60 3:0-16"
 }
 
 test "blocks inside a lens keep clear of each other, though its sides curve in" {

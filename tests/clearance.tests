@@ -3,10 +3,10 @@ import ornament {
   Border, Elastic, Mark, Motif, Options, Outline, Pattern, Point, Step, Stretch, Tile, decorate,
 }
 import random { Rng }
-import ./helpers/geometry { between, is_near, overlap }
-import ./helpers/paths { line }
+import ./helpers/geometry { between, heading, is_near, overlap }
+import ./helpers/paths { line, straight_on }
 import ./helpers/patterns { block, elbow, rosette }
-import ./helpers/readings { is_in_row, rails_meet }
+import ./helpers/readings { is_in_row, rails_meet, row_pieces }
 
 // A box may lie across the path, against either side of it, or clear of it.
 fn random_box(edit rng: Rng, width: F64, side: F64) -> Tile {
@@ -38,11 +38,10 @@ fn random_turn(edit rng: Rng) -> F64 {
 
 // Straight sides of one length, with these turns between them.
 fn zigzag(length: F64, turns: [F64]) -> Outline {
-  var path = line(length), angle = 0.0
+  var path = line(length), degrees = 0.0
   for turn in turns {
-    angle += turn.to_radians()
-    end = path.end()
-    path = path.line_to(end.x + length * angle.cos(), end.y + length * angle.sin())
+    degrees += turn
+    path = straight_on(path, degrees, length)
   }
 
   path
@@ -75,16 +74,15 @@ test "a side keeps back by the depth inside the turn, times the tangent of half 
   expect border.reports.is_empty()
   for i in 0..=turns.size {
     padded = if is_symmetric { max(margins[i], margins[i + 1]) } else { 0.0 }
-    row = border.pieces.filter(piece => piece.stretch == i and is_in_row(piece))
+    row = row_pieces(border, i)
     expect row[0].from.is_near(max(margins[i], padded), 1e-6)
     expect row[row.size - 1].to.is_near(length - max(margins[i + 1], padded), 1e-6)
   }
 }
 
 // Lists the boxes of a side's motifs and connectors.
-fn row_of(border: Border, stretch: Int) -> List<List<Point>> {
-  row = border.pieces.filter(piece => piece.stretch == stretch and is_in_row(piece))
-  row.map(piece => piece.outlines[0].points())
+fn boxes_of(border: Border, stretch: Int) -> List<List<Point>> {
+  row_pieces(border, stretch).map(piece => piece.outlines[0].points())
 }
 
 test "no motif or connector lies across one from the other side of a corner" (
@@ -107,7 +105,7 @@ test "no motif or connector lies across one from the other side of a corner" (
   var path = zigzag(between(edit rng, 10, 150), [turn])
   path.start.x = between(edit rng, -50, 9)
   border = decorate(path, pattern, Options { is_symmetric, corner_angle: 0.001 })
-  for a in row_of(border, 0) { expect row_of(border, 1).all(b => not overlap(a, b, 0.01)) }
+  for a in boxes_of(border, 0) { expect boxes_of(border, 1).all(b => not overlap(a, b, 0.01)) }
 }
 
 test "nor does one beyond an opening, even if that takes in the corner" (
@@ -125,7 +123,7 @@ test "that side keeps back just until its inner edge has passed the other's end"
   // The first side ends 8 before the corner, and the second begins at it.
   (path, pattern) = (zigzag(150, [60.0]), boxes_between(0, 12))
   border = decorate(path, pattern, marks: [Mark.opening(146, 0, 8)])
-  (before, after) = (row_of(border, 0), row_of(border, 1))
+  (before, after) = (boxes_of(border, 0), boxes_of(border, 1))
   for end in [before[before.size - 1].map(p => p.x).max(), after[0].map(p => p.x).min()] {
     expect end is some(x) and x.is_near(142, 1e-6)
   }
@@ -141,7 +139,7 @@ fn expect_no_overlap_near_openings(seed: Int, is_symmetric: Bool) {
   })
 
   border = decorate(path, pattern, Options { is_symmetric }, marks)
-  boxes = List.filled_by(border.stretches.size, i => row_of(border, i))
+  boxes = List.filled_by(border.stretches.size, i => boxes_of(border, i))
   for i, row in boxes {
     for a in row {
       expect boxes[..i].all(other => other.all(b => not overlap(a, b, 0.01)))
@@ -153,8 +151,10 @@ fn expect_no_overlap_near_openings(seed: Int, is_symmetric: Bool) {
 type Arc { heading: Point, radius: F64 }
 
 fn random_arc(edit rng: Rng, degrees: F64) -> Arc {
-  heading = Point { x: degrees.to_radians().cos(), y: degrees.to_radians().sin() }
-  Arc { heading, radius: [60.0, -60.0][rng.below(2)] / between(edit rng, 0.01, 1) }
+  Arc {
+    heading: heading(degrees),
+    radius: [60.0, -60.0][rng.below(2)] / between(edit rng, 0.01, 1),
+  }
 }
 
 fn Arc.center(self) -> Point { @heading.perpendicular() * @radius }
@@ -187,10 +187,10 @@ test "nor do the rows of two curved sides" (seed: Int) {
 
   expect border.reports.is_empty()
   for i, arc in arcs {
-    row = border.pieces.filter(piece => piece.stretch == i and is_in_row(piece))
+    row = row_pieces(border, i)
     shift = if i == 0 { border.stretches[0].length } else { 0.0 }
     (from, to) = (row[0].from - shift, row[row.size - 1].to - shift)
-    for p in row_of(border, 1 - i).flat_map(points => points.map(p => arc.locate(p))) {
+    for p in boxes_of(border, 1 - i).flat_map(points => points.map(p => arc.locate(p))) {
       expect min(min(p.x - from, to - p.x), min(p.y - low, high - p.y)) < 0.01
     }
   }
@@ -204,20 +204,20 @@ test "two sides that curve alike keep back until their rows just touch" (seed: I
   second = Arc { ..random_arc(edit rng, between(edit rng, 26, 90)), radius: first.radius }
   border = decorate_corner([first, second], pattern)
 
-  (before, after) = (row_of(border, 0), row_of(border, 1))
+  (before, after) = (boxes_of(border, 0), boxes_of(border, 1))
   expect before[before.size - 1].any(p => after[0].any(q => is_near(p, q, 0.01)))
 }
 
 test "nor do they overlap at a corner that's marked on a bend which is tighter than they're deep" {
   side = each(1.0, -1.0)
   path = line(100).arc_about(100, 5.0 * side, 90.0 * side).line_to(105, 100.0 * side)
-  angle = F64(each(35..=55)).to_radians()
-  mark = Mark.corner(100.0 + 9.0 * angle.sin(), (5.0 - 9.0 * angle.cos()) * side)
+  ray = heading(F64(each(35..=55))) * 9.0
+  mark = Mark.corner(100.0 + ray.y, (5.0 - ray.x) * side)
   border =
     decorate(path, boxes_between(min(16.0 * side, 0.0), max(16.0 * side, 0.0)), marks: [mark])
 
   expect border.reports.is_empty()
-  expect row_of(border, 0).all(a => row_of(border, 1).all(b => not overlap(a, b, 0.01)))
+  expect boxes_of(border, 0).all(a => boxes_of(border, 1).all(b => not overlap(a, b, 0.01)))
 }
 
 test "the fallback fills each miter to its tip, and nothing else is skewed" (
@@ -276,8 +276,7 @@ test "the inside of a cusp is between its curves, however they were flattened" {
   start = Outline.at(0, 0).arc_about(0, 100, 170).end()
   horn = Outline.at(start.x, start.y).arc_about(0, 100, -170).arc_about(0, radius, degrees)
   first_motif = [boxes_between(0, 1), boxes_between(-1, 0)].map(pattern => {
-    decorate(horn, pattern).pieces
-      .first_where(piece => piece.stretch == 1 and is_in_row(piece))?.from
+    row_pieces(decorate(horn, pattern), 1).first()?.from
   })
 
   expect first_motif[0] == 0.0 and (first_motif[1] else F64.infinity()) > 40.0
@@ -286,9 +285,7 @@ test "the inside of a cusp is between its curves, however they were flattened" {
 test "a dot is as deep as any other artwork" {
   var pattern = boxes_between(0, 0)
   pattern.plain.outlines.push(Outline.at(0.5, 7))
-  row = decorate(zigzag(100, [90.0]), pattern).pieces
-    .filter(piece => { piece.stretch == 1 and is_in_row(piece) })
-
+  row = row_pieces(decorate(zigzag(100, [90.0]), pattern), 1)
   expect row[0].from.is_near(7, 1e-6)
 }
 

@@ -1,13 +1,12 @@
 // Choosing corner pieces, and joining them to the sides.
-import ornament { Corner, Options, Outline, decorate }
-import ./helpers/paths { line, rounded_frame, subdivided }
+import ornament { Corner, Options, Outline, Point, decorate }
+import ./helpers/geometry { heading }
+import ./helpers/paths { line, rounded_frame, straight_on, subdivided }
 import ./helpers/patterns { cornered, elbow, flags, rosette }
 import ./helpers/readings { problems, rails_meet, spelled }
 
 // Two lines of 100, with a turn between them.
-fn bend(degrees: F64) -> Outline {
-  line(100).line_to(100.0 + 100.0 * degrees.to_radians().cos(), 100.0 * degrees.to_radians().sin())
-}
+fn bend(degrees: F64) -> Outline { straight_on(line(100), degrees, 100) }
 
 fn chosen(path: Outline, corners: [Corner]) -> Text {
   pieces = decorate(path, cornered(flags("A"), corners)).pieces
@@ -35,7 +34,7 @@ test "the sides meet a piece whose turn is a little off" {
 }
 
 test "pieces that fill a side, and whose turns are a little off, are still joined" {
-  (x, y) = (20.0 * 85.0.to_radians().cos(), 20.0 * 85.0.to_radians().sin())
+  Point { x, y } = heading(85) * 20.0
   rhombus = line(20).line_to(20.0 + x, y).line_to(x, y).closed()
   border = decorate(rhombus, cornered(flags("A"), [elbow("L", 90, 10)]))
   expect spelled(border) == "L_ L_ L_ L_" and rails_meet(border, true)

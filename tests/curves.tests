@@ -1,7 +1,7 @@
 // Rigid beads on paths that bend, where each takes more of the path than its width.
 import ornament { Border, Options, Outline, Pattern, Point, Step, Tile, decorate }
 import ./helpers/geometry { is_near }
-import ./helpers/paths { hem, rounded_frame }
+import ./helpers/paths { hem, rounded_frame, straight_on }
 import ./helpers/patterns { beads, thread }
 import ./helpers/readings { drawn_connectors, problems, rails_meet, spelled }
 
@@ -116,8 +116,7 @@ test "a ring starts further on if beads with no connector only fit there" {
 test "a right angle can be bridged, but not a much sharper bend" {
   turn = each(90.0, 100.0)
   bend = Outline.at(-200, 0).line_to(0, 0).arc_about(0, 1, turn)
-  (cos, sin) = (turn.to_radians().cos(), turn.to_radians().sin())
-  path = bend.line_to(bend.end().x + 200.0 * cos, bend.end().y + 200.0 * sin)
+  path = straight_on(bend, turn, 200)
   expect problems(decorate(path, necklace())) == if turn == 90 { [] } else { [(0, :too_curved)] }
 }
 

@@ -4,7 +4,7 @@ import random { Rng }
 import ./helpers/geometry { between, heading, is_near }
 import ./helpers/paths { subdivided }
 import ./helpers/patterns { blocks, elbow, loose }
-import ./helpers/readings { problems }
+import ./helpers/readings { problems, row_pieces }
 
 const rules = [-8.0, 0.0, 8.0]
 
@@ -108,7 +108,7 @@ test "outside the room that its ends keep, the fallback's lines are as far from 
   // The decorated border shows how much room is kept. With symmetry, it's padded with more.
   decorated = decorate(path, pattern, marks: marks)
   at = decorated.stretches.size - 2
-  row = decorated.pieces.filter(piece => piece.stretch == at and piece.role is :motif | :connector)
+  row = row_pieces(decorated, at)
   if row.is_empty() { return }
 
   offset = if at == 2 { decorated.stretches[1].length } else { 0.0 }

@@ -1,6 +1,6 @@
 // Rigid tiles that are centered on a mark, outside the sequence.
 import ornament { Border, Mark, Outline, Pattern, Piece, Point, Tile, decorate }
-import ./helpers/geometry { is_at, is_near }
+import ./helpers/geometry { heading, is_at, is_near }
 import ./helpers/paths { line }
 import ./helpers/patterns { beads, block, blocks, cornered, crest, flags, thread }
 import ./helpers/readings {
@@ -85,8 +85,8 @@ test "two that touch are both set, and the stretch between them is reported" {
 
 test "so are six that touch round a ring, but not a wider one across its start" {
   marks = List.filled_by(6, i => {
-    angle = (60.0 * F64(i) - 90.0).to_radians()
-    crest(80.0 * angle.cos(), 80.0 * angle.sin(), 50)
+    Point { x, y } = heading(60.0 * F64(i) - 90.0) * 80.0
+    crest(x, y, 50)
   })
 
   expect medallions(decorate(ring, blocks(), marks: marks)).size == 6

@@ -3,7 +3,7 @@ import ornament { Elastic, Motif, Options, Outline, Pattern, Point, Step, Tile, 
 import random { Rng }
 import ./helpers/geometry { between }
 import ./helpers/paths { even_path, line }
-import ./helpers/readings { mirrors }
+import ./helpers/readings { mirrors, row_pieces }
 import ./helpers/scenes { Kind, Scene, landing, random_scene, traces }
 
 fn symmetric_scene(kind: Kind, seed: Int) -> Scene {
@@ -16,7 +16,7 @@ test "on any straight side, the motifs and connectors are drawn as mirror images
   border = symmetric_scene(:wild, seed).border()
   for i, stretch in border.stretches {
     if stretch.length > (stretch.end - stretch.start).length() + 1e-9 { continue }
-    row = border.pieces.filter(piece => piece.stretch == i and piece.role is :motif | :connector)
+    row = row_pieces(border, i)
     for at, piece in row {
       expect mirrors(piece, row[row.size - 1 - at], stretch.start, stretch.end)
     }

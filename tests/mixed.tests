@@ -3,7 +3,7 @@ import ornament { Border, Elastic, Options, Pattern, Step, Tile, decorate }
 import random { Rng }
 import ./helpers/beds { Bed, random_bed }
 import ./helpers/geometry { between, length_of, root }
-import ./helpers/readings { rails_meet }
+import ./helpers/readings { is_in_row, rails_meet }
 import ./helpers/trace { Trace }
 
 // A pattern's parts are its motifs and connectors by turns. A flexible one has a weight, which says
@@ -101,7 +101,7 @@ fn expect_fit(bed: Bed, parts: [Part], limits: [Limits], options: Options = Opti
 }
 
 fn meets_end_to_end(bed: Bed, border: Border) -> Bool {
-  pieces = border.pieces.filter(piece => piece.role is :motif | :connector)
+  pieces = border.pieces.filter(is_in_row)
   ends = [pieces[0].outlines[0].start, pieces[pieces.size - 1].outlines[0].end()]
   reach = ends.map(end => bed.room.locate(end, bed.room.length() / 2.0))
   rails_meet(Border { ..border, pieces }, bed.room.is_ring)

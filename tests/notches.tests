@@ -3,7 +3,7 @@ import ornament { Border, Elastic, Outline, Pattern, Point, Step, decorate }
 import random { Rng }
 import ./helpers/geometry { between, heading, overlap }
 import ./helpers/patterns { block, blocks, cornered, loose, rosette }
-import ./helpers/readings { counts, is_in_row }
+import ./helpers/readings { counts, row_pieces }
 
 // The notch is at the start. Its sides cross if `lean` is positive.
 fn heart(lean: F64) -> Outline {
@@ -19,8 +19,8 @@ fn scallops(degrees: F64) -> Outline {
 
 // Returns how far the rows keep back from the corner before and after it, given who leaves it.
 fn rooms(border: Border, leaving: Int) -> [F64; 2] {
-  before = border.pieces.filter(piece => piece.stretch == 1 - leaving and is_in_row(piece))
-  after = border.pieces.filter(piece => piece.stretch == leaving and is_in_row(piece))
+  before = row_pieces(border, 1 - leaving)
+  after = row_pieces(border, leaving)
   [border.stretches[1 - leaving].length - before[before.size - 1].to, after[0].from]
 }
 

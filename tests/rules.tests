@@ -4,6 +4,7 @@ import random
 import ./helpers/checks {
   expect_covered_once, expect_in_order, expect_undistorted, expect_within_limits,
 }
+import ./helpers/readings { is_in_row }
 import ./helpers/scenes { Kind, Scene, random_scene }
 
 test "the pieces cover the path once, and their outlines meet" (kind: Kind, seed: Int) {
@@ -37,7 +38,7 @@ test "even if the connector on a ring's join has shrunk to nothing" {
 
 fn expect_same_from_either_end(scene: Scene) {
   border = decorate(scene.path, scene.pattern, Options { ..scene.options, is_symmetric: true })
-  row = border.pieces.filter(piece => piece.role is :motif | :connector)
+  row = border.pieces.filter(is_in_row)
   for piece in row {
     // A piece across a ring's join is its own twin.
     is_on_join = piece.from < 0.0 or piece.to == 0 and scene.is_ring()

@@ -2,6 +2,7 @@
 // to.
 import ornament { Mark, Options, Outline, Pattern, Point, Step, Tile, decorate }
 import random
+import ./helpers/geometry { heading }
 import ./helpers/paths { rounded_frame }
 import ./helpers/patterns { thread }
 
@@ -93,13 +94,13 @@ type Figure = zigzag | ladder | oval | roof | star
 
 // As `t` goes from 0 to 1, this traces a figure that's symmetric about x = 50.
 fn Figure.point(self, t: F64, is_odd: Bool) -> Point {
-  (side, angle) = (if is_odd { 1.0 } else { -1.0 }, (360.0 * t).to_radians())
+  (side, ray) = (if is_odd { 1.0 } else { -1.0 }, heading(360.0 * t))
   match self {
     :zigzag => Point { x: 100.0 * t, y: side }
     :ladder => Point { x: 50.0 + side * (t - 0.5), y: 200.0 * (t - 0.5).abs() }
-    :oval => Point { x: 50.0 + 50.0 * angle.sin(), y: 30.0 * angle.cos() }
+    :oval => Point { x: 50.0 + 50.0 * ray.y, y: 30.0 * ray.x }
     :roof => Point { x: 100.0 * t, y: 50.0 - 100.0 * (t - 0.5).abs() }
-    :star => Point { x: 50, y: 0 } + Point { x: angle.sin(), y: angle.cos() } * (26.0 + 24.0 * side)
+    :star => Point { x: 50, y: 0 } + Point { x: ray.y, y: ray.x } * (26.0 + 24.0 * side)
   }
 }
 

@@ -2,7 +2,7 @@
 import ornament { Options, Outline, Pattern, Point, Step, Stretch, Tile, decorate }
 import random { Rng }
 import ./helpers/geometry { between, heading, is_near }
-import ./helpers/paths { line, subdivided }
+import ./helpers/paths { line, straight_on, subdivided }
 
 const tolerance = 0.5
 
@@ -13,8 +13,7 @@ fn stretches(path: Outline) -> List<Stretch> {
 
 fn random_polygon(edit rng: Rng) -> Outline {
   points = List.filled_by(rng.between(3, 6), i => {
-    angle = (60.0 * F64(i) + between(edit rng, 0, 40)).to_radians()
-    Point { x: angle.cos(), y: angle.sin() } * between(edit rng, 15, 60)
+    heading(60.0 * F64(i) + between(edit rng, 0, 40)) * between(edit rng, 15, 60)
   })
 
   Outline { ..Outline.through(points), is_closed: rng.chance(0.5) }
@@ -43,9 +42,7 @@ test "more points along a path's lines change none of its stretches" (seed: Int)
 
 // Two lines of 50, with an arc between them.
 fn rounded_turn(radius: F64, degrees: F64) -> Outline {
-  bend = line(50).arc_about(50, radius, degrees)
-  (end, angle) = (bend.end(), degrees.to_radians())
-  bend.line_to(end.x + 50.0 * angle.cos(), end.y + 50.0 * angle.sin())
+  straight_on(line(50).arc_about(50, radius, degrees), degrees, 50)
 }
 
 test "a corner that's rounded by less than the tolerance is still one corner" (seed: Int) {

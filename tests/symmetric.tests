@@ -1,6 +1,6 @@
 // Borders that are mirrored about each side's midpoint.
 import ornament { Border, Elastic, Outline, Pattern, Point, Step, Tile, decorate }
-import ./helpers/geometry { is_near }
+import ./helpers/geometry { heading, is_near }
 import ./helpers/paths { line }
 import ./helpers/patterns {
   beads, cornered, elastic, elbow, flag, flags, rail, rosette, snug, symmetric, thread,
@@ -47,8 +47,8 @@ fn slab(y: F64) -> Outline {
 }
 
 fn circle_from(degrees: F64) -> Outline {
-  angle = degrees.to_radians()
-  Outline.at(5.0 + 5.0 * angle.cos(), 5.0 * angle.sin()).arc_about(5, 0, 360).closed()
+  ray = heading(degrees) * 5.0
+  Outline.at(5.0 + ray.x, ray.y).arc_about(5, 0, 360).closed()
 }
 
 test "an extra point or an odd start doesn't keep a motif off the midpoint" {

@@ -1,9 +1,15 @@
 // Paths to decorate.
 import ornament { Outline, Point }
 import random { Rng }
-import ./geometry { between }
+import ./geometry { between, heading }
 
 pub fn line(length: F64) -> Outline { Outline.at(0, 0).line_to(length, 0) }
+
+// Adds a line that heads at an angle from the x axis.
+pub fn straight_on(path: Outline, degrees: F64, length: F64) -> Outline {
+  end = path.end() + heading(degrees) * length
+  path.line_to(end.x, end.y)
+}
 
 // Starts at the end of a corner, so its mirror pairs each bend with a straight part.
 pub fn rounded_frame(width: F64, height: F64, radius: F64) -> Outline {

@@ -1,5 +1,6 @@
 // Tiles, corner pieces, patterns and marks to decorate with.
-import ornament { Corner, Elastic, Mark, Options, Outline, Pattern, Step, Tile }
+import ornament { Corner, Elastic, Mark, Options, Outline, Pattern, Point, Step, Tile }
+import ./geometry { heading }
 
 pub const symmetric = Options { is_symmetric: true }
 
@@ -28,7 +29,7 @@ pub fn flags(letters: Str) -> Pattern {
 
 // A corner piece whose first outline is the rail, mitered.
 pub fn elbow(name: Str, turn: F64, reach: F64) -> Corner {
-  (cos, sin) = (turn.to_radians().cos(), turn.to_radians().sin())
+  Point { x: cos, y: sin } = heading(turn)
   rail_in = Outline.at(-reach, 2).line_to(-2.0 * (turn / 2.0).to_radians().tan(), 2)
   outline = rail_in.line_to(reach * cos - 2.0 * sin, reach * sin + 2.0 * cos)
   Corner { name, reach, outlines: [outline], turn }

@@ -6,6 +6,7 @@ import ornament {
 }
 import random { Rng }
 import ./paths { line }
+import ./readings { row_pieces }
 
 // A missing connector has no length.
 pub data Part { least: F64, natural: F64, most: F64, is_lopsided: Bool = false }
@@ -125,8 +126,7 @@ pub fn misfit(row: [Part], room: F64) -> F64? {
 
 // The same for the row that a stretch was given, or none if it's plain.
 pub fn drawn_misfit(parts: [Part], border: Border, stretch: Int, room: F64) -> F64? {
-  pieces =
-    border.pieces.filter(piece => piece.stretch == stretch and piece.role is :motif | :connector)
+  pieces = row_pieces(border, stretch)
   if pieces.is_empty() { return none }
 
   expect pieces.sum(piece => piece.to - piece.from).is_near(room, 1e-6)

@@ -11,14 +11,9 @@ pub fn spelled(border: Border) -> Text {
   words.join(" ")
 }
 
-// Joins the names of all but the connectors, with a space between stretches.
+// The same without the connectors.
 pub fn reading(border: Border) -> Text {
-  words = List.filled_by(border.stretches.size, i => {
-    own = border.pieces.filter(piece => piece.stretch == i and piece.role != :connector)
-    own.map(piece => piece.name).join("")
-  })
-
-  words.join(" ")
+  spelled(Border { ..border, pieces: border.pieces.filter(piece => piece.role != :connector) })
 }
 
 pub fn lengths(border: Border) -> List<F64> {
@@ -59,11 +54,15 @@ pub fn connectors(border: Border, places: Int = 3) -> List<F64> {
 
 // Lists the lengths of the path that are plain, each after the number of its stretch.
 pub fn plain_parts(border: Border) -> Text {
-  plain = border.pieces.filter(piece => piece.role == :plain and piece.to > piece.from + 1e-9)
-  plain.map(piece => "{piece.stretch}:{piece.from.round_to(3)}-{piece.to.round_to(3)}").join(" ")
+  plain = border.pieces.filter(piece => piece.role == :plain and piece.to > piece.from)
+  plain.map(piece => "{piece.stretch}:{piece.from.round_to(6)}-{piece.to.round_to(6)}").join(" ")
 }
 
 pub fn is_in_row(piece: Piece) -> Bool { piece.role is :motif | :connector }
+
+pub fn row_pieces(border: Border, stretch: Int) -> List<Piece> {
+  border.pieces.filter(piece => piece.stretch == stretch and is_in_row(piece))
+}
 
 // Says whether reflecting each of a piece's outlines puts it on the same outline of its twin.
 pub fn mirrors(piece: Piece, twin: Piece, a: Point, b: Point) -> Bool {

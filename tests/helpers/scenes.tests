@@ -3,7 +3,7 @@ import ornament {
   Border, Corner, Elastic, Mark, Options, Outline, Pattern, Piece, Point, Step, Tile, decorate,
 }
 import random { Rng }
-import ./geometry { between }
+import ./geometry { between, heading }
 import ./paths { hem, line, rounded_frame }
 import ./patterns { elbow, flag, rosette }
 import ./trace { Trace }
@@ -150,7 +150,7 @@ fn random_elastic(edit rng: Rng, name: Str) -> Elastic {
 
 fn corner(name: Str, turn: F64, reach: F64) -> Corner {
   var piece = Corner { ..elbow(name, turn, reach), leeway: 20, may_flip: false }
-  (cos, sin) = (turn.to_radians().cos(), turn.to_radians().sin())
+  Point { x: cos, y: sin } = heading(turn)
   piece.outlines.push(Outline.at(-reach, 0).line_to(0, 0).line_to(reach * cos, reach * sin))
 
   // A mark on one arm shows whether the piece is reversed.
