@@ -1,4 +1,4 @@
-// The room that deep borders keep at corners, in the owner's own cases.
+// The room that deep borders keep at the corners of a frame, an L and a lens.
 import ornament { Border, Corner, Elastic, Outline, Step, decorate }
 import ./helpers/geometry { length_of }
 import ./helpers/patterns { block, blocks, cornered, rosette, snug }

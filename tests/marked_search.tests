@@ -1,5 +1,5 @@
-// Adds marks to the slow search. They all fall on whole distances, so it can follow the ticket's
-// words one unit of the path at a time.
+// Adds marks to the slow search. They all fall on whole distances, so it can follow the rules in
+// README.md and NOTES.md one unit of the path at a time.
 import ornament { Border, Mark, Options, Point, Problem, Tile }
 import random
 import ./helpers/geometry { is_near }
