@@ -1,8 +1,9 @@
-// The room that deep borders keep at the corners of a frame, an L and a lens.
+// The room that deep borders keep at the corners of frames and other simple shapes.
 import ornament { Border, Corner, Elastic, Outline, Step, decorate }
 import ./helpers/geometry { length_of }
-import ./helpers/patterns { block, blocks, cornered, rosette, snug }
-import ./helpers/readings { drawn_connectors, plain_parts }
+import ./helpers/paths { line }
+import ./helpers/patterns { block, blocks, cornered, loose, rosette, snug, thread }
+import ./helpers/readings { counts, drawn_connectors, plain_parts, problems }
 
 // Blocks that are 16 deep, and lie inside a frame or outside it.
 const inside = blocks("A", snug, 0, 16)
@@ -87,4 +88,20 @@ test "blocks inside a lens keep clear of each other, though its sides curve in" 
   for piece in border.pieces.filter(piece => piece.stretch == 0 and piece.role == :motif) {
     expect piece.outlines[0].points().all(p => axis.cross(p) < 0.01)
   }
+}
+
+test "beside a tiny spur, a side only keeps back by the spur's length and the depth" {
+  // The turn alone would call for 21.
+  border = decorate(line(194).line_to(189.2, 1.4), blocks("A", loose))
+  expect counts(border) == [13, 0] and problems(border) == [(1, :wrong_length)]
+  expect plain_parts(border) == "0:186-194 1:0-5"
+}
+
+test "beside a chamfer, each long side keeps back for its own turn" {
+  path = line(197).line_to(200, 3).line_to(200, 120)
+  border = decorate(path, blocks("A", thread(2, 0.5, 2), 0, 16))
+  expect counts(border) == [16, 0, 9] and problems(border) == [(1, :wrong_length)]
+
+  // That's 16 * tan(22.5 degrees), or about 6.63.
+  expect plain_parts(border) == "0:190.372583-197 1:0-4.242641 2:0-6.627417"
 }

@@ -2,8 +2,8 @@
 import ornament { Outline, Pattern, decorate }
 import ./helpers/geometry { is_at, is_near }
 import ./helpers/paths { line }
-import ./helpers/patterns { flag, flags }
-import ./helpers/readings { problems, rails_meet, spelled }
+import ./helpers/patterns { block, blocks, cornered, elbow, flag, flags, loose }
+import ./helpers/readings { counts, problems, rails_meet, spelled }
 
 fn capped(start_width: F64, end_width: F64) -> Pattern {
   Pattern { ..flags("A"), start_cap: flag("<", start_width), end_cap: flag(">", end_width) }
@@ -40,6 +40,15 @@ test "caps never overlap, and one that's left off is reported" {
   expect spelled(border) == "<_" and problems(border) == [(0, :wrong_length), (0, :no_room_for_cap)]
   expect is_at(border.reports[1].at, 19, 0)
   expect spelled(decorate(line(5), capped(8, 12))) == "_"
+}
+
+test "a cap gives way even to a corner piece that has to give way itself" {
+  pattern = cornered(blocks("A", loose), [elbow("L", 90, 9)])
+  with_caps = Pattern { ..pattern, start_cap: block("<", 12), end_cap: block(">", 12) }
+  border = decorate(line(20).line_to(20, 16), with_caps)
+  expect counts(border) == [1, 0] and border.pieces.all(piece => piece.role is not :cap | :corner)
+  expect problems(border)
+    == [(0, :no_room_for_cap), (1, :no_room_for_corner), (1, :wrong_length), (1, :no_room_for_cap)]
 }
 
 test "a closed path has no caps" {

@@ -2,7 +2,7 @@
 import ornament { Border, Mark, Options, Outline, Pattern, decorate }
 import ./helpers/geometry { is_near }
 import ./helpers/paths { line }
-import ./helpers/patterns { block, blocks, cornered, flag, loose, symmetric }
+import ./helpers/patterns { block, blocks, cornered, flag, loose, snug, symmetric }
 import ./helpers/readings { connectors, counts, problems, reading }
 
 const abc = cornered(blocks("ABC", loose))
@@ -153,6 +153,15 @@ test "a frame's other sides make up for a count, so that the sequence closes" {
   motifs = each(10..=15)
   border = decorate(frame, abc, marks: [Mark.count(100, 0, motifs)])
   expect counts(border)[0] == motifs and counts(border).sum() % 3 == 0 and border.reports.is_empty()
+}
+
+test "if they can't stretch that far, a side that has no count is plain" {
+  pattern = cornered(blocks("ABC", snug))
+  free = decorate(frame, pattern)
+  expect counts(free) == [14, 7, 14, 7] and free.reports.is_empty()
+
+  border = decorate(frame, pattern, marks: [Mark.count(100, 0, 13)])
+  expect counts(border) == [13, 0, 13, 7] and problems(border) == [(1, :breaks_sequence)]
 }
 
 test "if they all have counts that can't close it, a short one is plain" {

@@ -2,8 +2,8 @@
 import ornament { Elastic, Outline, Pattern, Step, decorate }
 import ./helpers/geometry { is_at }
 import ./helpers/paths { line }
-import ./helpers/patterns { elastic, flag, flags, rail }
-import ./helpers/readings { problems, rails_meet, spelled }
+import ./helpers/patterns { block, elastic, flag, flags, rail }
+import ./helpers/readings { counts, problems, rails_meet, spelled }
 
 test "connectors take up the slack, and motifs keep their width" {
   border = decorate(line(70), flags("ABC"))
@@ -46,6 +46,15 @@ test "rigid motifs alone fit a length that they divide, even if the quotient is 
   count = each(3, 7, 999)
   pattern = Pattern { steps: [Step { motif: :rigid(flag("A", 100.0 / F64(count))) }] }
   expect decorate(line(100), pattern).stretches[0].motif_count == count
+}
+
+test "but that fit has to be exact, and not just within the tolerance" {
+  pattern = Pattern { steps: [Step { motif: :rigid(block("A", 10)) }] }
+  exact = decorate(line(100), pattern)
+  expect counts(exact) == [10] and exact.reports.is_empty()
+
+  missed = decorate(line(each(99.999, 100.001)), pattern)
+  expect counts(missed) == [0] and problems(missed) == [(0, :wrong_length)]
 }
 
 test "a ring continues its sequence across the join" {

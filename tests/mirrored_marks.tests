@@ -2,7 +2,9 @@
 import ornament { Border, Mark, Outline, Pattern, Piece, decorate }
 import ./helpers/paths { line }
 import ./helpers/patterns { block, blocks, cornered, crest, elbow, flag, symmetric }
-import ./helpers/readings { connectors, lengths, plain_parts, problems, reading }
+import ./helpers/readings {
+  connectors, corner_pieces, flips, lengths, plain_parts, problems, reading,
+}
 
 const frame = Outline.rectangle(0, 0, 200, 120)
 
@@ -15,12 +17,6 @@ fn lopsided_corners() -> Pattern {
 fn drawn(pieces: [Piece]) -> List<Text> {
   pieces.flat_map(piece => piece.outlines.map(outline => outline.svg_path(6)))
 }
-
-fn corner_pieces(border: Border) -> List<Piece> {
-  border.pieces.filter(piece => piece.role == :corner)
-}
-
-fn flips(pieces: [Piece]) -> List<Bool> { pieces.filter_map(piece => piece.placement?.is_flipped) }
 
 test "off the midpoint, each stretch is mirrored about the middle of its own room" {
   border = decorate(line(140), blocks(), symmetric, [crest(56, 0)])

@@ -1,9 +1,9 @@
 // Notches, whose two sides leave their corner side by side, and may cross each other by a little.
-import ornament { Border, Elastic, Outline, Pattern, Point, Step, decorate }
+import ornament { Border, Corner, Elastic, Outline, Pattern, Point, Step, decorate }
 import random { Rng }
 import ./helpers/geometry { between, heading, overlap }
-import ./helpers/patterns { block, blocks, cornered, loose, rosette }
-import ./helpers/readings { counts, row_pieces }
+import ./helpers/patterns { block, blocks, cornered, elbow, loose, rosette }
+import ./helpers/readings { corner_pieces, counts, flips, problems, row_pieces }
 
 // The notch is at the start. Its sides cross if `lean` is positive.
 fn heart(lean: F64) -> Outline {
@@ -49,6 +49,12 @@ test "and blocks inside it run right up to the notch" {
 test "blocks on both sides of it keep clear of each other at a wider crossing" {
   border = decorate(heart(10), blocks("A", loose, -8, 8))
   expect border.reports.is_empty() and not sides_overlap(border)
+}
+
+test "and blocks that face away from it keep back until its sides have crossed" {
+  border = decorate(heart(10), blocks("A", loose, 0, 16))
+  expect counts(border) == [18, 18] and border.reports.is_empty()
+  expect rooms(border, 0).all(room => room.is_near(12, 0.5))
 }
 
 test "scallops that cross by a hair keep the room of those that touch" {
@@ -142,6 +148,15 @@ test "and a piece for any turn is the same way up as where they touch" (seed: In
   })
 
   expect axes[0].dot(axes[1]) > 0.99
+}
+
+test "but one for a set turn is flipped or left off, if they cross beyond its reach" {
+  (lean, may_flip) = (each(0.0, 10.0), each(false, true))
+  piece = Corner { ..elbow("V", -170, 3), may_flip }
+  border = decorate(heart(lean), cornered(blocks("A", loose, -8, 8), [piece]))
+  is_left_off = lean > 0.0 and not may_flip
+  expect problems(border).has((0, :no_corner_for_turn)) == is_left_off
+  expect flips(corner_pieces(border)) == if is_left_off { [] } else { [lean > 0.0] }
 }
 
 test "small scallops under a deep border keep no room on the side that faces away" {

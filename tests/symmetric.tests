@@ -1,11 +1,12 @@
 // Borders that are mirrored about each side's midpoint.
-import ornament { Border, Elastic, Outline, Pattern, Point, Step, Tile, decorate }
+import ornament { Border, Corner, Elastic, Options, Outline, Pattern, Point, Step, Tile, decorate }
 import ./helpers/geometry { heading, is_near }
 import ./helpers/paths { line }
 import ./helpers/patterns {
-  beads, cornered, elastic, elbow, flag, flags, rail, rosette, snug, symmetric, thread,
+  beads, blocks, cornered, elastic, elbow, flag, flags, loose, rail, rosette, snug, symmetric,
+  thread,
 }
-import ./helpers/readings { problems, spelled }
+import ./helpers/readings { corner_pieces, counts, flips, problems, spelled }
 
 // Like `flags`, but each motif is its own mirror image.
 fn bars(letters: Str) -> Pattern {
@@ -122,6 +123,14 @@ test "a whole frame is symmetric both ways, even with lopsided corner pieces" {
   border = decorate(Outline.rectangle(-70, -40, 140, 80), pattern, symmetric)
   expect border.reports.is_empty() and is_mirrored_about(border, 0)
   expect is_unchanged_by(border, p => Point { x: p.x, y: -p.y })
+}
+
+test "every other corner piece is mirrored, even if it may not be flipped" {
+  pattern = cornered(blocks("A", loose), [Corner { ..elbow("L", 90, 7), may_flip: false }])
+  is_symmetric = each(false, true)
+  border = decorate(Outline.rectangle(0, 0, 200, 120), pattern, Options { is_symmetric })
+  expect counts(border) == [13, 7, 13, 7] and border.reports.is_empty()
+  expect flips(corner_pieces(border)) == [false, is_symmetric, false, is_symmetric]
 }
 
 test "a ring is mirrored through its join" {

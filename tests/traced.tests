@@ -1,14 +1,12 @@
 // Traced paths, whose many points are each a little off the true line.
-import ornament { Border, Mark, Options, Outline, Point, decorate }
+import ornament { Mark, Options, Outline, Point, decorate }
 import random { Rng }
 import ./helpers/geometry { between, heading, is_near }
 import ./helpers/paths { subdivided }
 import ./helpers/patterns { blocks, cornered, loose }
-import ./helpers/readings { counts }
+import ./helpers/readings { corner_pieces, counts }
 
 const pattern = blocks("A", loose)
-
-fn corner_pieces(border: Border) -> Int { border.pieces.count(piece => piece.role == :corner) }
 
 fn rounded(p: Point) -> Point { Point { x: p.x.round_to(1), y: p.y.round_to(1) } }
 
@@ -20,7 +18,7 @@ test "a V that's drawn in steps keeps its corner" {
   }
 
   border = decorate(path, cornered(pattern), Options { tolerance: each(2.0, 3.0) })
-  expect counts(border) == [9, 9] and corner_pieces(border) == 1 and border.reports.is_empty()
+  expect counts(border) == [9, 9] and corner_pieces(border).size == 1 and border.reports.is_empty()
 }
 
 test "a rectangle whose points are rounded keeps its four, however it's turned" {
@@ -28,7 +26,7 @@ test "a rectangle whose points are rounded keeps its four, however it's turned" 
   path = subdivided(Outline.rectangle(0, 0, 200, 120), 0.1).map(p => rounded(p.rotate(axis)))
   border = decorate(path, cornered(pattern), Options { tolerance: 0.5 })
   expect counts(border) == [13, 7, 13, 7]
-  expect corner_pieces(border) == 4 and border.reports.is_empty()
+  expect corner_pieces(border).size == 4 and border.reports.is_empty()
 }
 
 test "a circle whose points are rounded gets none" {

@@ -94,3 +94,11 @@ fn is_on(p: Point, outline: Outline) -> Bool {
 
   false
 }
+
+pub fn corner_pieces(border: Border) -> List<Piece> {
+  border.pieces.filter(piece => piece.role == :corner)
+}
+
+pub fn flips(pieces: [Piece]) -> List<Bool> {
+  pieces.filter_map(piece => piece.placement?.is_flipped)
+}
