@@ -32,16 +32,16 @@ pub fn Cover.new(curves: [List<Line>], margin: F64) -> Cover {
 
   var lines = List<Line>(), leaves = List<Node>()
   for curve in curves {
-    for run in curve.chunks(lines_per_leaf) {
-      spine = Line { from: run[0].from, to: run[run.size - 1].to }.rightward()
+    for chunk in curve.chunks(lines_per_leaf) {
+      spine = Line { from: chunk[0].from, to: chunk[chunk.size - 1].to }.rightward()
       var bulge = 0.0
-      for line in run[1..] {
+      for line in chunk[1..] {
         bulge = max(bulge, distance_from_origin(spine.from - line.from, spine.to - line.from))
       }
 
       capsule = Capsule { spine, radius: margin + bulge }
-      leaves.push(Node { capsule, under: :lines(lines.size, lines.size + run.size) })
-      lines.extend(run)
+      leaves.push(Node { capsule, under: :lines(lines.size, lines.size + chunk.size) })
+      lines.extend(chunk)
     }
   }
 

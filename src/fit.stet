@@ -4,7 +4,7 @@
 // A length, in ticks. The limit is about where an F64 stops being able to tell two ticks apart.
 pub type Ticks = Int where 0 <= it <= 1 << 51
 
-// The lengths in ticks that a piece, or a run of pieces, may have.
+// The lengths in ticks that a piece, or a series of pieces, may have.
 pub data Span { least: i128, natural: i128, most: i128 } where 0 <= least <= natural <= most
 
 pub const no_span = Span { least: 0, natural: 0, most: 0 }

@@ -39,7 +39,7 @@ pub data Ends { start: End, end: End }
 type Joint { before: End, after: End }
 
 // All that the joints depend on.
-pub data Frame {
+pub data Joinery {
   legs: [Leg],
   is_closed: Bool,
   pattern: read Pattern,
@@ -86,13 +86,13 @@ pub fn Fitting.piece(self, stretch: Size, along: F64) -> Piece {
 //
 // Each joint first chooses as if it had its stretches to itself, and then again with the room that
 // its neighbors' first choices leave. It never takes more the second time, so no two overlap.
-pub fn Frame.ends(self) -> List<Ends> {
+pub fn Joinery.ends(self) -> List<Ends> {
   wishes = @ends_given(List.filled(@legs.size, (0.0, 0.0)))
   @ends_given(wishes.map(ends => (ends.start.covered, ends.end.covered)))
 }
 
 // `taken` says how much of each leg is wanted by its start, and by its end.
-fn Frame.ends_given(self, taken: [(F64, F64)]) -> List<Ends> {
+fn Joinery.ends_given(self, taken: [(F64, F64)]) -> List<Ends> {
   leaving = List.filled_by(@legs.size, i => @arm(i, false, taken[i].1))
   arriving = List.filled_by(@legs.size, i => @arm(i, true, taken[i].0))
   var ends = List.filled_by(@legs.size, i => Ends {
@@ -122,7 +122,7 @@ fn cap_at(stop: Stop, for_tip: Tile?) -> Tile? {
   }
 }
 
-fn Frame.corner_joint(self, before: Arm, after: Arm, is_reversed: Bool) -> Joint {
+fn Joinery.corner_joint(self, before: Arm, after: Arm, is_reversed: Bool) -> Joint {
   turn = @turn(before, after)
   mitered = @mitered_joint(before, after, turn)
   if @pattern.corners.is_empty() { return mitered }
@@ -153,7 +153,7 @@ fn Joint.reported(self, problem: Problem) -> Joint {
   Joint { before: @before, after: End { ..@after, problem } }
 }
 
-fn Frame.end_at(self, use: CornerUse, arm: Arm, mitered: End) -> End {
+fn Joinery.end_at(self, use: CornerUse, arm: Arm, mitered: End) -> End {
   reach = use.corner.reach
   covered = arm.cover(reach)
   section = arm.section(covered)
@@ -179,7 +179,7 @@ fn Frame.end_at(self, use: CornerUse, arm: Arm, mitered: End) -> End {
 }
 
 // However much the other end wants, each is entitled to half. The extra tick is for rounding.
-fn Frame.arm(self, leg: Size, is_arriving: Bool, taken: F64) -> Arm {
+fn Joinery.arm(self, leg: Size, is_arriving: Bool, taken: F64) -> Arm {
   length = @legs[leg].track.length()
   room = max(length - taken, length / 2.0) + @options.tick()
   Arm { track: @legs[leg].track, is_arriving, room }
@@ -268,7 +268,7 @@ fn CornerUse.reversed_placement(self) -> Placement {
   Placement { origin, degrees: degrees + turn - 180.0, is_flipped: not is_flipped }
 }
 
-fn Frame.mitered_joint(self, before: Arm, after: Arm, turn: Turn) -> Joint {
+fn Joinery.mitered_joint(self, before: Arm, after: Arm, turn: Turn) -> Joint {
   end = End {
     clear: @clearance(before, after, turn),
     edge: miter_of_turn(after.point(0), before.heading(), turn.degrees),
@@ -280,7 +280,7 @@ fn Frame.mitered_joint(self, before: Arm, after: Arm, turn: Turn) -> Joint {
 
 // At a cusp, flattening, rounding or a shaky hand may have swapped the two headings, so the inside
 // is found where the arms part. The turn can then be over 180 degrees.
-fn Frame.turn(self, before: Arm, after: Arm) -> Turn {
+fn Joinery.turn(self, before: Arm, after: Arm) -> Turn {
   degrees = turn_between(before.heading(), after.heading())
   if degrees.abs() <= 90.0 {
     // A notch whose tip is a little round may only make part of its turn at the corner itself.
@@ -304,7 +304,7 @@ fn Frame.turn(self, before: Arm, after: Arm) -> Turn {
 
 // Follows two arms on from where they first part, until they're too far apart to be a notch's.
 // The turn is the one that they make after their last crossing.
-fn Frame.parting(self, before: Arm, after: Arm, start: F64) -> Turn {
+fn Joinery.parting(self, before: Arm, after: Arm, start: F64) -> Turn {
   var turn = Turn { degrees: turn_at(before, after, start) }
   if before.track.is_straight() and after.track.is_straight() { return turn }
 
@@ -353,7 +353,7 @@ fn gap_at(before: Arm, after: Arm, away: F64) -> F64 {
 
 // Returns how far the sides keep back from the corner at which a leg starts, whatever piece it has,
 // and the border's depth inside that turn.
-pub fn Frame.room_at(self, leg: Size) -> (F64, F64) {
+pub fn Joinery.room_at(self, leg: Size) -> (F64, F64) {
   (before, after) = (@arm((leg + @legs.size - 1) % @legs.size, true, 0), @arm(leg, false, 0))
   turn = @turn(before, after)
   (@clearance(before, after, turn), @inside(before, after, turn.degrees).abs())
@@ -361,7 +361,7 @@ pub fn Frame.room_at(self, leg: Size) -> (F64, F64) {
 
 // Returns how far the border reaches on the inside of a corner. A marked corner may have no turn of
 // its own, and then the inside is that of the curve which it's on.
-fn Frame.inside(self, before: Arm, after: Arm, turn: F64) -> F64 {
+fn Joinery.inside(self, before: Arm, after: Arm, turn: F64) -> F64 {
   away = @options.tolerance
   bend = if turn.abs() > no_turn {
     turn
@@ -374,7 +374,7 @@ fn Frame.inside(self, before: Arm, after: Arm, turn: F64) -> F64 {
 
 // Returns how far from a corner two bands stop overlapping on the inside of its turn. For straight
 // arms, that's depth * tan(turn / 2). But curves may close in or draw apart, so this searches.
-fn Frame.clearance(self, before: Arm, after: Arm, turn: Turn) -> F64 {
+fn Joinery.clearance(self, before: Arm, after: Arm, turn: Turn) -> F64 {
   Turn { degrees, crossing, crossed_by } = turn
   inside = @inside(before, after, degrees)
 

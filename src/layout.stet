@@ -33,7 +33,7 @@ type Job {
 //
 // The two stretches beside a mark on the mirror have the same course, and so the same row or none.
 // The second `is_twin`, and only draws that row's reflection.
-type Side { course: Course, run: read Run, mirror: F64, is_twin: Bool = false }
+type Draft { course: Course, run: read Run, mirror: F64, is_twin: Bool = false }
   // A run's count is never lost or swapped for its twin's.
   claim if @run.count is some(motifs) { @course.count == motifs or @course.count == 0 }
 
@@ -63,9 +63,9 @@ fn Job.best_border(self, runs: [Run], is_closed: Bool) -> Border {
 }
 
 fn Job.border(self, runs: [Run], is_closed: Bool) -> Border {
-  sides = @sides(runs, is_closed)
+  drafts = @drafts(runs, is_closed)
   var border = Border { pieces: [], stretches: [], reports: [] }
-  for i, row in @choose_rows(sides, is_closed) { @add_stretch(edit border, sides[i], row) }
+  for i, row in @choose_rows(drafts, is_closed) { @add_stretch(edit border, drafts[i], row) }
   border
 }
 
@@ -89,18 +89,18 @@ fn Job.new(pattern: Pattern, options: Options, runs: [Run]) -> Job {
   Job { pattern, options, parts, symmetric_parts, mirrors_plain }
 }
 
-fn Job.sides(self, runs: [Run], is_closed: Bool) -> List<Side> {
-  var sides = runs.map(run => @side(run))
-  if not @options.is_symmetric { return sides }
+fn Job.drafts(self, runs: [Run], is_closed: Bool) -> List<Draft> {
+  var drafts = runs.map(run => @draft(run))
+  if not @options.is_symmetric { return drafts }
 
   for i in 0..runs.size - (if is_closed { 0 } else { 1 }) {
     next = (i + 1) % runs.size
     course = @shared_course(runs[i], runs[next]) else continue
-    sides[i] = Side { course, run: runs[i], mirror: F64.infinity() }
-    sides[next] = Side { course, run: runs[next], mirror: -F64.infinity(), is_twin: true }
+    drafts[i] = Draft { course, run: runs[i], mirror: F64.infinity() }
+    drafts[next] = Draft { course, run: runs[next], mirror: -F64.infinity(), is_twin: true }
   }
 
-  sides
+  drafts
 }
 
 // Returns none unless two runs are all of a side, and the mark between them is on its midpoint.
@@ -125,7 +125,7 @@ fn shared_count(first: Int?, second: Int?) -> Int? {
   first else second
 }
 
-fn Job.side(self, run: Run) -> Side {
+fn Job.draft(self, run: Run) -> Draft {
   (track, start, end) = (run.leg.track, run.start, run.end)
 
   // A symmetric row is centered on the stretch, even if its two ends take different amounts. But
@@ -136,29 +136,29 @@ fn Job.side(self, run: Run) -> Side {
 
   // On a short stretch, the two ends may leave no room at all.
   course = Course { track, from, to: max(from, to), options: @options, count: run.count }
-  Side { course, run, mirror: (if is_centered { track.length() } else { from + to }) / 2.0 }
+  Draft { course, run, mirror: (if is_centered { track.length() } else { from + to }) / 2.0 }
 }
 
-// Returns each side's row, or none if it's to be plain.
-fn Job.choose_rows(self, sides: [Side], is_closed: Bool) -> List<Row?> {
-  spec is_chained = not sides[0].course.track.is_ring and not @options.is_symmetric
+// Returns each stretch's row, or none if it's to be plain.
+fn Job.choose_rows(self, drafts: [Draft], is_closed: Bool) -> List<Row?> {
+  spec is_chained = not drafts[0].course.track.is_ring and not @options.is_symmetric
 
-  claim result.size == sides.size
+  claim result.size == drafts.size
   claim every i, choice in result {
-    if choice is some(row) and @space(sides[i]) returns space { @suits(sides[i], space, row) }
+    if choice is some(row) and @space(drafts[i]) returns space { @suits(drafts[i], space, row) }
   }
 
-  // A decorated side that has a count holds exactly that many motifs, on a curve too.
+  // A decorated stretch that has a count holds exactly that many motifs, on a curve too.
   claim every i, choice in result {
-    if choice is some(row) and sides[i].run.count is some(motifs) {
-      halves_held(row) * sides[i].times_drawn() == 2 * motifs
+    if choice is some(row) and drafts[i].run.count is some(motifs) {
+      halves_held(row) * drafts[i].times_drawn() == 2 * motifs
     }
   }
 
-  // A side that doesn't depend on its neighbors is only plain if no row suits it.
+  // A stretch that doesn't depend on its neighbors is only plain if no row suits it.
   claim every i, choice in result {
-    if choice is none and not is_chained and @space(sides[i]) returns space {
-      @rules_out(sides[i], space)
+    if choice is none and not is_chained and @space(drafts[i]) returns space {
+      @rules_out(drafts[i], space)
     }
   }
 
@@ -167,55 +167,55 @@ fn Job.choose_rows(self, sides: [Side], is_closed: Bool) -> List<Row?> {
   }
 
   claim if is_chained and is_closed { continues(result[result.size - 1], result[0]) }
-  claim if is_chained and @links(sides, is_closed) returns found {
+  claim if is_chained and @links(drafts, is_closed) returns found {
     leaves_least_plain(found, result, @parts.size, is_closed)
   }
 
-  links = @links(sides, is_closed)
-  if sides[0].course.track.is_ring or @options.is_symmetric {
+  links = @links(drafts, is_closed)
+  if drafts[0].course.track.is_ring or @options.is_symmetric {
     return links.map(link => link.fits.first()?.row)
   }
 
   chain(links, @parts.size, is_closed)
 }
 
-// Lists the rows on offer for each side. A curve's leave out some that couldn't be chosen.
-fn Job.links(self, sides: [Side], is_closed: Bool) -> List<Link> {
-  spaces = sides.map(side => @space(side))
-  is_chained = not sides[0].course.track.is_ring and not @options.is_symmetric
-  is_own_neighbor = is_closed and sides.size == 1
+// Lists the rows on offer for each stretch. A curve's leave out some that couldn't be chosen.
+fn Job.links(self, drafts: [Draft], is_closed: Bool) -> List<Link> {
+  spaces = drafts.map(draft => @space(draft))
+  is_chained = not drafts[0].course.track.is_ring and not @options.is_symmetric
+  is_own_neighbor = is_closed and drafts.size == 1
   if is_chained and not is_own_neighbor and spaces.any(space => space.curve is not none) {
-    return @reachable_links(sides, spaces, is_closed)
+    return @reachable_links(drafts, spaces, is_closed)
   }
 
   wanted: Wanted = if is_own_neighbor { :closing } else { :all }
-  List.filled_by(sides.size, i => Link {
+  List.filled_by(drafts.size, i => Link {
     room: spaces[i].room,
-    fits: @fits(sides[i], spaces[i], i == 0 and not is_closed, wanted),
+    fits: @fits(drafts[i], spaces[i], i == 0 and not is_closed, wanted),
   })
 }
 
 // Follows the sequence from its first motif, and only tries the rows that start where it can get
-// to. If it gets through with no overlaps or skips, and decorates every side that any row fits,
+// to. If it gets through with no overlaps or skips, and decorates every stretch that any row fits,
 // then no other route is better. Otherwise the rest of the rows are tried as well.
-fn Job.reachable_links(self, sides: [Side], spaces: [Space], is_closed: Bool) -> List<Link> {
-  require spaces.size == sides.size
+fn Job.reachable_links(self, drafts: [Draft], spaces: [Space], is_closed: Bool) -> List<Link> {
+  require spaces.size == drafts.size
 
-  claim result.size == sides.size
+  claim result.size == drafts.size
   claim every i, link in result {
-    every fit in link.fits { @suits(sides[i], spaces[i], fit.row) }
+    every fit in link.fits { @suits(drafts[i], spaces[i], fit.row) }
   }
 
   var links = List<Link>(), untried = List<Wanted?>(), reached: Set<Size> = Set.of([0])
-  for i, side in sides {
+  for i, draft in drafts {
     (space, is_opening) = (spaces[i], i == 0 and not is_closed)
-    var fits = @fits(side, space, is_opening, :starting_at(copy reached))
+    var fits = @fits(draft, space, is_opening, :starting_at(copy reached))
     var rest: Wanted? = if space.curve is none { none } else { :not_starting_at(reached) }
     if fits.is_empty() and rest.take() is some(wanted) {
-      fits = @fits(side, space, is_opening, wanted)
+      fits = @fits(draft, space, is_opening, wanted)
     }
 
-    // After a side that has to be plain, the sequence resumes where it stopped.
+    // After a stretch that has to be plain, the sequence resumes where it stopped.
     if not fits.is_empty() {
       onward = fits.filter(fit => reached.has(fit.row.first) and not fit.overlaps)
       reached = Set.of(onward.map(fit => fit.row.last()))
@@ -228,9 +228,9 @@ fn Job.reachable_links(self, sides: [Side], spaces: [Space], is_closed: Bool) ->
   gets_through = if is_closed { reached.has(0) } else { not reached.is_empty() }
   if gets_through { return links }
 
-  List.filled_by(sides.size, i => {
+  List.filled_by(drafts.size, i => {
     wanted = untried[i] else return links[i]
-    others = @fits(sides[i], spaces[i], i == 0 and not is_closed, wanted)
+    others = @fits(drafts[i], spaces[i], i == 0 and not is_closed, wanted)
 
     // Their order settles ties.
     Link { room: spaces[i].room, fits: (links[i].fits + others).sorted_by(fit => fit.row.first) }
@@ -238,14 +238,15 @@ fn Job.reachable_links(self, sides: [Side], spaces: [Space], is_closed: Bool) ->
 }
 
 // A stretch shows its row and then that row's reflection, unless a twin does so.
-spec fn Side.times_drawn(self) -> Int {
+spec fn Draft.times_drawn(self) -> Int {
   if @course.options.is_symmetric and @course.twin is none { 2 } else { 1 }
 }
 
-// Says whether a row is of the kind that a side needs, and fills it. Curves are left to the tests.
-spec fn Job.suits(self, side: Side, space: Space, row: Row) -> Bool {
-  is_ring = side.course.track.is_ring
-  is_right_kind = if side.course.twin is not none {
+// Says whether a row is of the kind that a stretch needs, and fills it. Curves are left to the
+// tests.
+spec fn Job.suits(self, draft: Draft, space: Space, row: Row) -> Bool {
+  is_ring = draft.course.track.is_ring
+  is_right_kind = if draft.course.twin is not none {
     space.is_running(row, true)
   } else if @symmetric_parts is some(symmetric) {
     space.is_half(row, symmetric, is_ring)
@@ -258,30 +259,30 @@ spec fn Job.suits(self, side: Side, space: Space, row: Row) -> Bool {
   is_right_kind and space.meets_quota(row) and (space.curve is not none or space.is_filled_by(row))
 }
 
-spec fn Job.rules_out(self, side: Side, space: Space) -> Bool {
-  space.curve is not none or every row: Row { not @suits(side, space, row) }
+spec fn Job.rules_out(self, draft: Draft, space: Space) -> Bool {
+  space.curve is not none or every row: Row { not @suits(draft, space, row) }
 }
 
-// Lists the rows that would fill a side. If it doesn't depend on its neighbors, that's just the
+// Lists the rows that would fill a stretch. If it doesn't depend on its neighbors, that's just the
 // best.
 fn Job.fits(
   self,
-  side: Side,
+  draft: Draft,
   space: Space,
   is_opening: Bool = false,
   wanted: Wanted = :all,
 ) -> List<Fit> {
-  claim every fit in result { @suits(side, space, fit.row) }
+  claim every fit in result { @suits(draft, space, fit.row) }
   claim if result.size == 0
-      and (not is_opening or @symmetric_parts is not none or side.course.track.is_ring) {
-    @rules_out(side, space)
+      and (not is_opening or @symmetric_parts is not none or draft.course.track.is_ring) {
+    @rules_out(draft, space)
   }
 
-  best = if side.course.twin is not none {
+  best = if draft.course.twin is not none {
     space.leading_fit()
   } else if @symmetric_parts is some(symmetric) {
-    space.mirrored_fit(symmetric, side.course.track.is_ring)
-  } else if side.course.track.is_ring {
+    space.mirrored_fit(symmetric, draft.course.track.is_ring)
+  } else if draft.course.track.is_ring {
     space.ring_fit()
   } else {
     return space.running_fits(is_opening, wanted)
@@ -290,31 +291,31 @@ fn Job.fits(
   if best is some(fit) { [fit] } else { [] }
 }
 
-fn Job.space(self, side: Side) -> Space { spacing.space(@parts, side.course) }
+fn Job.space(self, draft: Draft) -> Space { spacing.space(@parts, draft.course) }
 
-fn Job.why_plain(self, side: Side) -> Problem {
-  claim if result != :breaks_sequence and @space(side) returns space { @rules_out(side, space) }
-  claim if result == :breaks_sequence and @space(side) returns space {
-    any row: Row { @suits(side, space, row) }
+fn Job.why_plain(self, draft: Draft) -> Problem {
+  claim if result != :breaks_sequence and @space(draft) returns space { @rules_out(draft, space) }
+  claim if result == :breaks_sequence and @space(draft) returns space {
+    any row: Row { @suits(draft, space, row) }
   }
 
-  if @fits(side, @space(side), wanted: :any_one).first() is some(fit) {
-    prove @suits(side, @space(side), fit.row)
+  if @fits(draft, @space(draft), wanted: :any_one).first() is some(fit) {
+    prove @suits(draft, @space(draft), fit.row)
     return :breaks_sequence
   }
 
-  straightened = spacing.straightened(@parts, side.course)
-  if not @fits(side, straightened).is_empty() { return :too_curved }
-  if side.course.count is none { :wrong_length } else { :wrong_count }
+  straightened = spacing.straightened(@parts, draft.course)
+  if not @fits(draft, straightened).is_empty() { return :too_curved }
+  if draft.course.count is none { :wrong_length } else { :wrong_count }
 }
 
-fn Job.add_stretch(self, edit border: Border, side: Side, choice: Row?) {
-  Run { leg, start, end, .. } = side.run
+fn Job.add_stretch(self, edit border: Border, draft: Draft, choice: Row?) {
+  Run { leg, start, end, .. } = draft.run
   (track, stretch, length) = (leg.track, border.stretches.size, leg.track.length())
-  why_plain = if choice is none { @why_plain(side) } else { none }
-  border.reports.append(side.run.reports(stretch, why_plain))
+  why_plain = if choice is none { @why_plain(draft) } else { none }
+  border.reports.append(draft.run.reports(stretch, why_plain))
 
-  spots = @spots(side, choice)
+  spots = @spots(draft, choice)
   motif_count = spots.count(spot => spot.role == :motif)
   strip = Strip {
     track,
@@ -335,26 +336,26 @@ fn Job.add_stretch(self, edit border: Border, side: Side, choice: Row?) {
   })
 }
 
-fn Job.spots(self, side: Side, choice: Row?) -> List<Spot> {
-  course = side.course
-  (from, to) = if side.is_twin {
+fn Job.spots(self, draft: Draft, choice: Row?) -> List<Spot> {
+  course = draft.course
+  (from, to) = if draft.is_twin {
     (course.reflect(course.to), course.reflect(course.from))
   } else {
     (course.from, course.to)
   }
 
-  Run { leg, start, end, .. } = side.run
+  Run { leg, start, end, .. } = draft.run
   (first, last) = (start.covered, leg.track.length() - end.covered)
-  row = choice else return @plain_spots(side, first, last, start.is_askew or end.is_askew)
+  row = choice else return @plain_spots(draft, first, last, start.is_askew or end.is_askew)
 
-  @plain_spots(side, first, from, start.is_askew)
-    + @row_spots(side, row)
-    + @plain_spots(side, to, last, end.is_askew)
+  @plain_spots(draft, first, from, start.is_askew)
+    + @row_spots(draft, row)
+    + @plain_spots(draft, to, last, end.is_askew)
 }
 
-fn Job.plain_spots(self, side: Side, from: F64, to: F64, is_askew: Bool) -> List<Spot> {
+fn Job.plain_spots(self, draft: Draft, from: F64, to: F64, is_askew: Bool) -> List<Spot> {
   // A gap of less than a tick is only rounding, and gets nothing unless it has an edge to reach.
-  (mirror, tick) = (side.mirror, @options.tick())
+  (mirror, tick) = (draft.mirror, @options.tick())
   if to - from < tick {
     return if is_askew { [@plain_spot(mirror, from, max(from, to))] } else { [] }
   }
@@ -371,10 +372,10 @@ fn Job.plain_spot(self, mirror: F64, from: F64, to: F64) -> Spot {
   Spot { tile: @pattern.plain, role: :plain, is_rigid: false, slot }
 }
 
-fn Job.row_spots(self, side: Side, row: Row) -> List<Spot> {
-  course = side.course
+fn Job.row_spots(self, draft: Draft, row: Row) -> List<Spot> {
+  course = draft.course
   var spots = List<Spot>(), reflections = List<Spot>()
-  for berth in @berths(side, row) {
+  for berth in @berths(draft, row) {
     part = @parts[row.part(berth.at)] else continue
 
     // A halved part gets its other half back, beyond the mirror.
@@ -392,7 +393,7 @@ fn Job.row_spots(self, side: Side, row: Row) -> List<Spot> {
   }
 
   if course.twin is none { return spots + reflections.reversed() }
-  if side.is_twin { reflections.reversed() } else { spots }
+  if draft.is_twin { reflections.reversed() } else { spots }
 }
 
 fn spot(part: Part, slot: Slot, overhang: Overhang) -> Spot {
@@ -404,15 +405,15 @@ fn overhang(post: Post?, half: Half, slot: Slot) -> Overhang {
   Overhang { before: slot.from - landed.start(half), after: landed.end(half) - slot.to }
 }
 
-fn Job.berths(self, side: Side, row: Row) -> List<Berth> {
-  space = @space(side)
+fn Job.berths(self, draft: Draft, row: Row) -> List<Berth> {
+  space = @space(draft)
   if space.curve is some(curve) { return curve.berths(space.cycle, row) }
 
-  var seams: List<F64> = [side.course.from], ticks = 0
+  var seams: List<F64> = [draft.course.from], ticks = 0
   for length in space.lengths(row) {
     ticks += length
     fraction = F64(ticks) / F64(space.room)
-    seams.push(side.course.from * (1.0 - fraction) + side.course.row_end() * fraction)
+    seams.push(draft.course.from * (1.0 - fraction) + draft.course.row_end() * fraction)
   }
 
   List.filled_by(row.size, at => Berth { at, slot: Slot { from: seams[at], to: seams[at + 1] } })

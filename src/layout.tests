@@ -24,11 +24,11 @@ test "leaving rows untried on a curve changes nothing that's chosen" (seed: Int,
 
   runs = runs_along(Outline { ..arc, is_closed }, pattern, Options {}, marks)
   job = Job(pattern, Options {}, runs)
-  sides = job.sides(runs, is_closed)
-  all_rows = List.filled_by(sides.size, i => {
-    space = job.space(sides[i])
+  drafts = job.drafts(runs, is_closed)
+  all_rows = List.filled_by(drafts.size, i => {
+    space = job.space(drafts[i])
     Link { room: space.room, fits: space.running_fits(i == 0 and not is_closed) }
   })
 
-  expect job.choose_rows(sides, is_closed) == chain(all_rows, job.parts.size, is_closed)
+  expect job.choose_rows(drafts, is_closed) == chain(all_rows, job.parts.size, is_closed)
 }

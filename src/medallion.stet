@@ -23,8 +23,8 @@ type Seat { tile: read Tile, placement: Placement, center: F64, from: F64, to: F
 // A place on the trail at which one run may end, and another begin.
 type Junction { along: F64, stop: Stop, arrival: End, departure: End }
 
-// Sets each medallion that has room, and returns where the others landed.
-pub fn Setter.set(self, medallions: [Medallion], edit runs: List<Run>) -> List<F64> {
+// Divides the runs at each medallion that has room, and returns where the others landed.
+pub fn Setter.divide_runs(self, medallions: [Medallion], edit runs: List<Run>) -> List<F64> {
   if medallions.is_empty() { return [] }
 
   starts = runs.map(run => run.leg.from)
@@ -151,7 +151,7 @@ fn Seat.end_at(self, x: F64, covered: F64) -> End {
 }
 
 // Gives each medallion that was left out to the run that's nearest along the trail.
-pub fn Setter.note(self, edit runs: List<Run>, left_out: [F64]) {
+pub fn Setter.assign_left_out(self, edit runs: List<Run>, left_out: [F64]) {
   (starts, tolerance) = (runs.map(run => run.leg.from), @options.tolerance)
   for center in left_out {
     // Where two runs meet, this finds the one that leaves.

@@ -1,6 +1,6 @@
 // Decides where the stretches are, and how their ends are finished, before any row is fitted.
 import ./count { Count, assign_counts }
-import ./joint { Frame }
+import ./joint { Joinery }
 import ./landing { land }
 import ./leg { Opening, legs_of }
 import ./mark { Mark }
@@ -35,7 +35,7 @@ pub fn runs_along(path: Outline, pattern: Pattern, options: Options, marks: [Mar
   legs = legs_of(trail, openings, depth.greatest(), options)
   if legs.is_empty() { fail InvalidInput.no_path_left }
 
-  ends = Frame { legs, is_closed, pattern, depth, options }.ends()
+  ends = Joinery { legs, is_closed, pattern, depth, options }.ends()
   var runs = runs_of(legs, ends)
   if not openings.is_empty() {
     // A corner that was only marked leaves no trace if it has vanished.
@@ -45,13 +45,13 @@ pub fn runs_along(path: Outline, pattern: Pattern, options: Options, marks: [Mar
     }
 
     uncut = legs_of(trail, [], depth.greatest(), options)
-    keep_apart(edit runs, Frame { legs: uncut, is_closed, pattern, depth, options }, trail)
+    keep_apart(edit runs, Joinery { legs: uncut, is_closed, pattern, depth, options }, trail)
   }
 
   setter = Setter { trail, depth: depth.greatest(), options }
-  left_out = setter.set(medallions, edit runs)
+  left_out = setter.divide_runs(medallions, edit runs)
   begin_at_start(edit runs, trail, tolerance)
-  setter.note(edit runs, left_out)
+  setter.assign_left_out(edit runs, left_out)
   assign_counts(edit runs, counts, trail, options)
   runs
 }

@@ -1,13 +1,13 @@
 // Finds the rows of whole pieces that fill one stretch.
 //
 // A pattern is a cycle of parts, in which the even ones are connectors and the odd ones are motifs.
-// Part 0 is the connector that leads to the first motif.
+// Part 0 is the connector that leads to the first motif. Once round the cycle is a lap.
 part row_terms, proofs/laps
 
 import ./fit { Laps, Span, Ticks, any_laps, can_fill, count_laps, no_span, off_by, share, total }
 import ./strand { Curve }
 
-// A run of consecutive parts, which may go round the cycle many times. For a symmetric stretch it's
+// A series of parts, which may go round the cycle many times. For a symmetric stretch it's
 // the first half, and a part that the mirror passes through is halved.
 pub data Row {
   period: Size,
@@ -181,10 +181,11 @@ pub fn Space.leading_fit(self) -> Fit? {
   @running_fits(true).min_by(fit => (fit.overlaps, fit.misfit))
 }
 
-// Lists the spans of the runs that begin at one part, by their size, up to a lap and one more part.
+// Lists the span of each series that begins at one part, by its size, up to a lap and one more
+// part.
 fn Space.running_totals(self, first: Size) -> List<Span> {
   claim result.size == @cycle.size + 2
-  claim every size, span in result { is_run(span, @cycle, first, size) }
+  claim every size, span in result { is_series(span, @cycle, first, size) }
 
   var totals: List<Span> = [no_span]
   for at in 0..@cycle.size + 1 {

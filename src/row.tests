@@ -19,8 +19,8 @@ expect space(45).running_fits(is_opening: true).map(fit => fit.row.first) == [0]
 
 test "a connector alone isn't a row" { expect lengths_of_fits(5).is_empty() }
 
-test "a ring holds whole runs of the sequence" {
-  fit = space(84).ring_fit() else panic("two runs fit")
+test "a ring holds whole laps of the sequence" {
+  fit = space(84).ring_fit() else panic("two laps fit")
   expect space(84).lengths(fit.row) == [10, 6, 20, 6, 10, 6, 20, 6] and fit.misfit == 4
   expect space(55).ring_fit() is none
 }
@@ -41,7 +41,7 @@ test "which may be none" {
   expect loose_space(each(0, 5, 16, 1 << 64)).running_fits().is_empty()
 }
 
-test "a ring's quota has to be whole runs of the sequence" {
+test "a ring's quota has to be whole laps of the sequence" {
   expect loose_space(8).ring_fit()?.row.size == 8 and loose_space(6).ring_fit() is none
 }
 

@@ -13,9 +13,9 @@ spec fn measured(span: Span, measure: Measure) -> Int {
 }
 
 // Adds up `size` parts of a cycle, one at a time.
-spec fn run_length(cycle: [Span], first: Int, size: Int, measure: Measure) -> Int {
+spec fn series_length(cycle: [Span], first: Int, size: Int, measure: Measure) -> Int {
   if size <= 0 or first < 0 or cycle.size == 0 { return 0 }
-  run_length(cycle, first, size - 1, measure)
+  series_length(cycle, first, size - 1, measure)
     + measured(cycle[(first + size - 1) % cycle.size], measure)
 }
 
@@ -27,7 +27,7 @@ spec fn cut_off(cycle: [Span], at: Int, measure: Measure) -> Int {
 }
 
 spec fn row_length(cycle: [Span], row: Row, measure: Measure) -> Int {
-  run_length(cycle, row.first, row.size, measure)
+  series_length(cycle, row.first, row.size, measure)
     - (if row.halves_first { cut_off(cycle, row.first, measure) } else { 0 })
     - (if row.halves_last { cut_off(cycle, row.first + row.size - 1, measure) } else { 0 })
 }

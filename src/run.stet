@@ -1,6 +1,6 @@
 // A run is a stretch that's ready for its row: a leg whose ends have been finished.
 import ./border { Problem, Report }
-import ./joint { End, Ends, Frame }
+import ./joint { End, Ends, Joinery }
 import ./leg { Leg }
 import ./plane { Point }
 import ./trail { Trail }
@@ -44,8 +44,8 @@ type Extent { run: Size, near: F64, far: F64 }
 
 // The room that a corner needs may reach beyond an opening, or the corner may have vanished in a
 // narrow one. The runs on its two sides then still have to keep clear of each other. `whole` is the
-// frame without any openings.
-pub fn keep_apart(edit runs: List<Run>, whole: Frame, trail: Trail) {
+// path without any openings.
+pub fn keep_apart(edit runs: List<Run>, whole: Joinery, trail: Trail) {
   starts = whole.legs.map(side => side.from)
   var leaving = List.filled(starts.size, List<Extent>()), arriving = copy leaving
   for i, run in runs {

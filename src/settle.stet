@@ -70,9 +70,9 @@ fn even_out(
 
   var evened: List<Post> = [posts[0]], from = 0
   for to in pins + [gaps.size] {
-    (run, between) = (posts[from..=to], gaps[from..to])
-    even = spread(course, run, between)
-    near = nearest_between(course, even, between, run, run)
+    (pinned, between) = (posts[from..=to], gaps[from..to])
+    even = spread(course, pinned, between)
+    near = nearest_between(course, even, between, pinned, pinned)
     evened.extend(even_out(course, even, between, near, rounds - 1)[1..])
     from = to
   }

@@ -45,7 +45,7 @@ test "the rest of the row shares that move evenly" {
   lengths = drawn(settled(course_on(track, true), 45))
 
   // The bend is under the 19th motif.
-  for run in [lengths[..16], lengths[22..]] {
-    expect run.all(length => length.is_near(run[0], 1e-3))
+  for series in [lengths[..16], lengths[22..]] {
+    expect series.all(length => length.is_near(series[0], 1e-3))
   }
 }

@@ -9,17 +9,17 @@ import ./plane { Point, distance, distance_from_origin, is_turn_of }
 // ends. Those wobble too, so the wobble has to be well under half of this.
 const straightness = 0.5
 
-// Wobble can hardly tilt a line that's this many tolerances long, so no side is followed further.
-const long_side = 12
+// Wobble can hardly tilt a line that's this many tolerances long, so no flank is followed further.
+const long_flank = 12
 
 // Over this many tolerances each way, a bend whose radius is three turns by just under 25 degrees.
 const close_up = 1.2
 
-// Small edges only get a dot every this many tolerances, so a side has few, however dense it is.
+// Small edges only get a dot every this many tolerances, so a flank has few, however dense it is.
 const dot_spacing = 0.5
 
 // A scribble could go on for any number of dots without getting anywhere.
-const max_dots = 4 * long_side
+const max_dots = 4 * long_flank
 
 // It takes this many swerves to make a zigzag. One is only where a bend leads into the next.
 const zigzag = 2
@@ -37,13 +37,13 @@ type Dot { point: Point, arriving: Point?, leaving: Point? }
 // A path's joints, thinned out. Each dot also stands for the joints just after it.
 type Sketch { dots: List<Dot>, is_closed: Bool, tolerance: F64 }
 
-// The path on one side of a joint. From the joint's dot, `step` leads backward or forward.
-type Side { sketch: read Sketch, joint: Point, dot: Size, step: Int }
+// The path just before or after a joint. From the joint's dot, `step` leads backward or forward.
+type Flank { sketch: read Sketch, joint: Point, dot: Size, step: Int }
 
 // Says whether an edge is so short and so flat that it could be wobble.
 pub fn is_small(edge: Edge, tolerance: F64) -> Bool {
   (from, to) = (edge.from, edge.segment.end())
-  if distance(from, to) >= F64(long_side) * tolerance { return false }
+  if distance(from, to) >= F64(long_flank) * tolerance { return false }
   :curve(a, b, _) = edge.segment else return true
   are_within(tolerance, [a, b], from, to)
 }
@@ -69,8 +69,8 @@ pub fn judge_joints(
   List.filled_by(edges.size, i => {
     is_beside_small = are_small[i] or are_small[(i + edges.size - 1) % edges.size]
     if not is_beside_small or i == 0 and not is_closed { return none }
-    before = Side { sketch, joint: edges[i].from, dot: dots[i], step: -1 }
-    judge(before, Side { ..before, step: 1 }, corner_angle)
+    before = Flank { sketch, joint: edges[i].from, dot: dots[i], step: -1 }
+    judge(before, Flank { ..before, step: 1 }, corner_angle)
   })
 }
 
@@ -84,9 +84,9 @@ fn Sketch.add(edit self, dot: Dot) {
   if not is_crowded { @dots.push(dot) }
 }
 
-// A corner turns by the angle between its two straight sides, which wobble doesn't. It also does so
-// close up, which a bend doesn't.
-fn judge(before: Side, after: Side, corner_angle: F64) -> Verdict {
+// A corner turns by the angle between its two straight flanks, which wobble doesn't. It also does
+// so close up, which a bend doesn't.
+fn judge(before: Flank, after: Flank, corner_angle: F64) -> Verdict {
   // Most joints are nowhere near a corner, which a glance is enough to show.
   tolerance = before.sketch.tolerance
   glance = 2.0 * tolerance
@@ -99,7 +99,7 @@ fn judge(before: Side, after: Side, corner_angle: F64) -> Verdict {
     return if is_turn_of(corner_angle, arriving, leaving) { :corner } else { :no_corner }
   }
 
-  // The last third of a side isn't used, since its end may be just round the next corner.
+  // The last third of a flank isn't used, since its end may be just round the next corner.
   (behind, ahead) = (before.straight_part(), after.straight_part())
   (back, forth) = (reach_of(behind, tolerance) / 3.0, reach_of(ahead, tolerance) / 3.0)
   if min(back, forth) == 0.0
@@ -107,7 +107,7 @@ fn judge(before: Side, after: Side, corner_angle: F64) -> Verdict {
     return :no_corner
   }
 
-  // Wobble doesn't allow as close a look. But over a third of its straight sides, a tight bend
+  // Wobble doesn't allow as close a look. But over a third of its straight flanks, a tight bend
   // still turns by less than a corner does.
   is_rough = swerves_along(behind.reversed() + ahead[1..], tolerance).has(1)
   near = if is_rough { min(back, forth) } else { close_up * tolerance }
@@ -115,27 +115,27 @@ fn judge(before: Side, after: Side, corner_angle: F64) -> Verdict {
   if is_rough { :rough_corner } else { :corner }
 }
 
-// Lists the offsets from the joint to itself, and then to each point that the side runs straight
+// Lists the offsets from the joint to itself, and then to each point that the flank runs straight
 // to.
-fn Side.straight_part(self) -> List<Point> {
+fn Flank.straight_part(self) -> List<Point> {
   tolerance = @sketch.tolerance
   var passed: List<Point> = [Point.zero()]
   @follow(offset => {
     if not are_within(straightness * tolerance, passed, Point.zero(), offset) { return false }
     passed.push(offset)
-    offset.length() < F64(long_side) * tolerance
+    offset.length() < F64(long_flank) * tolerance
   })
 
   passed
 }
 
 fn reach_of(offsets: [Point], tolerance: F64) -> F64 {
-  min(offsets[offsets.size - 1].length(), F64(long_side) * tolerance)
+  min(offsets[offsets.size - 1].length(), F64(long_flank) * tolerance)
 }
 
-// Returns the path's direction between the joint and where the side first gets a distance away, or
+// Returns the path's direction between the joint and where the flank first gets a distance away, or
 // else ends.
-fn Side.chord(self, radius: F64) -> Point {
+fn Flank.chord(self, radius: F64) -> Point {
   var reached = Point.zero()
   @follow(offset => {
     (near, far) = (reached.length(), offset.length())
@@ -153,20 +153,22 @@ fn Side.chord(self, radius: F64) -> Point {
 
 // Gives `goes_on` the offset from the joint to each dot beyond its own, until it returns false. A
 // large edge is taken to go straight on.
-fn Side.follow(self, goes_on: fn(Point) -> Bool) {
+fn Flank.follow(self, goes_on: fn(Point) -> Bool) {
   for steps in 0..max_dots {
     dot = @dot_after(steps) else return
     offset = dot.point - @joint
     if steps > 0 and not goes_on(offset) { return }
 
     heading = @heading_from(dot) else continue
-    _ = goes_on(offset + heading.normalize_or_zero() * (F64(@step * long_side) * @sketch.tolerance))
+    _ = goes_on(
+      offset + heading.normalize_or_zero() * (F64(@step * long_flank) * @sketch.tolerance)
+    )
     return
   }
 }
 
-// Returns the direction of a large edge that this side reaches within the tolerance.
-fn Side.large_edge(self) -> Point? {
+// Returns the direction of a large edge that this flank reaches within the tolerance.
+fn Flank.large_edge(self) -> Point? {
   for steps in 0..max_dots {
     dot = try @dot_after(steps)
     if distance(@joint, dot.point) >= @sketch.tolerance { break }
@@ -176,12 +178,12 @@ fn Side.large_edge(self) -> Point? {
   none
 }
 
-fn Side.dot_after(self, steps: Int) -> read Dot? {
+fn Flank.dot_after(self, steps: Int) -> read Dot? {
   at = @dot + @step * steps
   @sketch.dots.get(if @sketch.is_closed { at.floor_mod(@sketch.dots.size) } else { at })
 }
 
-fn Side.heading_from(self, dot: Dot) -> Point? {
+fn Flank.heading_from(self, dot: Dot) -> Point? {
   if @step > 0 { dot.leaving } else { dot.arriving }
 }
 
@@ -191,7 +193,7 @@ pub fn steady_points(points: [Point], tolerance: F64, may_drop: fn(Size) -> Bool
   (swerves, last) = (swerves_along(points, tolerance), points.size - 1)
   var kept: List<Size> = [0], from = 0
   while from < last {
-    limit = min(from + long_side, last)
+    limit = min(from + long_flank, last)
     var to = from + 1
     while to < limit
         and swerves[limit] - swerves[from] >= zigzag
@@ -209,7 +211,7 @@ pub fn steady_points(points: [Point], tolerance: F64, may_drop: fn(Size) -> Bool
 
 fn is_one_line(points: [Point], tolerance: F64) -> Bool {
   (from, to) = (points[0], points[points.size - 1])
-  tolerance <= distance(from, to) <= F64(long_side) * tolerance
+  tolerance <= distance(from, to) <= F64(long_flank) * tolerance
     and are_within(straightness * tolerance, points, from, to)
 }
 

@@ -137,7 +137,7 @@ test "a later count doesn't stand in for it" {
   expect problems(on_line([Mark.count(70, 0, 7), Mark.count(70, 0, 8)])) == [(0, :wrong_count)]
 }
 
-test "a circle's count has to be whole runs of the sequence" {
+test "a circle's count has to be whole laps of the sequence" {
   expect reading(decorate(seal, abc, marks: [Mark.count(20, 20, 12)])) == "ABCABCABCABC"
   expect problems(decorate(seal, abc, marks: [Mark.count(20, 20, 13)])) == [(0, :wrong_count)]
 }

@@ -34,7 +34,7 @@ fn random_parts(edit rng: Rng) -> List<Part> {
   }
 }
 
-// Returns a number of runs of the sequence that leaves the flexible parts some length.
+// Returns a number of laps of the sequence that leaves the flexible parts some length.
 fn lap_count(bed: Bed, parts: [Part]) -> Int {
   lap = parts.sum(part => part.length(1) + if part is :rigid(_) { 3.0 } else { 0.0 })
   (bed.room.length() / lap).floor().to_int() else panic("it's finite")

@@ -15,10 +15,10 @@ fn Bed.centers(self, border: Border) -> List<F64> {
   })
 }
 
-// Returns a whole number of runs of the sequence, which leaves each connector some length.
+// Returns a whole number of laps of the sequence, which leaves each connector some length.
 fn Bed.bead_count(self, edit rng: Rng) -> Int {
-  run = @widths.sum(width => width + between(edit rng, 8, 12))
-  @widths.size * ((@room.length() / run).floor().to_int() else panic("it's finite"))
+  lap = @widths.sum(width => width + between(edit rng, 8, 12))
+  @widths.size * ((@room.length() / lap).floor().to_int() else panic("it's finite"))
 }
 
 // Decorates the bed with a connector that can only just be each of these lengths.

@@ -3,7 +3,7 @@ import ornament { Mark, Options, Outline, Pattern, Problem, decorate }
 import random
 import ./helpers/puzzles {
   Part, Puzzle, drawn_misfit, expect_best_counts, meets, mirrored_misfit, misfit, random_parts,
-  random_puzzle, run_of, steps_of, whole,
+  random_puzzle, series_of, steps_of, whole,
 }
 import ./helpers/readings { problems }
 
@@ -100,7 +100,7 @@ fn expect_best_ring(seed: Int, is_symmetric: Bool, asked: Int?) {
     mirrored_misfit(parts, room, true, asked)
   } else {
     List
-      .filled_by(80, laps => run_of(parts, 0, (laps + 1) * parts.size))
+      .filled_by(80, laps => series_of(parts, 0, (laps + 1) * parts.size))
       .filter(row => meets(asked, row.size / 2))
       .filter_map(row => misfit(row, room))
       .min()

@@ -9,17 +9,17 @@ spec fn lap_length(cycle: [Span], measure: Measure) -> Int {
   }
 }
 
-// These say whether a span is the total of a lap, of a run of whole parts, or of a row.
+// These say whether a span is the total of a lap, of a series of whole parts, or of a row.
 spec fn is_lap(span: Span, cycle: [Span]) -> Bool {
   span.least == lap_length(cycle, :least)
     and span.natural == lap_length(cycle, :natural)
     and span.most == lap_length(cycle, :most)
 }
 
-spec fn is_run(span: Span, cycle: [Span], first: Int, size: Int) -> Bool {
-  span.least == run_length(cycle, first, size, :least)
-    and span.natural == run_length(cycle, first, size, :natural)
-    and span.most == run_length(cycle, first, size, :most)
+spec fn is_series(span: Span, cycle: [Span], first: Int, size: Int) -> Bool {
+  span.least == series_length(cycle, first, size, :least)
+    and span.natural == series_length(cycle, first, size, :natural)
+    and span.most == series_length(cycle, first, size, :most)
 }
 
 spec fn is_row(span: Span, cycle: [Span], row: Row) -> Bool {
@@ -31,7 +31,7 @@ spec fn is_row(span: Span, cycle: [Span], row: Row) -> Bool {
 proof fn first_lap(cycle: [Span], size: Int, measure: Measure) {
   require 0 <= size <= cycle.size
 
-  claim run_length(cycle, 0, size, measure) == lap_length(cycle[..size], measure)
+  claim series_length(cycle, 0, size, measure) == lap_length(cycle[..size], measure)
 
   if size > 0 { first_lap(cycle, size - 1, measure) }
 }
@@ -39,8 +39,8 @@ proof fn first_lap(cycle: [Span], size: Int, measure: Measure) {
 proof fn from_start(cycle: [Span], first: Int, size: Int, measure: Measure) {
   require first >= 0, size >= 0
 
-  claim run_length(cycle, first, size, measure)
-    == run_length(cycle, 0, first + size, measure) - run_length(cycle, 0, first, measure)
+  claim series_length(cycle, first, size, measure)
+    == series_length(cycle, 0, first + size, measure) - series_length(cycle, 0, first, measure)
 
   if size > 0 { from_start(cycle, first, size - 1, measure) }
 }
@@ -48,8 +48,8 @@ proof fn from_start(cycle: [Span], first: Int, size: Int, measure: Measure) {
 proof fn one_more_lap(cycle: [Span], size: Int, measure: Measure) {
   require size >= 0, cycle.size > 0
 
-  claim run_length(cycle, 0, size + cycle.size, measure)
-    == run_length(cycle, 0, size, measure) + lap_length(cycle, measure)
+  claim series_length(cycle, 0, size + cycle.size, measure)
+    == series_length(cycle, 0, size, measure) + lap_length(cycle, measure)
 
   if size == 0 {
     first_lap(cycle, cycle.size, measure)
@@ -61,8 +61,8 @@ proof fn one_more_lap(cycle: [Span], size: Int, measure: Measure) {
 proof fn more_laps(cycle: [Span], size: Int, laps: Int, measure: Measure) {
   require size >= 0, laps >= 0, cycle.size > 0
 
-  claim run_length(cycle, 0, size + laps * cycle.size, measure)
-    == run_length(cycle, 0, size, measure) + laps * lap_length(cycle, measure)
+  claim series_length(cycle, 0, size + laps * cycle.size, measure)
+    == series_length(cycle, 0, size, measure) + laps * lap_length(cycle, measure)
 
   if laps > 0 {
     more_laps(cycle, size, laps - 1, measure)
@@ -99,7 +99,7 @@ proof fn some_spans(cycle: [Span], row: Row, spans: [Span], size: Int, measure: 
   require are_spans_of(cycle, row, spans, measure), 0 <= size <= row.size
 
   claim lap_length(spans[..size], measure)
-    == run_length(cycle, row.first, size, measure)
+    == series_length(cycle, row.first, size, measure)
       - (if row.halves_first and size > 0 { cut_off(cycle, row.first, measure) } else { 0 })
       - (if row.halves_last and size == row.size {
         cut_off(cycle, row.first + size - 1, measure)

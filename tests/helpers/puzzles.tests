@@ -114,7 +114,7 @@ pub fn Puzzle.border(self, options: Options, marks: [Mark] = []) -> Border {
   decorate(@path(), pattern, options, marks)
 }
 
-pub fn run_of(parts: [Part], first: Int, count: Int) -> List<Part> {
+pub fn series_of(parts: [Part], first: Int, count: Int) -> List<Part> {
   List.filled_by(count, i => parts[(first + i) % parts.size])
 }
 
@@ -140,8 +140,8 @@ pub fn meets(asked: Int?, motifs: Int) -> Bool { asked is none or asked == motif
 // of motifs that's `asked` for, if any is.
 pub fn running_misfit(parts: [Part], first: Int, last: Int, room: F64, asked: Int?) -> F64? {
   var misfits = List<F64>(), count = (last - first - 2).floor_mod(parts.size) + 3
-  while run_of(parts, first, count).sum(part => part.least) <= room {
-    if misfit(run_of(parts, first, count), room) is some(found) and meets(asked, count / 2) {
+  while series_of(parts, first, count).sum(part => part.least) <= room {
+    if misfit(series_of(parts, first, count), room) is some(found) and meets(asked, count / 2) {
       misfits.push(found)
     }
 
@@ -214,7 +214,7 @@ pub fn mirrored_misfit(parts: [Part], room: F64, is_ring: Bool, asked: Int? = no
   var found = List<(Int, F64)>()
   for first in 0..(if is_ring { 2 } else { 1 }) {
     for count in 2..=2 * ((room.ceil().to_int() else 0) + 2) {
-      half = run_of(parts, first, count)
+      half = series_of(parts, first, count)
       var row = half + half.reversed(), stutters = 0, is_allowed = true
       var motifs = 2 * List.filled_by(count, i => (first + i) % 2).sum()
       for (at, part) in [(count, first + count - 1), (0, first)].first_items(
