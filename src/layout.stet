@@ -2,8 +2,9 @@
 import ./border { Border, Problem, Stretch }
 import ./chain { Link, chain, continues, leaves_least_plain }
 import ./course { Course, Half, Post }
+import ./draft { Draft, drafts_of }
 import ./draw { Slot }
-import ./leg { Leg, is_midway }
+import ./leg { Leg }
 import ./mark { Mark }
 import ./options { Options }
 import ./outline { Outline }
@@ -27,15 +28,6 @@ type Job {
   symmetric_parts: List<Bool>?,
   mirrors_plain: Bool = false,
 } where (symmetric_parts is not none) == options.is_symmetric
-
-// A stretch that's being laid out. Its motifs and connectors have to fill its course. With
-// symmetry, what lies further along it than `mirror` is reflected.
-//
-// The two stretches beside a mark on the mirror have the same course, and so the same row or none.
-// The second `is_twin`, and only draws that row's reflection.
-type Draft { course: Course, run: read Run, mirror: F64, is_twin: Bool = false }
-  // A run's count is never lost or swapped for its twin's.
-  claim if @run.count is some(motifs) { @course.count == motifs or @course.count == 0 }
 
 pub fn lay_out(path: Outline, pattern: Pattern, options: Options, marks: [Mark]) -> Border {
   validate.check_options(options)
@@ -63,7 +55,7 @@ fn Job.best_border(self, runs: [Run], is_closed: Bool) -> Border {
 }
 
 fn Job.border(self, runs: [Run], is_closed: Bool) -> Border {
-  drafts = @drafts(runs, is_closed)
+  drafts = drafts_of(runs, is_closed, @options)
   var border = Border { pieces: [], stretches: [], reports: [] }
   for i, row in @choose_rows(drafts, is_closed) { @add_stretch(edit border, drafts[i], row) }
   border
@@ -89,58 +81,10 @@ fn Job.new(pattern: Pattern, options: Options, runs: [Run]) -> Job {
   Job { pattern, options, parts, symmetric_parts, mirrors_plain }
 }
 
-fn Job.drafts(self, runs: [Run], is_closed: Bool) -> List<Draft> {
-  var drafts = runs.map(run => @draft(run))
-  if not @options.is_symmetric { return drafts }
-
-  for i in 0..runs.size - (if is_closed { 0 } else { 1 }) {
-    next = (i + 1) % runs.size
-    course = @shared_course(runs[i], runs[next]) else continue
-    drafts[i] = Draft { course, run: runs[i], mirror: F64.infinity() }
-    drafts[next] = Draft { course, run: runs[next], mirror: -F64.infinity(), is_twin: true }
-  }
-
-  drafts
-}
-
-// Returns none unless two runs are all of a side, and the mark between them is on its midpoint.
-fn Job.shared_course(self, first: Run, second: Run) -> Course? {
-  (track, twin) = (first.leg.track, second.leg.track)
-  if first.leg.start.is_mark() or not first.leg.end.is_mark() or second.leg.end.is_mark() {
-    return none
-  }
-
-  if not is_midway(track.length(), twin.length(), @options) { return none }
-
-  from = max(first.start.clear, second.end.clear)
-  to = min(track.length() - first.end.clear, twin.length() - second.start.clear)
-  count = shared_count(first.count, second.count)
-  Course { track, from, to: max(from, to), options: @options, twin, count }
-}
-
-// Twins hold the same number of motifs, so a count on either is for both. If they're given
-// different ones, they can only be plain, which is to hold none.
-fn shared_count(first: Int?, second: Int?) -> Int? {
-  if first is some(a) and second is some(b) and a != b { return 0 }
-  first else second
-}
-
-fn Job.draft(self, run: Run) -> Draft {
-  (track, start, end) = (run.leg.track, run.start, run.end)
-
-  // A symmetric row is centered on the stretch, even if its two ends take different amounts. But
-  // nothing is padded to match a medallion or an opening.
-  is_centered = not run.leg.start.is_mark() and not run.leg.end.is_mark()
-  margin = if @options.is_symmetric and is_centered { max(start.clear, end.clear) } else { 0.0 }
-  (from, to) = (max(start.clear, margin), track.length() - max(end.clear, margin))
-
-  // On a short stretch, the two ends may leave no room at all.
-  course = Course { track, from, to: max(from, to), options: @options, count: run.count }
-  Draft { course, run, mirror: (if is_centered { track.length() } else { from + to }) / 2.0 }
-}
-
 // Returns each stretch's row, or none if it's to be plain.
 fn Job.choose_rows(self, drafts: [Draft], is_closed: Bool) -> List<Row?> {
+  require drafts[0].course.options.is_symmetric == @options.is_symmetric
+
   spec is_chained = not drafts[0].course.track.is_ring and not @options.is_symmetric
 
   claim result.size == drafts.size
@@ -171,20 +115,20 @@ fn Job.choose_rows(self, drafts: [Draft], is_closed: Bool) -> List<Row?> {
     leaves_least_plain(found, result, @parts.size, is_closed)
   }
 
-  links = @links(drafts, is_closed)
-  if drafts[0].course.track.is_ring or @options.is_symmetric {
-    return links.map(link => link.fits.first()?.row)
+  // A border's stretches are either all chained, or none is.
+  if drafts[0].kind is :chained {
+    return chain(@links(drafts, is_closed), @parts.size, is_closed)
   }
 
-  chain(links, @parts.size, is_closed)
+  drafts.map(draft => @fits(draft, @space(draft)).first()?.row)
 }
 
-// Lists the rows on offer for each stretch. A curve's leave out some that couldn't be chosen.
+// Lists the rows on offer for each chained stretch. A curve's leave out some that couldn't be
+// chosen.
 fn Job.links(self, drafts: [Draft], is_closed: Bool) -> List<Link> {
   spaces = drafts.map(draft => @space(draft))
-  is_chained = not drafts[0].course.track.is_ring and not @options.is_symmetric
   is_own_neighbor = is_closed and drafts.size == 1
-  if is_chained and not is_own_neighbor and spaces.any(space => space.curve is not none) {
+  if not is_own_neighbor and spaces.any(space => space.curve is not none) {
     return @reachable_links(drafts, spaces, is_closed)
   }
 
@@ -237,11 +181,6 @@ fn Job.reachable_links(self, drafts: [Draft], spaces: [Space], is_closed: Bool) 
   })
 }
 
-// A stretch shows its row and then that row's reflection, unless a twin does so.
-spec fn Draft.times_drawn(self) -> Int {
-  if @course.options.is_symmetric and @course.twin is none { 2 } else { 1 }
-}
-
 // Says whether a row is of the kind that a stretch needs, and fills it. Curves are left to the
 // tests.
 spec fn Job.suits(self, draft: Draft, space: Space, row: Row) -> Bool {
@@ -256,7 +195,10 @@ spec fn Job.suits(self, draft: Draft, space: Space, row: Row) -> Bool {
     space.is_running(row, false)
   }
 
-  is_right_kind and space.meets_quota(row) and (space.curve is not none or space.is_filled_by(row))
+  is_right_kind
+    and not draft.counts_clash
+    and space.meets_quota(row)
+    and (space.curve is not none or space.is_filled_by(row))
 }
 
 spec fn Job.rules_out(self, draft: Draft, space: Space) -> Bool {
@@ -272,23 +214,28 @@ fn Job.fits(
   is_opening: Bool = false,
   wanted: Wanted = :all,
 ) -> List<Fit> {
+  require draft.course.options.is_symmetric == @options.is_symmetric
+
   claim every fit in result { @suits(draft, space, fit.row) }
   claim if result.size == 0
       and (not is_opening or @symmetric_parts is not none or draft.course.track.is_ring) {
     @rules_out(draft, space)
   }
 
-  best = if draft.course.twin is not none {
-    space.leading_fit()
-  } else if @symmetric_parts is some(symmetric) {
-    space.mirrored_fit(symmetric, draft.course.track.is_ring)
-  } else if draft.course.track.is_ring {
-    space.ring_fit()
-  } else {
-    return space.running_fits(is_opening, wanted)
+  if draft.counts_clash { return [] }
+  best = match draft.kind {
+    :chained => return space.running_fits(is_opening, wanted)
+    :ring => space.ring_fit()
+    :mirrored(_) => @mirrored_fit(space, false)
+    :mirrored_ring(_) => @mirrored_fit(space, true)
+    :first_twin | :second_twin => space.leading_fit()
   }
 
   if best is some(fit) { [fit] } else { [] }
+}
+
+fn Job.mirrored_fit(self, space: Space, is_ring: Bool) -> Fit? {
+  space.mirrored_fit(@symmetric_parts else panic("only a symmetric border has mirrors"), is_ring)
 }
 
 fn Job.space(self, draft: Draft) -> Space { spacing.space(@parts, draft.course) }
@@ -337,13 +284,7 @@ fn Job.add_stretch(self, edit border: Border, draft: Draft, choice: Row?) {
 }
 
 fn Job.spots(self, draft: Draft, choice: Row?) -> List<Spot> {
-  course = draft.course
-  (from, to) = if draft.is_twin {
-    (course.reflect(course.to), course.reflect(course.from))
-  } else {
-    (course.from, course.to)
-  }
-
+  (from, to) = draft.extent()
   Run { leg, start, end, .. } = draft.run
   (first, last) = (start.covered, leg.track.length() - end.covered)
   row = choice else return @plain_spots(draft, first, last, start.is_askew or end.is_askew)
@@ -355,45 +296,67 @@ fn Job.spots(self, draft: Draft, choice: Row?) -> List<Spot> {
 
 fn Job.plain_spots(self, draft: Draft, from: F64, to: F64, is_askew: Bool) -> List<Spot> {
   // A gap of less than a tick is only rounding, and gets nothing unless it has an edge to reach.
-  (mirror, tick) = (draft.mirror, @options.tick())
+  tick = @options.tick()
   if to - from < tick {
-    return if is_askew { [@plain_spot(mirror, from, max(from, to))] } else { [] }
+    return if is_askew { [@plain_spot(draft, from, max(from, to))] } else { [] }
   }
 
-  if @mirrors_plain and from + tick <= mirror <= to - tick {
-    return [@plain_spot(mirror, from, mirror), @plain_spot(mirror, mirror, to)]
+  if @mirrors_plain and draft.mirror() is some(mirror) and from + tick <= mirror <= to - tick {
+    return [@plain_spot(draft, from, mirror), @plain_spot(draft, mirror, to)]
   }
 
-  [@plain_spot(mirror, from, to)]
+  [@plain_spot(draft, from, to)]
 }
 
-fn Job.plain_spot(self, mirror: F64, from: F64, to: F64) -> Spot {
-  slot = Slot { from, to, is_mirrored: @mirrors_plain and from + to > 2.0 * mirror }
+fn Job.plain_spot(self, draft: Draft, from: F64, to: F64) -> Spot {
+  slot = Slot { from, to, is_mirrored: @mirrors_plain and draft.is_reflected_at((from + to) / 2.0) }
   Spot { tile: @pattern.plain, role: :plain, is_rigid: false, slot }
 }
 
 fn Job.row_spots(self, draft: Draft, row: Row) -> List<Spot> {
-  course = draft.course
-  var spots = List<Spot>(), reflections = List<Spot>()
-  for berth in @berths(draft, row) {
+  (course, berths) = (draft.course, @berths(draft, row))
+  match draft.kind {
+    :chained | :ring | :first_twin => @own_spots(course, row, berths)
+    :mirrored(_) | :mirrored_ring(_) => {
+      @own_spots(course, row, berths) + @reflected_spots(course, row, berths)
+    }
+    :second_twin => @reflected_spots(course, row, berths)
+  }
+}
+
+fn Job.own_spots(self, course: Course, row: Row, berths: [Berth]) -> List<Spot> {
+  from self
+
+  var spots = List<Spot>()
+  for berth in berths {
     part = @parts[row.part(berth.at)] else continue
 
     // A halved part gets its other half back, beyond the mirror.
     var slot = copy berth.slot
     if berth.at == 0 and row.halves_first { slot.from = -slot.to }
     if berth.at == row.size - 1 and row.halves_last { slot.to = course.reflect(slot.from) }
-
     spots.push(spot(part, slot, overhang(berth.post, 0, slot)))
-    if @options.is_symmetric and not row.is_halved(berth.at) {
-      (from, to) = (course.reflect(slot.to), course.reflect(slot.from))
-      Overhang { before, after } = overhang(berth.post, 1, slot)
-      image = Slot { from, to, is_mirrored: true }
-      reflections.push(spot(part, image, Overhang { before: after, after: before }))
-    }
   }
 
-  if course.twin is none { return spots + reflections.reversed() }
-  if draft.is_twin { reflections.reversed() } else { spots }
+  spots
+}
+
+// A halved part is its own reflection, so it isn't listed again.
+fn Job.reflected_spots(self, course: Course, row: Row, berths: [Berth]) -> List<Spot> {
+  from self
+
+  var spots = List<Spot>()
+  for berth in reverse berths {
+    part = @parts[row.part(berth.at)] else continue
+    if row.is_halved(berth.at) { continue }
+
+    (from, to) = (course.reflect(berth.slot.to), course.reflect(berth.slot.from))
+    Overhang { before, after } = overhang(berth.post, 1, berth.slot)
+    image = Slot { from, to, is_mirrored: true }
+    spots.push(spot(part, image, Overhang { before: after, after: before }))
+  }
+
+  spots
 }
 
 fn spot(part: Part, slot: Slot, overhang: Overhang) -> Spot {

@@ -24,7 +24,7 @@ test "leaving rows untried on a curve changes nothing that's chosen" (seed: Int,
 
   runs = runs_along(Outline { ..arc, is_closed }, pattern, Options {}, marks)
   job = Job(pattern, Options {}, runs)
-  drafts = job.drafts(runs, is_closed)
+  drafts = drafts_of(runs, is_closed, job.options)
   all_rows = List.filled_by(drafts.size, i => {
     space = job.space(drafts[i])
     Link { room: space.room, fits: space.running_fits(i == 0 and not is_closed) }
