@@ -132,10 +132,16 @@ fn Job.links(self, drafts: [Draft], is_closed: Bool) -> List<Link> {
     return @reachable_links(drafts, spaces, is_closed)
   }
 
-  wanted: Wanted = if is_own_neighbor { :closing } else { :all }
-  List.filled_by(drafts.size, i => Link {
-    room: spaces[i].room,
-    fits: @fits(drafts[i], spaces[i], i == 0 and not is_closed, wanted),
+  List.filled_by(drafts.size, i => {
+    wanted: Wanted = if is_own_neighbor {
+      :closing
+    } else if i == 0 and not is_closed {
+      :from_first_motif
+    } else {
+      :all
+    }
+
+    Link { room: spaces[i].room, fits: @fits(drafts[i], spaces[i], wanted) }
   })
 }
 
@@ -152,12 +158,17 @@ fn Job.reachable_links(self, drafts: [Draft], spaces: [Space], is_closed: Bool) 
 
   var links = List<Link>(), untried = List<Wanted?>(), reached: Set<Size> = Set.of([0])
   for i, draft in drafts {
-    (space, is_opening) = (spaces[i], i == 0 and not is_closed)
-    var fits = @fits(draft, space, is_opening, :starting_at(copy reached))
-    var rest: Wanted? = if space.curve is none { none } else { :not_starting_at(reached) }
-    if fits.is_empty() and rest.take() is some(wanted) {
-      fits = @fits(draft, space, is_opening, wanted)
+    space = spaces[i]
+    var (first, rest): (Wanted, Wanted?) = if i == 0 and not is_closed {
+      (:from_first_motif, none)
+    } else if space.curve is none {
+      (:all, none)
+    } else {
+      (:starting_at(copy reached), :not_starting_at(copy reached))
     }
+
+    var fits = @fits(draft, space, first)
+    if fits.is_empty() and rest.take() is some(wanted) { fits = @fits(draft, space, wanted) }
 
     // After a stretch that has to be plain, the sequence resumes where it stopped.
     if not fits.is_empty() {
@@ -174,7 +185,7 @@ fn Job.reachable_links(self, drafts: [Draft], spaces: [Space], is_closed: Bool) 
 
   List.filled_by(drafts.size, i => {
     wanted = untried[i] else return links[i]
-    others = @fits(drafts[i], spaces[i], i == 0 and not is_closed, wanted)
+    others = @fits(drafts[i], spaces[i], wanted)
 
     // Their order settles ties.
     Link { room: spaces[i].room, fits: (links[i].fits + others).sorted_by(fit => fit.row.first) }
@@ -186,13 +197,13 @@ fn Job.reachable_links(self, drafts: [Draft], spaces: [Space], is_closed: Bool) 
 spec fn Job.suits(self, draft: Draft, space: Space, row: Row) -> Bool {
   is_ring = draft.course.track.is_ring
   is_right_kind = if draft.course.twin is not none {
-    space.is_running(row, true)
+    space.is_running(row, :from_first_motif)
   } else if @symmetric_parts is some(symmetric) {
     space.is_half(row, symmetric, is_ring)
   } else if is_ring {
     space.is_ring(row)
   } else {
-    space.is_running(row, false)
+    space.is_running(row, :all)
   }
 
   is_right_kind
@@ -207,24 +218,20 @@ spec fn Job.rules_out(self, draft: Draft, space: Space) -> Bool {
 
 // Lists the rows that would fill a stretch. If it doesn't depend on its neighbors, that's just the
 // best.
-fn Job.fits(
-  self,
-  draft: Draft,
-  space: Space,
-  is_opening: Bool = false,
-  wanted: Wanted = :all,
-) -> List<Fit> {
+fn Job.fits(self, draft: Draft, space: Space, wanted: Wanted = :all) -> List<Fit> {
   require draft.course.options.is_symmetric == @options.is_symmetric
 
   claim every fit in result { @suits(draft, space, fit.row) }
   claim if result.size == 0
-      and (not is_opening or @symmetric_parts is not none or draft.course.track.is_ring) {
+      and (wanted is not :from_first_motif
+        or @symmetric_parts is not none
+        or draft.course.track.is_ring) {
     @rules_out(draft, space)
   }
 
   if draft.counts_clash { return [] }
   best = match draft.kind {
-    :chained => return space.running_fits(is_opening, wanted)
+    :chained => return space.running_fits(wanted)
     :ring => space.ring_fit()
     :mirrored(_) => @mirrored_fit(space, false)
     :mirrored_ring(_) => @mirrored_fit(space, true)
@@ -246,7 +253,7 @@ fn Job.why_plain(self, draft: Draft) -> Problem {
     any row: Row { @suits(draft, space, row) }
   }
 
-  if @fits(draft, @space(draft), wanted: :any_one).first() is some(fit) {
+  if @fits(draft, @space(draft), :any_one).first() is some(fit) {
     prove @suits(draft, @space(draft), fit.row)
     return :breaks_sequence
   }

@@ -27,7 +27,8 @@ test "leaving rows untried on a curve changes nothing that's chosen" (seed: Int,
   drafts = drafts_of(runs, is_closed, job.options)
   all_rows = List.filled_by(drafts.size, i => {
     space = job.space(drafts[i])
-    Link { room: space.room, fits: space.running_fits(i == 0 and not is_closed) }
+    wanted: Wanted = if i == 0 and not is_closed { :from_first_motif } else { :all }
+    Link { room: space.room, fits: space.running_fits(wanted) }
   })
 
   expect job.choose_rows(drafts, is_closed) == chain(all_rows, job.parts.size, is_closed)

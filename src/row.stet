@@ -28,13 +28,23 @@ pub data Space { cycle: List<Span>, room: Ticks, curve: Curve? = none, quota: i1
 // A row that fills its space. The misfit is how many ticks it's stretched or squeezed by in all.
 pub data Fit { row: Row, misfit: i128, overlaps: Bool = false }
 
-// Fitting a row to a curve takes time for each of its motifs, and a long sequence has a great many
-// rows. So only those that are wanted are tried there. A closing row ends where it starts.
-pub type Wanted = all | any_one | closing | starting_at(Set<Size>) | not_starting_at(Set<Size>)
+// Which running rows to try. All but the first two cases are only there to save time, since fitting
+// a row to a curve takes some for each of its motifs, and a long sequence has a great many rows.
+// Where there's no curve, they're the same as `all`.
+pub type Wanted =
+  | all
+  // Those that begin with the connector that leads to the first motif.
+  | from_first_motif
+  | any_one
+  // Those that end where they start.
+  | closing
+  | starting_at(Set<Size>)
+  | not_starting_at(Set<Size>)
 
 fn Wanted.has(self, row: Row, found: Size) -> Bool {
   match self {
     :all => true
+    :from_first_motif => row.first == 0
     :any_one => found == 0
     :closing => row.first == row.last()
     :starting_at(parts) => parts.has(row.first)
@@ -108,25 +118,24 @@ pub fn Space.lengths(self, row: Row) -> List<Ticks> {
   share(row.spans(@cycle), @room)
 }
 
-// Lists the best row from each connector to each connector, for the pairs that have one. So where
-// two stretches meet, the same connector is on both sides of the corner. The stretch that opens a
-// border only needs the rows from the first connector, and a curve only those that are wanted.
-pub fn Space.running_fits(self, is_opening: Bool = false, wanted: Wanted = :all) -> List<Fit> {
+// Lists the best row from each connector to each connector, for the wanted pairs that have one. So
+// where two stretches meet, the same connector is on both sides of the corner.
+pub fn Space.running_fits(self, wanted: Wanted = :all) -> List<Fit> {
   // Every row that's listed fits, and no row that fits is missed or beaten.
-  claim every fit in result { @is_running(fit.row, is_opening) and @is_sound(fit) }
+  claim every fit in result { @is_running(fit.row, wanted) and @is_sound(fit) }
   claim every other: Row {
-    if @curve is none and @is_running(other, is_opening) and @is_filled_by(other) {
+    if @curve is none and @is_running(other, wanted) and @is_filled_by(other) {
       @has_as_good(result, other)
     }
   }
 
   (period, lap) = (@cycle.size, @lap())
   var fits = List<Fit>()
-  for first in 0..(if is_opening { 1 } else { period }) by 2 {
-    invariant every fit in fits { @is_running(fit.row, is_opening) and @is_sound(fit) }
+  for first in 0..(if wanted is :from_first_motif { 1 } else { period }) by 2 {
+    invariant every fit in fits { @is_running(fit.row, wanted) and @is_sound(fit) }
     invariant every other: Row {
       if @curve is none
-          and @is_running(other, is_opening)
+          and @is_running(other, wanted)
           and @is_filled_by(other)
           and other.first < first {
         @has_as_good(fits, other)
@@ -135,10 +144,10 @@ pub fn Space.running_fits(self, is_opening: Bool = false, wanted: Wanted = :all)
 
     totals = @running_totals(first)
     for motifs in 1..period / 2 + 1 {
-      invariant every fit in fits { @is_running(fit.row, is_opening) and @is_sound(fit) }
+      invariant every fit in fits { @is_running(fit.row, wanted) and @is_sound(fit) }
       invariant every other: Row {
         if @curve is none
-            and @is_running(other, is_opening)
+            and @is_running(other, wanted)
             and @is_filled_by(other)
             and (other.first < first
               or other.first == first and (other.size - 3) % period + 3 < 2 * motifs + 1) {
@@ -149,11 +158,9 @@ pub fn Space.running_fits(self, is_opening: Bool = false, wanted: Wanted = :all)
       row = Row { period, first, size: 2 * motifs + 1 }
       if @curve is not none and not wanted.has(row, fits.size) { continue }
 
-      prove @is_running(row, is_opening)
+      prove @is_running(row, wanted)
       if @grow(row, totals[row.size], lap) is some(fit) {
-        prove @is_running(fit.row, is_opening) by {
-          laps_keep_running(self, row, fit.row, is_opening)
-        }
+        prove @is_running(fit.row, wanted) by { laps_keep_running(self, row, fit.row, wanted) }
 
         fits.push(fit)
       }
@@ -161,7 +168,7 @@ pub fn Space.running_fits(self, is_opening: Bool = false, wanted: Wanted = :all)
 
     // Taking whole laps off any running row leaves one of the sizes that were tried.
     prove every other: Row {
-      if @is_running(other, is_opening) { (other.size - 3) % period + 3 < 2 * (period / 2 + 1) + 1 }
+      if @is_running(other, wanted) { (other.size - 3) % period + 3 < 2 * (period / 2 + 1) + 1 }
     }
   }
 
@@ -171,14 +178,14 @@ pub fn Space.running_fits(self, is_opening: Bool = false, wanted: Wanted = :all)
 // Returns the best row from the first connector to any other, which is one that leads up to a mark
 // on the mirror.
 pub fn Space.leading_fit(self) -> Fit? {
-  claim if result is some(fit) { @is_running(fit.row, true) and @is_sound(fit) }
+  claim if result is some(fit) { @is_running(fit.row, :from_first_motif) and @is_sound(fit) }
   claim every other: Row {
-    if @curve is none and @is_running(other, true) and @is_filled_by(other) {
+    if @curve is none and @is_running(other, :from_first_motif) and @is_filled_by(other) {
       result is some(fit) and fit.misfit <= @stretching(other)
     }
   }
 
-  @running_fits(true).min_by(fit => (fit.overlaps, fit.misfit))
+  @running_fits(:from_first_motif).min_by(fit => (fit.overlaps, fit.misfit))
 }
 
 // Lists the span of each series that begins at one part, by its size, up to a lap and one more

@@ -15,7 +15,7 @@ expect lengths_of_fits(23).is_empty()
 expect lengths_of_fits(28) == [[4, 20, 4]]
 expect lengths_of_fits(45) == [[5, 10, 5, 20, 5], [5, 20, 5, 10, 5]]
 
-expect space(45).running_fits(is_opening: true).map(fit => fit.row.first) == [0]
+expect space(45).running_fits(:from_first_motif).map(fit => fit.row.first) == [0]
 
 test "a connector alone isn't a row" { expect lengths_of_fits(5).is_empty() }
 

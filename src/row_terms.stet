@@ -82,13 +82,13 @@ spec fn Space.is_sound(self, fit: Fit) -> Bool {
 }
 
 // A running row has at least one motif, a connector at each end, and nothing halved.
-pub spec fn Space.is_running(self, row: Row, is_opening: Bool) -> Bool {
+pub spec fn Space.is_running(self, row: Row, wanted: Wanted) -> Bool {
   row.period == @cycle.size
     and row.first % 2 == 0
     and row.size % 2 == 1
     and not row.halves_first
     and not row.halves_last
-    and (row.first == 0 or not is_opening)
+    and (row.first == 0 or wanted is not :from_first_motif)
 }
 
 // Says whether one of the fits has the same two ends as a row, and stretches no more.

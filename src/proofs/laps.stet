@@ -142,10 +142,10 @@ proof fn laps_are_counted(space: Space, row: Row, base: Span, lap: Span) {
 }
 
 // A lap has an even number of parts, so a row with more laps still ends on a connector.
-proof fn laps_keep_running(space: Space, row: Row, longer: Row, is_opening: Bool) {
-  require space.is_running(row, is_opening), extends(longer, row)
+proof fn laps_keep_running(space: Space, row: Row, longer: Row, wanted: Wanted) {
+  require space.is_running(row, wanted), extends(longer, row)
 
-  claim space.is_running(longer, is_opening)
+  claim space.is_running(longer, wanted)
 }
 
 // It follows that every other part is a motif, however many laps a row makes.
