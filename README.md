@@ -309,5 +309,5 @@ Besides the gaps above, no proof covers:
 src/landing.tests compares where marks land on random curves with a much finer search.
 On random curves, src/strand.tests also compares the count that's found with every other. It judges
 each count by the library's own spacing, so it only tests the search among them.
-src/layout.tests checks that leaving rows untried on a curve changes nothing that's chosen.
+src/choose.tests checks that leaving rows untried on a curve changes nothing that's chosen.
 src/cover.tests compares the search behind a tile's symmetry with measuring to every line.

@@ -1,6 +1,11 @@
 import random { Rng }
+import ./draft { drafts_of }
 import ./helpers { between }
-import ./pattern { Elastic, Step, Tile }
+import ./mark { Mark }
+import ./options { Options }
+import ./outline { Outline }
+import ./pattern { Elastic, Pattern, Step, Tile }
+import ./plan { runs_along }
 
 // Widths repeat, so that rows tie, and some motifs have no connector, so that they may overlap.
 fn random_pattern(edit rng: Rng) -> Pattern {
@@ -31,5 +36,5 @@ test "leaving rows untried on a curve changes nothing that's chosen" (seed: Int,
     Link { room: space.room, fits: space.running_fits(wanted) }
   })
 
-  expect job.choose_rows(drafts, is_closed) == chain(all_rows, job.parts.size, is_closed)
+  expect choose_rows(job, drafts, is_closed) == chain(all_rows, job.parts.size, is_closed)
 }
