@@ -16,7 +16,6 @@
 import ./arrange { arrange }
 import ./border { Border, Stretch }
 import ./choose { choose_rows }
-import ./course { Course }
 import ./draft { Draft, drafts_of }
 import ./explain { why_plain }
 import ./job { Job }
@@ -30,7 +29,6 @@ import ./ring
 import ./row { Row }
 import ./run { Run }
 import ./sew { Strip }
-import ./spacing
 import ./validate
 
 pub fn lay_out(path: Outline, pattern: Pattern, options: Options, marks: [Mark]) -> Border {
@@ -44,29 +42,17 @@ pub fn lay_out(path: Outline, pattern: Pattern, options: Options, marks: [Mark])
 }
 
 fn best_border(job: Job, runs: [Run], is_closed: Bool) -> Border {
-  border = border_of(job, runs, is_closed)
+  drafts = drafts_of(runs, is_closed, job.options)
+  border = border_of(job, drafts, is_closed)
 
   // A ring may start anywhere, unless its start is on a mirror.
-  Run { leg, count, .. } = runs[0]
-  if leg.track.is_ring and not job.options.is_symmetric and border.stretches[0].motif_count == 0 {
-    whole = Course {
-      track: leg.track,
-      from: 0,
-      to: leg.track.length(),
-      options: job.options,
-      count,
-    }
-
-    if ring.restarted(spacing.space(job.parts, whole)) is some(track) {
-      return border_of(job, [Run { ..runs[0], leg: Leg { ..leg, track } }], true)
-    }
-  }
-
-  border
+  if drafts[0].kind is not :ring or border.stretches[0].motif_count > 0 { return border }
+  track = ring.restarted(job.space(drafts[0])) else return border
+  restarted = [Run { ..runs[0], leg: Leg { ..runs[0].leg, track } }]
+  border_of(job, drafts_of(restarted, is_closed, job.options), is_closed)
 }
 
-fn border_of(job: Job, runs: [Run], is_closed: Bool) -> Border {
-  drafts = drafts_of(runs, is_closed, job.options)
+fn border_of(job: Job, drafts: [Draft], is_closed: Bool) -> Border {
   var border = Border { pieces: [], stretches: [], reports: [] }
   for i, row in choose_rows(job, drafts, is_closed) {
     add_stretch(job, edit border, drafts[i], row)
