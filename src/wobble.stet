@@ -4,6 +4,7 @@
 // edge, a turn is judged by where the path goes from there.
 import ./outline { Edge }
 import ./plane { Point, distance, distance_from_origin, is_turn_of }
+import ./vertex { Verdict, cusp_radius }
 
 // A part of the path is straight if it keeps within this many tolerances of the line between its
 // ends. Those wobble too, so the wobble has to be well under half of this.
@@ -27,10 +28,6 @@ const zigzag = 2
 // A point that's fewer tolerances than this out of line doesn't swerve. It may only be rounding.
 const least_bulge = 0.01
 
-// A rough corner's tip is blurred, so it may seem to be in two places. Where points are merged, the
-// verdict that's listed last prevails.
-pub type Verdict = no_corner | corner | rough_corner
-
 // An end of an edge. If the edge is large, this has the direction in which it arrives or leaves.
 type Dot { point: Point, arriving: Point?, leaving: Point? }
 
@@ -48,15 +45,16 @@ pub fn is_small(edge: Edge, tolerance: F64) -> Bool {
   are_within(tolerance, [a, b], from, to)
 }
 
-// Judges the joint at the start of each edge. That's none at a tip, and between two large edges.
+// Judges the joint at the start of each edge. A tip, or a joint between two large edges, is left to
+// its directions.
 pub fn judge_joints(
   edges: [Edge],
   is_closed: Bool,
   corner_angle: F64,
   tolerance: F64,
-) -> List<Verdict?> {
+) -> List<Verdict> {
   are_small = edges.map(edge => is_small(edge, tolerance))
-  if not are_small.has(true) { return List.filled(edges.size, none) }
+  if not are_small.has(true) { return List.filled(edges.size, Verdict.by_directions) }
 
   var sketch = Sketch { dots: [], is_closed, tolerance }, dots = List<Size>()
   for i, edge in edges {
@@ -67,10 +65,15 @@ pub fn judge_joints(
   }
 
   List.filled_by(edges.size, i => {
-    is_beside_small = are_small[i] or are_small[(i + edges.size - 1) % edges.size]
-    if not is_beside_small or i == 0 and not is_closed { return none }
+    previous = (i + edges.size - 1) % edges.size
+    is_beside_small = are_small[i] or are_small[previous]
+    if not is_beside_small or i == 0 and not is_closed { return Verdict.by_directions }
+
     before = Flank { sketch, joint: edges[i].from, dot: dots[i], step: -1 }
-    judge(before, Flank { ..before, step: 1 }, corner_angle)
+    after = Flank { ..before, step: 1 }
+    could_be_corner = turns_at_a_glance(before, after, corner_angle)
+      and not is_smooth(edges[previous], edges[i], corner_angle, tolerance)
+    if could_be_corner { judge(before, after, corner_angle) } else { :no_corner }
   })
 }
 
@@ -84,22 +87,35 @@ fn Sketch.add(edit self, dot: Dot) {
   if not is_crowded { @dots.push(dot) }
 }
 
+// Most joints are nowhere near a corner, which a glance is enough to show.
+fn turns_at_a_glance(before: Flank, after: Flank, corner_angle: F64) -> Bool {
+  glance = 2.0 * before.sketch.tolerance
+  is_turn_of(corner_angle / 2.0, before.chord(glance), after.chord(glance))
+}
+
+// A small curve that bends gently says for itself that it has no corner. But an edge that's shorter
+// than the tolerance has no direction to compare with.
+fn is_smooth(before: Edge, after: Edge, corner_angle: F64, tolerance: F64) -> Bool {
+  is_gentle = [(before, 1.0), (after, 0.0)].any(((edge, t)) => {
+    edge.segment is :curve(_, _, _) and not edge.may_bend_within(cusp_radius * tolerance, t)
+  })
+
+  (arriving, leaving) = (before.directions(tolerance).1, after.directions(tolerance).0)
+  is_gentle
+    and min(arriving.length(), leaving.length()) >= tolerance
+    and not is_turn_of(corner_angle, arriving, leaving)
+}
+
 // A corner turns by the angle between its two straight flanks, which wobble doesn't. It also does
 // so close up, which a bend doesn't.
 fn judge(before: Flank, after: Flank, corner_angle: F64) -> Verdict {
-  // Most joints are nowhere near a corner, which a glance is enough to show.
-  tolerance = before.sketch.tolerance
-  glance = 2.0 * tolerance
-  if not is_turn_of(corner_angle / 2.0, before.chord(glance), after.chord(glance)) {
-    return :no_corner
-  }
-
   // A speck between two large edges is ignored, and their own turn is exact.
   if before.large_edge() is some(arriving) and after.large_edge() is some(leaving) {
     return if is_turn_of(corner_angle, arriving, leaving) { :corner } else { :no_corner }
   }
 
   // The last third of a flank isn't used, since its end may be just round the next corner.
+  tolerance = before.sketch.tolerance
   (behind, ahead) = (before.straight_part(), after.straight_part())
   (back, forth) = (reach_of(behind, tolerance) / 3.0, reach_of(ahead, tolerance) / 3.0)
   if min(back, forth) == 0.0
