@@ -1,22 +1,12 @@
 // Works out what happens where stretches end: at corners, tips and the edges of openings.
-import ./border { Piece, Problem }
-import ./draw { Slot, place, placed_outlines, placed_section }
+import ./border { Problem }
+import ./draw { Slot, place, placed_section }
+import ./fitting { Fitting }
 import ./leg { Leg, Stop }
 import ./options { Options }
-import ./outline { Outline }
-import ./pattern { Corner, Depth, Pattern, Role, Tile }
+import ./pattern { Corner, Depth, Pattern, Tile }
 import ./plane { Placement, Point, angle_of, angle_slack, direction, distance, point, turn_between }
 import ./track { Section, Track, miter_of_turn }
-
-// A rigid piece on a joint, which covers the path from `before` it to `after` it.
-pub data Fitting {
-  name: Text,
-  role: Role,
-  outlines: List<Outline>,
-  placement: Placement,
-  before: F64,
-  after: F64,
-}
 
 // How one end of a stretch is finished, by distance from the joint. A rigid piece there has
 // `covered` the first part. Motifs and connectors stay `clear` of at least that, and anything in
@@ -76,12 +66,6 @@ pub fn End.slant_room(self) -> F64 {
   if @is_askew { @clear - @covered } else { 0.0 }
 }
 
-// The joint is at this distance along the stretch.
-pub fn Fitting.piece(self, stretch: Size, along: F64) -> Piece {
-  Fitting { name, role, outlines, placement, before, after } = self
-  Piece { name, role, outlines, placement, stretch, from: along - before, to: along + after }
-}
-
 // Returns the two ends of each leg.
 //
 // Each joint first chooses as if it had its stretches to itself, and then again with the room that
@@ -137,15 +121,8 @@ fn Joinery.corner_joint(self, before: Arm, after: Arm, is_reversed: Bool) -> Joi
   placement = if is_reversed { best.reversed_placement() } else { best.placement }
   arrival = @end_at(best, before, mitered.before)
   departure = @end_at(best, after, mitered.after)
-  fitting = Fitting {
-    name: best.corner.name,
-    role: :corner,
-    outlines: placed_outlines(placement, best.corner.outlines),
-    placement,
-    before: arrival.covered,
-    after: departure.covered,
-  }
-
+  Corner { name, outlines, .. } = best.corner
+  fitting = Fitting(name, :corner, outlines, placement, arrival.covered, departure.covered)
   Joint { before: arrival, after: End { ..departure, fitting } }
 }
 
@@ -209,15 +186,8 @@ fn capped_end(arm: Arm, wanted: Tile?) -> End {
   (tip, neck) = (arm.along(0), arm.along(covered))
   slot = Slot { from: min(tip, neck), to: max(tip, neck), is_mirrored: not arm.is_arriving }
   placement = place(arm.track, slot, cap.width)
-  fitting = Fitting {
-    name: cap.name,
-    role: :cap,
-    outlines: placed_outlines(placement, cap.outlines),
-    placement,
-    before: if arm.is_arriving { covered } else { 0.0 },
-    after: if arm.is_arriving { 0.0 } else { covered },
-  }
-
+  (before, after) = if arm.is_arriving { (covered, 0.0) } else { (0.0, covered) }
+  fitting = Fitting(cap.name, :cap, cap.outlines, placement, before, after)
   End {
     covered,
     clear: covered,

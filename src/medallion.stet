@@ -1,8 +1,9 @@
 // Sets medallions on runs whose corners and caps are settled, and divides the runs there.
 import ./course { max_overhang, widen }
-import ./draw { Slot, place, placed_outlines, placed_section }
+import ./draw { Slot, place, placed_section }
+import ./fitting { Fitting }
 import ./gap { slack_ticks }
-import ./joint { End, Fitting }
+import ./joint { End }
 import ./leg { Leg, Stop, is_midway }
 import ./options { Options }
 import ./pattern { Tile }
@@ -132,17 +133,10 @@ fn Setter.centered(self, run: Run, seats: [Seat]) -> Seat? {
 
 // The seat's run begins at `offset` along the trail.
 fn Seat.junction(self, offset: F64) -> Junction {
-  fitting = Fitting {
-    name: @tile.name,
-    role: :medallion,
-    outlines: placed_outlines(@placement, @tile.outlines),
-    placement: @placement,
-    before: @center - @from,
-    after: @to - @center,
-  }
-
-  arrival = @end_at(0, fitting.before)
-  departure = End { ..@end_at(@tile.width, fitting.after), fitting }
+  (before, after) = (@center - @from, @to - @center)
+  fitting = Fitting(@tile.name, :medallion, @tile.outlines, @placement, before, after)
+  arrival = @end_at(0, before)
+  departure = End { ..@end_at(@tile.width, after), fitting }
   Junction { along: offset + @center, stop: :medallion, arrival, departure }
 }
 
