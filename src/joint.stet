@@ -1,12 +1,15 @@
-// Works out what happens where stretches end: at corners, tips and the edges of openings.
+// Finishes the ends of legs, by choosing the caps at tips and openings, and the pieces at corners.
+import ./arm { Arm, Fork }
 import ./border { Problem }
+import ./clearance { clearance }
 import ./draw { Slot, place, placed_section }
 import ./fitting { Fitting }
 import ./leg { Leg, Stop }
 import ./options { Options }
 import ./pattern { Corner, Depth, Pattern, Tile }
-import ./plane { Placement, Point, angle_of, angle_slack, direction, distance, point, turn_between }
-import ./track { Section, Track, miter_of_turn }
+import ./plane { Placement, angle_of, angle_slack, direction, distance, point, turn_between }
+import ./track { Section, miter_of_turn }
+import ./turn { Turn, turn_of }
 
 // How one end of a stretch is finished, by distance from the joint. A rigid piece there has
 // `covered` the first part. Motifs and connectors stay `clear` of at least that, and anything in
@@ -37,29 +40,11 @@ pub data Joinery {
   options: Options,
 }
 
-// A stretch as it's seen from one of its ends. A piece there may cover as much as `room`.
-type Arm { track: read Track, is_arriving: Bool, room: F64 }
-
 // A way to put a piece on a corner. `mismatch` is how many degrees their turns differ by.
 type CornerUse { corner: read Corner, placement: Placement, mismatch: F64 }
 
-// How the path turns at a corner. A notch's arms may cross each other before they part for good.
-// They then do so at `crossing` from the corner, after being as much as `crossed_by` apart.
-type Turn { degrees: F64, crossing: F64 = 0, crossed_by: F64 = 0 }
-
 // This gives a slope of under 20 degrees.
 const ramp_per_miss = 3.0
-
-// A flattened cusp turns by a little less than 180 degrees.
-const cusp_turn = 170.0
-
-// These are parts of the border's depth. Arms that cross by no more than the first count as
-// touching, and those that cross by more than the second make a loop, and not a notch.
-const hair = 0.05
-const widest_crossing = 0.25
-
-// A turn of up to this many degrees is only rounding. It's below the least `corner_angle`.
-const no_turn = 1e-4
 
 // Returns the length that the plain piece at a miter or a ramp has to come square in.
 pub fn End.slant_room(self) -> F64 {
@@ -77,11 +62,15 @@ pub fn Joinery.ends(self) -> List<Ends> {
 
 // `taken` says how much of each leg is wanted by its start, and by its end.
 fn Joinery.ends_given(self, taken: [(F64, F64)]) -> List<Ends> {
-  leaving = List.filled_by(@legs.size, i => @arm(i, false, taken[i].1))
-  arriving = List.filled_by(@legs.size, i => @arm(i, true, taken[i].0))
-  var ends = List.filled_by(@legs.size, i => Ends {
-    start: capped_end(leaving[i], cap_at(@legs[i].start, @pattern.start_cap)),
-    end: capped_end(arriving[i], cap_at(@legs[i].end, @pattern.end_cap)),
+  at_start = List.filled_by(@legs.size, i => @allowance(i, taken[i].1))
+  at_end = List.filled_by(@legs.size, i => @allowance(i, taken[i].0))
+  var ends = List.filled_by(@legs.size, i => {
+    Leg { track, start, end, .. } = @legs[i]
+    (leaving, arriving) = (Arm { track, is_arriving: false }, Arm { track, is_arriving: true })
+    Ends {
+      start: capped_end(leaving, cap_at(start, @pattern.start_cap), at_start[i]),
+      end: capped_end(arriving, cap_at(end, @pattern.end_cap), at_end[i]),
+    }
   })
 
   // With every other piece reversed, even lopsided ones mirror each other across a side.
@@ -89,13 +78,21 @@ fn Joinery.ends_given(self, taken: [(F64, F64)]) -> List<Ends> {
   for i, leg in @legs {
     if leg.start is not :corner { continue }
     previous = (i + @legs.size - 1) % @legs.size
-    joint = @corner_joint(arriving[previous], leaving[i], @options.is_symmetric and is_odd)
+    fork = Fork(@legs, i, @depth, @options.tolerance)
+    joint = @corner_joint(fork, (at_end[previous], at_start[i]), @options.is_symmetric and is_odd)
     ends[previous].end = joint.before
     ends[i].start = joint.after
     is_odd = not is_odd
   }
 
   ends
+}
+
+// Returns how much of a leg a piece may cover, if the other end has `taken` some. However much that
+// is, each is entitled to half. The extra tick is for rounding.
+fn Joinery.allowance(self, leg: Size, taken: F64) -> F64 {
+  length = @legs[leg].track.length()
+  max(length - taken, length / 2.0) + @options.tick()
 }
 
 fn cap_at(stop: Stop, for_tip: Tile?) -> Tile? {
@@ -106,16 +103,20 @@ fn cap_at(stop: Stop, for_tip: Tile?) -> Tile? {
   }
 }
 
-fn Joinery.corner_joint(self, before: Arm, after: Arm, is_reversed: Bool) -> Joint {
-  turn = @turn(before, after)
-  mitered = @mitered_joint(before, after, turn)
+// `allowed` is how much of each arm a piece may cover.
+fn Joinery.corner_joint(self, fork: Fork, allowed: (F64, F64), is_reversed: Bool) -> Joint {
+  Fork { before, after, .. } = fork
+  turn = turn_of(fork)
+  mitered = mitered_joint(fork, turn)
   if @pattern.corners.is_empty() { return mitered }
 
-  suitable = @pattern.corners.flat_map(corner => suitable_uses(corner, before, after, turn.degrees))
+  suitable = @pattern.corners.flat_map(corner => suitable_uses(corner, fork, turn))
   if suitable.is_empty() { return mitered.reported(:no_corner_for_turn) }
 
-  roomy =
-    suitable.filter(use => before.has_room(use.corner.reach) and after.has_room(use.corner.reach))
+  roomy = suitable.filter(use => {
+    before.cover(use.corner.reach) <= allowed.0 and after.cover(use.corner.reach) <= allowed.1
+  })
+
   best = roomy.min_by(use => use.rank()) else return mitered.reported(:no_room_for_corner)
 
   placement = if is_reversed { best.reversed_placement() } else { best.placement }
@@ -155,34 +156,13 @@ fn Joinery.end_at(self, use: CornerUse, arm: Arm, mitered: End) -> End {
   End { covered, clear: max(clear, covered + ramp), edge, is_askew: ramp > 0.0 }
 }
 
-// However much the other end wants, each is entitled to half. The extra tick is for rounding.
-fn Joinery.arm(self, leg: Size, is_arriving: Bool, taken: F64) -> Arm {
-  length = @legs[leg].track.length()
-  room = max(length - taken, length / 2.0) + @options.tick()
-  Arm { track: @legs[leg].track, is_arriving, room }
-}
-
-// Returns how much of the arm a rigid piece covers if it reaches this far in a straight line.
-fn Arm.cover(self, reach: F64) -> F64 { @track.length_within(reach, @is_arriving) }
-
-fn Arm.has_room(self, reach: F64) -> Bool { @cover(reach) <= @room }
-
-fn Arm.along(self, away: F64) -> F64 {
-  if @is_arriving { @track.length() - away } else { away }
-}
-
-fn Arm.section(self, away: F64) -> Section { @track.section(@along(away)) }
-
-fn Arm.point(self, away: F64) -> Point { @section(away).center }
-
-fn Arm.heading(self) -> Point { @track.heading(@along(0)) }
-
-fn capped_end(arm: Arm, wanted: Tile?) -> End {
+fn capped_end(arm: Arm, wanted: Tile?, allowed: F64) -> End {
   square = End { edge: arm.section(0) }
   cap = wanted else return square
-  if not arm.has_room(cap.width) { return End { ..square, problem: :no_room_for_cap } }
-
   covered = arm.cover(cap.width)
+  has_room = covered <= allowed
+  if not has_room { return End { ..square, problem: :no_room_for_cap } }
+
   (tip, neck) = (arm.along(0), arm.along(covered))
   slot = Slot { from: min(tip, neck), to: max(tip, neck), is_mirrored: not arm.is_arriving }
   placement = place(arm.track, slot, cap.width)
@@ -198,16 +178,16 @@ fn capped_end(arm: Arm, wanted: Tile?) -> End {
 
 // The turn is measured between the points where the piece's arms would end, so that it allows for
 // curved sides. Any mismatch is split evenly between the two.
-fn suitable_uses(corner: Corner, before: Arm, after: Arm, turn: F64) -> List<CornerUse> {
+fn suitable_uses(corner: Corner, fork: Fork, turn: Turn) -> List<CornerUse> {
+  from corner
+
+  Fork { before, after, .. } = fork
   origin = after.point(0)
   arriving = origin - before.point(before.cover(corner.reach))
   leaving = after.point(after.cover(corner.reach)) - origin
 
   drawn = corner.turn else {
-    // Where a notch's arms have yet to cross, they seem to turn the other way.
-    var own = turn_between(arriving, leaving)
-    if turn.abs() > 180.0 and own.abs() > 90.0 { own = turning_as(turn, own) }
-    degrees = angle_of(arriving) + own / 2.0
+    degrees = angle_of(arriving) + turn.between(arriving, leaving) / 2.0
     return [CornerUse { corner, placement: Placement { origin, degrees }, mismatch: 0 }]
   }
 
@@ -238,151 +218,12 @@ fn CornerUse.reversed_placement(self) -> Placement {
   Placement { origin, degrees: degrees + turn - 180.0, is_flipped: not is_flipped }
 }
 
-fn Joinery.mitered_joint(self, before: Arm, after: Arm, turn: Turn) -> Joint {
+fn mitered_joint(fork: Fork, turn: Turn) -> Joint {
   end = End {
-    clear: @clearance(before, after, turn),
-    edge: miter_of_turn(after.point(0), before.heading(), turn.degrees),
-    is_askew: @depth.greatest() > 0.0,
+    clear: clearance(fork, turn),
+    edge: miter_of_turn(fork.after.point(0), fork.before.heading(), turn.degrees),
+    is_askew: fork.depth.greatest() > 0.0,
   }
 
   Joint { before: end, after: end }
-}
-
-// At a cusp, flattening, rounding or a shaky hand may have swapped the two headings, so the inside
-// is found where the arms part. The turn can then be over 180 degrees.
-fn Joinery.turn(self, before: Arm, after: Arm) -> Turn {
-  degrees = turn_between(before.heading(), after.heading())
-  if degrees.abs() <= 90.0 {
-    // A notch whose tip is a little round may only make part of its turn at the corner itself.
-    parting = @parting(before, after, @options.tolerance)
-    if parting.crossing == 0 { return Turn { degrees } }
-    return Turn { ..parting, degrees: turning_as(parting.degrees, degrees) }
-  }
-
-  limit = min(before.track.length(), after.track.length()) + @depth.greatest()
-  var away = @options.tolerance
-  while away < limit and gap_at(before, after, away) < @options.tolerance { away *= 2.0 }
-
-  // Arms that lie on each other only overlap as far as the border's shallower side reaches.
-  if gap_at(before, after, away) < @options.tolerance {
-    return Turn { degrees: turning_as(-(@depth.low + @depth.high), degrees) }
-  }
-
-  parting = @parting(before, after, away)
-  Turn { ..parting, degrees: turning_as(parting.degrees, degrees) }
-}
-
-// Follows two arms on from where they first part, until they're too far apart to be a notch's.
-// The turn is the one that they make after their last crossing.
-fn Joinery.parting(self, before: Arm, after: Arm, start: F64) -> Turn {
-  var turn = Turn { degrees: turn_at(before, after, start) }
-  if before.track.is_straight() and after.track.is_straight() { return turn }
-
-  // The two ends of one stretch meet halfway along it.
-  limit =
-    min(before.track.length(), after.track.length()) / (if @legs.size == 1 { 2.0 } else { 1.0 })
-  most = widest_crossing * @depth.greatest()
-  var away = start, widest = gap_at(before, after, away)
-  while away < limit and widest <= most {
-    next = min(2.0 * away, limit)
-    (gap, degrees) = (gap_at(before, after, next), turn_at(before, after, next))
-    if gap >= @options.tolerance and degrees * turn.degrees < 0.0 {
-      crossing = last_before(away, next, at => turn_at(before, after, at) * degrees > 0.0)
-
-      // The turn also changes sides if the arms open out flat, or one curls back.
-      is_flat = turn_at(before, after, crossing).abs() <= 90.0
-      if is_flat or gap_at(before, after, crossing) > widest { break }
-      turn = Turn { degrees, crossing, crossed_by: widest }
-    }
-
-    away = next
-    widest = max(widest, gap)
-  }
-
-  turn
-}
-
-// Returns the same change of direction, going round the way that another turn does.
-fn turning_as(other: F64, degrees: F64) -> F64 {
-  if other * degrees >= 0.0 {
-    degrees
-  } else if degrees > 0.0 {
-    degrees - 360.0
-  } else {
-    degrees + 360.0
-  }
-}
-
-fn turn_at(before: Arm, after: Arm, away: F64) -> F64 {
-  turn_between(before.point(0) - before.point(away), after.point(away) - after.point(0))
-}
-
-fn gap_at(before: Arm, after: Arm, away: F64) -> F64 {
-  distance(before.point(away), after.point(away))
-}
-
-// Returns how far the sides keep back from the corner at which a leg starts, whatever piece it has,
-// and the border's depth inside that turn.
-pub fn Joinery.room_at(self, leg: Size) -> (F64, F64) {
-  (before, after) = (@arm((leg + @legs.size - 1) % @legs.size, true, 0), @arm(leg, false, 0))
-  turn = @turn(before, after)
-  (@clearance(before, after, turn), @inside(before, after, turn.degrees).abs())
-}
-
-// Returns how far the border reaches on the inside of a corner. A marked corner may have no turn of
-// its own, and then the inside is that of the curve which it's on.
-fn Joinery.inside(self, before: Arm, after: Arm, turn: F64) -> F64 {
-  away = @options.tolerance
-  bend = if turn.abs() > no_turn {
-    turn
-  } else {
-    turn_between(before.section(away).across, after.section(away).across)
-  }
-
-  if bend > 0.0 { @depth.high } else { @depth.low }
-}
-
-// Returns how far from a corner two bands stop overlapping on the inside of its turn. For straight
-// arms, that's depth * tan(turn / 2). But curves may close in or draw apart, so this searches.
-fn Joinery.clearance(self, before: Arm, after: Arm, turn: Turn) -> F64 {
-  Turn { degrees, crossing, crossed_by } = turn
-  inside = @inside(before, after, degrees)
-
-  // Arms that cross overlap until they've done so, even if the border then faces away.
-  if inside == 0 and crossed_by <= hair * @depth.greatest() { return 0 }
-
-  // At a cusp the arms may lie on each other, so they also have to part as far as straight ones
-  // would.
-  gap = if degrees.abs() > cusp_turn { 2.0 * inside * direction(degrees / 2.0).y } else { 0.0 }
-
-  // Once it's past the end of the shorter arm, the longer one has nothing to overlap.
-  limit = min(before.track.length(), after.track.length()) + inside.abs()
-
-  var low = crossing, high = crossing + @options.tolerance
-  while high < limit and not are_apart(before.section(high), after.section(high), gap, inside) {
-    low = high
-    high = min(2.0 * high, limit)
-  }
-
-  last_before(low, high, at => are_apart(before.section(at), after.section(at), gap, inside))
-}
-
-// Returns the last distance in a range before something becomes true.
-fn last_before(from: F64, to: F64, has_happened: fn(F64) -> Bool) -> F64 {
-  var (low, high) = (from, to)
-
-  // An F64 has 53 bits to find.
-  for _ in 0..53 {
-    middle = (low + high) / 2.0
-    if has_happened(middle) { high = middle } else { low = middle }
-  }
-
-  low
-}
-
-// Says whether two arms are at least `gap` apart, and their edges at `inside` have passed each
-// other.
-fn are_apart(before: Section, after: Section, gap: F64, inside: F64) -> Bool {
-  between = after.center - before.center
-  between.length() >= gap and between.dot(after.at(inside) - before.at(inside)) >= 0.0
 }

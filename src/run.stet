@@ -1,9 +1,12 @@
 // A run is a stretch that's ready for its row: a leg whose ends have been finished.
+import ./arm { Fork }
 import ./border { Problem, Report }
+import ./clearance { clearance, inside_of }
 import ./joint { End, Ends, Joinery }
 import ./leg { Leg }
 import ./plane { Point }
 import ./trail { Trail }
+import ./turn { turn_of }
 
 // `count` is the number of motifs that a mark asks it to hold.
 pub data Run { leg: Leg, start: End, end: End, left_out: List<LeftOut> = [], count: Int? = none }
@@ -58,7 +61,9 @@ pub fn keep_apart(edit runs: List<Run>, whole: Joinery, trail: Trail) {
 
   for at, side in whole.legs {
     if side.start is not :corner { continue }
-    (room, depth) = whole.room_at(at)
+    fork = Fork(whole.legs, at, whole.depth, whole.options.tolerance)
+    turn = turn_of(fork)
+    (room, depth) = (clearance(fork, turn), inside_of(fork, turn).abs())
     kept_before = room_facing(leaving[at], room, depth, trail.tick)
     kept_after = room_facing(arriving[at], room, depth, trail.tick)
     before = arriving[at].filter(extent => extent.near + trail.tick < kept_before)
