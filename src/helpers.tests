@@ -12,7 +12,7 @@ pub fn between(edit rng: Rng, low: F64, high: F64) -> F64 { low + (high - low) *
 
 pub fn tracks_of(path: Outline, corner_angle: F64, tolerance: F64, depth: F64) -> List<Track> {
   trail = split(path, corner_angle, tolerance) else return []
-  legs_of(trail, [], depth, Options { tolerance }).map(leg => leg.track)
+  legs_of(trail, trail.corners, [], depth, Options { tolerance }).map(leg => leg.track)
 }
 
 // Two straight legs, with a quarter circle between them.

@@ -23,8 +23,14 @@ type Rim { along: F64, capped_by: Size? = none }
 
 // Returns the legs in order, or none at all if the openings leave no path. On a closed trail, the
 // corners that are left come in order from its start.
-pub fn legs_of(trail: Trail, openings: [Opening], depth: F64, options: Options) -> List<Leg> {
-  var cuts = merged(cuts_of(trail, openings), trail, options.tolerance)
+pub fn legs_of(
+  trail: Trail,
+  corners: [F64],
+  openings: [Opening],
+  depth: F64,
+  options: Options,
+) -> List<Leg> {
+  var cuts = merged(cuts_of(trail, corners, openings), trail, options.tolerance)
   if cuts.is_empty() { return [] }
   if options.is_symmetric { center_openings(edit cuts, trail, options) }
   if trail.is_closed { cuts.push(cuts[0].moved(trail.length())) }
@@ -42,8 +48,8 @@ pub fn legs_of(trail: Trail, openings: [Opening], depth: F64, options: Options) 
   })
 }
 
-fn cuts_of(trail: Trail, openings: [Opening]) -> List<Cut> {
-  var cuts = trail.corners.map(along => cut_at(along, :corner))
+fn cuts_of(trail: Trail, corners: [F64], openings: [Opening]) -> List<Cut> {
+  var cuts = corners.map(along => cut_at(along, :corner))
   if not trail.is_closed { cuts.extend([cut_at(0, :tip), cut_at(trail.length(), :tip)]) }
   for i, opening in openings {
     from = Rim {

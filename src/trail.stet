@@ -5,7 +5,7 @@ import ./plane { Point }
 pub data Waypoint { point: Point, along: F64, arriving: Point, leaving: Point }
 
 // A closed trail's last waypoint is its first again, and its distances wrap around. `corners` are
-// in order, and don't include the tips.
+// the path's own sharp turns in order, and don't include the tips or any that are marked.
 pub data Trail { waypoints: List<Waypoint>, corners: List<F64>, is_closed: Bool, tick: F64 }
   where waypoints.size >= 2
 
@@ -41,29 +41,33 @@ pub fn Trail.points_between(self, from: F64, to: F64) -> List<Point> {
   points
 }
 
+// Lists the trail's own corners together with some that are marked, in order.
+pub fn Trail.corners_with(self, marked: [F64], tolerance: F64) -> List<F64> {
+  var corners = copy @corners
+  for near in marked { @add_corner(edit corners, near, tolerance) }
+  corners
+}
+
 // A new corner goes to a waypoint that's within the tolerance, so that it takes in any kink there.
 // Like any other corner or a tip, it stands for the points within twice that.
-pub fn Trail.add_corner(edit self, near: F64, tolerance: F64) {
+fn Trail.add_corner(self, edit corners: List<F64>, near: F64, tolerance: F64) {
   next = @count_up_to(near)
   waypoint = @waypoints[next - 1..].first_items(2).min_by(waypoint => (waypoint.along - near).abs())
     else panic("the first waypoint is at zero")
   along = @wrapped(if (waypoint.along - near).abs() < tolerance { waypoint.along } else { near })
 
-  at = @corners.partition_point(corner => corner < along)
+  at = corners.partition_point(corner => corner < along)
   (before_first, after_last) = if @is_closed {
-    (
-      @corners.last().map(last => last - @length()),
-      @corners.first().map(first => first + @length()),
-    )
+    (corners.last().map(last => last - @length()), corners.first().map(first => first + @length()))
   } else {
     (0.0, @length())
   }
 
-  for neighbor in [@corners.get(at - 1) else before_first, @corners.get(at) else after_last] {
+  for neighbor in [corners.get(at - 1) else before_first, corners.get(at) else after_last] {
     if neighbor is some(other) and (other - along).abs() < 2.0 * tolerance { return }
   }
 
-  @corners.insert(at, along)
+  corners.insert(at, along)
 }
 
 fn Trail.count_up_to(self, along: F64) -> Size {
