@@ -39,6 +39,7 @@ fn flatten(path: Outline, corner_angle: F64, tolerance: F64) -> List<Vertex> {
   edges = path.edges()
   verdicts = judge_joints(edges, path.is_closed, corner_angle, tolerance)
   var vertices = List<Vertex>()
+  vertices.reserve(2 * edges.size)
   for i, edge in edges {
     add_vertices(edit vertices, edge, (verdicts[i], verdicts[(i + 1) % edges.size]), tolerance)
   }
