@@ -1,14 +1,20 @@
 # ornament
 
-A Stet package that repeats motifs along any line or frame. It splits the path at sharp turns,
-chooses corner pieces, gives each stretch a whole number of motifs, and stretches the connectors a
-little so that everything meets. You get back positioned outlines, and a report for each place where
-the pattern couldn't be fitted. Marks add corners, medallions and openings wherever you want them,
-or say how many motifs a stretch holds.
+This Stet package draws a repeating border along any line or frame, for things like certificates,
+embroidered hems and map symbols. You give it a path, and a pattern of motifs with stretchable connectors
+between them. It splits the path into stretches at sharp turns, chooses corner pieces, gives each stretch
+a whole number of motifs, and lengthens or shortens the connectors a little so that everything meets.
+You get back positioned outlines, and a report for each place where the pattern couldn't be fitted.
 
-## Using it
+## A first border
 
-Add it with `stet add PATH-TO-THIS-FOLDER local/ornament`.
+In an empty folder, start a program and add this package to it. Give the path of the folder that holds
+this README in place of `PATH-TO-ORNAMENT`.
+
+    stet new . tool empty
+    stet add PATH-TO-ORNAMENT local/ornament
+
+Replace src/main.stet with this program, which strings beads round a rectangle:
 
 ```stet
 import local/ornament { Corner, Elastic, Options, Outline, Pattern, Step, Tile, decorate }
@@ -28,9 +34,48 @@ fn main() {
 }
 ```
 
-demo/ draws two certificates, a hem, a weather front and more. Its patterns are a good place to start.
+Then run it:
+
+    stet run
+
+It prints a line for each outline, with its tile's name and its SVG path. The output starts like this,
+though the third line is cut short here:
+
+    knot: M-7,7 L-7,-7 L7,-7 L7,7 Z
+    line: M7,0 L13.333,0
+    bead: M18.333,-5 C19.659,-5 20.931,-4.473 21.869,-3.536 …
+
+The program in demo/ draws two certificates, a hem, a weather front and more, and its patterns are a good
+place to start on your own. To get its picture, run this in the package's folder:
 
     stet build demo/main.stet -o tmp/demo && tmp/demo > tmp/sampler.svg
+
+## What comes back
+
+A **side** of the path reaches from one corner or tip to the next. It's one **stretch**, unless you divide
+it with marks. A stretch that the pattern can't be fitted to is left **plain**, which means that it gets
+the pattern's fallback in place of motifs.
+
+`decorate` returns a `Border`, which has three lists in order along the path.
+
+- `pieces` have their tile's `name`, a `role` and the positioned `outlines`. A rigid piece keeps its
+  curves and has a `placement`, with which you can position a symbol of your own. A bent piece is
+  made of short lines.
+- `stretches` have their ends, their `length` and their `motif_count`.
+- `reports` say which stretches were left plain, and which caps, corner pieces or medallions were
+  left off.
+
+| A plain stretch's `problem` | What helps |
+|-|-|
+| `:wrong_length` | Allow more stretching, or use narrower motifs. |
+| `:too_curved` | Allow more stretching, make the motifs flexible, or make the tight bend a corner. |
+| `:breaks_sequence` | Allow more stretching, use a shorter sequence, or change a count. |
+| `:wrong_count` | Ask for another number, or allow more stretching. |
+
+`decorate` only fails for invalid input, such as an empty path, a width that isn't a number, a count
+under 1, or openings that leave no path.
+
+## Describing a border
 
 ### Paths and patterns
 
@@ -57,28 +102,11 @@ Draw a `Tile` as if the path ran along the x axis, from 0 to its `width`. On a `
 | `corner_angle` | 25 | A turn of at least this many degrees is a corner. |
 | `tolerance` | 0.01 | Roughly how closely curves are followed, in your own units. A bend whose radius is under three times this may count as a corner. For a path that wobbles, see Traced paths. |
 
-### Traced paths
-
-Scanned and exported outlines have many points, each a little off the true line. So the rule for a
-corner looks past them: **a turn is measured between the straight parts of the path on either side of it.**
-A part is straight if it keeps within half the tolerance of a line, and up to 12 times the tolerance of it
-is used. The turn also has to be made close to the point, or it's only a bend. A straight part that
-zigzags is then followed as one line.
-
-**Wobble of up to a sixth of the tolerance is safe,** however close together the points are. So set the
-tolerance to at least six times as far as a point can be from the true line. That's 0.5 for coordinates
-that are rounded to one decimal place. On a path that wobbles:
-
-- A turn within 15° of the `corner_angle` may go either way.
-- A bend whose radius is under 20 times the tolerance may count as a corner.
-- Corners that are closer than three times the tolerance count as one.
-
-Those figures are for the default `corner_angle`. A smaller one needs less wobble, and wider bends.
-
 ### Marks
 
-`decorate` also takes a list of marks. Each lands on the point of the path that's nearest to its own,
-to within the tolerance, or in a tie, on the first along the path.
+`decorate` also takes a list of marks, which add corners, medallions and openings, or say how many motifs
+a stretch holds. Each lands on the point of the path that's nearest to its own, to within the tolerance,
+or in a tie, on the first along the path.
 
 ```stet
 marks = [Mark.corner(0, 0), Mark.medallion(100, 120, crest), Mark.opening(100, 0, 60, finial)]
@@ -129,6 +157,8 @@ A stretch never gets some other number. If it can't hold its count, it's left pl
   its own mirror image. Beside a mark that takes the mirror's place, a count on either stretch gives
   each of the two that many. If they're given different counts, both are plain.
 
+## Fine points
+
 ### Room at corners
 
 At a corner, the two sides keep back until they stop overlapping on the inside of the turn. Between
@@ -142,8 +172,7 @@ reported. To avoid it, give the piece at least that reach. At a right angle, it'
 Outside that room, every line of the fallback is as far from the path as you drew it, to about the
 tolerance. Its lines only slant within the room, to meet those of the other side in the miter.
 
-Sides that curve toward the border keep back further, and those that curve away, less. A rigid motif
-leans a little on a curve, so if no connector comes first, it may still clip the other side's.
+Sides that curve toward the border keep back further, and those that curve away keep back less.
 
 At a notch, such as a heart's, the two sides may cross each other before they part. The inside of the
 turn is then where they end up facing each other, so the notch keeps the room that it would if they just
@@ -152,30 +181,72 @@ touched. That depends on how wide the sliver between them is, against the border
 - Up to a twentieth of the depth, they count as touching. Artwork that faces away from the notch runs
   right up to it, and may overlap by the sliver's width.
 - Up to a quarter, both sides keep back at least until they have crossed.
-- **A crossing that's wider than a quarter of the depth is too large.** It's a loop in the path, and
-  artwork may overlap there with no report.
+- A wider crossing is a loop in the path, and not a notch. See Limits.
 
-### What comes back
+### Rigid motifs on curves
 
-A `Border` has three lists, in order along the path.
+A rigid motif rests both ends on the path, so it takes more of a curve than its width. A fit is judged
+by the pieces as they're drawn, where they land. Apart from the cases under Limits, a curved stretch is
+only left plain if it can't be fitted.
 
-- `pieces` have their tile's `name`, a `role` and the positioned `outlines`. A rigid piece keeps its
-  curves and has a `placement`, with which you can position a symbol of your own. A bent piece is
-  made of short lines.
-- `stretches` have their ends, their `length` and their `motif_count`.
-- `reports` say which stretches were left plain, and which caps, corner pieces or medallions were
-  left off.
+On a curve, rigid motifs with no connector between them meet end to end, to within the tolerance.
+That leaves nothing to stretch, so give the pattern a connector or a flexible motif if it has to fit any
+length. With symmetry they have to meet on both halves, which a lopsided curve seldom allows.
 
-| A plain stretch's `problem` | What helps |
-|-|-|
-| `:wrong_length` | Allow more stretching, or use narrower motifs. |
-| `:too_curved` | Allow more stretching, make the motifs flexible, or make the tight bend a corner. |
-| `:breaks_sequence` | Allow more stretching, use a shorter sequence, or change a count. |
-| `:wrong_count` | Ask for another number, or allow more stretching. |
+### Traced paths
 
-`decorate` only fails for invalid input, such as an empty path, a width that isn't a number, a count
-under 1, or openings that leave no path. It doesn't look for distant parts of a path that cross or come
-close, and artwork folds over on the inside of a curve whose radius is less than the artwork's own height.
+Scanned and exported outlines have many points, each a little off the true line. So the rule for a
+corner looks past them: **a turn is measured between the straight parts of the path on either side of it.**
+A part is straight if it keeps within half the tolerance of a line, and up to 12 times the tolerance of it
+is used. The turn also has to be made close to the point, or it's only a bend. A straight part that
+zigzags is then followed as one line.
+
+**Wobble of up to a sixth of the tolerance is safe,** however close together the points are. So set the
+tolerance to at least six times as far as a point can be from the true line. That's 0.5 for coordinates
+that are rounded to one decimal place.
+
+## Limits
+
+**Artwork can overlap, with no report,** in these places:
+
+- It can overlap where distant parts of a path cross or come close, since the package doesn't look for those.
+- It folds over on the inside of a curve whose radius is less than the artwork's own height. That includes
+  a rounded corner that's tighter than the border is deep, which is cured by marking the corner.
+- It can overlap across a very short side, such as a small chamfer.
+- The caps of a narrow opening on a corner can overlap each other.
+- A tall medallion can overlap the artwork beside it.
+- A rigid motif leans a little on a curve. So if no connector comes between it and a corner, it may clip
+  the other side's.
+- Artwork may overlap at a notch whose sides cross by more than a quarter of the border's depth.
+
+**A stretch can be left plain though it nearly fits, or could have been fitted:**
+
+- A bend can be too tight for a rigid motif to bridge. That's so if the motif, lying across the bend,
+  would take more than 1.42 times its width of the path. A right angle is just within that, however
+  small its radius. A hairpin that's narrower than the motif isn't. The motif is then not used anywhere on
+  that stretch, even if it could have landed clear of the bend, which usually leaves the stretch plain.
+- A smaller hairpin or loop, where the path runs backward underneath the motif, is bridged, but now
+  and then a fit across one is missed.
+- Curves are only followed to the `tolerance`, so a fit with next to nothing to spare can be missed too.
+- On a straight line, rigid motifs with no connector have to fit exactly. Blocks of 10 fill a line of 100,
+  but one of 100.001 is left plain, though that's within the tolerance.
+
+**A corner piece can face the wrong way, or be left off:**
+
+- Symmetry mirrors every other corner piece, even one that may not be flipped to turn the other way. So
+  with `may_flip: false`, a monogram still reads backward on two corners of a symmetric rectangle.
+- Where a notch's sides cross further out than a corner piece reaches, a piece for a set turn may be
+  flipped. If it may not be flipped, it may be left off and reported.
+
+**Corners are less exact on a path that wobbles,** even by the safe amount:
+
+- A turn within 15° of the `corner_angle` may go either way.
+- A bend whose radius is under 20 times the tolerance may count as a corner.
+- Corners that are closer than three times the tolerance count as one.
+
+Those figures are for the default `corner_angle`. A smaller one needs less wobble, and wider bends.
+
+## Timings
 
 A certificate takes a few milliseconds, and a million simple pieces about a second, or 10 to 20 if
 the path winds all the way. The time also grows with the square of the number of steps, and faster on
@@ -193,44 +264,25 @@ which each cross thousands of others and are cut differently from their twins.
 Ten thousand marks take under a second on a path of some thousands of points. A hundred thousand can
 take 12 seconds, or half a minute if the path has a million points.
 
-### Limits
-
-Artwork can overlap, with no report:
-
-- Across a very short side, such as a small chamfer.
-- On a rounded corner that's tighter than the border is deep. Marking the corner cures that.
-- Between the caps of a narrow opening on a corner.
-- Beside a tall medallion.
-
-On a straight line, rigid motifs with no connector have to fit exactly. Blocks of 10 fill a line of 100,
-but one of 100.001 is left plain, though that's within the tolerance.
-
-Symmetry mirrors every other corner piece, even one that may not be flipped to turn the other way. So
-with `may_flip: false`, a monogram still reads backward on two corners of a symmetric rectangle.
-
-### Rigid motifs on curves
-
-A rigid motif rests both ends on the path, and a fit is judged by the pieces as they're drawn, where
-they land. A curved stretch is only left plain if it can't be fitted, with one limit: **a bend can be
-too tight for a rigid motif to bridge.**
-
-- That's so if the motif, lying across the bend, would take more than 1.42 times its width of the
-  path. A right angle is just within that, however small its radius. A hairpin that's narrower than
-  the motif isn't. The motif is then not used anywhere on that stretch, even if it could have landed
-  clear of the bend, which usually leaves the stretch plain.
-- A smaller hairpin or loop, where the path runs backward underneath the motif, is bridged, but now
-  and then a fit across one is missed.
-
-On a curve, rigid motifs with no connector between them meet end to end, to within the tolerance.
-That leaves nothing to stretch, so give the pattern a connector or a flexible motif if it has to fit any
-length. With symmetry they have to meet on both halves, which a lopsided curve seldom allows.
-
-Curves are only followed to the `tolerance`, so a fit with next to nothing to spare can be missed too.
-
 ## What's proved
 
-The proofs are about each stretch's **row**, which is the list of motifs and connectors that's chosen
-for it. They stop short of the finished border: turning rows into pieces and reports is only tested.
+The proofs are about which motifs and connectors are chosen for each stretch, and about how a rigid
+motif is moved into place. In short, this is proved:
+
+- On a straight side, or on any if the pattern has no rigid motifs, what's chosen for a stretch fills
+  its room within the stretching that you allowed, apart from rounding. Its length is only found to be
+  wrong if nothing would fit.
+- Without symmetry, only whole motifs are chosen, and the sequence carries on from one decorated stretch
+  to the next, even across the join of a closed border.
+- If a stretch is given a count and is decorated, exactly that many motifs are chosen for it.
+- A motif that's drawn as rigid keeps its shape, apart from rounding, at the sizes that are given below.
+
+The finished border is only tested. So are finding the corners, working out each stretch's room, limits
+and count, fitting rigid motifs to a curve, and turning what's chosen into pieces and reports.
+
+### In full
+
+A stretch's **row** is the list of motifs and connectors that's chosen for it.
 
 **Fitting.** This covers any stretch of a pattern that has no rigid motifs, and straight stretches of
 any other. Two stretches beside a mark on the mirror only count as straight if both are. Lengths are in
@@ -256,9 +308,10 @@ the limits and the count as given, it's proved that:
 - Without symmetry, if two neighboring stretches are both decorated, the second takes up the sequence
   where the first stopped, even across an opening or the join of a closed border. A ring's row leads
   back to its own start.
-- Without symmetry, and apart from a ring, no other choice among the rows on offer would keep the
-  sequence and leave less room plain. That the rows on offer include the best is only tested. On a
-  curve with rigid motifs, they leave out some that the sequence doesn't lead to.
+- Without symmetry, and apart from a ring, each stretch's row is picked from a list of candidates. No
+  other choice among those would keep the sequence and leave less room plain. That the candidates include
+  the best is only tested. On a curve with rigid motifs, they leave out some that the sequence doesn't
+  lead to.
 
 **Counts.** On any path, it's proved that if a stretch has a count and gets a row, the row holds exactly
 that many motifs, including its reflection if the stretch is mirrored. Finding which stretch a count is
@@ -290,7 +343,9 @@ Besides the gaps above, no proof covers:
 - Where marks land, that openings stay bare, that medallions are centered or reported, and that the two
   stretches beside a mark on the mirror match.
 
-| Tests in tests/ | What they check on random input |
+These tests check the package on random input. `stet test` runs them all, and `stet prove` checks the proofs.
+
+| Tests in tests/ | What they check |
 |-|-|
 | rules | Pieces cover the path once, rigid ones keep their shape, flexible ones are drawn within their limits, motifs come in order, and each plain stretch is reported. |
 | seams | As they're drawn, neighbors are never apart, and never overlap by more than the tolerance. An open border reaches both tips. |
