@@ -132,6 +132,7 @@ pub fn Space.running_fits(self, wanted: Wanted = :all) -> List<Fit> {
   (period, lap) = (@cycle.size, @lap())
   var fits = List<Fit>()
   for first in 0..(if wanted is :from_first_motif { 1 } else { period }) by 2 {
+    // Every row so far fits, and none that starts at an earlier connector has been missed.
     invariant every fit in fits { @is_running(fit.row, wanted) and @is_sound(fit) }
     invariant every other: Row {
       if @curve is none
@@ -144,6 +145,7 @@ pub fn Space.running_fits(self, wanted: Wanted = :all) -> List<Fit> {
 
     totals = @running_totals(first)
     for motifs in 1..period / 2 + 1 {
+      // Nor has any from this connector, if it has fewer motifs once its laps are taken off.
       invariant every fit in fits { @is_running(fit.row, wanted) and @is_sound(fit) }
       invariant every other: Row {
         if @curve is none
